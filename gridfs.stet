@@ -1,0 +1,3 @@
+// A file system whose files are grids of fixed-size cells.
+
+pub module
