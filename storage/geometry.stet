@@ -1,0 +1,110 @@
+// Where cells are: areas of a grid, and the ways to cut a region into tiles.
+//
+// A tile holds 2^n cells, as many as fit in a block. A region is a square of 2^n by 2^n cells,
+// which is the smallest that tiles of every shape fill exactly, from one row to one column. So a
+// region always has 2^n tiles, and it can change their shape without disturbing its neighbors.
+
+// The logarithm of a number of cells. A block has at most 2^20 bytes.
+pub type Bits = Int where 0 <= it <= 20
+
+// The rows `top..bottom` of the columns `left..right`. It's never empty.
+pub data Area { top: Size, left: Size, bottom: Size, right: Size }
+  where top < bottom and left < right
+
+pub fn Area.height(self) -> Size { @bottom - @top }
+pub fn Area.width(self) -> Size { @right - @left }
+
+// The cells that are in both areas, which have to overlap.
+pub fn Area.overlap(self, other: Area) -> Area {
+  claim every row: Int {
+    every column: Int {
+      result.has(row, column) == (@has(row, column) and other.has(row, column))
+    }
+  }
+
+  Area {
+    top: max(@top, other.top),
+    left: max(@left, other.left),
+    bottom: min(@bottom, other.bottom),
+    right: min(@right, other.right),
+  }
+}
+
+pub spec fn Area.has(self, row: Int, column: Int) -> Bool {
+  @top <= row < @bottom and @left <= column < @right
+}
+
+// A rectangle's size, such as a tile's. Laid edge to edge from cell (0, 0), such rectangles form a
+// coarser grid, with rows and columns of its own.
+pub data Shape { row_bits: Bits, column_bits: Bits }
+
+pub fn Shape.height(self) -> Size { 1 << @row_bits }
+pub fn Shape.width(self) -> Size { 1 << @column_bits }
+
+// The tile of 2^side_bits cells that's 2^row_bits high.
+pub fn tile_shape(side_bits: Bits, row_bits: Bits) -> Shape {
+  require row_bits <= side_bits
+
+  Shape { row_bits, column_bits: side_bits - row_bits }
+}
+
+// The side of the regions that this shape is a tile of.
+pub fn Shape.side_bits(self) -> Bits { @row_bits + @column_bits }
+
+// The rows and columns of the coarser grid that hold any of these cells.
+pub fn Shape.touching(self, cells: Area) -> Area {
+  claim every row: Size {
+    every column: Size {
+      if cells.has(row, column) { result.has(row >> @row_bits, column >> @column_bits) }
+    }
+  }
+
+  Area {
+    top: cells.top >> @row_bits,
+    left: cells.left >> @column_bits,
+    bottom: ((cells.bottom - 1) >> @row_bits) + 1,
+    right: ((cells.right - 1) >> @column_bits) + 1,
+  }
+}
+
+// The cells at a row and column of the coarser grid.
+pub fn Shape.cells_at(self, row: Size, column: Size) -> Area {
+  Area {
+    top: row << @row_bits,
+    left: column << @column_bits,
+    bottom: (row + 1) << @row_bits,
+    right: (column + 1) << @column_bits,
+  }
+}
+
+// Numbers a region's tiles row by row. A region has as many tiles across as a tile has rows.
+pub fn Shape.tile_number(self, row: Size, column: Size) -> Size { (row << @row_bits) + column }
+
+// Where a cell is within its tile, whose cells are stored row by row.
+pub fn Shape.cell_number(self, row: Size, column: Size) -> Size {
+  ((row & (@height() - 1)) << @column_bits) + (column & (@width() - 1))
+}
+
+// Two cells of a region never share a place, and each place is inside the region's tiles.
+pub proof fn cells_have_their_own_places(shape: Shape, a: (Size, Size), b: (Size, Size)) {
+  spec side = 1 << (shape.row_bits + shape.column_bits)
+  spec coarse_a = (a.0 >> shape.row_bits, a.1 >> shape.column_bits)
+  spec coarse_b = (b.0 >> shape.row_bits, b.1 >> shape.column_bits)
+  spec tile = shape.tile_number(coarse_a.0, coarse_a.1)
+  spec cell = shape.cell_number(a.0, a.1)
+  spec same_tile = tile == shape.tile_number(coarse_b.0, coarse_b.1)
+  spec same_cell = cell == shape.cell_number(b.0, b.1)
+
+  require a.0 < side, a.1 < side, b.0 < side, b.1 < side
+
+  claim tile < side and cell < side
+  claim if same_tile and same_cell { a == b } by {
+    prove if same_tile { coarse_a == coarse_b } by { cases shape.row_bits }
+    prove if same_cell {
+      (a.0 & (shape.height() - 1)) == (b.0 & (shape.height() - 1))
+        and (a.1 & (shape.width() - 1)) == (b.1 & (shape.width() - 1))
+    } by {
+      cases shape.column_bits
+    }
+  }
+}
