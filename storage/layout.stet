@@ -1,0 +1,68 @@
+// A region's tiles in one shape, and the blocks that hold them. Areas here count from the region's
+// corner, and a buffer starts with its area's first cell.
+import ./buffer { Pitch, copy_cells }
+import ./disk { Block, Disk }
+import ./geometry { Area, Shape }
+
+pub type Layout { pub readonly shape: Shape, blocks: List<Block?> }
+
+pub fn Layout.new(shape: Shape) -> Layout {
+  Layout { shape, blocks: List<Block?>.filled(1 << shape.side_bits(), none) }
+}
+
+// The block of the tile at this row and column of tiles, if it has one.
+pub fn Layout.block_at(self, row: Size, column: Size) -> Block? {
+  @blocks[@shape.tile_number(row, column)]
+}
+
+// Copies out the cells whose tiles have blocks, and leaves the rest of `out` as it was.
+pub fn Layout.read(self, edit disk: Disk, area: Area, edit out: [u8], pitch: Pitch) {
+  tiles = @shape.touching(area)
+  tile_pitch = @tile_pitch(pitch.cell_size)
+  for row in tiles.top..tiles.bottom {
+    for column in tiles.left..tiles.right {
+      block = @block_at(row, column) else continue
+      tile = @shape.cells_at(row, column)
+      part = tile.overlap(area)
+      disk.read(block, bytes => {
+        source = bytes[tile_pitch.offset(tile, part)..]
+        copy_cells(edit out[pitch.offset(area, part)..], pitch, source, tile_pitch, part)
+      })
+    }
+  }
+}
+
+// Writes each tile once. A tile is read first only if it has old cells that have to be kept.
+pub fn Layout.write(edit self, edit disk: Disk, area: Area, cells: [u8], pitch: Pitch) {
+  tiles = @shape.touching(area)
+  tile_pitch = @tile_pitch(pitch.cell_size)
+  for row in tiles.top..tiles.bottom {
+    for column in tiles.left..tiles.right {
+      tile = @shape.cells_at(row, column)
+      part = tile.overlap(area)
+      existing = @block_at(row, column)
+      block = existing else @allocate(edit disk, row, column)
+      keeps_cells = existing is not none and part != tile
+      edit bytes = if keeps_cells { disk.update(block) } else { disk.overwrite(block) }
+      source = cells[pitch.offset(area, part)..]
+      copy_cells(edit bytes[tile_pitch.offset(tile, part)..], tile_pitch, source, pitch, part)
+    }
+  }
+}
+
+// Gives every block back to the disk.
+pub fn Layout.release(take self, edit disk: Disk) {
+  for slot in @blocks {
+    if slot is some(block) { disk.release(block) }
+  }
+}
+
+fn Layout.allocate(edit self, edit disk: Disk, row: Size, column: Size) -> Block {
+  block = disk.allocate()
+  @blocks[@shape.tile_number(row, column)] = block
+  block
+}
+
+fn Layout.tile_pitch(self, cell_size: Size) -> Pitch {
+  Pitch { cell_size, row_size: @shape.width() * cell_size }
+}
