@@ -30,6 +30,16 @@ pub fn Area.overlap(self, other: Area) -> Area {
   }
 }
 
+// The same cells, counted from the corner of an area that holds them.
+pub fn Area.within(self, outer: Area) -> Area {
+  Area {
+    top: @top - outer.top,
+    left: @left - outer.left,
+    bottom: @bottom - outer.top,
+    right: @right - outer.left,
+  }
+}
+
 pub spec fn Area.has(self, row: Int, column: Int) -> Bool {
   @top <= row < @bottom and @left <= column < @right
 }
@@ -83,6 +93,27 @@ pub fn Shape.tile_number(self, row: Size, column: Size) -> Size { (row << @row_b
 // Where a cell is within its tile, whose cells are stored row by row.
 pub fn Shape.cell_number(self, row: Size, column: Size) -> Size {
   ((row & (@height() - 1)) << @column_bits) + (column & (@width() - 1))
+}
+
+// The tile heights that suit a grid, as logarithms, with both ends included.
+pub data ShapeRange { flattest: Bits, tallest: Bits } where flattest <= tallest
+
+// Leaves out tiles that are at least twice as wide or as high as the grid, since most of each block
+// would be wasted. If that leaves none, it returns the tiles that hold the whole grid.
+pub fn shapes_for(side_bits: Bits, height: Size, width: Size) -> ShapeRange {
+  claim result.tallest <= side_bits
+
+  by_height = min(bits_to_hold(height), side_bits)
+  by_width = side_bits - min(bits_to_hold(width), side_bits)
+  ShapeRange { flattest: min(by_height, by_width), tallest: max(by_height, by_width) }
+}
+
+pub fn ShapeRange.squarest(self, side_bits: Bits) -> Shape {
+  tile_shape(side_bits, (side_bits / 2).clamp(@flattest, @tallest))
+}
+
+fn bits_to_hold(count: Size) -> Size {
+  if count == 0 { 0 } else { u64(count - 1).bit_width() }
 }
 
 // Two cells of a region never share a place, and each place is inside the region's tiles.

@@ -24,3 +24,20 @@ test "in every shape, a region's cells fill its tiles exactly" {
 
   expect places.sorted() == List.filled_by(side * side, n => (n / side, n % side))
 }
+
+// The height and width of the tiles that a grid starts with, if a tile has 512 cells.
+fn first_tile(height: Size, width: Size) -> (Int, Int) {
+  shape = shapes_for(9, height, width).squarest(9)
+  (shape.height(), shape.width())
+}
+
+test first_tile {
+  10_000, 10_000 => (16, 32)
+  10_000, 1      => (512, 1)
+  10_000, 4      => (128, 4)
+  10_000, 5      => (64, 8)
+  1, 10_000      => (1, 512)
+  2, 100         => (4, 128)
+  3, 3           => (16, 32)
+  0, 0           => (16, 32)
+}

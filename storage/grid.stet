@@ -1,0 +1,69 @@
+// One file: a sparse set of regions. It splits each request among them.
+import ./buffer { Pitch }
+import ./disk { Disk }
+import ./geometry { Area, Bits, Shape, shapes_for }
+import ./layout { Layout }
+
+pub type Grid {
+  pub readonly height: Size,
+  pub readonly width: Size,
+  pub readonly cell_size: Size,
+  side_bits: Bits,
+  // The key is a row and column of regions. A region is added when it's first written to.
+  regions: Map<(Size, Size), Layout> = Map(),
+}
+
+// The part of a request that falls in one region.
+data Piece { key: (Size, Size), area: Area, offset: Size }
+
+pub fn Grid.new(height: Size, width: Size, cell_size: Size, block_size: Size) -> Grid {
+  require 1 <= cell_size <= block_size
+
+  Grid { height, width, cell_size, side_bits: u64(block_size / cell_size).bit_width() - 1 }
+}
+
+// Copies out the cells whose tiles have blocks, so `out` has to start as zeros.
+pub fn Grid.read(edit self, edit disk: Disk, area: Area, edit out: [u8]) {
+  pitch = @pitch(area)
+  split(@region_shape(), area, pitch, piece => {
+    region = @regions.get(piece.key) else return
+    region.read(edit disk, piece.area, edit out[piece.offset..], pitch)
+  })
+}
+
+pub fn Grid.write(edit self, edit disk: Disk, area: Area, cells: [u8]) {
+  pitch = @pitch(area)
+  first_shape = shapes_for(@side_bits, @height, @width).squarest(@side_bits)
+  split(@region_shape(), area, pitch, piece => {
+    edit region = @regions.get_or_insert_by(piece.key, () => Layout.new(first_shape))
+    region.write(edit disk, piece.area, cells[piece.offset..], pitch)
+  })
+}
+
+// Gives every block back to the disk.
+pub fn Grid.release(take self, edit disk: Disk) {
+  for (_, region) in take @regions.into_list() { region.release(edit disk) }
+}
+
+fn Grid.region_shape(self) -> Shape { Shape { row_bits: @side_bits, column_bits: @side_bits } }
+
+fn Grid.pitch(self, area: Area) -> Pitch {
+  Pitch { cell_size: @cell_size, row_size: area.width() * @cell_size }
+}
+
+// Visits each region that an area reaches. A piece's area counts from its region's corner, and its
+// offset is where it starts in the request's buffer.
+fn split(region_shape: Shape, area: Area, pitch: Pitch, visit: fn(Piece)) {
+  keys = region_shape.touching(area)
+  for row in keys.top..keys.bottom {
+    for column in keys.left..keys.right {
+      region = region_shape.cells_at(row, column)
+      part = region.overlap(area)
+      visit(Piece {
+        key: (row, column),
+        area: part.within(region),
+        offset: pitch.offset(area, part),
+      })
+    }
+  }
+}
