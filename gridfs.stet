@@ -16,6 +16,9 @@ pub data Rect { row: Size, column: Size, height: Size, width: Size }
 
 pub data FileInfo { height: Size, width: Size, cell_size: Size }
 
+// A tile's cells, which may reach past the grid's edge, and the block that holds them.
+pub data Tile { rect: Rect, block: Int }
+
 // The blocks that have been read and written so far, and those that hold tiles now.
 pub data Usage { reads: Int, writes: Int, blocks: Int }
 
@@ -26,6 +29,7 @@ pub type Problem =
   | out_of_bounds
   | wrong_buffer_size
   | too_large
+  | would_shrink
 
 Problem is Shown {
   fn text(self) -> Text {
@@ -36,6 +40,7 @@ Problem is Shown {
       :out_of_bounds => "the rectangle isn't inside the grid"
       :wrong_buffer_size => "the buffer's size isn't the rectangle's cells times the cell size"
       :too_large => "the rectangle has more bytes than a list can hold"
+      :would_shrink => "a grid can't be made shorter or narrower"
     }
   }
 }
@@ -61,6 +66,13 @@ pub fn FileSystem.create(edit self, name: Str, height: Size, width: Size, cell_s
 pub fn FileSystem.remove(edit self, name: Str) fails Problem {
   file = @files.swap_remove(name) else fail :no_such_file
   file.release(edit @disk)
+}
+
+// Gives a file a new height and width. The new cells are zeros, and no tile moves.
+pub fn FileSystem.grow(edit self, name: Str, height: Size, width: Size) fails Problem {
+  edit file = @files.get(name) else fail :no_such_file
+  if height < file.height or width < file.width { fail :would_shrink }
+  file.grow(height, width)
 }
 
 pub fn FileSystem.write(edit self, name: Str, rect: Rect, cells: [u8]) fails Problem {
@@ -91,6 +103,15 @@ pub fn FileSystem.names(self) -> List<Text> { @files.keys().sorted() }
 pub fn FileSystem.info(self, name: Str) -> FileInfo? {
   file = try @files.get(name)
   FileInfo { height: file.height, width: file.width, cell_size: file.cell_size }
+}
+
+// Shows where a cell is stored, or returns none if its tile has no block. It costs no transfers.
+pub fn FileSystem.tile_at(self, name: Str, row: Size, column: Size) -> Tile? fails Problem {
+  file = @files.get(name) else fail :no_such_file
+  if row >= file.height or column >= file.width { fail :out_of_bounds }
+  (area, block) = try file.tile_at(row, column)
+  rect = Rect { row: area.top, column: area.left, height: area.height(), width: area.width() }
+  Tile { rect, block }
 }
 
 pub fn FileSystem.usage(self) -> Usage {

@@ -30,14 +30,8 @@ pub fn Area.overlap(self, other: Area) -> Area {
   }
 }
 
-// The same cells, counted from the corner of an area that holds them.
-pub fn Area.within(self, outer: Area) -> Area {
-  Area {
-    top: @top - outer.top,
-    left: @left - outer.left,
-    bottom: @bottom - outer.top,
-    right: @right - outer.left,
-  }
+pub fn Area.moved(self, down: Int, across: Int) -> Area {
+  Area { top: @top + down, left: @left + across, bottom: @bottom + down, right: @right + across }
 }
 
 pub spec fn Area.has(self, row: Int, column: Int) -> Bool {

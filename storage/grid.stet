@@ -1,6 +1,6 @@
 // One file: a sparse set of regions. It splits each request among them.
 import ./buffer { Pitch }
-import ./disk { Disk }
+import ./disk { Block, Disk }
 import ./geometry { Area, Bits, Shape, shapes_for }
 import ./layout { Layout }
 
@@ -40,6 +40,24 @@ pub fn Grid.write(edit self, edit disk: Disk, area: Area, cells: [u8]) {
   })
 }
 
+// A tile's place depends only on its region, and not on the grid's size, so nothing has to move.
+pub fn Grid.grow(edit self, height: Size, width: Size) {
+  require height >= @height, width >= @width
+
+  claim identical(self, Grid { ..old self, height, width })
+
+  @height = height
+  @width = width
+}
+
+// The cells and the block of the tile that holds a cell, if that tile has a block.
+pub fn Grid.tile_at(self, row: Size, column: Size) -> (Area, Block)? {
+  key = (row >> @side_bits, column >> @side_bits)
+  corner = @region_shape().cells_at(key.0, key.1)
+  (tile, block) = try (try @regions.get(key)).tile_at(row - corner.top, column - corner.left)
+  (tile.moved(corner.top, corner.left), block)
+}
+
 // Gives every block back to the disk.
 pub fn Grid.release(take self, edit disk: Disk) {
   for (_, region) in take @regions.into_list() { region.release(edit disk) }
@@ -61,7 +79,7 @@ fn split(region_shape: Shape, area: Area, pitch: Pitch, visit: fn(Piece)) {
       part = region.overlap(area)
       visit(Piece {
         key: (row, column),
-        area: part.within(region),
+        area: part.moved(-region.top, -region.left),
         offset: pitch.offset(area, part),
       })
     }

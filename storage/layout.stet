@@ -10,9 +10,10 @@ pub fn Layout.new(shape: Shape) -> Layout {
   Layout { shape, blocks: List<Block?>.filled(1 << shape.side_bits(), none) }
 }
 
-// The block of the tile at this row and column of tiles, if it has one.
-pub fn Layout.block_at(self, row: Size, column: Size) -> Block? {
-  @blocks[@shape.tile_number(row, column)]
+// The cells and the block of the tile that holds a cell, if that tile has a block.
+pub fn Layout.tile_at(self, cell_row: Size, cell_column: Size) -> (Area, Block)? {
+  (row, column) = (cell_row >> @shape.row_bits, cell_column >> @shape.column_bits)
+  (@shape.cells_at(row, column), try @block_at(row, column))
 }
 
 // Copies out the cells whose tiles have blocks, and leaves the rest of `out` as it was.
@@ -55,6 +56,11 @@ pub fn Layout.release(take self, edit disk: Disk) {
   for slot in @blocks {
     if slot is some(block) { disk.release(block) }
   }
+}
+
+// The block of the tile at this row and column of tiles, if it has one.
+fn Layout.block_at(self, row: Size, column: Size) -> Block? {
+  @blocks[@shape.tile_number(row, column)]
 }
 
 fn Layout.allocate(edit self, edit disk: Disk, row: Size, column: Size) -> Block {

@@ -42,6 +42,9 @@ test "a refused call says why, and changes nothing" {
   usage = fs.usage()
   expect fs.create("a", 1, 1, 1) fails :already_exists
   expect fs.create("b", 1, 1, each(0, 9)) fails :bad_cell_size
+  expect fs.grow("a", 9, 20) fails :would_shrink
+  expect fs.grow("a", 20, 8) fails :would_shrink
+  expect fs.tile_at("a", 10, 0) fails :out_of_bounds
   expect fs.remove("b") fails :no_such_file
   expect fs.read("b", rect(0, 0, 1, 1)) fails :no_such_file
   expect fs.read(
@@ -64,4 +67,14 @@ test "a file that takes over a removed file's blocks doesn't show its data" {
   fs.create("a", height: 2, width: 2, cell_size: 2)
   fs.write("a", rect(1, 0, 1, 1), [9, 9])
   expect fs.read("a", rect(0, 0, 2, 2)) == [0, 0, 0, 0, 9, 9, 0, 0]
+}
+
+test "growing adds zeros, and leaves a tile where it was" {
+  var fs = with_sample()
+  (tile, usage) = (fs.tile_at("a", 4, 4), fs.usage())
+  expect tile?.rect == rect(4, 4, 2, 2) and fs.tile_at("a", 9, 8) is none
+
+  fs.grow("a", 1000, 2000)
+  expect fs.tile_at("a", 4, 4) == tile and fs.usage() == usage
+  expect fs.read("a", rect(4, 4, 1, 1996)) == [7, 8] + List.filled(3990, u8(0))
 }

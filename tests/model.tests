@@ -1,0 +1,117 @@
+// Compares the file system with a plain map of the cells that were written.
+import gridfs { FileSystem, Rect, Tile }
+import random
+
+data PlainFile {
+  name: Text,
+  height: Size,
+  width: Size,
+  cell_size: Size,
+  cells: Map<(Int, Int), List<u8>> = Map(),
+}
+
+fn cells_of(rect: Rect) -> List<(Int, Int)> {
+  List.filled_by(
+    rect.height * rect.width,
+    n => (rect.row + n / rect.width, rect.column + n % rect.width),
+  )
+}
+
+fn PlainFile.whole(self) -> Rect { Rect { row: 0, column: 0, height: @height, width: @width } }
+
+fn PlainFile.read(self, rect: Rect) -> List<u8> {
+  var bytes = List<u8>()
+  for cell in cells_of(rect) {
+    if @cells.get(cell) is some(value) { bytes.extend(value) } else { bytes.grow_by(@cell_size, 0) }
+  }
+
+  bytes
+}
+
+// Runs of requests in one direction are what make regions change shape.
+type Habit = across | down | anywhere
+
+fn PlainFile.random_rect(self, edit rng: random.Rng, habit: Habit) -> Rect {
+  (row, column) = (rng.below(@height), rng.below(@width))
+  match habit {
+    :across => Rect { ..@whole(), row, height: 1 }
+    :down => Rect { ..@whole(), column, width: 1 }
+    :anywhere => Rect {
+      row,
+      column,
+      height: rng.below(min(@height - row, 9) + 1),
+      width: rng.below(min(@width - column, 9) + 1),
+    }
+  }
+}
+
+fn random_file(edit fs: FileSystem, edit rng: random.Rng, name: Str) -> PlainFile {
+  file = PlainFile {
+    name,
+    height: 1 + rng.below(20),
+    width: 1 + rng.below(20),
+    cell_size: 1 + rng.below(4),
+  }
+
+  fs.create(name, file.height, file.width, file.cell_size)
+  file
+}
+
+// Finding tiles from the written cells alone leaves out any that has no reason to exist.
+fn written_tiles(fs: FileSystem, file: PlainFile) -> List<Tile> {
+  file.cells.map((cell, _) => {
+    fs.tile_at(file.name, cell.0, cell.1) else panic("a written cell has a block")
+  })
+}
+
+fn take_random_step(edit fs: FileSystem, edit file: PlainFile, edit rng: random.Rng, habit: Habit) {
+  rect = file.random_rect(edit rng, habit)
+  match rng.below(40) {
+    0 => {
+      fs.remove(file.name)
+      file = random_file(edit fs, edit rng, file.name)
+    }
+    1 | 2 => {
+      (tiles, usage) = (written_tiles(fs, file), fs.usage())
+      file.height += rng.below(4)
+      file.width += rng.below(4)
+      fs.grow(file.name, file.height, file.width)
+      expect written_tiles(fs, file) == tiles and fs.usage() == usage
+    }
+    3..=14 => {
+      bytes = List.filled_by(rect.height * rect.width * file.cell_size, _ => u8(rng.below(256)))
+      fs.write(file.name, rect, bytes)
+      for n, cell in cells_of(rect) { file.cells[cell] = copy bytes.chunk(n, file.cell_size) }
+    }
+    15..=25 => {
+      var bytes = List.filled(rect.height * rect.width * file.cell_size, u8(0xee))
+      fs.read_into(file.name, rect, edit bytes)
+      expect bytes == file.read(rect)
+    }
+    else => expect fs.read(file.name, rect) == file.read(rect)
+  }
+}
+
+type SmallBlock = Int where 4 <= it <= 40
+
+test "two files agree with plain maps, and hold no block that they didn't write" (
+  seed: u32,
+  block_size: SmallBlock,
+) {
+  var rng = random.new(seed), fs = FileSystem.new(block_size), habit = Habit.anywhere
+  var files: List<PlainFile> = [
+    random_file(edit fs, edit rng, "a"),
+    random_file(edit fs, edit rng, "b"),
+  ]
+  for _ in 0..150 {
+    if rng.below(20) == 0 { habit = Habit.all[rng.below(3)] }
+    take_random_step(edit fs, edit files[rng.below(2)], edit rng, habit)
+
+    blocks = files.flat_map(file => written_tiles(fs, file).map(tile => tile.block))
+    expect Set.of(blocks).size == fs.usage().blocks
+  }
+
+  for file in files {
+    expect fs.read(file.name, file.whole()) == file.read(file.whole())
+  }
+}
