@@ -71,6 +71,15 @@ pub fn Shape.touching(self, cells: Area) -> Area {
   }
 }
 
+// The rows and columns of the coarser grid that these cells fill completely, if there are any.
+pub fn Shape.covered_by(self, cells: Area) -> Area? {
+  top = (cells.top + @height() - 1) >> @row_bits
+  left = (cells.left + @width() - 1) >> @column_bits
+  bottom = cells.bottom >> @row_bits
+  right = cells.right >> @column_bits
+  if top < bottom and left < right { Area { top, left, bottom, right } } else { none }
+}
+
 // The cells at a row and column of the coarser grid.
 pub fn Shape.cells_at(self, row: Size, column: Size) -> Area {
   Area {

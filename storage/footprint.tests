@@ -1,0 +1,44 @@
+import random
+import ./buffer { Pitch }
+import ./disk { Disk }
+import ./layout { Layout }
+
+// Lengths of every magnitude are equally likely, so that regions stay partly empty for a while.
+fn random_span(edit rng: random.Rng, side_bits: Bits) -> (Size, Size) {
+  length = 1 + rng.below(1 << rng.below(side_bits + 1))
+  start = rng.below((1 << side_bits) - length + 1)
+  (start, start + length)
+}
+
+// A side of 2^8 gives rows of tiles that are shorter than a word, as long as one, and longer.
+test "the predicted costs are those of a real layout in each shape" (seed: u32) {
+  side_bits = each(0, 1, 3, 8)
+  shape = tile_shape(side_bits, each(0..=side_bits))
+  var rng = random.new(seed), footprint = Footprint.new(side_bits)
+  var disk = Disk.new(1 << side_bits), layout = Layout.new(shape)
+  for _ in 0..20 {
+    (top, bottom) = random_span(edit rng, side_bits)
+    (left, right) = random_span(edit rng, side_bits)
+    area = Area { top, left, bottom, right }
+    pitch = Pitch { cell_size: 1, row_size: area.width() }
+    var cells = List.filled(area.height() * area.width(), u8(0))
+
+    before = disk.transfers()
+    if rng.below(2) == 0 {
+      layout.read(edit disk, area, edit cells, pitch)
+      expect disk.transfers() - before == footprint.read_cost(shape, area)
+    } else {
+      layout.write(edit disk, area, cells, pitch)
+      expect disk.transfers() - before == footprint.write_cost(shape, area)
+      footprint.mark(area)
+    }
+
+    expect footprint.blocks(shape) == disk.blocks_in_use()
+  }
+}
+
+test "one row touches as many tiles as a tile has rows" {
+  var footprint = Footprint.new(9)
+  footprint.mark(Area { top: 77, left: 0, bottom: 78, right: 512 })
+  expect footprint.counts == [1, 2, 4, 8, 16, 32, 64, 128, 256, 512]
+}
