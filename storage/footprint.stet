@@ -34,6 +34,13 @@ pub fn Footprint.mark(edit self, area: Area) {
 // The blocks that the region would take in this shape.
 pub fn Footprint.blocks(self, shape: Shape) -> Size { @counts[shape.row_bits] }
 
+// Whether any cell has been written in the tile at this row and column of tiles.
+pub fn Footprint.has(self, shape: Shape, row: Size, column: Size) -> Bool {
+  number = shape.tile_number(row, column)
+  word = @words[shape.row_bits * words_per_shape(@side_bits) + (number >> 6)]
+  ((word >> (number & 63)) & 1) == 1
+}
+
 // The transfers that `Layout.read` would make.
 pub fn Footprint.read_cost(self, shape: Shape, area: Area) -> Size {
   @blocks_among(shape, shape.touching(area))

@@ -90,6 +90,12 @@ pub fn Shape.cells_at(self, row: Size, column: Size) -> Area {
   }
 }
 
+// The smallest rectangle that's made of whole tiles in both shapes. Each tile of one shape there
+// overlaps each tile of the other, so a patch is the least that can be reshaped by itself.
+pub fn patch_shape(a: Shape, b: Shape) -> Shape {
+  Shape { row_bits: max(a.row_bits, b.row_bits), column_bits: max(a.column_bits, b.column_bits) }
+}
+
 // Numbers a region's tiles row by row. A region has as many tiles across as a tile has rows.
 pub fn Shape.tile_number(self, row: Size, column: Size) -> Size { (row << @row_bits) + column }
 

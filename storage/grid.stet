@@ -2,7 +2,7 @@
 import ./buffer { Pitch }
 import ./disk { Block, Disk }
 import ./geometry { Area, Bits, Shape, shapes_for }
-import ./layout { Layout }
+import ./region { Region }
 
 pub type Grid {
   pub readonly height: Size,
@@ -10,7 +10,7 @@ pub type Grid {
   pub readonly cell_size: Size,
   side_bits: Bits,
   // The key is a row and column of regions. A region is added when it's first written to.
-  regions: Map<(Size, Size), Layout> = Map(),
+  regions: Map<(Size, Size), Region> = Map(),
 }
 
 // The part of a request that falls in one region.
@@ -35,7 +35,7 @@ pub fn Grid.write(edit self, edit disk: Disk, area: Area, cells: [u8]) {
   pitch = @pitch(area)
   first_shape = shapes_for(@side_bits, @height, @width).squarest(@side_bits)
   split(@region_shape(), area, pitch, piece => {
-    edit region = @regions.get_or_insert_by(piece.key, () => Layout.new(first_shape))
+    edit region = @regions.get_or_insert_by(piece.key, () => Region.new(first_shape))
     region.write(edit disk, piece.area, cells[piece.offset..], pitch)
   })
 }

@@ -4,10 +4,23 @@ import ./buffer { Pitch, copy_cells }
 import ./disk { Block, Disk }
 import ./geometry { Area, Shape }
 
-pub type Layout { pub readonly shape: Shape, blocks: List<Block?> }
+pub type Layout { pub readonly shape: Shape, blocks: List<Block?>, block_count: Size = 0 }
 
 pub fn Layout.new(shape: Shape) -> Layout {
   Layout { shape, blocks: List<Block?>.filled(1 << shape.side_bits(), none) }
+}
+
+pub fn Layout.is_empty(self) -> Bool { @block_count == 0 }
+
+pub fn Layout.has_tiles_in(self, area: Area) -> Bool {
+  tiles = @shape.touching(area)
+  for row in tiles.top..tiles.bottom {
+    for column in tiles.left..tiles.right {
+      if @block_at(row, column) is not none { return true }
+    }
+  }
+
+  false
 }
 
 // The cells and the block of the tile that holds a cell, if that tile has a block.
@@ -51,6 +64,64 @@ pub fn Layout.write(edit self, edit disk: Disk, area: Area, cells: [u8], pitch: 
   }
 }
 
+// Moves a patch's cells into another layout. That reads each old tile once, and writes once each
+// new tile that `is_written` names by its row and column.
+pub fn Layout.move_patch(
+  edit self,
+  edit target: Layout,
+  edit disk: Disk,
+  patch: Area,
+  cell_size: Size,
+  is_written: fn(Size, Size) -> Bool,
+) {
+  staged = @take_tiles(edit disk, patch)
+  (old_pitch, new_pitch) = (@tile_pitch(cell_size), target.tile_pitch(cell_size))
+  tiles = target.shape.touching(patch)
+  for row in tiles.top..tiles.bottom {
+    for column in tiles.left..tiles.right {
+      if not is_written(row, column) { continue }
+      new_tile = target.shape.cells_at(row, column)
+      block = target.allocate(edit disk, row, column)
+      edit bytes = disk.overwrite(block)
+      for index, old_tile in staged.tiles {
+        part = old_tile.overlap(new_tile)
+        source = staged.bytes[index * staged.spacing + old_pitch.offset(old_tile, part)..]
+        copy_cells(
+          edit bytes[new_pitch.offset(new_tile, part)..],
+          new_pitch,
+          source,
+          old_pitch,
+          part,
+        )
+      }
+    }
+  }
+}
+
+// Tiles that have been read into memory. Each one's bytes start `spacing` after the last one's.
+data Staged { tiles: List<Area> = [], bytes: List<u8> = [], spacing: Size }
+
+// Reads an area's tiles and frees their blocks, so that the tiles which replace them can use those.
+fn Layout.take_tiles(edit self, edit disk: Disk, area: Area) -> Staged {
+  // Without the gap, the same cell of every tile would compete for one set of the processor's
+  // cache.
+  gap = 64
+  var staged = Staged { spacing: disk.block_size + gap }
+  tiles = @shape.touching(area)
+  for row in tiles.top..tiles.bottom {
+    for column in tiles.left..tiles.right {
+      block = @blocks[@shape.tile_number(row, column)].take() else continue
+      disk.read(block, bytes => staged.bytes.extend(bytes))
+      staged.bytes.grow_by(gap, 0)
+      staged.tiles.push(@shape.cells_at(row, column))
+      disk.release(block)
+      @block_count -= 1
+    }
+  }
+
+  staged
+}
+
 // Gives every block back to the disk.
 pub fn Layout.release(take self, edit disk: Disk) {
   for slot in @blocks {
@@ -66,6 +137,7 @@ fn Layout.block_at(self, row: Size, column: Size) -> Block? {
 fn Layout.allocate(edit self, edit disk: Disk, row: Size, column: Size) -> Block {
   block = disk.allocate()
   @blocks[@shape.tile_number(row, column)] = block
+  @block_count += 1
   block
 }
 
