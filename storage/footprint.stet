@@ -53,6 +53,11 @@ pub fn Footprint.write_cost(self, shape: Shape, area: Area) -> Size {
   touched.height() * touched.width() + @blocks_among(shape, touched) - replaced
 }
 
+// The transfers that a reshape would make: a read for each old tile, and a write for each new one.
+pub fn Footprint.reshape_cost(self, current: Shape, target: Shape) -> Size {
+  @blocks(current) + @blocks(target)
+}
+
 fn Footprint.blocks_among(self, shape: Shape, tiles: Area) -> Size {
   if @is_full(shape) { return tiles.height() * tiles.width() }
   var count = 0

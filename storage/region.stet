@@ -54,11 +54,6 @@ pub fn Region.write(edit self, edit disk: Disk, area: Area, cells: [u8], pitch: 
   @footprint.mark(area)
 }
 
-// The transfers that it would take to reshape the region, starting now.
-pub fn Region.reshape_cost(self, shape: Shape) -> Size {
-  @footprint.blocks(@layout.shape) + @footprint.blocks(shape)
-}
-
 pub fn Region.begin_reshape(edit self, shape: Shape) {
   require not @is_reshaping(), not @layout.is_empty()
 

@@ -31,7 +31,7 @@ test "a reshape keeps every cell at every step, and costs what was predicted" (
   trial.write(first.area())
   trial.write(second.area())
 
-  predicted = trial.region.reshape_cost(target)
+  predicted = trial.region.footprint.reshape_cost(shape_of(start), target)
   trial.region.begin_reshape(target)
   for step in midway {
     match step {
