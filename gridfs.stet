@@ -1,6 +1,8 @@
 // A file system whose files are grids of fixed-size cells, kept on a simulated disk.
 //
 // Calls read and write rectangles. A rectangle's bytes go row by row, with nothing between them.
+// Cells are stored in tiles, one to a block. Each region of a grid changes the shape of its tiles
+// when its recent requests would have saved more transfers than the change costs.
 
 pub module
 
@@ -16,10 +18,13 @@ pub data Rect { row: Size, column: Size, height: Size, width: Size }
 
 pub data FileInfo { height: Size, width: Size, cell_size: Size }
 
+pub type Reshaping = grid.Reshaping
+
 // A tile's cells, which may reach past the grid's edge, and the block that holds them.
 pub data Tile { rect: Rect, block: Int }
 
-// The blocks that have been read and written so far, and those that hold tiles now.
+// The blocks that have been read and written so far, by requests and by reshaping, and the blocks
+// that hold tiles now.
 pub data Usage { reads: Int, writes: Int, blocks: Int }
 
 pub type Problem =
@@ -81,7 +86,8 @@ pub fn FileSystem.write(edit self, name: Str, rect: Rect, cells: [u8]) fails Pro
   if rect.area() is some(area) { file.write(edit @disk, area, cells) }
 }
 
-// Returns the last values written, with zeros elsewhere.
+// Returns the last values written, with zeros elsewhere. Like a write, it may go on to reshape a
+// patch of each region that it reached.
 pub fn FileSystem.read(edit self, name: Str, rect: Rect) -> List<u8> fails Problem {
   edit file = @files.get(name) else fail :no_such_file
   var cells = List.filled(buffer_size(file, rect), u8(0))
@@ -97,6 +103,13 @@ pub fn FileSystem.read_into(edit self, name: Str, rect: Rect, edit cells: [u8]) 
   if rect.area() is some(area) { file.read(edit @disk, area, edit cells) }
 }
 
+// Completes a file's unfinished reshapes, for a caller that has time to spare. Otherwise, each one
+// advances with the requests that reach its region.
+pub fn FileSystem.finish_reshaping(edit self, name: Str) fails Problem {
+  edit file = @files.get(name) else fail :no_such_file
+  file.finish_reshaping(edit @disk)
+}
+
 // The files' names, sorted.
 pub fn FileSystem.names(self) -> List<Text> { @files.keys().sorted() }
 
@@ -104,6 +117,9 @@ pub fn FileSystem.info(self, name: Str) -> FileInfo? {
   file = try @files.get(name)
   FileInfo { height: file.height, width: file.width, cell_size: file.cell_size }
 }
+
+// Adds up a file's reshapes, which takes a look at each of its regions.
+pub fn FileSystem.reshaping(self, name: Str) -> Reshaping? { (try @files.get(name)).reshaping() }
 
 // Shows where a cell is stored, or returns none if its tile has no block. It costs no transfers.
 pub fn FileSystem.tile_at(self, name: Str, row: Size, column: Size) -> Tile? fails Problem {

@@ -1,7 +1,7 @@
 // One file: a sparse set of regions. It splits each request among them.
 import ./buffer { Pitch }
 import ./disk { Block, Disk }
-import ./geometry { Area, Bits, Shape, shapes_for }
+import ./geometry { Area, Bits, Shape, ShapeRange, shapes_for }
 import ./region { Region }
 
 pub type Grid {
@@ -12,6 +12,10 @@ pub type Grid {
   // The key is a row and column of regions. A region is added when it's first written to.
   regions: Map<(Size, Size), Region> = Map(),
 }
+
+// How many reshapes have begun, how many of those are still under way, and the transfers that
+// they've all made.
+pub data Reshaping { begun: Int = 0, unfinished: Int = 0, transfers: Int = 0 }
 
 // The part of a request that falls in one region.
 data Piece { key: (Size, Size), area: Area, offset: Size }
@@ -26,18 +30,39 @@ pub fn Grid.new(height: Size, width: Size, cell_size: Size, block_size: Size) ->
 pub fn Grid.read(edit self, edit disk: Disk, area: Area, edit out: [u8]) {
   pitch = @pitch(area)
   split(@region_shape(), area, pitch, piece => {
-    region = @regions.get(piece.key) else return
+    allowed = @shapes_at(piece.key)
+    edit region = @regions.get(piece.key) else return
     region.read(edit disk, piece.area, edit out[piece.offset..], pitch)
+    region.adapt(edit disk, pitch.cell_size, allowed)
   })
 }
 
 pub fn Grid.write(edit self, edit disk: Disk, area: Area, cells: [u8]) {
-  pitch = @pitch(area)
-  first_shape = shapes_for(@side_bits, @height, @width).squarest(@side_bits)
+  (pitch, side_bits) = (@pitch(area), @side_bits)
   split(@region_shape(), area, pitch, piece => {
-    edit region = @regions.get_or_insert_by(piece.key, () => Region.new(first_shape))
+    allowed = @shapes_at(piece.key)
+    edit region =
+      @regions.get_or_insert_by(piece.key, () => Region.new(allowed.squarest(side_bits)))
     region.write(edit disk, piece.area, cells[piece.offset..], pitch)
+    region.adapt(edit disk, pitch.cell_size, allowed)
   })
+}
+
+pub fn Grid.finish_reshaping(edit self, edit disk: Disk) {
+  for at in 0..@regions.size {
+    @regions.value_at(at).finish_reshaping(edit disk, @cell_size)
+  }
+}
+
+pub fn Grid.reshaping(self) -> Reshaping {
+  var total = Reshaping {}
+  for _, region in @regions {
+    total.begun += region.reshapes
+    total.unfinished += Int(region.is_reshaping())
+    total.transfers += region.reshape_transfers
+  }
+
+  total
 }
 
 // A tile's place depends only on its region, and not on the grid's size, so nothing has to move.
@@ -64,6 +89,11 @@ pub fn Grid.release(take self, edit disk: Disk) {
 }
 
 fn Grid.region_shape(self) -> Shape { Shape { row_bits: @side_bits, column_bits: @side_bits } }
+
+// A region at the grid's edge may hold only a thin strip, and its tiles should suit that.
+fn Grid.shapes_at(self, key: (Size, Size)) -> ShapeRange {
+  shapes_for(@side_bits, @height - (key.0 << @side_bits), @width - (key.1 << @side_bits))
+}
 
 fn Grid.pitch(self, area: Area) -> Pitch {
   Pitch { cell_size: @cell_size, row_size: area.width() * @cell_size }

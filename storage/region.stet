@@ -7,13 +7,15 @@
 import ./buffer { Pitch }
 import ./disk { Block, Disk }
 import ./footprint { Footprint }
-import ./geometry { Area, Shape, patch_shape }
+import ./geometry { Area, Shape, ShapeRange, patch_shape }
 import ./layout { Layout }
+import ./ledger { Access, Ledger }
 
 pub type Region {
   layout: Layout,
   leaving: Leaving? = none,
   footprint: Footprint,
+  ledger: Ledger,
   // How many reshapes have begun, and the transfers that they've made.
   pub readonly reshapes: Int = 0,
   pub readonly reshape_transfers: Int = 0,
@@ -24,7 +26,12 @@ pub type Region {
 data Leaving { layout: Layout, next_patch: Size = 0 }
 
 pub fn Region.new(shape: Shape) -> Region {
-  Region { layout: Layout.new(shape), footprint: Footprint.new(shape.side_bits()) }
+  side_bits = shape.side_bits()
+  Region {
+    layout: Layout.new(shape),
+    footprint: Footprint.new(side_bits),
+    ledger: Ledger.new(side_bits),
+  }
 }
 
 pub fn Region.is_reshaping(self) -> Bool { @leaving is not none }
@@ -35,12 +42,14 @@ pub fn Region.tile_at(self, row: Size, column: Size) -> (Area, Block)? {
 }
 
 // Copies out the cells whose tiles have blocks, and leaves the rest of `out` as it was.
-pub fn Region.read(self, edit disk: Disk, area: Area, edit out: [u8], pitch: Pitch) {
+pub fn Region.read(edit self, edit disk: Disk, area: Area, edit out: [u8], pitch: Pitch) {
+  @record(:read, area)
   @layout.read(edit disk, area, edit out, pitch)
   if @leaving is some(leaving) { leaving.layout.read(edit disk, area, edit out, pitch) }
 }
 
 pub fn Region.write(edit self, edit disk: Disk, area: Area, cells: [u8], pitch: Pitch) {
+  @record(:write, area)
   if @patch_shape() is some(shape) {
     patches = shape.touching(area)
     for row in patches.top..patches.bottom {
@@ -54,15 +63,40 @@ pub fn Region.write(edit self, edit disk: Disk, area: Area, cells: [u8], pitch: 
   @footprint.mark(area)
 }
 
-pub fn Region.begin_reshape(edit self, shape: Shape) {
+// Begins a reshape if the ledger justifies one, and takes the next step of one that's under way.
+pub fn Region.adapt(edit self, edit disk: Disk, cell_size: Size, allowed: ShapeRange) {
+  if not @is_reshaping() {
+    @begin_reshape(@ledger.choose(@footprint, @layout.shape, allowed) else return)
+  }
+
+  @advance(edit disk, cell_size)
+}
+
+pub fn Region.finish_reshaping(edit self, edit disk: Disk, cell_size: Size) {
+  while @is_reshaping() { @advance(edit disk, cell_size) }
+}
+
+// Gives every block back to the disk.
+pub fn Region.release(take self, edit disk: Disk) {
+  @layout.release(edit disk)
+  if take @leaving is some(leaving) { leaving.layout.release(edit disk) }
+}
+
+// A request that comes midway isn't recorded, since its cost is that of neither shape.
+fn Region.record(edit self, access: Access, area: Area) {
+  if not @is_reshaping() { @ledger.record(@footprint, @layout.shape, access, area) }
+}
+
+fn Region.begin_reshape(edit self, shape: Shape) {
   require not @is_reshaping(), not @layout.is_empty()
 
+  @ledger.adopt(shape)
   @leaving = Leaving { layout: replace(edit @layout, Layout.new(shape)) }
   @reshapes += 1
 }
 
 // Moves the next patch that has any tiles, if the region is being reshaped.
-pub fn Region.advance(edit self, edit disk: Disk, cell_size: Size) {
+fn Region.advance(edit self, edit disk: Disk, cell_size: Size) {
   shape = @patch_shape() else return
   side = 1 << @layout.shape.side_bits()
   across = side / shape.width()
@@ -77,12 +111,6 @@ pub fn Region.advance(edit self, edit disk: Disk, cell_size: Size) {
   }
 
   panic("a layout that's being emptied has a tile left")
-}
-
-// Gives every block back to the disk.
-pub fn Region.release(take self, edit disk: Disk) {
-  @layout.release(edit disk)
-  if take @leaving is some(leaving) { leaving.layout.release(edit disk) }
 }
 
 fn Region.patch_shape(self) -> Shape? { patch_shape((try @leaving).layout.shape, @layout.shape) }

@@ -43,7 +43,7 @@ test "a reshape keeps every cell at every step, and costs what was predicted" (
     trial.check_read(whole_region)
   }
 
-  while trial.region.is_reshaping() { trial.region.advance(edit trial.disk, 1) }
+  trial.region.finish_reshaping(edit trial.disk, 1)
   trial.check_read(whole_region)
   expect trial.region.reshape_transfers == predicted
 

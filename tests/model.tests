@@ -78,12 +78,13 @@ fn take_random_step(edit fs: FileSystem, edit file: PlainFile, edit rng: random.
       fs.grow(file.name, file.height, file.width)
       expect written_tiles(fs, file) == tiles and fs.usage() == usage
     }
-    3..=14 => {
+    3 => fs.finish_reshaping(file.name)
+    4..=15 => {
       bytes = List.filled_by(rect.height * rect.width * file.cell_size, _ => u8(rng.below(256)))
       fs.write(file.name, rect, bytes)
       for n, cell in cells_of(rect) { file.cells[cell] = copy bytes.chunk(n, file.cell_size) }
     }
-    15..=25 => {
+    16..=25 => {
       var bytes = List.filled(rect.height * rect.width * file.cell_size, u8(0xee))
       fs.read_into(file.name, rect, edit bytes)
       expect bytes == file.read(rect)
@@ -92,26 +93,40 @@ fn take_random_step(edit fs: FileSystem, edit file: PlainFile, edit rng: random.
   }
 }
 
-type SmallBlock = Int where 4 <= it <= 40
+type SmallBlock = Int where 4 <= it <= 64
 
-test "two files agree with plain maps, and hold no block that they didn't write" (
-  seed: u32,
-  block_size: SmallBlock,
-) {
-  var rng = random.new(seed), fs = FileSystem.new(block_size), habit = Habit.anywhere
+// Returns how many steps left a region midway through a reshape.
+fn compare_with_plain_maps(seed: u32, block_size: SmallBlock) -> Int {
+  var rng = random.new(seed), fs = FileSystem.new(block_size), habit = Habit.anywhere, midway = 0
   var files: List<PlainFile> = [
     random_file(edit fs, edit rng, "a"),
     random_file(edit fs, edit rng, "b"),
   ]
-  for _ in 0..150 {
-    if rng.below(20) == 0 { habit = Habit.all[rng.below(3)] }
+  for _ in 0..250 {
+    if rng.below(30) == 0 { habit = Habit.all[rng.below(3)] }
     take_random_step(edit fs, edit files[rng.below(2)], edit rng, habit)
 
     blocks = files.flat_map(file => written_tiles(fs, file).map(tile => tile.block))
     expect Set.of(blocks).size == fs.usage().blocks
+    midway += Int(files.any(file => fs.reshaping(file.name)?.unfinished != 0))
   }
 
   for file in files {
     expect fs.read(file.name, file.whole()) == file.read(file.whole())
   }
+
+  midway
+}
+
+test "two files agree with plain maps, and hold no block that they didn't write" (
+  seed: u32,
+  block_size: SmallBlock,
+) {
+  _ = compare_with_plain_maps(seed, block_size)
+}
+
+test "that comparison often catches a region midway through a reshape" {
+  var midway = 0
+  for seed in 0..10 { midway += compare_with_plain_maps(u32(seed), 32) }
+  expect midway > 100
 }
