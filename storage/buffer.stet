@@ -1,5 +1,5 @@
 // Copies rectangles of cells between buffers that store them row by row.
-import ./geometry { Area }
+import ./geometry { Area, Shape }
 
 // How a buffer stores an area: the size of a cell, and the bytes from one row's start to the next.
 pub data Pitch { cell_size: Size, row_size: Size }
@@ -26,15 +26,54 @@ pub inline fn copy_cells(
     return
   }
 
-  // Reading across the grain of a tile moves a cell at a time. With a constant size, each of those
-  // is a load and a store, in place of a call.
-  match run {
-    1 => copy_runs(edit to, to_step, source, source_step, rows, 1)
-    2 => copy_runs(edit to, to_step, source, source_step, rows, 2)
-    4 => copy_runs(edit to, to_step, source, source_step, rows, 4)
-    8 => copy_runs(edit to, to_step, source, source_step, rows, 8)
-    16 => copy_runs(edit to, to_step, source, source_step, rows, 16)
-    else => copy_runs(edit to, to_step, source, source_step, rows, run)
+  specialize(run, size => copy_runs(edit to, to_step, source, source_step, rows, size))
+}
+
+// Copies pieces of one shape, which start `spacing` apart in the source, to the offsets in
+// `places`.
+pub fn scatter_pieces(
+  edit to: [u8],
+  to_pitch: Pitch,
+  places: [Size],
+  source: [u8],
+  source_pitch: Pitch,
+  spacing: Size,
+  piece: Shape,
+) {
+  rows = piece.height()
+  specialize(piece.width() * to_pitch.cell_size, size => {
+    var at = 0
+    if rows == 1 {
+      for place in places {
+        to[place..place + size].copy_from(source[at..at + size])
+        at += spacing
+      }
+    } else {
+      for place in places {
+        copy_runs(
+          edit to[place..],
+          to_pitch.row_size,
+          source[at..],
+          source_pitch.row_size,
+          rows,
+          size,
+        )
+        at += spacing
+      }
+    }
+  })
+}
+
+// Going across the grain of a tile moves a cell at a time. With a constant size, each of those is a
+// load and a store, in place of a call.
+inline fn specialize(size: Size, work: fn(Size)) {
+  match size {
+    1 => work(1)
+    2 => work(2)
+    4 => work(4)
+    8 => work(8)
+    16 => work(16)
+    else => work(size)
   }
 }
 

@@ -1,6 +1,6 @@
 // A region's tiles in one shape, and the blocks that hold them. Areas here count from the region's
 // corner, and a buffer starts with its area's first cell.
-import ./buffer { Pitch, copy_cells }
+import ./buffer { Pitch, copy_cells, scatter_pieces }
 import ./disk { Block, Disk }
 import ./geometry { Area, Shape }
 
@@ -76,24 +76,32 @@ pub fn Layout.move_patch(
 ) {
   staged = @take_tiles(edit disk, patch)
   (old_pitch, new_pitch) = (@tile_pitch(cell_size), target.tile_pitch(cell_size))
+
+  // Each old tile shares one piece with each new tile. A piece's place in the new tile depends only
+  // on which old tile it's from, and its place in the old tile only on which new tile it's for.
+  piece = Shape {
+    row_bits: min(@shape.row_bits, target.shape.row_bits),
+    column_bits: min(@shape.column_bits, target.shape.column_bits),
+  }
+
+  places: List<Size> =
+    staged.tiles.map(tile => target.shape.cell_number(tile.top, tile.left) * cell_size)
   tiles = target.shape.touching(patch)
   for row in tiles.top..tiles.bottom {
     for column in tiles.left..tiles.right {
       if not is_written(row, column) { continue }
-      new_tile = target.shape.cells_at(row, column)
+      tile = target.shape.cells_at(row, column)
+      source = staged.bytes[@shape.cell_number(tile.top, tile.left) * cell_size..]
       block = target.allocate(edit disk, row, column)
-      edit bytes = disk.overwrite(block)
-      for index, old_tile in staged.tiles {
-        part = old_tile.overlap(new_tile)
-        source = staged.bytes[index * staged.spacing + old_pitch.offset(old_tile, part)..]
-        copy_cells(
-          edit bytes[new_pitch.offset(new_tile, part)..],
-          new_pitch,
-          source,
-          old_pitch,
-          part,
-        )
-      }
+      scatter_pieces(
+        edit disk.overwrite(block),
+        new_pitch,
+        places,
+        source,
+        old_pitch,
+        staged.spacing,
+        piece,
+      )
     }
   }
 }
