@@ -62,6 +62,9 @@ pub fn FileSystem.new(block_size: BlockSize = 4096) -> FileSystem {
 // Adds a file of zeros, which takes no blocks until it's written to.
 pub fn FileSystem.create(edit self, name: Str, height: Size, width: Size, cell_size: Size)
     fails Problem {
+  claim succeeds == (not (old @files).has(name) and 1 <= cell_size <= old @disk.block_size)
+  claim if fails { identical(self, old self) }
+
   if @files.has(name) { fail :already_exists }
   if not 1 <= cell_size <= @disk.block_size { fail :bad_cell_size }
   @files[name] = Grid.new(height, width, cell_size, @disk.block_size)
@@ -69,18 +72,37 @@ pub fn FileSystem.create(edit self, name: Str, height: Size, width: Size, cell_s
 
 // Removes a file, and frees its blocks.
 pub fn FileSystem.remove(edit self, name: Str) fails Problem {
+  claim succeeds == (old @files).has(name)
+  claim if fails { identical(self, old self) }
+
   file = @files.swap_remove(name) else fail :no_such_file
   file.release(edit @disk)
 }
 
 // Gives a file a new height and width. The new cells are zeros, and no tile moves.
 pub fn FileSystem.grow(edit self, name: Str, height: Size, width: Size) fails Problem {
+  claim succeeds
+    == ((old @files).get(name) is some(file) and height >= file.height and width >= file.width)
+  claim if fails { identical(self, old self) }
+  claim if succeeds {
+    @files.get(name) is some(file) and file.height == height and file.width == width
+  }
+
+  // No block is touched, and every file has the same tiles in the same blocks.
+  claim identical(@disk, old @disk)
+  claim every other, before in old @files {
+    @files.get(other) is some(after) and after.has_tiles_of(before)
+  }
+
   edit file = @files.get(name) else fail :no_such_file
   if height < file.height or width < file.width { fail :would_shrink }
   file.grow(height, width)
 }
 
 pub fn FileSystem.write(edit self, name: Str, rect: Rect, cells: [u8]) fails Problem {
+  claim succeeds == ((old self).bytes_in(name, rect) is some(size) and size == cells.size)
+  claim if fails { identical(self, old self) }
+
   edit file = @files.get(name) else fail :no_such_file
   if buffer_size(file, rect) != cells.size { fail :wrong_buffer_size }
   if rect.area() is some(area) { file.write(edit @disk, area, cells) }
@@ -89,6 +111,9 @@ pub fn FileSystem.write(edit self, name: Str, rect: Rect, cells: [u8]) fails Pro
 // Returns the last values written, with zeros elsewhere. Like a write, it may go on to reshape a
 // patch of each region that it reached.
 pub fn FileSystem.read(edit self, name: Str, rect: Rect) -> List<u8> fails Problem {
+  claim succeeds == ((old self).bytes_in(name, rect) is some(size) and size <= max_list_size)
+  claim if fails { identical(self, old self) }
+
   edit file = @files.get(name) else fail :no_such_file
   var cells = List.filled(buffer_size(file, rect), u8(0))
   if rect.area() is some(area) { file.read(edit @disk, area, edit cells) }
@@ -97,6 +122,9 @@ pub fn FileSystem.read(edit self, name: Str, rect: Rect) -> List<u8> fails Probl
 
 // The same as `read`, for a caller that reuses a buffer.
 pub fn FileSystem.read_into(edit self, name: Str, rect: Rect, edit cells: [u8]) fails Problem {
+  claim succeeds == ((old self).bytes_in(name, rect) is some(size) and size == old cells.size)
+  claim if fails { identical(self, old self) and cells == old cells }
+
   edit file = @files.get(name) else fail :no_such_file
   if buffer_size(file, rect) != cells.size { fail :wrong_buffer_size }
   cells.fill(0)
@@ -106,6 +134,9 @@ pub fn FileSystem.read_into(edit self, name: Str, rect: Rect, edit cells: [u8]) 
 // Completes a file's unfinished reshapes, for a caller that has time to spare. Otherwise, each one
 // advances with the requests that reach its region.
 pub fn FileSystem.finish_reshaping(edit self, name: Str) fails Problem {
+  claim succeeds == (old @files).has(name)
+  claim if fails { identical(self, old self) }
+
   edit file = @files.get(name) else fail :no_such_file
   file.finish_reshaping(edit @disk)
 }
@@ -140,6 +171,7 @@ fn buffer_size(file: Grid, rect: Rect) -> Size fails Problem {
     fail :out_of_bounds
   }
 
+  prove rect.height * rect.width * file.cell_size >= rect.height * rect.width
   cells = rect.height.checked_mul(rect.width) else fail :too_large
   size = cells.checked_mul(file.cell_size) else fail :too_large
   if size > max_list_size { fail :too_large }
@@ -150,4 +182,11 @@ fn buffer_size(file: Grid, rect: Rect) -> Size fails Problem {
 fn Rect.area(self) -> Area? {
   if @height == 0 or @width == 0 { return none }
   Area { top: @row, left: @column, bottom: @row + @height, right: @column + @width }
+}
+
+// A rectangle's size in bytes, if the file exists and the rectangle is inside it.
+spec fn FileSystem.bytes_in(self, name: Str, rect: Rect) -> Int? {
+  file = try @files.get(name)
+  is_inside = rect.row + rect.height <= file.height and rect.column + rect.width <= file.width
+  if is_inside { rect.height * rect.width * file.cell_size } else { none }
 }

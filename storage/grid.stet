@@ -11,7 +11,7 @@ pub type Grid {
   side_bits: Bits,
   // The key is a row and column of regions. A region is added when it's first written to.
   regions: Map<(Size, Size), Region> = Map(),
-}
+} where cell_size >= 1
 
 // How many reshapes have begun, how many of those are still under way, and the transfers that
 // they've all made.
@@ -73,6 +73,11 @@ pub fn Grid.grow(edit self, height: Size, width: Size) {
 
   @height = height
   @width = width
+}
+
+// Whether two grids differ in nothing but their height and width.
+pub spec fn Grid.has_tiles_of(self, other: Grid) -> Bool {
+  identical(self, Grid { ..other, height: @height, width: @width })
 }
 
 // The cells and the block of the tile that holds a cell, if that tile has a block.
