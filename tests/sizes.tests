@@ -1,0 +1,38 @@
+// Real block sizes, and the extremes, which the generated tests are too small to reach.
+import gridfs { FileSystem, Rect }
+
+fn pattern(size: Size) -> List<u8> { List.filled_by(size, at => u8(at % 251 + 1)) }
+
+test "a small island survives reshaping, and takes only the blocks that it needs" {
+  (block_size, cell_size) = each((4096, 1), (4096, 8), (4096, 12), (1 << 20, 1), (1 << 20, 24))
+  island = Rect { row: 126, column: 130, height: 4, width: 2 }
+  cells = pattern(8 * cell_size)
+  var fs = FileSystem.new(block_size)
+  fs.create("f", 1 << 30, 1 << 30, cell_size)
+
+  // A second island, so that a column crosses two of the squarest tiles at every size.
+  fs.write("f", island, cells)
+  fs.write("f", Rect { ..island, row: 1100 }, cells)
+  column = Rect { row: 0, column: 130, height: 2048, width: 1 }
+  first = fs.read("f", column)
+  for _ in 0..20 { expect fs.read("f", column) == first }
+  fs.finish_reshaping("f")
+
+  expect fs.reshaping("f")?.begun != 0
+  expect fs.read("f", island) == cells and fs.read("f", Rect { ..island, row: 1100 }) == cells
+  var blocks = Set<Int?>()
+  for row in [126, 127, 128, 129, 1100, 1101, 1102, 1103] {
+    for across in [130, 131] { blocks.add(fs.tile_at("f", row, across)?.block) }
+  }
+
+  expect blocks.size == fs.usage().blocks
+}
+
+test "a cell can be as large as a block" {
+  size = each(1, 4096, 1 << 20)
+  rect = Rect { row: 1, column: 0, height: 1, width: 2 }
+  var fs = FileSystem.new(block_size: size)
+  fs.create("f", 3, 3, cell_size: size)
+  fs.write("f", rect, pattern(2 * size))
+  expect fs.read("f", rect) == pattern(2 * size) and fs.usage().blocks == 2
+}
