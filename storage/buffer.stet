@@ -9,6 +9,11 @@ pub fn Pitch.offset(self, whole: Area, part: Area) -> Size {
   (part.top - whole.top) * @row_size + (part.left - whole.left) * @cell_size
 }
 
+// The bytes from the start of an area's first cell to the end of its last.
+pub fn Pitch.span(self, area: Area) -> Size {
+  (area.height() - 1) * @row_size + area.width() * @cell_size
+}
+
 // Copies as many rows and columns as `part` has. Both buffers start with its first cell.
 pub inline fn copy_cells(
   edit to: [u8],

@@ -16,6 +16,8 @@ pub fn Area.width(self) -> Size { @right - @left }
 
 // The cells that are in both areas, which have to overlap.
 pub fn Area.overlap(self, other: Area) -> Area {
+  require @top < other.bottom, other.top < @bottom, @left < other.right, other.left < @right
+
   claim every row: Int {
     every column: Int {
       result.has(row, column) == (@has(row, column) and other.has(row, column))

@@ -31,6 +31,8 @@ pub fn Layout.tile_at(self, cell_row: Size, cell_column: Size) -> (Area, Block)?
 
 // Copies out the cells whose tiles have blocks, and leaves the rest of `out` as it was.
 pub fn Layout.read(self, edit disk: Disk, area: Area, edit out: [u8], pitch: Pitch) {
+  require out.size >= pitch.span(area)
+
   tiles = @shape.touching(area)
   tile_pitch = @tile_pitch(pitch.cell_size)
   for row in tiles.top..tiles.bottom {
@@ -48,6 +50,8 @@ pub fn Layout.read(self, edit disk: Disk, area: Area, edit out: [u8], pitch: Pit
 
 // Writes each tile once. A tile is read first only if it has old cells that have to be kept.
 pub fn Layout.write(edit self, edit disk: Disk, area: Area, cells: [u8], pitch: Pitch) {
+  require cells.size >= pitch.span(area)
+
   tiles = @shape.touching(area)
   tile_pitch = @tile_pitch(pitch.cell_size)
   for row in tiles.top..tiles.bottom {

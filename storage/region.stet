@@ -43,12 +43,16 @@ pub fn Region.tile_at(self, row: Size, column: Size) -> (Area, Block)? {
 
 // Copies out the cells whose tiles have blocks, and leaves the rest of `out` as it was.
 pub fn Region.read(edit self, edit disk: Disk, area: Area, edit out: [u8], pitch: Pitch) {
+  require out.size >= pitch.span(area)
+
   @record(:read, area)
   @layout.read(edit disk, area, edit out, pitch)
   if @leaving is some(leaving) { leaving.layout.read(edit disk, area, edit out, pitch) }
 }
 
 pub fn Region.write(edit self, edit disk: Disk, area: Area, cells: [u8], pitch: Pitch) {
+  require cells.size >= pitch.span(area)
+
   @record(:write, area)
   if @patch_shape() is some(shape) {
     patches = shape.touching(area)
