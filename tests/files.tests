@@ -1,5 +1,5 @@
 // The calls, one at a time, as a user of the package makes them.
-import gridfs { FileInfo, FileSystem, Rect, Usage }
+import gridfs { FileInfo, FileSystem, Problem, Rect, Usage }
 
 fn rect(row: Size, column: Size, height: Size, width: Size) -> Rect {
   Rect { row, column, height, width }
@@ -77,4 +77,21 @@ test "growing adds zeros, and leaves a tile where it was" {
   fs.grow("a", 1000, 2000)
   expect fs.tile_at("a", 4, 4) == tile and fs.usage() == usage
   expect fs.read("a", rect(4, 4, 1, 1996)) == [7, 8] + List.filled(3990, u8(0))
+}
+
+test "every call on a missing file says so" {
+  var fs = with_sample(), cell = [u8(0); 2]
+  expect fs.write("b", rect(0, 0, 1, 1), cell) fails :no_such_file
+  expect fs.read_into("b", rect(0, 0, 1, 1), edit cell) fails :no_such_file
+  expect fs.grow("b", 20, 20) fails :no_such_file
+  expect fs.finish_reshaping("b") fails :no_such_file
+  expect fs.tile_at("b", 0, 0) fails :no_such_file
+  expect fs.reshaping("b") is none
+  expect "{Problem.no_such_file}" == "there's no file with that name"
+}
+
+test "a rectangle whose size in bytes overflows is refused" {
+  var fs = FileSystem.new()
+  fs.create("f", 1 << 31, 1 << 31, cell_size: 8)
+  expect fs.write("f", rect(0, 0, 1 << 31, 1 << 31), []) fails :too_large
 }
