@@ -68,3 +68,13 @@ test "of shapes that save the same, the squarest is chosen" {
   var trial = Trial.new(0)
   expect trial.read(17, Area { top: 0, left: 0, bottom: 2, right: 1 }) == 2
 }
+
+test "a shape that was just left has to make up its losses before it returns" {
+  // From a clean slate, 3 rows would be enough.
+  var trial = Trial.new(0)
+  expect trial.read(50, whole_column(0)) == 8
+  trial.ledger.adopt(shape_of(3))
+  trial.current = shape_of(3)
+  expect trial.read(5, whole_row(0)) is none
+  expect trial.read(1, whole_row(0)) == 1
+}

@@ -82,3 +82,17 @@ test "readers who keep changing direction pay at most three times what square ti
 
   expect total <= 3 * 8 * 2000
 }
+
+test "a thin strip at a grid's edge gets tiles that suit it" {
+  fs = filled(64, 66)
+  expect tile_size(fs, 0, 63) == (8, 8) and tile_size(fs, 0, 64) == (32, 2)
+}
+
+test "writes count too, with the reads that they need" {
+  // A row costs 8 reads and 8 writes, where a flat tile would take 1 write.
+  var fs = filled(64, 64)
+  for row in 0..8 { fs.write("f", across(row), [u8(2); 64]) }
+  expect tile_size(fs, 0, 0) == (8, 8)
+  fs.write("f", across(8), [u8(2); 64])
+  expect tile_size(fs, 0, 0) == (1, 64)
+}
