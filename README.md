@@ -1,4 +1,104 @@
 # gridfs
 
-A file system whose files are grids of cells, stored in tiles whose shape adapts to whether they're
-read across or down. SPEC.md describes it.
+A Stet package for files that are grids of fixed-size cells. You read and write rectangles. The cells
+are stored in tiles on a simulated disk, and the tiles change shape to suit whether you read across
+or down. The disk is in memory, and counts its transfers.
+
+Add it to a program with `stet add PATH/TO/gridfs local/gridfs`, and then:
+
+```stet
+import local/gridfs { FileSystem, Rect }
+
+fn main() {
+  var fs = FileSystem.new(block_size: 4096)
+  fs.create("claims", height: 1000, width: 3, cell_size: 1)
+
+  // Write across, and read down. A rectangle's bytes go row by row.
+  fs.write("claims", Rect { row: 0, column: 0, height: 1, width: 3 }, [10, 11, 12])
+  fs.write("claims", Rect { row: 2, column: 0, height: 1, width: 3 }, [30, 31, 32])
+  year = fs.read("claims", Rect { row: 0, column: 1, height: 3, width: 1 })
+  Console.print("{year.map(cell => Int(cell))}")  // [11, 0, 31]
+}
+```
+
+| Call | What it does |
+|-|-|
+| `FileSystem.new(block_size)` | Starts an empty disk. A block has from 1 byte to 1 MiB, and 4,096 by default. |
+| `create(name, height, width, cell_size)` | Adds a file of zeros, which takes no blocks. A cell has to fit in a block. |
+| `write(name, rect, cells)` | Writes a rectangle. |
+| `read(name, rect)` | Returns a rectangle, which has to fit in memory. |
+| `read_into(name, rect, edit cells)` | The same, into your buffer. |
+| `grow(name, height, width)` | Makes a grid larger, with no transfers. |
+| `remove(name)` | Removes a file, and frees its blocks. |
+| `finish_reshaping(name)` | Completes the reshapes that are under way. It's never required. |
+| `names()`, `info(name)` | List the files, and give one's size. |
+| `usage()`, `reshaping(name)`, `tile_at(name, row, column)` | Show the transfers so far, a file's reshapes, and where a cell is stored. |
+
+A call that's refused fails with a `Problem`, such as `:out_of_bounds`.
+
+## The demo
+demo/main.stet is an actuary's projection. Build it with `stet build demo/main.stet -o tmp/demo`, and
+run `tmp/demo`:
+
+    Wrote 2048 scenarios of 100 years, in 512 blocks.
+    year  mean fund  block reads  tiles afterward
+       0       1000          512  4 x 128
+       1       1030          512  4 x 128
+       2       1061          512  4 x 128
+       3       1094         1024  512 x 1
+       4       1127            4  512 x 1
+       5       1162            4  512 x 1
+      99      56306            4  512 x 1
+    Reading every year took 3344 transfers, with the reshaping.
+    A flat file would take 40000.
+
+## How it works
+With blocks of 4,096 bytes and cells of 8:
+- A **tile** is the 512 cells in one block, in any of ten shapes from 1 x 512 to 512 x 1. It gets its
+  block when it's first written to (storage/layout.stet).
+- A **region** is 512 x 512 cells, whose tiles share a shape. It starts with the squarest that suits
+  the grid, usually 16 x 32 (storage/geometry.stet).
+- For each request, the region works out exactly what every other shape would have cost
+  (storage/footprint.stet). When one would have saved more than a reshape costs, which is a read of
+  each old tile and a write of each new one, the region adopts it (storage/ledger.stet).
+- It then moves a **patch** with each request, which is the smallest rectangle of whole tiles in both
+  shapes. A write also moves the patches that it reaches. Between the two extreme shapes, a patch is
+  the whole region (storage/region.stet).
+
+A tile's cell count is a power of two, so some sizes leave part of each block unused: a quarter for
+cells of 12 bytes, and always less than half. Adapting has a price, too. If readers change direction
+just after each reshape, they can make more transfers than fixed square tiles would. That stays
+under three times as many in the bursts that are tested.
+
+bench/main.stet, built in the same way, takes a height and a width. For 100,000 x 1,200 cells of 8
+bytes (960 MB), on one core:
+
+| Pass | Transfers, with reshaping | Time |
+|-|-:|-:|
+| Write every row | 379,400 | 0.5 s |
+| Read every column | 1,919,856 | 1.0 s |
+| Read every column again | 235,200 | 0.25 s |
+| Then read every row | 2,173,035 | 0.9 s |
+
+A flat file would take 120 million block reads for each pass over the columns.
+
+## What's proved
+These hold for every call that returns.
+- Growing a grid touches no block, and moves no tile of any file.
+- `create`, `remove`, `grow`, `read`, `read_into`, `write` and `finish_reshaping` are refused only
+  for a wrong name, a bad size or a rectangle outside the grid, and a refused call changes nothing.
+- The ledger chooses a shape only if the savings that it has recorded for that shape add up to more
+  than the reshape's predicted cost. Adopting a shape clears those records. That the savings and
+  the prediction are right, and that a region obeys its ledger, is only tested.
+- In every shape, the numbering of tiles and cells gives each cell of a region a place of its own.
+
+## What's only tested
+- Any rectangle returns the last values written, with zeros elsewhere, even midway through a
+  reshape. Random calls are compared with a plain map (tests/model.tests), and small regions are
+  checked at each step between every pair of shapes (storage/region.tests).
+- Only tiles that were written to have blocks, and a removed file's data never shows.
+- Each reshape really costs less than its requests would have saved. An auditor works out the
+  savings cell by cell, and takes the cost from the disk's counts (tests/justified.tests).
+- Reading in one direction comes to take few blocks (tests/adapting.tests, test/full-size.sh).
+
+Indexes and arithmetic that the compiler can't prove safe are checked at run time.
