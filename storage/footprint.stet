@@ -1,110 +1,199 @@
 // Tracks which of a region's tiles would have blocks, in every shape at once. That says exactly
 // what a request or a reshape would cost in a shape that the region doesn't have.
+//
+// Usually those tiles are just the ones that touch a single rectangle. The costs are then plain
+// arithmetic, which is done for eight shapes at a time. Only a region with gaps needs bitmaps.
+import ./bitmaps { Bitmaps }
 import ./geometry { Area, Bits, Shape, tile_shape }
+
+pub type Access = read | write
+
+const lanes = 8
+
+// A count for each shape, from the flattest to the tallest. Those past the tallest mean nothing.
+pub type PerShape = [i32; 3 * lanes]
+
+// A line between a region's rows, or between its columns.
+type Edge = i32 where 0 <= it <= 1 << 20
+
+// Like an Area, but it may be empty, and it's narrow enough for vectors.
+data Bounds { top: Edge = 0, left: Edge = 0, bottom: Edge = 0, right: Edge = 0 }
 
 pub type Footprint {
   side_bits: Bits,
-  // A bitmap for each shape, from the flattest to the tallest, with a bit for each tile number.
-  words: List<u64>,
-  // How many bits are set in each bitmap.
-  counts: List<Size>,
+  // The smallest rectangle around the written cells.
+  bounds: Bounds = Bounds {},
+  // This is none if every tile that touches `bounds` has a written cell, whatever its shape.
+  bitmaps: Bitmaps? = none,
+  counts: PerShape = [0; 3 * lanes],
 }
 
-pub fn Footprint.new(side_bits: Bits) -> Footprint {
-  shapes = side_bits + 1
-  Footprint {
-    side_bits,
-    words: List.filled(shapes * words_per_shape(side_bits), u64(0)),
-    counts: List<Size>.filled(shapes, 0),
-  }
-}
-
-// Notes that these cells have been written.
-pub fn Footprint.mark(edit self, area: Area) {
-  for row_bits in 0..=@side_bits {
-    shape = tile_shape(@side_bits, row_bits)
-    if @is_full(shape) { continue }
-    each_word(shape, shape.touching(area), (at, mask) => {
-      @counts[row_bits] += (mask & ~@words[at]).count_ones()
-      @words[at] |= mask
-    })
-  }
-}
+pub fn Footprint.new(side_bits: Bits) -> Footprint { Footprint { side_bits } }
 
 // The blocks that the region would take in this shape.
 pub fn Footprint.blocks(self, shape: Shape) -> Size { @counts[shape.row_bits] }
-
-// Whether any cell has been written in the tile at this row and column of tiles.
-pub fn Footprint.has(self, shape: Shape, row: Size, column: Size) -> Bool {
-  number = shape.tile_number(row, column)
-  word = @words[shape.row_bits * words_per_shape(@side_bits) + (number >> 6)]
-  ((word >> (number & 63)) & 1) == 1
-}
-
-// The transfers that `Layout.read` would make.
-pub fn Footprint.read_cost(self, shape: Shape, area: Area) -> Size {
-  @blocks_among(shape, shape.touching(area))
-}
-
-// The transfers that `Layout.write` would make.
-pub fn Footprint.write_cost(self, shape: Shape, area: Area) -> Size {
-  touched = shape.touching(area)
-  replaced = if shape.covered_by(area) is some(tiles) { @blocks_among(shape, tiles) } else { 0 }
-  touched.height() * touched.width() + @blocks_among(shape, touched) - replaced
-}
 
 // The transfers that a reshape would make: a read for each old tile, and a write for each new one.
 pub fn Footprint.reshape_cost(self, current: Shape, target: Shape) -> Size {
   @blocks(current) + @blocks(target)
 }
 
-fn Footprint.blocks_among(self, shape: Shape, tiles: Area) -> Size {
-  if @is_full(shape) { return tiles.height() * tiles.width() }
-  var count = 0
-  each_word(shape, tiles, (at, mask) => { count += (@words[at] & mask).count_ones() })
-  count
+// True only if every tile that the area touches has a block, in any shape.
+pub inline fn Footprint.surely_covers(self, area: Area) -> Bool {
+  @bitmaps is none and @bounds.holds(Bounds.of(area))
 }
 
-fn Footprint.is_full(self, shape: Shape) -> Bool { @blocks(shape) == 1 << @side_bits }
+// Whether any cell has been written in the tile at this row and column of tiles.
+pub inline fn Footprint.has(self, shape: Shape, row: Size, column: Size) -> Bool {
+  if @bitmaps is some(bitmaps) { return bitmaps.has(shape, row, column) }
+  tile = shape.cells_at(row, column)
+  tile.top < @bounds.bottom
+    and tile.bottom > @bounds.top
+    and tile.left < @bounds.right
+    and tile.right > @bounds.left
+}
 
-fn words_per_shape(side_bits: Bits) -> Size { ((1 << side_bits) + 63) >> 6 }
+// The transfers that a request would make in each shape. A read takes one for each tile that has a
+// block. A write takes one for each tile, and reads those with blocks that it doesn't replace.
+pub inline fn Footprint.costs(self, access: Access, area: Area) -> PerShape {
+  if @bitmaps is some(bitmaps) { return costs_with_gaps(bitmaps, @side_bits, access, area) }
+  (asked, written) = (Bounds.of(area), @bounds)
+  if access is :read {
+    return for_shapes(@side_bits, cut => cut.touching(asked).shared_with(cut.touching(written)))
+  }
 
-// Item n has a 1 in every 2^n bits. Multiplying by it repeats a row of 2^n bits across a word.
-const row_starts: [u64; 7] = [
-  0xffff_ffff_ffff_ffff,
-  0x5555_5555_5555_5555,
-  0x1111_1111_1111_1111,
-  0x0101_0101_0101_0101,
-  0x0001_0001_0001_0001,
-  0x0000_0001_0000_0001,
-  1,
-]
+  for_shapes(@side_bits, cut => {
+    (touched, stored) = (cut.touching(asked), cut.touching(written))
+    touched.count() + touched.shared_with(stored) - cut.covered_by(asked).shared_with(stored)
+  })
+}
 
-// Visits each word that has bits for these tiles, with its position and a mask of those bits. Where
-// a word holds several rows of tiles, they're handled together, so a column costs as little as a
-// row.
-inline fn each_word(shape: Shape, tiles: Area, visit: fn(Size, u64)) {
-  base = shape.row_bits * words_per_shape(shape.side_bits())
-  if shape.row_bits < row_starts.size {
-    columns = bits_between(tiles.left, tiles.right) * row_starts[shape.row_bits]
-    (start, end) = (shape.tile_number(tiles.top, 0), shape.tile_number(tiles.bottom, 0))
-    each_word_between(start, end, (at, mask) => visit(base + at, mask & columns))
-  } else {
-    for row in tiles.top..tiles.bottom {
-      (start, end) = (shape.tile_number(row, tiles.left), shape.tile_number(row, tiles.right))
-      each_word_between(start, end, (at, mask) => visit(base + at, mask))
+// Notes that these cells have been written.
+pub simd fn Footprint.mark(edit self, area: Area) {
+  if @surely_covers(area) { return }
+  (before, added) = (@bounds, Bounds.of(area))
+  bounds = if before == Bounds {} { added } else { before.around(added) }
+  counts = for_shapes(@side_bits, cut => cut.touching(bounds).count())
+  @bounds = bounds
+  if @bitmaps is none and bounds.count() == before.count_with(added) {
+    @counts = counts
+    return
+  }
+
+  @mark_with_gaps(before, area)
+  if @counts[..=@side_bits] == counts[..=@side_bits] { @bitmaps = none }
+}
+
+simd fn Footprint.mark_with_gaps(edit self, before: Bounds, area: Area) {
+  side_bits = @side_bits
+  if @bitmaps is none { @bitmaps = before.bitmaps(side_bits) }
+  edit bitmaps = @bitmaps else panic("they were just made")
+  for row_bits in 0..=side_bits {
+    if @counts[row_bits] == 1 << side_bits { continue }
+    shape = tile_shape(side_bits, row_bits)
+    @counts[row_bits] += i32(bitmaps.add(shape, shape.touching(area)))
+  }
+}
+
+simd fn costs_with_gaps(bitmaps: Bitmaps, side_bits: Bits, access: Access, area: Area) -> PerShape {
+  var costs: PerShape = [0; 3 * lanes]
+  for row_bits in 0..=side_bits {
+    shape = tile_shape(side_bits, row_bits)
+    touched = shape.touching(area)
+    var cost = bitmaps.count_among(shape, touched)
+    if access is :write {
+      cost += touched.height() * touched.width()
+      if shape.covered_by(area) is some(tiles) { cost -= bitmaps.count_among(shape, tiles) }
+    }
+
+    costs[row_bits] = i32(cost)
+  }
+
+  costs
+}
+
+inline fn Bounds.of(area: Area) -> Bounds {
+  Bounds {
+    top: i32(area.top),
+    left: i32(area.left),
+    bottom: i32(area.bottom),
+    right: i32(area.right),
+  }
+}
+
+inline fn Bounds.holds(self, other: Bounds) -> Bool {
+  @top <= other.top and @left <= other.left and other.bottom <= @bottom and other.right <= @right
+}
+
+inline fn Bounds.around(self, other: Bounds) -> Bounds {
+  Bounds {
+    top: min(@top, other.top),
+    left: min(@left, other.left),
+    bottom: max(@bottom, other.bottom),
+    right: max(@right, other.right),
+  }
+}
+
+inline fn Bounds.count(self) -> Int { Int(@bottom - @top) * Int(@right - @left) }
+
+inline fn Bounds.shared_with(self, other: Bounds) -> Int {
+  rows = max(min(@bottom, other.bottom) - max(@top, other.top), 0)
+  columns = max(min(@right, other.right) - max(@left, other.left), 0)
+  Int(rows) * Int(columns)
+}
+
+// How many are in either of the two.
+inline fn Bounds.count_with(self, other: Bounds) -> Int {
+  @count() + other.count() - @shared_with(other)
+}
+
+fn Bounds.bitmaps(self, side_bits: Bits) -> Bitmaps {
+  var bitmaps = Bitmaps.new(side_bits)
+  area = Area { top: @top, left: @left, bottom: @bottom, right: @right }
+  for row_bits in 0..=side_bits {
+    shape = tile_shape(side_bits, row_bits)
+    _ = bitmaps.add(shape, shape.touching(area))
+  }
+
+  bitmaps
+}
+
+// A tile's shape in one lane of a vector.
+type Shift = i32 where 0 <= it < 3 * lanes
+data Cut { row_bits: Shift, column_bits: Shift }
+
+inline fn Cut.touching(self, cells: Bounds) -> Bounds {
+  Bounds {
+    top: cells.top >> @row_bits,
+    left: cells.left >> @column_bits,
+    bottom: shift_up(cells.bottom, @row_bits),
+    right: shift_up(cells.right, @column_bits),
+  }
+}
+
+// If no tile is covered, the result ends where it starts, or before.
+inline fn Cut.covered_by(self, cells: Bounds) -> Bounds {
+  Bounds {
+    top: shift_up(cells.top, @row_bits),
+    left: shift_up(cells.left, @column_bits),
+    bottom: cells.bottom >> @row_bits,
+    right: cells.right >> @column_bits,
+  }
+}
+
+// Divides by 2^bits, and rounds up.
+inline fn shift_up(edge: Edge, bits: Shift) -> Edge { -(-edge >> bits) }
+
+inline fn for_shapes(side_bits: Bits, count: fn(Cut) -> Int) -> PerShape {
+  var counts: PerShape = [0; 3 * lanes]
+  for group in 0..3 {
+    if group * lanes > side_bits { break }
+    for lane in 0..lanes {
+      row_bits = i32(group * lanes + lane)
+      counts[row_bits] =
+        i32(count(Cut { row_bits, column_bits: max(i32(side_bits) - row_bits, 0) }))
     }
   }
-}
 
-inline fn each_word_between(start: Size, end: Size, visit: fn(Size, u64)) {
-  for at in start >> 6..(end + 63) >> 6 {
-    visit(at, bits_between(max(start - at * 64, 0), min(end - at * 64, 64)))
-  }
-}
-
-inline fn bits_between(start: Int, end: Int) -> u64 {
-  require 0 <= start < end <= 64
-
-  (u64.max_value() >> (64 - end)) & (u64.max_value() <<% start)
+  counts
 }

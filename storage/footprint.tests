@@ -26,10 +26,10 @@ test "the predicted costs are those of a real layout in each shape" (seed: u32) 
     before = disk.transfers()
     if rng.below(2) == 0 {
       layout.read(edit disk, area, edit cells, pitch)
-      expect disk.transfers() - before == footprint.read_cost(shape, area)
+      expect disk.transfers() - before == footprint.costs(:read, area)[shape.row_bits]
     } else {
       layout.write(edit disk, area, cells, pitch)
-      expect disk.transfers() - before == footprint.write_cost(shape, area)
+      expect disk.transfers() - before == footprint.costs(:write, area)[shape.row_bits]
       footprint.mark(area)
     }
 
@@ -40,5 +40,5 @@ test "the predicted costs are those of a real layout in each shape" (seed: u32) 
 test "one row touches as many tiles as a tile has rows" {
   var footprint = Footprint.new(9)
   footprint.mark(Area { top: 77, left: 0, bottom: 78, right: 512 })
-  expect footprint.counts == [1, 2, 4, 8, 16, 32, 64, 128, 256, 512]
+  expect footprint.counts[..10] == [1, 2, 4, 8, 16, 32, 64, 128, 256, 512]
 }

@@ -7,14 +7,12 @@
 // has to make up for it first, and a region whose readers keep changing direction settles on a
 // compromise, and doesn't flip between the extremes. But a lead never falls more than one reshape
 // behind, or a long past would keep a region from following a real change of habit.
-import ./footprint { Footprint }
+import ./footprint { Access, Footprint }
 import ./geometry { Area, Bits, Shape, ShapeRange, tile_shape }
 
 // Savings expire after this many requests for each of a region's tiles. A reshape costs at most two
 // transfers a tile, so a saving of more than half a transfer a request is always noticed in time.
 const requests_per_tile = 16
-
-pub type Access = read | write
 
 // `recorded` has what each of the latest requests would have saved. Only the proofs use it.
 type Account { lead: Int = 0, recorded: ProofOnly<List<Int>> = proof_only([]) }
@@ -47,15 +45,22 @@ pub fn Ledger.new(side_bits: Bits) -> Ledger {
 }
 
 // Records a request. The footprint has to be as the request found it, before a write is marked.
-pub fn Ledger.record(edit self, footprint: Footprint, current: Shape, access: Access, area: Area) {
+pub simd fn Ledger.record(
+  edit self,
+  footprint: Footprint,
+  current: Shape,
+  access: Access,
+  area: Area,
+) {
   side_bits = current.side_bits()
   if @requests == requests_per_tile << side_bits { @restart(0) }
   @requests += 1
 
-  paid = cost(footprint, current, access, area)
+  costs = footprint.costs(access, area)
+  paid = Int(costs[current.row_bits])
   for row_bits in 0..=side_bits {
     shape = tile_shape(side_bits, row_bits)
-    saved = paid - cost(footprint, shape, access, area)
+    saved = paid - costs[row_bits]
     @accounts[row_bits].record(saved, footprint.reshape_cost(current, shape))
   }
 }
@@ -94,13 +99,6 @@ fn Ledger.restart(edit self, rival_lead: Int) {
 
   for edit account in @accounts { account.restart(rival_lead) }
   @requests = 0
-}
-
-fn cost(footprint: Footprint, shape: Shape, access: Access, area: Area) -> Size {
-  match access {
-    :read => footprint.read_cost(shape, area)
-    :write => footprint.write_cost(shape, area)
-  }
 }
 
 fn skew(shape: Shape) -> Int { (shape.row_bits - shape.column_bits).abs() }

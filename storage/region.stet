@@ -6,10 +6,10 @@
 // for it.
 import ./buffer { Pitch }
 import ./disk { Block, Disk }
-import ./footprint { Footprint }
+import ./footprint { Access, Footprint }
 import ./geometry { Area, Shape, ShapeRange, patch_shape }
 import ./layout { Layout }
-import ./ledger { Access, Ledger }
+import ./ledger { Ledger }
 
 pub type Region {
   layout: Layout,

@@ -70,9 +70,7 @@ pub fn Ledger.choose(self, footprint: Footprint, current: Shape, allowed: ShapeR
 }
 
 // Spends the recorded requests on a reshape, so that they can't pay for another.
-pub fn Ledger.adopt(edit self, shape: Shape) {
-  @restart(@accounts[shape.row_bits].lead)
-}
+pub fn Ledger.adopt(edit self, shape: Shape) { @restart(@accounts[shape.row_bits].lead) }
 
 fn Ledger.restart(edit self, rival_lead: Int) {
   for edit account in @accounts { account.restart(rival_lead) }
