@@ -1,5 +1,5 @@
 // Copies rectangles of cells between buffers that store them row by row.
-import ./geometry { Area, Shape }
+import ./geometry { Area }
 
 // How a buffer stores an area: the size of a cell, and the bytes from one row's start to the next.
 pub data Pitch { cell_size: Size, row_size: Size }
@@ -31,69 +31,48 @@ pub inline fn copy_cells(
     return
   }
 
-  specialize(run, size => copy_runs(edit to, to_step, source, source_step, rows, size))
+  copy_runs(edit to, to_step, source, source_step, rows, run)
 }
 
-// Copies pieces of one shape, which start `spacing` apart in the source, to the offsets in
-// `places`.
-pub fn scatter_pieces(
-  edit to: [u8],
-  to_pitch: Pitch,
-  places: [Size],
-  source: [u8],
-  source_pitch: Pitch,
-  spacing: Size,
-  piece: Shape,
-) {
-  rows = piece.height()
-  specialize(piece.width() * to_pitch.cell_size, size => {
-    var at = 0
-    if rows == 1 {
-      for place in places {
-        to[place..place + size].copy_from(source[at..at + size])
-        at += spacing
-      }
-    } else {
-      for place in places {
-        copy_runs(
-          edit to[place..],
-          to_pitch.row_size,
-          source[at..],
-          source_pitch.row_size,
-          rows,
-          size,
-        )
-        at += spacing
-      }
-    }
-  })
-}
-
-// Going across the grain of a tile moves a cell at a time. With a constant size, each of those is a
-// load and a store, in place of a call.
-inline fn specialize(size: Size, work: fn(Size)) {
-  match size {
-    1 => work(1)
-    2 => work(2)
-    4 => work(4)
-    8 => work(8)
-    16 => work(16)
-    else => work(size)
-  }
-}
-
-inline fn copy_runs(
+// Copies `count` runs of bytes, which start the given steps apart.
+//
+// Going across the grain of a tile moves a few bytes at a time. A short run is copied as two pieces
+// of a constant size, which may overlap, so it takes two loads and two stores in place of a call.
+pub inline fn copy_runs(
   edit to: [u8],
   to_step: Size,
   source: [u8],
   source_step: Size,
-  rows: Size,
+  count: Size,
   run: Size,
 ) {
-  var to_at = 0, source_at = 0
-  for _ in 0..rows {
-    to[to_at..to_at + run].copy_from(source[source_at..source_at + run])
-    to_at += to_step
-    source_at += source_step
+  with_piece_size(run, piece => {
+    var to_at = 0, source_at = 0
+    for _ in 0..count {
+      edit target = to[to_at..to_at + run]
+      from = source[source_at..source_at + run]
+      if piece == 0 {
+        target.copy_from(from)
+      } else {
+        target[..piece].copy_from(from[..piece])
+        target[run - piece..].copy_from(from[run - piece..])
+      }
+
+      to_at += to_step
+      source_at += source_step
+    }
+  })
+}
+
+inline fn with_piece_size(run: Size, work: fn(Size)) {
+  match run {
+    1..=2 => work(1)
+    3..=4 => work(2)
+    5..=8 => work(4)
+    9..=16 => work(8)
+    17..=32 => work(16)
+    33..=64 => work(32)
+    65..=128 => work(64)
+    else => work(0)
   }
 }

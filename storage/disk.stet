@@ -1,7 +1,7 @@
-// A simulated disk, which counts its transfers. Every way to reach a block's bytes is counted here,
-// so the rest of the package can't report fewer transfers than it needs.
+// A simulated disk's block numbers, and its count of transfers. The bytes of each file's blocks are
+// in that file's Store.
 
-// A region's index grows with the block size, and takes about 11 MB at this limit.
+// A region's index grows with the block size, and takes about 7 MB at this limit.
 pub type BlockSize = Int where 1 <= it <= 1 << 20
 
 // A block's number on the disk.
@@ -11,7 +11,8 @@ pub type Disk {
   pub readonly block_size: BlockSize,
   pub readonly reads: Int = 0,
   pub readonly writes: Int = 0,
-  bytes: List<u8> = [],
+  // How many blocks have ever been used.
+  size: Size = 0,
   free: List<Block> = [],
 }
 
@@ -19,35 +20,19 @@ pub fn Disk.new(block_size: BlockSize) -> Disk { Disk { block_size } }
 
 pub fn Disk.transfers(self) -> Int { @reads + @writes }
 
-pub fn Disk.blocks_in_use(self) -> Int { @bytes.size / @block_size - @free.size }
+pub fn Disk.blocks_in_use(self) -> Int { @size - @free.size }
 
-// Returns a block that isn't in use. It may hold old data, so start it with `overwrite`.
+// Returns a block that isn't in use.
 pub fn Disk.allocate(edit self) -> Block {
   if @free.pop() is some(block) { return block }
-  block = u32.of(@bytes.size / @block_size) else panic("the simulated disk has 2^32 blocks")
-  @bytes.grow_by(@block_size, 0)
+  block = u32.of(@size) else panic("the simulated disk has 2^32 blocks")
+  @size += 1
   block
 }
 
 pub fn Disk.release(edit self, block: Block) { @free.push(block) }
 
-// Lends a block's bytes, for one read.
-pub fn Disk.read(edit self, block: Block, receive: fn([u8])) {
-  @reads += 1
-  receive(@bytes.chunk(block, @block_size))
-}
-
-// Lends a block's bytes to be changed, for one read and one write.
-pub fn Disk.update(edit self, block: Block) -> edit [u8] {
-  @reads += 1
-  @writes += 1
-  @bytes.chunk(block, @block_size)
-}
-
-// Lends zeros that replace a block's bytes, for one write.
-pub fn Disk.overwrite(edit self, block: Block) -> edit [u8] {
-  @writes += 1
-  edit bytes = @bytes.chunk(block, @block_size)
-  bytes.fill(0)
-  bytes
+pub fn Disk.count(edit self, reads: Size, writes: Size = 0) {
+  @reads += reads
+  @writes += writes
 }

@@ -2,6 +2,7 @@ import random
 import ./buffer { Pitch }
 import ./disk { Disk }
 import ./layout { Layout }
+import ./store { Store }
 
 // Lengths of every magnitude are equally likely, so that regions stay partly empty for a while.
 fn random_span(edit rng: random.Rng, side_bits: Bits) -> (Size, Size) {
@@ -16,6 +17,7 @@ test "the predicted costs are those of a real layout in each shape" (seed: u32) 
   shape = tile_shape(side_bits, each(0..=side_bits))
   var rng = random.new(seed), footprint = Footprint.new(side_bits)
   var disk = Disk.new(1 << side_bits), layout = Layout.new(shape)
+  var store = Store.new(1, 1 << side_bits), room = store.new_room()
   for _ in 0..20 {
     (top, bottom) = random_span(edit rng, side_bits)
     (left, right) = random_span(edit rng, side_bits)
@@ -25,10 +27,10 @@ test "the predicted costs are those of a real layout in each shape" (seed: u32) 
 
     before = disk.transfers()
     if rng.below(2) == 0 {
-      layout.read(edit disk, area, edit cells, pitch)
+      disk.count(layout.read(store.bytes(room), area, edit cells, pitch))
       expect disk.transfers() - before == footprint.costs(:read, area)[shape.row_bits]
     } else {
-      layout.write(edit disk, area, cells, pitch)
+      layout.write(edit disk, edit store, edit room, area, cells, pitch)
       expect disk.transfers() - before == footprint.costs(:write, area)[shape.row_bits]
       footprint.mark(area)
     }

@@ -3,15 +3,17 @@ import ./buffer { Pitch }
 import ./disk { Block, Disk }
 import ./geometry { Area, Bits, Shape, ShapeRange, shapes_for }
 import ./region { Region }
+import ./store { Store }
 
 pub type Grid {
   pub readonly height: Size,
   pub readonly width: Size,
-  pub readonly cell_size: Size,
+  pub readonly cell_size: Size where it >= 1,
   side_bits: Bits,
+  store: Store,
   // The key is a row and column of regions. A region is added when it's first written to.
   regions: Map<(Size, Size), Region> = Map(),
-} where cell_size >= 1
+}
 
 // How many reshapes have begun, how many of those are still under way, and the transfers that
 // they've all made.
@@ -23,7 +25,8 @@ data Piece { key: (Size, Size), area: Area, offset: Size }
 pub fn Grid.new(height: Size, width: Size, cell_size: Size, block_size: Size) -> Grid {
   require 1 <= cell_size <= block_size
 
-  Grid { height, width, cell_size, side_bits: u64(block_size / cell_size).bit_width() - 1 }
+  side_bits = u64(block_size / cell_size).bit_width() - 1
+  Grid { height, width, cell_size, side_bits, store: Store.new(cell_size, 1 << side_bits) }
 }
 
 // Copies out the cells whose tiles have blocks, so `out` has to start as zeros.
@@ -32,8 +35,8 @@ pub fn Grid.read(edit self, edit disk: Disk, area: Area, edit out: [u8]) {
   split(@region_shape(), area, pitch, piece => {
     allowed = @shapes_at(piece.key)
     edit region = @regions.get(piece.key) else return
-    region.read(edit disk, piece.area, edit out[piece.offset..], pitch)
-    region.adapt(edit disk, pitch.cell_size, allowed)
+    region.read(edit disk, @store, piece.area, edit out[piece.offset..], pitch)
+    region.adapt(edit disk, edit @store, allowed)
   })
 }
 
@@ -41,16 +44,18 @@ pub fn Grid.write(edit self, edit disk: Disk, area: Area, cells: [u8]) {
   (pitch, side_bits) = (@pitch(area), @side_bits)
   split(@region_shape(), area, pitch, piece => {
     allowed = @shapes_at(piece.key)
-    edit region =
-      @regions.get_or_insert_by(piece.key, () => Region.new(allowed.squarest(side_bits)))
-    region.write(edit disk, piece.area, cells[piece.offset..], pitch)
-    region.adapt(edit disk, pitch.cell_size, allowed)
+    edit region = @regions.get_or_insert_by(
+      piece.key,
+      () => Region.new(allowed.squarest(side_bits), @store.new_room()),
+    )
+    region.write(edit disk, edit @store, piece.area, cells[piece.offset..], pitch)
+    region.adapt(edit disk, edit @store, allowed)
   })
 }
 
 pub fn Grid.finish_reshaping(edit self, edit disk: Disk) {
   for at in 0..@regions.size {
-    @regions.value_at(at).finish_reshaping(edit disk, @cell_size)
+    @regions.value_at(at).finish_reshaping(edit disk, edit @store)
   }
 }
 
@@ -89,8 +94,8 @@ pub fn Grid.tile_at(self, row: Size, column: Size) -> (Area, Block)? {
 }
 
 // Gives every block back to the disk.
-pub fn Grid.release(take self, edit disk: Disk) {
-  for (_, region) in take @regions.into_list() { region.release(edit disk) }
+pub fn Grid.release(self, edit disk: Disk) {
+  for _, region in @regions { region.release(edit disk) }
 }
 
 fn Grid.region_shape(self) -> Shape { Shape { row_bits: @side_bits, column_bits: @side_bits } }

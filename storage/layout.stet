@@ -1,55 +1,69 @@
-// A region's tiles in one shape, and the blocks that hold them. Areas here count from the region's
+// A region's tiles in one shape, and the slots that hold them. Areas here count from the region's
 // corner, and a buffer starts with its area's first cell.
-import ./buffer { Pitch, copy_cells, scatter_pieces }
-import ./disk { Block, Disk }
+import ./buffer { Pitch, copy_cells }
+import ./disk { Disk }
+import ./exchange { Pair }
 import ./geometry { Area, Shape }
+import ./store { Room, Slot, Store }
 
-pub type Layout { pub readonly shape: Shape, blocks: List<Block?>, block_count: Size = 0 }
+pub type Layout { pub readonly shape: Shape, slots: List<Slot?>, tile_count: Size = 0 }
 
 pub fn Layout.new(shape: Shape) -> Layout {
-  Layout { shape, blocks: List<Block?>.filled(1 << shape.side_bits(), none) }
+  Layout { shape, slots: List<Slot?>.filled(1 << shape.side_bits(), none) }
 }
 
-pub fn Layout.is_empty(self) -> Bool { @block_count == 0 }
+pub fn Layout.is_empty(self) -> Bool { @tile_count == 0 }
 
 pub fn Layout.has_tiles_in(self, area: Area) -> Bool {
   tiles = @shape.touching(area)
   for row in tiles.top..tiles.bottom {
     for column in tiles.left..tiles.right {
-      if @block_at(row, column) is not none { return true }
+      if @slot_at(row, column) is not none { return true }
     }
   }
 
   false
 }
 
-// The cells and the block of the tile that holds a cell, if that tile has a block.
-pub fn Layout.tile_at(self, cell_row: Size, cell_column: Size) -> (Area, Block)? {
+// The cells and the slot of the tile that holds a cell, if that tile has a block.
+pub fn Layout.tile_at(self, cell_row: Size, cell_column: Size) -> (Area, Slot)? {
   (row, column) = (cell_row >> @shape.row_bits, cell_column >> @shape.column_bits)
-  (@shape.cells_at(row, column), try @block_at(row, column))
+  (@shape.cells_at(row, column), try @slot_at(row, column))
 }
 
-// Copies out the cells whose tiles have blocks, and leaves the rest of `out` as it was.
-pub fn Layout.read(self, edit disk: Disk, area: Area, edit out: [u8], pitch: Pitch) {
+// Copies out the cells whose tiles have blocks, and leaves the rest of `out` as it was. Returns how
+// many blocks it read.
+pub simd fn Layout.read(self, bytes: [u8], area: Area, edit out: [u8], pitch: Pitch) -> Size {
   require out.size >= pitch.span(area)
 
   tiles = @shape.touching(area)
   tile_pitch = @tile_pitch(pitch.cell_size)
+  tile_size = tile_pitch.row_size << @shape.row_bits
+  var reads = 0
   for row in tiles.top..tiles.bottom {
     for column in tiles.left..tiles.right {
-      block = @block_at(row, column) else continue
+      slot = @slot_at(row, column) else continue
       tile = @shape.cells_at(row, column)
       part = tile.overlap(area)
-      disk.read(block, bytes => {
-        source = bytes[tile_pitch.offset(tile, part)..]
-        copy_cells(edit out[pitch.offset(area, part)..], pitch, source, tile_pitch, part)
-      })
+      source = bytes.chunk(slot, tile_size)[tile_pitch.offset(tile, part)..]
+      copy_cells(edit out[pitch.offset(area, part)..], pitch, source, tile_pitch, part)
+      reads += 1
     }
   }
+
+  reads
 }
 
 // Writes each tile once. A tile is read first only if it has old cells that have to be kept.
-pub fn Layout.write(edit self, edit disk: Disk, area: Area, cells: [u8], pitch: Pitch) {
+pub simd fn Layout.write(
+  edit self,
+  edit disk: Disk,
+  edit store: Store,
+  edit room: Room,
+  area: Area,
+  cells: [u8],
+  pitch: Pitch,
+) {
   require cells.size >= pitch.span(area)
 
   tiles = @shape.touching(area)
@@ -58,99 +72,94 @@ pub fn Layout.write(edit self, edit disk: Disk, area: Area, cells: [u8], pitch: 
     for column in tiles.left..tiles.right {
       tile = @shape.cells_at(row, column)
       part = tile.overlap(area)
-      existing = @block_at(row, column)
-      block = existing else @allocate(edit disk, row, column)
-      keeps_cells = existing is not none and part != tile
-      edit bytes = if keeps_cells { disk.update(block) } else { disk.overwrite(block) }
+      existing = @slot_at(row, column)
+      slot = existing else @add_tile(edit disk, edit room, row, column, store.take_slot(edit room))
+      disk.count(reads: Int(existing is not none and part != tile), writes: 1)
+      tile_size = store.tile_size
+      edit bytes = store.bytes(room).chunk(slot, tile_size)
       source = cells[pitch.offset(area, part)..]
       copy_cells(edit bytes[tile_pitch.offset(tile, part)..], tile_pitch, source, pitch, part)
     }
   }
 }
 
-// Moves a patch's cells into another layout. That reads each old tile once, and writes once each
-// new tile that `is_written` names by its row and column.
+// Moves a patch's tiles to another layout, and returns the slots whose bytes have to be exchanged.
+// That reads each old tile once, and writes once each new tile that `is_written` names by its row
+// and column. The old blocks are freed first, so that the new tiles can use them.
 pub fn Layout.move_patch(
   edit self,
   edit target: Layout,
   edit disk: Disk,
+  edit store: Store,
+  edit room: Room,
   patch: Area,
-  cell_size: Size,
   is_written: fn(Size, Size) -> Bool,
-) {
-  staged = @take_tiles(edit disk, patch)
-  (old_pitch, new_pitch) = (@tile_pitch(cell_size), target.tile_pitch(cell_size))
-
-  // Each old tile shares one piece with each new tile. A piece's place in the new tile depends only
-  // on which old tile it's from, and its place in the old tile only on which new tile it's for.
-  piece = Shape {
-    row_bits: min(@shape.row_bits, target.shape.row_bits),
-    column_bits: min(@shape.column_bits, target.shape.column_bits),
+) -> List<Pair> {
+  (old_tiles, new_tiles) = (@shape.touching(patch), target.shape.touching(patch))
+  count = old_tiles.height() * old_tiles.width()
+  for number in 0..count {
+    (row, column) = nth_tile(old_tiles, number)
+    slot = @slot_at(row, column) else continue
+    disk.count(reads: 1)
+    disk.release(room.block(slot))
+    @tile_count -= 1
   }
 
-  places: List<Size> =
-    staged.tiles.map(tile => target.shape.cell_number(tile.top, tile.left) * cell_size)
-  tiles = target.shape.touching(patch)
-  for row in tiles.top..tiles.bottom {
-    for column in tiles.left..tiles.right {
-      if not is_written(row, column) { continue }
-      tile = target.shape.cells_at(row, column)
-      source = staged.bytes[@shape.cell_number(tile.top, tile.left) * cell_size..]
-      block = target.allocate(edit disk, row, column)
-      scatter_pieces(
-        edit disk.overwrite(block),
-        new_pitch,
-        places,
-        source,
-        old_pitch,
-        staged.spacing,
-        piece,
-      )
+  var pairs = List<Pair>(), emptied = List<Slot>()
+  for number in 0..count {
+    (old_row, old_column) = nth_tile(old_tiles, number)
+    (row, column) = nth_tile(new_tiles, number)
+    held = @slots[@shape.tile_number(old_row, old_column)].take()
+    if is_written(row, column) {
+      slot =
+        target.add_tile(edit disk, edit room, row, column, held else store.take_slot(edit room))
+      disk.count(reads: 0, writes: 1)
+      pairs.push(Pair { number: u32(number), slot })
+    } else if held is some(slot) {
+      emptied.push(slot)
+      pairs.push(Pair { number: u32(number), slot })
     }
   }
+
+  // These still have cells until the exchange, so this patch mustn't take them for zeros.
+  for slot in emptied { room.give_back(slot) }
+  pairs
 }
 
-// Tiles that have been read into memory. Each one's bytes start `spacing` after the last one's.
-data Staged { tiles: List<Area> = [], bytes: List<u8> = [], spacing: Size }
-
-// Reads an area's tiles and frees their blocks, so that the tiles which replace them can use those.
-fn Layout.take_tiles(edit self, edit disk: Disk, area: Area) -> Staged {
-  // Without the gap, the same cell of every tile would compete for one set of the processor's
-  // cache.
-  gap = 64
-  var staged = Staged { spacing: disk.block_size + gap }
-  tiles = @shape.touching(area)
-  for row in tiles.top..tiles.bottom {
-    for column in tiles.left..tiles.right {
-      block = @blocks[@shape.tile_number(row, column)].take() else continue
-      disk.read(block, bytes => staged.bytes.extend(bytes))
-      staged.bytes.grow_by(gap, 0)
-      staged.tiles.push(@shape.cells_at(row, column))
-      disk.release(block)
-      @block_count -= 1
-    }
+// In either shape, a patch's tiles are in one row or one column.
+inline fn nth_tile(tiles: Area, number: Size) -> (Size, Size) {
+  if tiles.width() == 1 {
+    (tiles.top + number, tiles.left)
+  } else {
+    (tiles.top, tiles.left + number)
   }
-
-  staged
 }
 
 // Gives every block back to the disk.
-pub fn Layout.release(take self, edit disk: Disk) {
-  for slot in @blocks {
-    if slot is some(block) { disk.release(block) }
+pub fn Layout.release(self, edit disk: Disk, room: Room) {
+  for held in @slots {
+    if held is some(slot) { disk.release(room.block(slot)) }
   }
 }
 
-// The block of the tile at this row and column of tiles, if it has one.
-fn Layout.block_at(self, row: Size, column: Size) -> Block? {
-  @blocks[@shape.tile_number(row, column)]
+// The slot of the tile at this row and column of tiles, if it has one.
+inline fn Layout.slot_at(self, row: Size, column: Size) -> Slot? {
+  @slots[@shape.tile_number(row, column)]
 }
 
-fn Layout.allocate(edit self, edit disk: Disk, row: Size, column: Size) -> Block {
-  block = disk.allocate()
-  @blocks[@shape.tile_number(row, column)] = block
-  @block_count += 1
-  block
+// Gives a tile a block, whose bytes are in this slot.
+inline fn Layout.add_tile(
+  edit self,
+  edit disk: Disk,
+  edit room: Room,
+  row: Size,
+  column: Size,
+  slot: Slot,
+) -> Slot {
+  room.assign(slot, disk.allocate())
+  @slots[@shape.tile_number(row, column)] = slot
+  @tile_count += 1
+  slot
 }
 
 fn Layout.tile_pitch(self, cell_size: Size) -> Pitch {

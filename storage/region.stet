@@ -10,8 +10,11 @@ import ./footprint { Access, Footprint }
 import ./geometry { Area, Shape, ShapeRange, patch_shape }
 import ./layout { Layout }
 import ./ledger { Ledger }
+import ./exchange { exchange }
+import ./store { Room, Store }
 
 pub type Region {
+  room: Room,
   layout: Layout,
   leaving: Leaving? = none,
   footprint: Footprint,
@@ -25,9 +28,10 @@ pub type Region {
 // and those before `next_patch` have been moved.
 data Leaving { layout: Layout, next_patch: Size = 0 }
 
-pub fn Region.new(shape: Shape) -> Region {
+pub fn Region.new(shape: Shape, take room: Room) -> Region {
   side_bits = shape.side_bits()
   Region {
+    room,
     layout: Layout.new(shape),
     footprint: Footprint.new(side_bits),
     ledger: Ledger.new(side_bits),
@@ -38,19 +42,37 @@ pub fn Region.is_reshaping(self) -> Bool { @leaving is not none }
 
 // The cells and the block of the tile that holds a cell, if that tile has a block.
 pub fn Region.tile_at(self, row: Size, column: Size) -> (Area, Block)? {
-  @layout.tile_at(row, column) else (try @leaving).layout.tile_at(row, column)
+  (tile, slot) = try (@layout.tile_at(row, column) else (try @leaving).layout.tile_at(row, column))
+  (tile, @room.block(slot))
 }
 
 // Copies out the cells whose tiles have blocks, and leaves the rest of `out` as it was.
-pub fn Region.read(edit self, edit disk: Disk, area: Area, edit out: [u8], pitch: Pitch) {
+pub fn Region.read(
+  edit self,
+  edit disk: Disk,
+  store: Store,
+  area: Area,
+  edit out: [u8],
+  pitch: Pitch,
+) {
   require out.size >= pitch.span(area)
 
   @record(:read, area)
-  @layout.read(edit disk, area, edit out, pitch)
-  if @leaving is some(leaving) { leaving.layout.read(edit disk, area, edit out, pitch) }
+  bytes = store.bytes(@room)
+  disk.count(@layout.read(bytes, area, edit out, pitch))
+  if @leaving is some(leaving) {
+    disk.count(leaving.layout.read(bytes, area, edit out, pitch))
+  }
 }
 
-pub fn Region.write(edit self, edit disk: Disk, area: Area, cells: [u8], pitch: Pitch) {
+pub fn Region.write(
+  edit self,
+  edit disk: Disk,
+  edit store: Store,
+  area: Area,
+  cells: [u8],
+  pitch: Pitch,
+) {
   require cells.size >= pitch.span(area)
 
   @record(:write, area)
@@ -58,32 +80,32 @@ pub fn Region.write(edit self, edit disk: Disk, area: Area, cells: [u8], pitch: 
     patches = shape.touching(area)
     for row in patches.top..patches.bottom {
       for column in patches.left..patches.right {
-        @move_patch(edit disk, shape.cells_at(row, column), pitch.cell_size)
+        @move_patch(edit disk, edit store, shape.cells_at(row, column))
       }
     }
   }
 
-  @layout.write(edit disk, area, cells, pitch)
+  @layout.write(edit disk, edit store, edit @room, area, cells, pitch)
   @footprint.mark(area)
 }
 
 // Begins a reshape if the ledger justifies one, and takes the next step of one that's under way.
-pub fn Region.adapt(edit self, edit disk: Disk, cell_size: Size, allowed: ShapeRange) {
+pub fn Region.adapt(edit self, edit disk: Disk, edit store: Store, allowed: ShapeRange) {
   if not @is_reshaping() {
     @begin_reshape(@ledger.choose(@footprint, @layout.shape, allowed) else return)
   }
 
-  @advance(edit disk, cell_size)
+  @advance(edit disk, edit store)
 }
 
-pub fn Region.finish_reshaping(edit self, edit disk: Disk, cell_size: Size) {
-  while @is_reshaping() { @advance(edit disk, cell_size) }
+pub fn Region.finish_reshaping(edit self, edit disk: Disk, edit store: Store) {
+  while @is_reshaping() { @advance(edit disk, edit store) }
 }
 
 // Gives every block back to the disk.
-pub fn Region.release(take self, edit disk: Disk) {
-  @layout.release(edit disk)
-  if take @leaving is some(leaving) { leaving.layout.release(edit disk) }
+pub fn Region.release(self, edit disk: Disk) {
+  @layout.release(edit disk, @room)
+  if @leaving is some(leaving) { leaving.layout.release(edit disk, @room) }
 }
 
 // A request that comes midway isn't recorded, since its cost is that of neither shape.
@@ -100,7 +122,7 @@ fn Region.begin_reshape(edit self, shape: Shape) {
 }
 
 // Moves the next patch that has any tiles, if the region is being reshaped.
-fn Region.advance(edit self, edit disk: Disk, cell_size: Size) {
+fn Region.advance(edit self, edit disk: Disk, edit store: Store) {
   shape = @patch_shape() else return
   side = 1 << @layout.shape.side_bits()
   across = side / shape.width()
@@ -109,7 +131,7 @@ fn Region.advance(edit self, edit disk: Disk, cell_size: Size) {
     patch = shape.cells_at(number / across, number % across)
     if leaving.layout.has_tiles_in(patch) {
       leaving.next_patch = number + 1
-      @move_patch(edit disk, patch, cell_size)
+      @move_patch(edit disk, edit store, patch)
       return
     }
   }
@@ -120,18 +142,21 @@ fn Region.advance(edit self, edit disk: Disk, cell_size: Size) {
 fn Region.patch_shape(self) -> Shape? { patch_shape((try @leaving).layout.shape, @layout.shape) }
 
 // Moves a patch unless it has nothing to move, and ends the reshape if that was the last.
-fn Region.move_patch(edit self, edit disk: Disk, patch: Area, cell_size: Size) {
+fn Region.move_patch(edit self, edit disk: Disk, edit store: Store, patch: Area) {
   edit leaving = @leaving else return
   if not leaving.layout.has_tiles_in(patch) { return }
 
   (shape, before) = (@layout.shape, disk.transfers())
-  leaving.layout.move_patch(
+  pairs = leaving.layout.move_patch(
     edit @layout,
     edit disk,
+    edit store,
+    edit @room,
     patch,
-    cell_size,
     (row, column) => @footprint.has(shape, row, column),
   )
+  cell_size = store.cell_size
+  exchange(edit store.bytes(@room), pairs, leaving.layout.shape, shape, cell_size)
   @reshape_transfers += disk.transfers() - before
   if leaving.layout.is_empty() { @leaving = none }
 }

@@ -3,19 +3,21 @@ import ./helpers {
 }
 
 // A region beside its plain version.
-data Trial { disk: Disk, region: Region, flat: FlatRegion = FlatRegion {} }
+data Trial { disk: Disk, store: Store, region: Region, flat: FlatRegion = FlatRegion {} }
 
 fn Trial.new(row_bits: RowBits) -> Trial {
-  Trial { disk: Disk.new(side), region: Region.new(shape_of(row_bits)) }
+  var store = Store.new(1, side)
+  region = Region.new(shape_of(row_bits), store.new_room())
+  Trial { disk: Disk.new(side), store, region }
 }
 
 fn Trial.write(edit self, area: Area) {
-  @region.write(edit @disk, area, @flat.write_fresh(area), pitch_of(area))
+  @region.write(edit @disk, edit @store, area, @flat.write_fresh(area), pitch_of(area))
 }
 
 fn Trial.check_read(edit self, area: Area) {
   var out = zeros(area)
-  @region.read(edit @disk, area, edit out, pitch_of(area))
+  @region.read(edit @disk, @store, area, edit out, pitch_of(area))
   expect out == @flat.read(area)
 }
 
@@ -37,13 +39,13 @@ test "a reshape keeps every cell at every step, and costs what was predicted" (
     match step {
       :write(corners) => trial.write(corners.area())
       :read(corners) => trial.check_read(corners.area())
-      :advance => trial.region.advance(edit trial.disk, 1)
+      :advance => trial.region.advance(edit trial.disk, edit trial.store)
     }
 
     trial.check_read(whole_region)
   }
 
-  trial.region.finish_reshaping(edit trial.disk, 1)
+  trial.region.finish_reshaping(edit trial.disk, edit trial.store)
   trial.check_read(whole_region)
   expect trial.region.reshape_transfers == predicted
 
@@ -63,12 +65,12 @@ test "each step moves one patch, and skips those that are empty" {
   for row in [0, 6, 7] { trial.write(whole_row(row)) }
   trial.region.begin_reshape(shape_of(1))
 
-  trial.region.advance(edit trial.disk, 1)
+  trial.region.advance(edit trial.disk, edit trial.store)
   expect trial.region.reshape_transfers == 1 + 2
   expect trial.region.tile_at(0, 0)?.0 == Area { top: 0, left: 0, bottom: 2, right: 4 }
   expect trial.region.tile_at(7, 0)?.0 == whole_row(7)
 
-  trial.region.advance(edit trial.disk, 1)
+  trial.region.advance(edit trial.disk, edit trial.store)
   expect trial.region.reshape_transfers == 3 + 2 + 2 and not trial.region.is_reshaping()
 }
 
@@ -76,7 +78,7 @@ test "releasing a region midway frees the blocks of both shapes" {
   var trial = Trial.new(0)
   trial.write(whole_region)
   trial.region.begin_reshape(shape_of(1))
-  trial.region.advance(edit trial.disk, 1)
+  trial.region.advance(edit trial.disk, edit trial.store)
   trial.region.release(edit trial.disk)
   expect trial.disk.blocks_in_use() == 0
 }
