@@ -9,6 +9,7 @@ pub module
 import ./storage/disk { Disk }
 import ./storage/geometry { Area }
 import ./storage/grid { Grid }
+import ./storage/store { PageSize, huge_page }
 
 // From 1 byte to 1 MiB.
 pub type BlockSize = disk.BlockSize
@@ -53,7 +54,7 @@ Problem is Shown {
 // The most items that a Stet list can have.
 const max_list_size = 1 << 48
 
-pub type FileSystem { disk: Disk, files: Map<Text, Grid> }
+pub type FileSystem { disk: Disk, files: Map<Text, Grid>, page_size: PageSize = huge_page }
 
 pub fn FileSystem.new(block_size: BlockSize = 4096) -> FileSystem {
   FileSystem { disk: Disk.new(block_size), files: Map() }
@@ -67,7 +68,7 @@ pub fn FileSystem.create(edit self, name: Str, height: Size, width: Size, cell_s
 
   if @files.has(name) { fail :already_exists }
   if not 1 <= cell_size <= @disk.block_size { fail :bad_cell_size }
-  @files[name] = Grid.new(height, width, cell_size, @disk.block_size)
+  @files[name] = Grid.new(height, width, cell_size, @disk.block_size, @page_size)
 }
 
 // Removes a file, and frees its blocks.

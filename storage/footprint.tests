@@ -17,7 +17,7 @@ test "the predicted costs are those of a real layout in each shape" (seed: u32) 
   shape = tile_shape(side_bits, each(0..=side_bits))
   var rng = random.new(seed), footprint = Footprint.new(side_bits)
   var disk = Disk.new(1 << side_bits), layout = Layout.new(shape)
-  var store = Store.new(1, 1 << side_bits), room = store.new_room()
+  var store = Store.new(1, 1 << side_bits), room = store.new_room(1)
   for _ in 0..20 {
     (top, bottom) = random_span(edit rng, side_bits)
     (left, right) = random_span(edit rng, side_bits)

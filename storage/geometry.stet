@@ -123,6 +123,17 @@ pub fn ShapeRange.squarest(self, side_bits: Bits) -> Shape {
   tile_shape(side_bits, (side_bits / 2).clamp(@flattest, @tallest))
 }
 
+// The most tiles that it takes to cover this much of a region, in any of these shapes.
+pub fn ShapeRange.most_tiles(self, side_bits: Bits, height: Size, width: Size) -> Size {
+  var most = 0
+  for row_bits in @flattest..=@tallest {
+    shape = tile_shape(side_bits, row_bits)
+    most = max(most, height.ceil_div(shape.height()) * width.ceil_div(shape.width()))
+  }
+
+  most
+}
+
 fn bits_to_hold(count: Size) -> Size {
   if count == 0 { 0 } else { u64(count - 1).bit_width() }
 }

@@ -3,7 +3,7 @@ import ./buffer { Pitch }
 import ./disk { Block, Disk }
 import ./geometry { Area, Bits, Shape, ShapeRange, shapes_for }
 import ./region { Region }
-import ./store { Store }
+import ./store { PageSize, Store }
 
 pub type Grid {
   pub readonly height: Size,
@@ -22,11 +22,23 @@ pub data Reshaping { begun: Int = 0, unfinished: Int = 0, transfers: Int = 0 }
 // The part of a request that falls in one region.
 data Piece { key: (Size, Size), area: Area, offset: Size }
 
-pub fn Grid.new(height: Size, width: Size, cell_size: Size, block_size: Size) -> Grid {
+pub fn Grid.new(
+  height: Size,
+  width: Size,
+  cell_size: Size,
+  block_size: Size,
+  page_size: PageSize,
+) -> Grid {
   require 1 <= cell_size <= block_size
 
   side_bits = u64(block_size / cell_size).bit_width() - 1
-  Grid { height, width, cell_size, side_bits, store: Store.new(cell_size, 1 << side_bits) }
+  Grid {
+    height,
+    width,
+    cell_size,
+    side_bits,
+    store: Store.new(cell_size, 1 << side_bits, page_size),
+  }
 }
 
 // Copies out the cells whose tiles have blocks, so `out` has to start as zeros.
@@ -41,13 +53,11 @@ pub fn Grid.read(edit self, edit disk: Disk, area: Area, edit out: [u8]) {
 }
 
 pub fn Grid.write(edit self, edit disk: Disk, area: Area, cells: [u8]) {
-  (pitch, side_bits) = (@pitch(area), @side_bits)
+  pitch = @pitch(area)
   split(@region_shape(), area, pitch, piece => {
     allowed = @shapes_at(piece.key)
-    edit region = @regions.get_or_insert_by(
-      piece.key,
-      () => Region.new(allowed.squarest(side_bits), @store.new_room()),
-    )
+    at = @regions.position(piece.key) else @add_region(piece.key)
+    edit region = @regions.value_at(at)
     region.write(edit disk, edit @store, piece.area, cells[piece.offset..], pitch)
     region.adapt(edit disk, edit @store, allowed)
   })
@@ -100,9 +110,24 @@ pub fn Grid.release(self, edit disk: Disk) {
 
 fn Grid.region_shape(self) -> Shape { Shape { row_bits: @side_bits, column_bits: @side_bits } }
 
+// Returns the new region's position.
+fn Grid.add_region(edit self, key: (Size, Size)) -> Size {
+  (allowed, (height, width)) = (@shapes_at(key), @size_at(key))
+  room = @store.new_room(allowed.most_tiles(@side_bits, height, width))
+  @regions[key] = Region.new(allowed.squarest(@side_bits), room)
+  @regions.size - 1
+}
+
 // A region at the grid's edge may hold only a thin strip, and its tiles should suit that.
 fn Grid.shapes_at(self, key: (Size, Size)) -> ShapeRange {
-  shapes_for(@side_bits, @height - (key.0 << @side_bits), @width - (key.1 << @side_bits))
+  (height, width) = @size_at(key)
+  shapes_for(@side_bits, height, width)
+}
+
+// The height and width of a region's part of the grid.
+fn Grid.size_at(self, key: (Size, Size)) -> (Size, Size) {
+  side = 1 << @side_bits
+  (min(@height - key.0 * side, side), min(@width - key.1 * side, side))
 }
 
 fn Grid.pitch(self, area: Area) -> Pitch {

@@ -7,7 +7,7 @@ data Trial { disk: Disk, store: Store, room: Room, layout: Layout }
 
 fn Trial.new(row_bits: RowBits) -> Trial {
   var store = Store.new(1, side)
-  room = store.new_room()
+  room = store.new_room(1)
   Trial { disk: Disk.new(side), store, room, layout: Layout.new(shape_of(row_bits)) }
 }
 

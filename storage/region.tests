@@ -7,7 +7,7 @@ data Trial { disk: Disk, store: Store, region: Region, flat: FlatRegion = FlatRe
 
 fn Trial.new(row_bits: RowBits) -> Trial {
   var store = Store.new(1, side)
-  region = Region.new(shape_of(row_bits), store.new_room())
+  region = Region.new(shape_of(row_bits), store.new_room(1))
   Trial { disk: Disk.new(side), store, region }
 }
 

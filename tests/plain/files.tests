@@ -1,5 +1,5 @@
 // The plain version of the package, as it was before it was tuned, without its claims. It's only
-// here for tests/same.tests to compare with, so it shares no code with the real one.
+// here for gridfs.tests to compare with, so it shares no code with the real one.
 
 import ./disk { Disk }
 import ./geometry { Area }

@@ -1,14 +1,13 @@
 // Compares the package with its plain version, in all that a caller can see: the cells, the
 // transfers, the reshapes, and each tile's shape and block.
-import gridfs { FileSystem, Rect }
 import random
-import ./plain/files as plain
+import ./tests/plain/files as plain
 
 data Pair { fast: FileSystem, slow: plain.FileSystem, rng: random.Rng }
 
-fn Pair.new(block_size: gridfs.BlockSize, seed: u32) -> Pair {
+fn Pair.new(block_size: BlockSize, page_size: PageSize, seed: u32) -> Pair {
   Pair {
-    fast: FileSystem.new(block_size),
+    fast: FileSystem { ..FileSystem.new(block_size), page_size },
     slow: plain.FileSystem.new(block_size),
     rng: random.new(seed),
   }
@@ -18,7 +17,7 @@ fn plain_rect(rect: Rect) -> plain.Rect {
   plain.Rect { row: rect.row, column: rect.column, height: rect.height, width: rect.width }
 }
 
-fn Pair.info(self, name: Str) -> gridfs.FileInfo { @fast.info(name) else panic("the file exists") }
+fn Pair.info(self, name: Str) -> FileInfo { @fast.info(name) else panic("the file exists") }
 
 fn Pair.create(edit self, name: Str, height: Size, width: Size, cell_size: Size) {
   @fast.create(name, height, width, cell_size)
@@ -115,7 +114,8 @@ test "generated calls on two files get the plain version's answers" (
   seed: u32,
   block_size: SmallBlock,
 ) {
-  var pair = Pair.new(block_size, seed)
+  // With small pages, these small files are stored and read as large ones are.
+  var pair = Pair.new(block_size, [1, 20, 500, huge_page][seed % 4], seed)
   for name in ["a", "b"] { pair.create_any(name, block_size) }
   for _ in 0..16 {
     name = ["a", "b"][pair.rng.below(2)]
@@ -147,7 +147,7 @@ test "generated calls on two files get the plain version's answers" (
 test "an actuary's projections get the plain version's answers" {
   set_time_limit(120s)
   (height, width, cell_size) = each((700, 690, 8), (1100, 100, 12))
-  var pair = Pair.new(4096, 1)
+  var pair = Pair.new(4096, each(1 << 15, huge_page), 1)
   pair.create("f", height, width, cell_size)
   for _ in 0..2 {
     for step in 0..height { pair.write("f", pair.next_rect("f", :next_row, step)) }

@@ -1,0 +1,39 @@
+import random
+
+// A tile has 16 cells of 2 bytes, and a page has 2 tiles.
+fn small_store() -> Store { Store.new(2, 16, page_size: 64) }
+
+// Takes a slot, which has to be zeros, and fills it with the room's number.
+fn Store.fill_slot(edit self, edit room: Room, number: u8) {
+  slot = @take_slot(edit room)
+  edit bytes = @bytes(room).chunk(slot, 32)
+  expect bytes.all(byte => byte == 0)
+  bytes.fill(number)
+}
+
+test "rooms keep their bytes as they move, whatever was expected of them" (seed: u32) {
+  var rng = random.new(seed), store = small_store(), rooms = List<Room>()
+  for _ in 0..400 {
+    if rooms.is_empty() or rng.below(10) == 0 { rooms.push(store.new_room(1 + rng.below(16))) }
+    number = rooms.size - 1 - rng.below(min(rooms.size, 3))
+    if rooms[number].blocks.size < 16 { store.fill_slot(edit rooms[number], u8(number + 1)) }
+  }
+
+  for number, room in rooms {
+    expect store.bytes(room) == List.filled(room.blocks.size * 32, u8(number + 1))
+  }
+}
+
+test "a dense file's rooms share slabs, and a sparse file's waste at most an eighth" {
+  tiles = each(1, 16)
+  var store = small_store(), rooms = List<Room>()
+  for _ in 0..200 {
+    var room = store.new_room(16)
+    for _ in 0..tiles { store.fill_slot(edit room, 1) }
+    rooms.push(room)
+  }
+
+  set_aside = rooms.sum(room => if room.is_in_shared_slab { 16 } else { room.blocks.size })
+  expect set_aside <= 200 * tiles * 9 / 8
+  if tiles == 16 { expect rooms.all(room => room.is_in_shared_slab) }
+}
