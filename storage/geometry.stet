@@ -32,6 +32,20 @@ pub fn Area.overlap(self, other: Area) -> Area {
   }
 }
 
+pub fn Area.meets(self, other: Area) -> Bool {
+  @top < other.bottom and other.top < @bottom and @left < other.right and other.left < @right
+}
+
+// The smallest area that holds both.
+pub fn Area.around(self, other: Area) -> Area {
+  Area {
+    top: min(@top, other.top),
+    left: min(@left, other.left),
+    bottom: max(@bottom, other.bottom),
+    right: max(@right, other.right),
+  }
+}
+
 pub fn Area.moved(self, down: Int, across: Int) -> Area {
   Area { top: @top + down, left: @left + across, bottom: @bottom + down, right: @right + across }
 }

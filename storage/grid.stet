@@ -47,7 +47,7 @@ pub fn Grid.read(edit self, edit disk: Disk, area: Area, edit out: [u8]) {
   split(@region_shape(), area, pitch, piece => {
     allowed = @shapes_at(piece.key)
     edit region = @regions.get(piece.key) else return
-    region.read(edit disk, @store, piece.area, edit out[piece.offset..], pitch)
+    region.read(edit disk, edit @store, piece.area, edit out[piece.offset..], pitch)
     region.adapt(edit disk, edit @store, allowed)
   })
 }
@@ -67,6 +67,8 @@ pub fn Grid.finish_reshaping(edit self, edit disk: Disk) {
   for at in 0..@regions.size {
     @regions.value_at(at).finish_reshaping(edit disk, edit @store)
   }
+
+  @store.catch_up()
 }
 
 pub fn Grid.reshaping(self) -> Reshaping {

@@ -10,7 +10,6 @@ import ./footprint { Access, Footprint }
 import ./geometry { Area, Shape, ShapeRange, patch_shape }
 import ./layout { Layout }
 import ./ledger { Ledger }
-import ./exchange { exchange }
 import ./store { Room, Store }
 
 pub type Region {
@@ -50,7 +49,7 @@ pub fn Region.tile_at(self, row: Size, column: Size) -> (Area, Block)? {
 pub fn Region.read(
   edit self,
   edit disk: Disk,
-  store: Store,
+  edit store: Store,
   area: Area,
   edit out: [u8],
   pitch: Pitch,
@@ -58,6 +57,7 @@ pub fn Region.read(
   require out.size >= pitch.span(area)
 
   @record(:read, area)
+  store.catch_up_for(@room, area)
   bytes = store.bytes(@room)
   disk.count(@layout.read(bytes, area, edit out, pitch))
   if @leaving is some(leaving) {
@@ -85,6 +85,8 @@ pub fn Region.write(
     }
   }
 
+  // A new tile may be given a slot that a move elsewhere in the room has yet to empty.
+  store.catch_up_for(@room, if @footprint.surely_covers(area) { area } else { none })
   @layout.write(edit disk, edit store, edit @room, area, cells, pitch)
   @footprint.mark(area)
 }
@@ -155,8 +157,7 @@ fn Region.move_patch(edit self, edit disk: Disk, edit store: Store, patch: Area)
     patch,
     (row, column) => @footprint.has(shape, row, column),
   )
-  cell_size = store.cell_size
-  exchange(edit store.bytes(@room), pairs, leaving.layout.shape, shape, cell_size)
+  store.reshape(edit @room, patch, pairs, leaving.layout.shape, shape)
   @reshape_transfers += disk.transfers() - before
   if leaving.layout.is_empty() { @leaving = none }
 }

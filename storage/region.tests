@@ -17,7 +17,7 @@ fn Trial.write(edit self, area: Area) {
 
 fn Trial.check_read(edit self, area: Area) {
   var out = zeros(area)
-  @region.read(edit @disk, @store, area, edit out, pitch_of(area))
+  @region.read(edit @disk, edit @store, area, edit out, pitch_of(area))
   expect out == @flat.read(area)
 }
 

@@ -8,6 +8,9 @@
 // with space for all the tiles that its region is expected to have. That's only done while the
 // space that's waiting stays a small part of the file, so a sparse file stays small.
 import ./disk { Block }
+import ./exchange { Pair }
+import ./geometry { Area, Shape }
+import ./queue { Move, run_in_order, run_on_cores }
 
 // A region has at most 2^20 tiles.
 pub type Slot = u32 where it < 1 << 20
@@ -22,13 +25,15 @@ pub type Room {
   // Each slot's block. What it says for a spare slot is out of date.
   blocks: List<Block> = [],
   spare: List<Slot> = [],
+  // The last batch of moves that it had any in, and an area that holds all their patches.
+  queued: (Int, Area)? = none,
 }
 
 pub fn Room.block(self, slot: Slot) -> Block { @blocks[slot] }
 
 pub fn Room.assign(edit self, slot: Slot, block: Block) { @blocks[slot] = block }
 
-// Takes back a slot that's all zeros.
+// Takes back a slot that will be all zeros, once the moves that are waiting have been made.
 pub fn Room.give_back(edit self, slot: Slot) { @spare.push(slot) }
 
 // The size of a huge page. The sizes at which a store changes its ways are multiples of it, so
@@ -49,6 +54,10 @@ pub type Store {
   // The bytes in all the rooms' slots, and those that are set aside in shared slabs but aren't.
   used: Size = 0,
   idle: Size = 0,
+  // The moves that are waiting, the bytes in their tiles, and how many batches came before them.
+  queue: List<Move> = [],
+  queued_size: Size = 0,
+  batch: Int = 0,
 }
 
 pub fn Store.new(cell_size: Size, tile_cells: Size, page_size: PageSize = huge_page) -> Store {
@@ -60,12 +69,56 @@ pub fn Store.new_room(edit self, expected_tiles: Size) -> Room {
   Room { slab: @add_slab([]), capacity: expected_tiles }
 }
 
-// Lends a room's slots.
+// Lends a room's slots. Call `catch_up_for` first.
 pub inline fn Store.bytes(self, room: Room) -> edit [u8] {
   @slabs[room.slab][room.start..room.start + room.blocks.size * @tile_size]
 }
 
-// Returns a slot of zeros.
+// Has a patch's bytes rearranged for a new shape, by the time that anything looks at them.
+pub fn Store.reshape(
+  edit self,
+  edit room: Room,
+  patch: Area,
+  take pairs: List<Pair>,
+  current: Shape,
+  target: Shape,
+) {
+  room.queued = (@batch, if @queued_in(room) is some(area) { area.around(patch) } else { patch })
+  @queued_size += pairs.size * @tile_size
+  @queue.push(Move { slab: room.slab, start: room.start, pairs, current, target })
+
+  // This limits how long the request that has to wait for them takes.
+  if @queued_size >= 64 * @page_size { @catch_up() }
+}
+
+// Makes the moves that are waiting, if any may be in this area of a room, or with none, anywhere in
+// it.
+pub inline fn Store.catch_up_for(edit self, room: Room, area: Area?) {
+  if @queued_in(room) is some(queued) and (area.map(cells => cells.meets(queued)) else true) {
+    @catch_up()
+  }
+}
+
+pub fn Store.catch_up(edit self) {
+  first = @queue.first() else return
+  is_one_room = @queue.all(move => (move.slab, move.start) == (first.slab, first.start))
+  if is_one_room or @queued_size < @page_size / 16 {
+    run_in_order(edit @slabs, @queue, @cell_size)
+    @queue.clear()
+  } else {
+    run_on_cores(edit @slabs, @queue.take(), @cell_size)
+  }
+
+  @queued_size = 0
+  @batch += 1
+}
+
+inline fn Store.queued_in(self, room: Room) -> Area? {
+  (batch, area) = try room.queued
+  if batch == @batch { area } else { none }
+}
+
+// Returns a slot that will be all zeros, once the room has caught up.
 pub inline fn Store.take_slot(edit self, edit room: Room) -> Slot {
   if room.spare.pop() is some(slot) { return slot }
   if not room.is_in_shared_slab or room.blocks.size == room.capacity { @make_space(edit room) }
@@ -95,12 +148,14 @@ fn Store.make_space(edit self, edit room: Room) {
 
 // The space that it leaves is never used again.
 fn Store.move_to_own_slab(edit self, edit room: Room) {
+  @catch_up_for(room, none)
   bytes = copy @bytes(room)
   @idle += bytes.size
   (room.slab, room.start, room.is_in_shared_slab) = (@add_slab(bytes), 0, false)
 }
 
 fn Store.move_to_shared_slab(edit self, edit room: Room) {
+  @catch_up_for(room, none)
   bytes = @slabs[room.slab].take()
   (room.slab, room.start) = @set_aside(room.capacity * @tile_size)
   room.is_in_shared_slab = true
