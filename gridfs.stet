@@ -117,7 +117,7 @@ pub fn FileSystem.read(edit self, name: Str, rect: Rect) -> List<u8> fails Probl
 
   edit file = @files.get(name) else fail :no_such_file
   var cells = List.filled(buffer_size(file, rect), u8(0))
-  if rect.area() is some(area) { file.read(edit @disk, area, edit cells) }
+  if rect.area() is some(area) { file.read(edit @disk, area, edit cells, :zeros) }
   cells
 }
 
@@ -128,8 +128,7 @@ pub fn FileSystem.read_into(edit self, name: Str, rect: Rect, edit cells: [u8]) 
 
   edit file = @files.get(name) else fail :no_such_file
   if buffer_size(file, rect) != cells.size { fail :wrong_buffer_size }
-  cells.fill(0)
-  if rect.area() is some(area) { file.read(edit @disk, area, edit cells) }
+  if rect.area() is some(area) { file.read(edit @disk, area, edit cells, :anything) }
 }
 
 // Completes a file's unfinished reshapes, for a caller that has time to spare. Otherwise, each one

@@ -14,6 +14,19 @@ pub fn Pitch.span(self, area: Area) -> Size {
   (area.height() - 1) * @row_size + area.width() * @cell_size
 }
 
+// What a buffer holds before it's read into.
+pub type Contents = zeros | anything
+
+// Sets as many rows and columns as `part` has to zeros. The buffer starts with its first cell.
+pub fn clear_cells(edit to: [u8], pitch: Pitch, part: Area) {
+  run = part.width() * pitch.cell_size
+  if run == pitch.row_size {
+    to[..part.height() * run].fill(0)
+  } else {
+    for row in 0..part.height() { to[row * pitch.row_size..][..run].fill(0) }
+  }
+}
+
 // Copies as many rows and columns as `part` has. Both buffers start with its first cell.
 pub inline fn copy_cells(
   edit to: [u8],

@@ -1,9 +1,13 @@
 // One file: a sparse set of regions. It splits each request among them.
-import ./buffer { Pitch }
+import parallel
+import ./buffer { Contents, Pitch, clear_cells }
 import ./disk { Block, Disk }
 import ./geometry { Area, Bits, Shape, ShapeRange, shapes_for }
 import ./region { Region }
 import ./store { PageSize, Store }
+
+// A large read is cut into about this many jobs, which is enough to keep the cores evenly busy.
+const most_bands = 64
 
 pub type Grid {
   pub readonly height: Size,
@@ -41,15 +45,60 @@ pub fn Grid.new(
   }
 }
 
-// Copies out the cells whose tiles have blocks, so `out` has to start as zeros.
-pub fn Grid.read(edit self, edit disk: Disk, area: Area, edit out: [u8]) {
+pub fn Grid.read(edit self, edit disk: Disk, area: Area, edit out: [u8], contents: Contents) {
   pitch = @pitch(area)
+  if out.size >= @store.page_size / 32 and @region_shape().touching(area).height() > 1 {
+    @store.catch_up()
+    disk.count(@read_on_cores(area, edit out, contents))
+    split(@region_shape(), area, pitch, piece => {
+      allowed = @shapes_at(piece.key)
+      edit region = @regions.get(piece.key) else return
+      region.record(:read, piece.area)
+      region.adapt(edit disk, edit @store, allowed)
+    })
+
+    return
+  }
+
   split(@region_shape(), area, pitch, piece => {
     allowed = @shapes_at(piece.key)
-    edit region = @regions.get(piece.key) else return
-    region.read(edit disk, edit @store, piece.area, edit out[piece.offset..], pitch)
+    edit region = @regions.get(piece.key) else {
+      if contents is :anything { clear_cells(edit out[piece.offset..], pitch, piece.area) }
+      return
+    }
+
+    region.prepare_read(edit @store, piece.area)
+    disk.count(region.read(@store, piece.area, edit out[piece.offset..], pitch, contents))
+    region.record(:read, piece.area)
     region.adapt(edit disk, edit @store, allowed)
   })
+}
+
+// Cuts an area into bands between rows of regions, and returns how many blocks they read in all.
+fn Grid.read_on_cores(self, area: Area, edit out: [u8], contents: Contents) -> Size {
+  (pitch, keys) = (@pitch(area), @region_shape().touching(area))
+  var tops: List<Size> = [area.top]
+  for row in keys.top + 1..keys.bottom by keys.height().ceil_div(most_bands) {
+    tops.push(row << @side_bits)
+  }
+
+  tops.push(area.bottom)
+
+  bounds = tops.map(top => (top - area.top) * pitch.row_size)
+  parallel
+    .map_parts(edit out, bounds, (n, edit band) => {
+      var reads = 0
+      split(@region_shape(), Area { ..area, top: tops[n], bottom: tops[n + 1] }, pitch, piece => {
+        if @regions.get(piece.key) is some(region) {
+          reads += region.read(@store, piece.area, edit band[piece.offset..], pitch, contents)
+        } else if contents is :anything {
+          clear_cells(edit band[piece.offset..], pitch, piece.area)
+        }
+      })
+
+      reads
+    })
+    .sum()
 }
 
 pub fn Grid.write(edit self, edit disk: Disk, area: Area, cells: [u8]) {

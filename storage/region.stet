@@ -4,7 +4,7 @@
 // takes what it finds in both. A write first moves the patches that it reaches, and goes to the new
 // layout. The old one therefore never gains a tile, and a reshape costs exactly what was predicted
 // for it.
-import ./buffer { Pitch }
+import ./buffer { Contents, Pitch, clear_cells }
 import ./disk { Block, Disk }
 import ./footprint { Access, Footprint }
 import ./geometry { Area, Shape, ShapeRange, patch_shape }
@@ -45,24 +45,31 @@ pub fn Region.tile_at(self, row: Size, column: Size) -> (Area, Block)? {
   (tile, @room.block(slot))
 }
 
-// Copies out the cells whose tiles have blocks, and leaves the rest of `out` as it was.
+// Makes sure that the store has this area's bytes where the layouts say.
+pub inline fn Region.prepare_read(self, edit store: Store, area: Area) {
+  store.catch_up_for(@room, area)
+}
+
+// Copies out an area that has been prepared, and returns how many blocks it read. It changes
+// nothing, so regions can be read on several cores. The request still has to be recorded.
 pub fn Region.read(
-  edit self,
-  edit disk: Disk,
-  edit store: Store,
+  self,
+  store: Store,
   area: Area,
   edit out: [u8],
   pitch: Pitch,
-) {
+  contents: Contents,
+) -> Size {
   require out.size >= pitch.span(area)
 
-  @record(:read, area)
-  store.catch_up_for(@room, area)
-  bytes = store.bytes(@room)
-  disk.count(@layout.read(bytes, area, edit out, pitch))
-  if @leaving is some(leaving) {
-    disk.count(leaving.layout.read(bytes, area, edit out, pitch))
+  if contents is :anything and not @footprint.surely_covers(area) {
+    clear_cells(edit out, pitch, area)
   }
+
+  bytes = store.bytes(@room)
+  var reads = @layout.read(bytes, area, edit out, pitch)
+  if @leaving is some(leaving) { reads += leaving.layout.read(bytes, area, edit out, pitch) }
+  reads
 }
 
 pub fn Region.write(
@@ -111,7 +118,7 @@ pub fn Region.release(self, edit disk: Disk) {
 }
 
 // A request that comes midway isn't recorded, since its cost is that of neither shape.
-fn Region.record(edit self, access: Access, area: Area) {
+pub fn Region.record(edit self, access: Access, area: Area) {
   if not @is_reshaping() { @ledger.record(@footprint, @layout.shape, access, area) }
 }
 

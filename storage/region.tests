@@ -16,8 +16,9 @@ fn Trial.write(edit self, area: Area) {
 }
 
 fn Trial.check_read(edit self, area: Area) {
-  var out = zeros(area)
-  @region.read(edit @disk, edit @store, area, edit out, pitch_of(area))
+  var out = zeros(area).map(_ => u8(0xff))
+  @region.prepare_read(edit @store, area)
+  _ = @region.read(@store, area, edit out, pitch_of(area), :anything)
   expect out == @flat.read(area)
 }
 
