@@ -7,8 +7,7 @@
 pub module
 
 import ./storage/disk { Disk }
-import ./storage/geometry { Area }
-import ./storage/grid { Grid }
+import ./storage/grid { Extent, Grid }
 import ./storage/store { PageSize, huge_page }
 
 // From 1 byte to 1 MiB.
@@ -106,7 +105,7 @@ pub fn FileSystem.write(edit self, name: Str, rect: Rect, cells: [u8]) fails Pro
 
   edit file = @files.get(name) else fail :no_such_file
   if buffer_size(file, rect) != cells.size { fail :wrong_buffer_size }
-  if rect.area() is some(area) { file.write(edit @disk, area, cells) }
+  if rect.extent() is some(extent) { file.write(edit @disk, extent, cells) }
 }
 
 // Returns the last values written, with zeros elsewhere. Like a write, it may go on to reshape a
@@ -117,7 +116,7 @@ pub fn FileSystem.read(edit self, name: Str, rect: Rect) -> List<u8> fails Probl
 
   edit file = @files.get(name) else fail :no_such_file
   var cells = List.filled(buffer_size(file, rect), u8(0))
-  if rect.area() is some(area) { file.read(edit @disk, area, edit cells, :zeros) }
+  if rect.extent() is some(extent) { file.read(edit @disk, extent, edit cells, :zeros) }
   cells
 }
 
@@ -128,7 +127,7 @@ pub fn FileSystem.read_into(edit self, name: Str, rect: Rect, edit cells: [u8]) 
 
   edit file = @files.get(name) else fail :no_such_file
   if buffer_size(file, rect) != cells.size { fail :wrong_buffer_size }
-  if rect.area() is some(area) { file.read(edit @disk, area, edit cells, :anything) }
+  if rect.extent() is some(extent) { file.read(edit @disk, extent, edit cells, :anything) }
 }
 
 // Completes a file's unfinished reshapes, for a caller that has time to spare. Otherwise, each one
@@ -156,8 +155,14 @@ pub fn FileSystem.reshaping(self, name: Str) -> Reshaping? { (try @files.get(nam
 pub fn FileSystem.tile_at(self, name: Str, row: Size, column: Size) -> Tile? fails Problem {
   file = @files.get(name) else fail :no_such_file
   if row >= file.height or column >= file.width { fail :out_of_bounds }
-  (area, block) = try file.tile_at(row, column)
-  rect = Rect { row: area.top, column: area.left, height: area.height(), width: area.width() }
+  (extent, block) = try file.tile_at(row, column)
+  rect = Rect {
+    row: extent.top,
+    column: extent.left,
+    height: extent.height(),
+    width: extent.width(),
+  }
+
   Tile { rect, block }
 }
 
@@ -179,9 +184,9 @@ fn buffer_size(file: Grid, rect: Rect) -> Size fails Problem {
 }
 
 // Returns none if the rectangle has no cells.
-fn Rect.area(self) -> Area? {
+fn Rect.extent(self) -> Extent? {
   if @height == 0 or @width == 0 { return none }
-  Area { top: @row, left: @column, bottom: @row + @height, right: @column + @width }
+  Extent { top: @row, left: @column, bottom: @row + @height, right: @column + @width }
 }
 
 // A rectangle's size in bytes, if the file exists and the rectangle is inside it.

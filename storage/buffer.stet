@@ -1,13 +1,8 @@
 // Copies rectangles of cells between buffers that store them row by row.
-import ./geometry { Area }
+import ./geometry { Area, CellSize, Line }
 
 // How a buffer stores an area: the size of a cell, and the bytes from one row's start to the next.
-pub data Pitch { cell_size: Size, row_size: Size }
-
-// Where `part` starts in a buffer that starts with the first cell of `whole`.
-pub fn Pitch.offset(self, whole: Area, part: Area) -> Size {
-  (part.top - whole.top) * @row_size + (part.left - whole.left) * @cell_size
-}
+pub data Pitch { cell_size: CellSize, row_size: Size }
 
 // The bytes from the start of an area's first cell to the end of its last.
 pub fn Pitch.span(self, area: Area) -> Size {
@@ -27,26 +22,6 @@ pub fn clear_cells(edit to: [u8], pitch: Pitch, part: Area) {
   }
 }
 
-// Copies as many rows and columns as `part` has. Both buffers start with its first cell.
-pub inline fn copy_cells(
-  edit to: [u8],
-  to_pitch: Pitch,
-  source: [u8],
-  source_pitch: Pitch,
-  part: Area,
-) {
-  run = part.width() * to_pitch.cell_size
-  rows = part.height()
-  to_step = to_pitch.row_size
-  source_step = source_pitch.row_size
-  if run == to_step and run == source_step {
-    to[..rows * run].copy_from(source[..rows * run])
-    return
-  }
-
-  copy_runs(edit to, to_step, source, source_step, rows, run)
-}
-
 // Copies `count` runs of bytes, which start the given steps apart.
 //
 // Going across the grain of a tile moves a few bytes at a time. A short run is copied as two pieces
@@ -56,9 +31,14 @@ pub inline fn copy_runs(
   to_step: Size,
   source: [u8],
   source_step: Size,
-  count: Size,
+  count: Line,
   run: Size,
 ) {
+  if run == to_step and run == source_step {
+    to[..count * run].copy_from(source[..count * run])
+    return
+  }
+
   with_piece_size(run, piece => {
     var to_at = 0, source_at = 0
     for _ in 0..count {
@@ -87,5 +67,29 @@ inline fn with_piece_size(run: Size, work: fn(Size)) {
     33..=64 => work(32)
     65..=128 => work(64)
     else => work(0)
+  }
+}
+
+const cache_line = 64
+
+// Asks for some bytes to be brought into the cache. They may be out of range.
+pub inline fn prefetch(bytes: [u8], start: Size, size: Size) {
+  for at in start..start + size by cache_line { bytes.prefetch(at) }
+}
+
+// Copies `source` to `start`, and meanwhile prefetches as many bytes at `next`. A core that only
+// learns of each line as it writes to it takes half as long again.
+pub inline fn copy_and_prefetch(edit to: [u8], start: Size, source: [u8], next: Size) {
+  lines = source.size / cache_line
+  for line in 0..lines {
+    at = line * cache_line
+    to.prefetch(next + at)
+    to[start + at..start + at + cache_line].copy_from(source[at..at + cache_line])
+  }
+
+  rest = lines * cache_line
+  if rest < source.size {
+    to.prefetch(next + rest)
+    to[start + rest..start + source.size].copy_from(source[rest..])
   }
 }

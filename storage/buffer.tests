@@ -7,7 +7,7 @@ test "a copy moves the part's cells, and leaves the rest of the buffer alone" {
   source = List.filled_by(3 * source_pitch.row_size, at => u8(at % 251 + 1))
   var to = List.filled(4 * to_pitch.row_size, u8(0))
 
-  copy_cells(edit to, to_pitch, source, source_pitch, part)
+  copy_runs(edit to, to_pitch.row_size, source, source_pitch.row_size, part.height(), run)
 
   for at, byte in to {
     (row, along) = (at / to_pitch.row_size, at % to_pitch.row_size)

@@ -8,10 +8,15 @@ import ./geometry { Area, Bits, Shape, tile_shape }
 
 pub type Access = read | write
 
-const lanes = 8
+pub const lanes = 8
+pub const most_shapes = 3 * lanes
 
-// A count for each shape, from the flattest to the tallest. Those past the tallest mean nothing.
-pub type PerShape = [i32; 3 * lanes]
+// A count for each shape, from the flattest to the tallest. Any that follow in the same group of
+// lanes repeat the tallest's.
+pub type PerShape = [Count; most_shapes]
+
+// A count is at most 2^21, but this is the range that's plain from the arithmetic.
+pub type Count = Int where -(1 << 42) <= it <= 1 << 42
 
 // A line between a region's rows, or between its columns.
 type Edge = i32 where 0 <= it <= 1 << 20
@@ -25,7 +30,7 @@ pub type Footprint {
   bounds: Bounds = Bounds {},
   // This is none if every tile that touches `bounds` has a written cell, whatever its shape.
   bitmaps: Bitmaps? = none,
-  counts: PerShape = [0; 3 * lanes],
+  pub readonly counts: PerShape = [0; most_shapes],
 }
 
 pub fn Footprint.new(side_bits: Bits) -> Footprint { Footprint { side_bits } }
@@ -58,6 +63,17 @@ pub inline fn Footprint.has(self, shape: Shape, row: Size, column: Size) -> Bool
 pub inline fn Footprint.costs(self, access: Access, area: Area) -> PerShape {
   if @bitmaps is some(bitmaps) { return costs_with_gaps(bitmaps, @side_bits, access, area) }
   (asked, written) = (Bounds.of(area), @bounds)
+  if written.holds(asked) {
+    if access is :read {
+      return for_shapes(@side_bits, cut => cut.touching(asked).count())
+    }
+
+    return for_shapes(
+      @side_bits,
+      cut => 2 * cut.touching(asked).count() - cut.covered_by(asked).count(),
+    )
+  }
+
   if access is :read {
     return for_shapes(@side_bits, cut => cut.touching(asked).shared_with(cut.touching(written)))
   }
@@ -69,7 +85,7 @@ pub inline fn Footprint.costs(self, access: Access, area: Area) -> PerShape {
 }
 
 // Notes that these cells have been written.
-pub simd fn Footprint.mark(edit self, area: Area) {
+pub inline fn Footprint.mark(edit self, area: Area) {
   if @surely_covers(area) { return }
   (before, added) = (@bounds, Bounds.of(area))
   bounds = if before == Bounds {} { added } else { before.around(added) }
@@ -91,12 +107,14 @@ simd fn Footprint.mark_with_gaps(edit self, before: Bounds, area: Area) {
   for row_bits in 0..=side_bits {
     if @counts[row_bits] == 1 << side_bits { continue }
     shape = tile_shape(side_bits, row_bits)
-    @counts[row_bits] += i32(bitmaps.add(shape, shape.touching(area)))
+    @counts[row_bits] += bitmaps.add(shape, shape.touching(area))
   }
+
+  @counts[side_bits..].fill(@counts[side_bits])
 }
 
 simd fn costs_with_gaps(bitmaps: Bitmaps, side_bits: Bits, access: Access, area: Area) -> PerShape {
-  var costs: PerShape = [0; 3 * lanes]
+  var costs: PerShape = [0; most_shapes]
   for row_bits in 0..=side_bits {
     shape = tile_shape(side_bits, row_bits)
     touched = shape.touching(area)
@@ -106,9 +124,10 @@ simd fn costs_with_gaps(bitmaps: Bitmaps, side_bits: Bits, access: Access, area:
       if shape.covered_by(area) is some(tiles) { cost -= bitmaps.count_among(shape, tiles) }
     }
 
-    costs[row_bits] = i32(cost)
+    costs[row_bits] = cost
   }
 
+  costs[side_bits..].fill(costs[side_bits])
   costs
 }
 
@@ -134,7 +153,7 @@ inline fn Bounds.around(self, other: Bounds) -> Bounds {
   }
 }
 
-inline fn Bounds.count(self) -> Int { Int(@bottom - @top) * Int(@right - @left) }
+inline fn Bounds.count(self) -> Int { Int(max(@bottom - @top, 0)) * Int(max(@right - @left, 0)) }
 
 inline fn Bounds.shared_with(self, other: Bounds) -> Int {
   rows = max(min(@bottom, other.bottom) - max(@top, other.top), 0)
@@ -159,7 +178,7 @@ fn Bounds.bitmaps(self, side_bits: Bits) -> Bitmaps {
 }
 
 // A tile's shape in one lane of a vector.
-type Shift = i32 where 0 <= it < 3 * lanes
+type Shift = i32 where 0 <= it < most_shapes
 data Cut { row_bits: Shift, column_bits: Shift }
 
 inline fn Cut.touching(self, cells: Bounds) -> Bounds {
@@ -184,15 +203,20 @@ inline fn Cut.covered_by(self, cells: Bounds) -> Bounds {
 // Divides by 2^bits, and rounds up.
 inline fn shift_up(edge: Edge, bits: Shift) -> Edge { -(-edge >> bits) }
 
+type Lane = i32 where 0 <= it < lanes
+const lane_numbers: [Lane; lanes] = [0, 1, 2, 3, 4, 5, 6, 7]
+
 inline fn for_shapes(side_bits: Bits, count: fn(Cut) -> Int) -> PerShape {
-  var counts: PerShape = [0; 3 * lanes]
-  for group in 0..3 {
-    if group * lanes > side_bits { break }
+  var counts: PerShape = [0; most_shapes]
+  for group in 0..=side_bits / lanes {
+    var rows: [Shift; lanes] = [0; lanes], columns: [Shift; lanes] = [0; lanes], found = [0; lanes]
+    for lane in 0..lanes { rows[lane] = lane_numbers[lane] + i32(group * lanes) }
+    for lane in 0..lanes { columns[lane] = max(i32(side_bits) - rows[lane], 0) }
     for lane in 0..lanes {
-      row_bits = i32(group * lanes + lane)
-      counts[row_bits] =
-        i32(count(Cut { row_bits, column_bits: max(i32(side_bits) - row_bits, 0) }))
+      found[lane] = count(Cut { row_bits: rows[lane], column_bits: columns[lane] })
     }
+
+    for lane in 0..lanes { counts[group * lanes + lane] = found[lane] }
   }
 
   counts

@@ -7,12 +7,20 @@
 // The logarithm of a number of cells. A block has at most 2^20 bytes.
 pub type Bits = Int where 0 <= it <= 20
 
-// The rows `top..bottom` of the columns `left..right`. It's never empty.
-pub data Area { top: Size, left: Size, bottom: Size, right: Size }
+// A row or a column of a region, or the end of the last one.
+pub type Line = Int where 0 <= it <= 1 << 20
+
+// In bytes. Both fit in a block.
+pub type CellSize = Int where 1 <= it <= 1 << 20
+pub type TileSize = Int where 1 <= it <= 1 << 20
+
+// The rows `top..bottom` of the columns `left..right`, counted from a region's corner. It's never
+// empty.
+pub data Area { top: Line, left: Line, bottom: Line, right: Line }
   where top < bottom and left < right
 
-pub fn Area.height(self) -> Size { @bottom - @top }
-pub fn Area.width(self) -> Size { @right - @left }
+pub fn Area.height(self) -> Line { @bottom - @top }
+pub fn Area.width(self) -> Line { @right - @left }
 
 // The cells that are in both areas, which have to overlap.
 pub fn Area.overlap(self, other: Area) -> Area {
@@ -44,10 +52,6 @@ pub fn Area.around(self, other: Area) -> Area {
     bottom: max(@bottom, other.bottom),
     right: max(@right, other.right),
   }
-}
-
-pub fn Area.moved(self, down: Int, across: Int) -> Area {
-  Area { top: @top + down, left: @left + across, bottom: @bottom + down, right: @right + across }
 }
 
 pub spec fn Area.has(self, row: Int, column: Int) -> Bool {
@@ -113,7 +117,7 @@ pub fn patch_shape(a: Shape, b: Shape) -> Shape {
 }
 
 // Numbers a region's tiles row by row. A region has as many tiles across as a tile has rows.
-pub fn Shape.tile_number(self, row: Size, column: Size) -> Size { (row << @row_bits) + column }
+pub fn Shape.tile_number(self, row: Line, column: Line) -> Size { (row << @row_bits) + column }
 
 // Where a cell is within its tile, whose cells are stored row by row.
 pub fn Shape.cell_number(self, row: Size, column: Size) -> Size {

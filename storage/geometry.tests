@@ -8,7 +8,7 @@ test "an area touches the tiles at its edges, and none beyond them" {
   larger = Area { top: 1, left: 3, bottom: 5, right: 9 }
   expect two_by_four.touching(larger) == Area { top: 0, left: 0, bottom: 3, right: 3 }
   expect two_by_four.covered_by(larger) == two_by_four.touching(aligned)
-  expect two_by_four.covered_by(aligned.moved(0, 1)) is none
+  expect two_by_four.covered_by(Area { ..aligned, left: 5, right: 9 }) is none
   expect larger.overlap(aligned) == aligned
 }
 

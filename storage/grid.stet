@@ -2,7 +2,7 @@
 import parallel
 import ./buffer { Contents, Pitch, clear_cells }
 import ./disk { Block, Disk }
-import ./geometry { Area, Bits, Shape, ShapeRange, shapes_for }
+import ./geometry { Area, Bits, CellSize, ShapeRange, shapes_for }
 import ./region { Region }
 import ./store { PageSize, Store }
 
@@ -12,7 +12,7 @@ const most_bands = 64
 pub type Grid {
   pub readonly height: Size,
   pub readonly width: Size,
-  pub readonly cell_size: Size where it >= 1,
+  pub readonly cell_size: CellSize,
   side_bits: Bits,
   store: Store,
   // The key is a row and column of regions. A region is added when it's first written to.
@@ -22,6 +22,13 @@ pub type Grid {
 // How many reshapes have begun, how many of those are still under way, and the transfers that
 // they've all made.
 pub data Reshaping { begun: Int = 0, unfinished: Int = 0, transfers: Int = 0 }
+
+// The rows `top..bottom` of a grid's columns `left..right`. It's never empty.
+pub data Extent { top: Size, left: Size, bottom: Size, right: Size }
+  where top < bottom and left < right
+
+pub fn Extent.height(self) -> Size { @bottom - @top }
+pub fn Extent.width(self) -> Size { @right - @left }
 
 // The part of a request that falls in one region.
 data Piece { key: (Size, Size), area: Area, offset: Size }
@@ -45,50 +52,57 @@ pub fn Grid.new(
   }
 }
 
-pub fn Grid.read(edit self, edit disk: Disk, area: Area, edit out: [u8], contents: Contents) {
-  pitch = @pitch(area)
-  if out.size >= @store.page_size / 32 and @region_shape().touching(area).height() > 1 {
+pub simd fn Grid.read(
+  edit self,
+  edit disk: Disk,
+  extent: Extent,
+  edit out: [u8],
+  contents: Contents,
+) {
+  pitch = @pitch(extent)
+  is_large = out.size >= @store.page_size / 32
+    and extent.top >> @side_bits < (extent.bottom - 1) >> @side_bits
+  if is_large {
     @store.catch_up()
-    disk.count(@read_on_cores(area, edit out, contents))
-    split(@region_shape(), area, pitch, piece => {
-      allowed = @shapes_at(piece.key)
-      edit region = @regions.get(piece.key) else return
-      region.record(:read, piece.area)
-      region.adapt(edit disk, edit @store, allowed)
-    })
-
-    return
+    disk.count(@read_on_cores(extent, edit out, contents))
   }
 
-  split(@region_shape(), area, pitch, piece => {
-    allowed = @shapes_at(piece.key)
-    edit region = @regions.get(piece.key) else {
-      if contents is :anything { clear_cells(edit out[piece.offset..], pitch, piece.area) }
+  split(@side_bits, extent, pitch, piece => {
+    at = @regions.position(piece.key) else {
+      if contents is :anything and not is_large {
+        clear_cells(edit out[piece.offset..], pitch, piece.area)
+      }
+
       return
     }
 
-    region.prepare_read(edit @store, piece.area)
-    disk.count(region.read(@store, piece.area, edit out[piece.offset..], pitch, contents))
+    edit region = @regions.value_at(at)
+    if not is_large { region.prepare_read(edit @store, piece.area, pitch) }
     region.record(:read, piece.area)
-    region.adapt(edit disk, edit @store, allowed)
+    if not is_large {
+      disk.count(region.read(@store, piece.area, edit out[piece.offset..], pitch, contents))
+    }
+
+    if region.may_adapt() { @adapt(edit disk, at) }
   })
 }
 
-// Cuts an area into bands between rows of regions, and returns how many blocks they read in all.
-fn Grid.read_on_cores(self, area: Area, edit out: [u8], contents: Contents) -> Size {
-  (pitch, keys) = (@pitch(area), @region_shape().touching(area))
-  var tops: List<Size> = [area.top]
-  for row in keys.top + 1..keys.bottom by keys.height().ceil_div(most_bands) {
+// Cuts an extent into bands between rows of regions, and returns how many blocks they read in all.
+fn Grid.read_on_cores(self, extent: Extent, edit out: [u8], contents: Contents) -> Size {
+  pitch = @pitch(extent)
+  (first, last) = (extent.top >> @side_bits, (extent.bottom - 1) >> @side_bits)
+  var tops: List<Size> = [extent.top]
+  for row in first + 1..=last by (last - first).ceil_div(most_bands) {
     tops.push(row << @side_bits)
   }
 
-  tops.push(area.bottom)
+  tops.push(extent.bottom)
 
-  bounds = tops.map(top => (top - area.top) * pitch.row_size)
+  bounds = tops.map(top => (top - extent.top) * pitch.row_size)
   parallel
     .map_parts(edit out, bounds, (n, edit band) => {
       var reads = 0
-      split(@region_shape(), Area { ..area, top: tops[n], bottom: tops[n + 1] }, pitch, piece => {
+      split(@side_bits, Extent { ..extent, top: tops[n], bottom: tops[n + 1] }, pitch, piece => {
         if @regions.get(piece.key) is some(region) {
           reads += region.read(@store, piece.area, edit band[piece.offset..], pitch, contents)
         } else if contents is :anything {
@@ -101,15 +115,19 @@ fn Grid.read_on_cores(self, area: Area, edit out: [u8], contents: Contents) -> S
     .sum()
 }
 
-pub fn Grid.write(edit self, edit disk: Disk, area: Area, cells: [u8]) {
-  pitch = @pitch(area)
-  split(@region_shape(), area, pitch, piece => {
-    allowed = @shapes_at(piece.key)
+pub simd fn Grid.write(edit self, edit disk: Disk, extent: Extent, cells: [u8]) {
+  pitch = @pitch(extent)
+  split(@side_bits, extent, pitch, piece => {
     at = @regions.position(piece.key) else @add_region(piece.key)
     edit region = @regions.value_at(at)
     region.write(edit disk, edit @store, piece.area, cells[piece.offset..], pitch)
-    region.adapt(edit disk, edit @store, allowed)
+    if region.may_adapt() { @adapt(edit disk, at) }
   })
+}
+
+fn Grid.adapt(edit self, edit disk: Disk, at: Size) {
+  allowed = @shapes_at(@regions.key_at(at))
+  @regions.value_at(at).adapt(edit disk, edit @store, allowed)
 }
 
 pub fn Grid.finish_reshaping(edit self, edit disk: Disk) {
@@ -147,19 +165,25 @@ pub spec fn Grid.has_tiles_of(self, other: Grid) -> Bool {
 }
 
 // The cells and the block of the tile that holds a cell, if that tile has a block.
-pub fn Grid.tile_at(self, row: Size, column: Size) -> (Area, Block)? {
+pub fn Grid.tile_at(self, row: Size, column: Size) -> (Extent, Block)? {
   key = (row >> @side_bits, column >> @side_bits)
-  corner = @region_shape().cells_at(key.0, key.1)
-  (tile, block) = try (try @regions.get(key)).tile_at(row - corner.top, column - corner.left)
-  (tile.moved(corner.top, corner.left), block)
+  (top, left) = (key.0 << @side_bits, key.1 << @side_bits)
+  (tile, block) = try (try @regions.get(key)).tile_at(row - top, column - left)
+  (
+    Extent {
+      top: top + tile.top,
+      left: left + tile.left,
+      bottom: top + tile.bottom,
+      right: left + tile.right,
+    },
+    block,
+  )
 }
 
 // Gives every block back to the disk.
 pub fn Grid.release(self, edit disk: Disk) {
   for _, region in @regions { region.release(edit disk) }
 }
-
-fn Grid.region_shape(self) -> Shape { Shape { row_bits: @side_bits, column_bits: @side_bits } }
 
 // Returns the new region's position.
 fn Grid.add_region(edit self, key: (Size, Size)) -> Size {
@@ -181,23 +205,33 @@ fn Grid.size_at(self, key: (Size, Size)) -> (Size, Size) {
   (min(@height - key.0 * side, side), min(@width - key.1 * side, side))
 }
 
-fn Grid.pitch(self, area: Area) -> Pitch {
-  Pitch { cell_size: @cell_size, row_size: area.width() * @cell_size }
+fn Grid.pitch(self, extent: Extent) -> Pitch {
+  Pitch { cell_size: @cell_size, row_size: extent.width() * @cell_size }
 }
 
-// Visits each region that an area reaches. A piece's area counts from its region's corner, and its
-// offset is where it starts in the request's buffer.
-fn split(region_shape: Shape, area: Area, pitch: Pitch, visit: fn(Piece)) {
-  keys = region_shape.touching(area)
-  for row in keys.top..keys.bottom {
-    for column in keys.left..keys.right {
-      region = region_shape.cells_at(row, column)
-      part = region.overlap(area)
+// Visits each region that an extent reaches. A piece's offset is where it starts in the extent's
+// buffer.
+inline fn split(side_bits: Bits, extent: Extent, pitch: Pitch, visit: fn(Piece)) {
+  side = 1 << side_bits
+  var row = extent.top, row_start = 0
+  while row < extent.bottom {
+    top = row & (side - 1)
+    bottom = min(top + (extent.bottom - row), side)
+    var column = extent.left, offset = row_start
+    while column < extent.right {
+      left = column & (side - 1)
+      right = min(left + (extent.right - column), side)
       visit(Piece {
-        key: (row, column),
-        area: part.moved(-region.top, -region.left),
-        offset: pitch.offset(area, part),
+        key: (row >> side_bits, column >> side_bits),
+        area: Area { top, left, bottom, right },
+        offset,
       })
+
+      column += right - left
+      offset += (right - left) * pitch.cell_size
     }
+
+    row += bottom - top
+    row_start += (bottom - top) * pitch.row_size
   }
 }

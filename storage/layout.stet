@@ -1,12 +1,18 @@
 // A region's tiles in one shape, and the slots that hold them. Areas here count from the region's
 // corner, and a buffer starts with its area's first cell.
-import ./buffer { Pitch, copy_cells }
+import ./buffer { Pitch, copy_and_prefetch, copy_runs }
 import ./disk { Disk }
 import ./exchange { Pair }
-import ./geometry { Area, Shape }
+import ./geometry { Area, CellSize, Line, Shape, TileSize }
 import ./store { Room, Slot, Store }
 
-pub type Layout { pub readonly shape: Shape, slots: List<Slot?>, tile_count: Size = 0 }
+pub type Layout {
+  pub readonly shape: Shape,
+  slots: List<Slot?>,
+  tile_count: Size = 0,
+  // The row after the last write.
+  next_row: Line = 0,
+}
 
 pub fn Layout.new(shape: Shape) -> Layout {
   Layout { shape, slots: List<Slot?>.filled(1 << shape.side_bits(), none) }
@@ -31,31 +37,70 @@ pub fn Layout.tile_at(self, cell_row: Size, cell_column: Size) -> (Area, Slot)? 
   (@shape.cells_at(row, column), try @slot_at(row, column))
 }
 
+// The part of an area that's in one tile: its rows, the bytes in each, and where it starts in the
+// tile and in the area's buffer.
+data Share { tile: Size, rows: Line, run: Size, in_tile: Size, in_buffer: Size }
+
+// Visits the tiles that an area touches, row by row.
+inline fn each_share(shape: Shape, area: Area, pitch: Pitch, visit: fn(Share)) {
+  var top = area.top, row_start = 0
+  while top < area.bottom {
+    rows = min(shape.height() - (top & (shape.height() - 1)), area.bottom - top)
+    var left = area.left, in_buffer = row_start
+    var tile = shape.tile_number(top >> shape.row_bits, left >> shape.column_bits)
+    while left < area.right {
+      columns = min(shape.width() - (left & (shape.width() - 1)), area.right - left)
+      run = columns * pitch.cell_size
+      visit(Share {
+        tile,
+        rows,
+        run,
+        in_tile: shape.cell_number(top, left) * pitch.cell_size,
+        in_buffer,
+      })
+
+      left += columns
+      in_buffer += run
+      tile += 1
+    }
+
+    top += rows
+    row_start += rows * pitch.row_size
+  }
+}
+
+// Starts to bring an area's cells into the cache, all at once.
+pub inline fn Layout.prefetch(self, bytes: [u8], area: Area, pitch: Pitch) {
+  (row_size, tile_size) = @tile_sizes(pitch.cell_size)
+  each_share(@shape, area, pitch, share => {
+    slot = @slots[share.tile] else return
+    start = slot * tile_size + share.in_tile
+    for row in 0..share.rows {
+      bytes.prefetch(start + row * row_size)
+      bytes.prefetch(start + row * row_size + share.run - 1)
+    }
+  })
+}
+
 // Copies out the cells whose tiles have blocks, and leaves the rest of `out` as it was. Returns how
 // many blocks it read.
 pub simd fn Layout.read(self, bytes: [u8], area: Area, edit out: [u8], pitch: Pitch) -> Size {
   require out.size >= pitch.span(area)
 
-  tiles = @shape.touching(area)
-  tile_pitch = @tile_pitch(pitch.cell_size)
-  tile_size = tile_pitch.row_size << @shape.row_bits
+  (row_size, tile_size) = @tile_sizes(pitch.cell_size)
   var reads = 0
-  for row in tiles.top..tiles.bottom {
-    for column in tiles.left..tiles.right {
-      slot = @slot_at(row, column) else continue
-      tile = @shape.cells_at(row, column)
-      part = tile.overlap(area)
-      source = bytes.chunk(slot, tile_size)[tile_pitch.offset(tile, part)..]
-      copy_cells(edit out[pitch.offset(area, part)..], pitch, source, tile_pitch, part)
-      reads += 1
-    }
-  }
+  each_share(@shape, area, pitch, share => {
+    slot = @slots[share.tile] else return
+    source = bytes[slot * tile_size + share.in_tile..]
+    copy_runs(edit out[share.in_buffer..], pitch.row_size, source, row_size, share.rows, share.run)
+    reads += 1
+  })
 
   reads
 }
 
 // Writes each tile once. A tile is read first only if it has old cells that have to be kept.
-pub simd fn Layout.write(
+pub inline fn Layout.write(
   edit self,
   edit disk: Disk,
   edit store: Store,
@@ -66,21 +111,34 @@ pub simd fn Layout.write(
 ) {
   require cells.size >= pitch.span(area)
 
-  tiles = @shape.touching(area)
-  tile_pitch = @tile_pitch(pitch.cell_size)
-  for row in tiles.top..tiles.bottom {
-    for column in tiles.left..tiles.right {
-      tile = @shape.cells_at(row, column)
-      part = tile.overlap(area)
-      existing = @slot_at(row, column)
-      slot = existing else @add_tile(edit disk, edit room, row, column, store.take_slot(edit room))
-      disk.count(reads: Int(existing is not none and part != tile), writes: 1)
-      tile_size = store.tile_size
-      edit bytes = store.bytes(room).chunk(slot, tile_size)
-      source = cells[pitch.offset(area, part)..]
-      copy_cells(edit bytes[tile_pitch.offset(tile, part)..], tile_pitch, source, pitch, part)
+  (shape, (row_size, tile_size)) = (@shape, @tile_sizes(pitch.cell_size))
+  is_in_order = area.height() == 1 and area.top == @next_row
+  @next_row = area.bottom
+  each_share(shape, area, pitch, share => {
+    existing = @slots[share.tile]
+    slot = existing else @add_tile(edit disk, edit room, share.tile, store.take_slot(edit room))
+    keeps_cells = existing is not none and (share.rows < shape.height() or share.run < row_size)
+    disk.count(reads: Int(keeps_cells), writes: 1)
+
+    edit bytes = store.bytes(room)
+    (start, source) = (slot * tile_size + share.in_tile, cells[share.in_buffer..])
+    if is_in_order and share.run >= 128 {
+      next = if share.in_tile + row_size < tile_size {
+        start + row_size
+      } else {
+        @likely_slot_below(share.tile, slot) * tile_size + (share.in_tile + row_size - tile_size)
+      }
+
+      copy_and_prefetch(edit bytes, start, source[..share.run], next)
+    } else {
+      copy_runs(edit bytes[start..], row_size, source, pitch.row_size, share.rows, share.run)
     }
-  }
+  })
+}
+
+// A tile that has no block yet will probably be given the next slot.
+inline fn Layout.likely_slot_below(self, tile: Size, slot: Slot) -> Size {
+  if @slots.get(tile + @shape.height()) is some(some(below)) { below } else { Int(slot) + 1 }
 }
 
 // Moves a patch's tiles to another layout, and returns the slots whose bytes have to be exchanged.
@@ -96,25 +154,26 @@ pub fn Layout.move_patch(
   is_written: fn(Size, Size) -> Bool,
 ) -> List<Pair> {
   (old_tiles, new_tiles) = (@shape.touching(patch), target.shape.touching(patch))
+  (old_first, old_step) = numbering(@shape, old_tiles)
+  (new_first, new_step) = numbering(target.shape, new_tiles)
   count = old_tiles.height() * old_tiles.width()
+  var reads = 0, writes = 0
   for number in 0..count {
-    (row, column) = nth_tile(old_tiles, number)
-    slot = @slot_at(row, column) else continue
-    disk.count(reads: 1)
+    slot = @slots[old_first + number * old_step] else continue
     disk.release(room.block(slot))
-    @tile_count -= 1
+    reads += 1
   }
 
   var pairs = List<Pair>(), emptied = List<Slot>()
+  pairs.reserve(reads)
+  (down, across) = (Int(new_tiles.width() == 1), Int(new_tiles.width() > 1))
   for number in 0..count {
-    (old_row, old_column) = nth_tile(old_tiles, number)
-    (row, column) = nth_tile(new_tiles, number)
-    held = @slots[@shape.tile_number(old_row, old_column)].take()
-    if is_written(row, column) {
-      slot =
-        target.add_tile(edit disk, edit room, row, column, held else store.take_slot(edit room))
-      disk.count(reads: 0, writes: 1)
+    held = @slots[old_first + number * old_step].take()
+    if is_written(new_tiles.top + number * down, new_tiles.left + number * across) {
+      slot = held else store.take_slot(edit room)
+      _ = target.add_tile(edit disk, edit room, new_first + number * new_step, slot)
       pairs.push(Pair { number: u32(number), slot })
+      writes += 1
     } else if held is some(slot) {
       emptied.push(slot)
       pairs.push(Pair { number: u32(number), slot })
@@ -123,16 +182,15 @@ pub fn Layout.move_patch(
 
   // These still have cells until the exchange, so this patch mustn't take them for zeros.
   for slot in emptied { room.give_back(slot) }
+  @tile_count -= reads
+  disk.count(reads, writes)
   pairs
 }
 
-// In either shape, a patch's tiles are in one row or one column.
-inline fn nth_tile(tiles: Area, number: Size) -> (Size, Size) {
-  if tiles.width() == 1 {
-    (tiles.top + number, tiles.left)
-  } else {
-    (tiles.top, tiles.left + number)
-  }
+// In either shape, a patch's tiles are in one row or one column. This returns the number of the
+// first, and the step to each of the others.
+inline fn numbering(shape: Shape, tiles: Area) -> (Size, Line) {
+  (shape.tile_number(tiles.top, tiles.left), if tiles.width() == 1 { shape.height() } else { 1 })
 }
 
 // Gives every block back to the disk.
@@ -147,21 +205,21 @@ inline fn Layout.slot_at(self, row: Size, column: Size) -> Slot? {
   @slots[@shape.tile_number(row, column)]
 }
 
-// Gives a tile a block, whose bytes are in this slot.
+// Gives the tile with this number a block, whose bytes are in this slot.
 inline fn Layout.add_tile(
   edit self,
   edit disk: Disk,
   edit room: Room,
-  row: Size,
-  column: Size,
+  tile: Size,
   slot: Slot,
 ) -> Slot {
   room.assign(slot, disk.allocate())
-  @slots[@shape.tile_number(row, column)] = slot
+  @slots[tile] = slot
   @tile_count += 1
   slot
 }
 
-fn Layout.tile_pitch(self, cell_size: Size) -> Pitch {
-  Pitch { cell_size, row_size: @shape.width() * cell_size }
+// The bytes in one row of a tile, and in all of it.
+inline fn Layout.tile_sizes(self, cell_size: CellSize) -> (TileSize, TileSize) {
+  (cell_size << @shape.column_bits, cell_size << @shape.side_bits())
 }

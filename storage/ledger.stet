@@ -7,76 +7,93 @@
 // has to make up for it first, and a region whose readers keep changing direction settles on a
 // compromise, and doesn't flip between the extremes. But a lead never falls more than one reshape
 // behind, or a long past would keep a region from following a real change of habit.
-import ./footprint { Access, Footprint }
+import arrays
+import ./footprint { Access, Footprint, PerShape, lanes, most_shapes }
 import ./geometry { Area, Bits, Shape, ShapeRange, tile_shape }
 
 // Savings expire after this many requests for each of a region's tiles. A reshape costs at most two
 // transfers a tile, so a saving of more than half a transfer a request is always noticed in time.
 const requests_per_tile = 16
 
-// `recorded` has what each of the latest requests would have saved. Only the proofs use it.
-type Account { lead: Int = 0, recorded: ProofOnly<List<Int>> = proof_only([]) }
-  claim @lead <= @recorded.sum()
-
-fn Account.record(edit self, saved: Int, reshape_cost: Size) {
-  // A request that did badly is never skipped. It can only be forgotten with all those before it.
-  claim @recorded == old @recorded + [saved] or @recorded == []
-
-  if @lead + saved < -reshape_cost {
-    self = Account { lead: -reshape_cost }
-  } else {
-    @lead += saved
-    @recorded = proof_only(@recorded + [saved])
-  }
+// The accounts go from the flattest shape to the tallest. Those past the tallest mean nothing, and
+// are only there to fill a vector.
+pub type Ledger {
+  leads: [Int; most_shapes] = [0; most_shapes],
+  // What each of the latest requests would have saved in each shape. Only the proofs use it.
+  recorded: ProofOnly<List<List<Int>>> = proof_only(List.filled(most_shapes, List<Int>())),
+  requests: Size = 0,
+  // This is false if no shape led by more than its reshape's cost at the last request. Until the
+  // next, no lead can rise and no cost can fall, so there's nothing to choose.
+  pub readonly may_pay: Bool = false,
 }
+  claim @recorded.size == most_shapes
+  claim every n in 0..most_shapes { @leads[n] <= @recorded[n].sum() }
 
-// Forgets the recorded requests, and measures the lead against a rival that's `rival_lead` ahead.
-fn Account.restart(edit self, rival_lead: Int) {
-  claim @recorded == []
-
-  self = Account { lead: min(@lead - rival_lead, 0) }
-}
-
-// The accounts go from the flattest shape to the tallest.
-pub type Ledger { accounts: List<Account>, requests: Size = 0 }
-
-pub fn Ledger.new(side_bits: Bits) -> Ledger {
-  Ledger { accounts: List.filled(side_bits + 1, Account {}) }
-}
+pub fn Ledger.new() -> Ledger { Ledger {} }
 
 // Records a request. The footprint has to be as the request found it, before a write is marked.
-pub simd fn Ledger.record(
+pub inline fn Ledger.record(
   edit self,
   footprint: Footprint,
   current: Shape,
   access: Access,
   area: Area,
 ) {
-  side_bits = current.side_bits()
-  if @requests == requests_per_tile << side_bits { @restart(0) }
+  if @requests == requests_per_tile << current.side_bits() { @restart(0) }
   @requests += 1
+  @add_savings(footprint.costs(access, area), footprint.counts, current)
+}
 
-  costs = footprint.costs(access, area)
-  paid = Int(costs[current.row_bits])
-  for row_bits in 0..=side_bits {
-    shape = tile_shape(side_bits, row_bits)
-    saved = paid - costs[row_bits]
-    @accounts[row_bits].record(saved, footprint.reshape_cost(current, shape))
+// `costs` has what a request would have cost in each shape, and `blocks` what the region would
+// take.
+inline fn Ledger.add_savings(edit self, costs: PerShape, blocks: PerShape, current: Shape) {
+  // A request that did badly is never skipped. It can only be forgotten with all those before it.
+  claim every n in 0..=current.side_bits() {
+    @recorded[n] == (old @recorded)[n] + [costs[current.row_bits] - costs[n]] or @recorded[n] == []
   }
+
+  (paid, blocks_now) = (costs[current.row_bits], blocks[current.row_bits])
+  groups = current.side_bits() / lanes + 1
+  @recorded = proof_only(
+    List.filled_by(most_shapes, n => {
+      if n >= groups * lanes {
+        @recorded[n]
+      } else if @leads[n] + paid - costs[n] < -(blocks_now + blocks[n]) {
+        []
+      } else {
+        @recorded[n] + [paid - costs[n]]
+      }
+    })
+  )
+
+  var most_profit = 0
+  for group in 0..groups {
+    var leads = [0; lanes], profits = [0; lanes]
+    for lane in 0..lanes {
+      n = group * lanes + lane
+      leads[lane] = max(@leads[n] + (paid - costs[n]), -(blocks_now + blocks[n]))
+    }
+
+    for lane in 0..lanes { @leads[group * lanes + lane] = leads[lane] }
+    for lane in 0..lanes { profits[lane] = leads[lane] - blocks[group * lanes + lane] }
+    for lane in 0..lanes { most_profit = max(most_profit, profits[lane]) }
+  }
+
+  @may_pay = most_profit > blocks_now
 }
 
 // Returns the shape that would have come out furthest ahead after paying for its reshape, if any
 // would have. The squarer shape wins a tie.
 pub fn Ledger.choose(self, footprint: Footprint, current: Shape, allowed: ShapeRange) -> Shape? {
   claim if result is some(shape) {
-    @accounts[shape.row_bits].recorded.sum() > footprint.blocks(current) + footprint.blocks(shape)
+    @recorded[shape.row_bits].sum() > footprint.blocks(current) + footprint.blocks(shape)
       and allowed.flattest <= shape.row_bits <= allowed.tallest
   }
 
   var best: Shape? = none, best_profit = 0
   for row_bits in allowed.flattest..=allowed.tallest {
     shape = tile_shape(current.side_bits(), row_bits)
-    profit = @accounts[row_bits].lead - footprint.reshape_cost(current, shape)
+    profit = @leads[row_bits] - footprint.reshape_cost(current, shape)
     wins_tie = profit == best_profit and best is some(rival) and skew(shape) < skew(rival)
     if profit > best_profit or wins_tie {
       best = shape
@@ -89,16 +106,16 @@ pub fn Ledger.choose(self, footprint: Footprint, current: Shape, allowed: ShapeR
 
 // Spends the recorded requests on a reshape, so that they can't pay for another.
 pub fn Ledger.adopt(edit self, shape: Shape) {
-  claim every account in @accounts { account.recorded == [] }
+  claim every savings in @recorded { savings == [] }
 
-  @restart(@accounts[shape.row_bits].lead)
+  @restart(@leads[shape.row_bits])
 }
 
+// Forgets the recorded requests, and measures the leads against a rival that's `rival_lead` ahead.
 fn Ledger.restart(edit self, rival_lead: Int) {
-  claim every account in @accounts { account.recorded == [] }
+  claim every savings in @recorded { savings == [] }
 
-  for edit account in @accounts { account.restart(rival_lead) }
-  @requests = 0
+  self = Ledger { leads: arrays.map(@leads, lead => min(lead - rival_lead, 0)) }
 }
 
 fn skew(shape: Shape) -> Int { (shape.row_bits - shape.column_bits).abs() }

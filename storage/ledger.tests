@@ -9,7 +9,7 @@ data Trial { footprint: Footprint, ledger: Ledger, current: Shape }
 fn Trial.new(row_bits: RowBits) -> Trial {
   var footprint = Footprint.new(3)
   footprint.mark(whole_region)
-  Trial { footprint, ledger: Ledger.new(3), current: shape_of(row_bits) }
+  Trial { footprint, ledger: Ledger.new(), current: shape_of(row_bits) }
 }
 
 // Records some reads, and returns the height of the tile that's then chosen.

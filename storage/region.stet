@@ -33,7 +33,7 @@ pub fn Region.new(shape: Shape, take room: Room) -> Region {
     room,
     layout: Layout.new(shape),
     footprint: Footprint.new(side_bits),
-    ledger: Ledger.new(side_bits),
+    ledger: Ledger.new(),
   }
 }
 
@@ -45,14 +45,18 @@ pub fn Region.tile_at(self, row: Size, column: Size) -> (Area, Block)? {
   (tile, @room.block(slot))
 }
 
-// Makes sure that the store has this area's bytes where the layouts say.
-pub inline fn Region.prepare_read(self, edit store: Store, area: Area) {
+// Makes sure that the store has this area's bytes where the layouts say. A small area's are also
+// sent for, so that they arrive while the request is being recorded.
+pub inline fn Region.prepare_read(self, edit store: Store, area: Area, pitch: Pitch) {
   store.catch_up_for(@room, area)
+  if area.height() <= 16 and area.width() <= 16 {
+    @layout.prefetch(store.bytes(@room), area, pitch)
+  }
 }
 
 // Copies out an area that has been prepared, and returns how many blocks it read. It changes
 // nothing, so regions can be read on several cores. The request still has to be recorded.
-pub fn Region.read(
+pub inline fn Region.read(
   self,
   store: Store,
   area: Area,
@@ -72,7 +76,7 @@ pub fn Region.read(
   reads
 }
 
-pub fn Region.write(
+pub inline fn Region.write(
   edit self,
   edit disk: Disk,
   edit store: Store,
@@ -98,6 +102,9 @@ pub fn Region.write(
   @footprint.mark(area)
 }
 
+// If this is false, `adapt` would do nothing.
+pub fn Region.may_adapt(self) -> Bool { @ledger.may_pay or @is_reshaping() }
+
 // Begins a reshape if the ledger justifies one, and takes the next step of one that's under way.
 pub fn Region.adapt(edit self, edit disk: Disk, edit store: Store, allowed: ShapeRange) {
   if not @is_reshaping() {
@@ -118,7 +125,7 @@ pub fn Region.release(self, edit disk: Disk) {
 }
 
 // A request that comes midway isn't recorded, since its cost is that of neither shape.
-pub fn Region.record(edit self, access: Access, area: Area) {
+pub inline fn Region.record(edit self, access: Access, area: Area) {
   if not @is_reshaping() { @ledger.record(@footprint, @layout.shape, access, area) }
 }
 

@@ -17,7 +17,7 @@ fn Trial.write(edit self, area: Area) {
 
 fn Trial.check_read(edit self, area: Area) {
   var out = zeros(area).map(_ => u8(0xff))
-  @region.prepare_read(edit @store, area)
+  @region.prepare_read(edit @store, area, pitch_of(area))
   _ = @region.read(@store, area, edit out, pitch_of(area), :anything)
   expect out == @flat.read(area)
 }

@@ -9,7 +9,7 @@
 // space that's waiting stays a small part of the file, so a sparse file stays small.
 import ./disk { Block }
 import ./exchange { Pair }
-import ./geometry { Area, Shape }
+import ./geometry { Area, CellSize, Shape, TileSize }
 import ./queue { Move, run_in_order, run_on_cores }
 
 // A region has at most 2^20 tiles.
@@ -45,8 +45,8 @@ pub const huge_page = 1 << 21
 data OpenSlab { number: Size, taken: Size = 0, mapped: Size = 0 }
 
 pub type Store {
-  pub readonly cell_size: Size,
-  pub readonly tile_size: Size,
+  pub readonly cell_size: CellSize,
+  pub readonly tile_size: TileSize,
   pub readonly page_size: PageSize,
   tile_cells: Size,
   slabs: List<List<u8>> = [],
