@@ -77,14 +77,30 @@ pub inline fn prefetch(bytes: [u8], start: Size, size: Size) {
   for at in start..start + size by cache_line { bytes.prefetch(at) }
 }
 
-// Copies `source` to `start`, and meanwhile prefetches as many bytes at `next`. A core that only
-// learns of each line as it writes to it takes half as long again.
+// Copies a cache line at a time, and calls `meanwhile` with each one's offset, so that it can
+// prefetch. A core that only learns of each line as it reaches it takes half as long again.
+pub inline fn copy_lines(edit to: [u8], source: [u8], meanwhile: fn(Size)) {
+  require to.size == source.size
+
+  lines = source.size / cache_line
+  for line in 0..lines {
+    meanwhile(line * cache_line)
+    to.chunk(line, cache_line).copy_from(source.chunk(line, cache_line))
+  }
+
+  rest = lines * cache_line
+  if rest < source.size {
+    meanwhile(rest)
+    to[rest..].copy_from(source[rest..])
+  }
+}
+
+// Copies `source` to `start`, and meanwhile prefetches as many bytes at `next`.
 pub inline fn copy_and_prefetch(edit to: [u8], start: Size, source: [u8], next: Size) {
   lines = source.size / cache_line
   for line in 0..lines {
-    at = line * cache_line
-    to.prefetch(next + at)
-    to[start + at..start + at + cache_line].copy_from(source[at..at + cache_line])
+    to.prefetch(next + line * cache_line)
+    to[start..].chunk(line, cache_line).copy_from(source.chunk(line, cache_line))
   }
 
   rest = lines * cache_line

@@ -5,95 +5,120 @@
 // piece j of tile i only has to change places with piece i of tile j. A tall tile is already stored
 // that way, and so is a flat tile with one row. Any other flat tile has its rows cut up and
 // regrouped.
-import ./buffer { copy_runs }
-import ./geometry { Shape }
+import ./buffer { copy_lines, prefetch }
+import ./geometry { CellSize, Line, Shape, TileSize }
 import ./store { Slot }
+import ./transpose {
+  blank_square, load_square, square_side, store_turned, transpose, with_small_size,
+}
 
 // The slot that has a patch's nth old tile, and will have its nth new one. It's all zeros while it
 // has no tile. A patch needs no pair where it has neither tile, since those pieces are all zeros.
-pub data Pair { number: u32, slot: Slot }
+pub data Pair { number: u32 where it < 1 << 20, slot: Slot }
 
-pub simd fn exchange(
+// The pairs have to be in order of their numbers.
+pub fn exchange(
   edit slots: [u8],
   pairs: [Pair],
   current: Shape,
   target: Shape,
-  cell_size: Size,
+  cell_size: CellSize,
 ) {
   tile_size = cell_size << current.side_bits()
   is_to_tall = target.row_bits > current.row_bits
   (flat, tall) = if is_to_tall { (current, target) } else { (target, current) }
-  (rows, pieces) = (flat.height(), tall.height() / flat.height())
-  run = tall.width() * cell_size
-  var scratch = List.filled(if rows > 1 { tile_size } else { 0 }, u8(0))
+  (rows, pieces, run) = (flat.height(), tall.height() / flat.height(), tall.width() * cell_size)
 
-  for pair in pairs {
-    for at in 0..tile_size by 64 { slots.prefetch(pair.slot * tile_size + at) }
-    if is_to_tall and rows > 1 {
-      edit tile = slots.chunk(pair.slot, tile_size)
-      scratch.copy_from(tile)
-      for row in 0..rows {
-        copy_runs(
-          edit tile[row * run..],
-          rows * run,
-          scratch[row * pieces * run..],
-          run,
-          pieces,
-          run,
-        )
-      }
-    }
+  // Either way, the first pass goes through the tiles in order, and leaves them in the cache.
+  if rows > 1 and is_to_tall {
+    transpose_tiles(edit slots, pairs, rows, pieces, run)
+  } else {
+    for pair in pairs { prefetch(slots, pair.slot * tile_size, tile_size) }
   }
 
-  size = rows * run
-  match size {
-    1 => swap_pieces<1>(edit slots, pairs, tile_size, size)
-    2..=3 => swap_pieces<2>(edit slots, pairs, tile_size, size)
-    4..=7 => swap_pieces<4>(edit slots, pairs, tile_size, size)
-    8..=15 => swap_pieces<8>(edit slots, pairs, tile_size, size)
-    16..=31 => swap_pieces<16>(edit slots, pairs, tile_size, size)
-    else => swap_pieces<32>(edit slots, pairs, tile_size, size)
-  }
+  swap_pieces(edit slots, pairs, tile_size, rows * run)
+  if rows > 1 and not is_to_tall { transpose_tiles(edit slots, pairs, pieces, rows, run) }
+}
 
-  if not is_to_tall and rows > 1 {
-    for pair in pairs {
-      edit tile = slots.chunk(pair.slot, tile_size)
-      scratch.copy_from(tile)
-      for row in 0..rows {
-        copy_runs(
-          edit tile[row * pieces * run..],
-          run,
-          scratch[row * run..],
-          rows * run,
-          pieces,
-          run,
-        )
+// Each tile is `height` rows of `width` runs of bytes, and becomes `width` rows of `height`.
+simd fn transpose_tiles(edit slots: [u8], pairs: [Pair], height: Line, width: Line, run: TileSize) {
+  tile_size: TileSize = height * width * run
+  var scratch = List.filled(tile_size, u8(0))
+  for n, pair in pairs {
+    next = (pairs.get(n + 1) else pair).slot * tile_size
+    copy_lines(edit scratch, slots.chunk(pair.slot, tile_size), at => slots.prefetch(next + at))
+    transpose(edit slots.chunk(pair.slot, tile_size), scratch, height, width, run)
+  }
+}
+
+simd fn swap_pieces(edit slots: [u8], pairs: [Pair], tile_size: TileSize, size: TileSize) {
+  is_done = pairs.size >= square_side and with_small_size(size, small => {
+    var upper = blank_square(), lower = blank_square()
+    each_two_groups(pairs, (these, those) => {
+      if not (is_unbroken(these) and is_unbroken(those)) {
+        return swap_singly(edit slots, these, those, tile_size, size)
       }
+
+      (in_these, in_those) = (those[0].number * small, these[0].number * small)
+      load_square(edit upper, slots, small, n => these[n].slot * tile_size + in_these)
+      load_square(edit lower, slots, small, n => those[n].slot * tile_size + in_those)
+      store_turned(edit slots, lower, small, n => these[n].slot * tile_size + in_these)
+      store_turned(edit slots, upper, small, n => those[n].slot * tile_size + in_those)
+    })
+  })
+
+  if not is_done {
+    each_two_groups(pairs, (these, those) => swap_singly(edit slots, these, those, tile_size, size))
+  }
+}
+
+// Cuts the pairs into groups, and visits each group with itself and with each later one.
+inline fn each_two_groups(pairs: [Pair], visit: fn([Pair], [Pair])) {
+  for first in 0..pairs.size by square_side {
+    for later in first..pairs.size by square_side {
+      visit(pairs[first..].first_items(square_side), pairs[later..].first_items(square_side))
     }
   }
 }
 
-// Taking several tiles at a time uses all of each cache line that it reaches in the others.
-const tiles_at_a_time = 8
+// Whether a group's pieces fill a row of a square.
+inline fn is_unbroken(group: [Pair]) -> Bool {
+  group.size == square_side and group[square_side - 1].number == group[0].number + square_side - 1
+}
 
-inline fn swap_pieces<step>(edit slots: [u8], pairs: [Pair], tile_size: Size, size: Size) {
-  for first in 0..pairs.size by tiles_at_a_time {
-    for later in first + 1..pairs.size {
-      b = pairs[later]
-      for a in pairs[first..min(first + tiles_at_a_time, later)] {
-        swap_bytes<step>(
-          edit slots,
-          a.slot * tile_size + b.number * size,
-          b.slot * tile_size + a.number * size,
-          size,
-        )
-      }
+simd fn swap_singly(
+  edit slots: [u8],
+  these: [Pair],
+  those: [Pair],
+  tile_size: TileSize,
+  size: TileSize,
+) {
+  match size {
+    1..=3 => swap_each<1>(edit slots, these, those, tile_size, size)
+    4..=15 => swap_each<4>(edit slots, these, those, tile_size, size)
+    16..=31 => swap_each<16>(edit slots, these, those, tile_size, size)
+    else => swap_each<32>(edit slots, these, those, tile_size, size)
+  }
+}
+
+inline fn swap_each<step>(
+  edit slots: [u8],
+  these: [Pair],
+  those: [Pair],
+  tile_size: TileSize,
+  size: TileSize,
+) {
+  for b in those {
+    for a in these {
+      if a.number >= b.number { break }
+      (in_a, in_b) = (a.slot * tile_size + b.number * size, b.slot * tile_size + a.number * size)
+      swap_bytes<step>(edit slots, in_a, in_b, size)
     }
   }
 }
 
 // The last step may overlap the one before it, so it's read first and written last.
-inline fn swap_bytes<step>(edit bytes: [u8], a: Size, b: Size, size: Size) {
+inline fn swap_bytes<step>(edit bytes: [u8], a: Size, b: Size, size: TileSize) {
   last = size - step
   (a_end, b_end) = (load<step>(bytes, a + last), load<step>(bytes, b + last))
   for at in 0..last by step {

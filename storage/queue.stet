@@ -2,18 +2,18 @@
 // so they're saved up until a request needs one of them, and then each room is one job.
 import parallel
 import ./exchange { Pair, exchange }
-import ./geometry { Shape }
+import ./geometry { CellSize, Shape }
 
 // An exchange in the room that begins at `start` in a slab.
 pub data Move { slab: Size, start: Size, pairs: List<Pair>, current: Shape, target: Shape }
 
 // Moves in one room are made in the order that they're given.
-pub fn run_in_order(edit slabs: [List<u8>], moves: [Move], cell_size: Size) {
+pub fn run_in_order(edit slabs: [List<u8>], moves: [Move], cell_size: CellSize) {
   for move in moves { move.run(edit slabs[move.slab][move.start..], cell_size) }
 }
 
 // The same, with different rooms on different cores.
-pub fn run_on_cores(edit slabs: [List<u8>], take moves: List<Move>, cell_size: Size) {
+pub fn run_on_cores(edit slabs: [List<u8>], take moves: List<Move>, cell_size: CellSize) {
   moves.sort_by(move => (move.slab, move.start))
   by_slab = moves.chunks_by(move => move.slab)
 
@@ -28,6 +28,6 @@ pub fn run_on_cores(edit slabs: [List<u8>], take moves: List<Move>, cell_size: S
   })
 }
 
-fn Move.run(self, edit slots: [u8], cell_size: Size) {
+fn Move.run(self, edit slots: [u8], cell_size: CellSize) {
   exchange(edit slots, @pairs, @current, @target, cell_size)
 }
