@@ -82,14 +82,32 @@ pub inline fn Layout.prefetch(self, bytes: [u8], area: Area, pitch: Pitch) {
   })
 }
 
+const tiles_ahead = 16
+
 // Copies out the cells whose tiles have blocks, and leaves the rest of `out` as it was. Returns how
 // many blocks it read.
 pub simd fn Layout.read(self, bytes: [u8], area: Area, edit out: [u8], pitch: Pitch) -> Size {
   require out.size >= pitch.span(area)
 
   (row_size, tile_size) = @tile_sizes(pitch.cell_size)
+
+  // Going across the grain takes a few bytes from each of many tiles, and each is a cache miss. So
+  // they're sent for some tiles ahead.
+  tiles = @shape.touching(area)
+  ahead = if tiles.width() > tiles_ahead {
+    tiles_ahead
+  } else if tiles.height() > tiles_ahead {
+    tiles_ahead * @shape.height()
+  } else {
+    0
+  }
+
   var reads = 0
   each_share(@shape, area, pitch, share => {
+    if ahead > 0 and @slots.get(share.tile + ahead) is some(some(later)) {
+      bytes.prefetch(later * tile_size + share.in_tile)
+    }
+
     slot = @slots[share.tile] else return
     source = bytes[slot * tile_size + share.in_tile..]
     copy_runs(edit out[share.in_buffer..], pitch.row_size, source, row_size, share.rows, share.run)
