@@ -115,9 +115,8 @@ pub fn FileSystem.read(edit self, name: Str, rect: Rect) -> List<u8> fails Probl
   claim if fails { identical(self, old self) }
 
   edit file = @files.get(name) else fail :no_such_file
-  var cells = List.filled(buffer_size(file, rect), u8(0))
-  if rect.extent() is some(extent) { file.read(edit @disk, extent, edit cells, :zeros) }
-  cells
+  size = buffer_size(file, rect)
+  if rect.extent() is some(extent) { file.read_new(edit @disk, extent, size) } else { [] }
 }
 
 // The same as `read`, for a caller that reuses a buffer.

@@ -87,6 +87,40 @@ pub simd fn Grid.read(
   })
 }
 
+// Like `read`, for a caller that wants a new list of this size.
+pub fn Grid.read_new(edit self, edit disk: Disk, extent: Extent, size: Size) -> List<u8> {
+  // A list has to be filled with zeros before other cores can write to it. If it fits in this
+  // core's cache, that and handing it to and fro take longer than appending a column's tiles here.
+  if extent.width() == 1 and size <= @store.page_size / 2 and @starts_in_column_tile(extent) {
+    return @read_column(edit disk, extent)
+  }
+
+  var cells = List.filled(size, u8(0))
+  @read(edit disk, extent, edit cells, :zeros)
+  cells
+}
+
+fn Grid.starts_in_column_tile(self, extent: Extent) -> Bool {
+  @tile_at(extent.top, extent.left) is some((tile, _)) and tile.width() == 1
+}
+
+simd fn Grid.read_column(edit self, edit disk: Disk, extent: Extent) -> List<u8> {
+  pitch = @pitch(extent)
+  var cells = List<u8>()
+  cells.reserve_exact(extent.height() * @cell_size)
+  split(@side_bits, extent, pitch, piece => {
+    at = @regions.position(piece.key)
+      else return cells.grow_by(piece.area.height() * pitch.cell_size, 0)
+    edit region = @regions.value_at(at)
+    region.prepare_read(edit @store, piece.area, pitch)
+    region.record(:read, piece.area)
+    disk.count(region.append_column(@store, piece.area, edit cells, pitch))
+    if region.may_adapt() { @adapt(edit disk, at) }
+  })
+
+  cells
+}
+
 // Cuts an extent into bands between rows of regions, and returns how many blocks they read in all.
 fn Grid.read_on_cores(self, extent: Extent, edit out: [u8], contents: Contents) -> Size {
   pitch = @pitch(extent)

@@ -76,6 +76,26 @@ pub inline fn Region.read(
   reads
 }
 
+// Like `read`, but it adds an area that's one cell wide to the end of a list.
+pub inline fn Region.append_column(
+  self,
+  store: Store,
+  area: Area,
+  edit cells: List<u8>,
+  pitch: Pitch,
+) -> Size {
+  require area.width() == 1
+
+  (start, size) = (cells.size, area.height() * pitch.cell_size)
+  if @layout.shape.width() == 1 and @layout.tile_at(area.top, area.left) is some((_, slot)) {
+    cells.extend(store.bytes(@room)[slot * store.tile_size + area.top * pitch.cell_size..][..size])
+    return 1
+  }
+
+  cells.grow_by(size, 0)
+  @read(store, area, edit cells[start..], pitch, :zeros)
+}
+
 pub inline fn Region.write(
   edit self,
   edit disk: Disk,
