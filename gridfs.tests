@@ -115,7 +115,9 @@ test "generated calls on two files get the plain version's answers" (
   block_size: SmallBlock,
 ) {
   // With small pages, these small files are stored and read as large ones are.
-  var pair = Pair.new(block_size, [1, 20, 500, huge_page][seed % 4], seed)
+  page_size =
+    [1, 1 + block_size * block_size / 32, 1 + block_size * block_size / 8, huge_page][seed % 4]
+  var pair = Pair.new(block_size, page_size, seed)
   for name in ["a", "b"] { pair.create_any(name, block_size) }
   for _ in 0..16 {
     name = ["a", "b"][pair.rng.below(2)]
@@ -147,7 +149,7 @@ test "generated calls on two files get the plain version's answers" (
 test "an actuary's projections get the plain version's answers" {
   set_time_limit(120s)
   (height, width, cell_size) = each((700, 690, 8), (1100, 100, 12))
-  var pair = Pair.new(4096, each(1 << 15, huge_page), 1)
+  var pair = Pair.new(4096, each(1 << 18, 1 << 20, huge_page), 1)
   pair.create("f", height, width, cell_size)
   for _ in 0..2 {
     for step in 0..height { pair.write("f", pair.next_rect("f", :next_row, step)) }

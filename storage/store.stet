@@ -51,8 +51,10 @@ pub type Store {
   tile_cells: Size,
   slabs: List<List<u8>> = [],
   open: OpenSlab? = none,
-  // The bytes in all the rooms' slots, and those that are set aside in shared slabs but aren't.
+  // The bytes in all the rooms' slots, how many of those are in shared slabs, and the bytes that
+  // are set aside there but aren't in a slot.
   used: Size = 0,
+  used_in_shared: Size = 0,
   idle: Size = 0,
   // The moves that are waiting, the bytes in their tiles, and how many batches came before them.
   queue: List<Move> = [],
@@ -122,7 +124,11 @@ inline fn Store.queued_in(self, room: Room) -> Area? {
 pub inline fn Store.take_slot(edit self, edit room: Room) -> Slot {
   if room.spare.pop() is some(slot) { return slot }
   if not room.is_in_shared_slab or room.blocks.size == room.capacity { @make_space(edit room) }
-  if room.is_in_shared_slab { @idle -= @tile_size }
+  if room.is_in_shared_slab {
+    @idle -= @tile_size
+    @used_in_shared += @tile_size
+  }
+
   @used += @tile_size
   room.blocks.push(0)
   u32(room.blocks.size - 1)
@@ -137,11 +143,15 @@ fn Store.make_space(edit self, edit room: Room) {
     room.capacity = @tile_cells
   }
 
-  waiting = (room.capacity - room.blocks.size) * @tile_size
-  if @used >= 2 * @page_size and @idle + waiting <= @used / 8 {
+  (size, waiting) = (room.blocks.size * @tile_size, (room.capacity - room.blocks.size) * @tile_size)
+  is_worth_moving = @used >= 2 * @page_size and size <= 2 * @page_size
+  if is_worth_moving and @idle + waiting <= (@used_in_shared + size) / 4 {
     @move_to_shared_slab(edit room)
     @idle += waiting
+    @used_in_shared += size
   } else {
+    // Most of a sparse file's rooms stay this small, and would waste what doubling gave them.
+    if room.blocks.size < 8 { @slabs[room.slab].reserve_exact(@tile_size) }
     @slabs[room.slab].grow_by(@tile_size, 0)
   }
 }
@@ -151,6 +161,7 @@ fn Store.move_to_own_slab(edit self, edit room: Room) {
   @catch_up_for(room, none)
   bytes = copy @bytes(room)
   @idle += bytes.size
+  @used_in_shared -= bytes.size
   (room.slab, room.start, room.is_in_shared_slab) = (@add_slab(bytes), 0, false)
 }
 
@@ -176,7 +187,7 @@ fn Store.set_aside(edit self, size: Size) -> (Size, Size) {
   start = open.taken
   open.taken += size
   if open.taken > open.mapped {
-    end = min(open.taken + min(8 * @page_size, @used / 16), @slabs[open.number].size)
+    end = min(open.taken + min(4 * @page_size, @used / 16), @slabs[open.number].size)
     map_pages(edit @slabs[open.number][open.mapped..end], @page_size)
     open.mapped = end
   }

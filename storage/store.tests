@@ -1,7 +1,7 @@
 import random
 
-// A tile has 16 cells of 2 bytes, and a page has 2 tiles.
-fn small_store() -> Store { Store.new(2, 16, page_size: 64) }
+// A tile has 16 cells of 2 bytes, and a page has 8 tiles.
+fn small_store() -> Store { Store.new(2, 16, page_size: 256) }
 
 // Takes a slot, which has to be zeros, and fills it with the room's number.
 fn Store.fill_slot(edit self, edit room: Room, number: u8) {
@@ -24,7 +24,7 @@ test "rooms keep their bytes as they move, whatever was expected of them" (seed:
   }
 }
 
-test "a dense file's rooms share slabs, and a sparse file's waste at most an eighth" {
+test "a dense file's rooms share slabs, and a sparse file's stay in lists of their own" {
   tiles = each(1, 16)
   var store = small_store(), rooms = List<Room>()
   for _ in 0..200 {
@@ -33,7 +33,18 @@ test "a dense file's rooms share slabs, and a sparse file's waste at most an eig
     rooms.push(room)
   }
 
-  set_aside = rooms.sum(room => if room.is_in_shared_slab { 16 } else { room.blocks.size })
-  expect set_aside <= 200 * tiles * 9 / 8
-  if tiles == 16 { expect rooms.all(room => room.is_in_shared_slab) }
+  // While the first room is being filled, the file is still too small to share slabs.
+  expect not rooms[0].is_in_shared_slab
+  expect rooms[1..].all(room => room.is_in_shared_slab == (tiles == 16))
+}
+
+test "a file that turns sparse sets aside at most a quarter more than it uses" {
+  var store = small_store(), set_aside = 0
+  for number in 0..200 {
+    var room = store.new_room(16)
+    for _ in 0..(if number < 40 { 16 } else { 1 }) { store.fill_slot(edit room, 1) }
+    set_aside += if room.is_in_shared_slab { 16 } else { room.blocks.size }
+  }
+
+  expect set_aside <= (40 * 16 + 160) * 5 / 4
 }
