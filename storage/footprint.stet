@@ -16,7 +16,7 @@ pub const most_shapes = 3 * lanes
 pub type PerShape = [Count; most_shapes]
 
 // A count is at most 2^21, but this is the range that's plain from the arithmetic.
-pub type Count = Int where -(1 << 42) <= it <= 1 << 42
+pub type Count = Int where 0 <= it <= 1 << 42
 
 // A line between a region's rows, or between its columns.
 type Edge = i32 where 0 <= it <= 1 << 20

@@ -20,7 +20,7 @@ const requests_per_tile = 16
 pub type Ledger {
   leads: [Int; most_shapes] = [0; most_shapes],
   // What each of the latest requests would have saved in each shape. Only the proofs use it.
-  recorded: ProofOnly<List<List<Int>>> = proof_only(List.filled(most_shapes, List<Int>())),
+  recorded: ProofOnly<List<List<Int>>> = proof_only(no_records()),
   requests: Size = 0,
   // This is false if no shape led by more than its reshape's cost at the last request. Until the
   // next, no lead can rise and no cost can fall, so there's nothing to choose.
@@ -28,6 +28,8 @@ pub type Ledger {
 }
   claim @recorded.size == most_shapes
   claim every n in 0..most_shapes { @leads[n] <= @recorded[n].sum() }
+
+spec fn no_records() -> List<List<Int>> { range_list(0, most_shapes).map(_ => List<Int>()) }
 
 pub fn Ledger.new() -> Ledger { Ledger {} }
 
@@ -55,7 +57,7 @@ inline fn Ledger.add_savings(edit self, costs: PerShape, blocks: PerShape, curre
   (paid, blocks_now) = (costs[current.row_bits], blocks[current.row_bits])
   groups = current.side_bits() / lanes + 1
   @recorded = proof_only(
-    List.filled_by(most_shapes, n => {
+    range_list(0, most_shapes).map(n => {
       if n >= groups * lanes {
         @recorded[n]
       } else if @leads[n] + paid - costs[n] < -(blocks_now + blocks[n]) {
@@ -68,6 +70,15 @@ inline fn Ledger.add_savings(edit self, costs: PerShape, blocks: PerShape, curre
 
   var most_profit = 0
   for group in 0..groups {
+    invariant every n in 0..most_shapes {
+      @leads[n]
+        == if n < group * lanes {
+          max((old @leads)[n] + paid - costs[n], -(blocks_now + blocks[n]))
+        } else {
+          (old @leads)[n]
+        }
+    }
+
     var leads = [0; lanes], profits = [0; lanes]
     for lane in 0..lanes {
       n = group * lanes + lane
