@@ -22,24 +22,6 @@ pub data Area { top: Line, left: Line, bottom: Line, right: Line }
 pub fn Area.height(self) -> Line { @bottom - @top }
 pub fn Area.width(self) -> Line { @right - @left }
 
-// The cells that are in both areas, which have to overlap.
-pub fn Area.overlap(self, other: Area) -> Area {
-  require @top < other.bottom, other.top < @bottom, @left < other.right, other.left < @right
-
-  claim every row: Int {
-    every column: Int {
-      result.has(row, column) == (@has(row, column) and other.has(row, column))
-    }
-  }
-
-  Area {
-    top: max(@top, other.top),
-    left: max(@left, other.left),
-    bottom: min(@bottom, other.bottom),
-    right: min(@right, other.right),
-  }
-}
-
 pub fn Area.meets(self, other: Area) -> Bool {
   @top < other.bottom and other.top < @bottom and @left < other.right and other.left < @right
 }

@@ -9,7 +9,8 @@ test "an area touches the tiles at its edges, and none beyond them" {
   expect two_by_four.touching(larger) == Area { top: 0, left: 0, bottom: 3, right: 3 }
   expect two_by_four.covered_by(larger) == two_by_four.touching(aligned)
   expect two_by_four.covered_by(Area { ..aligned, left: 5, right: 9 }) is none
-  expect larger.overlap(aligned) == aligned
+  expect larger.meets(aligned) and not aligned.meets(Area { ..aligned, left: 8, right: 9 })
+  expect aligned.around(larger) == larger
 }
 
 test "in every shape, a region's cells fill its tiles exactly" {

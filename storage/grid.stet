@@ -52,39 +52,13 @@ pub fn Grid.new(
   }
 }
 
-pub simd fn Grid.read(
-  edit self,
-  edit disk: Disk,
-  extent: Extent,
-  edit out: [u8],
-  contents: Contents,
-) {
-  pitch = @pitch(extent)
-  is_large = out.size >= @store.page_size / 32
-    and extent.top >> @side_bits < (extent.bottom - 1) >> @side_bits
-  if is_large {
-    @store.catch_up()
-    disk.count(@read_on_cores(extent, edit out, contents))
+pub fn Grid.read(edit self, edit disk: Disk, extent: Extent, edit out: [u8], contents: Contents) {
+  has_bands = extent.top >> @side_bits < (extent.bottom - 1) >> @side_bits
+  if has_bands and out.size >= @store.page_size / 32 {
+    @read_large(edit disk, extent, edit out, contents)
+  } else {
+    @read_small(edit disk, extent, edit out, contents)
   }
-
-  split(@side_bits, extent, pitch, piece => {
-    at = @regions.position(piece.key) else {
-      if contents is :anything and not is_large {
-        clear_cells(edit out[piece.offset..], pitch, piece.area)
-      }
-
-      return
-    }
-
-    edit region = @regions.value_at(at)
-    if not is_large { region.prepare_read(edit @store, piece.area, pitch) }
-    region.record(:read, piece.area)
-    if not is_large {
-      disk.count(region.read(@store, piece.area, edit out[piece.offset..], pitch, contents))
-    }
-
-    if region.may_adapt() { @adapt(edit disk, at) }
-  })
 }
 
 // Like `read`, for a caller that wants a new list of this size.
@@ -98,6 +72,47 @@ pub fn Grid.read_new(edit self, edit disk: Disk, extent: Extent, size: Size) -> 
   var cells = List.filled(size, u8(0))
   @read(edit disk, extent, edit cells, :zeros)
   cells
+}
+
+simd fn Grid.read_small(
+  edit self,
+  edit disk: Disk,
+  extent: Extent,
+  edit out: [u8],
+  contents: Contents,
+) {
+  pitch = @pitch(extent)
+  split(@side_bits, extent, pitch, piece => {
+    at = @regions.position(piece.key) else {
+      if contents is :anything { clear_cells(edit out[piece.offset..], pitch, piece.area) }
+      return
+    }
+
+    edit region = @regions.value_at(at)
+    region.prepare_read(edit @store, piece.area, pitch)
+    region.record(:read, piece.area)
+    disk.count(region.read(@store, piece.area, edit out[piece.offset..], pitch, contents))
+    if region.may_adapt() { @adapt(edit disk, at) }
+  })
+}
+
+// The copying is shared among the cores. Regions then adapt in order, since they share the disk's
+// free blocks.
+simd fn Grid.read_large(
+  edit self,
+  edit disk: Disk,
+  extent: Extent,
+  edit out: [u8],
+  contents: Contents,
+) {
+  @store.catch_up()
+  disk.count(@copy_bands(extent, edit out, contents))
+  split(@side_bits, extent, @pitch(extent), piece => {
+    at = @regions.position(piece.key) else return
+    edit region = @regions.value_at(at)
+    region.record(:read, piece.area)
+    if region.may_adapt() { @adapt(edit disk, at) }
+  })
 }
 
 fn Grid.starts_in_column_tile(self, extent: Extent) -> Bool {
@@ -122,7 +137,7 @@ simd fn Grid.read_column(edit self, edit disk: Disk, extent: Extent) -> List<u8>
 }
 
 // Cuts an extent into bands between rows of regions, and returns how many blocks they read in all.
-fn Grid.read_on_cores(self, extent: Extent, edit out: [u8], contents: Contents) -> Size {
+fn Grid.copy_bands(self, extent: Extent, edit out: [u8], contents: Contents) -> Size {
   pitch = @pitch(extent)
   (first, last) = (extent.top >> @side_bits, (extent.bottom - 1) >> @side_bits)
   var tops: List<Size> = [extent.top]
@@ -133,20 +148,20 @@ fn Grid.read_on_cores(self, extent: Extent, edit out: [u8], contents: Contents) 
   tops.push(extent.bottom)
 
   bounds = tops.map(top => (top - extent.top) * pitch.row_size)
-  parallel
-    .map_parts(edit out, bounds, (n, edit band) => {
-      var reads = 0
-      split(@side_bits, Extent { ..extent, top: tops[n], bottom: tops[n + 1] }, pitch, piece => {
-        if @regions.get(piece.key) is some(region) {
-          reads += region.read(@store, piece.area, edit band[piece.offset..], pitch, contents)
-        } else if contents is :anything {
-          clear_cells(edit band[piece.offset..], pitch, piece.area)
-        }
-      })
-
-      reads
+  counts = parallel.map_parts(edit out, bounds, (n, edit band) => {
+    var reads = 0
+    split(@side_bits, Extent { ..extent, top: tops[n], bottom: tops[n + 1] }, pitch, piece => {
+      if @regions.get(piece.key) is some(region) {
+        reads += region.read(@store, piece.area, edit band[piece.offset..], pitch, contents)
+      } else if contents is :anything {
+        clear_cells(edit band[piece.offset..], pitch, piece.area)
+      }
     })
-    .sum()
+
+    reads
+  })
+
+  counts.sum()
 }
 
 pub simd fn Grid.write(edit self, edit disk: Disk, extent: Extent, cells: [u8]) {

@@ -28,11 +28,10 @@ pub type Region {
 data Leaving { layout: Layout, next_patch: Size = 0 }
 
 pub fn Region.new(shape: Shape, take room: Room) -> Region {
-  side_bits = shape.side_bits()
   Region {
     room,
     layout: Layout.new(shape),
-    footprint: Footprint.new(side_bits),
+    footprint: Footprint.new(shape.side_bits()),
     ledger: Ledger.new(),
   }
 }

@@ -89,8 +89,8 @@ pub fn Store.reshape(
   @queued_size += pairs.size * @tile_size
   @queue.push(Move { slab: room.slab, start: room.start, pairs, current, target })
 
-  // This limits how long the request that has to wait for them takes.
-  if @queued_size >= 64 * @page_size { @catch_up() }
+  // This limits the queue's memory, and how long the request that has to wait for it takes.
+  if @queue.size >= 4096 or @queued_size >= 64 * @page_size { @catch_up() }
 }
 
 // Makes the moves that are waiting, if any may be in this area of a room, or with none, anywhere in
