@@ -1,4 +1,5 @@
 import random
+import ./geometry { tile_shape }
 
 // A tile has 16 cells of 2 bytes, and a page has 8 tiles.
 fn small_store() -> Store { Store.new(2, 16, page_size: 256) }
@@ -22,6 +23,27 @@ test "rooms keep their bytes as they move, whatever was expected of them" (seed:
   for number, room in rooms {
     expect store.bytes(room) == List.filled(room.blocks.size * 32, u8(number + 1))
   }
+}
+
+test "a move that's waiting is made, even if its room then changes slabs" {
+  var store = small_store()
+  for _ in 0..each(1, 20) {
+    var earlier = store.new_room(16)
+    for _ in 0..16 { store.fill_slot(edit earlier, 9) }
+  }
+
+  var room = store.new_room(each(2, 16))
+  for number in 1..=2 { store.fill_slot(edit room, u8(number)) }
+
+  // Two rows become two halves, so each tile gets half of the other's bytes.
+  patch = Area { top: 0, left: 0, bottom: 2, right: 16 }
+  pairs: List<Pair> = [Pair { number: 0, slot: 0 }, Pair { number: 1, slot: 1 }]
+  store.reshape(edit room, patch, pairs, tile_shape(4, 0), tile_shape(4, 1))
+  for _ in 2..16 { store.fill_slot(edit room, 3) }
+
+  store.catch_up_for(room, patch)
+  halves = List.filled(16, u8(1)) + List.filled(16, u8(2))
+  expect store.bytes(room)[..64] == halves + halves
 }
 
 test "a dense file's rooms share slabs, and a sparse file's stay in lists of their own" {
