@@ -21,8 +21,8 @@
 - A grid can't shrink. Its height and width can each be from 0 to 2^56.
 - A rectangle with no cells does nothing, but still has to be inside the grid.
 - Any text can be a file's name, and there are no folders.
-- A write reads a tile first if the tile has a block and the write doesn't cover all of it. Nothing
-  is cached between calls.
+- A write reads a tile first if the tile has a block and the write doesn't cover all of it. No
+  transfer is saved by a cache.
 - A region's recorded savings expire after 16 requests for each of its tiles, which is 8,192 for
   cells of 8 bytes in blocks of 4,096.
 - A shape that has lately done badly has to make up its losses before it's adopted, up to the cost
@@ -30,4 +30,6 @@
 - Requests that reach a region midway through a reshape aren't recorded.
 - A region isn't given tiles that are twice as wide or as high as its part of the grid, or more,
   unless that part is so small that one tile holds it all.
-- The disk reuses freed blocks, and never gives their memory back. It panics past 2^32 blocks.
+- The disk reuses freed blocks' numbers, and panics past 2^32 blocks.
+- A region keeps the memory for the most tiles that it has had, until its file is removed. A large
+  file may also set aside up to about a quarter more, for tiles that it's expected to get.

@@ -70,17 +70,31 @@ cells of 12 bytes, and always less than half. Adapting has a price, too. If read
 just after each reshape, they can make more transfers than fixed square tiles would. That stays
 under three times as many in the bursts that are tested.
 
-bench/main.stet, built in the same way, takes a height and a width. For 100,000 x 1,200 cells of 8
-bytes (960 MB), on one core:
+## Speed and memory
+bench/projections.stet, built in the same way, is an actuary's load on two files: 100,000 scenarios
+by 1,200 months in cells of 8 bytes, and 500,000 by 100 years in cells of 12. Run it with the
+arguments `1 1`. On four cores it takes 2.4 s (3.3 s on one), and 1.83 GB for 1.56 GB of cells.
 
-| Pass | Transfers, with reshaping | Time |
+| Pass, with its reshaping | Months | Years |
 |-|-:|-:|
-| Write every row | 379,400 | 0.5 s |
-| Read every column | 1,919,856 | 1.0 s |
-| Read every column again | 235,200 | 0.25 s |
-| Then read every row | 2,173,035 | 0.9 s |
+| Write every scenario | 0.17 s | 0.15 s |
+| Read every month or year | 0.21 s | 0.17 s |
+| Read them again | 0.13 s | 0.12 s |
+| Read 5,000 scattered scenarios | 0.11 s | 0.02 s |
+| Read 200,000 small rectangles | 0.15 s | 0.21 s |
+| Write every scenario again | 0.20 s | 0.25 s |
+| Read every month or year | 0.25 s | 0.21 s |
 
-A flat file would take 120 million block reads for each pass over the columns.
+The first pass over the months takes 1,919,856 transfers and the second 235,200, where a flat file
+would take 120 million each time. bench/main.stet times a grid of any size, and bench/unusual.stet
+has other loads, such as sparse files and odd sizes.
+
+- A region's tiles lie together in memory, and take only the bytes of their cells. Most of the
+  memory beyond the cells is in tiles that reach past the grid's edge (storage/store.stet).
+- A patch is reshaped where it lies, by swapping pieces between its tiles (storage/exchange.stet).
+  Its transfers are counted at once, but the swapping may wait until a request needs that patch, so
+  that many patches can be shared among the cores (storage/queue.stet).
+- Large reads use several cores too. Set `STET_CORES=1` to keep a program to one.
 
 ## What's proved
 These hold for every call that returns.
@@ -99,6 +113,9 @@ These hold for every call that returns.
 - Only tiles that were written to have blocks, and a removed file's data never shows.
 - Each reshape really costs less than its requests would have saved. An auditor works out the
   savings cell by cell, and takes the cost from the disk's counts (tests/justified.tests).
+- The tuned code gives the same cells, transfers, reshapes and block numbers as a plain version
+  (tests/plain/), on generated calls (gridfs.tests). test/projections.sh compares the benchmarks'
+  digests and counts with that version's, at full size and on several cores.
 - Reading in one direction comes to take few blocks (tests/adapting.tests, test/full-size.sh).
 
 Indexes and arithmetic that the compiler can't prove safe are checked at run time.
