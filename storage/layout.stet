@@ -10,6 +10,8 @@ pub type Layout {
   pub readonly shape: Shape,
   slots: List<Slot?>,
   tile_count: Size = 0,
+  // Every slot that it uses is below this.
+  slot_limit: Line = 0,
   // The row after the last write.
   next_row: Line = 0,
 }
@@ -88,6 +90,7 @@ const tiles_ahead = 16
 // many blocks it read.
 pub simd fn Layout.read(self, bytes: [u8], area: Area, edit out: [u8], pitch: Pitch) -> Size {
   require out.size >= pitch.span(area)
+  require bytes.size >= @slot_limit * (pitch.cell_size << @shape.side_bits())
 
   (row_size, tile_size) = @tile_sizes(pitch.cell_size)
 
@@ -234,6 +237,7 @@ inline fn Layout.add_tile(
   room.assign(slot, disk.allocate())
   @slots[tile] = slot
   @tile_count += 1
+  @slot_limit = max(@slot_limit, Int(slot) + 1)
   slot
 }
 
