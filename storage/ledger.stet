@@ -7,7 +7,6 @@
 // has to make up for it first, and a region whose readers keep changing direction settles on a
 // compromise, and doesn't flip between the extremes. But a lead never falls more than one reshape
 // behind, or a long past would keep a region from following a real change of habit.
-import arrays
 import ./footprint { Access, Footprint, PerShape, lanes, most_shapes }
 import ./geometry { Area, Bits, Shape, ShapeRange, tile_shape }
 
@@ -126,7 +125,9 @@ pub fn Ledger.adopt(edit self, shape: Shape) {
 fn Ledger.restart(edit self, rival_lead: Int) {
   claim every savings in @recorded { savings == [] }
 
-  self = Ledger { leads: arrays.map(@leads, lead => min(lead - rival_lead, 0)) }
+  var leads = @leads
+  for edit lead in leads { lead = min(lead - rival_lead, 0) }
+  self = Ledger { leads }
 }
 
 fn skew(shape: Shape) -> Int { (shape.row_bits - shape.column_bits).abs() }
