@@ -64,6 +64,7 @@ pub fn FileSystem.create(edit self, name: Str, height: Size, width: Size, cell_s
     fails Problem {
   claim succeeds == (not (old @files).has(name) and 1 <= cell_size <= old @disk.block_size)
   claim if fails { identical(self, old self) }
+  claim @keeps_other_files(old self, name)
 
   if @files.has(name) { fail :already_exists }
   if not 1 <= cell_size <= @disk.block_size { fail :bad_cell_size }
@@ -74,6 +75,8 @@ pub fn FileSystem.create(edit self, name: Str, height: Size, width: Size, cell_s
 pub fn FileSystem.remove(edit self, name: Str) fails Problem {
   claim succeeds == (old @files).has(name)
   claim if fails { identical(self, old self) }
+  claim @keeps_other_files(old self, name)
+  claim not @files.has(name)
 
   file = @files.swap_remove(name) else fail :no_such_file
   file.release(edit @disk)
@@ -84,6 +87,7 @@ pub fn FileSystem.grow(edit self, name: Str, height: Size, width: Size) fails Pr
   claim succeeds
     == ((old @files).get(name) is some(file) and height >= file.height and width >= file.width)
   claim if fails { identical(self, old self) }
+  claim @keeps_other_files(old self, name)
   claim if succeeds {
     @files.get(name) is some(file) and file.height == height and file.width == width
   }
@@ -102,6 +106,7 @@ pub fn FileSystem.grow(edit self, name: Str, height: Size, width: Size) fails Pr
 pub fn FileSystem.write(edit self, name: Str, rect: Rect, cells: [u8]) fails Problem {
   claim succeeds == ((old self).bytes_in(name, rect) is some(size) and size == cells.size)
   claim if fails { identical(self, old self) }
+  claim @keeps_other_files(old self, name)
 
   edit file = @files.get(name) else fail :no_such_file
   if buffer_size(file, rect) != cells.size { fail :wrong_buffer_size }
@@ -113,6 +118,7 @@ pub fn FileSystem.write(edit self, name: Str, rect: Rect, cells: [u8]) fails Pro
 pub fn FileSystem.read(edit self, name: Str, rect: Rect) -> List<u8> fails Problem {
   claim succeeds == ((old self).bytes_in(name, rect) is some(size) and size <= max_list_size)
   claim if fails { identical(self, old self) }
+  claim @keeps_other_files(old self, name)
 
   edit file = @files.get(name) else fail :no_such_file
   size = buffer_size(file, rect)
@@ -123,6 +129,7 @@ pub fn FileSystem.read(edit self, name: Str, rect: Rect) -> List<u8> fails Probl
 pub fn FileSystem.read_into(edit self, name: Str, rect: Rect, edit cells: [u8]) fails Problem {
   claim succeeds == ((old self).bytes_in(name, rect) is some(size) and size == old cells.size)
   claim if fails { identical(self, old self) and cells == old cells }
+  claim @keeps_other_files(old self, name)
 
   edit file = @files.get(name) else fail :no_such_file
   if buffer_size(file, rect) != cells.size { fail :wrong_buffer_size }
@@ -134,6 +141,7 @@ pub fn FileSystem.read_into(edit self, name: Str, rect: Rect, edit cells: [u8]) 
 pub fn FileSystem.finish_reshaping(edit self, name: Str) fails Problem {
   claim succeeds == (old @files).has(name)
   claim if fails { identical(self, old self) }
+  claim @keeps_other_files(old self, name)
 
   edit file = @files.get(name) else fail :no_such_file
   file.finish_reshaping(edit @disk)
@@ -193,4 +201,11 @@ spec fn FileSystem.bytes_in(self, name: Str, rect: Rect) -> Int? {
   file = try @files.get(name)
   is_inside = rect.row + rect.height <= file.height and rect.column + rect.width <= file.width
   if is_inside { rect.height * rect.width * file.cell_size } else { none }
+}
+
+// Every file but this one is just as it was: its size, its bytes, its tiles and its ledgers.
+spec fn FileSystem.keeps_other_files(self, before: FileSystem, name: Str) -> Bool {
+  every other: Text {
+    other == name or identical(@files.get(other), before.files.get(other))
+  }
 }
