@@ -44,3 +44,50 @@ test "one row touches as many tiles as a tile has rows" {
   footprint.mark(Area { top: 77, left: 0, bottom: 78, right: 512 })
   expect footprint.counts[..10] == [1, 2, 4, 8, 16, 32, 64, 128, 256, 512]
 }
+
+// Whether the lines `start..end` reach into the nth stretch of `size` lines, and whether they fill
+// it.
+fn reaches(start: Int, end: Int, n: Int, size: Int) -> Bool {
+  start < (n + 1) * size and n * size < end
+}
+
+fn fills(start: Int, end: Int, n: Int, size: Int) -> Bool {
+  start <= n * size and (n + 1) * size <= end
+}
+
+// What a request costs, worked out tile by tile.
+fn plain_cost(written: [Area], height: Int, width: Int, access: Access, area: Area) -> Int {
+  var cost = 0
+  for row in area.top / height..area.bottom.ceil_div(height) {
+    for column in area.left / width..area.right.ceil_div(width) {
+      has_block = written.any(
+        cells => reaches(cells.top, cells.bottom, row, height)
+          and reaches(cells.left, cells.right, column, width)
+      )
+      is_replaced = access is :write
+        and fills(area.top, area.bottom, row, height)
+        and fills(area.left, area.right, column, width)
+      cost += Int(has_block and not is_replaced) + Int(access is :write)
+    }
+  }
+
+  cost
+}
+
+// Shapes are priced eight at a time, and only blocks of 64 KiB or more reach the third group.
+test "every shape is priced correctly in the largest regions, with gaps or without" {
+  side_bits = each(7, 8, 15, 16, 17, 20)
+  side = 1 << side_bits
+  strip = Area { top: 3, left: 0, bottom: min(side, 700), right: 5 }
+  corner = Area { top: side - 9, left: side - 2, bottom: side, right: side }
+  written: List<Area> = each([strip], [corner], [strip, corner])
+  var footprint = Footprint.new(side_bits)
+  for area in written { footprint.mark(area) }
+
+  access = each(Access.all)
+  area = each(strip, corner, Area { top: 0, left: 3, bottom: min(side, 1024), right: 9 })
+  costs = footprint.costs(access, area)
+  for row_bits in 0..=side_bits {
+    expect costs[row_bits] == plain_cost(written, 1 << row_bits, side >> row_bits, access, area)
+  }
+}

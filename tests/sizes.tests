@@ -36,3 +36,12 @@ test "a cell can be as large as a block" {
   fs.write("f", rect, pattern(2 * size))
   expect fs.read("f", rect) == pattern(2 * size) and fs.usage().blocks == 2
 }
+
+test "reading down settles on tiles of one column, however high that makes them" {
+  height = each(1 << 8, 1 << 15, 1 << 16, 1 << 17)
+  var fs = FileSystem.new(block_size: height)
+  fs.create("f", height, 64, cell_size: 1)
+  fs.write("f", Rect { row: 0, column: 0, height, width: 64 }, List.filled(height * 64, u8(1)))
+  for column in 0..64 { _ = fs.read("f", Rect { row: 0, column, height, width: 1 }) }
+  expect fs.tile_at("f", 0, 63)?.rect == Rect { row: 0, column: 63, height, width: 1 }
+}
