@@ -1,40 +1,83 @@
-// Audits every reshape from outside. The auditor works out costs cell by cell, from its own list of
-// what was written, and compares them with the transfers that the disk counted.
+// Audits every transfer and every reshape from outside. The auditor works out costs cell by cell,
+// from its own list of what was written, and compares them with what the disk counted. All that it
+// asks the package is how high each written cell's tile is.
 import gridfs { FileSystem, Rect, Reshaping }
 import random
 
-// The file is one region, and a tile has `side` cells.
-const side = 16
-const tile_heights = [1, 2, 4, 8, 16]
+type Cell = (Int, Int)
 
-data Auditor {
-  written: Set<(Int, Int)> = Set(),
-  tile_height: Int = 4,
-  // What each request since the last reshape would have cost, for each of `tile_heights`.
+data Transfers { reads: Int = 0, writes: Int = 0 }
+
+fn Transfers.total(self) -> Int { @reads + @writes }
+
+fn Transfers.add(edit self, more: Transfers) {
+  @reads += more.reads
+  @writes += more.writes
+}
+
+// The audit of one region, which has `side` rows and columns. A tile has `side` cells.
+data RegionAudit {
+  side: Int,
+  tile_height: Int,
+  // The height that it's moving to, if it's midway through a reshape.
+  target: Int? = none,
+  // Each written cell, and the height of its tile.
+  written: Map<Cell, Int> = Map(),
+  // What each request since the last reshape would have cost, for each height of tile.
   costs: List<Map<Int, Int>> = [],
-  transfers_audited: Int = 0,
+  // What the latest reshape's requests would have saved, less what it has cost so far.
+  unspent: Int = 0,
+  reshapes: Int = 0,
 }
 
-fn tile_of(cell: (Int, Int), height: Int) -> (Int, Int) {
-  (cell.0 / height, cell.1 / (side / height))
+fn RegionAudit.tile_of(self, cell: Cell, height: Int) -> (Int, Int, Int) {
+  (height, cell.0 / height, cell.1 / (@side / height))
 }
 
-fn progress(fs: FileSystem) -> Reshaping { fs.reshaping("f") else panic("the file exists") }
+fn RegionAudit.tiles_of(self, cells: [Cell], height: Int) -> Set<(Int, Int, Int)> {
+  Set.of(cells.map(cell => @tile_of(cell, height)))
+}
 
-fn Auditor.cost(self, cells: [(Int, Int)], is_write: Bool, height: Int) -> Int {
-  stored = Set.of(@written.map(cell => tile_of(cell, height)))
-  var cells_in_tile = Map<(Int, Int), Int>(), cost = 0
-  for cell in cells { cells_in_tile.increment(tile_of(cell, height)) }
+// What a request costs in tiles of this height, if these cells are stored in them.
+fn RegionAudit.cost(self, stored: [Cell], cells: [Cell], is_write: Bool, height: Int) -> Transfers {
+  with_blocks = @tiles_of(stored, height)
+  var cells_in_tile = Map<(Int, Int, Int), Int>(), cost = Transfers {}
+  for cell in cells { cells_in_tile.increment(@tile_of(cell, height)) }
   for tile, count in cells_in_tile {
-    needs_read = stored.has(tile) and not (is_write and count == side)
-    cost += Int(needs_read) + Int(is_write)
+    cost.reads += Int(with_blocks.has(tile) and not (is_write and count == @side))
+    cost.writes += Int(is_write)
+  }
+
+  cost
+}
+
+fn RegionAudit.cells_in(self, height: Int) -> List<Cell> {
+  @written.keys().filter(cell => @written[cell] == height)
+}
+
+// Returns what a request should cost, apart from reshaping.
+fn RegionAudit.request(edit self, cells: [Cell], is_write: Bool) -> Transfers {
+  (stored, height) = (@written.keys(), @target else @tile_height)
+  if @target is none {
+    heights = List.filled_by(u64(@side).bit_width(), n => 1 << n)
+    @costs.push(Map.of(heights, other => (other, @cost(stored, cells, is_write, other).total())))
+  }
+
+  if is_write {
+    for cell in cells { _ = @written.get_or_insert(cell, height) }
+    return @cost(stored, cells, true, height)
+  }
+
+  var cost = @cost(@cells_in(height), cells, false, height)
+  if @target is not none {
+    cost.add(@cost(@cells_in(@tile_height), cells, false, @tile_height))
   }
 
   cost
 }
 
 // The most that a run of the latest requests would have saved in tiles of another height.
-fn Auditor.best_saving(self, height: Int) -> Int {
+fn RegionAudit.best_saving(self, height: Int) -> Int {
   var saving = 0, best = 0
   for cost in reverse @costs {
     saving += cost[@tile_height] - cost[height]
@@ -44,66 +87,129 @@ fn Auditor.best_saving(self, height: Int) -> Int {
   best
 }
 
+fn height_at(fs: FileSystem, cell: Cell) -> Int {
+  (fs.tile_at("f", cell.0, cell.1) else panic("it was written")).rect.height
+}
+
+// Finds the cells that have moved to other tiles, and returns what moving them should have cost.
+fn RegionAudit.follow_moves(edit self, fs: FileSystem) -> Transfers {
+  moved = @written.keys().filter(cell => height_at(fs, cell) != @written[cell])
+  height = height_at(fs, moved.first() else return Transfers {})
+  if @target is none {
+    (@target, @unspent, @reshapes) = (height, @best_saving(height), @reshapes + 1)
+  }
+
+  for cell in moved {
+    expect @written[cell] == @tile_height and @target == height_at(fs, cell)
+    @written[cell] = height
+  }
+
+  cost = Transfers {
+    reads: @tiles_of(moved, @tile_height).size,
+    writes: @tiles_of(moved, height).size,
+  }
+
+  @unspent -= cost.total()
+  expect @unspent > 0
+  if @cells_in(@tile_height).is_empty() { (@tile_height, @target, @costs) = (height, none, []) }
+  cost
+}
+
+data Auditor {
+  side: Int,
+  cell_size: Int,
+  regions: Map<Cell, RegionAudit> = Map(),
+  expected: Transfers = Transfers {},
+  reshape_transfers: Int = 0,
+}
+
 fn Auditor.request(edit self, edit fs: FileSystem, rect: Rect, is_write: Bool) {
   cells = List.filled_by(
     rect.height * rect.width,
     n => (rect.row + n / rect.width, rect.column + n % rect.width),
   )
-  costs = Map.of(tile_heights, height => (height, @cost(cells, is_write, height)))
-  (usage, before) = (fs.usage(), progress(fs))
 
   if is_write {
-    fs.write("f", rect, List.filled(cells.size, u8(1)))
-    @written.extend(cells)
+    fs.write("f", rect, List.filled(cells.size * @cell_size, u8(1)))
   } else {
     _ = fs.read("f", rect)
   }
 
-  after = progress(fs)
-  if before.unfinished == 0 {
-    counted = fs.usage().reads + fs.usage().writes - usage.reads - usage.writes
-    expect counted == costs[@tile_height] + after.transfers - before.transfers
-    @costs.push(costs)
+  for key, part in cells.group_by(cell => (cell.0 / @side, cell.1 / @side)) {
+    if is_write and not @regions.has(key) {
+      @regions[key] = RegionAudit { side: @side, tile_height: height_at(fs, part[0]) }
+    }
+
+    edit region = @regions.get(key) else continue
+    @expected.add(region.request(part, is_write))
   }
 
-  // A reshape is judged once it's over, by all that it really cost.
-  if after.unfinished == 0 and after.transfers > @transfers_audited {
-    (row, column) = @written.keys()[0]
-    new_height = (fs.tile_at("f", row, column) else panic("it was written")).rect.height
-    expect @best_saving(new_height) > after.transfers - @transfers_audited
-    self = Auditor {
-      written: @written,
-      tile_height: new_height,
-      transfers_audited: after.transfers,
-    }
+  @check_counts(fs)
+}
+
+fn Auditor.check_counts(edit self, fs: FileSystem) {
+  var moves = Transfers {}
+  for _, edit region in @regions { moves.add(region.follow_moves(fs)) }
+  @expected.add(moves)
+  @reshape_transfers += moves.total()
+
+  usage = fs.usage()
+  expect Transfers { reads: usage.reads, writes: usage.writes } == @expected
+  expect fs.reshaping("f") == Reshaping {
+    begun: @regions.values().sum(region => region.reshapes),
+    unfinished: @regions.count((_, region) => region.target is not none),
+    transfers: @reshape_transfers,
   }
 }
 
-fn random_span(edit rng: random.Rng, longest: Int) -> (Int, Int) {
-  length = 1 + rng.below(longest)
-  (rng.below(side - length + 1), length)
+fn random_span(edit rng: random.Rng, longest: Int, within: Int) -> (Int, Int) {
+  length = 1 + rng.below(min(longest, within))
+  (rng.below(within - length + 1), length)
+}
+
+// Each has a block size, a cell size, the cells in a tile, a height and width, and whether it
+// grows.
+table Sample    | block_size: Int | cell_size: Int | side: Int | size: (Int, Int) | grows: Bool {
+  one_region    | 16              | 1              | 16        | (16, 16)         | false
+  ragged_edges  | 100             | 12             | 8         | (19, 13)         | false
+  growing       | 64              | 8              | 8         | (3, 5)           | true
+  growing_strip | 64              | 2              | 32        | (36, 1)          | true
 }
 
 // Returns how many reshapes there were.
-fn audit(seed: u32) -> Int {
-  var rng = random.new(seed), fs = FileSystem.new(block_size: side), auditor = Auditor {}
-  fs.create("f", side, side, cell_size: 1)
+fn audit(sample: Sample, seed: u32) -> Int {
+  var rng = random.new(seed), fs = FileSystem.new(sample.block_size), size = sample.size
+  var auditor = Auditor { side: sample.side, cell_size: sample.cell_size }
+  fs.create("f", size.0, size.1, sample.cell_size)
   for _ in 0..8 {
-    (tallest, widest) = [(1, side), (side, 1), (2, side), (side, 2), (side, side)][rng.below(5)]
+    (tallest, widest) = [(1, size.1), (size.0, 1), (2, size.1), (size.0, 2), size][rng.below(5)]
     for _ in 0..rng.below(60) {
-      (row, height) = random_span(edit rng, tallest)
-      (column, width) = random_span(edit rng, widest)
+      (row, height) = random_span(edit rng, tallest, size.0)
+      (column, width) = random_span(edit rng, widest, size.1)
       auditor.request(edit fs, Rect { row, column, height, width }, is_write: rng.below(4) == 0)
+    }
+
+    if sample.grows {
+      size = (size.0 + rng.below(4), size.1 + rng.below(4))
+      fs.grow("f", size.0, size.1)
     }
   }
 
-  // Whatever the ledger believed, reshaping can't be most of the disk's work.
   fs.finish_reshaping("f")
-  reshaping = progress(fs)
-  expect 2 * reshaping.transfers <= fs.usage().reads + fs.usage().writes
-  reshaping.begun
+  auditor.check_counts(fs)
+
+  // Whatever the ledger believed, reshaping can't be most of the disk's work.
+  expect 2 * auditor.reshape_transfers <= auditor.expected.total()
+  auditor.regions.values().sum(region => region.reshapes)
 }
 
-test "every reshape costs less than its requests would have saved" (seed: u32) { _ = audit(seed) }
+test "every transfer is counted, and every reshape costs less than its requests would have saved" (
+  seed: u32,
+) {
+  _ = audit(each(Sample.all), seed)
+}
 
-test "the audit sees plenty of reshapes" { expect audit(1) + audit(2) + audit(3) + audit(4) >= 10 }
+test "the audit sees plenty of reshapes" {
+  sample = each(Sample.all)
+  expect [1, 2, 3, 4].sum(seed => audit(sample, u32(seed))) >= 10
+}
