@@ -1,5 +1,7 @@
 // Copies rectangles of cells between buffers that store them row by row.
-import ./geometry { Area, CellSize, Line }
+import ./geometry { Area, CellSize, Line, Shape }
+
+part proofs/buffer
 
 // How a buffer stores an area: the size of a cell, and the bytes from one row's start to the next.
 pub data Pitch { cell_size: CellSize, row_size: Size }
@@ -9,16 +11,86 @@ pub fn Pitch.span(self, area: Area) -> Size {
   (area.height() - 1) * @row_size + area.width() * @cell_size
 }
 
+// Where a buffer has one byte of the cell at a row and column.
+pub spec fn Pitch.offset(self, row: Int, column: Int, byte: Int) -> Int {
+  opaque
+  row * @row_size + column * @cell_size + byte
+}
+
+// The other way around: the row and column of the cell that a byte is in, and which byte of it that
+// is.
+pub spec fn Pitch.row_at(self, at: Int) -> Int {
+  opaque
+  at / max(@row_size, 1)
+}
+
+pub spec fn Pitch.column_at(self, at: Int) -> Int {
+  opaque
+  at % max(@row_size, 1) / @cell_size
+}
+
+pub spec fn Pitch.byte_at(self, at: Int) -> Int {
+  opaque
+  at % max(@row_size, 1) % @cell_size
+}
+
+// Whether a byte is in the first `height` rows and `width` columns.
+pub spec fn Pitch.holds(self, height: Int, width: Int, at: Int) -> Bool {
+  at >= 0 and @row_at(at) < height and @column_at(at) < width
+}
+
+// Whether a row has room for this many cells.
+pub spec fn Pitch.fits(self, width: Int) -> Bool {
+  opaque
+  0 < width and width * @cell_size <= @row_size
+}
+
+// How a tile stores its cells.
+pub spec fn tile_pitch(shape: Shape, cell_size: CellSize) -> Pitch {
+  Pitch { cell_size, row_size: shape.width() * cell_size }
+}
+
+// Where one byte of a region's cell is within its tile.
+pub spec fn place_in_tile(
+  shape: Shape,
+  cell_size: CellSize,
+  row: Int,
+  column: Int,
+  byte: Int,
+) -> Int {
+  tile = shape.tile_of(row, column)
+  tile_pitch(shape, cell_size).offset(row - shape.top_of(tile), column - shape.left_of(tile), byte)
+}
+
+// Whether a byte is in one of `count` runs, which start `step` apart.
+pub spec fn is_in_runs(at: Int, step: Int, count: Int, run: Int) -> Bool {
+  at >= 0 and step > 0 and at / step < count and at % step < run
+}
+
 // What a buffer holds before it's read into.
 pub type Contents = zeros | anything
 
 // Sets as many rows and columns as `part` has to zeros. The buffer starts with its first cell.
 pub fn clear_cells(edit to: [u8], pitch: Pitch, part: Area) {
+  proved require pitch.fits(part.width())
+  claim every at in 0..to.size {
+    to[at] == if pitch.holds(part.height(), part.width(), at) { 0 } else { (old to)[at] }
+  } by {
+    runs_are_cells(pitch, pitch, part.height(), part.width(), at)
+  }
+
+  proof narrower_fits(pitch, part.width(), part.width())
   run = part.width() * pitch.cell_size
   if run == pitch.row_size {
     to[..part.height() * run].fill(0)
   } else {
-    for row in 0..part.height() { to[row * pitch.row_size..][..run].fill(0) }
+    for row in 0..part.height() {
+      invariant every at in 0..to.size {
+        to[at] == if is_in_runs(at, pitch.row_size, row, run) { 0 } else { (old to)[at] }
+      }
+
+      to[row * pitch.row_size..][..run].fill(0)
+    }
   }
 }
 
@@ -34,6 +106,10 @@ pub inline fn copy_runs(
   count: Line,
   run: Size,
 ) {
+  claim if 0 < run <= to_step {
+    has_runs(to, old to, to_step, source, source_step, count, run)
+  }
+
   if run == to_step and run == source_step {
     to[..count * run].copy_from(source[..count * run])
     return
@@ -41,7 +117,10 @@ pub inline fn copy_runs(
 
   with_piece_size(run, piece => {
     var to_at = 0, source_at = 0
-    for _ in 0..count {
+    for n in 0..count {
+      invariant to_at == n * to_step and source_at == n * source_step
+      invariant if 0 < run <= to_step { has_runs(to, old to, to_step, source, source_step, n, run) }
+
       edit target = to[to_at..to_at + run]
       from = source[source_at..source_at + run]
       if piece == 0 {
@@ -55,6 +134,25 @@ pub inline fn copy_runs(
       source_at += source_step
     }
   })
+}
+
+// Whether `to` has the source's runs, and is as it was before everywhere else.
+pub spec fn has_runs(
+  to: [u8],
+  before: [u8],
+  to_step: Int,
+  source: [u8],
+  source_step: Int,
+  count: Int,
+  run: Int,
+) -> Bool {
+  to.size == before.size and every at in 0..to.size {
+    if is_in_runs(at, to_step, count, run) {
+      source.get(at / to_step * source_step + at % to_step) == to[at]
+    } else {
+      to[at] == before[at]
+    }
+  }
 }
 
 inline fn with_piece_size(run: Size, work: fn(Size)) {
@@ -81,6 +179,7 @@ pub inline fn prefetch(bytes: [u8], start: Size, size: Size) {
 // prefetch. A core that only learns of each line as it reaches it takes half as long again.
 pub inline fn copy_lines(edit to: [u8], source: [u8], meanwhile: fn(Size)) {
   require to.size == source.size
+  claim to == source
 
   lines = source.size / cache_line
   for line in 0..lines {
@@ -97,6 +196,10 @@ pub inline fn copy_lines(edit to: [u8], source: [u8], meanwhile: fn(Size)) {
 
 // Copies `source` to `start`, and meanwhile prefetches as many bytes at `next`.
 pub inline fn copy_and_prefetch(edit to: [u8], start: Size, source: [u8], next: Size) {
+  claim every at in 0..to.size {
+    to[at] == if start <= at < start + source.size { source[at - start] } else { (old to)[at] }
+  }
+
   lines = source.size / cache_line
   for line in 0..lines {
     to.prefetch(next + line * cache_line)

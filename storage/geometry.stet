@@ -4,6 +4,8 @@
 // which is the smallest that tiles of every shape fill exactly, from one row to one column. So a
 // region always has 2^n tiles, and it can change their shape without disturbing its neighbors.
 
+part proofs/geometry
+
 // The logarithm of a number of cells. A block has at most 2^20 bytes.
 pub type Bits = Int where 0 <= it <= 20
 
@@ -104,6 +106,58 @@ pub fn Shape.tile_number(self, row: Line, column: Line) -> Size { (row << @row_b
 // Where a cell is within its tile, whose cells are stored row by row.
 pub fn Shape.cell_number(self, row: Size, column: Size) -> Size {
   ((row & (@height() - 1)) << @column_bits) + (column & (@width() - 1))
+}
+
+// The rows in a region, and also its columns, its tiles, and the cells in each tile.
+pub spec fn Shape.side(self) -> Int { 1 << (@row_bits + @column_bits) }
+
+// The numbers of a region's tiles.
+pub spec fn Shape.tiles(self) -> [Int] { range_list(0, @side()) }
+
+pub spec fn Shape.has_cell(self, row: Int, column: Int) -> Bool {
+  0 <= row < @side() and 0 <= column < @side()
+}
+
+pub spec fn Shape.has_area(self, area: Area) -> Bool {
+  area.bottom <= @side() and area.right <= @side()
+}
+
+// The number of the tile that holds a cell.
+pub spec fn Shape.tile_of(self, row: Int, column: Int) -> Int {
+  opaque
+  row / @height() * @height() + column / @width()
+}
+
+// The first row of the tile with this number, and its first column.
+pub spec fn Shape.top_of(self, tile: Int) -> Int {
+  opaque
+  tile / @height() * @height()
+}
+
+pub spec fn Shape.left_of(self, tile: Int) -> Int {
+  opaque
+  tile % @height() * @width()
+}
+
+pub spec fn Shape.tile_has(self, tile: Int, row: Int, column: Int) -> Bool {
+  @top_of(tile) <= row < @top_of(tile) + @height()
+    and @left_of(tile) <= column < @left_of(tile) + @width()
+}
+
+// Whether an area has any of a tile's cells.
+pub spec fn Shape.reaches(self, area: Area, tile: Int) -> Bool {
+  area.top < @top_of(tile) + @height()
+    and @top_of(tile) < area.bottom
+    and area.left < @left_of(tile) + @width()
+    and @left_of(tile) < area.right
+}
+
+// Whether it has all of them.
+pub spec fn Shape.fills(self, area: Area, tile: Int) -> Bool {
+  area.top <= @top_of(tile)
+    and @top_of(tile) + @height() <= area.bottom
+    and area.left <= @left_of(tile)
+    and @left_of(tile) + @width() <= area.right
 }
 
 // The tile heights that suit a grid, as logarithms, with both ends included.

@@ -1,10 +1,14 @@
 // A region's tiles in one shape, and the slots that hold them. Areas here count from the region's
 // corner, and a buffer starts with its area's first cell.
-import ./buffer { Pitch, copy_and_prefetch, copy_runs }
+import ./buffer {
+  Pitch, copy_and_prefetch, copy_runs, has_runs, is_in_runs, place_in_tile, tile_pitch,
+}
 import ./disk { Disk }
 import ./exchange { Pair }
 import ./geometry { Area, CellSize, Line, Shape, TileSize }
 import ./store { Room, Slot, Store }
+
+part proofs/layout
 
 pub type Layout {
   pub readonly shape: Shape,
@@ -15,6 +19,9 @@ pub type Layout {
   // The row after the last write.
   next_row: Line = 0,
 }
+
+pub spec fn Layout.slot(self, tile: Int) -> Slot? { @slots.get(tile) else none }
+pub spec fn Layout.has(self, tile: Int) -> Bool { @slot(tile) is not none }
 
 pub fn Layout.new(shape: Shape) -> Layout {
   Layout { shape, slots: List<Slot?>.filled(1 << shape.side_bits(), none) }
@@ -43,29 +50,55 @@ pub fn Layout.tile_at(self, cell_row: Size, cell_column: Size) -> (Area, Slot)? 
 // tile and in the area's buffer.
 data Share { tile: Size, rows: Line, run: Size, in_tile: Size, in_buffer: Size }
 
-// Visits the tiles that an area touches, row by row.
-inline fn each_share(shape: Shape, area: Area, pitch: Pitch, visit: fn(Share)) {
-  var top = area.top, row_start = 0
+// Visits the tiles that an area touches, row by row. A visit is also given the row and column of
+// its share's first cell, so that its invariants can say how far the walk has got.
+inline fn each_share(shape: Shape, area: Area, pitch: Pitch, visit: fn(Int, Int, Share)) {
+  proved require shape.has_area(area)
+
+  proof walk_starts_at_first_tile(shape, area)
+  var top = area.top, left = area.left, row_start = 0
   while top < area.bottom {
+    invariant left == area.left and row_start == (top - area.top) * pitch.row_size
+    invariant top == area.bottom or is_corner(shape, area, top, left)
+
+    proof geometry.numbering_finds_cell(shape, top, left)
     rows = min(shape.height() - (top & (shape.height() - 1)), area.bottom - top)
-    var left = area.left, in_buffer = row_start
+    var in_buffer = row_start
     var tile = shape.tile_number(top >> shape.row_bits, left >> shape.column_bits)
     while left < area.right {
+      invariant in_buffer == row_start + (left - area.left) * pitch.cell_size
+      invariant left == area.right
+        or (is_corner(shape, area, top, left)
+          and tile == shape.tile_of(top, left)
+          and top + rows == bottom_from(shape, area, top, left))
+
+      proof geometry.numbering_finds_cell(shape, top, left)
       columns = min(shape.width() - (left & (shape.width() - 1)), area.right - left)
       run = columns * pitch.cell_size
-      visit(Share {
+      share = Share {
         tile,
         rows,
         run,
         in_tile: shape.cell_number(top, left) * pitch.cell_size,
         in_buffer,
-      })
+      }
 
+      prove left + columns == right_from(shape, area, top, left)
+      prove share.is_at(shape, area, pitch, top, left) by {
+        unfold pitch.offset(top - area.top, left - area.left, 0)
+        unfold tile_pitch(shape, pitch.cell_size)
+          .offset(top - shape.top_of(tile), left - shape.left_of(tile), 0)
+      }
+
+      visit(top, left, share)
+      proof if left + columns < area.right { walk_goes_across(shape, area, top, left) }
       left += columns
       in_buffer += run
       tile += 1
     }
 
+    proof if top + rows < area.bottom { walk_goes_down(shape, area, top) }
+    left = area.left
     top += rows
     row_start += rows * pitch.row_size
   }
@@ -74,7 +107,7 @@ inline fn each_share(shape: Shape, area: Area, pitch: Pitch, visit: fn(Share)) {
 // Starts to bring an area's cells into the cache, all at once.
 pub inline fn Layout.prefetch(self, bytes: [u8], area: Area, pitch: Pitch) {
   (row_size, tile_size) = @tile_sizes(pitch.cell_size)
-  each_share(@shape, area, pitch, share => {
+  each_share(@shape, area, pitch, (_, _, share) => {
     slot = @slots[share.tile] else return
     start = slot * tile_size + share.in_tile
     for row in 0..share.rows {
@@ -91,6 +124,9 @@ const tiles_ahead = 16
 pub simd fn Layout.read(self, bytes: [u8], area: Area, edit out: [u8], pitch: Pitch) -> Size {
   require out.size >= pitch.span(area)
   require bytes.size >= @slot_limit * (pitch.cell_size << @shape.side_bits())
+  proved require @shape.has_area(area), pitch.fits(area.width())
+  claim @has_read(bytes, area, out, old out, pitch, @shape.side())
+  claim result == @shape.tiles().count(tile => @has(tile) and @shape.reaches(area, tile))
 
   (row_size, tile_size) = @tile_sizes(pitch.cell_size)
 
@@ -105,15 +141,28 @@ pub simd fn Layout.read(self, bytes: [u8], area: Area, edit out: [u8], pitch: Pi
     0
   }
 
+  proof walk_starts_at_first_tile(@shape, area)
+  proof buffer.narrower_fits(pitch, area.width(), area.width())
   var reads = 0
-  each_share(@shape, area, pitch, share => {
+  each_share(@shape, area, pitch, (_top, _left, share) => {
+    invariant reads == @count_reached(area, next_tile(@shape, area, _top, _left))
+    invariant @has_read(bytes, area, out, old out, pitch, next_tile(@shape, area, _top, _left))
+
+    spec before = out
+    proof share_has_its_bytes(share, @shape, area, pitch, _top, _left, 0)
+    proof count_steps(self, area, _top, _left)
     if ahead > 0 and @slots.get(share.tile + ahead) is some(some(later)) {
       bytes.prefetch(later * tile_size + share.in_tile)
     }
 
-    slot = @slots[share.tile] else return
+    slot = @slots[share.tile] else {
+      proof read_steps(self, bytes, area, out, out, old out, pitch, share, _top, _left)
+      return
+    }
+
     source = bytes[slot * tile_size + share.in_tile..]
     copy_runs(edit out[share.in_buffer..], pitch.row_size, source, row_size, share.rows, share.run)
+    proof read_steps(self, bytes, area, out, before, old out, pitch, share, _top, _left)
     reads += 1
   })
 
@@ -135,7 +184,7 @@ pub inline fn Layout.write(
   (shape, (row_size, tile_size)) = (@shape, @tile_sizes(pitch.cell_size))
   is_in_order = area.height() == 1 and area.top == @next_row
   @next_row = area.bottom
-  each_share(shape, area, pitch, share => {
+  each_share(shape, area, pitch, (_, _, share) => {
     existing = @slots[share.tile]
     slot = existing else @add_tile(edit disk, edit room, share.tile, store.take_slot(edit room))
     keeps_cells = existing is not none and (share.rows < shape.height() or share.run < row_size)
@@ -243,5 +292,7 @@ inline fn Layout.add_tile(
 
 // The bytes in one row of a tile, and in all of it.
 inline fn Layout.tile_sizes(self, cell_size: CellSize) -> (TileSize, TileSize) {
+  claim result == (@shape.width() * cell_size, cell_size * @shape.side())
+
   (cell_size << @shape.column_bits, cell_size << @shape.side_bits())
 }

@@ -1,0 +1,256 @@
+// Lemmas about a walk over an area's tiles, and the bytes that it copies.
+part of layout
+
+// Whether this is the first cell that an area has in some tile.
+spec fn is_corner(shape: Shape, area: Area, top: Int, left: Int) -> Bool {
+  tile = shape.tile_of(top, left)
+  shape.has_area(area)
+    and area.has(top, left)
+    and top == max(area.top, shape.top_of(tile))
+    and left == max(area.left, shape.left_of(tile))
+}
+
+// The row after the last that an area has in this cell's tile, and likewise the column.
+spec fn bottom_from(shape: Shape, area: Area, top: Int, left: Int) -> Int {
+  min(shape.top_of(shape.tile_of(top, left)) + shape.height(), area.bottom)
+}
+
+spec fn right_from(shape: Shape, area: Area, top: Int, left: Int) -> Int {
+  min(shape.left_of(shape.tile_of(top, left)) + shape.width(), area.right)
+}
+
+// The tile that a walk visits next, once it has got to this cell. Past the last, it's `side`.
+spec fn next_tile(shape: Shape, area: Area, top: Int, left: Int) -> Int {
+  below = bottom_from(shape, area, top, area.left)
+  if top >= area.bottom { return shape.side() }
+  if left < area.right { return shape.tile_of(top, left) }
+  if below < area.bottom { shape.tile_of(below, area.left) } else { shape.side() }
+}
+
+proof fn walk_starts_at_first_tile(shape: Shape, area: Area) {
+  spec first = shape.tile_of(area.top, area.left)
+
+  require shape.has_area(area)
+
+  claim is_corner(shape, area, area.top, area.left)
+  claim every tile in 0..first { not shape.reaches(area, tile) } by {
+    geometry.tiles_are_in_order(shape, tile, first)
+  }
+}
+
+proof fn walk_goes_down(shape: Shape, area: Area, top: Int) {
+  spec below = bottom_from(shape, area, top, area.left)
+  spec (tile, next) = (shape.tile_of(top, area.left), shape.tile_of(below, area.left))
+
+  require is_corner(shape, area, top, area.left), below < area.bottom
+
+  claim is_corner(shape, area, below, area.left) and shape.top_of(next) == below
+
+  geometry.tiles_line_up(shape, tile, next)
+}
+
+proof fn walk_goes_across(shape: Shape, area: Area, top: Int, left: Int) {
+  spec (tile, right) = (shape.tile_of(top, left), right_from(shape, area, top, left))
+
+  require is_corner(shape, area, top, left), right < area.right
+
+  claim is_corner(shape, area, top, right) and shape.tile_of(top, right) == tile + 1
+  claim shape.top_of(tile + 1) == shape.top_of(tile)
+
+  geometry.next_tile_is_beside(shape, tile)
+  geometry.only_one_tile_has_a_cell(shape, tile + 1, top, right)
+}
+
+// A step passes just one of the area's tiles.
+proof fn walk_skips_no_tile(shape: Shape, area: Area, top: Int, left: Int) {
+  spec (tile, right) = (shape.tile_of(top, left), right_from(shape, area, top, left))
+  spec next = next_tile(shape, area, top, right)
+
+  require is_corner(shape, area, top, left)
+
+  claim 0 <= tile < next <= shape.side() and shape.reaches(area, tile)
+  claim every other in tile + 1..next { not shape.reaches(area, other) } by {
+    geometry.tiles_are_in_order(shape, tile, other)
+    geometry.tiles_are_in_order(shape, other, next)
+  }
+
+  spec first = shape.tile_of(top, area.left)
+  geometry.tiles_line_up(shape, tile, first)
+  if right < area.right {
+    walk_goes_across(shape, area, top, left)
+  } else {
+    if bottom_from(shape, area, top, area.left) < area.bottom {
+      walk_goes_down(shape, area, top)
+      if next < tile { geometry.tiles_are_in_order(shape, next, tile) }
+    }
+  }
+}
+
+// Whether this is the share of the tile whose first cell in the area is at `top` and `left`.
+spec fn Share.is_at(self, shape: Shape, area: Area, pitch: Pitch, top: Int, left: Int) -> Bool {
+  is_corner(shape, area, top, left)
+    and @tile == shape.tile_of(top, left)
+    and @rows == bottom_from(shape, area, top, left) - top
+    and @run == (right_from(shape, area, top, left) - left) * pitch.cell_size
+    and @in_tile == place_in_tile(shape, pitch.cell_size, top, left, 0)
+    and @in_buffer == pitch.offset(top - area.top, left - area.left, 0)
+}
+
+// Whether `out` has the cells of the tiles before `next` that have slots, and is otherwise as it
+// was.
+spec fn Layout.has_read(
+  self,
+  bytes: [u8],
+  area: Area,
+  out: [u8],
+  before: [u8],
+  pitch: Pitch,
+  next: Int,
+) -> Bool {
+  opaque
+  out.size == before.size
+    and every at in 0..out.size { @has_read_byte(bytes, area, out, before, pitch, next, at) }
+}
+
+spec fn Layout.has_read_byte(
+  self,
+  bytes: [u8],
+  area: Area,
+  out: [u8],
+  before: [u8],
+  pitch: Pitch,
+  next: Int,
+  at: Int,
+) -> Bool {
+  (row, column) = (area.top + pitch.row_at(at), area.left + pitch.column_at(at))
+  tile = @shape.tile_of(row, column)
+  if pitch.holds(area.height(), area.width(), at) and tile < next and @slot(tile) is some(slot) {
+    out.get(at) == bytes.get(
+      slot * (pitch.cell_size * @shape.side())
+        + place_in_tile(@shape, pitch.cell_size, row, column, pitch.byte_at(at))
+    )
+  } else {
+    out.get(at) == before.get(at)
+  }
+}
+
+// A byte of an area's buffer is in a share's runs just if its cell is in that share's tile.
+proof fn share_has_its_bytes(
+  share: Share,
+  shape: Shape,
+  area: Area,
+  pitch: Pitch,
+  top: Int,
+  left: Int,
+  at: Int,
+) {
+  spec (row, column) = (area.top + pitch.row_at(at), area.left + pitch.column_at(at))
+  spec (within, is_in_area) = (at - share.in_buffer, pitch.holds(area.height(), area.width(), at))
+  spec next = next_tile(shape, area, top, right_from(shape, area, top, left))
+
+  require share.is_at(shape, area, pitch, top, left), pitch.fits(area.width()), at >= 0
+
+  claim 0 < share.run <= pitch.row_size
+  claim is_in_runs(within, pitch.row_size, share.rows, share.run)
+    == (is_in_area and shape.tile_of(row, column) == share.tile)
+  claim if is_in_area { not share.tile < shape.tile_of(row, column) < next }
+  claim if is_in_area and shape.tile_of(row, column) == share.tile {
+    share.in_tile
+        + within / pitch.row_size * (shape.width() * pitch.cell_size)
+        + within % pitch.row_size
+      == place_in_tile(shape, pitch.cell_size, row, column, pitch.byte_at(at))
+  }
+
+  spec (columns, tile) = (right_from(shape, area, top, left) - left, share.tile)
+  spec own = tile_pitch(shape, pitch.cell_size)
+  walk_skips_no_tile(shape, area, top, left)
+  buffer.narrower_fits(pitch, area.width(), left - area.left + columns)
+  buffer.narrower_fits(pitch, area.width(), columns)
+  buffer.byte_has_a_cell(pitch, at)
+  buffer.part_has_same_cells(pitch, top - area.top, left - area.left, share.rows, columns, at)
+  if within >= 0 {
+    buffer.runs_are_cells(pitch, own, share.rows, columns, within)
+  }
+
+  if is_in_area { geometry.only_one_tile_has_a_cell(shape, tile, row, column) }
+  buffer.offsets_add(
+    own,
+    top - shape.top_of(tile),
+    left - shape.left_of(tile),
+    row - shape.top_of(tile),
+    column - shape.left_of(tile),
+    pitch.byte_at(at),
+  )
+}
+
+spec fn Layout.count_reached(self, area: Area, next: Int) -> Int {
+  range_list(0, next).count(tile => @has(tile) and @shape.reaches(area, tile))
+}
+
+proof fn count_steps(layout: Layout, area: Area, top: Int, left: Int) {
+  spec (shape, tile) = (layout.shape, layout.shape.tile_of(top, left))
+  spec next = next_tile(shape, area, top, right_from(shape, area, top, left))
+
+  require is_corner(shape, area, top, left)
+
+  claim layout.count_reached(area, next) == layout.count_reached(area, tile) + Int(layout.has(tile))
+
+  walk_skips_no_tile(shape, area, top, left)
+  prove every n in tile + 1..next + 1 {
+    layout.count_reached(area, n) == layout.count_reached(area, tile) + Int(layout.has(tile))
+  }
+}
+
+proof fn read_steps(
+  layout: Layout,
+  bytes: [u8],
+  area: Area,
+  out: [u8],
+  before: [u8],
+  first: [u8],
+  pitch: Pitch,
+  share: Share,
+  top: Int,
+  left: Int,
+) {
+  spec (shape, start) = (layout.shape, share.in_buffer)
+  spec next = next_tile(shape, area, top, right_from(shape, area, top, left))
+
+  require share.is_at(shape, area, pitch, top, left), pitch.fits(area.width())
+  require layout.has_read(bytes, area, before, first, pitch, share.tile)
+  require if layout.slot(share.tile) is some(slot) {
+    from = slot * (pitch.cell_size * shape.side()) + share.in_tile
+    0 <= from <= bytes.size
+      and start <= out.size == before.size
+      and out[..start] == before[..start]
+      and has_runs(
+        out[start..],
+        before[start..],
+        pitch.row_size,
+        bytes[from..],
+        shape.width() * pitch.cell_size,
+        share.rows,
+        share.run,
+      )
+  } else {
+    out == before
+  }
+
+  claim layout.has_read(bytes, area, out, first, pitch, next)
+
+  unfold layout.has_read(bytes, area, before, first, pitch, share.tile)
+  walk_skips_no_tile(shape, area, top, left)
+  prove every at in 0..out.size {
+    layout.has_read_byte(bytes, area, out, first, pitch, next, at)
+  } by {
+    share_has_its_bytes(share, shape, area, pitch, top, left, at)
+    prove layout.has_read_byte(bytes, area, before, first, pitch, share.tile, at)
+    if at < start {
+      prove out[at] == before[at]
+    } else {
+      if layout.has(share.tile) { prove out[start..][at - start] == out[at] }
+    }
+  }
+
+  unfold layout.has_read(bytes, area, out, first, pitch, next)
+}
