@@ -9,7 +9,7 @@ import ./buffer { copy_lines, prefetch }
 import ./geometry { CellSize, Line, Shape, TileSize }
 import ./store { Slot }
 import ./transpose {
-  blank_square, load_square, square_side, store_turned, transpose, with_small_size,
+  blank_square, load_square, row_starts, square_side, store_turned, transpose, with_small_size,
 }
 
 // The slot that has a patch's nth old tile, and will have its nth new one. It's all zeros while it
@@ -59,11 +59,12 @@ simd fn swap_pieces(edit slots: [u8], pairs: [Pair], tile_size: TileSize, size: 
         return swap_singly(edit slots, these, those, tile_size, size)
       }
 
-      (in_these, in_those) = (those[0].number * small, these[0].number * small)
-      load_square(edit upper, slots, small, n => these[n].slot * tile_size + in_these)
-      load_square(edit lower, slots, small, n => those[n].slot * tile_size + in_those)
-      store_turned(edit slots, lower, small, n => these[n].slot * tile_size + in_these)
-      store_turned(edit slots, upper, small, n => those[n].slot * tile_size + in_those)
+      in_these = row_starts(n => these[n].slot * tile_size + those[0].number * small)
+      in_those = row_starts(n => those[n].slot * tile_size + these[0].number * small)
+      load_square(edit upper, slots, small, in_these)
+      load_square(edit lower, slots, small, in_those)
+      store_turned(edit slots, lower, small, in_these)
+      store_turned(edit slots, upper, small, in_those)
     })
   })
 

@@ -1,6 +1,87 @@
 // Turns a table's rows into columns. Its items are runs of bytes, all of one size.
-import ./buffer { copy_runs }
+import ./buffer { copy_runs, has_runs, is_in_runs }
 import ./geometry { Line, TileSize }
+
+part proofs/transpose
+
+// A table's size: `height` rows of `width` items, with `size` bytes in each.
+pub spec data Table { height: Int, width: Int, size: Int }
+  where height > 0 and width > 0 and size > 0
+
+pub spec fn Table.bytes(self) -> Int { @height * @width * @size }
+
+// The row and column of the item that's at a byte once the table has been turned.
+pub spec fn Table.row_at(self, at: Int) -> Int {
+  opaque
+  at / @size % @height
+}
+
+pub spec fn Table.column_at(self, at: Int) -> Int {
+  opaque
+  at / @size / @height
+}
+
+// Where that byte was before.
+pub spec fn Table.source(self, at: Int) -> Int {
+  opaque
+  (@row_at(at) * @width + @column_at(at)) * @size + at % @size
+}
+
+pub spec fn Table.is_turned(self, to: [u8], from: [u8]) -> Bool {
+  every at in 0..to.size { from.get(@source(at)) == to[at] }
+}
+
+pub spec fn are_apart(starts: [Int], size: Int) -> Bool {
+  every a in 0..starts.size {
+    every b in 0..starts.size {
+      a == b
+        or starts[a] + square_side * size <= starts[b]
+        or starts[b] + square_side * size <= starts[a]
+    }
+  }
+}
+
+pub spec fn square_byte(square: [u8], size: Int, row: Int, along: Int) -> u8? {
+  opaque
+  square.get(row * square_side * size + along)
+}
+
+pub spec fn is_loaded(square: [u8], from: [u8], size: Int, starts: [Int]) -> Bool {
+  every row in 0..starts.size {
+    every along in 0..square_side * size {
+      square_byte(square, size, row, along) == from.get(starts[row] + along)
+    }
+  }
+}
+
+// Whether the rows at `starts` have the square's columns, and the other bytes are as they were.
+pub spec fn is_stored(to: [u8], before: [u8], square: [u8], size: Int, starts: [Int]) -> Bool {
+  size > 0
+    and to.size == before.size
+    and (every row in 0..starts.size {
+      has_column(to, square, size, row, starts[row], square_side)
+    })
+    and every at in 0..to.size {
+      to[at] == before[at]
+        or any row in 0..starts.size { starts[row] <= at < starts[row] + square_side * size }
+    }
+}
+
+// Whether the first `count` items of a square's column are at `start`.
+pub spec fn has_column(
+  to: [u8],
+  square: [u8],
+  size: Int,
+  column: Int,
+  start: Int,
+  count: Int,
+) -> Bool {
+  size > 0 and every at in 0..to.size {
+    if start <= at < start + count * size {
+      square_byte(square, size, (at - start) / size, column * size + (at - start) % size) == to[at]
+    }
+  }
+}
 
 // Small items are turned a square at a time, which uses all of each cache line that it reaches.
 pub const square_side = 8
@@ -26,27 +107,56 @@ pub inline fn with_small_size(size: Size, work: fn(Size)) -> Bool {
   true
 }
 
-// Gathers a square whose rows start where `start_of` says.
-pub inline fn load_square(edit square: Square, from: [u8], size: Size, start_of: fn(Size) -> Size) {
+// Where each of a square's rows starts in a buffer.
+pub type Starts = [Size; square_side]
+
+pub inline fn row_starts(start_of: fn(Size) -> Size) -> Starts {
+  var starts: Starts = [0; square_side]
+  for row in 0..square_side { starts[row] = start_of(row) }
+  starts
+}
+
+pub inline fn load_square(edit square: Square, from: [u8], size: Size, starts: Starts) {
+  claim is_loaded(square, from, size, starts)
+
   line = square_side * size
   for row in 0..square_side {
-    square.chunk(row, line).copy_from(from[start_of(row)..][..line])
+    invariant is_loaded(square, from, size, starts[..row])
+
+    spec before = square
+    square.chunk(row, line).copy_from(from[starts[row]..][..line])
+    proof load_steps(square, before, from, size, starts, row)
   }
 }
 
-// Stores a square's columns as rows, which start where `start_of` says.
-pub inline fn store_turned(edit to: [u8], square: Square, size: Size, start_of: fn(Size) -> Size) {
-  if size == 8 { return store_turned_words(edit to, square, start_of) }
+// Stores a square's columns as rows.
+pub inline fn store_turned(edit to: [u8], square: Square, size: Size, starts: Starts) {
+  proved require size > 0, are_apart(starts, size)
+  claim is_stored(to, old to, square, size, starts)
+
+  if size == 8 { return store_turned_words(edit to, square, starts) }
   for row in 0..square_side {
-    edit line = to[start_of(row)..][..square_side * size]
+    invariant is_stored(to, old to, square, size, starts[..row])
+
+    spec before = to
+    edit line = to[starts[row]..][..square_side * size]
     for n in 0..square_side {
+      invariant has_column(line, square, size, row, 0, n)
+
+      spec shorter = line
       line.chunk(n, size).copy_from(square.chunk(n * square_side + row, size))
+      proof column_grows(line, shorter, square, size, row, n)
     }
+
+    proof store_steps(to, before, old to, square, size, starts, row)
   }
 }
 
 // These loops become shuffles of vectors.
-inline fn store_turned_words(edit to: [u8], square: Square, start_of: fn(Size) -> Size) {
+inline fn store_turned_words(edit to: [u8], square: Square, starts: Starts) {
+  proved require are_apart(starts, 8)
+  claim is_stored(to, old to, square, 8, starts)
+
   var words = [[u64(0); square_side]; square_side], turned = [[u64(0); square_side]; square_side]
   for row in 0..square_side {
     for n in 0..square_side {
@@ -59,13 +169,29 @@ inline fn store_turned_words(edit to: [u8], square: Square, start_of: fn(Size) -
   }
 
   for row in 0..square_side {
-    edit line = to[start_of(row)..][..square_side * 8]
-    for n in 0..square_side { line.store_le64(n * 8, turned[row][n]) }
+    invariant is_stored(to, old to, square, 8, starts[..row])
+
+    spec before = to
+    edit line = to[starts[row]..][..square_side * 8]
+    for n in 0..square_side {
+      invariant has_column(line, square, 8, row, 0, n)
+
+      spec shorter = line
+      prove turned[row][n] == square.load_le64((n * square_side + row) * 8)
+      line.store_le64(n * 8, turned[row][n])
+      proof column_grows(line, shorter, square, 8, row, n)
+    }
+
+    proof store_steps(to, before, old to, square, 8, starts, row)
   }
 }
 
 // Copies `height` rows of `width` items, so that they become `width` rows of `height`.
 pub simd fn transpose(edit to: [u8], from: [u8], height: Line, width: Line, size: TileSize) {
+  spec table = Table { height, width, size }
+  proved require height > 0, width > 0, to.size == height * width * size
+  claim table.is_turned(to, from)
+
   if height == 2 and with_small_size(size, small => interleave(edit to, from, width, small)) {
     return
   }
@@ -79,21 +205,37 @@ pub simd fn transpose(edit to: [u8], from: [u8], height: Line, width: Line, size
   (to_line, from_line) = (height * size, width * size)
   if width >= height {
     for row in 0..height {
+      invariant table.has_turned(to, from, row, 0, 0)
+
+      spec before = to
       copy_runs(edit to[row * size..], to_line, from[row * from_line..], size, width, size)
+      proof row_is_turned(table, to, before, from, row)
     }
   } else {
     for row in 0..width {
+      invariant table.has_turned(to, from, 0, height, row)
+
+      spec before = to
       copy_runs(edit to[row * to_line..], size, from[row * size..], from_line, height, size)
+      proof column_is_turned(table, to, before, from, row)
     }
   }
 }
 
 inline fn interleave(edit to: [u8], from: [u8], width: Line, size: Size) {
+  spec table = Table { height: 2, width, size }
+  proved require width > 0, size > 0, to.size == 2 * width * size
+  claim table.is_turned(to, from)
+
   (upper, lower) = (from[..width * size], from[width * size..2 * width * size])
   edit both = to[..2 * width * size]
   for n in 0..width {
+    invariant table.has_turned(both, from, 0, 2, n)
+
+    spec before = both
     both.chunk(2 * n, size).copy_from(upper.chunk(n, size))
     both.chunk(2 * n + 1, size).copy_from(lower.chunk(n, size))
+    proof pair_is_turned(table, both, before, from, n)
   }
 }
 
@@ -105,12 +247,28 @@ inline fn transpose_squares(
   width: Line,
   size: TileSize,
 ) -> Bool {
+  spec table = Table { height, width, size }
+  proved require height > 0, width > 0, to.size == height * width * size
+  proved require height % square_side == 0, width % square_side == 0
+  claim if result { table.is_turned(to, from) } else { to == old to }
+
   with_small_size(size, small => {
     var square = blank_square()
     for top in 0..height by square_side {
+      invariant table.has_turned(to, from, top, 0, 0)
+
       for left in 0..width by square_side {
-        load_square(edit square, from, small, row => ((top + row) * width + left) * small)
-        store_turned(edit to, square, small, row => ((left + row) * height + top) * small)
+        invariant table.has_turned(to, from, top, top + square_side, left)
+
+        spec before = to
+        proof rows_are_apart(table, top, left)
+        old_starts = row_starts(row => ((top + row) * width + left) * small)
+        new_starts = row_starts(row => ((left + row) * height + top) * small)
+        prove old_starts == table.old_starts(top, left)
+          and new_starts == table.new_starts(top, left)
+        load_square(edit square, from, small, old_starts)
+        store_turned(edit to, square, small, new_starts)
+        proof square_is_turned(table, to, before, from, square, top, left)
       }
     }
   })
