@@ -5,18 +5,62 @@
 // piece j of tile i only has to change places with piece i of tile j. A tall tile is already stored
 // that way, and so is a flat tile with one row. Any other flat tile has its rows cut up and
 // regrouped.
-import ./buffer { copy_lines, prefetch }
+import ./buffer { copy_lines, place_in_tile, prefetch, tile_pitch }
 import ./geometry { CellSize, Line, Shape, TileSize }
+import ./patch {
+  Patch, cell_is_in_two_tiles, flatter, mirror_swaps_numbers, shapes_differ_by_count, taller,
+  tiles_in_patch,
+}
 import ./store { Slot }
 import ./transpose {
-  blank_square, load_square, row_starts, square_side, store_turned, transpose, with_small_size,
+  Table, are_apart, blank_square, has_column, is_loaded, is_stored, square_byte, load_square,
+  row_starts, square_side, store_turned, transpose, with_small_size,
 }
+
+part proofs/exchange
 
 // The slot that has a patch's nth old tile, and will have its nth new one. It's all zeros while it
 // has no tile. A patch needs no pair where it has neither tile, since those pieces are all zeros.
 pub data Pair { number: u32 where it < 1 << 20, slot: Slot }
 
-// The pairs have to be in order of their numbers.
+// The pairs of a patch with `count` tiles are in order of their numbers, and no two share a slot.
+pub spec fn are_in_order(pairs: [Pair], count: Int) -> Bool {
+  (every pair in pairs { pair.number < count }) and every j in 0..pairs.size {
+    every i in 0..j {
+      pairs[i].number < pairs[j].number and pairs[i].slot != pairs[j].slot
+    }
+  }
+}
+
+pub spec fn can_exchange(pairs: [Pair], current: Shape, target: Shape) -> Bool {
+  current.has_side_of(target) and are_in_order(pairs, tiles_in_patch(current, target))
+}
+
+pub spec fn has_slot(pairs: [Pair], slot: Int) -> Bool {
+  any pair in pairs { pair.slot == slot }
+}
+
+// Where the byte that an exchange leaves at `at` was before. `cell_is_exchanged` says what that
+// means for a cell.
+pub spec fn source_of(
+  pairs: [Pair],
+  current: Shape,
+  target: Shape,
+  cell_size: CellSize,
+  at: Int,
+) -> Int {
+  opaque
+  (rows, run) = (flatter(current, target).height(), taller(current, target).width() * cell_size)
+  count = max(tiles_in_patch(current, target), 1)
+  pieces = Pieces { pairs, count, size: rows * run }
+  if rows == 1 { return pieces.mirror(at) }
+  if target.row_bits > current.row_bits {
+    unturned(pairs, Table { height: rows, width: count, size: run }, pieces.mirror(at))
+  } else {
+    pieces.mirror(unturned(pairs, Table { height: count, width: rows, size: run }, at))
+  }
+}
+
 pub fn exchange(
   edit slots: [u8],
   pairs: [Pair],
@@ -24,10 +68,20 @@ pub fn exchange(
   target: Shape,
   cell_size: CellSize,
 ) {
+  proved require can_exchange(pairs, current, target)
+  claim every at in 0..slots.size {
+    (old slots).get(source_of(pairs, current, target, cell_size, at)) == slots[at]
+  } by {
+    unfold source_of(pairs, current, target, cell_size, at)
+  }
+
+  proof shapes_differ_by_count(current, target)
   tile_size = cell_size << current.side_bits()
   is_to_tall = target.row_bits > current.row_bits
   (flat, tall) = if is_to_tall { (current, target) } else { (target, current) }
   (rows, pieces, run) = (flat.height(), tall.height() / flat.height(), tall.width() * cell_size)
+  prove pieces == tiles_in_patch(current, target) by { unfold tiles_in_patch(current, target) }
+  prove tile_size == pieces * (rows * run)
 
   // Either way, the first pass goes through the tiles in order, and leaves them in the cache.
   if rows > 1 and is_to_tall {
@@ -36,48 +90,119 @@ pub fn exchange(
     for pair in pairs { prefetch(slots, pair.slot * tile_size, tile_size) }
   }
 
-  swap_pieces(edit slots, pairs, tile_size, rows * run)
+  original: ProofOnly<List<u8>> = proof_only(slots)
+  swap_pieces(
+    edit slots,
+    pairs,
+    tile_size,
+    rows * run,
+    proof_only(Pieces { pairs, count: pieces, size: rows * run }),
+    original,
+  )
   if rows > 1 and not is_to_tall { transpose_tiles(edit slots, pairs, pieces, rows, run) }
 }
 
 // Each tile is `height` rows of `width` runs of bytes, and becomes `width` rows of `height`.
 simd fn transpose_tiles(edit slots: [u8], pairs: [Pair], height: Line, width: Line, run: TileSize) {
+  spec table = Table { height, width, size: run }
+  proved require height > 0, width > 0, are_in_order(pairs, 1 << 20)
+  claim every at in 0..slots.size { (old slots).get(unturned(pairs, table, at)) == slots[at] }
+
   tile_size: TileSize = height * width * run
   var scratch = List.filled(tile_size, u8(0))
   for n, pair in pairs {
+    invariant scratch.size == tile_size
+    invariant every at in 0..slots.size {
+      (old slots).get(unturned(pairs[..n], table, at)) == slots[at]
+    }
+
+    spec before = slots
     next = (pairs.get(n + 1) else pair).slot * tile_size
     copy_lines(edit scratch, slots.chunk(pair.slot, tile_size), at => slots.prefetch(next + at))
     transpose(edit slots.chunk(pair.slot, tile_size), scratch, height, width, run)
+    proof tile_is_turned(slots, before, old slots, pairs, n, table)
   }
 }
 
-simd fn swap_pieces(edit slots: [u8], pairs: [Pair], tile_size: TileSize, size: TileSize) {
+simd fn swap_pieces(
+  edit slots: [u8],
+  pairs: [Pair],
+  tile_size: TileSize,
+  size: TileSize,
+  pieces: ProofOnly<Pieces>,
+  original: ProofOnly<List<u8>>,
+) {
+  proved require pieces.are(pairs, tile_size, size), original == slots
+  claim every at in 0..slots.size { (old slots).get(pieces.mirror(at)) == slots[at] }
+
   is_done = pairs.size >= square_side and with_small_size(size, small => {
     var upper = blank_square(), lower = blank_square()
-    each_two_groups(pairs, (these, those) => {
+    each_two_groups(pairs, (first, later, these, those) => {
+      invariant pieces.has_swapped(slots, old slots, first, later, 0)
+
       if not (is_unbroken(these) and is_unbroken(those)) {
-        return swap_singly(edit slots, these, those, tile_size, size)
+        return swap_singly(
+          edit slots,
+          these,
+          those,
+          tile_size,
+          size,
+          groups_at(pieces, original, first, later),
+        )
       }
 
+      spec before = slots
       in_these = row_starts(n => these[n].slot * tile_size + those[0].number * small)
       in_those = row_starts(n => those[n].slot * tile_size + these[0].number * small)
+      prove in_these == pieces.starts(first, later) and in_those == pieces.starts(later, first)
+      proof rows_are_apart(pieces, first, later)
+      proof rows_are_apart(pieces, later, first)
       load_square(edit upper, slots, small, in_these)
       load_square(edit lower, slots, small, in_those)
       store_turned(edit slots, lower, small, in_these)
+      spec midway = slots
       store_turned(edit slots, upper, small, in_those)
+      proof squares_are_swapped(
+        pieces,
+        slots,
+        midway,
+        before,
+        old slots,
+        upper,
+        lower,
+        first,
+        later,
+      )
     })
   })
 
   if not is_done {
-    each_two_groups(pairs, (these, those) => swap_singly(edit slots, these, those, tile_size, size))
+    each_two_groups(pairs, (first, later, these, those) => {
+      invariant pieces.has_swapped(slots, old slots, first, later, 0)
+
+      swap_singly(
+        edit slots,
+        these,
+        those,
+        tile_size,
+        size,
+        groups_at(pieces, original, first, later),
+      )
+    })
   }
 }
 
-// Cuts the pairs into groups, and visits each group with itself and with each later one.
-inline fn each_two_groups(pairs: [Pair], visit: fn([Pair], [Pair])) {
+// Cuts the pairs into groups, and visits each group with itself and with each later one. A visit
+// is also told where its groups start, for its invariants.
+inline fn each_two_groups(pairs: [Pair], visit: fn(Int, Int, [Pair], [Pair])) {
   for first in 0..pairs.size by square_side {
     for later in first..pairs.size by square_side {
-      visit(pairs[first..].first_items(square_side), pairs[later..].first_items(square_side))
+      visit(
+        first,
+        later,
+        pairs[first..].first_items(square_side),
+        pairs[later..].first_items(square_side),
+      )
     }
   }
 }
@@ -93,12 +218,16 @@ simd fn swap_singly(
   those: [Pair],
   tile_size: TileSize,
   size: TileSize,
+  groups: ProofOnly<Groups>,
 ) {
+  proved require groups.are(these, those, tile_size, size), groups.has_swapped(slots, 0, 0)
+  claim groups.has_swapped(slots, square_side, 0)
+
   match size {
-    1..=3 => swap_each<1>(edit slots, these, those, tile_size, size)
-    4..=15 => swap_each<4>(edit slots, these, those, tile_size, size)
-    16..=31 => swap_each<16>(edit slots, these, those, tile_size, size)
-    else => swap_each<32>(edit slots, these, those, tile_size, size)
+    1..=3 => swap_each<1>(edit slots, these, those, tile_size, size, groups)
+    4..=15 => swap_each<4>(edit slots, these, those, tile_size, size, groups)
+    16..=31 => swap_each<16>(edit slots, these, those, tile_size, size, groups)
+    else => swap_each<32>(edit slots, these, those, tile_size, size, groups)
   }
 }
 
@@ -108,21 +237,40 @@ inline fn swap_each<step>(
   those: [Pair],
   tile_size: TileSize,
   size: TileSize,
+  groups: ProofOnly<Groups>,
 ) {
-  for b in those {
-    for a in these {
+  proved require groups.are(these, those, tile_size, size), groups.has_swapped(slots, 0, 0)
+  proved require size >= step
+  claim groups.has_swapped(slots, square_side, 0)
+
+  for _j, b in those {
+    invariant groups.has_swapped(slots, _j, 0)
+
+    for _i, a in these {
+      invariant groups.has_swapped(slots, _j, _i)
+
+      spec (before, i, j) = (slots, groups.first + _i, groups.later + _j)
+      prove a == groups.pieces.pairs[i] and b == groups.pieces.pairs[j]
       if a.number >= b.number { break }
       (in_a, in_b) = (a.slot * tile_size + b.number * size, b.slot * tile_size + a.number * size)
+      prove i < j
+      proof pieces_are_apart(groups.pieces, i, j)
       swap_bytes<step>(edit slots, in_a, in_b, size)
+      proof pair_is_swapped(groups.pieces, slots, before, groups.original, groups.first, i, j)
     }
   }
 }
 
 // The last step may overlap the one before it, so it's read first and written last.
 inline fn swap_bytes<step>(edit bytes: [u8], a: Size, b: Size, size: TileSize) {
+  proved require size >= step, a + size <= b or b + size <= a
+  claim is_swapped(bytes, old bytes, a, b, size)
+
   last = size - step
   (a_end, b_end) = (load<step>(bytes, a + last), load<step>(bytes, b + last))
   for at in 0..last by step {
+    invariant is_swapped(bytes, old bytes, a, b, at)
+
     (from_a, from_b) = (load<step>(bytes, a + at), load<step>(bytes, b + at))
     bytes[a + at..a + at + step].copy_from(from_b)
     bytes[b + at..b + at + step].copy_from(from_a)

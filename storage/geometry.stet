@@ -111,6 +111,11 @@ pub fn Shape.cell_number(self, row: Size, column: Size) -> Size {
 // The rows in a region, and also its columns, its tiles, and the cells in each tile.
 pub spec fn Shape.side(self) -> Int { 1 << (@row_bits + @column_bits) }
 
+// Whether two shapes are for regions of the same size.
+pub spec fn Shape.has_side_of(self, other: Shape) -> Bool {
+  @row_bits + @column_bits == other.row_bits + other.column_bits <= 20
+}
+
 // The numbers of a region's tiles.
 pub spec fn Shape.tiles(self) -> [Int] { range_list(0, @side()) }
 
