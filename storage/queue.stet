@@ -1,33 +1,166 @@
 // Exchanges that are waiting to be carried out. One patch is too little work to share among cores,
 // so they're saved up until a request needs one of them, and then each room is one job.
 import parallel
-import ./exchange { Pair, exchange }
+import ./exchange { Pair, can_exchange, exchange, exchange_stays_in_its_slots, has_slot, source_of }
 import ./geometry { CellSize, Shape }
+
+part proofs/queue
 
 // An exchange in the room that begins at `start` in a slab.
 pub data Move { slab: Size, start: Size, pairs: List<Pair>, current: Shape, target: Shape }
 
+// Whether a byte of the move's slab is in one of its slots.
+pub spec fn Move.touches(self, cell_size: CellSize, at: Int) -> Bool {
+  opaque
+  at >= @start and has_slot(@pairs, (at - @start) / (cell_size * @current.side()))
+}
+
+// Where the byte that it leaves at `at` was before.
+pub spec fn Move.source(self, cell_size: CellSize, at: Int) -> Int {
+  opaque
+  if at < @start {
+    at
+  } else {
+    @start + source_of(@pairs, @current, @target, cell_size, at - @start)
+  }
+}
+
+// The same, for some moves in one slab that are made in order.
+pub spec fn origin(moves: [Move], cell_size: CellSize, at: Int) -> Int {
+  last = moves.last() else return at
+  origin(moves[..moves.size - 1], cell_size, last.source(cell_size, at))
+}
+
+pub spec fn in_slab(moves: [Move], slab: Int) -> [Move] { moves.filter(move => move.slab == slab) }
+
+pub spec fn are_sound(moves: [Move]) -> Bool {
+  every move in moves { can_exchange(move.pairs, move.current, move.target) }
+}
+
+// No move in a slab reaches as far as a later room that has moves.
+pub spec fn keep_to_their_rooms(moves: [Move], cell_size: CellSize) -> Bool {
+  every move in moves {
+    every other in moves { move.stays_below(cell_size, other.start) }
+  }
+}
+
+pub spec fn Move.stays_below(self, cell_size: CellSize, limit: Int) -> Bool {
+  opaque
+  limit <= @start or every pair in @pairs {
+    @start + (pair.slot + 1) * (cell_size * @current.side()) <= limit
+  }
+}
+
+pub spec fn has_run(slab: [u8], before: [u8], moves: [Move], cell_size: CellSize) -> Bool {
+  slab.size == before.size
+    and every at in 0..slab.size { before.get(origin(moves, cell_size, at)) == slab[at] }
+}
+
+pub spec fn have_run(
+  slabs: [List<u8>],
+  before: [List<u8>],
+  moves: [Move],
+  cell_size: CellSize,
+) -> Bool {
+  slabs.size == before.size
+    and every n in 0..slabs.size { has_run(slabs[n], before[n], in_slab(moves, n), cell_size) }
+}
+
 // Moves in one room are made in the order that they're given.
 pub fn run_in_order(edit slabs: [List<u8>], moves: [Move], cell_size: CellSize) {
-  for move in moves { move.run(edit slabs[move.slab][move.start..], cell_size) }
+  proved require are_sound(moves)
+  claim have_run(slabs, old slabs, moves, cell_size)
+
+  for _n, move in moves {
+    invariant have_run(slabs, old slabs, moves[.._n], cell_size)
+
+    spec before = slabs
+    move.run(edit slabs[move.slab][move.start..], cell_size)
+    proof slab_has_one_more_move(slabs, before, old slabs, moves, _n, cell_size)
+  }
 }
 
 // The same, with different rooms on different cores.
-pub fn run_on_cores(edit slabs: [List<u8>], take moves: List<Move>, cell_size: CellSize) {
-  moves.sort_by(move => (move.slab, move.start))
-  by_slab = moves.chunks_by(move => move.slab)
+pub fn run_on_cores(edit slabs: [List<u8>], moves: [Move], cell_size: CellSize) {
+  proved require are_sound(moves)
+  proved require every n in 0..slabs.size { keep_to_their_rooms(in_slab(moves, n), cell_size) }
+  claim have_run(slabs, old slabs, moves, cell_size)
+
+  by_slab = moves.group_by(move => Int(move.slab))
 
   // Each part runs from a slab or a room that has moves up to the next one.
-  slab_bounds: List<Int> = by_slab.map(group => group[0].slab) + [slabs.size]
-  parallel.parts(edit slabs, slab_bounds, (n, edit part) => {
-    by_room = by_slab[n].chunks_by(move => move.start)
-    room_bounds: List<Int> = by_room.map(group => group[0].start) + [part[0].size]
-    parallel.parts(edit part[0], room_bounds, (k, edit slots) => {
-      for move in by_room[k] { move.run(edit slots, cell_size) }
-    })
+  bounds = bounds_of(by_slab.keys(), slabs.size)
+  prove every move in moves { bounds[..bounds.size - 1].has(move.slab) }
+  prove every n in 0..bounds.size - 1 {
+    by_slab.get(bounds[n]) is some(own) and own == in_slab(moves, bounds[n])
+  }
+
+  prove every k in 0..slabs.size { bounds[..bounds.size - 1].has(k) or in_slab(moves, k) == [] }
+  parallel.parts(edit slabs, bounds, (n, edit part) => {
+    invariant every k in 0..slabs.size {
+      if k < bounds[n] {
+        has_run(slabs[k], (old slabs)[k], in_slab(moves, k), cell_size)
+      } else {
+        slabs[k] == (old slabs)[k]
+      }
+    }
+
+    run_rooms_on_cores(edit part[0], by_slab[bounds[n]], cell_size)
   })
 }
 
+fn run_rooms_on_cores(edit slab: [u8], moves: [Move], cell_size: CellSize) {
+  proved require are_sound(moves), keep_to_their_rooms(moves, cell_size)
+  claim has_run(slab, old slab, moves, cell_size)
+
+  by_room = moves.group_by(move => Int(move.start))
+  bounds = bounds_of(by_room.keys(), slab.size)
+  prove every move in moves { bounds[..bounds.size - 1].has(move.start) }
+  prove every n in 0..bounds.size - 1 {
+    by_room.get(bounds[n]) is some(own) and own == in_room(moves, bounds[n]) and own.size > 0
+  }
+
+  proof bounds_cut_rooms(moves, bounds, cell_size)
+  parallel.parts(edit slab, bounds, (n, edit slots) => {
+    invariant every at in 0..slab.size {
+      (old slab).get(if at < bounds[n] { origin(moves, cell_size, at) } else { at }) == slab[at]
+    }
+
+    run_room(edit slots, bounds[n], by_room[bounds[n]], cell_size)
+  })
+}
+
+// The starts in order, and then the end.
+fn bounds_of(take starts: List<Int>, end: Size) -> List<Int> {
+  proved require starts.all_distinct(start => start)
+  claim result.size == starts.size + 1 and result[starts.size] == end
+  claim every j in 0..starts.size {
+    every i in 0..j { result[i] < result[j] }
+  }
+
+  claim every start in starts { result[..starts.size].has(start) }
+  claim every n in 0..starts.size { starts.has(result[n]) }
+
+  starts.sort()
+  starts + [end]
+}
+
+fn run_room(edit slots: [u8], _start: Int, moves: [Move], cell_size: CellSize) {
+  proved require are_sound(moves), every move in moves { move.start == _start }
+  claim room_has_run(slots, old slots, _start, moves, cell_size)
+
+  for _n, move in moves {
+    invariant room_has_run(slots, old slots, _start, moves[.._n], cell_size)
+
+    spec before = slots
+    move.run(edit slots, cell_size)
+    proof room_has_one_more_move(slots, before, old slots, moves, _n, cell_size)
+  }
+}
+
 fn Move.run(self, edit slots: [u8], cell_size: CellSize) {
+  proved require can_exchange(@pairs, @current, @target)
+  claim @has_run(slots, old slots, cell_size)
+
   exchange(edit slots, @pairs, @current, @target, cell_size)
 }

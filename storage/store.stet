@@ -106,11 +106,11 @@ pub fn Store.catch_up(edit self) {
   is_one_room = @queue.all(move => (move.slab, move.start) == (first.slab, first.start))
   if is_one_room or @queued_size < @page_size / 16 {
     run_in_order(edit @slabs, @queue, @cell_size)
-    @queue.clear()
   } else {
-    run_on_cores(edit @slabs, @queue.take(), @cell_size)
+    run_on_cores(edit @slabs, @queue, @cell_size)
   }
 
+  @queue.clear()
   @queued_size = 0
   @batch += 1
 }
