@@ -42,6 +42,10 @@ pub spec fn Area.has(self, row: Int, column: Int) -> Bool {
   @top <= row < @bottom and @left <= column < @right
 }
 
+pub spec fn Area.holds(self, other: Area) -> Bool {
+  @top <= other.top and other.bottom <= @bottom and @left <= other.left and other.right <= @right
+}
+
 // A rectangle's size, such as a tile's. Laid edge to edge from cell (0, 0), such rectangles form a
 // coarser grid, with rows and columns of its own.
 pub data Shape { row_bits: Bits, column_bits: Bits }

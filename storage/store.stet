@@ -8,9 +8,14 @@
 // with space for all the tiles that its region is expected to have. That's only done while the
 // space that's waiting stays a small part of the file, so a sparse file stays small.
 import ./disk { Block }
-import ./exchange { Pair }
+import ./exchange { Pair, can_exchange, exchange_stays_in_its_slots, has_slot, source_of }
 import ./geometry { Area, CellSize, Shape, TileSize }
-import ./queue { Move, run_in_order, run_on_cores }
+import ./queue {
+  Move, any_touches, are_sound, have_run, in_slab, keep_to_their_rooms, move_stays_in_its_slots,
+  moves_stay_in_their_slots, origin, run_in_order, run_on_cores, touched_byte_is_below,
+}
+
+part proofs/store
 
 // A region has at most 2^20 tiles.
 pub type Slot = u32 where it < 1 << 20
@@ -29,12 +34,87 @@ pub type Room {
   queued: (Int, Area)? = none,
 }
 
+// Whether a slot holds a block.
+pub spec fn Room.holds(self, slot: Int) -> Bool {
+  opaque
+  0 <= slot < @blocks.size and not @spare.any(spare => spare == slot)
+}
+
+pub spec fn Room.size(self) -> Int { @blocks.size }
+
+// No slot is spare twice over.
+pub spec fn Room.is_valid(self) -> Bool {
+  opaque
+  (every slot in @spare { slot < @blocks.size }) and every j in 0..@spare.size {
+    every i in 0..j { @spare[i] != @spare[j] }
+  }
+}
+
+// All that the store needs to know of a room, to find its bytes.
+pub spec data Home {
+  slab: Size,
+  start: Size,
+  capacity: Size,
+  is_shared: Bool,
+  slots: Size,
+  queued: (Int, Area)?,
+}
+
+pub spec fn Room.home(self) -> Home {
+  Home {
+    slab: @slab,
+    start: @start,
+    capacity: @capacity,
+    is_shared: @is_in_shared_slab,
+    slots: @blocks.size,
+    queued: @queued,
+  }
+}
+
+// Whether two rooms have no bytes in common, even among those that they've set aside.
+pub spec fn Home.is_apart(self, other: Home, tile_size: Int) -> Bool {
+  @slab != other.slab
+    or (@is_shared
+      and other.is_shared
+      and (@end(tile_size) <= other.start or other.end(tile_size) <= @start))
+}
+
+// What a room has in each slot, as it will be once the waiting moves have been made. For a slot
+// that one of them touches, `waiting` has the area that makes the store catch up.
+pub spec data View { tiles: List<List<u8>>, waiting: List<Area?> }
+
+pub spec fn View.is_ready(self, slot: Int) -> Bool { @waiting.get(slot) is some(none) }
+
+// Whether nothing has changed, except that some moves may have been made.
+pub spec fn View.follows(self, before: View) -> Bool {
+  @tiles == before.tiles
+    and @waiting.size == before.waiting.size
+    and every slot in 0..@waiting.size {
+      @waiting[slot] is none or @waiting[slot] == before.waiting[slot]
+    }
+}
+
+pub spec fn View.with_zeros(self, tile_size: Int) -> View {
+  View { tiles: @tiles + [range_list(0, tile_size).map(_ => u8(0))], waiting: @waiting + [none] }
+}
+
 pub fn Room.block(self, slot: Slot) -> Block { @blocks[slot] }
 
-pub fn Room.assign(edit self, slot: Slot, block: Block) { @blocks[slot] = block }
+pub fn Room.assign(edit self, slot: Slot, block: Block) {
+  claim @home() == (old self).home() and @is_valid() == (old self).is_valid()
+  claim every other: Int { @holds(other) == (old self).holds(other) }
+
+  @blocks[slot] = block
+}
 
 // Takes back a slot that will be all zeros, once the moves that are waiting have been made.
-pub fn Room.give_back(edit self, slot: Slot) { @spare.push(slot) }
+pub fn Room.give_back(edit self, slot: Slot) {
+  proved require @is_valid(), @holds(slot)
+  claim @home() == (old self).home() and @is_valid()
+  claim every other: Int { @holds(other) == ((old self).holds(other) and other != slot) }
+
+  @spare.push(slot)
+}
 
 // The size of a huge page. The sizes at which a store changes its ways are multiples of it, so
 // tests reach them with small files by passing less.
@@ -62,18 +142,107 @@ pub type Store {
   batch: Int = 0,
 }
 
+pub spec fn Store.view(self, home: Home) -> View {
+  opaque
+
+  claim result.tiles.size == home.slots and result.waiting.size == home.slots
+  claim every tile in result.tiles { tile.size == @tile_size }
+
+  View {
+    tiles: range_list(0, home.slots).map(slot => @tile(home, slot)),
+    waiting: range_list(0, home.slots).map(slot => @waiting(home, slot)),
+  }
+}
+
+// A room's bytes as they are now.
+pub spec fn Store.bytes_now(self, home: Home) -> [u8] {
+  @slab(home.slab).slice(home.start, home.start + home.slots * @tile_size) else []
+}
+
+pub spec fn Store.suits(self, shape: Shape) -> Bool {
+  @tile_cells == shape.side() and @tile_size == @cell_size * shape.side()
+}
+
+pub spec fn Store.has_sizes_of(self, other: Store) -> Bool {
+  @cell_size == other.cell_size
+    and @tile_size == other.tile_size
+    and @tile_cells == other.tile_cells
+}
+
+// Whether a room that was at `was` is now at `home`, and every other room is as it was, and still
+// apart from it.
+pub spec fn Store.keeps_others(self, before: Store, was: Home, home: Home) -> Bool {
+  opaque
+  @has_sizes_of(before) and @is_valid() and @has(home) and every other: Home {
+    if before.has(other) and other.is_apart(was, @tile_size) {
+      @keeps(before, other) and other.is_apart(home, @tile_size)
+    }
+  }
+}
+
+pub spec fn Store.keeps_all(self, before: Store) -> Bool {
+  @has_sizes_of(before) and @is_valid() and every home: Home {
+    if before.has(home) { @keeps(before, home) }
+  }
+}
+
+pub spec fn Store.keeps(self, before: Store, home: Home) -> Bool {
+  opaque
+  @has(home) and @view(home).follows(before.view(home))
+}
+
 pub fn Store.new(cell_size: Size, tile_cells: Size, page_size: PageSize = huge_page) -> Store {
+  claim result.is_valid() and result.cell_size == cell_size
+  claim every shape: Shape {
+    if shape.side() == tile_cells { result.suits(shape) }
+  }
+
   Store { cell_size, tile_size: cell_size * tile_cells, page_size, tile_cells }
 }
 
 // A room may still grow past the tiles that were expected.
 pub fn Store.new_room(edit self, expected_tiles: Size) -> Room {
+  proved require @is_valid()
+  claim @keeps_all(old self) and @has(result.home()) and result.is_valid() and result.size() == 0
+  claim every other: Home {
+    if (old self).has(other) { other.is_apart(result.home(), @tile_size) }
+  }
+
   Room { slab: @add_slab([]), capacity: expected_tiles }
 }
 
 // Lends a room's slots. Call `catch_up_for` first.
 pub inline fn Store.bytes(self, room: Room) -> edit [u8] {
   @slabs[room.slab][room.start..room.start + room.blocks.size * @tile_size]
+}
+
+// Whether a patch's slots have the bytes that an exchange leaves there, and any request that
+// reaches a slot which is waiting will have the store catch up.
+pub spec fn View.is_exchanged(
+  self,
+  before: View,
+  patch: Area,
+  pairs: [Pair],
+  current: Shape,
+  target: Shape,
+  cell_size: CellSize,
+) -> Bool {
+  size = cell_size * current.side()
+  @tiles.size == before.tiles.size
+    and @waiting.size == before.waiting.size
+    and (every slot in 0..@tiles.size {
+      @tiles[slot].size == size and every at in 0..size {
+        from = source_of(pairs, current, target, cell_size, slot * size + at)
+        before.tiles.get(from / size) is some(tile) and tile.get(from % size) == @tiles[slot][at]
+      }
+    })
+    and every slot in 0..@waiting.size {
+      if @waiting[slot] is some(area) {
+        area.holds(patch)
+          and (has_slot(pairs, slot)
+            or (before.waiting[slot] is some(earlier) and area.holds(earlier)))
+      }
+    }
 }
 
 // Has a patch's bytes rearranged for a new shape, by the time that anything looks at them.
@@ -85,23 +254,51 @@ pub fn Store.reshape(
   current: Shape,
   target: Shape,
 ) {
+  spec was = (old room).home()
+  spec before = (old self).view(was)
+  proved require @has(room.home()), @suits(current), can_exchange(pairs, current, target)
+  proved require every pair in pairs { pair.slot < room.size() }
+  claim @keeps_others(old self, was, room.home())
+  claim @view(room.home()).is_exchanged(before, patch, pairs, current, target, @cell_size)
+  claim room.size() == (old room).size() and room.is_valid() == (old room).is_valid()
+  claim every slot: Int { room.holds(slot) == (old room).holds(slot) }
+
   room.queued = (@batch, if @queued_in(room) is some(area) { area.around(patch) } else { patch })
   @queued_size += pairs.size * @tile_size
   @queue.push(Move { slab: room.slab, start: room.start, pairs, current, target })
+  spec pushed = self
+  proof move_is_queued(self, old self, was, room.home(), patch, @queue[@queue.size - 1])
 
   // This limits the queue's memory, and how long the request that has to wait for it takes.
-  if @queue.size >= 4096 or @queued_size >= 64 * @page_size { @catch_up() }
+  if @queue.size >= 4096 or @queued_size >= 64 * @page_size {
+    @catch_up()
+    proof all_includes_others(self, pushed, room.home())
+    proof changes_add_up(self, pushed, old self, room.home(), room.home(), was)
+  }
 }
 
 // Makes the moves that are waiting, if any may be in this area of a room, or with none, anywhere in
 // it.
 pub inline fn Store.catch_up_for(edit self, room: Room, area: Area?) {
+  proved require @has(room.home())
+  claim @keeps_all(old self)
+  claim every waiting in @view(room.home()).waiting {
+    if waiting is some(queued) { area is some(cells) and not cells.meets(queued) }
+  }
+
+  claim area is not none or @is_still(room.home())
+
+  proof doing_nothing_keeps_all(self)
   if @queued_in(room) is some(queued) and (area.map(cells => cells.meets(queued)) else true) {
     @catch_up()
   }
 }
 
 pub fn Store.catch_up(edit self) {
+  proved require @is_valid()
+  claim @keeps_all(old self) and @is_caught_up()
+
+  proof doing_nothing_keeps_all(self)
   first = @queue.first() else return
   is_one_room = @queue.all(move => (move.slab, move.start) == (first.slab, first.start))
   if is_one_room or @queued_size < @page_size / 16 {
@@ -113,6 +310,7 @@ pub fn Store.catch_up(edit self) {
   @queue.clear()
   @queued_size = 0
   @batch += 1
+  proof catching_up_keeps_all(self, old self)
 }
 
 inline fn Store.queued_in(self, room: Room) -> Area? {
@@ -122,60 +320,125 @@ inline fn Store.queued_in(self, room: Room) -> Area? {
 
 // Returns a slot that will be all zeros, once the room has caught up.
 pub inline fn Store.take_slot(edit self, edit room: Room) -> Slot {
+  spec was = (old room).home()
+  spec before = (old self).view(was)
+  proved require @has(room.home()), room.is_valid()
+  claim @keeps_others(old self, was, room.home()) and room.is_valid()
+  claim not (old room).holds(result) and every slot: Int {
+    room.holds(slot) == ((old room).holds(slot) or slot == result)
+  }
+
+  claim if result < was.slots {
+    room.size() == was.slots and @view(room.home()).follows(before)
+  } else {
+    result == was.slots
+      and room.size() == was.slots + 1
+      and @view(room.home()).follows(before.with_zeros(@tile_size))
+  }
+
+  proof doing_nothing_keeps_all(self)
+  proof all_includes_others(self, self, was)
   if room.spare.pop() is some(slot) { return slot }
   if not room.is_in_shared_slab or room.blocks.size == room.capacity { @make_space(edit room) }
-  if room.is_in_shared_slab {
+  spec (spacious, home) = (self, room.home())
+  if not room.is_in_shared_slab {
+    // Most of a sparse file's rooms stay this small, and would waste what doubling gave them.
+    if room.blocks.size < 8 { @slabs[room.slab].reserve_exact(@tile_size) }
+    @slabs[room.slab].grow_by(@tile_size, 0)
+  } else {
     @idle -= @tile_size
     @used_in_shared += @tile_size
   }
 
   @used += @tile_size
   room.blocks.push(0)
+  proof slot_is_added(self, spacious, home, room.home())
+  proof changes_add_up(self, spacious, old self, room.home(), home, was)
   u32(room.blocks.size - 1)
 }
 
-// Makes space for one more slot.
+// Leaves a room where it can have one more slot.
 fn Store.make_space(edit self, edit room: Room) {
+  spec was = (old room).home()
+  proved require @has(room.home())
+  claim @has_moved(old self, room, old room)
+  claim not room.is_in_shared_slab or room.blocks.size < room.capacity
+  proved require not room.is_in_shared_slab or room.blocks.size == room.capacity
+
+  proof doing_nothing_keeps_all(self)
+  proof all_includes_others(self, self, was)
   if room.blocks.size == room.capacity {
     if room.is_in_shared_slab { @move_to_own_slab(edit room) }
 
     // A region has as many tiles as a tile has cells, and it never needs more slots than that.
+    spec full = room.home()
     room.capacity = @tile_cells
+    proof own_slab_has_any_capacity(self, full, room.home())
+    proof changes_add_up(self, self, old self, room.home(), full, was)
   }
 
+  if room.blocks.size >= room.capacity { panic("a room has more slots than its region has tiles") }
+  spec (alone, home) = (self, room.home())
   (size, waiting) = (room.blocks.size * @tile_size, (room.capacity - room.blocks.size) * @tile_size)
   is_worth_moving = @used >= 2 * @page_size and size <= 2 * @page_size
   if is_worth_moving and @idle + waiting <= (@used_in_shared + size) / 4 {
     @move_to_shared_slab(edit room)
+    spec moved = self
     @idle += waiting
     @used_in_shared += size
-  } else {
-    // Most of a sparse file's rooms stay this small, and would waste what doubling gave them.
-    if room.blocks.size < 8 { @slabs[room.slab].reserve_exact(@tile_size) }
-    @slabs[room.slab].grow_by(@tile_size, 0)
+    proof totals_dont_matter(self, moved, room.home())
+    proof changes_add_up(self, moved, alone, room.home(), room.home(), home)
+    proof changes_add_up(self, alone, old self, room.home(), home, was)
   }
 }
 
 // The space that it leaves is never used again.
 fn Store.move_to_own_slab(edit self, edit room: Room) {
+  proved require @has(room.home())
+  claim @has_moved(old self, room, old room) and not room.is_in_shared_slab
+
   @catch_up_for(room, none)
+  spec (still, was) = (self, room.home())
+  proof all_includes_others(self, old self, was)
   bytes = copy @bytes(room)
   @idle += bytes.size
   @used_in_shared -= bytes.size
+  spec counted = self
+  proof totals_dont_matter(self, still, was)
   (room.slab, room.start, room.is_in_shared_slab) = (@add_slab(bytes), 0, false)
+  proof same_bytes_look_the_same(self, room.home(), still, was)
+  proof moving_keeps_others(self, counted, room.home(), was)
+  proof changes_add_up(self, counted, still, room.home(), was, was)
+  proof changes_add_up(self, still, old self, room.home(), was, was)
 }
 
 fn Store.move_to_shared_slab(edit self, edit room: Room) {
+  proved require @has(room.home()), not room.is_in_shared_slab, room.blocks.size < room.capacity
+  claim @has_moved(old self, room, old room) and room.capacity == old room.capacity
+
   @catch_up_for(room, none)
+  spec (still, was) = (self, room.home())
+  proof all_includes_others(self, old self, was)
   bytes = @slabs[room.slab].take()
+  spec (emptied, empty) = (self, Home { ..was, slots: 0 })
+  proof slab_is_emptied(self, still, was)
   (room.slab, room.start) = @set_aside(room.capacity * @tile_size)
+  spec aside = self
   room.is_in_shared_slab = true
   room.blocks.reserve_exact(room.capacity - room.blocks.size)
   @bytes(room).copy_from(bytes)
+  proof room_moves_in(self, aside, emptied, empty, room.home())
+  proof same_bytes_look_the_same(self, room.home(), still, was)
+  proof changes_add_up(self, emptied, still, room.home(), empty, was)
+  proof changes_add_up(self, still, old self, room.home(), was, was)
 }
 
 // Returns a shared slab, and the start of some zeros in it.
 fn Store.set_aside(edit self, size: Size) -> (Size, Size) {
+  proved require @is_valid()
+  claim @keeps_all(old self) and @is_set_aside(old self, result.0, result.1, size)
+
+  proof doing_nothing_keeps_all(self)
   var open = if @open is some(last) and last.taken + size <= @slabs[last.number].size {
     last
   } else {
@@ -184,6 +447,7 @@ fn Store.set_aside(edit self, size: Size) -> (Size, Size) {
     OpenSlab { number: @add_slab(List.filled(slab_size, u8(0))) }
   }
 
+  spec (grown, fresh) = (self, open)
   start = open.taken
   open.taken += size
   if open.taken > open.mapped {
@@ -193,18 +457,30 @@ fn Store.set_aside(edit self, size: Size) -> (Size, Size) {
   }
 
   @open = open
+  prove @slabs == grown.slabs
+  proof zeros_are_set_aside(self, grown, old self, fresh, size)
   (open.number, start)
 }
 
 // The system clears a page when it's first touched. Touching several at once shares that among the
 // cores. Some pages are small even in a large list, so this touches one byte in every 4,096.
 fn map_pages(edit zeros: [u8], page_size: PageSize) {
+  proved require every byte in zeros { byte == 0 }
+  claim zeros == old zeros
+
   zeros.parallel_chunks(page_size, (_, edit page) => {
+    invariant every byte in zeros { byte == 0 }
+
     for at in 0..page.size by 4096 { page[at] = 0 }
   })
 }
 
 fn Store.add_slab(edit self, take bytes: List<u8>) -> Size {
+  proved require @is_valid()
+  claim @keeps_all(old self) and result == old @slabs.size and @moves(result) == []
+  claim identical(self, Store { ..old self, slabs: old @slabs + [bytes] })
+
   @slabs.push(bytes)
+  proof new_slab_keeps_all(self, old self)
   @slabs.size - 1
 }
