@@ -1,37 +1,156 @@
 // Which of a region's tiles hold written cells, in every shape at once.
-import ./geometry { Area, Bits, Shape, tile_shape }
+import ./geometry { Area, Bits, Line, Shape }
+import ./prices { count_is_within, counts_add }
+
+part proofs/bitmaps
 
 // A bitmap for each shape, from the flattest to the tallest, with a bit for each tile number.
 pub type Bitmaps { words: List<u64> }
 
+pub spec fn Bitmaps.bit(self, shape: Shape, tile: Int) -> Bool {
+  opaque
+  tile >= 0
+    and tile / 64 < words_in(shape)
+    and @words.get(first_word_of(shape) + tile / 64) is some(word)
+    and has_bit(word, tile % 64)
+}
+
+// Whether the other shapes' bits are as they were.
+pub spec fn Bitmaps.keeps_other_shapes(self, before: Bitmaps, shape: Shape) -> Bool {
+  @words.size == before.words.size and every at in 0..@words.size {
+    @words[at] == before.words[at] or 0 <= at - first_word_of(shape) < words_in(shape)
+  }
+}
+
 pub fn Bitmaps.new(side_bits: Bits) -> Bitmaps {
+  claim every shape: Shape {
+    every tile: Int { not result.bit(shape, tile) }
+  }
+
   Bitmaps { words: List.filled((side_bits + 1) * words_per_shape(side_bits), u64(0)) }
 }
 
 // Sets the bits of these rows and columns of tiles, and returns how many weren't set before.
 pub inline fn Bitmaps.add(edit self, shape: Shape, tiles: Area) -> Size {
+  proved require shape.has_tiles(tiles)
+  claim @keeps_other_shapes(old self, shape)
+  claim every tile in 0..shape.side() {
+    @bit(shape, tile) == ((old self).bit(shape, tile) or shape.is_in(tiles, tile))
+  }
+
+  claim result
+    == shape.tiles().count(tile => shape.is_in(tiles, tile) and not (old self).bit(shape, tile))
+
+  if shape.row_bits < row_starts.size { return @add_run(shape, Run.of_rows(shape, tiles)) }
   var added = 0
-  each_word(shape, tiles, (at, mask) => {
-    added += (mask & ~@words[at]).count_ones()
-    @words[at] |= mask
-  })
+  for row in tiles.top..tiles.bottom {
+    invariant @keeps_other_shapes(old self, shape)
+    invariant every tile in 0..shape.side() {
+      @bit(shape, tile) == ((old self).bit(shape, tile) or is_above(shape, tiles, row, tile))
+    }
+
+    invariant added == shape.tiles()
+      .count(tile => is_above(shape, tiles, row, tile) and not (old self).bit(shape, tile))
+
+    run = Run.of_row(shape, tiles, row)
+    proof counts_add(
+      shape.tiles(),
+      tile => is_above(shape, tiles, row, tile) and not (old self).bit(shape, tile),
+      tile => run.has(tile) and not @bit(shape, tile),
+      tile => is_above(shape, tiles, row + 1, tile) and not (old self).bit(shape, tile),
+    )
+    added += @add_run(shape, run)
+  }
 
   added
 }
 
 pub fn Bitmaps.has(self, shape: Shape, row: Size, column: Size) -> Bool {
+  proved require row < shape.width(), column < shape.height()
+  claim result == @bit(shape, shape.tile_at(row, column))
+
+  proof geometry.tile_has_its_number(shape, row, column)
   number = shape.tile_number(row, column)
-  word = @words[shape.row_bits * words_per_shape(shape.side_bits()) + (number >> 6)]
+  word = @words[first_word(shape) + (number >> 6)]
   ((word >> (number & 63)) & 1) == 1
 }
 
 pub inline fn Bitmaps.count_among(self, shape: Shape, tiles: Area) -> Size {
+  proved require shape.has_tiles(tiles)
+  claim result == shape.tiles().count(tile => shape.is_in(tiles, tile) and @bit(shape, tile))
+
+  if shape.row_bits < row_starts.size { return @count_run(shape, Run.of_rows(shape, tiles)) }
   var count = 0
-  each_word(shape, tiles, (at, mask) => { count += (@words[at] & mask).count_ones() })
+  for row in tiles.top..tiles.bottom {
+    invariant count
+      == shape.tiles().count(tile => is_above(shape, tiles, row, tile) and @bit(shape, tile))
+
+    run = Run.of_row(shape, tiles, row)
+    proof counts_add(
+      shape.tiles(),
+      tile => is_above(shape, tiles, row, tile) and @bit(shape, tile),
+      tile => run.has(tile) and @bit(shape, tile),
+      tile => is_above(shape, tiles, row + 1, tile) and @bit(shape, tile),
+    )
+    count += @count_run(shape, run)
+  }
+
+  count
+}
+
+inline fn Bitmaps.add_run(edit self, shape: Shape, run: Run) -> Size {
+  proved require run.start < run.end <= shape.side()
+  claim @keeps_other_shapes(old self, shape)
+  claim every tile in 0..shape.side() {
+    @bit(shape, tile) == ((old self).bit(shape, tile) or run.has(tile))
+  }
+
+  claim result == shape.tiles().count(tile => run.has(tile) and not (old self).bit(shape, tile))
+
+  first = first_word(shape)
+  proof words_cover_run(shape, run, tile => run.has(tile) and not @bit(shape, tile))
+  var added = 0
+  for at in run.start >> 6..(run.end + 63) >> 6 {
+    invariant @has_added(old self, shape, run, at)
+    invariant added == range_list(run.start / 64 * 64, at * 64)
+      .count(tile => run.has(tile) and not (old self).bit(shape, tile))
+
+    spec before = self
+    mask = run.mask(at)
+    added += (mask & ~@words[first + at]).count_ones()
+    @words[first + at] |= mask
+    proof word_is_added(self, before, old self, shape, run, at, mask)
+  }
+
+  added
+}
+
+inline fn Bitmaps.count_run(self, shape: Shape, run: Run) -> Size {
+  proved require run.start < run.end <= shape.side()
+  claim result == shape.tiles().count(tile => run.has(tile) and @bit(shape, tile))
+
+  first = first_word(shape)
+  proof words_cover_run(shape, run, tile => run.has(tile) and @bit(shape, tile))
+  var count = 0
+  for at in run.start >> 6..(run.end + 63) >> 6 {
+    invariant count
+      == range_list(run.start / 64 * 64, at * 64).count(tile => run.has(tile) and @bit(shape, tile))
+
+    mask = run.mask(at)
+    count += (@words[first + at] & mask).count_ones()
+    proof word_is_counted(self, shape, run, at, mask)
+  }
+
   count
 }
 
 fn words_per_shape(side_bits: Bits) -> Size { ((1 << side_bits) + 63) >> 6 }
+
+inline fn first_word(shape: Shape) -> Size {
+  claim result == first_word_of(shape)
+
+  shape.row_bits * words_per_shape(shape.side_bits())
+}
 
 // Item n has a 1 in every 2^n bits. Multiplying by it repeats a row of 2^n bits across a word.
 const row_starts: [u64; 7] = [
@@ -44,31 +163,66 @@ const row_starts: [u64; 7] = [
   1,
 ]
 
-// Visits each word that has bits for these tiles, with its position and a mask of those bits. Where
-// a word holds several rows of tiles, they're handled together, so a column costs as little as a
-// row.
-inline fn each_word(shape: Shape, tiles: Area, visit: fn(Size, u64)) {
-  base = shape.row_bits * words_per_shape(shape.side_bits())
-  if shape.row_bits < row_starts.size {
-    columns = bits_between(tiles.left, tiles.right) * row_starts[shape.row_bits]
-    (start, end) = (shape.tile_number(tiles.top, 0), shape.tile_number(tiles.bottom, 0))
-    each_word_between(start, end, (at, mask) => visit(base + at, mask & columns))
-  } else {
-    for row in tiles.top..tiles.bottom {
-      (start, end) = (shape.tile_number(row, tiles.left), shape.tile_number(row, tiles.right))
-      each_word_between(start, end, (at, mask) => visit(base + at, mask))
-    }
+// The tiles whose numbers are in `start..end`, and whose bit in each word is among `columns`.
+data Run { start: Size, end: Size, columns: u64 }
+
+spec fn Run.has(self, tile: Int) -> Bool { @start <= tile < @end and has_bit(@columns, tile % 64) }
+
+// Where a word holds several rows of tiles, they're handled together, so a column costs as little
+// as a row.
+inline fn Run.of_rows(shape: Shape, tiles: Area) -> Run {
+  proved require shape.has_tiles(tiles), shape.row_bits < row_starts.size
+  claim result.start < result.end <= shape.side()
+  claim every tile in 0..shape.side() { result.has(tile) == shape.is_in(tiles, tile) } by {
+    cases shape.row_bits
+  }
+
+  proof geometry.side_is_area(shape)
+  Run {
+    start: shape.tile_number(tiles.top, 0),
+    end: shape.tile_number(tiles.bottom, 0),
+    columns: repeated_columns(shape.row_bits, tiles.left, tiles.right),
   }
 }
 
-inline fn each_word_between(start: Size, end: Size, visit: fn(Size, u64)) {
-  for at in start >> 6..(end + 63) >> 6 {
-    visit(at, bits_between(max(start - at * 64, 0), min(end - at * 64, 64)))
+inline fn repeated_columns(row_bits: Bits, left: Int, right: Int) -> u64 {
+  proved require row_bits < row_starts.size, 0 <= left < right <= 1 << row_bits
+  claim every bit in 0..64 {
+    has_bit(result, bit) == (left <= bit % (1 << row_bits) < right)
+  } by {
+    cases row_bits
   }
+
+  bits_between(left, right) * row_starts[row_bits]
+}
+
+inline fn Run.of_row(shape: Shape, tiles: Area, row: Line) -> Run {
+  proved require shape.has_tiles(tiles), row < tiles.bottom
+  claim result.start < result.end <= shape.side()
+  claim every tile in 0..shape.side() {
+    result.has(tile) == shape.is_among(tile, row, tiles.left, row + 1, tiles.right)
+  } by {
+    geometry.row_has_its_tiles(shape, row, tiles.left, tiles.right, tile)
+  }
+
+  proof geometry.tile_has_its_number(shape, row, tiles.right - 1)
+  Run {
+    start: shape.tile_number(row, tiles.left),
+    end: shape.tile_number(row, tiles.right),
+    columns: u64.max_value(),
+  }
+}
+
+// The run's bits in one word.
+inline fn Run.mask(self, at: Size) -> u64 {
+  claim every bit in 0..64 { has_bit(result, bit) == @has(at * 64 + bit) }
+
+  bits_between(max(@start - at * 64, 0), min(@end - at * 64, 64)) & @columns
 }
 
 inline fn bits_between(start: Int, end: Int) -> u64 {
   require 0 <= start < end <= 64
+  claim every bit in 0..64 { has_bit(result, bit) == (start <= bit < end) }
 
   (u64.max_value() >> (64 - end)) & (u64.max_value() <<% start)
 }

@@ -3,8 +3,14 @@
 //
 // Usually those tiles are just the ones that touch a single rectangle. The costs are then plain
 // arithmetic, which is done for eight shapes at a time. Only a region with gaps needs bitmaps.
-import ./bitmaps { Bitmaps }
-import ./geometry { Area, Bits, Shape, tile_shape }
+import ./bitmaps { Bitmaps, other_shape_is_kept }
+import ./geometry { Area, Bits, Shape, divide_up, tile_shape }
+import ./prices {
+  blocks_for, cost_for, counts_add, is_written, one_more_area, part_with_same_count_is_all,
+  reads_for, rectangle_has_its_tiles, shape_at, write_skips_filled_tiles, writes_for,
+}
+
+part proofs/footprint
 
 pub type Access = read | write
 
@@ -25,18 +31,37 @@ type Edge = i32 where 0 <= it <= 1 << 20
 data Bounds { top: Edge = 0, left: Edge = 0, bottom: Edge = 0, right: Edge = 0 }
 
 pub type Footprint {
-  side_bits: Bits,
+  pub readonly side_bits: Bits,
   // The smallest rectangle around the written cells.
   bounds: Bounds = Bounds {},
   // This is none if every tile that touches `bounds` has a written cell, whatever its shape.
   bitmaps: Bitmaps? = none,
   pub readonly counts: PerShape = [0; most_shapes],
+  // Every area that has been written. Only the proofs use it.
+  pub readonly written: ProofOnly<List<Area>> = proof_only([]),
 }
 
-pub fn Footprint.new(side_bits: Bits) -> Footprint { Footprint { side_bits } }
+// Whether it says, for every shape of this one's size, just which tiles have been written.
+pub spec fn Footprint.is_valid_for(self, shape: Shape) -> Bool {
+  @is_valid() and shape.row_bits + shape.column_bits == @side_bits
+}
+
+pub fn Footprint.new(side_bits: Bits) -> Footprint {
+  claim result.written == [] and result.is_valid() and result.side_bits == side_bits by {
+    new_footprint_is_valid(result)
+  }
+
+  Footprint { side_bits }
+}
 
 // The blocks that the region would take in this shape.
-pub fn Footprint.blocks(self, shape: Shape) -> Size { @counts[shape.row_bits] }
+pub fn Footprint.blocks(self, shape: Shape) -> Size {
+  claim if @is_valid_for(shape) { result == blocks_for(@written, shape) } by {
+    shape_is_tracked(self, shape)
+  }
+
+  @counts[shape.row_bits]
+}
 
 // The transfers that a reshape would make: a read for each old tile, and a write for each new one.
 pub fn Footprint.reshape_cost(self, current: Shape, target: Shape) -> Size {
@@ -45,11 +70,26 @@ pub fn Footprint.reshape_cost(self, current: Shape, target: Shape) -> Size {
 
 // True only if every tile that the area touches has a block, in any shape.
 pub inline fn Footprint.surely_covers(self, area: Area) -> Bool {
+  claim every shape: Shape {
+    if result and @is_valid_for(shape) {
+      every tile in 0..shape.side() {
+        is_written(@written, shape, tile) or not shape.reaches(area, tile)
+      }
+    }
+  } by {
+    shape_is_tracked(self, shape)
+  }
+
   @bitmaps is none and @bounds.holds(Bounds.of(area))
 }
 
 // Whether any cell has been written in the tile at this row and column of tiles.
 pub inline fn Footprint.has(self, shape: Shape, row: Size, column: Size) -> Bool {
+  proved require @is_valid_for(shape), row < shape.width(), column < shape.height()
+  claim result == is_written(@written, shape, shape.tile_at(row, column))
+
+  proof shape_is_tracked(self, shape)
+  proof geometry.tile_has_its_number(shape, row, column)
   if @bitmaps is some(bitmaps) { return bitmaps.has(shape, row, column) }
   tile = shape.cells_at(row, column)
   tile.top < @bounds.bottom
@@ -61,6 +101,13 @@ pub inline fn Footprint.has(self, shape: Shape, row: Size, column: Size) -> Bool
 // The transfers that a request would make in each shape. A read takes one for each tile that has a
 // block. A write takes one for each tile, and reads those with blocks that it doesn't replace.
 pub inline fn Footprint.costs(self, access: Access, area: Area) -> PerShape {
+  proved require @is_valid(), @has_area(area)
+  claim every n in 0..=@side_bits {
+    result[n] == cost_for(@written, shape_at(@side_bits, n), access, area)
+  } by {
+    costs_are_right(self, shape_at(@side_bits, n), access, area)
+  }
+
   if @bitmaps is some(bitmaps) { return costs_with_gaps(bitmaps, @side_bits, access, area) }
   (asked, written) = (Bounds.of(area), @bounds)
   if written.holds(asked) {
@@ -86,42 +133,106 @@ pub inline fn Footprint.costs(self, access: Access, area: Area) -> PerShape {
 
 // Notes that these cells have been written.
 pub inline fn Footprint.mark(edit self, area: Area) {
-  if @surely_covers(area) { return }
+  proved require @is_valid(), @has_area(area)
+  claim @is_valid() and @side_bits == old @side_bits and @written == old @written + [area]
+
+  spec was = self
+  (is_covered, earlier) = (@surely_covers(area), @written)
+  @written = proof_only(@written + [area])
+  if is_covered {
+    proof rectangle_grows(self, was, area)
+    return
+  }
+
   (before, added) = (@bounds, Bounds.of(area))
   bounds = if before == Bounds {} { added } else { before.around(added) }
   counts = for_shapes(@side_bits, cut => cut.touching(bounds).count())
   @bounds = bounds
   if @bitmaps is none and bounds.count() == before.count_with(added) {
     @counts = counts
+    proof rectangle_grows(self, was, area)
     return
   }
 
-  @mark_with_gaps(before, area)
-  if @counts[..=@side_bits] == counts[..=@side_bits] { @bitmaps = none }
+  proof is_ready_for_gaps(self, was, area)
+  @mark_with_gaps(before, area, earlier)
+  spec with_gaps = self
+  if @counts[..=@side_bits] == counts[..=@side_bits] {
+    @bitmaps = none
+    prove every n in 0..=@side_bits { @counts[n] == counts[n] } by {
+      prove @counts[..=@side_bits][n] == counts[..=@side_bits][n]
+    }
+
+    proof gaps_are_filled(self, with_gaps)
+  }
 }
 
-simd fn Footprint.mark_with_gaps(edit self, before: Bounds, area: Area) {
+simd fn Footprint.mark_with_gaps(
+  edit self,
+  before: Bounds,
+  area: Area,
+  _earlier: ProofOnly<List<Area>>,
+) {
+  proved require @is_behind(before, area, _earlier)
+  claim @is_valid() and @bitmaps is not none
+  claim @side_bits == old @side_bits and @bounds == old @bounds and @written == old @written
+
   side_bits = @side_bits
   if @bitmaps is none { @bitmaps = before.bitmaps(side_bits) }
   edit bitmaps = @bitmaps else panic("they were just made")
-  for row_bits in 0..=side_bits {
-    if @counts[row_bits] == 1 << side_bits { continue }
-    shape = tile_shape(side_bits, row_bits)
-    @counts[row_bits] += bitmaps.add(shape, shape.touching(area))
+  for row_bits in 0..side_bits + 1 {
+    invariant every n in 0..=side_bits {
+      tracks(
+        bitmaps,
+        @counts[n],
+        if n < row_bits { _earlier + [area] } else { _earlier },
+        shape_at(side_bits, n),
+      )
+    }
+
+    spec (was, counts) = (bitmaps, @counts)
+    if @counts[row_bits] < 1 << side_bits {
+      shape = tile_shape(side_bits, row_bits)
+      @counts[row_bits] += bitmaps.add(shape, shape.touching(area))
+      proof area_is_added(bitmaps, was, @counts[row_bits], counts[row_bits], _earlier, shape, area)
+      proof other_shapes_are_tracked(bitmaps, was, counts, _earlier, area, shape)
+    } else {
+      proof full_shape_stays_full(
+        bitmaps,
+        @counts[row_bits],
+        _earlier,
+        shape_at(side_bits, row_bits),
+        area,
+      )
+    }
   }
 
   @counts[side_bits..].fill(@counts[side_bits])
+  proof bitmaps_make_it_valid(self)
 }
 
 simd fn costs_with_gaps(bitmaps: Bitmaps, side_bits: Bits, access: Access, area: Area) -> PerShape {
+  proved require area.bottom <= 1 << side_bits, area.right <= 1 << side_bits
+  claim every n in 0..=side_bits {
+    result[n] == cost_by_bits(bitmaps, shape_at(side_bits, n), access, area)
+  }
+
   var costs: PerShape = [0; most_shapes]
-  for row_bits in 0..=side_bits {
+  for row_bits in 0..side_bits + 1 {
+    invariant every n in 0..row_bits {
+      costs[n] == cost_by_bits(bitmaps, shape_at(side_bits, n), access, area)
+    }
+
     shape = tile_shape(side_bits, row_bits)
     touched = shape.touching(area)
     var cost = bitmaps.count_among(shape, touched)
     if access is :write {
       cost += touched.height() * touched.width()
       if shape.covered_by(area) is some(tiles) { cost -= bitmaps.count_among(shape, tiles) }
+    }
+
+    prove cost == cost_by_bits(bitmaps, shape, access, area) by {
+      unfold cost_by_bits(bitmaps, shape, access, area)
     }
 
     costs[row_bits] = cost
@@ -167,11 +278,27 @@ inline fn Bounds.count_with(self, other: Bounds) -> Int {
 }
 
 fn Bounds.bitmaps(self, side_bits: Bits) -> Bitmaps {
+  proved require @bottom <= 1 << side_bits, @right <= 1 << side_bits
+  claim every n in 0..=side_bits { shows(result, self, shape_at(side_bits, n)) }
+
   var bitmaps = Bitmaps.new(side_bits)
   area = Area { top: @top, left: @left, bottom: @bottom, right: @right }
-  for row_bits in 0..=side_bits {
+  for row_bits in 0..side_bits + 1 {
+    invariant every n in 0..=side_bits {
+      shows(bitmaps, if n < row_bits { self } else { Bounds {} }, shape_at(side_bits, n))
+    }
+
+    spec before = bitmaps
     shape = tile_shape(side_bits, row_bits)
     _ = bitmaps.add(shape, shape.touching(area))
+    prove every n in 0..=side_bits {
+      every tile in 0..1 << side_bits {
+        n == row_bits
+          or bitmaps.bit(shape_at(side_bits, n), tile) == before.bit(shape_at(side_bits, n), tile)
+      }
+    } by {
+      other_shape_is_kept(bitmaps, before, shape, shape_at(side_bits, n), tile)
+    }
   }
 
   bitmaps
@@ -207,8 +334,14 @@ type Lane = i32 where 0 <= it < lanes
 const lane_numbers: [Lane; lanes] = [0, 1, 2, 3, 4, 5, 6, 7]
 
 inline fn for_shapes(side_bits: Bits, count: fn(Cut) -> Int) -> PerShape {
+  claim every n in 0..=side_bits { result[n] == count(cut_at(side_bits, n)) }
+
   var counts: PerShape = [0; most_shapes]
-  for group in 0..=side_bits / lanes {
+  for group in 0..side_bits / lanes + 1 {
+    invariant every n in 0..min(group * lanes, side_bits + 1) {
+      counts[n] == count(cut_at(side_bits, n))
+    }
+
     var rows: [Shift; lanes] = [0; lanes], columns: [Shift; lanes] = [0; lanes], found = [0; lanes]
     for lane in 0..lanes { rows[lane] = lane_numbers[lane] + i32(group * lanes) }
     for lane in 0..lanes { columns[lane] = max(i32(side_bits) - rows[lane], 0) }

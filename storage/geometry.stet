@@ -71,6 +71,15 @@ pub fn Shape.touching(self, cells: Area) -> Area {
     }
   }
 
+  claim if @has_area(cells) { @has_tiles(result) } by {
+    shifts_round(self, cells.top, cells.left, cells.bottom, cells.right)
+  }
+
+  claim every tile in 0..@side() { @is_in(result, tile) == @reaches(cells, tile) } by {
+    shifts_round(self, cells.top, cells.left, cells.bottom, cells.right)
+    rounding_finds_tiles(self, cells.top, cells.left, cells.bottom, cells.right, tile)
+  }
+
   Area {
     top: cells.top >> @row_bits,
     left: cells.left >> @column_bits,
@@ -81,6 +90,14 @@ pub fn Shape.touching(self, cells: Area) -> Area {
 
 // The rows and columns of the coarser grid that these cells fill completely, if there are any.
 pub fn Shape.covered_by(self, cells: Area) -> Area? {
+  claim if @has_area(cells) and result is some(tiles) { @has_tiles(tiles) }
+  claim every tile in 0..@side() {
+    (result is some(tiles) and @is_in(tiles, tile)) == @fills(cells, tile)
+  } by {
+    rounding_finds_tiles(self, cells.top, cells.left, cells.bottom, cells.right, tile)
+  }
+
+  proof shifts_round(self, cells.top, cells.left, cells.bottom, cells.right)
   top = (cells.top + @height() - 1) >> @row_bits
   left = (cells.left + @width() - 1) >> @column_bits
   bottom = cells.bottom >> @row_bits
@@ -90,6 +107,9 @@ pub fn Shape.covered_by(self, cells: Area) -> Area? {
 
 // The cells at a row and column of the coarser grid.
 pub fn Shape.cells_at(self, row: Size, column: Size) -> Area {
+  claim result.top == row * @height() and result.bottom == result.top + @height()
+  claim result.left == column * @width() and result.right == result.left + @width()
+
   Area {
     top: row << @row_bits,
     left: column << @column_bits,
@@ -135,6 +155,23 @@ pub spec fn Shape.has_area(self, area: Area) -> Bool {
 pub spec fn Shape.tile_of(self, row: Int, column: Int) -> Int {
   opaque
   row / @height() * @height() + column / @width()
+}
+
+// The number of the tile at a row and column of the coarser grid.
+pub spec fn Shape.tile_at(self, row: Int, column: Int) -> Int { row * @height() + column }
+
+// Whether a tile is in these rows and columns of the coarser grid.
+pub spec fn Shape.is_among(self, tile: Int, top: Int, left: Int, bottom: Int, right: Int) -> Bool {
+  top <= tile / @height() < bottom and left <= tile % @height() < right
+}
+
+pub spec fn Shape.is_in(self, tiles: Area, tile: Int) -> Bool {
+  @is_among(tile, tiles.top, tiles.left, tiles.bottom, tiles.right)
+}
+
+// Whether a region has all of these rows and columns of tiles.
+pub spec fn Shape.has_tiles(self, tiles: Area) -> Bool {
+  tiles.bottom <= @width() and tiles.right <= @height()
 }
 
 // The first row of the tile with this number, and its first column.

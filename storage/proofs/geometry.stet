@@ -118,3 +118,107 @@ pub proof fn next_tile_is_beside(shape: Shape, tile: Int) {
   unfold shape.top_of(tile + 1)
   unfold shape.left_of(tile + 1)
 }
+
+pub proof fn tile_has_its_number(shape: Shape, row: Int, column: Int) {
+  spec tile = shape.tile_at(row, column)
+
+  require 0 <= row < shape.width(), 0 <= column < shape.height()
+
+  claim 0 <= tile < shape.side() and tile == shape.tile_number(row, column)
+  claim tile / shape.height() == row and tile % shape.height() == column
+  claim shape.top_of(tile) == row * shape.height() and shape.left_of(tile) == column * shape.width()
+
+  side_is_area(shape)
+  shifts_divide(row, shape.row_bits)
+  index_splits(row, column, shape.height())
+  scaling_keeps_order(row, shape.width(), shape.height())
+  unfold shape.top_of(tile)
+  unfold shape.left_of(tile)
+}
+
+pub proof fn row_has_its_tiles(shape: Shape, row: Int, left: Int, right: Int, tile: Int) {
+  require 0 <= row, 0 <= left, right <= shape.height(), 0 <= tile
+  claim shape.is_among(tile, row, left, row + 1, right)
+    == (shape.tile_at(row, left) <= tile < shape.tile_at(row, right))
+
+  scaling_keeps_order(tile / shape.height(), row, shape.height())
+}
+
+pub spec fn divide_up(n: Int, size: Int) -> Int {
+  if size > 0 { (n + size - 1) / size } else { 0 }
+}
+
+pub proof fn shifts_round(shape: Shape, top: Line, left: Line, bottom: Line, right: Line) {
+  spec (height, width) = (shape.height(), shape.width())
+  claim top >> shape.row_bits == top / height and bottom >> shape.row_bits == bottom / height by {
+    cases shape.row_bits
+  }
+
+  claim left >> shape.column_bits == left / width
+      and right >> shape.column_bits == right / width by {
+    cases shape.column_bits
+  }
+
+  claim (top + height - 1) >> shape.row_bits == divide_up(top, height)
+      and ((bottom - 1) >> shape.row_bits) + 1 == divide_up(bottom, height) by {
+    cases shape.row_bits
+  }
+
+  claim (left + width - 1) >> shape.column_bits == divide_up(left, width)
+      and ((right - 1) >> shape.column_bits) + 1 == divide_up(right, width) by {
+    cases shape.column_bits
+  }
+
+  claim if bottom <= shape.side() { bottom / height <= divide_up(bottom, height) <= width } by {
+    side_is_area(shape)
+    quotient_bound(bottom + height - 1, height, width + 1)
+  }
+
+  claim if right <= shape.side() { right / width <= divide_up(right, width) <= height } by {
+    side_is_area(shape)
+    quotient_bound(right + width - 1, width, height + 1)
+  }
+}
+
+proof fn rounding_finds_lines(start: Int, end: Int, size: Int, n: Int) {
+  require 0 <= start, 0 <= end, size > 0
+  claim (start / size <= n < divide_up(end, size)) == (start < n * size + size and n * size < end)
+  claim (divide_up(start, size) <= n < end / size) == (start <= n * size and n * size + size <= end)
+
+  quotient_bound(start, size, n + 1)
+  quotient_bound(end, size, n + 1)
+  quotient_bound(start + size - 1, size, n + 1)
+  quotient_bound(end + size - 1, size, n + 1)
+}
+
+// Rounding outward finds the tiles that some cells reach, and rounding inward those that they fill.
+pub proof fn rounding_finds_tiles(
+  shape: Shape,
+  top: Line,
+  left: Line,
+  bottom: Line,
+  right: Line,
+  tile: Int,
+) {
+  spec (height, width, row, column) =
+    (shape.height(), shape.width(), shape.top_of(tile), shape.left_of(tile))
+  claim shape.is_among(
+    tile,
+    top / height,
+    left / width,
+    divide_up(bottom, height),
+    divide_up(right, width),
+  ) == (top < row + height and row < bottom and left < column + width and column < right)
+  claim shape.is_among(
+    tile,
+    divide_up(top, height),
+    divide_up(left, width),
+    bottom / height,
+    right / width,
+  ) == (top <= row and row + height <= bottom and left <= column and column + width <= right)
+
+  rounding_finds_lines(top, bottom, height, tile / height)
+  rounding_finds_lines(left, right, width, tile % height)
+  unfold shape.top_of(tile)
+  unfold shape.left_of(tile)
+}

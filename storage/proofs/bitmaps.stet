@@ -1,0 +1,126 @@
+// Why counting a word's bits counts tiles.
+part of bitmaps
+
+spec fn words_in(shape: Shape) -> Int { (shape.side() + 63) / 64 }
+spec fn first_word_of(shape: Shape) -> Int { shape.row_bits * words_in(shape) }
+
+spec fn is_above(shape: Shape, tiles: Area, row: Int, tile: Int) -> Bool {
+  shape.is_among(tile, tiles.top, tiles.left, row, tiles.right)
+}
+
+pub proof fn other_shape_is_kept(
+  bitmaps: Bitmaps,
+  before: Bitmaps,
+  shape: Shape,
+  other: Shape,
+  tile: Int,
+) {
+  require bitmaps.keeps_other_shapes(before, shape), other.has_side_of(shape), other != shape
+  claim bitmaps.bit(other, tile) == before.bit(other, tile)
+
+  scaling_keeps_order(shape.row_bits, other.row_bits, words_in(shape))
+  unfold bitmaps.bit(other, tile)
+  unfold before.bit(other, tile)
+}
+
+proof fn ones_are_tiles(word: u64, start: Int, at: Int, test: fn(Int) -> Bool) {
+  require start <= at * 64, every bit in 0..64 { has_bit(word, bit) == test(at * 64 + bit) }
+  claim range_list(start, at * 64 + 64).count(test)
+    == range_list(start, at * 64).count(test) + word.count_ones()
+
+  prove every n in 0..65 {
+    range_list(start, at * 64 + n).count(test)
+      == range_list(start, at * 64).count(test) + count_ones(word, n)
+  }
+
+  prove word.count_ones() == count_ones(word, 64)
+}
+
+proof fn words_cover_run(shape: Shape, run: Run, test: fn(Int) -> Bool) {
+  spec (start, end) = (run.start / 64 * 64, (run.end + 63) / 64 * 64)
+
+  require run.start < run.end <= shape.side(),
+    every tile in 0..shape.side() + 64 { run.has(tile) or not test(tile) }
+
+  claim range_list(start, end).count(test) == shape.tiles().count(test)
+
+  count_is_within(start, end, shape.side() + 64, test)
+  count_is_within(0, shape.side(), shape.side() + 64, test)
+}
+
+proof fn word_has_bits(bitmaps: Bitmaps, shape: Shape, at: Int) {
+  require 0 <= at < words_in(shape), 0 <= first_word_of(shape) + at < bitmaps.words.size
+  claim every bit in 0..64 {
+    bitmaps.bit(shape, at * 64 + bit) == has_bit(bitmaps.words[first_word_of(shape) + at], bit)
+  } by {
+    unfold bitmaps.bit(shape, at * 64 + bit)
+  }
+}
+
+spec fn Run.has_mask(self, shape: Shape, at: Int, mask: u64) -> Bool {
+  @start / 64 <= at < words_in(shape)
+    and every bit in 0..64 { has_bit(mask, bit) == @has(at * 64 + bit) }
+}
+
+proof fn word_is_counted(bitmaps: Bitmaps, shape: Shape, run: Run, at: Int, mask: u64) {
+  spec (start, word) = (run.start / 64 * 64, bitmaps.words[first_word_of(shape) + at])
+
+  require run.has_mask(shape, at, mask), 0 <= first_word_of(shape) + at < bitmaps.words.size
+
+  claim range_list(start, at * 64 + 64).count(tile => run.has(tile) and bitmaps.bit(shape, tile))
+    == range_list(start, at * 64).count(tile => run.has(tile) and bitmaps.bit(shape, tile))
+      + (word & mask).count_ones()
+
+  word_has_bits(bitmaps, shape, at)
+  prove every bit in 0..64 {
+    has_bit(word & mask, bit) == (has_bit(word, bit) and has_bit(mask, bit))
+  }
+
+  ones_are_tiles(word & mask, start, at, tile => run.has(tile) and bitmaps.bit(shape, tile))
+}
+
+// Whether the run's bits have been set in the words before `next`.
+spec fn Bitmaps.has_added(self, first: Bitmaps, shape: Shape, run: Run, next: Int) -> Bool {
+  @keeps_other_shapes(first, shape) and every tile in 0..shape.side() + 64 {
+    @bit(shape, tile) == (first.bit(shape, tile) or (run.has(tile) and tile < next * 64))
+  }
+}
+
+proof fn word_is_added(
+  bitmaps: Bitmaps,
+  before: Bitmaps,
+  first: Bitmaps,
+  shape: Shape,
+  run: Run,
+  at: Int,
+  mask: u64,
+) {
+  spec (start, word) = (run.start / 64 * 64, before.words[first_word_of(shape) + at])
+
+  require run.has_mask(shape, at, mask), 0 <= first_word_of(shape) + at < before.words.size
+  require before.has_added(first, shape, run, at),
+    bitmaps.words == before.words.with_item_at(first_word_of(shape) + at, word | mask)
+
+  claim bitmaps.has_added(first, shape, run, at + 1)
+  claim range_list(start, at * 64 + 64).count(tile => run.has(tile) and not first.bit(shape, tile))
+    == range_list(start, at * 64).count(tile => run.has(tile) and not first.bit(shape, tile))
+      + (mask & ~word).count_ones()
+
+  word_has_bits(before, shape, at)
+  prove every bit in 0..64 {
+    has_bit(mask & ~word, bit) == (has_bit(mask, bit) and not has_bit(word, bit))
+  }
+
+  prove every bit in 0..64 {
+    has_bit(word | mask, bit) == (has_bit(mask, bit) or has_bit(word, bit))
+  }
+
+  ones_are_tiles(mask & ~word, start, at, tile => run.has(tile) and not first.bit(shape, tile))
+  prove every tile in 0..shape.side() + 64 {
+    bitmaps.bit(shape, tile) == (before.bit(shape, tile) or (run.has(tile) and tile / 64 == at))
+  } by {
+    unfold bitmaps.bit(shape, tile)
+    unfold before.bit(shape, tile)
+    prove if tile / 64 == at { has_bit(mask, tile % 64) == run.has(tile) }
+  }
+}

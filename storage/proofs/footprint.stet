@@ -1,0 +1,615 @@
+// Why a footprint's rectangle or its bitmaps give the right counts.
+part of footprint
+
+pub spec fn Footprint.has_area(self, area: Area) -> Bool {
+  area.bottom <= 1 << @side_bits and area.right <= 1 << @side_bits
+}
+
+spec fn Bounds.reaches(self, shape: Shape, tile: Int) -> Bool {
+  @top < shape.top_of(tile) + shape.height()
+    and shape.top_of(tile) < @bottom
+    and @left < shape.left_of(tile) + shape.width()
+    and shape.left_of(tile) < @right
+}
+
+spec fn Bounds.has_tile(self, shape: Shape, tile: Int) -> Bool {
+  shape.is_among(tile, @top, @left, @bottom, @right)
+}
+
+spec fn Bounds.is_within(self, side: Int) -> Bool {
+  @bottom <= side and @right <= side and (self == Bounds {} or (@top < @bottom and @left < @right))
+}
+
+spec fn shows(bitmaps: Bitmaps, bounds: Bounds, shape: Shape) -> Bool {
+  every tile in 0..shape.side() {
+    bitmaps.bit(shape, tile) == (bounds != Bounds {} and bounds.reaches(shape, tile))
+  }
+}
+
+spec fn tracks(bitmaps: Bitmaps, count: Int, written: [Area], shape: Shape) -> Bool {
+  opaque
+  count == blocks_for(written, shape) and every tile in 0..shape.side() {
+    bitmaps.bit(shape, tile) == is_written(written, shape, tile)
+  }
+}
+
+spec fn Bounds.tracks(self, count: Int, written: [Area], shape: Shape) -> Bool {
+  opaque
+  count == blocks_for(written, shape)
+    and every tile in 0..shape.side() { @reaches(shape, tile) == is_written(written, shape, tile) }
+}
+
+spec fn Footprint.has_bounds(self) -> Bool {
+  @bounds.is_within(1 << @side_bits) and every area in @written { @bounds.holds(Bounds.of(area)) }
+}
+
+spec fn Footprint.tracks(self, bounds: Bounds, written: [Area], n: Int) -> Bool {
+  shape = shape_at(@side_bits, n)
+  count = @counts[shape.row_bits]
+  if @bitmaps is some(bitmaps) {
+    tracks(bitmaps, count, written, shape)
+  } else {
+    bounds.tracks(count, written, shape)
+  }
+}
+
+pub spec fn Footprint.is_valid(self) -> Bool {
+  opaque
+  @has_bounds() and every n in 0..=@side_bits { @tracks(@bounds, @written, n) }
+}
+
+// Midway through `mark`, the bounds have the new area, and the bitmaps and counts don't yet.
+spec fn Footprint.is_behind(self, before: Bounds, area: Area, earlier: [Area]) -> Bool {
+  @has_bounds()
+    and @has_area(area)
+    and @written == earlier + [area]
+    and before.is_within(1 << @side_bits)
+    and every n in 0..=@side_bits { @tracks(before, earlier, n) }
+}
+
+proof fn bitmaps_can_take_over(
+  bitmaps: Bitmaps,
+  bounds: Bounds,
+  count: Int,
+  written: [Area],
+  shape: Shape,
+) {
+  about tracks(bitmaps, count, written, shape), bounds.tracks(count, written, shape)
+
+  require shows(bitmaps, bounds, shape), bounds.tracks(count, written, shape)
+
+  claim tracks(bitmaps, count, written, shape)
+
+  unfold bounds.tracks(count, written, shape)
+  prove every tile in 0..shape.side() {
+    bitmaps.bit(shape, tile) == is_written(written, shape, tile)
+  } by {
+    geometry.tile_is_in_region(shape, tile)
+  }
+
+  unfold tracks(bitmaps, count, written, shape)
+}
+
+proof fn new_footprint_is_valid(footprint: Footprint) {
+  require footprint.written == [],
+    footprint.bounds == Bounds {},
+    footprint.bitmaps is none,
+    every count in footprint.counts { count == 0 }
+  claim footprint.is_valid()
+
+  prove every n in 0..=footprint.side_bits { footprint.tracks(footprint.bounds, [], n) } by {
+    spec shape = shape_at(footprint.side_bits, n)
+    prove every tile in 0..shape.side() {
+      not is_written([], shape, tile) and not footprint.bounds.reaches(shape, tile)
+    } by {
+      unfold is_written([], shape, tile)
+      geometry.tile_is_in_region(shape, tile)
+    }
+
+    unfold footprint.bounds.tracks(0, [], shape)
+  }
+
+  unfold footprint.is_valid()
+}
+
+proof fn shape_is_tracked(footprint: Footprint, shape: Shape) {
+  spec (written, count) = (footprint.written, footprint.counts[shape.row_bits])
+
+  require footprint.is_valid_for(shape)
+
+  claim count == blocks_for(written, shape) and footprint.has_bounds()
+  claim every tile in 0..shape.side() {
+    is_written(written, shape, tile)
+      == if footprint.bitmaps is some(bitmaps) {
+        bitmaps.bit(shape, tile)
+      } else {
+        footprint.bounds.reaches(shape, tile)
+      }
+  }
+
+  unfold footprint.is_valid()
+  prove footprint.tracks(footprint.bounds, written, shape.row_bits)
+    and shape == shape_at(footprint.side_bits, shape.row_bits)
+  if footprint.bitmaps is some(bitmaps) {
+    unfold tracks(bitmaps, count, written, shape)
+  } else {
+    unfold footprint.bounds.tracks(count, written, shape)
+  }
+}
+
+spec fn cut_at(side_bits: Bits, n: Int) -> Cut { cut_of(shape_at(side_bits, n)) }
+
+spec fn cut_of(shape: Shape) -> Cut {
+  Cut { row_bits: i32(shape.row_bits), column_bits: i32(shape.column_bits) }
+}
+
+proof fn shift_up_divides(edge: Edge, bits: Bits) {
+  claim shift_up(edge, i32(bits)) == divide_up(edge, 1 << bits)
+      and edge >> i32(bits) == edge / (1 << bits) by {
+    cases bits
+  }
+}
+
+// A cut finds the same tiles as its shape.
+proof fn cut_finds_tiles(shape: Shape, cells: Bounds) {
+  spec (touched, covered) = (cut_of(shape).touching(cells), cut_of(shape).covered_by(cells))
+
+  require cells.is_within(shape.side())
+
+  claim touched.bottom <= shape.width() and touched.right <= shape.height()
+  claim covered.bottom <= shape.width() and covered.right <= shape.height()
+  claim every tile in 0..shape.side() {
+    touched.has_tile(shape, tile) == cells.reaches(shape, tile)
+      and covered.has_tile(shape, tile)
+        == (cells.top <= shape.top_of(tile)
+          and shape.top_of(tile) + shape.height() <= cells.bottom
+          and cells.left <= shape.left_of(tile)
+          and shape.left_of(tile) + shape.width() <= cells.right)
+  } by {
+    geometry.rounding_finds_tiles(shape, cells.top, cells.left, cells.bottom, cells.right, tile)
+  }
+
+  shift_up_divides(cells.top, shape.row_bits)
+  shift_up_divides(cells.bottom, shape.row_bits)
+  shift_up_divides(cells.left, shape.column_bits)
+  shift_up_divides(cells.right, shape.column_bits)
+  geometry.shifts_round(shape, cells.top, cells.left, cells.bottom, cells.right)
+}
+
+proof fn shared_tiles_are_counted(shape: Shape, a: Bounds, b: Bounds, test: fn(Int) -> Bool) {
+  spec (top, left, bottom, right) =
+    (max(a.top, b.top), max(a.left, b.left), min(a.bottom, b.bottom), min(a.right, b.right))
+
+  require a.bottom <= shape.width(), a.right <= shape.height()
+  require every tile in 0..shape.side() {
+    test(tile) == (a.has_tile(shape, tile) and b.has_tile(shape, tile))
+  }
+
+  claim a.shared_with(b) == shape.tiles().count(test)
+  claim if a == b { a.count() == shape.tiles().count(test) }
+
+  rectangle_has_its_tiles(shape, top, left, bottom, right)
+  count_same(shape.tiles(), test, tile => shape.is_among(tile, top, left, bottom, right))
+}
+
+proof fn reached_tiles_are_counted(shape: Shape, cells: Bounds) {
+  spec touched = cut_of(shape).touching(cells)
+
+  require cells.is_within(shape.side())
+
+  claim touched.count() == shape.tiles().count(tile => cells.reaches(shape, tile))
+
+  cut_finds_tiles(shape, cells)
+  shared_tiles_are_counted(shape, touched, touched, tile => cells.reaches(shape, tile))
+}
+
+spec fn bits_among(bitmaps: Bitmaps, shape: Shape, tiles: Area) -> Int {
+  shape.tiles().count(tile => shape.is_in(tiles, tile) and bitmaps.bit(shape, tile))
+}
+
+spec fn cost_by_bits(bitmaps: Bitmaps, shape: Shape, access: Access, area: Area) -> Int {
+  opaque
+  touched = shape.touching(area)
+  replaced = if shape.covered_by(area) is some(tiles) {
+    bits_among(bitmaps, shape, tiles)
+  } else {
+    0
+  }
+
+  bits_among(bitmaps, shape, touched)
+    + if access is :write { touched.height() * touched.width() - replaced } else { 0 }
+}
+
+proof fn bits_give_cost(
+  bitmaps: Bitmaps,
+  written: [Area],
+  shape: Shape,
+  access: Access,
+  area: Area,
+) {
+  require shape.has_area(area),
+    every tile in 0..shape.side() { bitmaps.bit(shape, tile) == is_written(written, shape, tile) }
+  claim cost_by_bits(bitmaps, shape, access, area) == cost_for(written, shape, access, area)
+
+  spec touched = shape.touching(area)
+  unfold cost_by_bits(bitmaps, shape, access, area)
+  unfold cost_for(written, shape, access, area)
+  write_skips_filled_tiles(written, shape, area)
+  rectangle_has_its_tiles(shape, touched.top, touched.left, touched.bottom, touched.right)
+  count_same(
+    shape.tiles(),
+    tile => shape.is_among(tile, touched.top, touched.left, touched.bottom, touched.right),
+    tile => shape.reaches(area, tile),
+  )
+  count_same(
+    shape.tiles(),
+    tile => shape.is_in(touched, tile) and bitmaps.bit(shape, tile),
+    tile => is_written(written, shape, tile) and shape.reaches(area, tile),
+  )
+  if shape.covered_by(area) is some(tiles) {
+    count_same(
+      shape.tiles(),
+      tile => shape.is_in(tiles, tile) and bitmaps.bit(shape, tile),
+      tile => is_written(written, shape, tile) and shape.fills(area, tile),
+    )
+  } else {
+    count_range(shape.tiles(), tile => is_written(written, shape, tile) and shape.fills(area, tile))
+  }
+
+  cases access
+}
+
+// Each of the formulas in `costs` gives the true cost, where it's used.
+proof fn costs_are_right(footprint: Footprint, shape: Shape, access: Access, area: Area) {
+  spec (cut, asked, written) = (cut_of(shape), Bounds.of(area), footprint.written)
+  spec (touched, covered, stored) =
+    (cut.touching(asked), cut.covered_by(asked), cut.touching(footprint.bounds))
+  spec cost = cost_for(written, shape, access, area)
+
+  require footprint.is_valid_for(shape), shape.has_area(area)
+
+  claim if footprint.bitmaps is some(bitmaps) { cost == cost_by_bits(bitmaps, shape, access, area) }
+  claim if footprint.bitmaps is none {
+    cost
+      == touched.shared_with(stored)
+        + if access is :write { touched.count() - covered.shared_with(stored) } else { 0 }
+  }
+
+  claim if footprint.bitmaps is none and footprint.bounds.holds(asked) {
+    touched.shared_with(stored) == touched.count()
+      and covered.shared_with(stored) == covered.count()
+  }
+
+  shape_is_tracked(footprint, shape)
+  if footprint.bitmaps is some(bitmaps) {
+    bits_give_cost(bitmaps, written, shape, access, area)
+  } else {
+    unfold cost_for(written, shape, access, area)
+    write_skips_filled_tiles(written, shape, area)
+    cut_finds_tiles(shape, asked)
+    cut_finds_tiles(shape, footprint.bounds)
+    shared_tiles_are_counted(shape, touched, touched, tile => shape.reaches(area, tile))
+    shared_tiles_are_counted(
+      shape,
+      touched,
+      stored,
+      tile => is_written(written, shape, tile) and shape.reaches(area, tile),
+    )
+    shared_tiles_are_counted(
+      shape,
+      covered,
+      stored,
+      tile => is_written(written, shape, tile) and shape.fills(area, tile),
+    )
+    if footprint.bounds.holds(asked) {
+      shared_tiles_are_counted(
+        shape,
+        touched,
+        touched,
+        tile => is_written(written, shape, tile) and shape.reaches(area, tile),
+      )
+      shared_tiles_are_counted(
+        shape,
+        covered,
+        covered,
+        tile => is_written(written, shape, tile) and shape.fills(area, tile),
+      )
+    }
+  }
+}
+
+// How two spans of lines share out the span around them.
+proof fn corners_are_empty(
+  shared: (Int, Int),
+  first: (Int, Int),
+  second: (Int, Int),
+  gap: (Int, Int),
+) {
+  spec (height, width) = (shared.0 + first.0 + second.0, shared.1 + first.1 + second.1)
+
+  require shared.0 >= 0,
+    shared.1 >= 0,
+    first.0 >= 0,
+    first.1 >= 0,
+    second.0 >= 0,
+    second.1 >= 0,
+    gap.0 >= 0,
+    gap.1 >= 0,
+    height > 0,
+    width > 0
+  require (height + gap.0) * (width + gap.1)
+    == (shared.0 + first.0) * (shared.1 + first.1)
+      + (shared.0 + second.0) * (shared.1 + second.1)
+      - shared.0 * shared.1
+
+  claim gap == (0, 0) and (first.0 == 0 or second.1 == 0) and (second.0 == 0 or first.1 == 0)
+
+  prove first.0 * second.1 + second.0 * first.1 + gap.0 * width + gap.1 * height + gap.0 * gap.1
+    == 0
+  scaling_keeps_order(0, first.0, second.1)
+  scaling_keeps_order(0, second.0, first.1)
+  scaling_keeps_order(0, gap.0, width)
+  scaling_keeps_order(0, gap.1, height)
+  mul_nonnegative(gap.0, gap.1)
+}
+
+// Whether two rectangles together are a rectangle.
+spec fn make_a_rectangle(a: Bounds, b: Bounds) -> Bool {
+  a.holds(b)
+    or b.holds(a)
+    or (a.top == b.top and a.bottom == b.bottom and a.left <= b.right and b.left <= a.right)
+    or (a.left == b.left and a.right == b.right and a.top <= b.bottom and b.top <= a.bottom)
+}
+
+proof fn same_count_leaves_no_gap(a: Bounds, b: Bounds) {
+  require a.top < a.bottom,
+    a.left < a.right,
+    b.top < b.bottom,
+    b.left < b.right,
+    a.around(b).count() == a.count_with(b)
+  claim make_a_rectangle(a, b)
+
+  spec (rows, columns) =
+    (min(a.bottom, b.bottom) - max(a.top, b.top), min(a.right, b.right) - max(a.left, b.left))
+  spec (shared, gap) = ((max(rows, 0), max(columns, 0)), (max(-rows, 0), max(-columns, 0)))
+  spec (first, second) = (
+    (a.bottom - a.top - shared.0, a.right - a.left - shared.1),
+    (b.bottom - b.top - shared.0, b.right - b.left - shared.1),
+  )
+  spec around = a.around(b)
+  prove around.bottom - around.top == shared.0 + first.0 + second.0 + gap.0
+  prove around.right - around.left == shared.1 + first.1 + second.1 + gap.1
+  prove around.count()
+    == (shared.0 + first.0 + second.0 + gap.0) * (shared.1 + first.1 + second.1 + gap.1)
+  prove a.count() == (shared.0 + first.0) * (shared.1 + first.1)
+    and b.count() == (shared.0 + second.0) * (shared.1 + second.1)
+  prove a.shared_with(b) == shared.0 * shared.1
+  corners_are_empty(shared, first, second, gap)
+}
+
+spec fn Footprint.has_grown(self, was: Footprint, area: Area) -> Bool {
+  was.is_valid()
+    and was.has_area(area)
+    and @side_bits == was.side_bits
+    and @written == was.written + [area]
+    and @bitmaps == was.bitmaps
+    and @bounds
+      == if was.bounds == Bounds {} { Bounds.of(area) } else { was.bounds.around(Bounds.of(area)) }
+}
+
+proof fn rectangle_grows(footprint: Footprint, was: Footprint, area: Area) {
+  spec (bounds, added, side_bits) = (footprint.bounds, Bounds.of(area), footprint.side_bits)
+
+  require footprint.has_grown(was, area), was.bitmaps is none
+  require (was.bounds.holds(added) and footprint.counts == was.counts)
+    or (bounds.count() == was.bounds.count_with(added) and every n in 0..=side_bits {
+      footprint.counts[n] == cut_at(side_bits, n).touching(bounds).count()
+    })
+
+  claim footprint.is_valid()
+
+  unfold was.is_valid()
+  prove footprint.has_bounds()
+  if was.bounds != Bounds {} and not was.bounds.holds(added) {
+    same_count_leaves_no_gap(was.bounds, added)
+  }
+
+  prove was.bounds == Bounds {} or make_a_rectangle(was.bounds, added)
+  prove every n in 0..=side_bits { footprint.tracks(bounds, footprint.written, n) } by {
+    spec shape = shape_at(side_bits, n)
+    shape_is_tracked(was, shape)
+    prove every tile in 0..shape.side() {
+      bounds.reaches(shape, tile) == is_written(was.written + [area], shape, tile)
+    } by {
+      geometry.tile_is_in_region(shape, tile)
+    }
+
+    reached_tiles_are_counted(shape, bounds)
+    count_same(
+      shape.tiles(),
+      tile => bounds.reaches(shape, tile),
+      tile => is_written(footprint.written, shape, tile),
+    )
+    if was.bounds.holds(added) {
+      count_same(
+        shape.tiles(),
+        tile => is_written(was.written, shape, tile),
+        tile => is_written(footprint.written, shape, tile),
+      )
+    }
+
+    unfold bounds.tracks(footprint.counts[n], footprint.written, shape)
+  }
+
+  unfold footprint.is_valid()
+}
+
+proof fn is_ready_for_gaps(footprint: Footprint, was: Footprint, area: Area) {
+  require footprint.has_grown(was, area), footprint.counts == was.counts
+  claim footprint.is_behind(was.bounds, area, was.written)
+
+  unfold was.is_valid()
+}
+
+proof fn bitmaps_make_it_valid(footprint: Footprint) {
+  require footprint.has_bounds(),
+    footprint.bitmaps is some(bitmaps) and every n in 0..=footprint.side_bits {
+      tracks(bitmaps, footprint.counts[n], footprint.written, shape_at(footprint.side_bits, n))
+    }
+
+  claim footprint.is_valid()
+
+  unfold footprint.is_valid()
+}
+
+proof fn area_is_added(
+  bitmaps: Bitmaps,
+  before: Bitmaps,
+  count: Int,
+  earlier: Int,
+  written: [Area],
+  shape: Shape,
+  area: Area,
+) {
+  spec tiles = shape.touching(area)
+
+  require tracks(before, earlier, written, shape)
+  require every tile in 0..shape.side() {
+    bitmaps.bit(shape, tile) == (before.bit(shape, tile) or shape.is_in(tiles, tile))
+  }
+
+  require count
+    == earlier
+      + shape.tiles().count(tile => shape.is_in(tiles, tile) and not before.bit(shape, tile))
+
+  claim tracks(bitmaps, count, written + [area], shape)
+
+  unfold tracks(before, earlier, written, shape)
+  counts_add(
+    shape.tiles(),
+    tile => is_written(written, shape, tile),
+    tile => shape.is_in(tiles, tile) and not before.bit(shape, tile),
+    tile => is_written(written + [area], shape, tile),
+  )
+  unfold tracks(bitmaps, count, written + [area], shape)
+}
+
+proof fn other_shape_is_tracked(
+  bitmaps: Bitmaps,
+  before: Bitmaps,
+  count: Int,
+  written: [Area],
+  shape: Shape,
+  other: Shape,
+) {
+  require bitmaps.keeps_other_shapes(before, shape),
+    other.has_side_of(shape),
+    other != shape,
+    tracks(before, count, written, other)
+  claim tracks(bitmaps, count, written, other)
+
+  unfold tracks(before, count, written, other)
+  prove every tile in 0..other.side() { bitmaps.bit(other, tile) == before.bit(other, tile) } by {
+    other_shape_is_kept(bitmaps, before, shape, other, tile)
+  }
+
+  unfold tracks(bitmaps, count, written, other)
+}
+
+proof fn other_shapes_are_tracked(
+  bitmaps: Bitmaps,
+  before: Bitmaps,
+  counts: PerShape,
+  written: [Area],
+  area: Area,
+  shape: Shape,
+) {
+  spec side_bits = shape.row_bits + shape.column_bits
+
+  require side_bits <= 20, bitmaps.keeps_other_shapes(before, shape)
+  require every n in 0..=side_bits {
+    tracks(
+      before,
+      counts[n],
+      if n < shape.row_bits { written + [area] } else { written },
+      shape_at(side_bits, n),
+    )
+  }
+
+  claim every n in 0..=side_bits {
+    n == shape.row_bits
+      or tracks(
+        bitmaps,
+        counts[n],
+        if n < shape.row_bits { written + [area] } else { written },
+        shape_at(side_bits, n),
+      )
+  } by {
+    other_shape_is_tracked(
+      bitmaps,
+      before,
+      counts[n],
+      if n < shape.row_bits { written + [area] } else { written },
+      shape,
+      shape_at(side_bits, n),
+    )
+  }
+}
+
+proof fn full_shape_stays_full(
+  bitmaps: Bitmaps,
+  count: Int,
+  written: [Area],
+  shape: Shape,
+  area: Area,
+) {
+  require tracks(bitmaps, count, written, shape), count >= shape.side()
+  claim tracks(bitmaps, count, written + [area], shape)
+
+  unfold tracks(bitmaps, count, written, shape)
+  part_with_same_count_is_all(shape.tiles(), tile => is_written(written, shape, tile), _ => true)
+  prove every tile in 0..shape.side() { is_written(written, shape, shape.tiles()[tile]) }
+  count_same(
+    shape.tiles(),
+    tile => is_written(written, shape, tile),
+    tile => is_written(written + [area], shape, tile),
+  )
+  unfold tracks(bitmaps, count, written + [area], shape)
+}
+
+// If as many tiles are written as touch the bounds, they're the same tiles.
+proof fn gaps_are_filled(footprint: Footprint, with_gaps: Footprint) {
+  spec (bounds, written, side_bits) = (footprint.bounds, footprint.written, footprint.side_bits)
+
+  require with_gaps.is_valid(), footprint == Footprint { ..with_gaps, bitmaps: none }
+  require every n in 0..=side_bits {
+    footprint.counts[n] == cut_at(side_bits, n).touching(bounds).count()
+  }
+
+  claim footprint.is_valid()
+
+  unfold with_gaps.is_valid()
+  prove every n in 0..=side_bits { footprint.tracks(bounds, written, n) } by {
+    spec shape = shape_at(side_bits, n)
+    shape_is_tracked(with_gaps, shape)
+    reached_tiles_are_counted(shape, bounds)
+    prove every tile in 0..shape.side() {
+      bounds.reaches(shape, tile) or not is_written(written, shape, tile)
+    } by {
+      unfold is_written(written, shape, tile)
+    }
+
+    part_with_same_count_is_all(
+      shape.tiles(),
+      tile => is_written(written, shape, tile),
+      tile => bounds.reaches(shape, tile),
+    )
+    prove every tile in 0..shape.side() {
+      bounds.reaches(shape, shape.tiles()[tile]) == is_written(written, shape, shape.tiles()[tile])
+    }
+
+    unfold bounds.tracks(footprint.counts[n], written, shape)
+  }
+
+  unfold footprint.is_valid()
+}
