@@ -9,10 +9,21 @@
 // behind, or a long past would keep a region from following a real change of habit.
 import ./footprint { Access, Footprint, PerShape, lanes, most_shapes }
 import ./geometry { Area, Bits, Shape, ShapeRange, tile_shape }
+import ./prices { blocks_for, cost_for, shape_at }
+
+part proofs/ledger
 
 // Savings expire after this many requests for each of a region's tiles. A reshape costs at most two
 // transfers a tile, so a saving of more than half a transfer a request is always noticed in time.
 const requests_per_tile = 16
+
+// A request, and the areas that had been written when it came.
+pub spec data Request { access: Access, area: Area, written: List<Area> }
+
+// The transfers that it would have saved in another shape.
+pub spec fn Request.saving(self, current: Shape, other: Shape) -> Int {
+  cost_for(@written, current, @access, @area) - cost_for(@written, other, @access, @area)
+}
 
 // The accounts go from the flattest shape to the tallest. Those past the tallest mean nothing, and
 // are only there to fill a vector.
@@ -20,6 +31,9 @@ pub type Ledger {
   leads: [Int; most_shapes] = [0; most_shapes],
   // What each of the latest requests would have saved in each shape. Only the proofs use it.
   recorded: ProofOnly<List<List<Int>>> = proof_only(no_records()),
+  // The requests since the last reshape began, or since the savings last expired. That's also only
+  // for the proofs.
+  pub readonly history: ProofOnly<List<Request>> = proof_only([]),
   requests: Size = 0,
   // This is false if no shape led by more than its reshape's cost at the last request. Until the
   // next, no lead can rise and no cost can fall, so there's nothing to choose.
@@ -30,7 +44,37 @@ pub type Ledger {
 
 spec fn no_records() -> List<List<Int>> { range_list(0, most_shapes).map(_ => List<Int>()) }
 
-pub fn Ledger.new() -> Ledger { Ledger {} }
+// Whether each shape's records are what a run of the latest requests would really have saved.
+pub spec fn Ledger.is_true_for(self, current: Shape) -> Bool {
+  opaque
+  side_bits = min(current.row_bits + current.column_bits, 20)
+  every n in 0..=side_bits { @has_savings(current, shape_at(side_bits, n)) }
+}
+
+spec fn Ledger.has_savings(self, current: Shape, other: Shape) -> Bool {
+  savings = @recorded[other.row_bits]
+  savings.size <= @history.size
+    and savings == savings_of(@history[@history.size - savings.size..], current, other)
+}
+
+pub spec fn savings_of(requests: [Request], current: Shape, other: Shape) -> [Int] {
+  requests.map(request => request.saving(current, other))
+}
+
+// Whether a run of the latest requests would have saved more than a reshape costs, which is a read
+// of each old tile and a write of each new one.
+pub spec fn Ledger.justifies(self, written: [Area], current: Shape, target: Shape) -> Bool {
+  any first in 0..=@history.size {
+    savings_of(@history[first..], current, target).sum()
+      > blocks_for(written, current) + blocks_for(written, target)
+  }
+}
+
+pub fn Ledger.new() -> Ledger {
+  claim result.history == [] and every shape: Shape { result.is_true_for(shape) }
+
+  Ledger {}
+}
 
 // Records a request. The footprint has to be as the request found it, before a write is marked.
 pub inline fn Ledger.record(
@@ -40,9 +84,18 @@ pub inline fn Ledger.record(
   access: Access,
   area: Area,
 ) {
+  spec request = Request { access, area, written: footprint.written }
+  proved require footprint.is_valid_for(current), current.has_area(area), @is_true_for(current)
+  claim @is_true_for(current)
+  claim @history == old @history + [request] or @history == [request]
+
   if @requests == requests_per_tile << current.side_bits() { @restart(0) }
   @requests += 1
-  @add_savings(footprint.costs(access, area), footprint.counts, current)
+  spec before = self
+  costs = footprint.costs(access, area)
+  @add_savings(costs, footprint.counts, current)
+  @history = proof_only(@history + [Request { access, area, written: footprint.written }])
+  proof savings_stay_true(self, before, current, request, costs)
 }
 
 // `costs` has what a request would have cost in each shape, and `blocks` what the region would
@@ -52,6 +105,8 @@ inline fn Ledger.add_savings(edit self, costs: PerShape, blocks: PerShape, curre
   claim every n in 0..=current.side_bits() {
     @recorded[n] == (old @recorded)[n] + [costs[current.row_bits] - costs[n]] or @recorded[n] == []
   }
+
+  claim @history == old @history
 
   (paid, blocks_now) = (costs[current.row_bits], blocks[current.row_bits])
   groups = current.side_bits() / lanes + 1
@@ -100,8 +155,23 @@ pub fn Ledger.choose(self, footprint: Footprint, current: Shape, allowed: ShapeR
       and allowed.flattest <= shape.row_bits <= allowed.tallest
   }
 
+  claim if result is some(shape) and footprint.is_valid_for(current) and @is_true_for(current) {
+    shape.has_side_of(current) and @justifies(footprint.written, current, shape)
+  } by {
+    if result is some(shape) { records_justify(self, footprint.written, current, shape) }
+  }
+
   var best: Shape? = none, best_profit = 0
   for row_bits in allowed.flattest..=allowed.tallest {
+    invariant if best is some(leader) {
+      leader.has_side_of(current)
+        and allowed.flattest <= leader.row_bits <= allowed.tallest
+        and @leads[leader.row_bits] > footprint.blocks(current) + footprint.blocks(leader)
+        and best_profit > 0
+    } else {
+      best_profit == 0
+    }
+
     shape = tile_shape(current.side_bits(), row_bits)
     profit = @leads[row_bits] - footprint.reshape_cost(current, shape)
     wins_tie = profit == best_profit and best is some(rival) and skew(shape) < skew(rival)
@@ -117,6 +187,7 @@ pub fn Ledger.choose(self, footprint: Footprint, current: Shape, allowed: ShapeR
 // Spends the recorded requests on a reshape, so that they can't pay for another.
 pub fn Ledger.adopt(edit self, shape: Shape) {
   claim every savings in @recorded { savings == [] }
+  claim @history == [] and @is_true_for(shape)
 
   @restart(@leads[shape.row_bits])
 }
@@ -124,6 +195,7 @@ pub fn Ledger.adopt(edit self, shape: Shape) {
 // Forgets the recorded requests, and measures the leads against a rival that's `rival_lead` ahead.
 fn Ledger.restart(edit self, rival_lead: Int) {
   claim every savings in @recorded { savings == [] }
+  claim @history == [] and every shape: Shape { @is_true_for(shape) }
 
   var leads = @leads
   for edit lead in leads { lead = min(lead - rival_lead, 0) }

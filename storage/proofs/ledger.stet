@@ -1,0 +1,49 @@
+// Why the ledger's records are the savings of real requests.
+part of ledger
+
+proof fn savings_stay_true(
+  ledger: Ledger,
+  before: Ledger,
+  current: Shape,
+  request: Request,
+  costs: PerShape,
+) {
+  spec side_bits = current.row_bits + current.column_bits
+
+  require side_bits <= 20, before.is_true_for(current), ledger.history == before.history + [request]
+  require every n in 0..=side_bits {
+    costs[n] == cost_for(request.written, shape_at(side_bits, n), request.access, request.area)
+  }
+
+  require every n in 0..=side_bits {
+    ledger.recorded[n] == before.recorded[n] + [costs[current.row_bits] - costs[n]]
+      or ledger.recorded[n] == []
+  }
+
+  claim ledger.is_true_for(current)
+
+  unfold before.is_true_for(current)
+  prove current == shape_at(side_bits, current.row_bits)
+  prove every n in 0..=side_bits { ledger.has_savings(current, shape_at(side_bits, n)) } by {
+    spec (other, first) = (shape_at(side_bits, n), before.history.size - before.recorded[n].size)
+    prove before.has_savings(current, other)
+    prove ledger.history[first..] == before.history[first..] + [request]
+    prove request.saving(current, other) == costs[current.row_bits] - costs[n]
+  }
+
+  unfold ledger.is_true_for(current)
+}
+
+proof fn records_justify(ledger: Ledger, written: [Area], current: Shape, target: Shape) {
+  require ledger.is_true_for(current), target.has_side_of(current)
+  require ledger.recorded[target.row_bits].sum()
+    > blocks_for(written, current) + blocks_for(written, target)
+  claim ledger.justifies(written, current, target)
+
+  spec first = ledger.history.size - ledger.recorded[target.row_bits].size
+  unfold ledger.is_true_for(current)
+  prove target == shape_at(current.row_bits + current.column_bits, target.row_bits)
+    and ledger.has_savings(current, target)
+  prove savings_of(ledger.history[first..], current, target).sum()
+    > blocks_for(written, current) + blocks_for(written, target)
+}
