@@ -196,6 +196,7 @@ pub inline fn copy_lines(edit to: [u8], source: [u8], meanwhile: fn(Size)) {
 
 // Copies `source` to `start`, and meanwhile prefetches as many bytes at `next`.
 pub inline fn copy_and_prefetch(edit to: [u8], start: Size, source: [u8], next: Size) {
+  claim source.size == 0 or start + source.size <= to.size
   claim every at in 0..to.size {
     to[at] == if start <= at < start + source.size { source[at - start] } else { (old to)[at] }
   }

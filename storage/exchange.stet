@@ -40,6 +40,12 @@ pub spec fn has_slot(pairs: [Pair], slot: Int) -> Bool {
   any pair in pairs { pair.slot == slot }
 }
 
+// The slot of the pair with this number.
+pub spec fn slot_for(pairs: [Pair], number: Int) -> Slot? {
+  opaque
+  if find_number(pairs, number) is some(at) { pairs[at].slot } else { none }
+}
+
 // Where the byte that an exchange leaves at `at` was before. `cell_is_exchanged` says what that
 // means for a cell.
 pub spec fn source_of(

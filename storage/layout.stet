@@ -4,16 +4,22 @@ import ./buffer {
   Pitch, copy_and_prefetch, copy_runs, has_runs, is_in_runs, place_in_tile, tile_pitch,
 }
 import ./disk { Disk }
-import ./exchange { Pair }
+import ./exchange { Pair, are_in_order, has_slot, one_more_pair, pair_has_its_slot, slot_for }
+import ./footprint { Footprint }
 import ./geometry { Area, CellSize, Line, Shape, TileSize }
-import ./store { Room, Slot, Store }
+import ./patch { Patch, nth_tile_is_in_patch, patch_is_whole_tiles, reached_tile_is_in_patch }
+import ./prices { is_written, writes_for }
+import ./store {
+  Home, Room, Slot, Store, View, changes_add_up, doing_nothing_keeps_others, only_that_slot_changes,
+  ready_byte_is_there,
+}
 
-part proofs/layout
+part proofs/layout, proofs/writing, proofs/moving
 
 pub type Layout {
   pub readonly shape: Shape,
   slots: List<Slot?>,
-  tile_count: Size = 0,
+  pub readonly tile_count: Size = 0,
   // Every slot that it uses is below this.
   slot_limit: Line = 0,
   // The row after the last write.
@@ -23,16 +29,67 @@ pub type Layout {
 pub spec fn Layout.slot(self, tile: Int) -> Slot? { @slots.get(tile) else none }
 pub spec fn Layout.has(self, tile: Int) -> Bool { @slot(tile) is not none }
 
+pub spec fn Layout.uses_for(self, tile: Int, slot: Int) -> Bool {
+  @slot(tile) is some(own) and own == slot
+}
+
+pub spec fn Layout.count_tiles(self) -> Int { @slots.count(slot => slot is not none) }
+
+pub spec fn Layout.has_shape_of(self, other: Layout) -> Bool {
+  @shape == other.shape and @slots.size == other.slots.size
+}
+
+pub spec fn Layout.has_each_tile(self) -> Bool {
+  @shape.has_side_of(@shape) and @slots.size == @shape.side()
+}
+
+// Each tile that has a slot has one of its own, which the room holds.
+pub spec fn Layout.is_in(self, room: Room) -> Bool {
+  @has_each_tile()
+    and @tile_count == @count_tiles()
+    and (every tile in 0..@shape.side() {
+      if @slot(tile) is some(slot) { room.holds(slot) }
+    })
+    and every a in 0..@shape.side() {
+      every b in 0..@shape.side() { a == b or not @has(a) or @slot(a) != @slot(b) }
+    }
+}
+
+// Whether two layouts share no slot.
+pub spec fn Layout.is_apart(self, other: Layout) -> Bool {
+  every a in 0..@shape.side() {
+    every b in 0..other.shape.side() { not @has(a) or @slot(a) != other.slot(b) }
+  }
+}
+
 pub fn Layout.new(shape: Shape) -> Layout {
+  claim result.shape == shape
+    and result.has_each_tile()
+    and result.tile_count == result.count_tiles() == 0
+  claim every tile: Int { not result.has(tile) }
+
   Layout { shape, slots: List<Slot?>.filled(1 << shape.side_bits(), none) }
 }
 
 pub fn Layout.is_empty(self) -> Bool { @tile_count == 0 }
 
 pub fn Layout.has_tiles_in(self, area: Area) -> Bool {
+  proved require @shape.has_area(area)
+  claim result == any tile in 0..@shape.side() { @has(tile) and @shape.reaches(area, tile) }
+
   tiles = @shape.touching(area)
   for row in tiles.top..tiles.bottom {
+    invariant every tile in 0..@shape.side() {
+      not (@has(tile) and @shape.is_among(tile, tiles.top, tiles.left, row, tiles.right))
+    }
+
     for column in tiles.left..tiles.right {
+      invariant every tile in 0..@shape.side() {
+        not (@has(tile) and @shape.is_among(tile, row, tiles.left, row + 1, column))
+      }
+
+      proof geometry.tile_has_its_number(@shape, row, column)
+      prove @shape.reaches(area, @shape.tile_at(row, column))
       if @slot_at(row, column) is not none { return true }
     }
   }
@@ -42,6 +99,13 @@ pub fn Layout.has_tiles_in(self, area: Area) -> Bool {
 
 // The cells and the slot of the tile that holds a cell, if that tile has a block.
 pub fn Layout.tile_at(self, cell_row: Size, cell_column: Size) -> (Area, Slot)? {
+  claim if @shape.has_side_of(@shape) and @shape.has_cell(cell_row, cell_column) {
+    tile = @shape.tile_of(cell_row, cell_column)
+    if result is some((_, slot)) { @slot(tile) == slot } else { not @has(tile) }
+  } by {
+    geometry.numbering_finds_cell(@shape, cell_row, cell_column)
+  }
+
   (row, column) = (cell_row >> @shape.row_bits, cell_column >> @shape.column_bits)
   (@shape.cells_at(row, column), try @slot_at(row, column))
 }
@@ -53,7 +117,7 @@ data Share { tile: Size, rows: Line, run: Size, in_tile: Size, in_buffer: Size }
 // Visits the tiles that an area touches, row by row. A visit is also given the row and column of
 // its share's first cell, so that its invariants can say how far the walk has got.
 inline fn each_share(shape: Shape, area: Area, pitch: Pitch, visit: fn(Int, Int, Share)) {
-  proved require shape.has_area(area)
+  require area.bottom <= 1 << shape.side_bits(), area.right <= 1 << shape.side_bits()
 
   proof walk_starts_at_first_tile(shape, area)
   var top = area.top, left = area.left, row_start = 0
@@ -169,6 +233,82 @@ pub simd fn Layout.read(self, bytes: [u8], area: Area, edit out: [u8], pitch: Pi
   reads
 }
 
+// Some cells that are being written, and the layout, the room and the bytes that they found.
+pub spec data Writing {
+  area: Area,
+  cells: List<u8>,
+  pitch: Pitch,
+  layout: Layout,
+  room: Room,
+  view: View,
+}
+
+// Whether a byte of a tile is in one of the cells.
+pub spec fn Writing.covers(self, tile: Int, at: Int) -> Bool {
+  (shape, own) = (@layout.shape, tile_pitch(@layout.shape, @pitch.cell_size))
+  @area.has(shape.top_of(tile) + own.row_at(at), shape.left_of(tile) + own.column_at(at))
+}
+
+// What's written there.
+pub spec fn Writing.byte(self, tile: Int, at: Int) -> u8? {
+  (shape, own) = (@layout.shape, tile_pitch(@layout.shape, @pitch.cell_size))
+  @cells.get(
+    @pitch.offset(
+      shape.top_of(tile) + own.row_at(at) - @area.top,
+      shape.left_of(tile) + own.column_at(at) - @area.left,
+      own.byte_at(at),
+    )
+  )
+}
+
+// No slot that the write may be given, or that it reaches, is waiting for a move.
+pub spec fn Writing.can_start(self) -> Bool {
+  shape = @layout.shape
+  @layout.is_in(@room)
+    and @room.is_valid()
+    and shape.has_area(@area)
+    and @pitch.fits(@area.width())
+    and ((every slot: Int { @view.waits_for(slot) is none }) or every tile in 0..shape.side() {
+      if shape.reaches(@area, tile) {
+        @layout.slot(tile) is some(slot) and @view.waits_for(slot) is none
+      }
+    })
+}
+
+// Whether the tiles before `next` have been written, and nothing else has changed.
+pub spec fn Writing.is_done(self, layout: Layout, room: Room, view: View, next: Int) -> Bool {
+  opaque
+  (shape, tile_size) = (@layout.shape, @pitch.cell_size * @layout.shape.side())
+  layout.shape == shape
+    and layout.is_in(room)
+    and room.is_valid()
+    and view.waits_less(@view)
+    and (every slot: Int { room.holds(slot) or not @room.holds(slot) })
+    and (every tile in 0..shape.side() {
+      if tile < next and shape.reaches(@area, tile) and not @layout.has(tile) {
+        layout.slot(tile) is some(slot) and not @room.holds(slot)
+      } else {
+        layout.slot(tile) == @layout.slot(tile)
+      }
+    })
+    and (every tile in 0..shape.side() {
+      if tile < next and shape.reaches(@area, tile) and layout.slot(tile) is some(slot) {
+        every at in 0..tile_size {
+          if @covers(tile, at) {
+            @byte(tile, at) == view.byte(slot, at)
+          } else {
+            view.byte(slot, at) == @view.byte(slot, at)
+          }
+        }
+      }
+    })
+    and every slot: Int {
+      view.has_slot_of(@view, slot) or any tile in 0..shape.side() {
+        tile < next and shape.reaches(@area, tile) and layout.uses_for(tile, slot)
+      }
+    }
+}
+
 // Writes each tile once. A tile is read first only if it has old cells that have to be kept.
 pub inline fn Layout.write(
   edit self,
@@ -179,31 +319,146 @@ pub inline fn Layout.write(
   cells: [u8],
   pitch: Pitch,
 ) {
+  spec writing = Writing {
+    area,
+    cells,
+    pitch,
+    layout: old self,
+    room: old room,
+    view: (old store).view((old room).home()),
+  }
+
   require cells.size >= pitch.span(area)
+  proved require store.has(room.home()), store.suits(@shape), store.cell_size == pitch.cell_size
+  proved require writing.can_start()
+  claim store.keeps_others(old store, (old room).home(), room.home())
+  claim writing.is_done(self, room, store.view(room.home()), (old @shape).side())
+  claim disk.reads == old disk.reads + (old self).count_kept(area, @shape.side())
+  claim disk.writes == old disk.writes + writes_for(@shape, :write, area)
+  claim disk.blocks_in_use() - (old disk).blocks_in_use() == @tile_count - old @tile_count
 
   (shape, (row_size, tile_size)) = (@shape, @tile_sizes(pitch.cell_size))
   is_in_order = area.height() == 1 and area.top == @next_row
   @next_row = area.bottom
-  each_share(shape, area, pitch, (_, _, share) => {
+  proof walk_starts_at_first_tile(shape, area)
+  proof writing_starts(writing, self, shape.tile_of(area.top, area.left))
+  proof doing_nothing_keeps_others(store, room.home())
+  each_share(shape, area, pitch, (_top, _left, share) => {
+    invariant @shape == shape and store.keeps_others(old store, (old room).home(), room.home())
+    invariant writing.is_done(
+      self,
+      room,
+      store.view(room.home()),
+      next_tile(shape, area, _top, _left),
+    )
+    invariant disk.reads
+      == old disk.reads + (old self).count_kept(area, next_tile(shape, area, _top, _left))
+    invariant disk.writes
+      == old disk.writes + count_touched(shape, area, next_tile(shape, area, _top, _left))
+    invariant disk.blocks_in_use() - (old disk).blocks_in_use() == @tile_count - old @tile_count
+
+    spec (earlier, earlier_room, earlier_store) = (self, room, store)
+    proof write_is_counted(old self, share, area, pitch, _top, _left)
+    proof tile_is_as_it_was(writing, self, room, store.view(room.home()), share.tile)
     existing = @slots[share.tile]
-    slot = existing else @add_tile(edit disk, edit room, share.tile, store.take_slot(edit room))
+    slot = existing else @add_new_tile(edit disk, edit store, edit room, share.tile)
     keeps_cells = existing is not none and (share.rows < shape.height() or share.run < row_size)
     disk.count(reads: Int(keeps_cells), writes: 1)
 
-    edit bytes = store.bytes(room)
-    (start, source) = (slot * tile_size + share.in_tile, cells[share.in_buffer..])
-    if is_in_order and share.run >= 128 {
-      next = if share.in_tile + row_size < tile_size {
-        start + row_size
-      } else {
-        @likely_slot_below(share.tile, slot) * tile_size + (share.in_tile + row_size - tile_size)
-      }
-
-      copy_and_prefetch(edit bytes, start, source[..share.run], next)
-    } else {
-      copy_runs(edit bytes[start..], row_size, source, pitch.row_size, share.rows, share.run)
-    }
+    spec ready = store
+    proof doing_nothing_keeps_others(earlier_store, earlier_room.home())
+    proof changes_add_up(
+      ready,
+      earlier_store,
+      old store,
+      room.home(),
+      earlier_room.home(),
+      (old room).home(),
+    )
+    @copy_share(edit store, room, share, slot, cells, pitch, is_in_order)
+    proof share_is_written(writing, store, ready, room.home(), share, slot, _top, _left)
+    proof changes_add_up(store, ready, old store, room.home(), room.home(), (old room).home())
+    proof writing_steps(
+      writing,
+      self,
+      room,
+      store.view(room.home()),
+      ready.view(room.home()),
+      earlier,
+      earlier_room,
+      earlier_store.view(earlier_room.home()),
+      slot,
+      _top,
+      _left,
+    )
   })
+}
+
+inline fn Layout.copy_share(
+  self,
+  edit store: Store,
+  room: Room,
+  share: Share,
+  slot: Slot,
+  cells: [u8],
+  pitch: Pitch,
+  is_in_order: Bool,
+) {
+  spec home = room.home()
+  proved require store.has(home), store.tile_size == pitch.cell_size * @shape.side()
+  proved require 0 < share.run <= @shape.width() * pitch.cell_size,
+    share.rows == 1 or not is_in_order
+  claim store.differs_only_in(old store, home) and store.has_slab_size_of(old store, home)
+  claim share.is_copied(
+    store.bytes_now(home),
+    (old store).bytes_now(home),
+    @shape,
+    slot,
+    cells,
+    pitch,
+  )
+
+  (row_size, tile_size) = @tile_sizes(pitch.cell_size)
+  edit bytes = store.bytes(room)
+  spec before = bytes
+  (start, source) = (slot * tile_size + share.in_tile, cells[share.in_buffer..])
+  if is_in_order and share.run >= 128 {
+    next = if share.in_tile + row_size < tile_size {
+      start + row_size
+    } else {
+      @likely_slot_below(share.tile, slot) * tile_size + (share.in_tile + row_size - tile_size)
+    }
+
+    copy_and_prefetch(edit bytes, start, source[..share.run], next)
+    proof one_run_is_copied(bytes, before, start, source, row_size, pitch.row_size, share.run)
+  } else {
+    copy_runs(edit bytes[start..], row_size, source, pitch.row_size, share.rows, share.run)
+  }
+
+  spec after = bytes
+  prove share.is_copied(after, before, @shape, slot, cells, pitch)
+  prove store.bytes_now(home) == after and (old store).bytes_now(home) == before
+}
+
+inline fn Layout.add_new_tile(
+  edit self,
+  edit disk: Disk,
+  edit store: Store,
+  edit room: Room,
+  tile: Size,
+) -> Slot {
+  proved require store.has(room.home()), room.is_valid(), @is_in(room), not @has(tile)
+  claim store.keeps_others(old store, (old room).home(), room.home())
+  claim store.view(room.home()).is_like((old store).view((old room).home()))
+  claim @has_one_more(old self, room, old room, tile, result) and @is_in(room) and room.is_valid()
+  claim disk.reads == old disk.reads and disk.writes == old disk.writes
+  claim disk.blocks_in_use() == (old disk).blocks_in_use() + 1
+    and @tile_count == old @tile_count + 1
+
+  slot = store.take_slot(edit room)
+  @add_tile(edit disk, edit room, tile, slot)
+  proof new_tile_keeps_it_valid(self, old self, room, old room, tile, slot)
+  slot
 }
 
 // A tile that has no block yet will probably be given the next slot.
@@ -211,9 +466,86 @@ inline fn Layout.likely_slot_below(self, tile: Size, slot: Slot) -> Size {
   if @slots.get(tile + @shape.height()) is some(some(below)) { below } else { Int(slot) + 1 }
 }
 
+// A patch that's being moved, the areas that have been written, and the layouts and the room as the
+// move found them.
+pub spec data Moving { area: Area, written: List<Area>, source: Layout, target: Layout, room: Room }
+
+pub spec fn Moving.patch(self) -> Patch {
+  Patch { area: @area, current: @source.shape, target: @target.shape }
+}
+
+pub spec fn Moving.can_start(self) -> Bool {
+  @patch().is_valid()
+    and @source.is_in(@room)
+    and @target.is_in(@room)
+    and @room.is_valid()
+    and @source.is_apart(@target)
+    and every tile in 0..@target.shape.side() {
+      not (@target.has(tile) and @target.shape.reaches(@area, tile))
+    }
+}
+
+// Whether the patch's nth new tile has any cell that was written.
+pub spec fn Moving.keeps(self, n: Int) -> Bool {
+  is_written(@written, @target.shape, @patch().tile(@target.shape, n))
+}
+
+// Whether the patch's first `count` tiles have left one layout, and their slots are in the pairs
+// and the other layout. A new tile that has no old one's slot has one that was free.
+pub spec fn Moving.has_moved(
+  self,
+  source: Layout,
+  target: Layout,
+  pairs: [Pair],
+  count: Int,
+) -> Bool {
+  opaque
+  (patch, current, shape) = (@patch(), @source.shape, @target.shape)
+  source.has_shape_of(@source)
+    and target.has_shape_of(@target)
+    and are_in_order(pairs, count)
+    and (every tile in 0..current.side() {
+      source.slot(tile)
+        == if current.reaches(@area, tile) and patch.number(current, tile) < count {
+          none
+        } else {
+          @source.slot(tile)
+        }
+    })
+    and (every tile in 0..shape.side() {
+      n = patch.number(shape, tile)
+      target.slot(tile)
+        == if shape.reaches(@area, tile) and n < count and @keeps(n) {
+          slot_for(pairs, n)
+        } else {
+          @target.slot(tile)
+        }
+    })
+    and every n in 0..count {
+      if @source.has(patch.tile(current, n)) {
+        slot_for(pairs, n) == @source.slot(patch.tile(current, n))
+      } else if @keeps(n) {
+        slot_for(pairs, n) is some(slot) and not @room.holds(slot)
+      } else {
+        slot_for(pairs, n) is none
+      }
+    }
+}
+
+// Whether the room holds its other slots as before, and those of the pairs that have new tiles.
+pub spec fn Moving.has_slots(self, room: Room, pairs: [Pair]) -> Bool {
+  room.is_valid()
+    and (every pair in pairs {
+      pair.slot < room.size() and room.holds(pair.slot) == @keeps(pair.number)
+    })
+    and every slot: Int {
+      has_slot(pairs, slot) or room.holds(slot) == @room.holds(slot)
+    }
+}
+
 // Moves a patch's tiles to another layout, and returns the slots whose bytes have to be exchanged.
-// That reads each old tile once, and writes once each new tile that `is_written` names by its row
-// and column. The old blocks are freed first, so that the new tiles can use them.
+// That reads each old tile once, and writes once each new tile that the footprint has. The old
+// blocks are freed first, so that the new tiles can use them.
 pub fn Layout.move_patch(
   edit self,
   edit target: Layout,
@@ -221,14 +553,40 @@ pub fn Layout.move_patch(
   edit store: Store,
   edit room: Room,
   patch: Area,
-  is_written: fn(Size, Size) -> Bool,
+  footprint: Footprint,
 ) -> List<Pair> {
+  spec moving = Moving {
+    area: patch,
+    written: footprint.written,
+    source: old self,
+    target: old target,
+    room: old room,
+  }
+
+  proved require store.has(room.home()), footprint.is_valid_for(target.shape), moving.can_start()
+  claim store.keeps_others(old store, (old room).home(), room.home())
+  claim store.view(room.home()).is_like((old store).view((old room).home()))
+  claim moving.has_moved(self, target, result, moving.patch().count())
+    and moving.has_slots(room, result)
+  claim @tile_count == @count_tiles() and target.tile_count == target.count_tiles()
+  claim disk.reads - old disk.reads == old @tile_count - @tile_count
+  claim disk.writes - old disk.writes == target.tile_count - old target.tile_count
+  claim disk.blocks_in_use() - (old disk).blocks_in_use()
+    == @tile_count + target.tile_count - old @tile_count - old target.tile_count
+
+  proof patch_is_numbered(moving.patch(), @shape)
+  proof patch_is_numbered(moving.patch(), target.shape)
   (old_tiles, new_tiles) = (@shape.touching(patch), target.shape.touching(patch))
   (old_first, old_step) = numbering(@shape, old_tiles)
   (new_first, new_step) = numbering(target.shape, new_tiles)
   count = old_tiles.height() * old_tiles.width()
   var reads = 0, writes = 0
   for number in 0..count {
+    invariant reads == moving.count_old(number)
+      and disk.blocks_in_use() == (old disk).blocks_in_use() - reads
+    invariant disk.reads == old disk.reads and disk.writes == old disk.writes
+
+    proof tile_is_numbered(moving.patch(), @shape, number)
     slot = @slots[old_first + number * old_step] else continue
     disk.release(room.block(slot))
     reads += 1
@@ -237,22 +595,67 @@ pub fn Layout.move_patch(
   var pairs = List<Pair>(), emptied = List<Slot>()
   pairs.reserve(reads)
   (down, across) = (Int(new_tiles.width() == 1), Int(new_tiles.width() > 1))
+  proof doing_nothing_keeps_others(store, room.home())
+  proof moving_starts(moving)
   for number in 0..count {
+    invariant store.keeps_others(old store, (old room).home(), room.home())
+    invariant store.view(room.home()).is_like((old store).view((old room).home()))
+    invariant moving.has_moved(self, target, pairs, number)
+      and moving.has_taken(room, pairs, emptied)
+    invariant @shape == old @shape
+      and target.shape == old target.shape
+      and @tile_count == old @tile_count
+    invariant @count_tiles() == @tile_count - moving.count_old(number)
+    invariant target.tile_count == target.count_tiles() == old target.tile_count + writes
+    invariant disk.blocks_in_use() == (old disk).blocks_in_use() - reads + writes
+    invariant disk.reads == old disk.reads and disk.writes == old disk.writes
+
+    spec (was, earlier_store) = (Midway { source: self, target, room, pairs, emptied }, store)
+    proof tile_is_numbered(moving.patch(), @shape, number)
+    proof tile_is_numbered(moving.patch(), target.shape, number)
+    proof tiles_are_as_they_were(moving, self, target, pairs, number)
+    proof doing_nothing_keeps_others(store, room.home())
     held = @slots[old_first + number * old_step].take()
-    if is_written(new_tiles.top + number * down, new_tiles.left + number * across) {
+    if footprint.has(
+      target.shape,
+      new_tiles.top + number * down,
+      new_tiles.left + number * across,
+    ) {
       slot = held else store.take_slot(edit room)
-      _ = target.add_tile(edit disk, edit room, new_first + number * new_step, slot)
+      target.add_tile(edit disk, edit room, new_first + number * new_step, slot)
       pairs.push(Pair { number: u32(number), slot })
       writes += 1
     } else if held is some(slot) {
       emptied.push(slot)
       pairs.push(Pair { number: u32(number), slot })
     }
+
+    proof changes_add_up(
+      store,
+      earlier_store,
+      old store,
+      room.home(),
+      was.room.home(),
+      (old room).home(),
+    )
+    proof moving_steps(moving, Midway { source: self, target, room, pairs, emptied }, was, number)
   }
 
   // These still have cells until the exchange, so this patch mustn't take them for zeros.
-  for slot in emptied { room.give_back(slot) }
+  spec (full, moved) = (room, self)
+  proof emptied_slots_are_held(moving, room, pairs, emptied)
+  for _n, slot in emptied {
+    invariant room.home() == full.home() and room.is_valid()
+    invariant every other: Int {
+      room.holds(other) == (full.holds(other) and not emptied[.._n].any(given => given == other))
+    }
+
+    room.give_back(slot)
+  }
+
+  proof moving_ends(moving, room, full, pairs, emptied)
   @tile_count -= reads
+  proof counter_doesnt_matter(moving, self, moved, target, pairs, count)
   disk.count(reads, writes)
   pairs
 }
@@ -265,6 +668,9 @@ inline fn numbering(shape: Shape, tiles: Area) -> (Size, Line) {
 
 // Gives every block back to the disk.
 pub fn Layout.release(self, edit disk: Disk, room: Room) {
+  claim disk.blocks_in_use() == (old disk).blocks_in_use() - @count_tiles()
+  claim disk.reads == old disk.reads and disk.writes == old disk.writes
+
   for held in @slots {
     if held is some(slot) { disk.release(room.block(slot)) }
   }
@@ -276,18 +682,11 @@ inline fn Layout.slot_at(self, row: Size, column: Size) -> Slot? {
 }
 
 // Gives the tile with this number a block, whose bytes are in this slot.
-inline fn Layout.add_tile(
-  edit self,
-  edit disk: Disk,
-  edit room: Room,
-  tile: Size,
-  slot: Slot,
-) -> Slot {
+inline fn Layout.add_tile(edit self, edit disk: Disk, edit room: Room, tile: Size, slot: Slot) {
   room.assign(slot, disk.allocate())
   @slots[tile] = slot
   @tile_count += 1
   @slot_limit = max(@slot_limit, Int(slot) + 1)
-  slot
 }
 
 // The bytes in one row of a tile, and in all of it.

@@ -182,14 +182,8 @@ fn Region.move_patch(edit self, edit disk: Disk, edit store: Store, patch: Area)
   if not leaving.layout.has_tiles_in(patch) { return }
 
   (shape, before) = (@layout.shape, disk.transfers())
-  pairs = leaving.layout.move_patch(
-    edit @layout,
-    edit disk,
-    edit store,
-    edit @room,
-    patch,
-    (row, column) => @footprint.has(shape, row, column),
-  )
+  pairs =
+    leaving.layout.move_patch(edit @layout, edit disk, edit store, edit @room, patch, @footprint)
   store.reshape(edit @room, patch, pairs, leaving.layout.shape, shape)
   @reshape_transfers += disk.transfers() - before
   if leaving.layout.is_empty() { @leaving = none }

@@ -40,6 +40,16 @@ pub spec fn Room.holds(self, slot: Int) -> Bool {
   0 <= slot < @blocks.size and not @spare.any(spare => spare == slot)
 }
 
+pub proof fn held_slot_is_in_room(room: Room, slot: Int) {
+  about room.holds(slot)
+
+  require room.holds(slot)
+
+  claim 0 <= slot < room.size()
+
+  unfold room.holds(slot)
+}
+
 pub spec fn Room.size(self) -> Int { @blocks.size }
 
 // No slot is spare twice over.
@@ -82,6 +92,34 @@ pub spec fn Home.is_apart(self, other: Home, tile_size: Int) -> Bool {
 // What a room has in each slot, as it will be once the waiting moves have been made. For a slot
 // that one of them touches, `waiting` has the area that makes the store catch up.
 pub spec data View { tiles: List<List<u8>>, waiting: List<Area?> }
+
+// A slot that the room doesn't have yet counts as zeros.
+pub spec fn View.byte(self, slot: Int, at: Int) -> u8 {
+  opaque
+  tile = @tiles.get(slot) else return 0
+  tile.get(at) else 0
+}
+
+pub spec fn View.waits_for(self, slot: Int) -> Area? {
+  opaque
+  @waiting.get(slot) else none
+}
+
+// Whether no slot has begun to wait.
+pub spec fn View.waits_less(self, before: View) -> Bool {
+  every slot: Int {
+    @waits_for(slot) is none or @waits_for(slot) == before.waits_for(slot)
+  }
+}
+
+pub spec fn View.has_slot_of(self, other: View, slot: Int) -> Bool {
+  every at: Int { @byte(slot, at) == other.byte(slot, at) }
+}
+
+// Whether it has the same bytes, though it may have more slots of zeros.
+pub spec fn View.is_like(self, before: View) -> Bool {
+  @waits_less(before) and every slot: Int { @has_slot_of(before, slot) }
+}
 
 pub spec fn View.is_ready(self, slot: Int) -> Bool { @waiting.get(slot) is some(none) }
 
@@ -334,6 +372,10 @@ pub inline fn Store.take_slot(edit self, edit room: Room) -> Slot {
     result == was.slots
       and room.size() == was.slots + 1
       and @view(room.home()).follows(before.with_zeros(@tile_size))
+  }
+
+  claim @view(room.home()).is_like(before) by {
+    following_is_alike(@view(room.home()), before, @tile_size)
   }
 
   proof doing_nothing_keeps_all(self)

@@ -628,3 +628,32 @@ pub proof fn cell_is_exchanged(
     piece_is_exchanged(pairs, current, target, cell_size, n, j, down, along)
   }
 }
+
+pub proof fn pair_has_its_slot(pairs: [Pair], count: Int) {
+  require are_in_order(pairs, count)
+  claim every pair in pairs { slot_for(pairs, pair.number) == pair.slot } by {
+    unfold slot_for(pairs, pair.number)
+  }
+
+  claim every number in 0..count {
+    if slot_for(pairs, number) is some(slot) {
+      any pair in pairs { pair.number == number and pair.slot == slot }
+    }
+  } by {
+    unfold slot_for(pairs, number)
+  }
+}
+
+pub proof fn one_more_pair(pairs: [Pair], longer: [Pair], count: Int) {
+  require are_in_order(pairs, count),
+    longer.size == pairs.size + 1,
+    longer[..pairs.size] == pairs,
+    longer[pairs.size].number == count
+  claim slot_for(longer, count) == longer[pairs.size].slot
+  claim every number in 0..count { slot_for(longer, number) == slot_for(pairs, number) } by {
+    unfold slot_for(longer, number)
+    unfold slot_for(pairs, number)
+  }
+
+  unfold slot_for(longer, count)
+}

@@ -951,3 +951,71 @@ proof fn move_is_queued(
     prove has_slot(move.pairs, slot) or before.waits(was, slot)
   }
 }
+
+pub proof fn following_is_alike(view: View, before: View, tile_size: Int) {
+  require tile_size > 0, view.follows(before) or view.follows(before.with_zeros(tile_size))
+  claim view.is_like(before)
+
+  prove every slot: Int {
+    view.waits_for(slot) is none or view.waits_for(slot) == before.waits_for(slot)
+  } by {
+    unfold view.waits_for(slot)
+    unfold before.waits_for(slot)
+  }
+
+  prove every slot: Int {
+    every at: Int { view.byte(slot, at) == before.byte(slot, at) }
+  } by {
+    unfold view.byte(slot, at)
+    unfold before.byte(slot, at)
+  }
+}
+
+pub proof fn ready_byte_is_there(store: Store, home: Home, slot: Int, at: Int) {
+  require store.has(home),
+    0 <= slot < home.slots,
+    store.view(home).waits_for(slot) is none,
+    0 <= at < store.tile_size
+  claim store.bytes_now(home).get(slot * store.tile_size + at) == store.view(home).byte(slot, at)
+
+  unfold store.view(home).waits_for(slot)
+  unfold store.view(home).byte(slot, at)
+  ready_slot_has_its_bytes(store, home, slot, at)
+}
+
+pub proof fn only_that_slot_changes(store: Store, before: Store, home: Home, slot: Int) {
+  spec (size, now, was) = (store.tile_size, store.bytes_now(home), before.bytes_now(home))
+  spec (view, earlier) = (store.view(home), before.view(home))
+
+  require before.has(home), 0 <= slot < home.slots, earlier.waits_for(slot) is none
+  require store.differs_only_in(before, home), store.has_slab_size_of(before, home)
+  require now.size == was.size,
+    every at in 0..now.size { now[at] == was[at] or slot * size <= at < slot * size + size }
+
+  claim store.keeps_others(before, home, home) and view.waits_less(earlier)
+  claim every other: Int { other == slot or view.has_slot_of(earlier, other) }
+
+  unfold earlier.waits_for(slot)
+  slot_is_written(store, before, home, slot)
+  prove every other: Int { view.waits_for(other) == earlier.waits_for(other) } by {
+    unfold view.waits_for(other)
+    unfold earlier.waits_for(other)
+  }
+
+  prove every other: Int {
+    every at: Int {
+      other == slot or view.byte(other, at) == earlier.byte(other, at)
+    }
+  } by {
+    unfold view.byte(other, at)
+    unfold earlier.byte(other, at)
+  }
+}
+
+pub proof fn doing_nothing_keeps_others(store: Store, home: Home) {
+  require store.has(home)
+  claim store.keeps_others(store, home, home)
+
+  doing_nothing_keeps_all(store)
+  all_includes_others(store, store, home)
+}

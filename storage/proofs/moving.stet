@@ -1,0 +1,231 @@
+// Why moving a patch gives each of its written tiles a slot of its own, and counts each transfer.
+part of layout
+
+// The code finds a patch's tiles in one row or one column of the coarser grid.
+proof fn patch_is_numbered(patch: Patch, shape: Shape) {
+  spec (area, tiles) = (patch.area, shape.touching(patch.area))
+
+  require patch.has_shape(shape)
+
+  claim shape.has_area(area)
+    and shape.has_tiles(tiles)
+    and tiles.height() * tiles.width() == patch.count()
+  claim if shape.width() == area.width() {
+    tiles.width() == 1 and tiles.height() == patch.count()
+  } else {
+    tiles.height() == 1 and tiles.width() == patch.count() > 1
+  }
+
+  claim tiles.top == area.top / shape.height() and tiles.left == area.left / shape.width()
+
+  spec (height, width) = (shape.height(), shape.width())
+  spec (down, across) = if width == area.width() { (patch.count(), 1) } else { (1, patch.count()) }
+  patch_is_whole_tiles(patch, shape)
+  geometry.shifts_round(shape, area.top, area.left, area.bottom, area.right)
+  prove area.height() == down * height and area.width() == across * width
+  division_is_unique(area.bottom + height - 1, height, area.top / height + down, height - 1)
+  division_is_unique(area.right + width - 1, width, area.left / width + across, width - 1)
+  prove tiles.height() == down and tiles.width() == across
+}
+
+proof fn tile_is_numbered(patch: Patch, shape: Shape, n: Int) {
+  spec (tiles, tile) = (shape.touching(patch.area), patch.tile(shape, n))
+  spec (row, column) =
+    (tiles.top + n * Int(tiles.width() == 1), tiles.left + n * Int(tiles.width() > 1))
+
+  require patch.has_shape(shape), 0 <= n < patch.count()
+
+  claim 0 <= tile < shape.side() and 0 <= row < shape.width() and 0 <= column < shape.height()
+  claim tile == shape.tile_at(row, column)
+  claim tile == numbering(shape, tiles).0 + n * numbering(shape, tiles).1
+
+  patch_is_numbered(patch, shape)
+  nth_tile_is_in_patch(patch, shape, n)
+  geometry.tile_has_its_number(shape, tiles.top, tiles.left)
+  unfold patch.tile(shape, n)
+  unfold shape.tile_of(patch.area.top, patch.area.left)
+  cases tiles.width() == 1
+}
+
+// How many of the patch's first old tiles have slots.
+spec fn Moving.count_old(self, count: Int) -> Int {
+  range_list(0, count).count(n => @source.has(@patch().tile(@source.shape, n)))
+}
+
+// Until the end, the room holds every pair's slot, and `emptied` lists those with no new tile.
+spec fn Moving.has_taken(self, room: Room, pairs: [Pair], emptied: [Slot]) -> Bool {
+  room.is_valid()
+    and (every slot: Int {
+      room.holds(slot) == (@room.holds(slot) or has_slot(pairs, slot))
+    })
+    and (every pair in pairs { emptied.has(pair.slot) == (not @keeps(pair.number)) })
+    and (every slot in emptied { has_slot(pairs, slot) })
+    and every j in 0..emptied.size {
+      every i in 0..j { emptied[i] != emptied[j] }
+    }
+}
+
+spec data Midway {
+  source: Layout,
+  target: Layout,
+  room: Room,
+  pairs: List<Pair>,
+  emptied: List<Slot>,
+}
+
+// The tiles that a patch reaches are its numbered ones.
+pub proof fn patch_has_its_tiles(patch: Patch, shape: Shape) {
+  require patch.has_shape(shape)
+  claim every tile in 0..shape.side() {
+    if shape.reaches(patch.area, tile) {
+      0 <= patch.number(shape, tile) < patch.count()
+        and patch.tile(shape, patch.number(shape, tile)) == tile
+    }
+  } by {
+    reached_tile_is_in_patch(patch, shape, tile)
+  }
+}
+
+proof fn moving_starts(moving: Moving) {
+  require moving.can_start()
+  claim moving.has_moved(moving.source, moving.target, [], 0)
+
+  patch_has_its_tiles(moving.patch(), moving.source.shape)
+  patch_has_its_tiles(moving.patch(), moving.target.shape)
+  unfold moving.has_moved(moving.source, moving.target, [], 0)
+}
+
+proof fn tiles_are_as_they_were(
+  moving: Moving,
+  source: Layout,
+  target: Layout,
+  pairs: [Pair],
+  n: Int,
+) {
+  spec (from, to) =
+    (moving.patch().tile(moving.source.shape, n), moving.patch().tile(moving.target.shape, n))
+
+  require moving.can_start(),
+    moving.has_moved(source, target, pairs, n),
+    0 <= n < moving.patch().count()
+
+  claim source.slot(from) == moving.source.slot(from) and not target.has(to)
+  claim source.has_shape_of(moving.source)
+    and target.has_shape_of(moving.target)
+    and are_in_order(pairs, n)
+  claim if source.slot(from) is some(slot) { moving.room.holds(slot) and not has_slot(pairs, slot) }
+
+  unfold moving.has_moved(source, target, pairs, n)
+  nth_tile_is_in_patch(moving.patch(), moving.source.shape, n)
+  nth_tile_is_in_patch(moving.patch(), moving.target.shape, n)
+  pair_has_its_slot(pairs, n)
+  if source.slot(from) is some(slot) {
+    prove every pair in pairs { pair.slot != slot } by {
+      nth_tile_is_in_patch(moving.patch(), moving.source.shape, pair.number)
+    }
+  }
+}
+
+// What one pass of `move_patch` does.
+spec fn Midway.follows(self, was: Midway, moving: Moving, n: Int) -> Bool {
+  (from, to) =
+    (moving.patch().tile(moving.source.shape, n), moving.patch().tile(moving.target.shape, n))
+  held = was.source.slot(from)
+  if not (0 <= from < was.source.slots.size and 0 <= to < was.target.slots.size) { return false }
+  if @source.shape != was.source.shape
+      or @target.shape != was.target.shape
+      or @source.slots != was.source.slots.with_item_at(from, none) {
+    return false
+  }
+
+  if held is none and not moving.keeps(n) { return self == Midway { ..was, source: @source } }
+  pair = @pairs.last() else return false
+  @pairs == was.pairs + [pair]
+    and pair.number == n
+    and @room.is_valid()
+    and (if held is some(slot) { pair.slot == slot } else { not was.room.holds(pair.slot) })
+    and (every slot: Int {
+      @room.holds(slot) == (was.room.holds(slot) or (held is none and slot == pair.slot))
+    })
+    and if moving.keeps(n) {
+      @target.slots == was.target.slots.with_item_at(to, some(pair.slot))
+        and @emptied == was.emptied
+    } else {
+      @target == was.target and @emptied == was.emptied + [pair.slot]
+    }
+}
+
+proof fn moving_steps(moving: Moving, now: Midway, was: Midway, n: Int) {
+  require moving.can_start(), 0 <= n < moving.patch().count(), now.follows(was, moving, n)
+  require moving.has_moved(was.source, was.target, was.pairs, n),
+    moving.has_taken(was.room, was.pairs, was.emptied)
+  claim moving.has_moved(now.source, now.target, now.pairs, n + 1)
+  claim moving.has_taken(now.room, now.pairs, now.emptied)
+
+  spec (patch, current, shape) = (moving.patch(), moving.source.shape, moving.target.shape)
+  spec (from, to) = (patch.tile(current, n), patch.tile(shape, n))
+  tiles_are_as_they_were(moving, was.source, was.target, was.pairs, n)
+  if was.source.has(from) or moving.keeps(n) {
+    spec pair = now.pairs[now.pairs.size - 1]
+    one_more_pair(was.pairs, now.pairs, n)
+    prove not has_slot(was.pairs, pair.slot) and not was.emptied.has(pair.slot)
+    prove every slot: Int {
+      has_slot(now.pairs, slot) == (has_slot(was.pairs, slot) or slot == pair.slot)
+    }
+
+    prove are_in_order(now.pairs, n + 1)
+    prove moving.has_taken(now.room, now.pairs, now.emptied)
+  } else {
+    prove slot_for(now.pairs, n) is none by { unfold slot_for(now.pairs, n) }
+  }
+
+  prove every k in 0..n { slot_for(now.pairs, k) == slot_for(was.pairs, k) }
+  prove every tile in 0..current.side() {
+    now.source.slot(tile) == if tile == from { none } else { was.source.slot(tile) }
+  }
+
+  prove every tile in 0..shape.side() {
+    now.target.slot(tile)
+      == if tile == to and moving.keeps(n) { slot_for(now.pairs, n) } else { was.target.slot(tile) }
+  }
+
+  nth_tile_is_in_patch(patch, current, n)
+  nth_tile_is_in_patch(patch, shape, n)
+  patch_has_its_tiles(patch, current)
+  patch_has_its_tiles(patch, shape)
+  unfold moving.has_moved(was.source, was.target, was.pairs, n)
+  unfold moving.has_moved(now.source, now.target, now.pairs, n + 1)
+}
+
+proof fn emptied_slots_are_held(moving: Moving, room: Room, pairs: [Pair], emptied: [Slot]) {
+  require moving.has_taken(room, pairs, emptied)
+  claim every slot in emptied { room.holds(slot) }
+}
+
+proof fn moving_ends(moving: Moving, room: Room, full: Room, pairs: [Pair], emptied: [Slot]) {
+  require moving.has_taken(full, pairs, emptied), room.is_valid(), room.size() == full.size()
+  require every slot: Int {
+    room.holds(slot) == (full.holds(slot) and not emptied.any(given => given == slot))
+  }
+
+  claim moving.has_slots(room, pairs)
+
+  prove every pair in pairs { full.holds(pair.slot) }
+}
+
+proof fn counter_doesnt_matter(
+  moving: Moving,
+  source: Layout,
+  moved: Layout,
+  target: Layout,
+  pairs: [Pair],
+  count: Int,
+) {
+  require moving.has_moved(moved, target, pairs, count),
+    source.shape == moved.shape,
+    source.slots == moved.slots
+  claim moving.has_moved(source, target, pairs, count)
+
+  unfold moving.has_moved(moved, target, pairs, count)
+  unfold moving.has_moved(source, target, pairs, count)
+}
