@@ -39,6 +39,12 @@ pub spec fn Pitch.holds(self, height: Int, width: Int, at: Int) -> Bool {
   at >= 0 and @row_at(at) < height and @column_at(at) < width
 }
 
+pub spec fn Pitch.has_zeros(self, bytes: [u8], area: Area) -> Bool {
+  every at in 0..bytes.size {
+    bytes[at] == 0 or not @holds(area.height(), area.width(), at)
+  }
+}
+
 // Whether a row has room for this many cells.
 pub spec fn Pitch.fits(self, width: Int) -> Bool {
   opaque

@@ -20,6 +20,9 @@ pub fn Disk.new(block_size: BlockSize) -> Disk { Disk { block_size } }
 
 pub fn Disk.transfers(self) -> Int { @reads + @writes }
 
+// The same for claims, where it can't overflow.
+pub spec fn Disk.transfers_made(self) -> Int { @reads + @writes }
+
 pub fn Disk.blocks_in_use(self) -> Int { @size - @free.size }
 
 // Returns a block that isn't in use.

@@ -62,3 +62,18 @@ pub spec fn Patch.mirror(self, row: Int, column: Int) -> (Int, Int) {
   shift = @number_at(@tall(), row, column) - @number_at(@flat(), row, column)
   (row + shift * @flat().height(), column - shift * @tall().width())
 }
+
+// The patch that a cell of a region is in.
+pub spec fn patch_around(current: Shape, target: Shape, row: Int, column: Int) -> Patch {
+  opaque
+  (height, width) = (taller(current, target).height(), flatter(current, target).width())
+  (top, left) = (row / height * height, column / width * width)
+  is_area = 0 <= top and top + height <= 1 << 20 and 0 <= left and left + width <= 1 << 20
+  area = if is_area {
+    Area { top, left, bottom: top + height, right: left + width }
+  } else {
+    Area { top: 0, left: 0, bottom: 1, right: 1 }
+  }
+
+  Patch { area, current, target }
+}

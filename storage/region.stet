@@ -9,8 +9,21 @@ import ./disk { Block, Disk }
 import ./footprint { Access, Footprint }
 import ./geometry { Area, Shape, ShapeRange, patch_shape }
 import ./layout { Layout }
-import ./ledger { Ledger }
-import ./store { Room, Store }
+import ./ledger { Ledger, Request }
+import ./patch { Patch, patch_is_valid, patch_is_whole_tiles }
+import ./prices { blocks_for, cost_for }
+import ./store {
+  Home, Room, Store, all_includes_others, changes_add_up, doing_nothing_keeps_others,
+}
+import ./tiling {
+  PatchMove, Tiling, area_is_read, blocks_in, cell_is_moved, column_is_in_one_tile,
+  kept_tiling_has_same_cells, like_view_has_same_cells, new_tiling_is_zeros, patch_can_move,
+  reshape_begins, reshape_ends, settled_tiling_has_written_tiles, step_has_its_pairs,
+  step_keeps_cells, step_keeps_it_valid, valid_tiling_has_its_layouts, write_can_start,
+  write_changes_its_cells, write_keeps_it_valid,
+}
+
+part proofs/region
 
 pub type Region {
   room: Room,
@@ -22,12 +35,101 @@ pub type Region {
   pub readonly reshapes: Int = 0,
   pub readonly reshape_transfers: Int = 0,
 }
+  // Nothing but `adapt` changes a region's shape, and it has to have the ledger's leave.
+  claim every pub method except [adapt] {
+    @reshapes == old @reshapes and @shape() == (old self).shape()
+  }
 
 // The layout that's being emptied, which always has a tile left. Patches are numbered row by row,
 // and those before `next_patch` have been moved.
 data Leaving { layout: Layout, next_patch: Size = 0 }
 
+pub spec fn Region.shape(self) -> Shape { @layout.shape }
+pub spec fn Region.home(self) -> Home { @room.home() }
+pub spec fn Region.history(self) -> [Request] { @ledger.history }
+
+pub spec fn Region.tiling(self) -> Tiling {
+  Tiling { room: @room, layout: @layout, leaving: @leaving?.layout, written: @footprint.written }
+}
+
+pub spec fn Region.is_in(self, store: Store) -> Bool {
+  @tiling().is_in(store) and @footprint.is_valid_for(@shape()) and @ledger.is_true_for(@shape())
+}
+
+// What all its reshapes will have cost, once the one that's under way has ended.
+pub spec fn Region.committed(self) -> Int { @reshape_transfers + @tiling().unmoved() }
+
+// The transfers that a request has to make, apart from reshaping.
+pub spec fn Region.cost(self, access: Access, area: Area) -> Int {
+  if access is :read {
+    @tiling().blocks_in(area)
+  } else {
+    cost_for(@footprint.written, @shape(), :write, area)
+  }
+}
+
+// Whether the ledger has gained just this request, or none if it came midway through a reshape.
+pub spec fn Region.has_recorded(self, before: Region, access: Access, area: Area) -> Bool {
+  request = Request { access, area, written: before.footprint.written }
+  if before.is_reshaping() {
+    @history() == before.history()
+  } else {
+    @history() == before.history() + [request] or @history() == [request]
+  }
+}
+
+// A region, and the disk and the store that it uses.
+pub spec data Setting { region: Region, disk: Disk, store: Store }
+
+// Whether the region is sound and the others in its store are as they were, and the disk has
+// counted its blocks, its reshaping and `cost` other transfers.
+pub spec fn Setting.accounts_for(self, before: Setting, cost: Int) -> Bool {
+  (region, was) = (@region, before.region)
+  region.is_in(@store)
+    and region.shape().has_side_of(was.shape())
+    and @store.keeps_others(before.store, was.home(), region.home())
+    and @disk.transfers_made() - before.disk.transfers_made()
+      == cost + region.reshape_transfers - was.reshape_transfers
+    and @disk.blocks_in_use() - before.disk.blocks_in_use()
+      == region.tiling().blocks() - was.tiling().blocks()
+}
+
+// Whether it has done nothing but reshape, so that every cell is as it was.
+pub spec fn Setting.follows(self, before: Setting) -> Bool {
+  opaque
+  (now, was) = (@region.tiling(), before.region.tiling())
+  @accounts_for(before, 0)
+    and now.written == was.written
+    and now.has_cells_of(
+      @store.view(@region.home()),
+      was,
+      before.store.view(before.region.home()),
+      @store.cell_size,
+    )
+}
+
+// The same, with no new reshape begun.
+pub spec fn Setting.continues(self, before: Setting) -> Bool {
+  (region, was) = (@region, before.region)
+  @follows(before)
+    and region.shape() == was.shape()
+    and region.reshapes == was.reshapes
+    and region.ledger == was.ledger
+    and region.committed() == was.committed()
+}
+
 pub fn Region.new(shape: Shape, take room: Room) -> Region {
+  proved require room.is_valid(), room.size() == 0
+  claim result.shape() == shape
+    and result.home() == room.home()
+    and result.reshapes == result.reshape_transfers == 0
+  claim result.tiling().written == [] and result.tiling().blocks() == 0 and shape.has_side_of(shape)
+  claim every store: Store {
+    if store.has(room.home()) and store.suits(shape) { result.is_in(store) }
+  } by {
+    new_tiling_is_zeros(result.tiling(), store.view(room.home()), store.cell_size)
+  }
+
   Region {
     room,
     layout: Layout.new(shape),
@@ -47,10 +149,21 @@ pub fn Region.tile_at(self, row: Size, column: Size) -> (Area, Block)? {
 // Makes sure that the store has this area's bytes where the layouts say. A small area's are also
 // sent for, so that they arrive while the request is being recorded.
 pub inline fn Region.prepare_read(self, edit store: Store, area: Area, pitch: Pitch) {
+  proved require @is_in(store), @shape().has_area(area)
+  claim store.keeps_all(old store) and store.view(@home()).is_ready_for(area)
+
   store.catch_up_for(@room, area)
   if area.height() <= 16 and area.width() <= 16 {
     @layout.prefetch(store.bytes(@room), area, pitch)
   }
+}
+
+pub spec fn Region.can_read(self, store: Store, area: Area, pitch: Pitch) -> Bool {
+  @is_in(store)
+    and store.view(@home()).is_ready_for(area)
+    and @shape().has_area(area)
+    and pitch.cell_size == store.cell_size
+    and pitch.fits(area.width())
 }
 
 // Copies out an area that has been prepared, and returns how many blocks it read. It changes
@@ -64,14 +177,22 @@ pub inline fn Region.read(
   contents: Contents,
 ) -> Size {
   require out.size >= pitch.span(area)
+  proved require @can_read(store, area, pitch), contents is :anything or pitch.has_zeros(out, area)
+  claim @tiling().is_read(store.view(@home()), area, out, old out, pitch)
+  claim result == @cost(:read, area) by { unfold @tiling().blocks_in(area) }
 
+  proof valid_tiling_has_its_layouts(@tiling())
   if contents is :anything and not @footprint.surely_covers(area) {
     clear_cells(edit out, pitch, area)
   }
 
+  spec cleared = out
   bytes = store.bytes(@room)
+  prove bytes == store.bytes_now(@home())
   var reads = @layout.read(bytes, area, edit out, pitch)
+  spec midway = out
   if @leaving is some(leaving) { reads += leaving.layout.read(bytes, area, edit out, pitch) }
+  proof area_is_read(@tiling(), store, area, out, midway, cleared, old out, pitch)
   reads
 }
 
@@ -83,10 +204,17 @@ pub inline fn Region.append_column(
   edit cells: List<u8>,
   pitch: Pitch,
 ) -> Size {
+  spec end = old cells.size
   require area.width() == 1
+  proved require @can_read(store, area, pitch), pitch.row_size == pitch.cell_size
+  claim cells.size == end + area.height() * pitch.cell_size and cells[..end] == old cells
+  claim @tiling().is_read(store.view(@home()), area, cells[end..], cells[end..], pitch)
+  claim result == @cost(:read, area)
 
   (start, size) = (cells.size, area.height() * pitch.cell_size)
   if @layout.shape.width() == 1 and @layout.tile_at(area.top, area.left) is some((_, slot)) {
+    proof column_is_in_one_tile(@tiling(), store, area, slot, pitch)
+    prove store.bytes(@room) == store.bytes_now(@home())
     cells.extend(store.bytes(@room)[slot * store.tile_size + area.top * pitch.cell_size..][..size])
     return 1
   }
@@ -103,22 +231,107 @@ pub inline fn Region.write(
   cells: [u8],
   pitch: Pitch,
 ) {
+  spec before = Setting { region: old self, disk: old disk, store: old store }
   require cells.size >= pitch.span(area)
+  proved require @is_in(store),
+    @shape().has_area(area),
+    pitch.cell_size == store.cell_size,
+    pitch.fits(area.width())
+  claim Setting { region: self, disk, store }.accounts_for(before, (old self).cost(:write, area))
+  claim @tiling().has_written(
+    store.view(@home()),
+    (old self).tiling(),
+    (old store).view((old self).home()),
+    area,
+    cells,
+    pitch,
+  )
+  claim @tiling().written == (old self).tiling().written + [area]
+  claim @has_recorded(old self, :write, area) and @committed() == (old self).committed()
 
   @record(:write, area)
-  if @patch_shape() is some(shape) {
-    patches = shape.touching(area)
-    for row in patches.top..patches.bottom {
-      for column in patches.left..patches.right {
-        @move_patch(edit disk, edit store, shape.cells_at(row, column))
-      }
-    }
-  }
+  spec recorded = Setting { region: self, disk, store }
+  if @is_reshaping() { @move_patches_in(edit disk, edit store, area) }
+  proof if not recorded.region.is_reshaping() { doing_nothing_follows(recorded) }
+  spec moved = Setting { region: self, disk, store }
+  proof unfold moved.follows(recorded)
+  prove @tiling().is_clear_for(area)
 
   // A new tile may be given a slot that a move elsewhere in the room has yet to empty.
   store.catch_up_for(@room, if @footprint.surely_covers(area) { area } else { none })
+  spec (ready, tiling, view) = (store, @tiling(), store.view(@home()))
+  proof all_includes_others(store, moved.store, @home())
+  proof kept_tiling_has_same_cells(tiling, store, moved.store)
+  proof write_can_start(tiling, view, area, cells, pitch)
   @layout.write(edit disk, edit store, edit @room, area, cells, pitch)
   @footprint.mark(area)
+  proof {
+    write_keeps_it_valid(
+      @tiling(),
+      store.view(@home()),
+      tiling,
+      tiling.writing(view, area, cells, pitch),
+    )
+    write_changes_its_cells(
+      @tiling(),
+      store.view(@home()),
+      tiling,
+      tiling.writing(view, area, cells, pitch),
+    )
+    changes_add_up(store, ready, moved.store, @home(), moved.region.home(), moved.region.home())
+    changes_add_up(
+      store,
+      moved.store,
+      old store,
+      @home(),
+      moved.region.home(),
+      before.region.home(),
+    )
+    unfold cost_for(tiling.written, @shape(), :write, area)
+  }
+}
+
+fn Region.move_patches_in(edit self, edit disk: Disk, edit store: Store, area: Area) {
+  spec before = Setting { region: old self, disk: old disk, store: old store }
+  proved require @is_in(store), @shape().has_area(area)
+  claim Setting { region: self, disk, store }.continues(before) and @tiling().is_clear_for(area)
+
+  proof doing_nothing_follows(before)
+  shape = @patch_shape() else return
+  spec current = @leaving?.layout.shape else @shape()
+  proof valid_tiling_has_its_layouts(@tiling())
+  patches = shape.touching(area)
+  for row in patches.top..patches.bottom {
+    invariant Setting { region: self, disk, store }.continues(before) and @is_leaving(current)
+    invariant has_left(@tiling(), shape, patches, row, patches.left)
+
+    for column in patches.left..patches.right {
+      invariant Setting { region: self, disk, store }.continues(before) and @is_leaving(current)
+      invariant has_left(@tiling(), shape, patches, row, column)
+
+      spec earlier = Setting { region: self, disk, store }
+      patch = shape.cells_at(row, column)
+      proof touched_patch_is_valid(
+        Patch { area: patch, current, target: @shape() },
+        area,
+        row,
+        column,
+      )
+      @move_patch(edit disk, edit store, patch)
+      proof steps_add_up(Setting { region: self, disk, store }, earlier, before)
+      proof one_more_has_left(
+        @tiling(),
+        earlier.region.tiling(),
+        shape,
+        patches,
+        row,
+        column,
+        patch,
+      )
+    }
+  }
+
+  proof touched_patches_have_left(@tiling(), current, area)
 }
 
 // If this is false, `adapt` would do nothing.
@@ -126,30 +339,80 @@ pub fn Region.may_adapt(self) -> Bool { @ledger.may_pay or @is_reshaping() }
 
 // Begins a reshape if the ledger justifies one, and takes the next step of one that's under way.
 pub fn Region.adapt(edit self, edit disk: Disk, edit store: Store, allowed: ShapeRange) {
+  spec before = Setting { region: old self, disk: old disk, store: old store }
+  spec written = (old self).tiling().written
+  proved require @is_in(store)
+  claim Setting { region: self, disk, store }.follows(before)
+
+  // A new reshape is paid for by requests that are then forgotten, and will cost just what was
+  // predicted.
+  claim Setting { region: self, disk, store }.continues(before)
+    or (not (old self).is_reshaping()
+      and @reshapes == old @reshapes + 1
+      and @history() == []
+      and (old @ledger).justifies(written, (old self).shape(), @shape())
+      and @committed()
+        == (old self).committed()
+          + blocks_for(written, (old self).shape())
+          + blocks_for(written, @shape()))
+
+  proof doing_nothing_follows(before)
   if not @is_reshaping() {
     @begin_reshape(@ledger.choose(@footprint, @layout.shape, allowed) else return)
+    proof beginning_follows(Setting { region: self, disk, store }, before)
   }
 
+  spec begun = Setting { region: self, disk, store }
   @advance(edit disk, edit store)
+  proof steps_add_up(Setting { region: self, disk, store }, begun, before)
 }
 
 pub fn Region.finish_reshaping(edit self, edit disk: Disk, edit store: Store) {
-  while @is_reshaping() { @advance(edit disk, edit store) }
+  spec before = Setting { region: old self, disk: old disk, store: old store }
+  proved require @is_in(store)
+  claim Setting { region: self, disk, store }.continues(before) and not @is_reshaping()
+
+  // So every reshape has cost just what was predicted.
+  claim @reshape_transfers == (old self).committed() by {
+    settled_tiling_has_written_tiles(@tiling())
+  }
+
+  proof doing_nothing_follows(before)
+  while @is_reshaping() {
+    invariant Setting { region: self, disk, store }.continues(before)
+
+    spec earlier = Setting { region: self, disk, store }
+    @advance(edit disk, edit store)
+    proof steps_add_up(Setting { region: self, disk, store }, earlier, before)
+  }
 }
 
 // Gives every block back to the disk.
 pub fn Region.release(self, edit disk: Disk) {
+  proved require @tiling().is_valid()
+  claim disk.blocks_in_use() == (old disk).blocks_in_use() - @tiling().blocks()
+  claim disk.transfers_made() == (old disk).transfers_made()
+
+  proof valid_tiling_has_its_layouts(@tiling())
   @layout.release(edit disk, @room)
   if @leaving is some(leaving) { leaving.layout.release(edit disk, @room) }
 }
 
 // A request that comes midway isn't recorded, since its cost is that of neither shape.
 pub inline fn Region.record(edit self, access: Access, area: Area) {
+  proved require @footprint.is_valid_for(@shape()),
+    @ledger.is_true_for(@shape()),
+    @shape().has_area(area)
+  claim @has_recorded(old self, access, area) and @ledger.is_true_for(@shape())
+  claim self == Region { ..old self, ledger: @ledger }
+
   if not @is_reshaping() { @ledger.record(@footprint, @layout.shape, access, area) }
 }
 
 fn Region.begin_reshape(edit self, shape: Shape) {
   require not @is_reshaping(), not @layout.is_empty()
+  proved require @ledger.justifies(@footprint.written, @shape(), shape)
+  claim @has_begun(old self) and @shape() == shape
 
   @ledger.adopt(shape)
   @leaving = Leaving { layout: replace(edit @layout, Layout.new(shape)) }
@@ -158,15 +421,29 @@ fn Region.begin_reshape(edit self, shape: Shape) {
 
 // Moves the next patch that has any tiles, if the region is being reshaped.
 fn Region.advance(edit self, edit disk: Disk, edit store: Store) {
+  spec before = Setting { region: old self, disk: old disk, store: old store }
+  proved require @is_in(store)
+  claim Setting { region: self, disk, store }.continues(before)
+
+  proof doing_nothing_follows(before)
+  proof valid_tiling_has_its_layouts(@tiling())
+  spec target = @shape()
   shape = @patch_shape() else return
   side = 1 << @layout.shape.side_bits()
   across = side / shape.width()
   edit leaving = @leaving else return
   for number in leaving.next_patch..across * (side / shape.height()) {
     patch = shape.cells_at(number / across, number % across)
+    proof numbered_patch_is_valid(
+      Patch { area: patch, current: leaving.layout.shape, target },
+      number,
+    )
     if leaving.layout.has_tiles_in(patch) {
       leaving.next_patch = number + 1
+      spec chosen = Setting { region: self, disk, store }
+      proof same_tiling_follows(chosen, before)
       @move_patch(edit disk, edit store, patch)
+      proof steps_add_up(Setting { region: self, disk, store }, chosen, before)
       return
     }
   }
@@ -178,13 +455,53 @@ fn Region.patch_shape(self) -> Shape? { patch_shape((try @leaving).layout.shape,
 
 // Moves a patch unless it has nothing to move, and ends the reshape if that was the last.
 fn Region.move_patch(edit self, edit disk: Disk, edit store: Store, patch: Area) {
+  spec was = Setting { region: old self, disk: old disk, store: old store }
+  proved require @is_in(store),
+    if @leaving is some(leaving) {
+      Patch { area: patch, current: leaving.layout.shape, target: @shape() }.is_valid()
+    }
+
+  claim Setting { region: self, disk, store }.continues(was)
+  claim @leaving is none or @leaving?.layout.shape == (old @leaving)?.layout.shape
+  claim has_left_patch(@tiling(), (old self).tiling(), patch)
+
+  proof doing_nothing_follows(was)
+  spec tiling = @tiling()
+  proof valid_tiling_has_its_layouts(tiling)
   edit leaving = @leaving else return
+  spec source = leaving.layout
+  proof patch_is_whole_tiles(
+    Patch { area: patch, current: source.shape, target: tiling.layout.shape },
+    source.shape,
+  )
   if not leaving.layout.has_tiles_in(patch) { return }
 
+  proof patch_can_move(tiling, source, patch)
   (shape, before) = (@layout.shape, disk.transfers())
   pairs =
     leaving.layout.move_patch(edit @layout, edit disk, edit store, edit @room, patch, @footprint)
+  spec (taken, moved) = (
+    store,
+    Tiling { room: @room, layout: @layout, leaving: leaving.layout, written: tiling.written },
+  )
+  spec step = PatchMove {
+    before: tiling,
+    leaving: source,
+    after: moved,
+    left: leaving.layout,
+    area: patch,
+    pairs,
+  }
+
+  proof step_has_its_pairs(step)
   store.reshape(edit @room, patch, pairs, leaving.layout.shape, shape)
+  spec queued = PatchMove { ..step, after: Tiling { ..moved, room: @room } }
+  proof patch_is_moved(queued, store, taken, old store, moved.room.home())
   @reshape_transfers += disk.transfers() - before
-  if leaving.layout.is_empty() { @leaving = none }
+  if leaving.layout.is_empty() {
+    @leaving = none
+    proof reshape_ends(@tiling(), queued.after, store.view(@home()), store.cell_size)
+  }
+
+  proof unfold Setting { region: self, disk, store }.follows(was)
 }

@@ -105,6 +105,13 @@ pub spec fn View.waits_for(self, slot: Int) -> Area? {
   @waiting.get(slot) else none
 }
 
+// Whether no slot is waiting for a move that may be in this area.
+pub spec fn View.is_ready_for(self, area: Area) -> Bool {
+  every slot: Int {
+    if @waits_for(slot) is some(queued) { not area.meets(queued) }
+  }
+}
+
 // Whether no slot has begun to wait.
 pub spec fn View.waits_less(self, before: View) -> Bool {
   every slot: Int {
@@ -325,6 +332,13 @@ pub inline fn Store.catch_up_for(edit self, room: Room, area: Area?) {
   }
 
   claim area is not none or @is_still(room.home())
+  claim if area is some(cells) {
+    @view(room.home()).is_ready_for(cells)
+  } else {
+    every slot: Int { @view(room.home()).waits_for(slot) is none }
+  } by {
+    waiting_slots_are_listed(@view(room.home()))
+  }
 
   proof doing_nothing_keeps_all(self)
   if @queued_in(room) is some(queued) and (area.map(cells => cells.meets(queued)) else true) {

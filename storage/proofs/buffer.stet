@@ -155,3 +155,38 @@ pub proof fn place_is_in_tile(shape: Shape, cell_size: CellSize, row: Int, colum
     byte,
   )
 }
+
+// And each place in a tile is that of a cell.
+pub proof fn place_has_a_cell(shape: Shape, cell_size: CellSize, tile: Int, at: Int) {
+  spec pitch = tile_pitch(shape, cell_size)
+  spec (row, column, byte) = (
+    shape.top_of(tile) + pitch.row_at(at),
+    shape.left_of(tile) + pitch.column_at(at),
+    pitch.byte_at(at),
+  )
+
+  require 0 <= tile < shape.side(), 0 <= at < cell_size * shape.side()
+
+  claim shape.has_cell(row, column)
+    and shape.tile_has(tile, row, column)
+    and shape.tile_of(row, column) == tile
+    and 0 <= byte < cell_size
+  claim place_in_tile(shape, cell_size, row, column, byte) == at
+
+  tile_has_its_cells(shape, cell_size, at)
+  byte_has_a_cell(pitch, at)
+  geometry.tile_is_in_region(shape, tile)
+  geometry.only_one_tile_has_a_cell(shape, tile, row, column)
+}
+
+// A buffer with nothing between its rows.
+pub proof fn packed_buffer_has_its_cells(pitch: Pitch, height: Int, width: Int, at: Int) {
+  require width > 0, pitch.row_size == width * pitch.cell_size
+  claim pitch.fits(width) and pitch.holds(height, width, at) == (0 <= at < height * pitch.row_size)
+
+  unfold pitch.fits(width)
+  if at >= 0 {
+    runs_are_cells(pitch, pitch, height, width, at)
+    quotient_bound(at, pitch.row_size, height)
+  }
+}

@@ -98,7 +98,7 @@ spec fn Share.is_at(self, shape: Shape, area: Area, pitch: Pitch, top: Int, left
 
 // Whether `out` has the cells of the tiles before `next` that have slots, and is otherwise as it
 // was.
-spec fn Layout.has_read(
+pub spec fn Layout.has_read(
   self,
   bytes: [u8],
   area: Area,
@@ -112,7 +112,7 @@ spec fn Layout.has_read(
     and every at in 0..out.size { @has_read_byte(bytes, area, out, before, pitch, next, at) }
 }
 
-spec fn Layout.has_read_byte(
+pub spec fn Layout.has_read_byte(
   self,
   bytes: [u8],
   area: Area,
@@ -253,4 +253,19 @@ proof fn read_steps(
   }
 
   unfold layout.has_read(bytes, area, out, first, pitch, next)
+}
+
+pub proof fn tiles_are_counted(layout: Layout) {
+  require layout.has_each_tile()
+  claim layout.count_tiles() == layout.shape.tiles().count(tile => layout.has(tile))
+  claim if layout.count_tiles() == 0 {
+    every tile: Int { not layout.has(tile) }
+  }
+
+  prove every n in 0..layout.slots.size + 1 {
+    layout.slots[..n].count(slot => slot is not none)
+      == range_list(0, n).count(tile => layout.has(tile))
+  }
+
+  count_range(layout.slots, slot => slot is not none)
 }

@@ -156,3 +156,84 @@ pub proof fn mirror_swaps_numbers(patch: Patch, row: Int, column: Int) {
   scaling_keeps_order(j, patch.number_at(flat, y, x), flat.height())
   scaling_keeps_order(i, patch.number_at(tall, y, x), tall.width())
 }
+
+// Each tile of one shape in a patch overlaps each tile of the other.
+pub proof fn tiles_of_a_patch_meet(patch: Patch, old_tile: Int, new_tile: Int) {
+  spec (current, target) = (patch.current, patch.target)
+  spec (row, column) = (
+    max(current.top_of(old_tile), target.top_of(new_tile)),
+    max(current.left_of(old_tile), target.left_of(new_tile)),
+  )
+
+  require patch.is_valid(), 0 <= old_tile < current.side(), 0 <= new_tile < target.side()
+  require current.reaches(patch.area, old_tile), target.reaches(patch.area, new_tile)
+
+  claim target.has_cell(row, column)
+    and current.tile_of(row, column) == old_tile
+    and target.tile_of(row, column) == new_tile
+
+  unfold patch.is_valid()
+  shapes_differ_by_count(current, target)
+  reached_tile_is_in_patch(patch, current, old_tile)
+  reached_tile_is_in_patch(patch, target, new_tile)
+  prove current.tile_has(old_tile, row, column) and target.tile_has(new_tile, row, column)
+  geometry.only_one_tile_has_a_cell(current, old_tile, row, column)
+  geometry.only_one_tile_has_a_cell(target, new_tile, row, column)
+}
+
+// Laid edge to edge, patches fill a region exactly.
+pub proof fn patch_is_valid(patch: Patch, row: Int, column: Int) {
+  spec (area, height, width) = (patch.area, patch.tall().height(), patch.flat().width())
+
+  require patch.current.has_side_of(patch.target), row >= 0, column >= 0
+  require area.top == row * height,
+    area.height() == height,
+    area.left == column * width,
+    area.width() == width
+  require area.top < patch.current.side(), area.left < patch.current.side()
+
+  claim patch.is_valid()
+
+  patch_fits_region(patch.current, patch.target, row, column)
+  index_splits(row, 0, height)
+  index_splits(column, 0, width)
+  unfold patch.is_valid()
+}
+
+proof fn patch_fits_region(current: Shape, target: Shape, row: Int, column: Int) {
+  spec (flat, tall, side) = (flatter(current, target), taller(current, target), current.side())
+
+  require current.has_side_of(target), row * tall.height() < side, column * flat.width() < side
+
+  claim row * tall.height() + tall.height() <= side
+    and column * flat.width() + flat.width() <= side
+    and side <= 1 << 20
+
+  geometry.side_is_area(flat)
+  geometry.side_is_area(tall)
+  scaling_keeps_order(row, tall.width(), tall.height())
+  scaling_keeps_order(column, flat.height(), flat.width())
+}
+
+pub proof fn patch_around_has_cell(current: Shape, target: Shape, row: Int, column: Int) {
+  spec (patch, height, width) = (
+    patch_around(current, target, row, column),
+    taller(current, target).height(),
+    flatter(current, target).width(),
+  )
+
+  require current.has_side_of(target), current.has_cell(row, column)
+
+  claim patch.current == current
+    and patch.target == target
+    and patch.is_valid()
+    and patch.area.has(row, column)
+  claim patch.area.top == row / height * height
+    and patch.area.left == column / width * width
+    and patch.area.height() == height
+    and patch.area.width() == width
+
+  patch_fits_region(current, target, row / height, column / width)
+  unfold patch_around(current, target, row, column)
+  patch_is_valid(patch, row / height, column / width)
+}

@@ -1019,3 +1019,12 @@ pub proof fn doing_nothing_keeps_others(store: Store, home: Home) {
   doing_nothing_keeps_all(store)
   all_includes_others(store, store, home)
 }
+
+pub proof fn waiting_slots_are_listed(view: View) {
+  claim every slot: Int {
+    view.waits_for(slot) is none
+      or (0 <= slot < view.waiting.size and view.waits_for(slot) == view.waiting[slot])
+  } by {
+    unfold view.waits_for(slot)
+  }
+}
