@@ -7,8 +7,11 @@
 pub module
 
 import ./storage/disk { Disk }
-import ./storage/grid { Extent, Grid }
+import ./storage/footprint { Access }
+import ./storage/grid { Extent, Grid, buffer_has_cell }
 import ./storage/store { PageSize, huge_page }
+
+part proofs/gridfs
 
 // From 1 byte to 1 MiB.
 pub type BlockSize = disk.BlockSize
@@ -54,8 +57,19 @@ Problem is Shown {
 const max_list_size = 1 << 48
 
 pub type FileSystem { disk: Disk, files: Map<Text, Grid>, page_size: PageSize = huge_page }
+  claim every _, file in @files { file.is_valid() }
+  // Every block that's in use is a tile's.
+  claim @disk.blocks_in_use() == @files.values().sum(file => file.blocks())
+
+// What one byte of a file's cell holds. It's none if the cell was never written, and then it reads
+// as zero. The claims below say that only `write` gives it a value, and that reads return it.
+pub spec fn FileSystem.byte(self, name: Str, row: Int, column: Int, byte: Int) -> u8? {
+  (try @files.get(name)).byte(row, column, byte)
+}
 
 pub fn FileSystem.new(block_size: BlockSize = 4096) -> FileSystem {
+  claim every name: Text { result.info(name) is none }
+
   FileSystem { disk: Disk.new(block_size), files: Map() }
 }
 
@@ -65,6 +79,17 @@ pub fn FileSystem.create(edit self, name: Str, height: Size, width: Size, cell_s
   claim succeeds == (not (old @files).has(name) and 1 <= cell_size <= old @disk.block_size)
   claim if fails { identical(self, old self) }
   claim @keeps_other_files(old self, name)
+
+  claim if succeeds { @info(name) == FileInfo { height, width, cell_size } }
+  claim if succeeds {
+    every row: Size {
+      every column: Size {
+        every byte: Size { @byte(name, row, column, byte) is none }
+      }
+    }
+  }
+
+  claim identical(@disk, old @disk)
 
   if @files.has(name) { fail :already_exists }
   if not 1 <= cell_size <= @disk.block_size { fail :bad_cell_size }
@@ -76,7 +101,7 @@ pub fn FileSystem.remove(edit self, name: Str) fails Problem {
   claim succeeds == (old @files).has(name)
   claim if fails { identical(self, old self) }
   claim @keeps_other_files(old self, name)
-  claim not @files.has(name)
+  claim not @files.has(name) and @disk.transfers_made() == (old @disk).transfers_made()
 
   file = @files.swap_remove(name) else fail :no_such_file
   file.release(edit @disk)
@@ -98,6 +123,8 @@ pub fn FileSystem.grow(edit self, name: Str, height: Size, width: Size) fails Pr
     @files.get(other) is some(after) and after.has_tiles_of(before)
   }
 
+  claim @keeps_cells(old self, name)
+
   edit file = @files.get(name) else fail :no_such_file
   if height < file.height or width < file.width { fail :would_shrink }
   file.grow(height, width)
@@ -108,9 +135,14 @@ pub fn FileSystem.write(edit self, name: Str, rect: Rect, cells: [u8]) fails Pro
   claim if fails { identical(self, old self) }
   claim @keeps_other_files(old self, name)
 
+  claim if succeeds {
+    @has_written(old self, name, rect, cells) and @has_served(old self, name, :write, rect)
+  }
+
   edit file = @files.get(name) else fail :no_such_file
   if buffer_size(file, rect) != cells.size { fail :wrong_buffer_size }
   if rect.extent() is some(extent) { file.write(edit @disk, extent, cells) }
+  proof rect_is_written(self, old self, name, rect, cells)
 }
 
 // Returns the last values written, with zeros elsewhere. Like a write, it may go on to reshape a
@@ -120,9 +152,18 @@ pub fn FileSystem.read(edit self, name: Str, rect: Rect) -> List<u8> fails Probl
   claim if fails { identical(self, old self) }
   claim @keeps_other_files(old self, name)
 
+  claim if succeeds {
+    (old self).has_cells(name, rect, result) and @has_served(old self, name, :read, rect)
+  }
+
+  claim @keeps_cells(old self, name)
+
   edit file = @files.get(name) else fail :no_such_file
   size = buffer_size(file, rect)
-  if rect.extent() is some(extent) { file.read_new(edit @disk, extent, size) } else { [] }
+  extent = rect.extent() else return []
+  cells = file.read_new(edit @disk, extent, size)
+  proof rect_is_read(old self, name, rect, cells)
+  cells
 }
 
 // The same as `read`, for a caller that reuses a buffer.
@@ -131,9 +172,17 @@ pub fn FileSystem.read_into(edit self, name: Str, rect: Rect, edit cells: [u8]) 
   claim if fails { identical(self, old self) and cells == old cells }
   claim @keeps_other_files(old self, name)
 
+  claim if succeeds {
+    (old self).has_cells(name, rect, cells) and @has_served(old self, name, :read, rect)
+  }
+
+  claim @keeps_cells(old self, name)
+
   edit file = @files.get(name) else fail :no_such_file
   if buffer_size(file, rect) != cells.size { fail :wrong_buffer_size }
-  if rect.extent() is some(extent) { file.read(edit @disk, extent, edit cells, :anything) }
+  extent = rect.extent() else return
+  file.read(edit @disk, extent, edit cells, :anything)
+  proof rect_is_read(old self, name, rect, cells)
 }
 
 // Completes a file's unfinished reshapes, for a caller that has time to spare. Otherwise, each one
@@ -142,6 +191,13 @@ pub fn FileSystem.finish_reshaping(edit self, name: Str) fails Problem {
   claim succeeds == (old @files).has(name)
   claim if fails { identical(self, old self) }
   claim @keeps_other_files(old self, name)
+
+  claim @keeps_cells(old self, name)
+  claim if @files.get(name) is some(file) and (old @files).get(name) is some(before) {
+    file.has_sizes_of(before)
+      and file.has_finished(before, file.count_regions())
+      and file.is_counted(@disk, before, old @disk, 0)
+  }
 
   edit file = @files.get(name) else fail :no_such_file
   file.finish_reshaping(edit @disk)
@@ -179,6 +235,8 @@ pub fn FileSystem.usage(self) -> Usage {
 
 // Checks that a rectangle is inside a file, and returns its size in bytes.
 fn buffer_size(file: Grid, rect: Rect) -> Size fails Problem {
+  claim if succeeds { result == rect.height * (rect.width * file.cell_size) }
+
   if rect.row + rect.height > file.height or rect.column + rect.width > file.width {
     fail :out_of_bounds
   }
@@ -208,4 +266,74 @@ spec fn FileSystem.keeps_other_files(self, before: FileSystem, name: Str) -> Boo
   every other: Text {
     other == name or identical(@files.get(other), before.files.get(other))
   }
+}
+
+// Where a rectangle's buffer has one byte of a cell.
+spec fn Rect.offset(self, cell_size: Int, row: Int, column: Int, byte: Int) -> Int {
+  ((row - @row) * @width + column - @column) * cell_size + byte
+}
+
+spec fn Rect.has(self, row: Int, column: Int) -> Bool {
+  @row <= row < @row + @height and @column <= column < @column + @width
+}
+
+// Whether a buffer has the last values that were written in a rectangle, with zeros elsewhere.
+spec fn FileSystem.has_cells(self, name: Str, rect: Rect, cells: [u8]) -> Bool {
+  file = @files.get(name) else return false
+  cells.size == rect.height * rect.width * file.cell_size and every row: Size {
+    every column: Size {
+      every byte in 0..file.cell_size {
+        if rect.has(row, column) {
+          cells.get(rect.offset(file.cell_size, row, column, byte))
+            == (@byte(name, row, column, byte) else 0)
+        }
+      }
+    }
+  }
+}
+
+// Whether a rectangle's cells have the bytes of a buffer, and the file's other cells are as they
+// were.
+spec fn FileSystem.has_written(
+  self,
+  before: FileSystem,
+  name: Str,
+  rect: Rect,
+  cells: [u8],
+) -> Bool {
+  file = @files.get(name) else return false
+  every row: Size {
+    every column: Size {
+      every byte in 0..file.cell_size {
+        @byte(name, row, column, byte)
+          == if rect.has(row, column) {
+            cells.get(rect.offset(file.cell_size, row, column, byte))
+          } else {
+            before.byte(name, row, column, byte)
+          }
+      }
+    }
+  }
+}
+
+spec fn FileSystem.keeps_cells(self, before: FileSystem, name: Str) -> Bool {
+  was = before.files.get(name) else return not @files.has(name)
+  @files.get(name) is some(file) and file.cell_size == was.cell_size and file.has_cells_of(was)
+}
+
+// Whether each region that a request reached has recorded it, and has begun a reshape only if
+// that's justified, and the disk has counted every transfer. A rectangle with no cells does
+// nothing.
+spec fn FileSystem.has_served(
+  self,
+  before: FileSystem,
+  name: Str,
+  access: Access,
+  rect: Rect,
+) -> Bool {
+  file = @files.get(name) else return false
+  was = before.files.get(name) else return false
+  extent = rect.extent() else return identical(self, before)
+  file.has_served(was, access, extent)
+    and file.is_counted(@disk, was, before.disk, was.cost(access, extent))
 }

@@ -2,9 +2,21 @@
 import parallel
 import ./buffer { Contents, Pitch, clear_cells }
 import ./disk { Block, Disk }
-import ./geometry { Area, Bits, CellSize, ShapeRange, shapes_for }
-import ./region { Region }
-import ./store { PageSize, Store }
+import ./footprint { Access }
+import ./geometry { Area, Bits, CellSize, Shape, ShapeRange, shapes_for }
+import ./prices { cost_for }
+import ./region {
+  Region, Setting, Standing, doing_nothing_follows, following_is_sound, request_is_served,
+}
+import ./store {
+  PageSize, Store, all_includes_others, caught_up_slots_are_ready, doing_nothing_keeps_all,
+  waiting_slots_are_listed,
+}
+import ./tiling {
+  kept_tiling_has_same_cells, unwritten_cell_is_zeros, valid_tiling_has_its_layouts,
+}
+
+part proofs/grid
 
 // A large read is cut into about this many jobs, which is enough to keep the cores evenly busy.
 const most_bands = 64
@@ -16,7 +28,7 @@ pub type Grid {
   side_bits: Bits,
   store: Store,
   // The key is a row and column of regions. A region is added when it's first written to.
-  regions: Map<(Size, Size), Region> = Map(),
+  regions: Map<(Int, Int), Region> = Map(),
 }
 
 // How many reshapes have begun, how many of those are still under way, and the transfers that
@@ -30,8 +42,110 @@ pub data Extent { top: Size, left: Size, bottom: Size, right: Size }
 pub fn Extent.height(self) -> Size { @bottom - @top }
 pub fn Extent.width(self) -> Size { @right - @left }
 
-// The part of a request that falls in one region.
-data Piece { key: (Size, Size), area: Area, offset: Size }
+pub spec fn Extent.has(self, row: Int, column: Int) -> Bool {
+  @top <= row < @bottom and @left <= column < @right
+}
+
+// How its buffer stores an extent. No buffer is as wide as the limit.
+pub spec fn Extent.pitch(self, cell_size: CellSize) -> Pitch {
+  Pitch { cell_size, row_size: min(@width() * cell_size, 1 << 56) }
+}
+
+pub spec fn Extent.has_size(self, cell_size: CellSize, size: Int) -> Bool {
+  size == @height() * (@width() * cell_size) and size <= 1 << 56
+}
+
+// The part of a request that falls in one region, where it starts in the request's buffer, and the
+// first cell of the part after it.
+data Piece { key: (Size, Size), area: Area, offset: Size, next: (Size, Size) }
+
+// Each region is sound, and has a room of its own in the store.
+pub spec fn Grid.is_valid(self) -> Bool { @parts().is_valid() and @store.cell_size == @cell_size }
+
+// What a byte of a cell holds, or none if the cell was never written.
+pub spec fn Grid.byte(self, row: Int, column: Int, byte: Int) -> u8? {
+  @parts().byte(row, column, byte)
+}
+
+pub spec fn Grid.has_cells_of(self, before: Grid) -> Bool {
+  every row: Size {
+    every column: Size {
+      every byte in 0..@cell_size { @byte(row, column, byte) == before.byte(row, column, byte) }
+    }
+  }
+}
+
+// Whether an extent's cells have the bytes of its buffer, and all the others are as they were.
+pub spec fn Grid.has_written(self, before: Grid, extent: Extent, cells: [u8]) -> Bool {
+  every row: Size {
+    every column: Size {
+      every byte in 0..@cell_size {
+        @byte(row, column, byte)
+          == if extent.has(row, column) {
+            cells.get(extent.pitch(@cell_size).offset(row - extent.top, column - extent.left, byte))
+          } else {
+            before.byte(row, column, byte)
+          }
+      }
+    }
+  }
+}
+
+// Whether a buffer has an extent's cells, with zeros for those that were never written.
+pub spec fn Grid.is_read(self, extent: Extent, out: [u8]) -> Bool {
+  extent.has_size(@cell_size, out.size)
+    and every at in 0..out.size { out[at] == @byte_for(extent, at) }
+}
+
+pub spec fn Grid.byte_for(self, extent: Extent, at: Int) -> u8 {
+  pitch = extent.pitch(@cell_size)
+  @byte(extent.top + pitch.row_at(at), extent.left + pitch.column_at(at), pitch.byte_at(at)) else 0
+}
+
+// The tiles that have blocks, and the transfers that reshapes have made.
+pub spec fn Grid.blocks(self) -> Int { @regions.values().sum(region => region.tiling().blocks()) }
+
+pub spec fn Grid.reshape_transfers(self) -> Int {
+  @regions.values().sum(region => region.reshape_transfers)
+}
+
+// The transfers that a request has to make, apart from reshaping.
+pub spec fn Grid.cost(self, access: Access, extent: Extent) -> Int {
+  @cost_from(access, extent, extent.top, extent.left)
+}
+
+// Whether the disk has counted the grid's blocks, its reshaping and `cost` other transfers.
+pub spec fn Grid.is_counted(self, disk: Disk, before: Grid, earlier: Disk, cost: Int) -> Bool {
+  disk.transfers_made() - earlier.transfers_made()
+      == cost + @reshape_transfers() - before.reshape_transfers()
+    and disk.blocks_in_use() - earlier.blocks_in_use() == @blocks() - before.blocks()
+}
+
+// Whether each region that a request reaches has served its part of it, and the rest are as they
+// were.
+pub spec fn Grid.has_served(self, before: Grid, access: Access, extent: Extent) -> Bool {
+  @has_served_until(before, access, extent, (extent.bottom, extent.left))
+}
+
+// All of that, for a read.
+pub spec fn Grid.follows_read(
+  self,
+  disk: Disk,
+  before: Grid,
+  earlier: Disk,
+  extent: Extent,
+) -> Bool {
+  @has_cells_of(before)
+    and @has_served(before, :read, extent)
+    and @is_counted(disk, before, earlier, before.cost(:read, extent))
+}
+
+pub spec fn Grid.has_sizes_of(self, other: Grid) -> Bool {
+  @height == other.height
+    and @width == other.width
+    and @cell_size == other.cell_size
+    and @side_bits == other.side_bits
+}
 
 pub fn Grid.new(
   height: Size,
@@ -41,6 +155,15 @@ pub fn Grid.new(
   page_size: PageSize,
 ) -> Grid {
   require 1 <= cell_size <= block_size
+  claim result.height == height and result.width == width and result.cell_size == cell_size
+  claim result.is_valid() and result.blocks() == 0 by { unfold result.parts().is_valid() }
+  claim every row: Int {
+    every column: Int {
+      every byte: Int { result.byte(row, column, byte) is none }
+    }
+  } by {
+    unfold result.parts().byte(row, column, byte)
+  }
 
   side_bits = u64(block_size / cell_size).bit_width() - 1
   Grid {
@@ -53,6 +176,9 @@ pub fn Grid.new(
 }
 
 pub fn Grid.read(edit self, edit disk: Disk, extent: Extent, edit out: [u8], contents: Contents) {
+  proved require @can_read(extent, out, contents)
+  claim (old self).is_read(extent, out) and @follows_read(disk, old self, old disk, extent)
+
   has_bands = extent.top >> @side_bits < (extent.bottom - 1) >> @side_bits
   if has_bands and out.size >= @store.page_size / 32 {
     @read_large(edit disk, extent, edit out, contents)
@@ -61,8 +187,17 @@ pub fn Grid.read(edit self, edit disk: Disk, extent: Extent, edit out: [u8], con
   }
 }
 
+pub spec fn Grid.can_read(self, extent: Extent, out: [u8], contents: Contents) -> Bool {
+  @is_valid()
+    and extent.has_size(@cell_size, out.size)
+    and (contents is :anything or every byte in out { byte == 0 })
+}
+
 // Like `read`, for a caller that wants a new list of this size.
 pub fn Grid.read_new(edit self, edit disk: Disk, extent: Extent, size: Size) -> List<u8> {
+  proved require @is_valid(), extent.has_size(@cell_size, size)
+  claim (old self).is_read(extent, result) and @follows_read(disk, old self, old disk, extent)
+
   // A list has to be filled with zeros before other cores can write to it. If it fits in this
   // core's cache, that and handing it to and fro take longer than appending a column's tiles here.
   if extent.width() == 1 and size <= @store.page_size / 2 and @starts_in_column_tile(extent) {
@@ -81,19 +216,77 @@ simd fn Grid.read_small(
   edit out: [u8],
   contents: Contents,
 ) {
-  pitch = @pitch(extent)
-  split(@side_bits, extent, pitch, piece => {
-    at = @regions.position(piece.key) else {
-      if contents is :anything { clear_cells(edit out[piece.offset..], pitch, piece.area) }
-      return
-    }
+  spec walk = Walk { grid: old self, disk: old disk, access: :read, extent }
+  proved require @can_read(extent, out, contents)
+  claim (old self).is_read(extent, out) and @follows_read(disk, old self, old disk, extent)
 
-    edit region = @regions.value_at(at)
-    region.prepare_read(edit @store, piece.area, pitch)
-    region.record(:read, piece.area)
-    disk.count(region.read(@store, piece.area, edit out[piece.offset..], pitch, contents))
-    if region.may_adapt() { @adapt(edit disk, at) }
-  })
+  pitch = @pitch(extent)
+  proof walk_starts(walk)
+  var row = extent.top, column = extent.left
+  while row < extent.bottom {
+    invariant extent.is_corner(@side(), row, column)
+    invariant walk.has_reached(self, disk, (row, column)) and @has_cells_of(old self)
+    invariant (old self).has_read(extent, out, old out, (row, column))
+
+    piece = @piece_at(extent, pitch, row, column)
+    spec (earlier, earlier_disk, before) = (self, disk, out)
+    proof buffer_is_ready(old self, extent, out, old out, piece, row, column)
+    @read_piece(edit disk, piece, edit out[piece.offset..], pitch, contents)
+    proof walk_steps(walk, self, disk, earlier, earlier_disk, piece, row, column)
+    proof read_steps(old self, earlier, extent, out, before, old out, piece, row, column)
+    (row, column) = piece.next
+  }
+
+  proof read_ends(old self, extent, out, old out)
+}
+
+inline fn Grid.read_piece(
+  edit self,
+  edit disk: Disk,
+  piece: Piece,
+  edit out: [u8],
+  pitch: Pitch,
+  contents: Contents,
+) {
+  proved require @can_serve(piece, pitch), contents is :anything or pitch.has_zeros(out, piece.area)
+  claim (old self).has_read_piece(piece, out, old out, pitch) and @has_cells_of(old self)
+  claim @has_served_piece(
+    disk,
+    old self,
+    old disk,
+    :read,
+    piece,
+    (old self).cost_in(:read, piece.key, piece.area),
+  )
+
+  at = @regions.position(piece.key) else {
+    if contents is :anything { clear_cells(edit out, pitch, piece.area) }
+    proof missing_piece_is_zeros(self, piece, out, old out, pitch)
+    return
+  }
+
+  proof region_is_sound(self, piece.key)
+  edit region = @regions.value_at(at)
+  spec before = Setting { region, disk, store: @store }
+  region.prepare_read(edit @store, piece.area, pitch)
+  proof kept_tiling_has_same_cells(region.tiling(), @store, before.store)
+  region.record(:read, piece.area)
+  disk.count(region.read(@store, piece.area, edit out, pitch, contents))
+  spec taken = Setting { region, disk, store: @store }
+  proof read_is_taken(taken, before, piece.area, before.region.cost(:read, piece.area))
+  proof piece_is_read(old self, taken, piece, out, old out, pitch)
+  if region.may_adapt() { @adapt(edit disk, at) }
+  proof piece_is_served(
+    self,
+    disk,
+    old self,
+    old disk,
+    taken,
+    :read,
+    piece,
+    before.region.cost(:read, piece.area),
+  )
+  proof reading_keeps_cells(self, disk, old self, taken, piece.key)
 }
 
 // The copying is shared among the cores. Regions then adapt in order, since they share the disk's
@@ -105,14 +298,47 @@ simd fn Grid.read_large(
   edit out: [u8],
   contents: Contents,
 ) {
+  proved require @can_read(extent, out, contents)
+  claim (old self).is_read(extent, out) and @follows_read(disk, old self, old disk, extent)
+
+  proof store_is_valid(self)
   @store.catch_up()
+  proof catching_up_keeps_cells(self, old self)
+  proof cost_is_the_same(self, old self, extent, extent.top, extent.left)
   disk.count(@copy_bands(extent, edit out, contents))
-  split(@side_bits, extent, @pitch(extent), piece => {
-    at = @regions.position(piece.key) else return
-    edit region = @regions.value_at(at)
-    region.record(:read, piece.area)
-    if region.may_adapt() { @adapt(edit disk, at) }
-  })
+  proof same_cells_read_the_same(self, old self, extent, out)
+  spec walk = Walk { grid: old self, disk, access: :read, extent, is_paid: true }
+  proof paid_walk_starts(walk, self)
+  pitch = @pitch(extent)
+  var row = extent.top, column = extent.left
+  while row < extent.bottom {
+    invariant extent.is_corner(@side(), row, column)
+    invariant walk.has_reached(self, disk, (row, column)) and @has_cells_of(old self)
+
+    piece = @piece_at(extent, pitch, row, column)
+    spec (earlier, earlier_disk) = (self, disk)
+    proof piece_fits(@side(), extent, pitch, piece, row, column)
+    @record_read(edit disk, piece)
+    proof walk_steps(walk, self, disk, earlier, earlier_disk, piece, row, column)
+    (row, column) = piece.next
+  }
+}
+
+inline fn Grid.record_read(edit self, edit disk: Disk, piece: Piece) {
+  proved require @is_valid(), @has_piece(piece)
+  claim @has_served_piece(disk, old self, old disk, :read, piece, 0) and @has_cells_of(old self)
+
+  at = @regions.position(piece.key) else return
+  proof region_is_sound(self, piece.key)
+  edit region = @regions.value_at(at)
+  spec before = Setting { region, disk, store: @store }
+  region.record(:read, piece.area)
+  spec taken = Setting { region, disk, store: @store }
+  proof doing_nothing_keeps_all(before.store)
+  proof read_is_taken(taken, before, piece.area, 0)
+  if region.may_adapt() { @adapt(edit disk, at) }
+  proof piece_is_served(self, disk, old self, old disk, taken, :read, piece, 0)
+  proof reading_keeps_cells(self, disk, old self, taken, piece.key)
 }
 
 fn Grid.starts_in_column_tile(self, extent: Extent) -> Bool {
@@ -120,74 +346,323 @@ fn Grid.starts_in_column_tile(self, extent: Extent) -> Bool {
 }
 
 simd fn Grid.read_column(edit self, edit disk: Disk, extent: Extent) -> List<u8> {
+  spec walk = Walk { grid: old self, disk: old disk, access: :read, extent }
+  proved require @is_valid(), extent.width() == 1
+  claim (old self).is_read(extent, result) and @follows_read(disk, old self, old disk, extent)
+
   pitch = @pitch(extent)
   var cells = List<u8>()
   cells.reserve_exact(extent.height() * @cell_size)
-  split(@side_bits, extent, pitch, piece => {
-    at = @regions.position(piece.key)
-      else return cells.grow_by(piece.area.height() * pitch.cell_size, 0)
-    edit region = @regions.value_at(at)
-    region.prepare_read(edit @store, piece.area, pitch)
-    region.record(:read, piece.area)
-    disk.count(region.append_column(@store, piece.area, edit cells, pitch))
-    if region.may_adapt() { @adapt(edit disk, at) }
-  })
+  proof walk_starts(walk)
+  var row = extent.top, column = extent.left
+  while row < extent.bottom {
+    invariant extent.is_corner(@side(), row, column)
+    invariant walk.has_reached(self, disk, (row, column)) and @has_cells_of(old self)
+    invariant (old self).has_read_rows(extent, cells, row)
+
+    piece = @piece_at(extent, pitch, row, column)
+    spec (earlier, earlier_disk, before) = (self, disk, cells)
+    proof piece_fits(@side(), extent, pitch, piece, row, column)
+    @append_piece(edit disk, piece, edit cells, pitch)
+    proof walk_steps(walk, self, disk, earlier, earlier_disk, piece, row, column)
+    proof column_steps(old self, earlier, extent, cells, before, piece, row, column)
+    (row, column) = piece.next
+  }
 
   cells
 }
 
-// Cuts an extent into bands between rows of regions, and returns how many blocks they read in all.
-fn Grid.copy_bands(self, extent: Extent, edit out: [u8], contents: Contents) -> Size {
-  pitch = @pitch(extent)
-  (first, last) = (extent.top >> @side_bits, (extent.bottom - 1) >> @side_bits)
-  var tops: List<Size> = [extent.top]
-  for row in first + 1..=last by (last - first).ceil_div(most_bands) {
-    tops.push(row << @side_bits)
+inline fn Grid.append_piece(
+  edit self,
+  edit disk: Disk,
+  piece: Piece,
+  edit cells: List<u8>,
+  pitch: Pitch,
+) {
+  spec end = old cells.size
+  proved require @can_serve(piece, pitch), pitch.row_size == pitch.cell_size
+  claim cells.size == end + piece.area.height() * pitch.cell_size and cells[..end] == old cells
+  claim (old self).has_read_piece(piece, cells[end..], cells[end..], pitch)
+    and @has_cells_of(old self)
+  claim @has_served_piece(
+    disk,
+    old self,
+    old disk,
+    :read,
+    piece,
+    (old self).cost_in(:read, piece.key, piece.area),
+  )
+
+  at = @regions.position(piece.key) else {
+    cells.grow_by(piece.area.height() * pitch.cell_size, 0)
+    proof missing_piece_is_zeros(self, piece, cells[end..], cells[end..], pitch)
+    return
   }
 
-  tops.push(extent.bottom)
+  proof region_is_sound(self, piece.key)
+  edit region = @regions.value_at(at)
+  spec before = Setting { region, disk, store: @store }
+  region.prepare_read(edit @store, piece.area, pitch)
+  proof kept_tiling_has_same_cells(region.tiling(), @store, before.store)
+  region.record(:read, piece.area)
+  disk.count(region.append_column(@store, piece.area, edit cells, pitch))
+  spec taken = Setting { region, disk, store: @store }
+  proof read_is_taken(taken, before, piece.area, before.region.cost(:read, piece.area))
+  proof piece_is_read(old self, taken, piece, cells[end..], cells[end..], pitch)
+  if region.may_adapt() { @adapt(edit disk, at) }
+  proof piece_is_served(
+    self,
+    disk,
+    old self,
+    old disk,
+    taken,
+    :read,
+    piece,
+    before.region.cost(:read, piece.area),
+  )
+  proof reading_keeps_cells(self, disk, old self, taken, piece.key)
+}
 
+// Cuts an extent into bands between rows of regions, and returns how many blocks they read in all.
+fn Grid.copy_bands(self, extent: Extent, edit out: [u8], contents: Contents) -> Size {
+  proved require @can_read(extent, out, contents), @store.is_caught_up()
+  claim @is_read(extent, out) and result == @cost(:read, extent)
+
+  pitch = @pitch(extent)
+  tops = band_tops(@side_bits, extent)
   bounds = tops.map(top => (top - extent.top) * pitch.row_size)
+  proof buffer.packed_buffer_has_its_cells(pitch, 1, extent.width(), 0)
   counts = parallel.map_parts(edit out, bounds, (n, edit band) => {
-    var reads = 0
-    split(@side_bits, Extent { ..extent, top: tops[n], bottom: tops[n + 1] }, pitch, piece => {
-      if @regions.get(piece.key) is some(region) {
-        reads += region.read(@store, piece.area, edit band[piece.offset..], pitch, contents)
-      } else if contents is :anything {
-        clear_cells(edit band[piece.offset..], pitch, piece.area)
-      }
-    })
+    invariant every at in 0..out.size {
+      out[at] == if at < bounds[n] { @byte_for(extent, at) } else { (old out)[at] }
+    }
 
+    part = Extent { ..extent, top: tops[n], bottom: tops[n + 1] }
+    reads = @copy_band(part, edit band, contents)
+    proof band_is_read(self, extent, part, band)
+    proof band_costs_its_share(self, extent, part, part.top, part.left)
+    prove reads == @cost_below(extent, tops[n]) - @cost_below(extent, tops[n + 1])
     reads
   })
 
+  prove every n in 0..counts.size {
+    counts[n] == @cost_below(extent, tops[n]) - @cost_below(extent, tops[n + 1])
+  }
+
+  proof bands_add_up(self, extent, tops, counts)
   counts.sum()
 }
 
-pub simd fn Grid.write(edit self, edit disk: Disk, extent: Extent, cells: [u8]) {
+// The first row of each band, and then the extent's bottom.
+fn band_tops(side_bits: Bits, extent: Extent) -> List<Size> {
+  claim result.size >= 2 and result[0] == extent.top and result[result.size - 1] == extent.bottom
+  claim every n in 1..result.size - 1 {
+    extent.top < result[n] < extent.bottom and result[n] % (1 << side_bits) == 0
+  }
+
+  (first, last) = (extent.top >> side_bits, (extent.bottom - 1) >> side_bits)
+  var tops: List<Size> = [extent.top]
+  for row in first + 1..=last by (last - first).ceil_div(most_bands) {
+    proof band_starts_inside(side_bits, extent, row)
+    tops.push(row << side_bits)
+  }
+
+  tops.push(extent.bottom)
+  tops
+}
+
+inline fn Grid.copy_band(self, extent: Extent, edit out: [u8], contents: Contents) -> Size {
+  spec is_fit = @can_read(extent, old out, contents)
+  proved require @is_valid(), @store.is_caught_up()
+  claim result == @cost(:read, extent)
+  claim if is_fit { @is_read(extent, out) }
+
   pitch = @pitch(extent)
-  split(@side_bits, extent, pitch, piece => {
+  var reads = 0
+  proof if is_fit { read_starts(self, extent, out) }
+  var row = extent.top, column = extent.left
+  while row < extent.bottom {
+    invariant extent.is_corner(@side(), row, column)
+    invariant if is_fit { @has_read(extent, out, old out, (row, column)) }
+    invariant reads == @cost(:read, extent) - @cost_after(:read, extent, (row, column))
+
+    piece = @piece_at(extent, pitch, row, column)
+    spec before = out
+    proof piece_fits(@side(), extent, pitch, piece, row, column)
+    proof if is_fit {
+      buffer_is_ready(self, extent, out, old out, piece, row, column)
+    }
+
+    proof piece_costs_its_share(self, :read, extent, piece, row, column)
+    reads += @copy_piece(piece, edit out[piece.offset..], pitch, contents)
+    proof if is_fit {
+      read_steps(self, self, extent, out, before, old out, piece, row, column)
+    }
+
+    (row, column) = piece.next
+  }
+
+  proof if is_fit { read_ends(self, extent, out, old out) }
+  reads
+}
+
+inline fn Grid.copy_piece(
+  self,
+  piece: Piece,
+  edit out: [u8],
+  pitch: Pitch,
+  contents: Contents,
+) -> Size {
+  spec is_fit = contents is :anything or pitch.has_zeros(old out, piece.area)
+  proved require @can_serve(piece, pitch), @store.is_caught_up()
+  claim result == @cost_in(:read, piece.key, piece.area)
+  claim if is_fit { @has_read_piece(piece, out, old out, pitch) }
+
+  region = @regions.get(piece.key) else {
+    if contents is :anything { clear_cells(edit out, pitch, piece.area) }
+    proof if is_fit { missing_piece_is_zeros(self, piece, out, old out, pitch) }
+    return 0
+  }
+
+  proof region_is_ready(self, piece.key, piece.area)
+  reads = region.read(@store, piece.area, edit out, pitch, contents)
+  proof if is_fit {
+    piece_is_read(
+      self,
+      Setting { region, disk: Disk.new(1), store: @store },
+      piece,
+      out,
+      old out,
+      pitch,
+    )
+  }
+
+  reads
+}
+
+pub simd fn Grid.write(edit self, edit disk: Disk, extent: Extent, cells: [u8]) {
+  spec walk = Walk { grid: old self, disk: old disk, access: :write, extent }
+  proved require @is_valid()
+  claim @has_written(old self, extent, cells) and @has_served(old self, :write, extent)
+  claim @is_counted(disk, old self, old disk, (old self).cost(:write, extent))
+
+  pitch = @pitch(extent)
+  proof walk_starts(walk)
+  proof write_starts(self, extent, cells)
+  var row = extent.top, column = extent.left
+  while row < extent.bottom {
+    invariant extent.is_corner(@side(), row, column)
+    invariant walk.has_reached(self, disk, (row, column))
+    invariant @has_written_until(old self, extent, cells, (row, column))
+
+    piece = @piece_at(extent, pitch, row, column)
+    spec (earlier, earlier_disk) = (self, disk)
+    proof piece_fits(@side(), extent, pitch, piece, row, column)
     at = @regions.position(piece.key) else @add_region(piece.key)
-    edit region = @regions.value_at(at)
-    region.write(edit disk, edit @store, piece.area, cells[piece.offset..], pitch)
-    if region.may_adapt() { @adapt(edit disk, at) }
-  })
+    spec added = self
+    @write_piece(edit disk, at, piece, cells[piece.offset..], pitch)
+    proof new_region_is_served(self, disk, added, earlier, earlier_disk, piece)
+    proof walk_steps(walk, self, disk, earlier, earlier_disk, piece, row, column)
+    proof write_steps(self, added, earlier, old self, extent, cells, piece, row, column)
+    (row, column) = piece.next
+  }
+
+  proof write_ends(self, old self, extent, cells)
+}
+
+inline fn Grid.write_piece(
+  edit self,
+  edit disk: Disk,
+  at: Size,
+  piece: Piece,
+  cells: [u8],
+  pitch: Pitch,
+) {
+  proved require @can_serve(piece, pitch), @regions.position(piece.key) == at
+  claim @has_written_piece(old self, piece, cells, pitch)
+  claim @has_served_piece(
+    disk,
+    old self,
+    old disk,
+    :write,
+    piece,
+    (old self).cost_in(:write, piece.key, piece.area),
+  )
+
+  proof region_is_sound(self, piece.key)
+  edit region = @regions.value_at(at)
+  spec cost = region.cost(:write, piece.area)
+  region.write(edit disk, edit @store, piece.area, cells, pitch)
+  spec taken = Setting { region, disk, store: @store }
+  proof doing_nothing_follows(taken)
+  if region.may_adapt() { @adapt(edit disk, at) }
+  proof piece_is_served(self, disk, old self, old disk, taken, :write, piece, cost)
+  proof piece_is_written(self, disk, old self, taken, piece, cells, pitch)
 }
 
 fn Grid.adapt(edit self, edit disk: Disk, at: Size) {
+  spec key = (old @regions).key_at(at)
+  proved require at < @regions.size, @regions.values()[at].is_in(@store)
+  claim @has_replaced(old self, key)
+  claim @regions.get(key) is some(region)
+    and Setting { region, disk, store: @store }.has_adapted(Setting {
+      region: (old @regions).values()[at],
+      disk: old disk,
+      store: old @store,
+    })
+
   allowed = @shapes_at(@regions.key_at(at))
   @regions.value_at(at).adapt(edit disk, edit @store, allowed)
 }
 
 pub fn Grid.finish_reshaping(edit self, edit disk: Disk) {
+  proved require @is_valid()
+  claim @is_valid()
+    and @has_sizes_of(old self)
+    and @has_cells_of(old self)
+    and @is_counted(disk, old self, old disk, 0)
+  claim @has_finished(old self, @regions.size)
+
   for at in 0..@regions.size {
+    invariant @is_valid()
+      and @has_sizes_of(old self)
+      and @has_cells_of(old self)
+      and @is_counted(disk, old self, old disk, 0)
+    invariant @has_finished(old self, at)
+
+    spec (earlier, earlier_disk, key) = (self, disk, @regions.key_at(at))
+    proof region_is_sound(self, key)
     @regions.value_at(at).finish_reshaping(edit disk, edit @store)
+    proof reshaping_keeps_cells(self, disk, earlier, earlier_disk, key)
   }
 
+  spec finished = self
+  proof store_is_valid(self)
   @store.catch_up()
+  proof catching_up_keeps_cells(self, finished)
+}
+
+pub spec fn Grid.count_regions(self) -> Int { @regions.size }
+
+// Whether the first `count` regions have ended their reshapes at the predicted cost, and none has
+// begun another.
+pub spec fn Grid.has_finished(self, before: Grid, count: Int) -> Bool {
+  @regions.keys() == before.regions.keys() and every at in 0..@regions.size {
+    (region, was) = (@regions.values()[at], before.regions.values()[at])
+    if at < count {
+      region.reshapes == was.reshapes
+        and region.shape() == was.shape()
+        and not region.is_reshaping()
+        and region.reshape_transfers == was.committed()
+    } else {
+      region == was
+    }
+  }
 }
 
 pub fn Grid.reshaping(self) -> Reshaping {
+  claim result.transfers == @reshape_transfers()
+
   var total = Reshaping {}
   for _, region in @regions {
     total.begun += region.reshapes
@@ -231,14 +706,24 @@ pub fn Grid.tile_at(self, row: Size, column: Size) -> (Extent, Block)? {
 
 // Gives every block back to the disk.
 pub fn Grid.release(self, edit disk: Disk) {
+  proved require @is_valid()
+  claim disk.blocks_in_use() == (old disk).blocks_in_use() - @blocks()
+    and disk.transfers_made() == (old disk).transfers_made()
+
+  proof unfold @parts().is_valid()
   for _, region in @regions { region.release(edit disk) }
 }
 
 // Returns the new region's position.
 fn Grid.add_region(edit self, key: (Size, Size)) -> Size {
+  proved require @is_valid(), not @regions.has(key)
+  claim @has_added(old self, key) and @regions.position(key) == result
+
+  proof store_is_valid(self)
   (allowed, (height, width)) = (@shapes_at(key), @size_at(key))
   room = @store.new_room(allowed.most_tiles(@side_bits, height, width))
   @regions[key] = Region.new(allowed.squarest(@side_bits), room)
+  proof region_is_added(self, old self, key)
   @regions.size - 1
 }
 
@@ -255,32 +740,38 @@ fn Grid.size_at(self, key: (Size, Size)) -> (Size, Size) {
 }
 
 fn Grid.pitch(self, extent: Extent) -> Pitch {
+  claim result == extent.pitch(@cell_size) and result.row_size == extent.width() * @cell_size
+
   Pitch { cell_size: @cell_size, row_size: extent.width() * @cell_size }
 }
 
-// Visits each region that an extent reaches. A piece's offset is where it starts in the extent's
-// buffer.
-inline fn split(side_bits: Bits, extent: Extent, pitch: Pitch, visit: fn(Piece)) {
-  side = 1 << side_bits
-  var row = extent.top, row_start = 0
-  while row < extent.bottom {
-    top = row & (side - 1)
-    bottom = min(top + (extent.bottom - row), side)
-    var column = extent.left, offset = row_start
-    while column < extent.right {
-      left = column & (side - 1)
-      right = min(left + (extent.right - column), side)
-      visit(Piece {
-        key: (row >> side_bits, column >> side_bits),
-        area: Area { top, left, bottom, right },
-        offset,
-      })
+// The piece of an extent that starts at a cell. Going from each piece to its `next` visits every
+// region that the extent reaches, row by row, and ends at the extent's bottom.
+inline fn Grid.piece_at(self, extent: Extent, pitch: Pitch, row: Size, column: Size) -> Piece {
+  proved require extent.is_corner(@side(), row, column), row < extent.bottom
+  proved require pitch == extent.pitch(@cell_size), pitch.row_size == extent.width() * @cell_size
+  claim @is_at(result, extent, row, column) by {
+    unfold pitch.offset(row - extent.top, column - extent.left, 0)
+  }
 
-      column += right - left
-      offset += (right - left) * pitch.cell_size
-    }
+  claim result.next == extent.after(@side(), row, column)
+    and extent.is_corner(@side(), result.next.0, result.next.1)
 
-    row += bottom - top
-    row_start += (bottom - top) * pitch.row_size
+  proof geometry.shifts_divide(row, @side_bits)
+  proof geometry.shifts_divide(column, @side_bits)
+  proof piece_ends_well(@side(), extent.top, extent.bottom, row)
+  proof piece_ends_well(@side(), extent.left, extent.right, column)
+  side = 1 << @side_bits
+  (top, left) = (row & (side - 1), column & (side - 1))
+  (height, width) = (min(extent.bottom - row, side - top), min(extent.right - column, side - left))
+  Piece {
+    key: (row >> @side_bits, column >> @side_bits),
+    area: Area { top, left, bottom: top + height, right: left + width },
+    offset: (row - extent.top) * pitch.row_size + (column - extent.left) * pitch.cell_size,
+    next: if column + width < extent.right {
+      (row, column + width)
+    } else {
+      (row + height, extent.left)
+    },
   }
 }

@@ -337,7 +337,7 @@ pub inline fn Layout.write(
   claim disk.writes == old disk.writes + writes_for(@shape, :write, area)
   claim disk.blocks_in_use() - (old disk).blocks_in_use() == @tile_count - old @tile_count
 
-  (shape, (row_size, tile_size)) = (@shape, @tile_sizes(pitch.cell_size))
+  (shape, (row_size, _)) = (@shape, @tile_sizes(pitch.cell_size))
   is_in_order = area.height() == 1 and area.top == @next_row
   @next_row = area.bottom
   proof walk_starts_at_first_tile(shape, area)

@@ -63,11 +63,15 @@ pub spec fn savings_of(requests: [Request], current: Shape, other: Shape) -> [In
 
 // Whether a run of the latest requests would have saved more than a reshape costs, which is a read
 // of each old tile and a write of each new one.
-pub spec fn Ledger.justifies(self, written: [Area], current: Shape, target: Shape) -> Bool {
-  any first in 0..=@history.size {
-    savings_of(@history[first..], current, target).sum()
+pub spec fn justify(requests: [Request], written: [Area], current: Shape, target: Shape) -> Bool {
+  any first in 0..=requests.size {
+    savings_of(requests[first..], current, target).sum()
       > blocks_for(written, current) + blocks_for(written, target)
   }
+}
+
+pub spec fn Ledger.justifies(self, written: [Area], current: Shape, target: Shape) -> Bool {
+  justify(@history, written, current, target)
 }
 
 pub fn Ledger.new() -> Ledger {

@@ -9,7 +9,7 @@ import ./disk { Block, Disk }
 import ./footprint { Access, Footprint }
 import ./geometry { Area, Shape, ShapeRange, patch_shape }
 import ./layout { Layout }
-import ./ledger { Ledger, Request }
+import ./ledger { Ledger, Request, earlier_requests_dont_matter, justify }
 import ./patch { Patch, patch_is_valid, patch_is_whole_tiles }
 import ./prices { blocks_for, cost_for }
 import ./store {
@@ -78,6 +78,11 @@ pub spec fn Region.has_recorded(self, before: Region, access: Access, area: Area
   }
 }
 
+// Whether only the ledger is different.
+pub spec fn Region.is_recording_of(self, before: Region) -> Bool {
+  self == Region { ..before, ledger: @ledger } and @ledger.is_true_for(@shape())
+}
+
 // A region, and the disk and the store that it uses.
 pub spec data Setting { region: Region, disk: Disk, store: Store }
 
@@ -118,11 +123,94 @@ pub spec fn Setting.continues(self, before: Setting) -> Bool {
     and region.committed() == was.committed()
 }
 
+// A new reshape is paid for by requests that are then forgotten, and will cost what was predicted.
+pub spec fn Setting.has_adapted(self, before: Setting) -> Bool {
+  (region, was, written) = (@region, before.region, before.region.tiling().written)
+  @continues(before)
+    or (@follows(before)
+      and region.standing().has_begun(was.standing())
+      and was.ledger.justifies(written, was.shape(), region.shape()))
+}
+
+// All that decides whether a region may be reshaped. A new region has only a shape.
+pub spec data Standing {
+  shape: Shape,
+  written: List<Area> = [],
+  history: List<Request> = [],
+  is_reshaping: Bool = false,
+  reshapes: Int = 0,
+  committed: Int = 0,
+}
+
+pub spec fn Region.standing(self) -> Standing {
+  Standing {
+    shape: @shape(),
+    written: @footprint.written,
+    history: @history(),
+    is_reshaping: @is_reshaping(),
+    reshapes: @reshapes,
+    committed: @committed(),
+  }
+}
+
+pub spec fn Standing.has_begun(self, before: Standing) -> Bool {
+  @reshapes == before.reshapes + 1
+    and @history == []
+    and @committed
+      == before.committed + blocks_for(@written, before.shape) + blocks_for(@written, @shape)
+}
+
+// What one request may do to a region. It's recorded once, unless it comes midway through a
+// reshape, and earlier requests may expire. Or else it begins a reshape that the recorded requests
+// justify.
+pub spec fn Standing.has_served(self, before: Standing, access: Access, area: Area) -> Bool {
+  opaque
+  request = Request { access, area, written: before.written }
+  requests = if before.is_reshaping { before.history } else { before.history + [request] }
+  @written == (if access is :write { before.written + [area] } else { before.written })
+    and if @reshapes == before.reshapes {
+      @shape == before.shape
+        and @committed == before.committed
+        and (@history == requests or (@history == [request] and not before.is_reshaping))
+    } else {
+      @has_begun(before) and justify(requests, @written, before.shape, @shape)
+    }
+}
+
+// Whether a request has been recorded and counted, and the region has yet to adapt.
+pub spec fn Setting.has_taken(
+  self,
+  before: Setting,
+  access: Access,
+  area: Area,
+  cost: Int,
+) -> Bool {
+  (region, was) = (@region, before.region)
+  @accounts_for(before, cost)
+    and region.has_recorded(was, access, area)
+    and region.shape() == was.shape()
+    and region.reshapes == was.reshapes
+    and region.committed() == was.committed()
+    and region.tiling().written
+      == if access is :write { was.tiling().written + [area] } else { was.tiling().written }
+}
+
+// What a byte of a cell holds, or none if the cell was never written.
+pub spec fn Region.byte(self, store: Store, row: Int, column: Int, byte: Int) -> u8? {
+  tiling = @tiling()
+  if tiling.was_written(row, column) {
+    tiling.byte(store.view(@home()), store.cell_size, row, column, byte)
+  } else {
+    none
+  }
+}
+
 pub fn Region.new(shape: Shape, take room: Room) -> Region {
   proved require room.is_valid(), room.size() == 0
   claim result.shape() == shape
     and result.home() == room.home()
     and result.reshapes == result.reshape_transfers == 0
+  claim result.history() == [] and not result.is_reshaping()
   claim result.tiling().written == [] and result.tiling().blocks() == 0 and shape.has_side_of(shape)
   claim every store: Store {
     if store.has(room.home()) and store.suits(shape) { result.is_in(store) }
@@ -177,8 +265,11 @@ pub inline fn Region.read(
   contents: Contents,
 ) -> Size {
   require out.size >= pitch.span(area)
-  proved require @can_read(store, area, pitch), contents is :anything or pitch.has_zeros(out, area)
-  claim @tiling().is_read(store.view(@home()), area, out, old out, pitch)
+  proved require @can_read(store, area, pitch)
+  claim if contents is :anything or pitch.has_zeros(old out, area) {
+    @tiling().is_read(store.view(@home()), area, out, old out, pitch)
+  }
+
   claim result == @cost(:read, area) by { unfold @tiling().blocks_in(area) }
 
   proof valid_tiling_has_its_layouts(@tiling())
@@ -192,7 +283,10 @@ pub inline fn Region.read(
   var reads = @layout.read(bytes, area, edit out, pitch)
   spec midway = out
   if @leaving is some(leaving) { reads += leaving.layout.read(bytes, area, edit out, pitch) }
-  proof area_is_read(@tiling(), store, area, out, midway, cleared, old out, pitch)
+  proof if contents is :anything or pitch.has_zeros(old out, area) {
+    area_is_read(@tiling(), store, area, out, midway, cleared, old out, pitch)
+  }
+
   reads
 }
 
@@ -340,21 +434,8 @@ pub fn Region.may_adapt(self) -> Bool { @ledger.may_pay or @is_reshaping() }
 // Begins a reshape if the ledger justifies one, and takes the next step of one that's under way.
 pub fn Region.adapt(edit self, edit disk: Disk, edit store: Store, allowed: ShapeRange) {
   spec before = Setting { region: old self, disk: old disk, store: old store }
-  spec written = (old self).tiling().written
   proved require @is_in(store)
-  claim Setting { region: self, disk, store }.follows(before)
-
-  // A new reshape is paid for by requests that are then forgotten, and will cost just what was
-  // predicted.
-  claim Setting { region: self, disk, store }.continues(before)
-    or (not (old self).is_reshaping()
-      and @reshapes == old @reshapes + 1
-      and @history() == []
-      and (old @ledger).justifies(written, (old self).shape(), @shape())
-      and @committed()
-        == (old self).committed()
-          + blocks_for(written, (old self).shape())
-          + blocks_for(written, @shape()))
+  claim Setting { region: self, disk, store }.has_adapted(before)
 
   proof doing_nothing_follows(before)
   if not @is_reshaping() {
@@ -403,8 +484,7 @@ pub inline fn Region.record(edit self, access: Access, area: Area) {
   proved require @footprint.is_valid_for(@shape()),
     @ledger.is_true_for(@shape()),
     @shape().has_area(area)
-  claim @has_recorded(old self, access, area) and @ledger.is_true_for(@shape())
-  claim self == Region { ..old self, ledger: @ledger }
+  claim @has_recorded(old self, access, area) and @is_recording_of(old self)
 
   if not @is_reshaping() { @ledger.record(@footprint, @layout.shape, access, area) }
 }

@@ -47,3 +47,20 @@ proof fn records_justify(ledger: Ledger, written: [Area], current: Shape, target
   prove savings_of(ledger.history[first..], current, target).sum()
     > blocks_for(written, current) + blocks_for(written, target)
 }
+
+pub proof fn earlier_requests_dont_matter(
+  earlier: [Request],
+  request: Request,
+  written: [Area],
+  current: Shape,
+  target: Shape,
+) {
+  require justify([request], written, current, target)
+  claim justify(earlier + [request], written, current, target)
+
+  spec (all, cost) =
+    (earlier + [request], blocks_for(written, current) + blocks_for(written, target))
+  prove all[earlier.size..] == [request][0..] and all[earlier.size + 1..] == [request][1..]
+  prove savings_of(all[earlier.size..], current, target).sum() > cost
+    or savings_of(all[earlier.size + 1..], current, target).sum() > cost
+}

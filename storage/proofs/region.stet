@@ -26,7 +26,7 @@ proof fn same_tiling_follows(now: Setting, before: Setting) {
   unfold now.follows(before)
 }
 
-proof fn doing_nothing_follows(setting: Setting) {
+pub proof fn doing_nothing_follows(setting: Setting) {
   require setting.region.is_in(setting.store)
   claim setting.follows(setting)
 
@@ -269,4 +269,44 @@ proof fn patch_is_moved(step: PatchMove, store: Store, taken: Store, first: Stor
   } by {
     cell_is_moved(step, row, column)
   }
+}
+
+pub proof fn request_is_served(
+  now: Setting,
+  taken: Setting,
+  before: Setting,
+  access: Access,
+  area: Area,
+  cost: Int,
+) {
+  spec (region, was) = (now.region, before.region)
+
+  require taken.has_taken(before, access, area, cost), now.has_adapted(taken)
+
+  claim now.accounts_for(before, cost)
+    and region.standing().has_served(was.standing(), access, area)
+
+  spec request = Request { access, area, written: was.tiling().written }
+  following_is_sound(now, taken)
+  changes_add_up(
+    now.store,
+    taken.store,
+    before.store,
+    region.home(),
+    taken.region.home(),
+    was.home(),
+  )
+  if region.reshapes != was.reshapes
+      and not was.is_reshaping()
+      and taken.region.history() == [request] {
+    earlier_requests_dont_matter(
+      was.history(),
+      request,
+      region.tiling().written,
+      was.shape(),
+      region.shape(),
+    )
+  }
+
+  unfold region.standing().has_served(was.standing(), access, area)
 }

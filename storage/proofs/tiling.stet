@@ -1345,3 +1345,19 @@ pub proof fn kept_tiling_has_same_cells(tiling: Tiling, store: Store, before: St
   following_is_alike(store.view(home), before.view(home), store.tile_size)
   like_view_has_same_cells(tiling, store.view(home), before.view(home), store.cell_size)
 }
+
+pub proof fn unwritten_cell_is_zeros(
+  tiling: Tiling,
+  view: View,
+  cell_size: CellSize,
+  row: Int,
+  column: Int,
+  byte: Int,
+) {
+  require tiling.is_sound(view, cell_size),
+    tiling.layout.shape.has_cell(row, column),
+    0 <= byte < cell_size
+  claim tiling.was_written(row, column) or tiling.byte(view, cell_size, row, column, byte) == 0
+
+  unfold tiling.is_sound(view, cell_size)
+}

@@ -1,0 +1,1405 @@
+// Why a request's pieces add up to the request, and a change in one region leaves the rest alone.
+part of grid
+
+// What a grid's cells depend on, which leaves out its height and width.
+spec data Parts { side_bits: Bits, store: Store, regions: Map<(Int, Int), Region> }
+
+spec fn Grid.parts(self) -> Parts {
+  Parts { side_bits: @side_bits, store: @store, regions: @regions }
+}
+
+spec fn Grid.side(self) -> Int { 1 << @side_bits }
+
+spec fn Parts.is_valid(self) -> Bool {
+  opaque
+  @store.is_valid()
+    and (every shape: Shape {
+      if shape.row_bits + shape.column_bits == @side_bits { @store.suits(shape) }
+    })
+    and (every _, region in @regions { @has(region) })
+    and every a, first in @regions {
+      every b, second in @regions {
+        a == b or first.home().is_apart(second.home(), @store.tile_size)
+      }
+    }
+}
+
+spec fn Parts.has(self, region: Region) -> Bool {
+  region.is_in(@store) and region.shape().row_bits + region.shape().column_bits == @side_bits
+}
+
+spec fn Parts.byte(self, row: Int, column: Int, byte: Int) -> u8? {
+  opaque
+  side = 1 << @side_bits
+  region = try @regions.get((row / side, column / side))
+  region.byte(@store, row % side, column % side, byte)
+}
+
+spec fn Grid.key_of(self, row: Int, column: Int) -> (Int, Int) { (row / @side(), column / @side()) }
+
+spec fn first_shape(side_bits: Bits, height: Int, width: Int, key: (Int, Int)) -> Shape {
+  side = 1 << side_bits
+  shapes_for(
+    side_bits,
+    (height - key.0 * side).clamp(0, side),
+    (width - key.1 * side).clamp(0, side),
+  ).squarest(side_bits)
+}
+
+spec fn Grid.standing(self, key: (Int, Int)) -> Standing {
+  if @regions.get(key) is some(region) {
+    region.standing()
+  } else {
+    Standing { shape: first_shape(@side_bits, @height, @width, key) }
+  }
+}
+
+spec fn Grid.cost_in(self, access: Access, key: (Int, Int), area: Area) -> Int {
+  if access is :write {
+    return cost_for(@standing(key).written, @standing(key).shape, :write, area)
+  }
+
+  region = @regions.get(key) else return 0
+  region.cost(:read, area)
+}
+
+// Where the piece that starts at a row or a column ends.
+spec fn piece_end(side: Int, end: Int, start: Int) -> Int {
+  claim result > start or end <= start or start < 0
+
+  min(start - start % max(side, 1) + max(side, 1), end)
+}
+
+spec fn starts_piece(side: Int, first: Int, end: Int, line: Int) -> Bool {
+  side > 0 and first <= line < end and (line == first or line % side == 0)
+}
+
+proof fn piece_ends_well(side: Int, first: Int, end: Int, line: Int) {
+  spec next = piece_end(side, end, line)
+
+  require starts_piece(side, first, end, line), first >= 0
+
+  claim next == end or (starts_piece(side, first, end, next) and next / side == line / side + 1)
+
+  index_splits(line / side + 1, 0, side)
+}
+
+// The lines of one region's piece are those with its key.
+proof fn piece_has_its_lines(side: Int, first: Int, end: Int, start: Int, line: Int) {
+  require starts_piece(side, first, end, start), first >= 0, first <= line < end
+  claim (line / side == start / side) == (start <= line < piece_end(side, end, start))
+  claim if line / side == start / side { line % side == start % side + line - start }
+  claim (line / side < start / side) == (line < start)
+
+  scaling_keeps_order(line / side, start / side, side)
+}
+
+// The part of an extent that's in a region, if any is.
+spec fn Extent.area_in(self, side: Int, key: (Int, Int)) -> Area? {
+  opaque
+  (top, left) = (max(@top - key.0 * side, 0), max(@left - key.1 * side, 0))
+  (bottom, right) = (min(@bottom - key.0 * side, side), min(@right - key.1 * side, side))
+  if top < bottom and left < right and side <= 1 << 20 {
+    Area { top, left, bottom, right }
+  } else {
+    none
+  }
+}
+
+// Whether a piece starts at this cell, or the walk over them ends there.
+spec fn Extent.is_corner(self, side: Int, row: Int, column: Int) -> Bool {
+  (row, column) == (@bottom, @left)
+    or (starts_piece(side, @top, @bottom, row) and starts_piece(side, @left, @right, column))
+}
+
+// The first cell of the next piece.
+spec fn Extent.after(self, side: Int, row: Int, column: Int) -> (Int, Int) {
+  right = piece_end(side, @right, column)
+  if right < @right { (row, right) } else { (piece_end(side, @bottom, row), @left) }
+}
+
+// Whether the walk has visited a region by then.
+spec fn Extent.has_passed(self, side: Int, next: (Int, Int), key: (Int, Int)) -> Bool {
+  opaque
+  (row, column) = (next.0 / max(side, 1), next.1 / max(side, 1))
+  @area_in(side, key) is not none
+    and (next.0 >= @bottom or key.0 < row or (key.0 == row and key.1 < column))
+}
+
+spec fn Piece.is_at(self, side: Int, extent: Extent, pitch: Pitch, row: Int, column: Int) -> Bool {
+  starts_piece(side, extent.top, extent.bottom, row)
+    and starts_piece(side, extent.left, extent.right, column)
+    and side <= 1 << 20
+    and pitch.row_size == extent.width() * pitch.cell_size
+    and @key == (row / side, column / side)
+    and @area.top == row % side
+    and @area.left == column % side
+    and @area.height() == piece_end(side, extent.bottom, row) - row
+    and @area.width() == piece_end(side, extent.right, column) - column
+    and @offset == pitch.offset(row - extent.top, column - extent.left, 0)
+}
+
+spec fn Grid.is_at(self, piece: Piece, extent: Extent, row: Int, column: Int) -> Bool {
+  piece.is_at(@side(), extent, extent.pitch(@cell_size), row, column)
+}
+
+spec fn Grid.cost_from(self, access: Access, extent: Extent, row: Int, column: Int) -> Int {
+  decreases (max(extent.bottom - row, 0), max(extent.right - column, 0))
+
+  if not extent.has(row, column) { return 0 }
+  (key, next) = (@key_of(row, column), extent.after(@side(), row, column))
+  own = if extent.area_in(@side(), key) is some(area) { @cost_in(access, key, area) } else { 0 }
+  own + @cost_from(access, extent, next.0, next.1)
+}
+
+spec fn Grid.cost_after(self, access: Access, extent: Extent, next: (Int, Int)) -> Int {
+  @cost_from(access, extent, next.0, next.1)
+}
+
+spec fn Grid.cost_below(self, extent: Extent, row: Int) -> Int {
+  @cost_from(:read, extent, row, extent.left)
+}
+
+proof fn piece_fits(side: Int, extent: Extent, pitch: Pitch, piece: Piece, row: Int, column: Int) {
+  require piece.is_at(side, extent, pitch, row, column)
+  claim extent.area_in(side, piece.key) == piece.area
+    and piece.area.bottom <= side
+    and piece.area.right <= side
+  claim pitch.fits(piece.area.width())
+    and pitch.fits(column - extent.left + piece.area.width())
+    and pitch.row_size > 0
+
+  unfold extent.area_in(side, piece.key)
+  buffer.packed_buffer_has_its_cells(pitch, 1, extent.width(), 0)
+  buffer.narrower_fits(pitch, extent.width(), piece.area.width())
+  buffer.narrower_fits(pitch, extent.width(), column - extent.left + piece.area.width())
+}
+
+proof fn reached_key_is_in_range(extent: Extent, side: Int, key: (Int, Int)) {
+  require side > 0, extent.area_in(side, key) is not none
+  claim extent.top / side <= key.0
+    and key.0 * side < extent.bottom
+    and extent.left / side <= key.1
+    and key.1 * side < extent.right
+
+  unfold extent.area_in(side, key)
+  quotient_bound(extent.top, side, key.0 + 1)
+  quotient_bound(extent.left, side, key.1 + 1)
+}
+
+proof fn nothing_is_passed_at_first(extent: Extent, side: Int, key: (Int, Int)) {
+  require side > 0
+  claim not extent.has_passed(side, (extent.top, extent.left), key)
+
+  unfold extent.has_passed(side, (extent.top, extent.left), key)
+  if extent.area_in(side, key) is not none { reached_key_is_in_range(extent, side, key) }
+}
+
+proof fn one_more_is_passed(
+  side: Int,
+  extent: Extent,
+  pitch: Pitch,
+  piece: Piece,
+  row: Int,
+  column: Int,
+  key: (Int, Int),
+) {
+  spec (before, after) = (
+    extent.has_passed(side, (row, column), key),
+    extent.has_passed(side, extent.after(side, row, column), key),
+  )
+
+  require piece.is_at(side, extent, pitch, row, column)
+
+  claim if key == piece.key { after and not before } else { after == before }
+
+  piece_fits(side, extent, pitch, piece, row, column)
+  piece_ends_well(side, extent.top, extent.bottom, row)
+  piece_ends_well(side, extent.left, extent.right, column)
+  unfold extent.has_passed(side, (row, column), key)
+  unfold extent.has_passed(side, extent.after(side, row, column), key)
+  if extent.area_in(side, key) is not none {
+    reached_key_is_in_range(extent, side, key)
+    scaling_keeps_order(row / side, key.0, side)
+    scaling_keeps_order(column / side, key.1, side)
+  }
+}
+
+proof fn everything_is_passed_at_last(extent: Extent, side: Int, row: Int, column: Int) {
+  require 0 < side <= 1 << 20, extent.has(row, column)
+  claim extent.has_passed(side, (extent.bottom, extent.left), (row / side, column / side))
+
+  unfold extent.has_passed(side, (extent.bottom, extent.left), (row / side, column / side))
+  unfold extent.area_in(side, (row / side, column / side))
+}
+
+proof fn piece_costs_its_share(
+  grid: Grid,
+  access: Access,
+  extent: Extent,
+  piece: Piece,
+  row: Int,
+  column: Int,
+) {
+  require grid.is_at(piece, extent, row, column)
+  claim grid.cost_from(access, extent, row, column)
+    == grid.cost_in(access, piece.key, piece.area)
+      + grid.cost_after(access, extent, extent.after(grid.side(), row, column))
+
+  piece_fits(grid.side(), extent, extent.pitch(grid.cell_size), piece, row, column)
+  unfold grid.cost_from(access, extent, row, column)
+}
+
+proof fn store_is_valid(grid: Grid) {
+  require grid.is_valid()
+  claim grid.store.is_valid() and every shape: Shape {
+    if shape.row_bits + shape.column_bits == grid.side_bits { grid.store.suits(shape) }
+  }
+
+  unfold grid.parts().is_valid()
+}
+
+proof fn region_is_sound(grid: Grid, key: (Int, Int)) {
+  require grid.is_valid()
+  claim if grid.regions.get(key) is some(region) {
+    grid.parts().has(region) and region.shape().side() == grid.side()
+  }
+
+  unfold grid.parts().is_valid()
+}
+
+proof fn region_is_ready(grid: Grid, key: (Int, Int), area: Area) {
+  require grid.is_valid(), grid.store.is_caught_up()
+  claim if grid.regions.get(key) is some(region) {
+    grid.parts().has(region) and grid.store.view(region.home()).is_ready_for(area)
+  }
+
+  region_is_sound(grid, key)
+  if grid.regions.get(key) is some(region) {
+    caught_up_slots_are_ready(grid.store, region.home())
+    waiting_slots_are_listed(grid.store.view(region.home()))
+  }
+}
+
+// A region whose room is kept has the same cells.
+proof fn kept_region_has_same_byte(grid: Grid, before: Grid, row: Size, column: Size, byte: Int) {
+  spec key = before.key_of(row, column)
+
+  require before.is_valid(),
+    grid.has_sizes_of(before),
+    grid.store.has_sizes_of(before.store),
+    0 <= byte < before.cell_size
+  require grid.regions.get(key) == before.regions.get(key)
+  require if before.regions.get(key) is some(region) {
+    grid.store.keeps(before.store, region.home())
+  }
+
+  claim grid.byte(row, column, byte) == before.byte(row, column, byte)
+
+  region_is_sound(before, key)
+  if before.regions.get(key) is some(region) {
+    kept_tiling_has_same_cells(region.tiling(), grid.store, before.store)
+  }
+
+  unfold grid.parts().byte(row, column, byte)
+  unfold before.parts().byte(row, column, byte)
+}
+
+proof fn catching_up_keeps_cells(grid: Grid, before: Grid) {
+  require before.is_valid(),
+    grid.has_sizes_of(before),
+    identical(grid.regions, before.regions),
+    grid.store.keeps_all(before.store)
+  claim grid.is_valid() and grid.has_cells_of(before)
+
+  unfold before.parts().is_valid()
+  prove every _, region in grid.regions { grid.parts().has(region) } by {
+    kept_tiling_has_same_cells(region.tiling(), grid.store, before.store)
+  }
+
+  unfold grid.parts().is_valid()
+  prove every row: Size {
+    every column: Size {
+      every byte in 0..grid.cell_size {
+        grid.byte(row, column, byte) == before.byte(row, column, byte)
+      }
+    }
+  } by {
+    region_is_sound(before, before.key_of(row, column))
+    kept_region_has_same_byte(grid, before, row, column, byte)
+  }
+}
+
+spec fn Grid.keeps_other_regions(self, before: Grid, key: (Int, Int)) -> Bool {
+  @has_sizes_of(before) and every other: (Int, Int) {
+    other == key or @regions.get(other) == before.regions.get(other)
+  }
+}
+
+spec fn Grid.has_replaced(self, before: Grid, key: (Int, Int)) -> Bool {
+  @keeps_other_regions(before, key)
+    and @regions.get(key) is some(region)
+    and before.regions.get(key) is some(was)
+    and @blocks() - before.blocks() == region.tiling().blocks() - was.tiling().blocks()
+    and @reshape_transfers() - before.reshape_transfers()
+      == region.reshape_transfers - was.reshape_transfers
+}
+
+spec fn Grid.has_other_cells_of(self, before: Grid, key: (Int, Int)) -> Bool {
+  every row: Size {
+    every column: Size {
+      every byte in 0..@cell_size {
+        @key_of(row, column) == key or @byte(row, column, byte) == before.byte(row, column, byte)
+      }
+    }
+  }
+}
+
+proof fn region_is_replaced(
+  grid: Grid,
+  before: Grid,
+  key: (Int, Int),
+  region: Region,
+  was: Region,
+) {
+  require before.is_valid(),
+    grid.keeps_other_regions(before, key),
+    grid.regions.get(key) == region,
+    before.regions.get(key) == was
+  require region.is_in(grid.store),
+    region.shape().has_side_of(was.shape()),
+    grid.store.keeps_others(before.store, was.home(), region.home())
+  claim grid.is_valid() and grid.has_other_cells_of(before, key)
+
+  spec size = grid.store.tile_size
+  unfold before.parts().is_valid()
+  unfold grid.store.keeps_others(before.store, was.home(), region.home())
+  prove every other, kept in before.regions {
+    other == key
+      or (grid.store.keeps(before.store, kept.home()) and kept.home().is_apart(region.home(), size))
+  }
+
+  prove every other, kept in grid.regions { other == key or before.regions.get(other) == kept }
+  prove every other, kept in grid.regions { grid.parts().has(kept) } by {
+    if other != key {
+      kept_tiling_has_same_cells(kept.tiling(), grid.store, before.store)
+    }
+  }
+
+  prove grid.is_valid() by { unfold grid.parts().is_valid() }
+  prove every row: Size {
+    every column: Size {
+      every byte in 0..grid.cell_size {
+        grid.key_of(row, column) == key
+          or grid.byte(row, column, byte) == before.byte(row, column, byte)
+      }
+    }
+  } by {
+    kept_region_has_same_byte(grid, before, row, column, byte)
+  }
+}
+
+spec fn Grid.has_added(self, before: Grid, key: (Int, Int)) -> Bool {
+  @is_valid()
+    and @keeps_other_regions(before, key)
+    and @has_cells_of(before)
+    and @regions.has(key)
+    and @standing(key) == before.standing(key)
+    and @blocks() == before.blocks()
+    and @reshape_transfers() == before.reshape_transfers()
+}
+
+proof fn region_is_added(grid: Grid, before: Grid, key: (Size, Size)) {
+  require before.is_valid(),
+    grid.keeps_other_regions(before, key),
+    not before.regions.has(key),
+    grid.store.keeps_all(before.store)
+  require grid.regions.get(key) is some(region)
+    and grid.parts().has(region)
+    and region.tiling().written == []
+    and not region.is_reshaping()
+    and every other: store.Home {
+      if before.store.has(other) { other.is_apart(region.home(), grid.store.tile_size) }
+    }
+
+  claim grid.is_valid() and grid.has_cells_of(before)
+  claim grid.regions.get(key) is some(region) and region.tiling().unmoved() == 0
+
+  unfold before.parts().is_valid()
+  if grid.regions.get(key) is some(region) {
+    tiling.settled_tiling_has_written_tiles(region.tiling())
+  }
+
+  prove every other, kept in grid.regions { other == key or before.regions.get(other) == kept }
+  prove every other, kept in grid.regions { grid.parts().has(kept) } by {
+    if other != key {
+      kept_tiling_has_same_cells(kept.tiling(), grid.store, before.store)
+    }
+  }
+
+  prove grid.is_valid() by { unfold grid.parts().is_valid() }
+  prove every row: Size {
+    every column: Size {
+      every byte in 0..grid.cell_size {
+        grid.byte(row, column, byte) == before.byte(row, column, byte)
+      }
+    }
+  } by {
+    if grid.key_of(row, column) == key {
+      unfold grid.parts().byte(row, column, byte)
+      unfold before.parts().byte(row, column, byte)
+    } else {
+      region_is_sound(before, before.key_of(row, column))
+      kept_region_has_same_byte(grid, before, row, column, byte)
+    }
+  }
+}
+
+// Whether a region has the same cells in a setting as it had in a grid.
+spec fn Grid.is_shown_by(self, key: (Int, Int), setting: Setting) -> Bool {
+  now = setting.region.tiling()
+  @regions.get(key) is some(was)
+    and now.written == was.tiling().written
+    and now.side() == @side()
+    and setting.store.cell_size == @cell_size
+    and now.has_cells_of(
+      setting.store.view(setting.region.home()),
+      was.tiling(),
+      @store.view(was.home()),
+      @cell_size,
+    )
+}
+
+proof fn shown_region_keeps_cells(grid: Grid, disk: Disk, before: Grid, key: (Int, Int)) {
+  require before.is_valid(), grid.has_sizes_of(before), grid.has_other_cells_of(before, key)
+  require grid.regions.get(key) is some(region)
+    and before.is_shown_by(key, Setting { region, disk, store: grid.store })
+  claim grid.has_cells_of(before)
+
+  prove every row: Size {
+    every column: Size {
+      every byte in 0..grid.cell_size {
+        grid.key_of(row, column) != key
+          or grid.byte(row, column, byte) == before.byte(row, column, byte)
+      }
+    }
+  } by {
+    unfold grid.parts().byte(row, column, byte)
+    unfold before.parts().byte(row, column, byte)
+    prove 0 <= row % grid.side() < grid.side() and 0 <= column % grid.side() < grid.side()
+  }
+}
+
+proof fn reshaping_keeps_cells(
+  grid: Grid,
+  disk: Disk,
+  before: Grid,
+  earlier: Disk,
+  key: (Int, Int),
+) {
+  require before.is_valid(), grid.has_replaced(before, key)
+  require grid.regions.get(key) is some(region)
+    and before.regions.get(key) is some(was)
+    and Setting { region, disk, store: grid.store }.follows(Setting {
+      region: was,
+      disk: earlier,
+      store: before.store,
+    })
+
+  claim grid.is_valid() and grid.has_cells_of(before) and grid.is_counted(disk, before, earlier, 0)
+
+  region_is_sound(before, key)
+  if grid.regions.get(key) is some(region) and before.regions.get(key) is some(was) {
+    unfold Setting { region, disk, store: grid.store }.follows(Setting {
+      region: was,
+      disk: earlier,
+      store: before.store,
+    })
+
+    region_is_replaced(grid, before, key, region, was)
+    shown_region_keeps_cells(grid, disk, before, key)
+  }
+}
+
+spec fn Grid.has_piece(self, piece: Piece) -> Bool {
+  piece.area.bottom <= @side() and piece.area.right <= @side()
+}
+
+spec fn Grid.can_serve(self, piece: Piece, pitch: Pitch) -> Bool {
+  @is_valid()
+    and @has_piece(piece)
+    and pitch.cell_size == @cell_size
+    and pitch.fits(piece.area.width())
+}
+
+// A read of a region that was never written leaves no trace.
+spec fn Grid.has_served_region(
+  self,
+  before: Grid,
+  access: Access,
+  key: (Int, Int),
+  area: Area,
+) -> Bool {
+  if access is :read and not before.regions.has(key) {
+    not @regions.has(key)
+  } else {
+    @regions.has(key) and @standing(key).has_served(before.standing(key), access, area)
+  }
+}
+
+spec fn Grid.has_served_piece(
+  self,
+  disk: Disk,
+  before: Grid,
+  earlier: Disk,
+  access: Access,
+  piece: Piece,
+  cost: Int,
+) -> Bool {
+  @is_valid()
+    and @keeps_other_regions(before, piece.key)
+    and @has_served_region(before, access, piece.key, piece.area)
+    and @is_counted(disk, before, earlier, cost)
+}
+
+proof fn read_is_taken(taken: Setting, before: Setting, area: Area, cost: Int) {
+  spec (region, was) = (taken.region, before.region)
+
+  require was.is_in(before.store),
+    taken.store.keeps_all(before.store),
+    region.is_recording_of(was),
+    region.has_recorded(was, :read, area)
+  require taken.disk.transfers_made() == before.disk.transfers_made() + cost,
+    taken.disk.blocks_in_use() == before.disk.blocks_in_use()
+
+  claim taken.has_taken(before, :read, area, cost) and taken.follows(taken)
+  claim region.tiling().has_cells_of(
+    taken.store.view(region.home()),
+    was.tiling(),
+    before.store.view(was.home()),
+    taken.store.cell_size,
+  )
+
+  valid_tiling_has_its_layouts(was.tiling())
+  all_includes_others(taken.store, before.store, was.home())
+  kept_tiling_has_same_cells(was.tiling(), taken.store, before.store)
+  doing_nothing_follows(taken)
+}
+
+spec fn Grid.has_adapted(self, disk: Disk, taken: Setting, key: (Int, Int)) -> Bool {
+  @regions.get(key) is some(region) and Setting { region, disk, store: @store }.has_adapted(taken)
+}
+
+proof fn piece_is_served(
+  grid: Grid,
+  disk: Disk,
+  before: Grid,
+  earlier: Disk,
+  taken: Setting,
+  access: Access,
+  piece: Piece,
+  cost: Int,
+) {
+  spec key = piece.key
+
+  require before.is_valid(), grid.has_replaced(before, key), grid.has_adapted(disk, taken, key)
+  require before.regions.get(key) is some(was)
+    and taken.has_taken(
+      Setting { region: was, disk: earlier, store: before.store },
+      access,
+      piece.area,
+      cost,
+    )
+
+  claim grid.has_served_piece(disk, before, earlier, access, piece, cost)
+    and grid.has_other_cells_of(before, key)
+
+  if grid.regions.get(key) is some(region) and before.regions.get(key) is some(was) {
+    request_is_served(
+      Setting { region, disk, store: grid.store },
+      taken,
+      Setting { region: was, disk: earlier, store: before.store },
+      access,
+      piece.area,
+      cost,
+    )
+    region_is_replaced(grid, before, key, region, was)
+  }
+}
+
+proof fn reading_keeps_cells(
+  grid: Grid,
+  disk: Disk,
+  before: Grid,
+  taken: Setting,
+  key: (Int, Int),
+) {
+  require before.is_valid(),
+    grid.has_sizes_of(before),
+    grid.has_other_cells_of(before, key),
+    grid.has_adapted(disk, taken, key),
+    before.is_shown_by(key, taken)
+  claim grid.has_cells_of(before)
+
+  if grid.regions.get(key) is some(region) {
+    unfold Setting { region, disk, store: grid.store }.follows(taken)
+    prove region.tiling().side() == taken.region.tiling().side()
+    shown_region_keeps_cells(grid, disk, before, key)
+  }
+}
+
+spec fn Grid.has_served_until(
+  self,
+  before: Grid,
+  access: Access,
+  extent: Extent,
+  next: (Int, Int),
+) -> Bool {
+  @is_valid() and @has_sizes_of(before) and every key: (Int, Int) {
+    if extent.has_passed(@side(), next, key) and extent.area_in(@side(), key) is some(area) {
+      @has_served_region(before, access, key, area)
+    } else {
+      @regions.get(key) == before.regions.get(key)
+    }
+  }
+}
+
+// A request, and the grid and the disk as it found them. A large read's copying is paid for first.
+spec data Walk { grid: Grid, disk: Disk, access: Access, extent: Extent, is_paid: Bool = false }
+
+spec fn Walk.has_reached(self, grid: Grid, disk: Disk, next: (Int, Int)) -> Bool {
+  cost = if @is_paid {
+    0
+  } else {
+    @grid.cost(@access, @extent) - @grid.cost_after(@access, @extent, next)
+  }
+
+  grid.has_served_until(@grid, @access, @extent, next) and grid.is_counted(disk, @grid, @disk, cost)
+}
+
+proof fn paid_walk_starts(walk: Walk, grid: Grid) {
+  spec first = (walk.extent.top, walk.extent.left)
+
+  require grid.is_valid(), grid.has_sizes_of(walk.grid), identical(grid.regions, walk.grid.regions)
+
+  claim walk.has_reached(grid, walk.disk, first)
+
+  prove every key: (Int, Int) { not walk.extent.has_passed(grid.side(), first, key) } by {
+    nothing_is_passed_at_first(walk.extent, grid.side(), key)
+  }
+}
+
+proof fn walk_starts(walk: Walk) {
+  spec (grid, extent) = (walk.grid, walk.extent)
+
+  require grid.is_valid()
+
+  claim walk.has_reached(grid, walk.disk, (extent.top, extent.left))
+  claim every key: (Int, Int) {
+    not extent.has_passed(grid.side(), (extent.top, extent.left), key)
+  } by {
+    nothing_is_passed_at_first(extent, grid.side(), key)
+  }
+
+  paid_walk_starts(walk, grid)
+}
+
+proof fn walk_steps(
+  walk: Walk,
+  grid: Grid,
+  disk: Disk,
+  before: Grid,
+  earlier: Disk,
+  piece: Piece,
+  row: Int,
+  column: Int,
+) {
+  spec (first, extent, access, side) = (walk.grid, walk.extent, walk.access, walk.grid.side())
+  spec next = extent.after(side, row, column)
+
+  require first.is_at(piece, extent, row, column), walk.has_reached(before, earlier, (row, column))
+  require grid.has_served_piece(
+    disk,
+    before,
+    earlier,
+    access,
+    piece,
+    if walk.is_paid { 0 } else { before.cost_in(access, piece.key, piece.area) },
+  )
+
+  claim walk.has_reached(grid, disk, next)
+
+  spec pitch = extent.pitch(first.cell_size)
+  piece_fits(side, extent, pitch, piece, row, column)
+  piece_costs_its_share(first, access, extent, piece, row, column)
+  one_more_is_passed(side, extent, pitch, piece, row, column, piece.key)
+  prove before.regions.get(piece.key) == first.regions.get(piece.key)
+    and before.standing(piece.key) == first.standing(piece.key)
+  prove before.cost_in(access, piece.key, piece.area)
+    == first.cost_in(access, piece.key, piece.area)
+  prove every key: (Int, Int) {
+    if extent.has_passed(side, next, key) and extent.area_in(side, key) is some(area) {
+      grid.has_served_region(first, access, key, area)
+    } else {
+      grid.regions.get(key) == first.regions.get(key)
+    }
+  } by {
+    one_more_is_passed(side, extent, pitch, piece, row, column, key)
+    cases key == piece.key
+  }
+}
+
+// Whether a buffer that starts at a piece has that piece's cells, and is otherwise as it was.
+spec fn Grid.has_read_piece(self, piece: Piece, out: [u8], before: [u8], pitch: Pitch) -> Bool {
+  (top, left) = (piece.key.0 * @side() + piece.area.top, piece.key.1 * @side() + piece.area.left)
+  out.size == before.size and every at in 0..out.size {
+    out[at]
+      == if pitch.holds(piece.area.height(), piece.area.width(), at) {
+        @byte(top + pitch.row_at(at), left + pitch.column_at(at), pitch.byte_at(at)) else 0
+      } else {
+        before[at]
+      }
+  }
+}
+
+proof fn cell_is_in_region(grid: Grid, key: (Size, Size), row: Int, column: Int, byte: Int) {
+  spec side = grid.side()
+
+  require 0 <= row < side, 0 <= column < side
+
+  claim grid.byte(key.0 * side + row, key.1 * side + column, byte)
+    == if grid.regions.get(key) is some(region) {
+      region.byte(grid.store, row, column, byte)
+    } else {
+      none
+    }
+
+  index_splits(key.0, row, side)
+  index_splits(key.1, column, side)
+  unfold grid.parts().byte(key.0 * side + row, key.1 * side + column, byte)
+}
+
+proof fn missing_piece_is_zeros(grid: Grid, piece: Piece, out: [u8], before: [u8], pitch: Pitch) {
+  spec (area, side) = (piece.area, grid.side())
+
+  require grid.can_serve(piece, pitch), not grid.regions.has(piece.key), out.size == before.size
+  require every at in 0..out.size {
+    out[at] == if pitch.holds(area.height(), area.width(), at) { 0 } else { before[at] }
+  }
+
+  claim grid.has_read_piece(piece, out, before, pitch)
+
+  buffer.narrower_fits(pitch, area.width(), area.width())
+  prove every at in 0..out.size {
+    if pitch.holds(area.height(), area.width(), at) {
+      grid.byte(
+        piece.key.0 * side + area.top + pitch.row_at(at),
+        piece.key.1 * side + area.left + pitch.column_at(at),
+        pitch.byte_at(at),
+      ) is none
+    }
+  } by {
+    cell_is_in_region(
+      grid,
+      piece.key,
+      area.top + pitch.row_at(at),
+      area.left + pitch.column_at(at),
+      pitch.byte_at(at),
+    )
+  }
+}
+
+proof fn piece_is_read(
+  grid: Grid,
+  taken: Setting,
+  piece: Piece,
+  out: [u8],
+  before: [u8],
+  pitch: Pitch,
+) {
+  spec (area, side, tiling, view) =
+    (piece.area, grid.side(), taken.region.tiling(), taken.store.view(taken.region.home()))
+
+  require grid.can_serve(piece, pitch),
+    grid.is_shown_by(piece.key, taken),
+    taken.region.is_in(taken.store),
+    tiling.is_read(view, area, out, before, pitch)
+
+  claim grid.has_read_piece(piece, out, before, pitch)
+
+  buffer.narrower_fits(pitch, area.width(), area.width())
+  prove every at in 0..out.size {
+    if pitch.holds(area.height(), area.width(), at) {
+      out[at]
+        == (grid.byte(
+          piece.key.0 * side + area.top + pitch.row_at(at),
+          piece.key.1 * side + area.left + pitch.column_at(at),
+          pitch.byte_at(at),
+        ) else 0)
+    }
+  } by {
+    spec (row, column, byte) =
+      (area.top + pitch.row_at(at), area.left + pitch.column_at(at), pitch.byte_at(at))
+    buffer.byte_has_a_cell(pitch, at)
+    cell_is_in_region(grid, piece.key, row, column, byte)
+    unwritten_cell_is_zeros(tiling, view, grid.cell_size, row, column, byte)
+  }
+}
+
+spec fn Grid.key_for(self, extent: Extent, at: Int) -> (Int, Int) {
+  pitch = extent.pitch(@cell_size)
+  @key_of(extent.top + pitch.row_at(at), extent.left + pitch.column_at(at))
+}
+
+spec fn Grid.has_read(self, extent: Extent, out: [u8], first: [u8], next: (Int, Int)) -> Bool {
+  extent.has_size(@cell_size, out.size) and out.size == first.size and every at in 0..out.size {
+    out[at]
+      == if extent.has_passed(@side(), next, @key_for(extent, at)) {
+        @byte_for(extent, at)
+      } else {
+        first[at]
+      }
+  }
+}
+
+proof fn byte_is_in_extent(extent: Extent, cell_size: CellSize, size: Int, at: Int) {
+  spec pitch = extent.pitch(cell_size)
+
+  require extent.has_size(cell_size, size), 0 <= at < size
+
+  claim pitch.row_size == extent.width() * cell_size
+  claim extent.has(extent.top + pitch.row_at(at), extent.left + pitch.column_at(at))
+    and 0 <= pitch.byte_at(at) < cell_size
+
+  mul_monotonic(1, extent.height(), extent.width() * cell_size)
+  buffer.packed_buffer_has_its_cells(pitch, extent.height(), extent.width(), at)
+  buffer.byte_has_a_cell(pitch, at)
+}
+
+// A byte of an extent's buffer is in a piece just if its cell is in that piece's region.
+proof fn piece_has_its_bytes(
+  grid: Grid,
+  extent: Extent,
+  size: Int,
+  piece: Piece,
+  row: Int,
+  column: Int,
+  at: Int,
+) {
+  spec (pitch, within, side) = (extent.pitch(grid.cell_size), at - piece.offset, grid.side())
+
+  require grid.is_at(piece, extent, row, column),
+    extent.has_size(grid.cell_size, size),
+    0 <= at < size
+
+  claim pitch.holds(piece.area.height(), piece.area.width(), within)
+    == (grid.key_for(extent, at) == piece.key)
+  claim if grid.key_for(extent, at) == piece.key {
+    piece.key.0 * side + piece.area.top + pitch.row_at(within) == extent.top + pitch.row_at(at)
+      and piece.key.1 * side + piece.area.left + pitch.column_at(within)
+        == extent.left + pitch.column_at(at)
+      and pitch.byte_at(within) == pitch.byte_at(at)
+  }
+
+  piece_fits(side, extent, pitch, piece, row, column)
+  byte_is_in_extent(extent, grid.cell_size, size, at)
+  piece_has_its_lines(side, extent.top, extent.bottom, row, extent.top + pitch.row_at(at))
+  piece_has_its_lines(side, extent.left, extent.right, column, extent.left + pitch.column_at(at))
+  buffer.part_has_same_cells(
+    pitch,
+    row - extent.top,
+    column - extent.left,
+    piece.area.height(),
+    piece.area.width(),
+    at,
+  )
+}
+
+proof fn read_starts(grid: Grid, extent: Extent, out: [u8]) {
+  require extent.has_size(grid.cell_size, out.size)
+  claim grid.has_read(extent, out, out, (extent.top, extent.left))
+
+  prove every at in 0..out.size {
+    not extent.has_passed(grid.side(), (extent.top, extent.left), grid.key_for(extent, at))
+  } by {
+    nothing_is_passed_at_first(extent, grid.side(), grid.key_for(extent, at))
+  }
+}
+
+// If a buffer began as zeros, a piece's part of it still is.
+proof fn buffer_is_ready(
+  grid: Grid,
+  extent: Extent,
+  out: [u8],
+  first: [u8],
+  piece: Piece,
+  row: Int,
+  column: Int,
+) {
+  spec pitch = extent.pitch(grid.cell_size)
+
+  require grid.is_at(piece, extent, row, column), grid.has_read(extent, out, first, (row, column))
+
+  claim grid.has_piece(piece) and pitch.fits(piece.area.width())
+  claim if piece.offset <= out.size and every byte in first { byte == 0 } {
+    pitch.has_zeros(out[piece.offset..], piece.area)
+  }
+
+  piece_fits(grid.side(), extent, pitch, piece, row, column)
+  one_more_is_passed(grid.side(), extent, pitch, piece, row, column, piece.key)
+  prove every at in piece.offset..out.size {
+    out[at] == first[at]
+      or not pitch.holds(piece.area.height(), piece.area.width(), at - piece.offset)
+  } by {
+    piece_has_its_bytes(grid, extent, out.size, piece, row, column, at)
+  }
+}
+
+proof fn read_steps(
+  grid: Grid,
+  now: Grid,
+  extent: Extent,
+  out: [u8],
+  before: [u8],
+  first: [u8],
+  piece: Piece,
+  row: Int,
+  column: Int,
+) {
+  spec (pitch, start, next) =
+    (extent.pitch(grid.cell_size), piece.offset, extent.after(grid.side(), row, column))
+
+  require grid.is_at(piece, extent, row, column),
+    grid.has_read(extent, before, first, (row, column)),
+    now.has_sizes_of(grid),
+    now.has_cells_of(grid)
+  require start <= out.size == before.size,
+    out[..start] == before[..start],
+    now.has_read_piece(piece, out[start..], before[start..], pitch)
+
+  claim grid.has_read(extent, out, first, next)
+
+  prove every at in 0..out.size {
+    out[at]
+      == if extent.has_passed(grid.side(), next, grid.key_for(extent, at)) {
+        grid.byte_for(extent, at)
+      } else {
+        first[at]
+      }
+  } by {
+    byte_is_in_extent(extent, grid.cell_size, out.size, at)
+    piece_has_its_bytes(grid, extent, out.size, piece, row, column, at)
+    one_more_is_passed(grid.side(), extent, pitch, piece, row, column, grid.key_for(extent, at))
+    prove now.byte_for(extent, at) == grid.byte_for(extent, at)
+    if at < start { prove out[at] == before[at] } else { prove out[start..][at - start] == out[at] }
+  }
+}
+
+proof fn read_ends(grid: Grid, extent: Extent, out: [u8], first: [u8]) {
+  require grid.has_read(extent, out, first, (extent.bottom, extent.left))
+  claim grid.is_read(extent, out)
+
+  spec pitch = extent.pitch(grid.cell_size)
+  prove every at in 0..out.size { out[at] == grid.byte_for(extent, at) } by {
+    byte_is_in_extent(extent, grid.cell_size, out.size, at)
+    everything_is_passed_at_last(
+      extent,
+      grid.side(),
+      extent.top + pitch.row_at(at),
+      extent.left + pitch.column_at(at),
+    )
+  }
+}
+
+proof fn same_cells_read_the_same(grid: Grid, before: Grid, extent: Extent, out: [u8]) {
+  require grid.has_sizes_of(before), grid.has_cells_of(before), grid.is_read(extent, out)
+  claim before.is_read(extent, out)
+
+  prove every at in 0..out.size { before.byte_for(extent, at) == grid.byte_for(extent, at) } by {
+    byte_is_in_extent(extent, grid.cell_size, out.size, at)
+  }
+}
+
+// Whether a list has a column's cells above a row.
+spec fn Grid.has_read_rows(self, extent: Extent, cells: [u8], row: Int) -> Bool {
+  cells.size == (row - extent.top) * @cell_size
+    and every at in 0..cells.size { cells[at] == @byte_for(extent, at) }
+}
+
+proof fn column_steps(
+  grid: Grid,
+  now: Grid,
+  extent: Extent,
+  cells: [u8],
+  before: [u8],
+  piece: Piece,
+  row: Int,
+  column: Int,
+) {
+  spec (pitch, start, height) = (extent.pitch(grid.cell_size), before.size, piece.area.height())
+
+  require grid.is_at(piece, extent, row, column),
+    extent.width() == 1,
+    grid.has_read_rows(extent, before, row),
+    now.has_sizes_of(grid),
+    now.has_cells_of(grid)
+  require cells.size == start + height * grid.cell_size,
+    cells[..start] == before,
+    now.has_read_piece(piece, cells[start..], cells[start..], pitch)
+
+  claim grid.has_read_rows(extent, cells, extent.after(grid.side(), row, column).0)
+
+  unfold pitch.offset(row - extent.top, 0, 0)
+  prove every at in start..cells.size { cells[at] == grid.byte_for(extent, at) } by {
+    buffer.packed_buffer_has_its_cells(pitch, height, 1, at - start)
+    buffer.part_has_same_cells(pitch, row - extent.top, 0, height, 1, at)
+    buffer.byte_has_a_cell(pitch, at)
+    prove cells[start..][at - start] == cells[at]
+    prove now.byte_for(extent, at) == grid.byte_for(extent, at)
+  }
+}
+
+proof fn band_starts_inside(side_bits: Bits, extent: Extent, row: Int) {
+  require extent.top >> side_bits < row <= (extent.bottom - 1) >> side_bits
+  claim extent.top < row << side_bits < extent.bottom
+      and (row << side_bits) % (1 << side_bits) == 0 by {
+    cases side_bits
+  }
+}
+
+spec fn Extent.has_band(self, side: Int, band: Extent) -> Bool {
+  band.left == @left
+    and band.right == @right
+    and starts_piece(side, @top, @bottom, band.top)
+    and (band.bottom == @bottom or starts_piece(side, @top, @bottom, band.bottom))
+}
+
+proof fn band_is_read(grid: Grid, extent: Extent, band: Extent, out: [u8]) {
+  spec pitch = extent.pitch(grid.cell_size)
+  spec start = (band.top - extent.top) * pitch.row_size
+
+  require extent.has_band(grid.side(), band), grid.is_read(band, out)
+
+  claim every at in start..start + out.size { out[at - start] == grid.byte_for(extent, at) } by {
+    byte_is_in_extent(band, grid.cell_size, out.size, at - start)
+    buffer.packed_buffer_has_its_cells(pitch, band.height(), band.width(), at - start)
+    unfold pitch.offset(band.top - extent.top, 0, 0)
+    buffer.part_has_same_cells(pitch, band.top - extent.top, 0, band.height(), band.width(), at)
+  }
+}
+
+proof fn band_costs_its_share(grid: Grid, extent: Extent, band: Extent, row: Int, column: Int) {
+  spec side = grid.side()
+
+  require extent.has_band(side, band),
+    starts_piece(side, band.top, band.bottom, row),
+    band.left <= column < band.right
+  decreases (band.bottom - row, band.right - column)
+
+  claim grid.cost_from(:read, band, row, column)
+    == grid.cost_from(:read, extent, row, column) - grid.cost_below(extent, band.bottom)
+
+  spec (key, next) = (grid.key_of(row, column), band.after(side, row, column))
+  scaling_keeps_order(row / side, band.bottom / side, side)
+  scaling_keeps_order(band.top / side, row / side, side)
+  piece_ends_well(side, band.top, band.bottom, row)
+  prove piece_end(side, band.bottom, row) == piece_end(side, extent.bottom, row)
+  prove band.area_in(side, key) == extent.area_in(side, key) by {
+    unfold band.area_in(side, key)
+    unfold extent.area_in(side, key)
+  }
+
+  unfold grid.cost_from(:read, band, row, column)
+  unfold grid.cost_from(:read, extent, row, column)
+  if next.0 < band.bottom {
+    band_costs_its_share(grid, extent, band, next.0, next.1)
+  } else {
+    unfold grid.cost_from(:read, band, next.0, next.1)
+  }
+}
+
+proof fn bands_add_up(grid: Grid, extent: Extent, tops: [Size], counts: [Size]) {
+  require tops.size == counts.size + 1, tops[0] == extent.top, tops[counts.size] == extent.bottom
+  require every n in 0..counts.size {
+    counts[n] == grid.cost_below(extent, tops[n]) - grid.cost_below(extent, tops[n + 1])
+  }
+
+  claim counts.sum() == grid.cost(:read, extent)
+
+  prove every n in 0..counts.size + 1 {
+    counts[..n].sum() == grid.cost_below(extent, tops[0]) - grid.cost_below(extent, tops[n])
+  }
+
+  unfold grid.cost_from(:read, extent, extent.bottom, extent.left)
+}
+
+proof fn cost_is_the_same(grid: Grid, before: Grid, extent: Extent, row: Int, column: Int) {
+  require grid.has_sizes_of(before), identical(grid.regions, before.regions)
+  decreases (max(extent.bottom - row, 0), max(extent.right - column, 0))
+  claim grid.cost_from(:read, extent, row, column) == before.cost_from(:read, extent, row, column)
+
+  spec next = extent.after(grid.side(), row, column)
+  unfold grid.cost_from(:read, extent, row, column)
+  unfold before.cost_from(:read, extent, row, column)
+  if extent.has(row, column) { cost_is_the_same(grid, before, extent, next.0, next.1) }
+}
+
+// Whether a piece's cells have the bytes of a buffer that starts there, and all others are as they
+// were.
+spec fn Grid.has_written_piece(
+  self,
+  before: Grid,
+  piece: Piece,
+  cells: [u8],
+  pitch: Pitch,
+) -> Bool {
+  every row: Size {
+    every column: Size {
+      every byte in 0..@cell_size {
+        @has_written_byte(before, piece, cells, pitch, row, column, byte)
+      }
+    }
+  }
+}
+
+spec fn Grid.has_written_byte(
+  self,
+  before: Grid,
+  piece: Piece,
+  cells: [u8],
+  pitch: Pitch,
+  row: Int,
+  column: Int,
+  byte: Int,
+) -> Bool {
+  (down, across) = (row % @side(), column % @side())
+  @byte(row, column, byte)
+    == if @key_of(row, column) == piece.key and piece.area.has(down, across) {
+      cells.get(pitch.offset(down - piece.area.top, across - piece.area.left, byte))
+    } else {
+      before.byte(row, column, byte)
+    }
+}
+
+proof fn piece_is_written(
+  grid: Grid,
+  disk: Disk,
+  before: Grid,
+  taken: Setting,
+  piece: Piece,
+  cells: [u8],
+  pitch: Pitch,
+) {
+  spec (key, tiling, side) = (piece.key, taken.region.tiling(), before.side())
+
+  require before.can_serve(piece, pitch),
+    grid.is_valid(),
+    grid.has_sizes_of(before),
+    grid.has_other_cells_of(before, key),
+    grid.has_adapted(disk, taken, key)
+  require before.regions.get(key) is some(was)
+    and tiling.written == was.tiling().written + [piece.area]
+    and tiling.has_written(
+      taken.store.view(taken.region.home()),
+      was.tiling(),
+      before.store.view(was.home()),
+      piece.area,
+      cells,
+      pitch,
+    )
+
+  claim grid.has_written_piece(before, piece, cells, pitch)
+
+  region_is_sound(grid, key)
+  if grid.regions.get(key) is some(region) and before.regions.get(key) is some(was) {
+    unfold Setting { region, disk, store: grid.store }.follows(taken)
+    prove tiling.side() == side
+    prove every row: Size {
+      every column: Size {
+        every byte in 0..grid.cell_size {
+          grid.has_written_byte(before, piece, cells, pitch, row, column, byte)
+        }
+      }
+    } by {
+      if grid.key_of(row, column) == key {
+        unfold grid.parts().byte(row, column, byte)
+        unfold before.parts().byte(row, column, byte)
+        prove 0 <= row % side < side and 0 <= column % side < side
+        prove region.tiling().was_written(row % side, column % side)
+          == (was.tiling().was_written(row % side, column % side)
+            or piece.area.has(row % side, column % side))
+      }
+    }
+  }
+}
+
+proof fn new_region_is_served(
+  grid: Grid,
+  disk: Disk,
+  added: Grid,
+  before: Grid,
+  earlier: Disk,
+  piece: Piece,
+) {
+  require identical(added, before) or added.has_added(before, piece.key)
+  require grid.has_served_piece(
+    disk,
+    added,
+    earlier,
+    :write,
+    piece,
+    added.cost_in(:write, piece.key, piece.area),
+  )
+  claim grid.has_served_piece(
+    disk,
+    before,
+    earlier,
+    :write,
+    piece,
+    before.cost_in(:write, piece.key, piece.area),
+  )
+}
+
+spec fn Grid.has_written_until(
+  self,
+  before: Grid,
+  extent: Extent,
+  cells: [u8],
+  next: (Int, Int),
+) -> Bool {
+  every row: Size {
+    every column: Size {
+      every byte in 0..@cell_size {
+        @byte(row, column, byte) == before.byte_after(extent, cells, next, row, column, byte)
+      }
+    }
+  }
+}
+
+spec fn Grid.byte_after(
+  self,
+  extent: Extent,
+  cells: [u8],
+  next: (Int, Int),
+  row: Int,
+  column: Int,
+  byte: Int,
+) -> u8? {
+  if extent.has(row, column) and extent.has_passed(@side(), next, @key_of(row, column)) {
+    cells.get(extent.pitch(@cell_size).offset(row - extent.top, column - extent.left, byte))
+  } else {
+    @byte(row, column, byte)
+  }
+}
+
+proof fn write_starts(grid: Grid, extent: Extent, cells: [u8]) {
+  claim grid.has_written_until(grid, extent, cells, (extent.top, extent.left))
+
+  prove every row: Size {
+    every column: Size {
+      not extent.has_passed(grid.side(), (extent.top, extent.left), grid.key_of(row, column))
+    }
+  } by {
+    nothing_is_passed_at_first(extent, grid.side(), grid.key_of(row, column))
+  }
+}
+
+proof fn write_steps(
+  grid: Grid,
+  added: Grid,
+  before: Grid,
+  first: Grid,
+  extent: Extent,
+  cells: [u8],
+  piece: Piece,
+  top: Int,
+  left: Int,
+) {
+  spec (pitch, side, next) =
+    (extent.pitch(first.cell_size), first.side(), extent.after(first.side(), top, left))
+
+  require first.is_at(piece, extent, top, left),
+    grid.has_sizes_of(first),
+    added.has_sizes_of(first),
+    before.has_sizes_of(first)
+  require before.has_written_until(first, extent, cells, (top, left)), added.has_cells_of(before)
+  require piece.offset <= cells.size,
+    grid.has_written_piece(added, piece, cells[piece.offset..], pitch)
+
+  claim grid.has_written_until(first, extent, cells, next)
+
+  piece_fits(side, extent, pitch, piece, top, left)
+  prove every row: Size {
+    every column: Size {
+      every byte in 0..grid.cell_size {
+        grid.byte(row, column, byte) == first.byte_after(extent, cells, next, row, column, byte)
+      }
+    }
+  } by {
+    prove grid.has_written_byte(added, piece, cells[piece.offset..], pitch, row, column, byte)
+    prove added.byte(row, column, byte)
+      == first.byte_after(extent, cells, (top, left), row, column, byte)
+    one_more_is_passed(side, extent, pitch, piece, top, left, first.key_of(row, column))
+    if first.key_of(row, column) == piece.key {
+      prove row - top == row % side - piece.area.top
+        and column - left == column % side - piece.area.left
+      if extent.has(row, column) {
+        piece_has_its_lines(side, extent.top, extent.bottom, top, row)
+        piece_has_its_lines(side, extent.left, extent.right, left, column)
+        buffer.offsets_add(
+          pitch,
+          top - extent.top,
+          left - extent.left,
+          row - extent.top,
+          column - extent.left,
+          byte,
+        )
+        buffer.cell_has_its_bytes(pitch, piece.area.width(), row - top, column - left, byte)
+      }
+    }
+  }
+}
+
+proof fn write_ends(grid: Grid, first: Grid, extent: Extent, cells: [u8]) {
+  require grid.has_sizes_of(first),
+    grid.has_written_until(first, extent, cells, (extent.bottom, extent.left))
+  claim grid.has_written(first, extent, cells)
+
+  prove every row: Size {
+    every column: Size {
+      if extent.has(row, column) {
+        extent.has_passed(first.side(), (extent.bottom, extent.left), first.key_of(row, column))
+      }
+    }
+  } by {
+    everything_is_passed_at_last(extent, first.side(), row, column)
+  }
+}
+
+// Where an extent's buffer has one byte of a cell.
+pub proof fn buffer_has_cell(
+  grid: Grid,
+  extent: Extent,
+  out: [u8],
+  row: Int,
+  column: Int,
+  byte: Int,
+) {
+  spec at = ((row - extent.top) * extent.width() + column - extent.left) * grid.cell_size + byte
+
+  require extent.has_size(grid.cell_size, out.size),
+    extent.has(row, column),
+    0 <= byte < grid.cell_size
+
+  claim at == extent.pitch(grid.cell_size).offset(row - extent.top, column - extent.left, byte)
+    and 0 <= at < out.size
+  claim grid.byte_for(extent, at) == (grid.byte(row, column, byte) else 0)
+
+  spec pitch = extent.pitch(grid.cell_size)
+  mul_monotonic(1, extent.height(), extent.width() * grid.cell_size)
+  prove pitch.row_size == extent.width() * grid.cell_size
+  unfold pitch.offset(row - extent.top, column - extent.left, byte)
+  prove at == pitch.offset(row - extent.top, column - extent.left, byte)
+  buffer.packed_buffer_has_its_cells(pitch, extent.height(), extent.width(), at)
+  buffer.cell_has_its_bytes(pitch, extent.width(), row - extent.top, column - extent.left, byte)
+}
