@@ -110,75 +110,58 @@ pub fn Layout.tile_at(self, cell_row: Size, cell_column: Size) -> (Area, Slot)? 
   (@shape.cells_at(row, column), try @slot_at(row, column))
 }
 
-// The part of an area that's in one tile: its rows, the bytes in each, and where it starts in the
-// tile and in the area's buffer.
-data Share { tile: Size, rows: Line, run: Size, in_tile: Size, in_buffer: Size }
+// The part of an area that's in one tile: its rows, the bytes in each, where it starts in the tile
+// and in the area's buffer, and the first cell of the share after it.
+data Share { tile: Size, rows: Line, run: Size, in_tile: Size, in_buffer: Size, next: (Line, Line) }
 
-// Visits the tiles that an area touches, row by row. A visit is also given the row and column of
-// its share's first cell, so that its invariants can say how far the walk has got.
-inline fn each_share(shape: Shape, area: Area, pitch: Pitch, visit: fn(Int, Int, Share)) {
-  require area.bottom <= 1 << shape.side_bits(), area.right <= 1 << shape.side_bits()
+// The share that starts at a cell. Going from each share to its `next` visits every tile that the
+// area touches, row by row, and ends at the area's bottom.
+inline fn share_at(shape: Shape, area: Area, pitch: Pitch, top: Line, left: Line) -> Share {
+  spec tile = shape.tile_of(top, left)
+  proved require is_corner(shape, area, top, left)
+  claim result.is_at(shape, area, pitch, top, left) by {
+    unfold pitch.offset(top - area.top, left - area.left, 0)
+    unfold tile_pitch(shape, pitch.cell_size)
+      .offset(top - shape.top_of(tile), left - shape.left_of(tile), 0)
+  }
 
-  proof walk_starts_at_first_tile(shape, area)
-  var top = area.top, left = area.left, row_start = 0
-  while top < area.bottom {
-    invariant left == area.left and row_start == (top - area.top) * pitch.row_size
-    invariant top == area.bottom or is_corner(shape, area, top, left)
+  claim result.next.0 == area.bottom or is_corner(shape, area, result.next.0, result.next.1)
+  claim next_tile(shape, area, result.next.0, result.next.1)
+    == next_tile(shape, area, top, right_from(shape, area, top, left))
 
-    proof geometry.numbering_finds_cell(shape, top, left)
-    rows = min(shape.height() - (top & (shape.height() - 1)), area.bottom - top)
-    var in_buffer = row_start
-    var tile = shape.tile_number(top >> shape.row_bits, left >> shape.column_bits)
-    while left < area.right {
-      invariant in_buffer == row_start + (left - area.left) * pitch.cell_size
-      invariant left == area.right
-        or (is_corner(shape, area, top, left)
-          and tile == shape.tile_of(top, left)
-          and top + rows == bottom_from(shape, area, top, left))
-
-      proof geometry.numbering_finds_cell(shape, top, left)
-      columns = min(shape.width() - (left & (shape.width() - 1)), area.right - left)
-      run = columns * pitch.cell_size
-      share = Share {
-        tile,
-        rows,
-        run,
-        in_tile: shape.cell_number(top, left) * pitch.cell_size,
-        in_buffer,
-      }
-
-      prove left + columns == right_from(shape, area, top, left)
-      prove share.is_at(shape, area, pitch, top, left) by {
-        unfold pitch.offset(top - area.top, left - area.left, 0)
-        unfold tile_pitch(shape, pitch.cell_size)
-          .offset(top - shape.top_of(tile), left - shape.left_of(tile), 0)
-      }
-
-      visit(top, left, share)
-      proof if left + columns < area.right { walk_goes_across(shape, area, top, left) }
-      left += columns
-      in_buffer += run
-      tile += 1
-    }
-
-    proof if top + rows < area.bottom { walk_goes_down(shape, area, top) }
-    left = area.left
-    top += rows
-    row_start += rows * pitch.row_size
+  proof geometry.numbering_finds_cell(shape, top, left)
+  proof walk_goes_on(shape, area, top, left)
+  rows = min(shape.height() - (top & (shape.height() - 1)), area.bottom - top)
+  columns = min(shape.width() - (left & (shape.width() - 1)), area.right - left)
+  Share {
+    tile: shape.tile_number(top >> shape.row_bits, left >> shape.column_bits),
+    rows,
+    run: columns * pitch.cell_size,
+    in_tile: shape.cell_number(top, left) * pitch.cell_size,
+    in_buffer: (top - area.top) * pitch.row_size + (left - area.left) * pitch.cell_size,
+    next: if left + columns < area.right { (top, left + columns) } else { (top + rows, area.left) },
   }
 }
 
 // Starts to bring an area's cells into the cache, all at once.
 pub inline fn Layout.prefetch(self, bytes: [u8], area: Area, pitch: Pitch) {
+  proved require @shape.has_area(area)
+
+  proof walk_starts_at_first_tile(@shape, area)
   (row_size, tile_size) = @tile_sizes(pitch.cell_size)
-  each_share(@shape, area, pitch, (_, _, share) => {
-    slot = @slots[share.tile] else return
+  var top = area.top, left = area.left
+  while top < area.bottom {
+    invariant top == area.bottom or is_corner(@shape, area, top, left)
+
+    share = share_at(@shape, area, pitch, top, left)
+    (top, left) = share.next
+    slot = @slots[share.tile] else continue
     start = slot * tile_size + share.in_tile
     for row in 0..share.rows {
       bytes.prefetch(start + row * row_size)
       bytes.prefetch(start + row * row_size + share.run - 1)
     }
-  })
+  }
 }
 
 const tiles_ahead = 16
@@ -208,27 +191,36 @@ pub simd fn Layout.read(self, bytes: [u8], area: Area, edit out: [u8], pitch: Pi
   proof walk_starts_at_first_tile(@shape, area)
   proof buffer.narrower_fits(pitch, area.width(), area.width())
   var reads = 0
-  each_share(@shape, area, pitch, (_top, _left, share) => {
-    invariant reads == @count_reached(area, next_tile(@shape, area, _top, _left))
-    invariant @has_read(bytes, area, out, old out, pitch, next_tile(@shape, area, _top, _left))
+  var top = area.top, left = area.left
+  while top < area.bottom {
+    invariant top == area.bottom or is_corner(@shape, area, top, left)
+    invariant reads == @count_reached(area, next_tile(@shape, area, top, left))
+    invariant @has_read(bytes, area, out, old out, pitch, next_tile(@shape, area, top, left))
 
+    share = share_at(@shape, area, pitch, top, left)
     spec before = out
-    proof share_has_its_bytes(share, @shape, area, pitch, _top, _left, 0)
-    proof count_steps(self, area, _top, _left)
+    proof share_has_its_bytes(share, @shape, area, pitch, top, left, 0)
+    proof count_steps(self, area, top, left)
     if ahead > 0 and @slots.get(share.tile + ahead) is some(some(later)) {
       bytes.prefetch(later * tile_size + share.in_tile)
     }
 
-    slot = @slots[share.tile] else {
-      proof read_steps(self, bytes, area, out, out, old out, pitch, share, _top, _left)
-      return
+    if @slots[share.tile] is some(slot) {
+      source = bytes[slot * tile_size + share.in_tile..]
+      copy_runs(
+        edit out[share.in_buffer..],
+        pitch.row_size,
+        source,
+        row_size,
+        share.rows,
+        share.run,
+      )
+      reads += 1
     }
 
-    source = bytes[slot * tile_size + share.in_tile..]
-    copy_runs(edit out[share.in_buffer..], pitch.row_size, source, row_size, share.rows, share.run)
-    proof read_steps(self, bytes, area, out, before, old out, pitch, share, _top, _left)
-    reads += 1
-  })
+    proof read_steps(self, bytes, area, out, before, old out, pitch, share, top, left)
+    (top, left) = share.next
+  }
 
   reads
 }
@@ -343,22 +335,25 @@ pub inline fn Layout.write(
   proof walk_starts_at_first_tile(shape, area)
   proof writing_starts(writing, self, shape.tile_of(area.top, area.left))
   proof doing_nothing_keeps_others(store, room.home())
-  each_share(shape, area, pitch, (_top, _left, share) => {
+  var top = area.top, left = area.left
+  while top < area.bottom {
+    invariant top == area.bottom or is_corner(shape, area, top, left)
     invariant @shape == shape and store.keeps_others(old store, (old room).home(), room.home())
     invariant writing.is_done(
       self,
       room,
       store.view(room.home()),
-      next_tile(shape, area, _top, _left),
+      next_tile(shape, area, top, left),
     )
     invariant disk.reads
-      == old disk.reads + (old self).count_kept(area, next_tile(shape, area, _top, _left))
+      == old disk.reads + (old self).count_kept(area, next_tile(shape, area, top, left))
     invariant disk.writes
-      == old disk.writes + count_touched(shape, area, next_tile(shape, area, _top, _left))
+      == old disk.writes + count_touched(shape, area, next_tile(shape, area, top, left))
     invariant disk.blocks_in_use() - (old disk).blocks_in_use() == @tile_count - old @tile_count
 
+    share = share_at(shape, area, pitch, top, left)
     spec (earlier, earlier_room, earlier_store) = (self, room, store)
-    proof write_is_counted(old self, share, area, pitch, _top, _left)
+    proof write_is_counted(old self, share, area, pitch, top, left)
     proof tile_is_as_it_was(writing, self, room, store.view(room.home()), share.tile)
     existing = @slots[share.tile]
     slot = existing else @add_new_tile(edit disk, edit store, edit room, share.tile)
@@ -376,7 +371,7 @@ pub inline fn Layout.write(
       (old room).home(),
     )
     @copy_share(edit store, room, share, slot, cells, pitch, is_in_order)
-    proof share_is_written(writing, store, ready, room.home(), share, slot, _top, _left)
+    proof share_is_written(writing, store, ready, room.home(), share, slot, top, left)
     proof changes_add_up(store, ready, old store, room.home(), room.home(), (old room).home())
     proof writing_steps(
       writing,
@@ -388,10 +383,11 @@ pub inline fn Layout.write(
       earlier_room,
       earlier_store.view(earlier_room.home()),
       slot,
-      _top,
-      _left,
+      top,
+      left,
     )
-  })
+    (top, left) = share.next
+  }
 }
 
 inline fn Layout.copy_share(

@@ -61,6 +61,19 @@ proof fn walk_goes_across(shape: Shape, area: Area, top: Int, left: Int) {
   geometry.only_one_tile_has_a_cell(shape, tile + 1, top, right)
 }
 
+proof fn walk_goes_on(shape: Shape, area: Area, top: Int, left: Int) {
+  spec (below, right) = (bottom_from(shape, area, top, left), right_from(shape, area, top, left))
+
+  require is_corner(shape, area, top, left)
+
+  claim below == bottom_from(shape, area, top, area.left)
+  claim right == area.right or is_corner(shape, area, top, right)
+  claim below == area.bottom or is_corner(shape, area, below, area.left)
+
+  if right < area.right { walk_goes_across(shape, area, top, left) }
+  if below < area.bottom { walk_goes_down(shape, area, top) }
+}
+
 // A step passes just one of the area's tiles.
 proof fn walk_skips_no_tile(shape: Shape, area: Area, top: Int, left: Int) {
   spec (tile, right) = (shape.tile_of(top, left), right_from(shape, area, top, left))
