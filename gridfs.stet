@@ -216,6 +216,17 @@ pub fn FileSystem.reshaping(self, name: Str) -> Reshaping? { (try @files.get(nam
 
 // Shows where a cell is stored, or returns none if its tile has no block. It costs no transfers.
 pub fn FileSystem.tile_at(self, name: Str, row: Size, column: Size) -> Tile? fails Problem {
+  claim succeeds == (@files.get(name) is some(file) and row < file.height and column < file.width)
+
+  // A written cell's tile has a block, and no other tile has.
+  claim if succeeds {
+    if result is some(tile) {
+      tile.rect.has(row, column) and @has_written_in(name, tile.rect)
+    } else {
+      @byte(name, row, column, 0) is none
+    }
+  }
+
   file = @files.get(name) else fail :no_such_file
   if row >= file.height or column >= file.width { fail :out_of_bounds }
   (extent, block) = try file.tile_at(row, column)
@@ -313,6 +324,12 @@ spec fn FileSystem.has_written(
           }
       }
     }
+  }
+}
+
+spec fn FileSystem.has_written_in(self, name: Str, rect: Rect) -> Bool {
+  any row in rect.row..rect.row + rect.height {
+    any column in rect.column..rect.column + rect.width { @byte(name, row, column, 0) is not none }
   }
 }
 

@@ -190,6 +190,13 @@ pub spec fn Shape.tile_has(self, tile: Int, row: Int, column: Int) -> Bool {
     and @left_of(tile) <= column < @left_of(tile) + @width()
 }
 
+pub spec fn Shape.is_tile(self, area: Area, tile: Int) -> Bool {
+  area.top == @top_of(tile)
+    and area.height() == @height()
+    and area.left == @left_of(tile)
+    and area.width() == @width()
+}
+
 // Whether an area has any of a tile's cells.
 pub spec fn Shape.reaches(self, area: Area, tile: Int) -> Bool {
   area.top < @top_of(tile) + @height()

@@ -342,6 +342,8 @@ inline fn Grid.record_read(edit self, edit disk: Disk, piece: Piece) {
 }
 
 fn Grid.starts_in_column_tile(self, extent: Extent) -> Bool {
+  proved require @is_valid()
+
   @tile_at(extent.top, extent.left) is some((tile, _)) and tile.width() == 1
 }
 
@@ -688,20 +690,39 @@ pub spec fn Grid.has_tiles_of(self, other: Grid) -> Bool {
   identical(self, Grid { ..other, height: @height, width: @width })
 }
 
+pub spec fn Grid.has_written_in(self, extent: Extent) -> Bool {
+  any row in extent.top..extent.bottom {
+    any column in extent.left..extent.right { @byte(row, column, 0) is not none }
+  }
+}
+
 // The cells and the block of the tile that holds a cell, if that tile has a block.
 pub fn Grid.tile_at(self, row: Size, column: Size) -> (Extent, Block)? {
+  proved require @is_valid()
+  claim if result is some((cells, _)) {
+    cells.has(row, column) and @has_written_in(cells)
+  } else {
+    @byte(row, column, 0) is none
+  }
+
+  proof geometry.shifts_divide(row, @side_bits)
+  proof geometry.shifts_divide(column, @side_bits)
+  proof geometry.shifts_divide(row >> @side_bits, @side_bits)
+  proof geometry.shifts_divide(column >> @side_bits, @side_bits)
+  proof region_is_sound(self, @key_of(row, column))
+  proof unfold @parts().byte(row, column, 0)
   key = (row >> @side_bits, column >> @side_bits)
   (top, left) = (key.0 << @side_bits, key.1 << @side_bits)
   (tile, block) = try (try @regions.get(key)).tile_at(row - top, column - left)
-  (
-    Extent {
-      top: top + tile.top,
-      left: left + tile.left,
-      bottom: top + tile.bottom,
-      right: left + tile.right,
-    },
-    block,
-  )
+  cells = Extent {
+    top: top + tile.top,
+    left: left + tile.left,
+    bottom: top + tile.bottom,
+    right: left + tile.right,
+  }
+
+  proof tile_has_a_written_cell(self, key, tile, cells)
+  (cells, block)
 }
 
 // Gives every block back to the disk.

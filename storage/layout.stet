@@ -101,9 +101,15 @@ pub fn Layout.has_tiles_in(self, area: Area) -> Bool {
 pub fn Layout.tile_at(self, cell_row: Size, cell_column: Size) -> (Area, Slot)? {
   claim if @shape.has_side_of(@shape) and @shape.has_cell(cell_row, cell_column) {
     tile = @shape.tile_of(cell_row, cell_column)
-    if result is some((_, slot)) { @slot(tile) == slot } else { not @has(tile) }
+    if result is some((cells, slot)) {
+      @slot(tile) == slot and @shape.is_tile(cells, tile)
+    } else {
+      not @has(tile)
+    }
   } by {
     geometry.numbering_finds_cell(@shape, cell_row, cell_column)
+    geometry.shifts_divide(cell_row, @shape.row_bits)
+    geometry.shifts_divide(cell_column, @shape.column_bits)
   }
 
   (row, column) = (cell_row >> @shape.row_bits, cell_column >> @shape.column_bits)

@@ -16,11 +16,11 @@ import ./store {
   Home, Room, Store, all_includes_others, changes_add_up, doing_nothing_keeps_others,
 }
 import ./tiling {
-  PatchMove, Tiling, area_is_read, blocks_in, cell_is_moved, column_is_in_one_tile,
-  kept_tiling_has_same_cells, like_view_has_same_cells, new_tiling_is_zeros, patch_can_move,
-  reshape_begins, reshape_ends, settled_tiling_has_written_tiles, step_has_its_pairs,
-  step_keeps_cells, step_keeps_it_valid, valid_tiling_has_its_layouts, write_can_start,
-  write_changes_its_cells, write_keeps_it_valid,
+  PatchMove, Tiling, area_is_read, blocks_in, cell_has_its_tile, cell_is_moved,
+  column_is_in_one_tile, kept_tiling_has_same_cells, like_view_has_same_cells, new_tiling_is_zeros,
+  patch_can_move, reshape_begins, reshape_ends, settled_tiling_has_written_tiles,
+  step_has_its_pairs, step_keeps_cells, step_keeps_it_valid, valid_tiling_has_its_layouts,
+  write_can_start, write_changes_its_cells, write_keeps_it_valid,
 }
 
 part proofs/region
@@ -230,6 +230,16 @@ pub fn Region.is_reshaping(self) -> Bool { @leaving is not none }
 
 // The cells and the block of the tile that holds a cell, if that tile has a block.
 pub fn Region.tile_at(self, row: Size, column: Size) -> (Area, Block)? {
+  proved require @tiling().is_valid(), @shape().has_cell(row, column)
+  claim if result is some((cells, _)) {
+    cells.has(row, column) and @tiling().has_written_in(cells)
+  } else {
+    not @tiling().was_written(row, column)
+  } by {
+    cell_has_its_tile(@tiling(), row, column, if result is some((cells, _)) { cells } else { none })
+  }
+
+  proof valid_tiling_has_its_layouts(@tiling())
   (tile, slot) = try (@layout.tile_at(row, column) else (try @leaving).layout.tile_at(row, column))
   (tile, @room.block(slot))
 }

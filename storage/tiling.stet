@@ -24,6 +24,11 @@ pub spec fn Tiling.was_written(self, row: Int, column: Int) -> Bool {
   any area in @written { area.has(row, column) }
 }
 
+// Whether an area is inside the region, and has a cell that was written.
+pub spec fn Tiling.has_written_in(self, area: Area) -> Bool {
+  @layout.shape.has_area(area) and any cells in @written { cells.meets(area) }
+}
+
 // The slot of a cell's tile in the region's layout, and in the one that's being emptied.
 pub spec fn Tiling.new_slot(self, row: Int, column: Int) -> Slot? {
   @layout.slot(@layout.shape.tile_of(row, column))

@@ -1403,3 +1403,24 @@ pub proof fn buffer_has_cell(
   buffer.packed_buffer_has_its_cells(pitch, extent.height(), extent.width(), at)
   buffer.cell_has_its_bytes(pitch, extent.width(), row - extent.top, column - extent.left, byte)
 }
+
+proof fn tile_has_a_written_cell(grid: Grid, key: (Size, Size), tile: Area, cells: Extent) {
+  spec (top, left) = (key.0 * grid.side(), key.1 * grid.side())
+
+  require grid.regions.get(key) is some(region)
+    and region.shape().side() == grid.side()
+    and region.tiling().has_written_in(tile)
+  require cells.top == top + tile.top,
+    cells.bottom == top + tile.bottom,
+    cells.left == left + tile.left,
+    cells.right == left + tile.right
+
+  claim grid.has_written_in(cells)
+
+  if grid.regions.get(key) is some(region)
+      and region.tiling().written.first_where(area => area.meets(tile)) is some(area) {
+    spec (row, column) = (max(area.top, tile.top), max(area.left, tile.left))
+    cell_is_in_region(grid, key, row, column, 0)
+    prove grid.byte(top + row, left + column, 0) is not none
+  }
+}

@@ -1361,3 +1361,34 @@ pub proof fn unwritten_cell_is_zeros(
 
   unfold tiling.is_sound(view, cell_size)
 }
+
+// A tile has a slot only if it was written, and a written cell's tile has one.
+pub proof fn cell_has_its_tile(tiling: Tiling, row: Int, column: Int, area: Area?) {
+  spec layout = if tiling.new_slot(row, column) is none {
+    tiling.leaving else tiling.layout
+  } else {
+    tiling.layout
+  }
+
+  spec tile = layout.shape.tile_of(row, column)
+
+  require tiling.is_valid(), tiling.layout.shape.has_cell(row, column)
+  require if area is some(cells) {
+    layout.has(tile) and layout.shape.is_tile(cells, tile)
+  } else {
+    not layout.has(tile)
+  }
+
+  claim if area is some(cells) {
+    cells.has(row, column) and tiling.has_written_in(cells)
+  } else {
+    not tiling.was_written(row, column)
+  }
+
+  valid_tiling_has_its_layouts(tiling)
+  cell_is_in_one_layout(tiling, row, column)
+  geometry.cell_is_in_its_tile(layout.shape, row, column)
+  geometry.tile_is_in_region(layout.shape, tile)
+  unfold tiling.is_valid()
+  unfold is_written(tiling.written, layout.shape, tile)
+}
