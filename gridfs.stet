@@ -57,9 +57,13 @@ Problem is Shown {
 const max_list_size = 1 << 48
 
 pub type FileSystem { disk: Disk, files: Map<Text, Grid>, page_size: PageSize = huge_page }
-  claim every _, file in @files { file.is_valid() }
+  claim every _, file in @files { file.is_valid() and file.tile_size() <= @disk.block_size }
   // Every block that's in use is a tile's.
   claim @disk.blocks_in_use() == @files.values().sum(file => file.blocks())
+  // No other call changes a cell, or whether it was written, even as it reshapes.
+  claim every pub method except [create, remove, write] {
+    every name: Text { @keeps_cells(old self, name) }
+  }
 
 // What one byte of a file's cell holds. It's none if the cell was never written, and then it reads
 // as zero. The claims below say that only `write` gives it a value, and that reads return it.
@@ -123,8 +127,6 @@ pub fn FileSystem.grow(edit self, name: Str, height: Size, width: Size) fails Pr
     @files.get(other) is some(after) and after.has_tiles_of(before)
   }
 
-  claim @keeps_cells(old self, name)
-
   edit file = @files.get(name) else fail :no_such_file
   if height < file.height or width < file.width { fail :would_shrink }
   file.grow(height, width)
@@ -156,8 +158,6 @@ pub fn FileSystem.read(edit self, name: Str, rect: Rect) -> List<u8> fails Probl
     (old self).has_cells(name, rect, result) and @has_served(old self, name, :read, rect)
   }
 
-  claim @keeps_cells(old self, name)
-
   edit file = @files.get(name) else fail :no_such_file
   size = buffer_size(file, rect)
   extent = rect.extent() else return []
@@ -176,8 +176,6 @@ pub fn FileSystem.read_into(edit self, name: Str, rect: Rect, edit cells: [u8]) 
     (old self).has_cells(name, rect, cells) and @has_served(old self, name, :read, rect)
   }
 
-  claim @keeps_cells(old self, name)
-
   edit file = @files.get(name) else fail :no_such_file
   if buffer_size(file, rect) != cells.size { fail :wrong_buffer_size }
   extent = rect.extent() else return
@@ -192,7 +190,6 @@ pub fn FileSystem.finish_reshaping(edit self, name: Str) fails Problem {
   claim if fails { identical(self, old self) }
   claim @keeps_other_files(old self, name)
 
-  claim @keeps_cells(old self, name)
   claim if @files.get(name) is some(file) and (old @files).get(name) is some(before) {
     file.has_sizes_of(before)
       and file.has_finished(before, file.count_regions())

@@ -227,6 +227,9 @@ pub fn shapes_for(side_bits: Bits, height: Size, width: Size) -> ShapeRange {
 }
 
 pub fn ShapeRange.squarest(self, side_bits: Bits) -> Shape {
+  require @tallest <= side_bits
+  claim never panics
+
   tile_shape(side_bits, (side_bits / 2).clamp(@flattest, @tallest))
 }
 

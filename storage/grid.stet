@@ -124,7 +124,13 @@ pub spec fn Grid.is_counted(self, disk: Disk, before: Grid, earlier: Disk, cost:
 // Whether each region that a request reaches has served its part of it, and the rest are as they
 // were.
 pub spec fn Grid.has_served(self, before: Grid, access: Access, extent: Extent) -> Bool {
-  @has_served_until(before, access, extent, (extent.bottom, extent.left))
+  @is_valid() and @has_sizes_of(before) and every key: (Int, Int) {
+    if extent.area_in(@side(), key) is some(area) {
+      @has_served_region(before, access, key, area)
+    } else {
+      @regions.get(key) == before.regions.get(key)
+    }
+  }
 }
 
 // All of that, for a read.
@@ -139,6 +145,8 @@ pub spec fn Grid.follows_read(
     and @has_served(before, :read, extent)
     and @is_counted(disk, before, earlier, before.cost(:read, extent))
 }
+
+pub spec fn Grid.tile_size(self) -> Int { @cell_size * @side() }
 
 pub spec fn Grid.has_sizes_of(self, other: Grid) -> Bool {
   @height == other.height
@@ -156,6 +164,9 @@ pub fn Grid.new(
 ) -> Grid {
   require 1 <= cell_size <= block_size
   claim result.height == height and result.width == width and result.cell_size == cell_size
+
+  // A tile has as many cells as fit in a block, rounded down to a power of two.
+  claim result.tile_size() <= block_size < 2 * result.tile_size()
   claim result.is_valid() and result.blocks() == 0 by { unfold result.parts().is_valid() }
   claim every row: Int {
     every column: Int {

@@ -704,6 +704,14 @@ proof fn walk_starts(walk: Walk) {
   paid_walk_starts(walk, grid)
 }
 
+proof fn walk_ends(extent: Extent, side: Int, key: (Int, Int)) {
+  about extent.has_passed(side, (extent.bottom, extent.left), key)
+  claim extent.has_passed(side, (extent.bottom, extent.left), key)
+    == (extent.area_in(side, key) is not none)
+
+  unfold extent.has_passed(side, (extent.bottom, extent.left), key)
+}
+
 proof fn walk_steps(
   walk: Walk,
   grid: Grid,
