@@ -2,25 +2,11 @@
 import ./geometry { Area, Bits, Line, Shape }
 import ./prices { count_is_within, counts_add }
 
+part terms/bitmaps
 part proofs/bitmaps
 
 // A bitmap for each shape, from the flattest to the tallest, with a bit for each tile number.
 pub type Bitmaps { words: List<u64> }
-
-pub spec fn Bitmaps.bit(self, shape: Shape, tile: Int) -> Bool {
-  opaque
-  tile >= 0
-    and tile / 64 < words_in(shape)
-    and @words.get(first_word_of(shape) + tile / 64) is some(word)
-    and has_bit(word, tile % 64)
-}
-
-// Whether the other shapes' bits are as they were.
-pub spec fn Bitmaps.keeps_other_shapes(self, before: Bitmaps, shape: Shape) -> Bool {
-  @words.size == before.words.size and every at in 0..@words.size {
-    @words[at] == before.words[at] or 0 <= at - first_word_of(shape) < words_in(shape)
-  }
-}
 
 pub fn Bitmaps.new(side_bits: Bits) -> Bitmaps {
   claim every shape: Shape {
@@ -165,8 +151,6 @@ const row_starts: [u64; 7] = [
 
 // The tiles whose numbers are in `start..end`, and whose bit in each word is among `columns`.
 data Run { start: Size, end: Size, columns: u64 }
-
-spec fn Run.has(self, tile: Int) -> Bool { @start <= tile < @end and has_bit(@columns, tile % 64) }
 
 // Where a word holds several rows of tiles, they're handled together, so a column costs as little
 // as a row.

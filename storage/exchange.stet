@@ -17,55 +17,12 @@ import ./transpose {
   row_starts, square_side, store_turned, transpose, with_small_size,
 }
 
+part terms/exchange
 part proofs/exchange
 
 // The slot that has a patch's nth old tile, and will have its nth new one. It's all zeros while it
 // has no tile. A patch needs no pair where it has neither tile, since those pieces are all zeros.
 pub data Pair { number: u32 where it < 1 << 20, slot: Slot }
-
-// The pairs of a patch with `count` tiles are in order of their numbers, and no two share a slot.
-pub spec fn are_in_order(pairs: [Pair], count: Int) -> Bool {
-  (every pair in pairs { pair.number < count }) and every j in 0..pairs.size {
-    every i in 0..j {
-      pairs[i].number < pairs[j].number and pairs[i].slot != pairs[j].slot
-    }
-  }
-}
-
-pub spec fn can_exchange(pairs: [Pair], current: Shape, target: Shape) -> Bool {
-  current.has_side_of(target) and are_in_order(pairs, tiles_in_patch(current, target))
-}
-
-pub spec fn has_slot(pairs: [Pair], slot: Int) -> Bool {
-  any pair in pairs { pair.slot == slot }
-}
-
-// The slot of the pair with this number.
-pub spec fn slot_for(pairs: [Pair], number: Int) -> Slot? {
-  opaque
-  if find_number(pairs, number) is some(at) { pairs[at].slot } else { none }
-}
-
-// Where the byte that an exchange leaves at `at` was before. `cell_is_exchanged` says what that
-// means for a cell.
-pub spec fn source_of(
-  pairs: [Pair],
-  current: Shape,
-  target: Shape,
-  cell_size: CellSize,
-  at: Int,
-) -> Int {
-  opaque
-  (rows, run) = (flatter(current, target).height(), taller(current, target).width() * cell_size)
-  count = max(tiles_in_patch(current, target), 1)
-  pieces = Pieces { pairs, count, size: rows * run }
-  if rows == 1 { return pieces.mirror(at) }
-  if target.row_bits > current.row_bits {
-    unturned(pairs, Table { height: rows, width: count, size: run }, pieces.mirror(at))
-  } else {
-    pieces.mirror(unturned(pairs, Table { height: count, width: rows, size: run }, at))
-  }
-}
 
 pub fn exchange(
   edit slots: [u8],

@@ -10,6 +10,7 @@ import ./prices {
   reads_for, rectangle_has_its_tiles, shape_at, write_skips_filled_tiles, writes_for,
 }
 
+part terms/footprint
 part proofs/footprint
 
 pub type Access = read | write
@@ -39,11 +40,6 @@ pub type Footprint {
   pub readonly counts: PerShape = [0; most_shapes],
   // Every area that has been written. Only the proofs use it.
   pub readonly written: ProofOnly<List<Area>> = proof_only([]),
-}
-
-// Whether it says, for every shape of this one's size, just which tiles have been written.
-pub spec fn Footprint.is_valid_for(self, shape: Shape) -> Bool {
-  @is_valid() and shape.row_bits + shape.column_bits == @side_bits
 }
 
 pub fn Footprint.new(side_bits: Bits) -> Footprint {

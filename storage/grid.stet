@@ -16,6 +16,7 @@ import ./tiling {
   kept_tiling_has_same_cells, unwritten_cell_is_zeros, valid_tiling_has_its_layouts,
 }
 
+part terms/grid
 part proofs/grid
 
 // A large read is cut into about this many jobs, which is enough to keep the cores evenly busy.
@@ -42,118 +43,9 @@ pub data Extent { top: Size, left: Size, bottom: Size, right: Size }
 pub fn Extent.height(self) -> Size { @bottom - @top }
 pub fn Extent.width(self) -> Size { @right - @left }
 
-pub spec fn Extent.has(self, row: Int, column: Int) -> Bool {
-  @top <= row < @bottom and @left <= column < @right
-}
-
-// How its buffer stores an extent. No buffer is as wide as the limit.
-pub spec fn Extent.pitch(self, cell_size: CellSize) -> Pitch {
-  Pitch { cell_size, row_size: min(@width() * cell_size, 1 << 56) }
-}
-
-pub spec fn Extent.has_size(self, cell_size: CellSize, size: Int) -> Bool {
-  size == @height() * (@width() * cell_size) and size <= 1 << 56
-}
-
 // The part of a request that falls in one region, where it starts in the request's buffer, and the
 // first cell of the part after it.
 data Piece { key: (Size, Size), area: Area, offset: Size, next: (Size, Size) }
-
-// Each region is sound, and has a room of its own in the store.
-pub spec fn Grid.is_valid(self) -> Bool { @parts().is_valid() and @store.cell_size == @cell_size }
-
-// What a byte of a cell holds, or none if the cell was never written.
-pub spec fn Grid.byte(self, row: Int, column: Int, byte: Int) -> u8? {
-  @parts().byte(row, column, byte)
-}
-
-pub spec fn Grid.has_cells_of(self, before: Grid) -> Bool {
-  every row: Size {
-    every column: Size {
-      every byte in 0..@cell_size { @byte(row, column, byte) == before.byte(row, column, byte) }
-    }
-  }
-}
-
-// Whether an extent's cells have the bytes of its buffer, and all the others are as they were.
-pub spec fn Grid.has_written(self, before: Grid, extent: Extent, cells: [u8]) -> Bool {
-  every row: Size {
-    every column: Size {
-      every byte in 0..@cell_size {
-        @byte(row, column, byte)
-          == if extent.has(row, column) {
-            cells.get(extent.pitch(@cell_size).offset(row - extent.top, column - extent.left, byte))
-          } else {
-            before.byte(row, column, byte)
-          }
-      }
-    }
-  }
-}
-
-// Whether a buffer has an extent's cells, with zeros for those that were never written.
-pub spec fn Grid.is_read(self, extent: Extent, out: [u8]) -> Bool {
-  extent.has_size(@cell_size, out.size)
-    and every at in 0..out.size { out[at] == @byte_for(extent, at) }
-}
-
-pub spec fn Grid.byte_for(self, extent: Extent, at: Int) -> u8 {
-  pitch = extent.pitch(@cell_size)
-  @byte(extent.top + pitch.row_at(at), extent.left + pitch.column_at(at), pitch.byte_at(at)) else 0
-}
-
-// The tiles that have blocks, and the transfers that reshapes have made.
-pub spec fn Grid.blocks(self) -> Int { @regions.values().sum(region => region.tiling().blocks()) }
-
-pub spec fn Grid.reshape_transfers(self) -> Int {
-  @regions.values().sum(region => region.reshape_transfers)
-}
-
-// The transfers that a request has to make, apart from reshaping.
-pub spec fn Grid.cost(self, access: Access, extent: Extent) -> Int {
-  @cost_from(access, extent, extent.top, extent.left)
-}
-
-// Whether the disk has counted the grid's blocks, its reshaping and `cost` other transfers.
-pub spec fn Grid.is_counted(self, disk: Disk, before: Grid, earlier: Disk, cost: Int) -> Bool {
-  disk.transfers_made() - earlier.transfers_made()
-      == cost + @reshape_transfers() - before.reshape_transfers()
-    and disk.blocks_in_use() - earlier.blocks_in_use() == @blocks() - before.blocks()
-}
-
-// Whether each region that a request reaches has served its part of it, and the rest are as they
-// were.
-pub spec fn Grid.has_served(self, before: Grid, access: Access, extent: Extent) -> Bool {
-  @is_valid() and @has_sizes_of(before) and every key: (Int, Int) {
-    if extent.area_in(@side(), key) is some(area) {
-      @has_served_region(before, access, key, area)
-    } else {
-      @regions.get(key) == before.regions.get(key)
-    }
-  }
-}
-
-// All of that, for a read.
-pub spec fn Grid.follows_read(
-  self,
-  disk: Disk,
-  before: Grid,
-  earlier: Disk,
-  extent: Extent,
-) -> Bool {
-  @has_cells_of(before)
-    and @has_served(before, :read, extent)
-    and @is_counted(disk, before, earlier, before.cost(:read, extent))
-}
-
-pub spec fn Grid.tile_size(self) -> Int { @cell_size * @side() }
-
-pub spec fn Grid.has_sizes_of(self, other: Grid) -> Bool {
-  @height == other.height
-    and @width == other.width
-    and @cell_size == other.cell_size
-    and @side_bits == other.side_bits
-}
 
 pub fn Grid.new(
   height: Size,
@@ -196,12 +88,6 @@ pub fn Grid.read(edit self, edit disk: Disk, extent: Extent, edit out: [u8], con
   } else {
     @read_small(edit disk, extent, edit out, contents)
   }
-}
-
-pub spec fn Grid.can_read(self, extent: Extent, out: [u8], contents: Contents) -> Bool {
-  @is_valid()
-    and extent.has_size(@cell_size, out.size)
-    and (contents is :anything or every byte in out { byte == 0 })
 }
 
 // Like `read`, for a caller that wants a new list of this size.
@@ -655,24 +541,6 @@ pub fn Grid.finish_reshaping(edit self, edit disk: Disk) {
   proof catching_up_keeps_cells(self, finished)
 }
 
-pub spec fn Grid.count_regions(self) -> Int { @regions.size }
-
-// Whether the first `count` regions have ended their reshapes at the predicted cost, and none has
-// begun another.
-pub spec fn Grid.has_finished(self, before: Grid, count: Int) -> Bool {
-  @regions.keys() == before.regions.keys() and every at in 0..@regions.size {
-    (region, was) = (@regions.values()[at], before.regions.values()[at])
-    if at < count {
-      region.reshapes == was.reshapes
-        and region.shape() == was.shape()
-        and not region.is_reshaping()
-        and region.reshape_transfers == was.committed()
-    } else {
-      region == was
-    }
-  }
-}
-
 pub fn Grid.reshaping(self) -> Reshaping {
   claim result.transfers == @reshape_transfers()
 
@@ -694,17 +562,6 @@ pub fn Grid.grow(edit self, height: Size, width: Size) {
 
   @height = height
   @width = width
-}
-
-// Whether two grids differ in nothing but their height and width.
-pub spec fn Grid.has_tiles_of(self, other: Grid) -> Bool {
-  identical(self, Grid { ..other, height: @height, width: @width })
-}
-
-pub spec fn Grid.has_written_in(self, extent: Extent) -> Bool {
-  any row in extent.top..extent.bottom {
-    any column in extent.left..extent.right { @byte(row, column, 0) is not none }
-  }
 }
 
 // The cells and the block of the tile that holds a cell, if that tile has a block.

@@ -11,19 +11,12 @@ import ./footprint { Access, Footprint, PerShape, lanes, most_shapes }
 import ./geometry { Area, Bits, Shape, ShapeRange, tile_shape }
 import ./prices { blocks_for, cost_for, shape_at }
 
+part terms/ledger
 part proofs/ledger
 
 // Savings expire after this many requests for each of a region's tiles. A reshape costs at most two
 // transfers a tile, so a saving of more than half a transfer a request is always noticed in time.
 const requests_per_tile = 16
-
-// A request, and the areas that had been written when it came.
-pub spec data Request { access: Access, area: Area, written: List<Area> }
-
-// The transfers that it would have saved in another shape.
-pub spec fn Request.saving(self, current: Shape, other: Shape) -> Int {
-  cost_for(@written, current, @access, @area) - cost_for(@written, other, @access, @area)
-}
 
 // The accounts go from the flattest shape to the tallest. Those past the tallest mean nothing, and
 // are only there to fill a vector.
@@ -41,38 +34,6 @@ pub type Ledger {
 }
   claim @recorded.size == most_shapes
   claim every n in 0..most_shapes { @leads[n] <= @recorded[n].sum() }
-
-spec fn no_records() -> List<List<Int>> { range_list(0, most_shapes).map(_ => List<Int>()) }
-
-// Whether each shape's records are what a run of the latest requests would really have saved.
-pub spec fn Ledger.is_true_for(self, current: Shape) -> Bool {
-  opaque
-  side_bits = min(current.row_bits + current.column_bits, 20)
-  every n in 0..=side_bits { @has_savings(current, shape_at(side_bits, n)) }
-}
-
-spec fn Ledger.has_savings(self, current: Shape, other: Shape) -> Bool {
-  savings = @recorded[other.row_bits]
-  savings.size <= @history.size
-    and savings == savings_of(@history[@history.size - savings.size..], current, other)
-}
-
-pub spec fn savings_of(requests: [Request], current: Shape, other: Shape) -> [Int] {
-  requests.map(request => request.saving(current, other))
-}
-
-// Whether a run of the latest requests would have saved more than a reshape costs, which is a read
-// of each old tile and a write of each new one.
-pub spec fn justify(requests: [Request], written: [Area], current: Shape, target: Shape) -> Bool {
-  any first in 0..=requests.size {
-    savings_of(requests[first..], current, target).sum()
-      > blocks_for(written, current) + blocks_for(written, target)
-  }
-}
-
-pub spec fn Ledger.justifies(self, written: [Area], current: Shape, target: Shape) -> Bool {
-  justify(@history, written, current, target)
-}
 
 pub fn Ledger.new() -> Ledger {
   claim result.history == [] and every shape: Shape { result.is_true_for(shape) }

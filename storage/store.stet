@@ -15,6 +15,7 @@ import ./queue {
   moves_stay_in_their_slots, origin, run_in_order, run_on_cores, touched_byte_is_below,
 }
 
+part terms/store
 part proofs/store
 
 // A region has at most 2^20 tiles.
@@ -34,12 +35,6 @@ pub type Room {
   queued: (Int, Area)? = none,
 }
 
-// Whether a slot holds a block.
-pub spec fn Room.holds(self, slot: Int) -> Bool {
-  opaque
-  0 <= slot < @blocks.size and not @spare.any(spare => spare == slot)
-}
-
 pub proof fn held_slot_is_in_room(room: Room, slot: Int) {
   about room.holds(slot)
 
@@ -48,99 +43,6 @@ pub proof fn held_slot_is_in_room(room: Room, slot: Int) {
   claim 0 <= slot < room.size()
 
   unfold room.holds(slot)
-}
-
-pub spec fn Room.size(self) -> Int { @blocks.size }
-
-// No slot is spare twice over.
-pub spec fn Room.is_valid(self) -> Bool {
-  opaque
-  (every slot in @spare { slot < @blocks.size }) and every j in 0..@spare.size {
-    every i in 0..j { @spare[i] != @spare[j] }
-  }
-}
-
-// All that the store needs to know of a room, to find its bytes.
-pub spec data Home {
-  slab: Size,
-  start: Size,
-  capacity: Size,
-  is_shared: Bool,
-  slots: Size,
-  queued: (Int, Area)?,
-}
-
-pub spec fn Room.home(self) -> Home {
-  Home {
-    slab: @slab,
-    start: @start,
-    capacity: @capacity,
-    is_shared: @is_in_shared_slab,
-    slots: @blocks.size,
-    queued: @queued,
-  }
-}
-
-// Whether two rooms have no bytes in common, even among those that they've set aside.
-pub spec fn Home.is_apart(self, other: Home, tile_size: Int) -> Bool {
-  @slab != other.slab
-    or (@is_shared
-      and other.is_shared
-      and (@end(tile_size) <= other.start or other.end(tile_size) <= @start))
-}
-
-// What a room has in each slot, as it will be once the waiting moves have been made. For a slot
-// that one of them touches, `waiting` has the area that makes the store catch up.
-pub spec data View { tiles: List<List<u8>>, waiting: List<Area?> }
-
-// A slot that the room doesn't have yet counts as zeros.
-pub spec fn View.byte(self, slot: Int, at: Int) -> u8 {
-  opaque
-  tile = @tiles.get(slot) else return 0
-  tile.get(at) else 0
-}
-
-pub spec fn View.waits_for(self, slot: Int) -> Area? {
-  opaque
-  @waiting.get(slot) else none
-}
-
-// Whether no slot is waiting for a move that may be in this area.
-pub spec fn View.is_ready_for(self, area: Area) -> Bool {
-  every slot: Int {
-    if @waits_for(slot) is some(queued) { not area.meets(queued) }
-  }
-}
-
-// Whether no slot has begun to wait.
-pub spec fn View.waits_less(self, before: View) -> Bool {
-  every slot: Int {
-    @waits_for(slot) is none or @waits_for(slot) == before.waits_for(slot)
-  }
-}
-
-pub spec fn View.has_slot_of(self, other: View, slot: Int) -> Bool {
-  every at: Int { @byte(slot, at) == other.byte(slot, at) }
-}
-
-// Whether it has the same bytes, though it may have more slots of zeros.
-pub spec fn View.is_like(self, before: View) -> Bool {
-  @waits_less(before) and every slot: Int { @has_slot_of(before, slot) }
-}
-
-pub spec fn View.is_ready(self, slot: Int) -> Bool { @waiting.get(slot) is some(none) }
-
-// Whether nothing has changed, except that some moves may have been made.
-pub spec fn View.follows(self, before: View) -> Bool {
-  @tiles == before.tiles
-    and @waiting.size == before.waiting.size
-    and every slot in 0..@waiting.size {
-      @waiting[slot] is none or @waiting[slot] == before.waiting[slot]
-    }
-}
-
-pub spec fn View.with_zeros(self, tile_size: Int) -> View {
-  View { tiles: @tiles + [range_list(0, tile_size).map(_ => u8(0))], waiting: @waiting + [none] }
 }
 
 pub fn Room.block(self, slot: Slot) -> Block { @blocks[slot] }
@@ -187,55 +89,6 @@ pub type Store {
   batch: Int = 0,
 }
 
-pub spec fn Store.view(self, home: Home) -> View {
-  opaque
-
-  claim result.tiles.size == home.slots and result.waiting.size == home.slots
-  claim every tile in result.tiles { tile.size == @tile_size }
-
-  View {
-    tiles: range_list(0, home.slots).map(slot => @tile(home, slot)),
-    waiting: range_list(0, home.slots).map(slot => @waiting(home, slot)),
-  }
-}
-
-// A room's bytes as they are now.
-pub spec fn Store.bytes_now(self, home: Home) -> [u8] {
-  @slab(home.slab).slice(home.start, home.start + home.slots * @tile_size) else []
-}
-
-pub spec fn Store.suits(self, shape: Shape) -> Bool {
-  @tile_cells == shape.side() and @tile_size == @cell_size * shape.side()
-}
-
-pub spec fn Store.has_sizes_of(self, other: Store) -> Bool {
-  @cell_size == other.cell_size
-    and @tile_size == other.tile_size
-    and @tile_cells == other.tile_cells
-}
-
-// Whether a room that was at `was` is now at `home`, and every other room is as it was, and still
-// apart from it.
-pub spec fn Store.keeps_others(self, before: Store, was: Home, home: Home) -> Bool {
-  opaque
-  @has_sizes_of(before) and @is_valid() and @has(home) and every other: Home {
-    if before.has(other) and other.is_apart(was, @tile_size) {
-      @keeps(before, other) and other.is_apart(home, @tile_size)
-    }
-  }
-}
-
-pub spec fn Store.keeps_all(self, before: Store) -> Bool {
-  @has_sizes_of(before) and @is_valid() and every home: Home {
-    if before.has(home) { @keeps(before, home) }
-  }
-}
-
-pub spec fn Store.keeps(self, before: Store, home: Home) -> Bool {
-  opaque
-  @has(home) and @view(home).follows(before.view(home))
-}
-
 pub fn Store.new(cell_size: Size, tile_cells: Size, page_size: PageSize = huge_page) -> Store {
   claim result.is_valid() and result.cell_size == cell_size
   claim every shape: Shape {
@@ -259,35 +112,6 @@ pub fn Store.new_room(edit self, expected_tiles: Size) -> Room {
 // Lends a room's slots. Call `catch_up_for` first.
 pub inline fn Store.bytes(self, room: Room) -> edit [u8] {
   @slabs[room.slab][room.start..room.start + room.blocks.size * @tile_size]
-}
-
-// Whether a patch's slots have the bytes that an exchange leaves there, and any request that
-// reaches a slot which is waiting will have the store catch up.
-pub spec fn View.is_exchanged(
-  self,
-  before: View,
-  patch: Area,
-  pairs: [Pair],
-  current: Shape,
-  target: Shape,
-  cell_size: CellSize,
-) -> Bool {
-  size = cell_size * current.side()
-  @tiles.size == before.tiles.size
-    and @waiting.size == before.waiting.size
-    and (every slot in 0..@tiles.size {
-      @tiles[slot].size == size and every at in 0..size {
-        from = source_of(pairs, current, target, cell_size, slot * size + at)
-        before.tiles.get(from / size) is some(tile) and tile.get(from % size) == @tiles[slot][at]
-      }
-    })
-    and every slot in 0..@waiting.size {
-      if @waiting[slot] is some(area) {
-        area.holds(patch)
-          and (has_slot(pairs, slot)
-            or (before.waiting[slot] is some(earlier) and area.holds(earlier)))
-      }
-    }
 }
 
 // Has a patch's bytes rearranged for a new shape, by the time that anything looks at them.

@@ -1,9 +1,6 @@
 // Why counting a word's bits counts tiles.
 part of bitmaps
 
-spec fn words_in(shape: Shape) -> Int { (shape.side() + 63) / 64 }
-spec fn first_word_of(shape: Shape) -> Int { shape.row_bits * words_in(shape) }
-
 spec fn is_above(shape: Shape, tiles: Area, row: Int, tile: Int) -> Bool {
   shape.is_among(tile, tiles.top, tiles.left, row, tiles.right)
 }

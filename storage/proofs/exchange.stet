@@ -1,15 +1,6 @@
 // Why an exchange puts each cell where the new shape looks for it.
 part of exchange
 
-// Where a byte was, before each pair's tile was turned.
-spec fn unturned(pairs: [Pair], table: Table, at: Int) -> Int {
-  if table.bytes() > 0 and has_slot(pairs, at / table.bytes()) {
-    at / table.bytes() * table.bytes() + table.source(at % table.bytes())
-  } else {
-    at
-  }
-}
-
 proof fn tile_is_turned(
   slots: [u8],
   before: [u8],
@@ -44,64 +35,6 @@ proof fn tile_is_turned(
   }
 }
 
-// Some pairs' tiles, each of which is `count` pieces of `size` bytes.
-spec data Pieces { pairs: List<Pair>, count: Int, size: Int } where count > 0 and size > 0
-
-spec fn Pieces.tile_size(self) -> Int { max(@count * @size, 1) }
-
-spec fn Pieces.is_valid(self) -> Bool { are_in_order(@pairs, @count) }
-
-spec fn Pieces.are(self, pairs: [Pair], tile_size: Int, size: Int) -> Bool {
-  @is_valid() and @pairs == pairs and @tile_size() == tile_size and @size == size
-}
-
-// The position of the pair whose slot has this byte, or -1.
-spec fn Pieces.owner(self, at: Int) -> Int {
-  opaque
-
-  claim -1 <= result < @pairs.size
-
-  @pairs.find_where(pair => pair.slot == at / @tile_size()) else -1
-}
-
-// The position of the pair whose number is that of this byte's piece, or -1.
-spec fn Pieces.partner(self, at: Int) -> Int {
-  opaque
-
-  claim -1 <= result < @pairs.size
-
-  @pairs.find_where(pair => pair.number == at % @tile_size() / @size) else -1
-}
-
-// Where the ith pair's tile has its piece for the jth.
-spec fn Pieces.start(self, i: Int, j: Int) -> Int {
-  if @pairs.get(i) is some(a) and @pairs.get(j) is some(b) {
-    a.slot * @tile_size() + b.number * @size
-  } else {
-    0
-  }
-}
-
-// The byte that this one changes places with.
-spec fn Pieces.mirror(self, at: Int) -> Int {
-  (i, j) = (@owner(at), @partner(at))
-  if i < 0 or j < 0 or i == j { at } else { @start(j, i) + at - @start(i, j) }
-}
-
-// Pieces are swapped for one group of earlier pairs at a time, which starts at `first`. Within
-// that, they go by the later pair and then by the earlier one, and `j` and `i` are next.
-spec fn Pieces.is_done(self, at: Int, first: Int, j: Int, i: Int) -> Bool {
-  (low, high) = (min(@owner(at), @partner(at)), max(@owner(at), @partner(at)))
-  0 <= low < high
-    and (low < first or (low < first + square_side and (high < j or (high == j and low < i))))
-}
-
-spec fn Pieces.has_swapped(self, slots: [u8], original: [u8], first: Int, j: Int, i: Int) -> Bool {
-  slots.size == original.size and every at in 0..slots.size {
-    original.get(if @is_done(at, first, j, i) { @mirror(at) } else { at }) == slots[at]
-  }
-}
-
 // Two groups of pairs, and the bytes as they were before any were swapped.
 spec data Groups { pieces: Pieces, original: List<u8>, first: Int, later: Int }
 
@@ -124,14 +57,6 @@ spec fn Groups.are(self, these: [Pair], those: [Pair], tile_size: Int, size: Int
 
 spec fn Groups.has_swapped(self, slots: [u8], j: Int, i: Int) -> Bool {
   @pieces.has_swapped(slots, @original, @first, @later + j, @first + i)
-}
-
-spec fn is_swapped(bytes: [u8], before: [u8], a: Int, b: Int, size: Int) -> Bool {
-  bytes.size == before.size and every at in 0..bytes.size {
-    before.get(
-      if a <= at < a + size { at - a + b } else if b <= at < b + size { at - b + a } else { at }
-    ) == bytes[at]
-  }
 }
 
 // Which bytes a piece has, whether or not any pair has its number.
@@ -443,11 +368,6 @@ proof fn run_is_turned(pairs: [Pair], table: Table, n: Int, row: Int, column: In
   scaling_keeps_order(column, table.width, table.height)
   scaling_keeps_order(column * table.height + row, table.width * table.height, table.size)
   index_splits(pairs[n].slot, at, table.bytes())
-}
-
-// The pair with this number, by its position.
-pub spec fn find_number(pairs: [Pair], number: Int) -> Int? {
-  pairs.find_where(pair => pair.number == number)
 }
 
 proof fn piece_is_mirrored(pieces: Pieces, n: Int, number: Int, along: Int) {

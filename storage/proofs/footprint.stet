@@ -1,70 +1,8 @@
 // Why a footprint's rectangle or its bitmaps give the right counts.
 part of footprint
 
-pub spec fn Footprint.has_area(self, area: Area) -> Bool {
-  area.bottom <= 1 << @side_bits and area.right <= 1 << @side_bits
-}
-
-spec fn Bounds.reaches(self, shape: Shape, tile: Int) -> Bool {
-  @top < shape.top_of(tile) + shape.height()
-    and shape.top_of(tile) < @bottom
-    and @left < shape.left_of(tile) + shape.width()
-    and shape.left_of(tile) < @right
-}
-
 spec fn Bounds.has_tile(self, shape: Shape, tile: Int) -> Bool {
   shape.is_among(tile, @top, @left, @bottom, @right)
-}
-
-spec fn Bounds.is_within(self, side: Int) -> Bool {
-  @bottom <= side and @right <= side and (self == Bounds {} or (@top < @bottom and @left < @right))
-}
-
-spec fn shows(bitmaps: Bitmaps, bounds: Bounds, shape: Shape) -> Bool {
-  every tile in 0..shape.side() {
-    bitmaps.bit(shape, tile) == (bounds != Bounds {} and bounds.reaches(shape, tile))
-  }
-}
-
-spec fn tracks(bitmaps: Bitmaps, count: Int, written: [Area], shape: Shape) -> Bool {
-  opaque
-  count == blocks_for(written, shape) and every tile in 0..shape.side() {
-    bitmaps.bit(shape, tile) == is_written(written, shape, tile)
-  }
-}
-
-spec fn Bounds.tracks(self, count: Int, written: [Area], shape: Shape) -> Bool {
-  opaque
-  count == blocks_for(written, shape)
-    and every tile in 0..shape.side() { @reaches(shape, tile) == is_written(written, shape, tile) }
-}
-
-spec fn Footprint.has_bounds(self) -> Bool {
-  @bounds.is_within(1 << @side_bits) and every area in @written { @bounds.holds(Bounds.of(area)) }
-}
-
-spec fn Footprint.tracks(self, bounds: Bounds, written: [Area], n: Int) -> Bool {
-  shape = shape_at(@side_bits, n)
-  count = @counts[shape.row_bits]
-  if @bitmaps is some(bitmaps) {
-    tracks(bitmaps, count, written, shape)
-  } else {
-    bounds.tracks(count, written, shape)
-  }
-}
-
-pub spec fn Footprint.is_valid(self) -> Bool {
-  opaque
-  @has_bounds() and every n in 0..=@side_bits { @tracks(@bounds, @written, n) }
-}
-
-// Midway through `mark`, the bounds have the new area, and the bitmaps and counts don't yet.
-spec fn Footprint.is_behind(self, before: Bounds, area: Area, earlier: [Area]) -> Bool {
-  @has_bounds()
-    and @has_area(area)
-    and @written == earlier + [area]
-    and before.is_within(1 << @side_bits)
-    and every n in 0..=@side_bits { @tracks(before, earlier, n) }
 }
 
 proof fn bitmaps_can_take_over(
@@ -137,12 +75,6 @@ proof fn shape_is_tracked(footprint: Footprint, shape: Shape) {
   }
 }
 
-spec fn cut_at(side_bits: Bits, n: Int) -> Cut { cut_of(shape_at(side_bits, n)) }
-
-spec fn cut_of(shape: Shape) -> Cut {
-  Cut { row_bits: i32(shape.row_bits), column_bits: i32(shape.column_bits) }
-}
-
 proof fn shift_up_divides(edge: Edge, bits: Bits) {
   claim shift_up(edge, i32(bits)) == divide_up(edge, 1 << bits)
       and edge >> i32(bits) == edge / (1 << bits) by {
@@ -201,23 +133,6 @@ proof fn reached_tiles_are_counted(shape: Shape, cells: Bounds) {
 
   cut_finds_tiles(shape, cells)
   shared_tiles_are_counted(shape, touched, touched, tile => cells.reaches(shape, tile))
-}
-
-spec fn bits_among(bitmaps: Bitmaps, shape: Shape, tiles: Area) -> Int {
-  shape.tiles().count(tile => shape.is_in(tiles, tile) and bitmaps.bit(shape, tile))
-}
-
-spec fn cost_by_bits(bitmaps: Bitmaps, shape: Shape, access: Access, area: Area) -> Int {
-  opaque
-  touched = shape.touching(area)
-  replaced = if shape.covered_by(area) is some(tiles) {
-    bits_among(bitmaps, shape, tiles)
-  } else {
-    0
-  }
-
-  bits_among(bitmaps, shape, touched)
-    + if access is :write { touched.height() * touched.width() - replaced } else { 0 }
 }
 
 proof fn bits_give_cost(

@@ -1,79 +1,6 @@
 // Why a request's pieces add up to the request, and a change in one region leaves the rest alone.
 part of grid
 
-// What a grid's cells depend on, which leaves out its height and width.
-spec data Parts { side_bits: Bits, store: Store, regions: Map<(Int, Int), Region> }
-
-spec fn Grid.parts(self) -> Parts {
-  Parts { side_bits: @side_bits, store: @store, regions: @regions }
-}
-
-spec fn Grid.side(self) -> Int { 1 << @side_bits }
-
-spec fn Parts.is_valid(self) -> Bool {
-  opaque
-  @store.is_valid()
-    and (every shape: Shape {
-      if shape.row_bits + shape.column_bits == @side_bits { @store.suits(shape) }
-    })
-    and (every _, region in @regions { @has(region) })
-    and every a, first in @regions {
-      every b, second in @regions {
-        a == b or first.home().is_apart(second.home(), @store.tile_size)
-      }
-    }
-}
-
-spec fn Parts.has(self, region: Region) -> Bool {
-  region.is_in(@store) and region.shape().row_bits + region.shape().column_bits == @side_bits
-}
-
-spec fn Parts.byte(self, row: Int, column: Int, byte: Int) -> u8? {
-  opaque
-  side = 1 << @side_bits
-  region = try @regions.get((row / side, column / side))
-  region.byte(@store, row % side, column % side, byte)
-}
-
-spec fn Grid.key_of(self, row: Int, column: Int) -> (Int, Int) { (row / @side(), column / @side()) }
-
-spec fn first_shape(side_bits: Bits, height: Int, width: Int, key: (Int, Int)) -> Shape {
-  side = 1 << side_bits
-  shapes_for(
-    side_bits,
-    (height - key.0 * side).clamp(0, side),
-    (width - key.1 * side).clamp(0, side),
-  ).squarest(side_bits)
-}
-
-spec fn Grid.standing(self, key: (Int, Int)) -> Standing {
-  if @regions.get(key) is some(region) {
-    region.standing()
-  } else {
-    Standing { shape: first_shape(@side_bits, @height, @width, key) }
-  }
-}
-
-spec fn Grid.cost_in(self, access: Access, key: (Int, Int), area: Area) -> Int {
-  if access is :write {
-    return cost_for(@standing(key).written, @standing(key).shape, :write, area)
-  }
-
-  region = @regions.get(key) else return 0
-  region.cost(:read, area)
-}
-
-// Where the piece that starts at a row or a column ends.
-spec fn piece_end(side: Int, end: Int, start: Int) -> Int {
-  claim result > start or end <= start or start < 0
-
-  min(start - start % max(side, 1) + max(side, 1), end)
-}
-
-spec fn starts_piece(side: Int, first: Int, end: Int, line: Int) -> Bool {
-  side > 0 and first <= line < end and (line == first or line % side == 0)
-}
-
 proof fn piece_ends_well(side: Int, first: Int, end: Int, line: Int) {
   spec next = piece_end(side, end, line)
 
@@ -94,62 +21,12 @@ proof fn piece_has_its_lines(side: Int, first: Int, end: Int, start: Int, line: 
   scaling_keeps_order(line / side, start / side, side)
 }
 
-// The part of an extent that's in a region, if any is.
-spec fn Extent.area_in(self, side: Int, key: (Int, Int)) -> Area? {
-  opaque
-  (top, left) = (max(@top - key.0 * side, 0), max(@left - key.1 * side, 0))
-  (bottom, right) = (min(@bottom - key.0 * side, side), min(@right - key.1 * side, side))
-  if top < bottom and left < right and side <= 1 << 20 {
-    Area { top, left, bottom, right }
-  } else {
-    none
-  }
-}
-
-// Whether a piece starts at this cell, or the walk over them ends there.
-spec fn Extent.is_corner(self, side: Int, row: Int, column: Int) -> Bool {
-  (row, column) == (@bottom, @left)
-    or (starts_piece(side, @top, @bottom, row) and starts_piece(side, @left, @right, column))
-}
-
-// The first cell of the next piece.
-spec fn Extent.after(self, side: Int, row: Int, column: Int) -> (Int, Int) {
-  right = piece_end(side, @right, column)
-  if right < @right { (row, right) } else { (piece_end(side, @bottom, row), @left) }
-}
-
 // Whether the walk has visited a region by then.
 spec fn Extent.has_passed(self, side: Int, next: (Int, Int), key: (Int, Int)) -> Bool {
   opaque
   (row, column) = (next.0 / max(side, 1), next.1 / max(side, 1))
   @area_in(side, key) is not none
     and (next.0 >= @bottom or key.0 < row or (key.0 == row and key.1 < column))
-}
-
-spec fn Piece.is_at(self, side: Int, extent: Extent, pitch: Pitch, row: Int, column: Int) -> Bool {
-  starts_piece(side, extent.top, extent.bottom, row)
-    and starts_piece(side, extent.left, extent.right, column)
-    and side <= 1 << 20
-    and pitch.row_size == extent.width() * pitch.cell_size
-    and @key == (row / side, column / side)
-    and @area.top == row % side
-    and @area.left == column % side
-    and @area.height() == piece_end(side, extent.bottom, row) - row
-    and @area.width() == piece_end(side, extent.right, column) - column
-    and @offset == pitch.offset(row - extent.top, column - extent.left, 0)
-}
-
-spec fn Grid.is_at(self, piece: Piece, extent: Extent, row: Int, column: Int) -> Bool {
-  piece.is_at(@side(), extent, extent.pitch(@cell_size), row, column)
-}
-
-spec fn Grid.cost_from(self, access: Access, extent: Extent, row: Int, column: Int) -> Int {
-  decreases (max(extent.bottom - row, 0), max(extent.right - column, 0))
-
-  if not extent.has(row, column) { return 0 }
-  (key, next) = (@key_of(row, column), extent.after(@side(), row, column))
-  own = if extent.area_in(@side(), key) is some(area) { @cost_in(access, key, area) } else { 0 }
-  own + @cost_from(access, extent, next.0, next.1)
 }
 
 spec fn Grid.cost_after(self, access: Access, extent: Extent, next: (Int, Int)) -> Int {
@@ -330,21 +207,6 @@ proof fn catching_up_keeps_cells(grid: Grid, before: Grid) {
   }
 }
 
-spec fn Grid.keeps_other_regions(self, before: Grid, key: (Int, Int)) -> Bool {
-  @has_sizes_of(before) and every other: (Int, Int) {
-    other == key or @regions.get(other) == before.regions.get(other)
-  }
-}
-
-spec fn Grid.has_replaced(self, before: Grid, key: (Int, Int)) -> Bool {
-  @keeps_other_regions(before, key)
-    and @regions.get(key) is some(region)
-    and before.regions.get(key) is some(was)
-    and @blocks() - before.blocks() == region.tiling().blocks() - was.tiling().blocks()
-    and @reshape_transfers() - before.reshape_transfers()
-      == region.reshape_transfers - was.reshape_transfers
-}
-
 spec fn Grid.has_other_cells_of(self, before: Grid, key: (Int, Int)) -> Bool {
   every row: Size {
     every column: Size {
@@ -397,16 +259,6 @@ proof fn region_is_replaced(
   } by {
     kept_region_has_same_byte(grid, before, row, column, byte)
   }
-}
-
-spec fn Grid.has_added(self, before: Grid, key: (Int, Int)) -> Bool {
-  @is_valid()
-    and @keeps_other_regions(before, key)
-    and @has_cells_of(before)
-    and @regions.has(key)
-    and @standing(key) == before.standing(key)
-    and @blocks() == before.blocks()
-    and @reshape_transfers() == before.reshape_transfers()
 }
 
 proof fn region_is_added(grid: Grid, before: Grid, key: (Size, Size)) {
@@ -521,47 +373,6 @@ proof fn reshaping_keeps_cells(
   }
 }
 
-spec fn Grid.has_piece(self, piece: Piece) -> Bool {
-  piece.area.bottom <= @side() and piece.area.right <= @side()
-}
-
-spec fn Grid.can_serve(self, piece: Piece, pitch: Pitch) -> Bool {
-  @is_valid()
-    and @has_piece(piece)
-    and pitch.cell_size == @cell_size
-    and pitch.fits(piece.area.width())
-}
-
-// A read of a region that was never written leaves no trace.
-spec fn Grid.has_served_region(
-  self,
-  before: Grid,
-  access: Access,
-  key: (Int, Int),
-  area: Area,
-) -> Bool {
-  if access is :read and not before.regions.has(key) {
-    not @regions.has(key)
-  } else {
-    @regions.has(key) and @standing(key).has_served(before.standing(key), access, area)
-  }
-}
-
-spec fn Grid.has_served_piece(
-  self,
-  disk: Disk,
-  before: Grid,
-  earlier: Disk,
-  access: Access,
-  piece: Piece,
-  cost: Int,
-) -> Bool {
-  @is_valid()
-    and @keeps_other_regions(before, piece.key)
-    and @has_served_region(before, access, piece.key, piece.area)
-    and @is_counted(disk, before, earlier, cost)
-}
-
 proof fn read_is_taken(taken: Setting, before: Setting, area: Area, cost: Int) {
   spec (region, was) = (taken.region, before.region)
 
@@ -584,10 +395,6 @@ proof fn read_is_taken(taken: Setting, before: Setting, area: Area, cost: Int) {
   all_includes_others(taken.store, before.store, was.home())
   kept_tiling_has_same_cells(was.tiling(), taken.store, before.store)
   doing_nothing_follows(taken)
-}
-
-spec fn Grid.has_adapted(self, disk: Disk, taken: Setting, key: (Int, Int)) -> Bool {
-  @regions.get(key) is some(region) and Setting { region, disk, store: @store }.has_adapted(taken)
 }
 
 proof fn piece_is_served(
@@ -754,19 +561,6 @@ proof fn walk_steps(
   } by {
     one_more_is_passed(side, extent, pitch, piece, row, column, key)
     cases key == piece.key
-  }
-}
-
-// Whether a buffer that starts at a piece has that piece's cells, and is otherwise as it was.
-spec fn Grid.has_read_piece(self, piece: Piece, out: [u8], before: [u8], pitch: Pitch) -> Bool {
-  (top, left) = (piece.key.0 * @side() + piece.area.top, piece.key.1 * @side() + piece.area.left)
-  out.size == before.size and every at in 0..out.size {
-    out[at]
-      == if pitch.holds(piece.area.height(), piece.area.width(), at) {
-        @byte(top + pitch.row_at(at), left + pitch.column_at(at), pitch.byte_at(at)) else 0
-      } else {
-        before[at]
-      }
   }
 }
 
@@ -1150,43 +944,6 @@ proof fn cost_is_the_same(grid: Grid, before: Grid, extent: Extent, row: Int, co
   unfold grid.cost_from(:read, extent, row, column)
   unfold before.cost_from(:read, extent, row, column)
   if extent.has(row, column) { cost_is_the_same(grid, before, extent, next.0, next.1) }
-}
-
-// Whether a piece's cells have the bytes of a buffer that starts there, and all others are as they
-// were.
-spec fn Grid.has_written_piece(
-  self,
-  before: Grid,
-  piece: Piece,
-  cells: [u8],
-  pitch: Pitch,
-) -> Bool {
-  every row: Size {
-    every column: Size {
-      every byte in 0..@cell_size {
-        @has_written_byte(before, piece, cells, pitch, row, column, byte)
-      }
-    }
-  }
-}
-
-spec fn Grid.has_written_byte(
-  self,
-  before: Grid,
-  piece: Piece,
-  cells: [u8],
-  pitch: Pitch,
-  row: Int,
-  column: Int,
-  byte: Int,
-) -> Bool {
-  (down, across) = (row % @side(), column % @side())
-  @byte(row, column, byte)
-    == if @key_of(row, column) == piece.key and piece.area.has(down, across) {
-      cells.get(pitch.offset(down - piece.area.top, across - piece.area.left, byte))
-    } else {
-      before.byte(row, column, byte)
-    }
 }
 
 proof fn piece_is_written(

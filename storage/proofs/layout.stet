@@ -1,32 +1,6 @@
 // Lemmas about a walk over an area's tiles, and the bytes that it copies.
 part of layout
 
-// Whether this is the first cell that an area has in some tile.
-spec fn is_corner(shape: Shape, area: Area, top: Int, left: Int) -> Bool {
-  tile = shape.tile_of(top, left)
-  shape.has_area(area)
-    and area.has(top, left)
-    and top == max(area.top, shape.top_of(tile))
-    and left == max(area.left, shape.left_of(tile))
-}
-
-// The row after the last that an area has in this cell's tile, and likewise the column.
-spec fn bottom_from(shape: Shape, area: Area, top: Int, left: Int) -> Int {
-  min(shape.top_of(shape.tile_of(top, left)) + shape.height(), area.bottom)
-}
-
-spec fn right_from(shape: Shape, area: Area, top: Int, left: Int) -> Int {
-  min(shape.left_of(shape.tile_of(top, left)) + shape.width(), area.right)
-}
-
-// The tile that a walk visits next, once it has got to this cell. Past the last, it's `side`.
-spec fn next_tile(shape: Shape, area: Area, top: Int, left: Int) -> Int {
-  below = bottom_from(shape, area, top, area.left)
-  if top >= area.bottom { return shape.side() }
-  if left < area.right { return shape.tile_of(top, left) }
-  if below < area.bottom { shape.tile_of(below, area.left) } else { shape.side() }
-}
-
 proof fn walk_starts_at_first_tile(shape: Shape, area: Area) {
   spec first = shape.tile_of(area.top, area.left)
 
@@ -96,54 +70,6 @@ proof fn walk_skips_no_tile(shape: Shape, area: Area, top: Int, left: Int) {
       walk_goes_down(shape, area, top)
       if next < tile { geometry.tiles_are_in_order(shape, next, tile) }
     }
-  }
-}
-
-// Whether this is the share of the tile whose first cell in the area is at `top` and `left`.
-spec fn Share.is_at(self, shape: Shape, area: Area, pitch: Pitch, top: Int, left: Int) -> Bool {
-  is_corner(shape, area, top, left)
-    and @tile == shape.tile_of(top, left)
-    and @rows == bottom_from(shape, area, top, left) - top
-    and @run == (right_from(shape, area, top, left) - left) * pitch.cell_size
-    and @in_tile == place_in_tile(shape, pitch.cell_size, top, left, 0)
-    and @in_buffer == pitch.offset(top - area.top, left - area.left, 0)
-}
-
-// Whether `out` has the cells of the tiles before `next` that have slots, and is otherwise as it
-// was.
-pub spec fn Layout.has_read(
-  self,
-  bytes: [u8],
-  area: Area,
-  out: [u8],
-  before: [u8],
-  pitch: Pitch,
-  next: Int,
-) -> Bool {
-  opaque
-  out.size == before.size
-    and every at in 0..out.size { @has_read_byte(bytes, area, out, before, pitch, next, at) }
-}
-
-pub spec fn Layout.has_read_byte(
-  self,
-  bytes: [u8],
-  area: Area,
-  out: [u8],
-  before: [u8],
-  pitch: Pitch,
-  next: Int,
-  at: Int,
-) -> Bool {
-  (row, column) = (area.top + pitch.row_at(at), area.left + pitch.column_at(at))
-  tile = @shape.tile_of(row, column)
-  if pitch.holds(area.height(), area.width(), at) and tile < next and @slot(tile) is some(slot) {
-    out.get(at) == bytes.get(
-      slot * (pitch.cell_size * @shape.side())
-        + place_in_tile(@shape, pitch.cell_size, row, column, pitch.byte_at(at))
-    )
-  } else {
-    out.get(at) == before.get(at)
   }
 }
 

@@ -54,12 +54,6 @@ pub proof fn touched_byte_is_below(move: Move, cell_size: CellSize, limit: Int, 
   unfold move.touches(cell_size, at)
 }
 
-spec fn Move.has_run(self, slots: [u8], before: [u8], cell_size: CellSize) -> Bool {
-  slots.size == before.size and every at in 0..slots.size {
-    before.get(source_of(@pairs, @current, @target, cell_size, at)) == slots[at]
-  }
-}
-
 proof fn slab_has_one_more_move(
   slabs: [List<u8>],
   before: [List<u8>],
@@ -96,19 +90,6 @@ proof fn slab_has_one_more_move(
 
     prove before[k].get(move.source(cell_size, at)) == slabs[k][at]
     prove origin(own, cell_size, at) == origin(earlier, cell_size, move.source(cell_size, at))
-  }
-}
-
-// Like `has_run`, for the part of a slab that begins at `start`.
-spec fn room_has_run(
-  slots: [u8],
-  before: [u8],
-  start: Int,
-  moves: [Move],
-  cell_size: CellSize,
-) -> Bool {
-  slots.size == before.size and every at in 0..slots.size {
-    before.get(origin(moves, cell_size, start + at) - start) == slots[at]
   }
 }
 

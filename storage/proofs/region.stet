@@ -51,16 +51,6 @@ proof fn steps_add_up(last: Setting, middle: Setting, first: Setting) {
   unfold last.follows(first)
 }
 
-spec fn Region.has_begun(self, before: Region) -> Bool {
-  @tiling() == Tiling { ..before.tiling(), layout: @layout, leaving: before.layout }
-    and tiling.is_empty(@layout)
-    and @footprint == before.footprint
-    and @ledger.is_true_for(@shape())
-    and @history() == []
-    and @reshapes == before.reshapes + 1
-    and @reshape_transfers == before.reshape_transfers
-}
-
 proof fn beginning_follows(now: Setting, before: Setting) {
   spec (region, was, written) = (now.region, before.region, before.region.tiling().written)
 
@@ -82,16 +72,6 @@ proof fn beginning_follows(now: Setting, before: Setting) {
 
 spec fn Region.is_leaving(self, shape: Shape) -> Bool {
   @leaving is none or @leaving?.layout.shape == shape
-}
-
-// Whether a patch's cells have left the old layout, and no cell has come back to it.
-spec fn has_left_patch(now: Tiling, before: Tiling, patch: Area) -> Bool {
-  every row in 0..now.side() {
-    every column in 0..now.side() {
-      now.old_slot(row, column) is none
-        or (before.old_slot(row, column) is not none and not patch.has(row, column))
-    }
-  }
 }
 
 // Whether that's so of these patches, up to one at a row and column.

@@ -1,116 +1,6 @@
 // Why no room's bytes are disturbed by another room, by a move that's waiting or by a new slab.
 part of store
 
-spec fn Home.end(self, tile_size: Int) -> Int { @start + @capacity * tile_size }
-spec fn Home.used_end(self, tile_size: Int) -> Int { @start + @slots * tile_size }
-
-spec fn Store.moves(self, slab: Int) -> [Move] { in_slab(@queue, slab) }
-
-spec fn Store.slab(self, number: Int) -> [u8] { @slabs.get(number) else [] }
-
-spec fn are_zeros(bytes: [u8], start: Int, end: Int) -> Bool {
-  0 <= start <= end <= bytes.size and every at in start..end { bytes[at] == 0 }
-}
-
-spec fn Store.stays_below(self, move: Move, limit: Int) -> Bool {
-  move.start < limit and move.stays_below(@cell_size, limit)
-}
-
-// The waiting moves make sense, and the open slab is all zeros beyond what has been taken of it.
-pub spec fn Store.is_valid(self) -> Bool {
-  opaque
-  are_sound(@queue)
-    and (every move in @queue {
-      move.slab < @slabs.size and @cell_size * move.current.side() == @tile_size
-    })
-    and (every a in @queue {
-      every b in @queue { a.slab != b.slab or a.stays_below(@cell_size, b.start) }
-    })
-    and if @open is some(open) { @has_space(open) } else { true }
-}
-
-spec fn Store.has_space(self, open: OpenSlab) -> Bool {
-  open.number < @slabs.size
-    and open.taken <= open.mapped
-    and are_zeros(@slab(open.number), open.taken, @slab(open.number).size)
-    and every move in @queue { move.slab != open.number or @stays_below(move, open.taken) }
-}
-
-// A room's bytes are there, and each waiting move is either its own, which it knows of, or outside
-// it.
-pub spec fn Store.has(self, home: Home) -> Bool {
-  opaque
-  @is_valid() and @has_bytes(home) and every move in @queue {
-    move.slab != home.slab or @is_own(home, move) or @is_outside(home, move)
-  }
-}
-
-spec fn Store.has_bytes(self, home: Home) -> Bool {
-  (bytes, end) = (@slab(home.slab), home.end(@tile_size))
-  home.slab < @slabs.size
-    and if home.is_shared {
-      0 < home.capacity
-        and home.slots <= home.capacity
-        and are_zeros(bytes, home.used_end(@tile_size), end)
-        and (@open is none
-          or (@open is some(open) and (open.number != home.slab or end <= open.taken)))
-    } else {
-      home.start == 0
-        and bytes.size == home.used_end(@tile_size)
-        and (@open is none or (@open is some(open) and open.number != home.slab))
-    }
-}
-
-spec fn Store.is_own(self, home: Home, move: Move) -> Bool {
-  move.start == home.start
-    and home.queued is some((batch, _))
-    and batch == @batch
-    and every pair in move.pairs { pair.slot < home.slots }
-}
-
-spec fn Store.is_outside(self, home: Home, move: Move) -> Bool {
-  home.is_shared
-    and move.start != home.start
-    and (move.start >= home.end(@tile_size) or @stays_below(move, home.start))
-}
-
-spec fn Store.is_still(self, home: Home) -> Bool {
-  every move in @queue { move.slab != home.slab or move.start != home.start }
-}
-
-pub spec fn Store.is_caught_up(self) -> Bool { @queue.size == 0 }
-
-// A byte of a slab, as it will be once the waiting moves have been made.
-spec fn Store.settled(self, slab: Int, at: Int) -> u8 {
-  @slab(slab).get(origin(@moves(slab), @cell_size, at)) else 0
-}
-
-spec fn Store.tile(self, home: Home, slot: Int) -> [u8] {
-  opaque
-
-  claim result.size == @tile_size
-
-  range_list(0, @tile_size).map(at => @settled(home.slab, home.start + slot * @tile_size + at))
-}
-
-spec fn Store.waits(self, home: Home, slot: Int) -> Bool {
-  any move in @queue {
-    move.slab == home.slab and move.start == home.start and has_slot(move.pairs, slot)
-  }
-}
-
-spec fn Store.waiting(self, home: Home, slot: Int) -> Area? {
-  if @waits(home, slot) and home.queued is some((_, area)) { area } else { none }
-}
-
-// Whether a room's slots are as they were, wherever they may have been put.
-spec fn Store.has_moved(self, before: Store, room: Room, was: Room) -> Bool {
-  @keeps_others(before, was.home(), room.home())
-    and @view(room.home()).follows(before.view(was.home()))
-    and room.blocks.size == was.blocks.size
-    and room.spare == was.spare
-}
-
 spec fn Store.has_slabs_of(self, other: Store) -> Bool {
   @has_sizes_of(other) and @slabs == other.slabs and @has_queue_of(other)
 }
@@ -624,20 +514,6 @@ proof fn slab_is_emptied(store: Store, before: Store, was: Home) {
 
   unfold before.has(was)
   change_in_room_keeps_others(store, before, was, home)
-}
-
-// Whether some zeros in a shared slab belong to no room, and never will be given to another.
-spec fn Store.is_set_aside(self, before: Store, slab: Int, start: Int, size: Int) -> Bool {
-  @open is some(open)
-    and open.number == slab
-    and open.taken == start + size
-    and are_zeros(@slab(slab), start, start + size)
-    and (every move in @queue { move.slab != slab or @stays_below(move, start) })
-    and every other: Home {
-      if before.has(other) {
-        other.slab != slab or (other.is_shared and other.end(@tile_size) <= start)
-      }
-    }
 }
 
 proof fn zeros_are_set_aside(

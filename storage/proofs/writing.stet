@@ -1,12 +1,6 @@
 // Why a write changes just its own cells, and counts each tile that it reaches.
 part of layout
 
-// The tiles before `next` that a write has to read first.
-pub spec fn Layout.count_kept(self, area: Area, next: Int) -> Int {
-  range_list(0, next)
-    .count(tile => @has(tile) and @shape.reaches(area, tile) and not @shape.fills(area, tile))
-}
-
 spec fn count_touched(shape: Shape, area: Area, next: Int) -> Int {
   range_list(0, next).count(tile => shape.reaches(area, tile))
 }
@@ -64,21 +58,6 @@ proof fn tile_is_as_it_was(writing: Writing, layout: Layout, room: Room, view: V
   }
 
   unfold writing.is_done(layout, room, view, tile)
-}
-
-spec fn Layout.has_one_more(
-  self,
-  before: Layout,
-  room: Room,
-  earlier: Room,
-  tile: Int,
-  slot: Slot,
-) -> Bool {
-  0 <= tile < before.slots.size
-    and @shape == before.shape
-    and @slots == before.slots.with_item_at(tile, some(slot))
-    and not earlier.holds(slot)
-    and every other: Int { room.holds(other) == (earlier.holds(other) or other == slot) }
 }
 
 proof fn new_tile_keeps_it_valid(
@@ -163,30 +142,6 @@ proof fn share_has_its_cells(writing: Writing, share: Share, top: Int, left: Int
       own.byte_at(at),
     )
   }
-}
-
-spec fn Share.is_copied(
-  self,
-  bytes: [u8],
-  before: [u8],
-  shape: Shape,
-  slot: Int,
-  cells: [u8],
-  pitch: Pitch,
-) -> Bool {
-  start = slot * (pitch.cell_size * shape.side()) + @in_tile
-  0 <= start <= bytes.size == before.size
-    and bytes[..start] == before[..start]
-    and @in_buffer <= cells.size
-    and has_runs(
-      bytes[start..],
-      before[start..],
-      shape.width() * pitch.cell_size,
-      cells[@in_buffer..],
-      pitch.row_size,
-      @rows,
-      @run,
-    )
 }
 
 spec fn Writing.has_written(self, view: View, before: View, tile: Int, slot: Int) -> Bool {

@@ -1,0 +1,42 @@
+// What the claims about the ledger mean. Nothing here runs.
+part of ledger
+
+// A request, and the areas that had been written when it came.
+pub spec data Request { access: Access, area: Area, written: List<Area> }
+
+// The transfers that it would have saved in another shape.
+pub spec fn Request.saving(self, current: Shape, other: Shape) -> Int {
+  cost_for(@written, current, @access, @area) - cost_for(@written, other, @access, @area)
+}
+
+spec fn no_records() -> List<List<Int>> { range_list(0, most_shapes).map(_ => List<Int>()) }
+
+// Whether each shape's records are what a run of the latest requests would really have saved.
+pub spec fn Ledger.is_true_for(self, current: Shape) -> Bool {
+  opaque
+  side_bits = min(current.row_bits + current.column_bits, 20)
+  every n in 0..=side_bits { @has_savings(current, shape_at(side_bits, n)) }
+}
+
+spec fn Ledger.has_savings(self, current: Shape, other: Shape) -> Bool {
+  savings = @recorded[other.row_bits]
+  savings.size <= @history.size
+    and savings == savings_of(@history[@history.size - savings.size..], current, other)
+}
+
+pub spec fn savings_of(requests: [Request], current: Shape, other: Shape) -> [Int] {
+  requests.map(request => request.saving(current, other))
+}
+
+// Whether a run of the latest requests would have saved more than a reshape costs, which is a read
+// of each old tile and a write of each new one.
+pub spec fn justify(requests: [Request], written: [Area], current: Shape, target: Shape) -> Bool {
+  any first in 0..=requests.size {
+    savings_of(requests[first..], current, target).sum()
+      > blocks_for(written, current) + blocks_for(written, target)
+  }
+}
+
+pub spec fn Ledger.justifies(self, written: [Area], current: Shape, target: Shape) -> Bool {
+  justify(@history, written, current, target)
+}

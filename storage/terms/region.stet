@@ -1,0 +1,191 @@
+// What the claims about a region mean. Nothing here runs.
+part of region
+
+pub spec fn Region.shape(self) -> Shape { @layout.shape }
+pub spec fn Region.home(self) -> Home { @room.home() }
+pub spec fn Region.history(self) -> [Request] { @ledger.history }
+
+pub spec fn Region.tiling(self) -> Tiling {
+  Tiling { room: @room, layout: @layout, leaving: @leaving?.layout, written: @footprint.written }
+}
+
+pub spec fn Region.is_in(self, store: Store) -> Bool {
+  @tiling().is_in(store) and @footprint.is_valid_for(@shape()) and @ledger.is_true_for(@shape())
+}
+
+// What all its reshapes will have cost, once the one that's under way has ended.
+pub spec fn Region.committed(self) -> Int { @reshape_transfers + @tiling().unmoved() }
+
+// The transfers that a request has to make, apart from reshaping.
+pub spec fn Region.cost(self, access: Access, area: Area) -> Int {
+  if access is :read {
+    @tiling().blocks_in(area)
+  } else {
+    cost_for(@footprint.written, @shape(), :write, area)
+  }
+}
+
+// Whether the ledger has gained just this request, or none if it came midway through a reshape.
+pub spec fn Region.has_recorded(self, before: Region, access: Access, area: Area) -> Bool {
+  request = Request { access, area, written: before.footprint.written }
+  if before.is_reshaping() {
+    @history() == before.history()
+  } else {
+    @history() == before.history() + [request] or @history() == [request]
+  }
+}
+
+// Whether only the ledger is different.
+pub spec fn Region.is_recording_of(self, before: Region) -> Bool {
+  self == Region { ..before, ledger: @ledger } and @ledger.is_true_for(@shape())
+}
+
+// A region, and the disk and the store that it uses.
+pub spec data Setting { region: Region, disk: Disk, store: Store }
+
+// Whether the region is sound and the others in its store are as they were, and the disk has
+// counted its blocks, its reshaping and `cost` other transfers.
+pub spec fn Setting.accounts_for(self, before: Setting, cost: Int) -> Bool {
+  (region, was) = (@region, before.region)
+  region.is_in(@store)
+    and region.shape().has_side_of(was.shape())
+    and @store.keeps_others(before.store, was.home(), region.home())
+    and @disk.transfers_made() - before.disk.transfers_made()
+      == cost + region.reshape_transfers - was.reshape_transfers
+    and @disk.blocks_in_use() - before.disk.blocks_in_use()
+      == region.tiling().blocks() - was.tiling().blocks()
+}
+
+// Whether it has done nothing but reshape, so that every cell is as it was.
+pub spec fn Setting.follows(self, before: Setting) -> Bool {
+  opaque
+  (now, was) = (@region.tiling(), before.region.tiling())
+  @accounts_for(before, 0)
+    and now.written == was.written
+    and now.has_cells_of(
+      @store.view(@region.home()),
+      was,
+      before.store.view(before.region.home()),
+      @store.cell_size,
+    )
+}
+
+// The same, with no new reshape begun.
+pub spec fn Setting.continues(self, before: Setting) -> Bool {
+  (region, was) = (@region, before.region)
+  @follows(before)
+    and region.shape() == was.shape()
+    and region.reshapes == was.reshapes
+    and region.ledger == was.ledger
+    and region.committed() == was.committed()
+}
+
+// A new reshape is paid for by requests that are then forgotten, and will cost what was predicted.
+pub spec fn Setting.has_adapted(self, before: Setting) -> Bool {
+  (region, was, written) = (@region, before.region, before.region.tiling().written)
+  @continues(before)
+    or (@follows(before)
+      and region.standing().has_begun(was.standing())
+      and was.ledger.justifies(written, was.shape(), region.shape()))
+}
+
+// All that decides whether a region may be reshaped. A new region has only a shape.
+pub spec data Standing {
+  shape: Shape,
+  written: List<Area> = [],
+  history: List<Request> = [],
+  is_reshaping: Bool = false,
+  reshapes: Int = 0,
+  committed: Int = 0,
+}
+
+pub spec fn Region.standing(self) -> Standing {
+  Standing {
+    shape: @shape(),
+    written: @footprint.written,
+    history: @history(),
+    is_reshaping: @is_reshaping(),
+    reshapes: @reshapes,
+    committed: @committed(),
+  }
+}
+
+pub spec fn Standing.has_begun(self, before: Standing) -> Bool {
+  @reshapes == before.reshapes + 1
+    and @history == []
+    and @committed
+      == before.committed + blocks_for(@written, before.shape) + blocks_for(@written, @shape)
+}
+
+// What one request may do to a region. It's recorded once, unless it comes midway through a
+// reshape, and earlier requests may expire. Or else it begins a reshape that the recorded requests
+// justify.
+pub spec fn Standing.has_served(self, before: Standing, access: Access, area: Area) -> Bool {
+  opaque
+  request = Request { access, area, written: before.written }
+  requests = if before.is_reshaping { before.history } else { before.history + [request] }
+  @written == (if access is :write { before.written + [area] } else { before.written })
+    and if @reshapes == before.reshapes {
+      @shape == before.shape
+        and @committed == before.committed
+        and (@history == requests or (@history == [request] and not before.is_reshaping))
+    } else {
+      @has_begun(before) and justify(requests, @written, before.shape, @shape)
+    }
+}
+
+// Whether a request has been recorded and counted, and the region has yet to adapt.
+pub spec fn Setting.has_taken(
+  self,
+  before: Setting,
+  access: Access,
+  area: Area,
+  cost: Int,
+) -> Bool {
+  (region, was) = (@region, before.region)
+  @accounts_for(before, cost)
+    and region.has_recorded(was, access, area)
+    and region.shape() == was.shape()
+    and region.reshapes == was.reshapes
+    and region.committed() == was.committed()
+    and region.tiling().written
+      == if access is :write { was.tiling().written + [area] } else { was.tiling().written }
+}
+
+// What a byte of a cell holds, or none if the cell was never written.
+pub spec fn Region.byte(self, store: Store, row: Int, column: Int, byte: Int) -> u8? {
+  tiling = @tiling()
+  if tiling.was_written(row, column) {
+    tiling.byte(store.view(@home()), store.cell_size, row, column, byte)
+  } else {
+    none
+  }
+}
+
+pub spec fn Region.can_read(self, store: Store, area: Area, pitch: Pitch) -> Bool {
+  @is_in(store)
+    and store.view(@home()).is_ready_for(area)
+    and @shape().has_area(area)
+    and pitch.cell_size == store.cell_size
+    and pitch.fits(area.width())
+}
+
+spec fn Region.has_begun(self, before: Region) -> Bool {
+  @tiling() == Tiling { ..before.tiling(), layout: @layout, leaving: before.layout }
+    and tiling.is_empty(@layout)
+    and @footprint == before.footprint
+    and @ledger.is_true_for(@shape())
+    and @history() == []
+    and @reshapes == before.reshapes + 1
+    and @reshape_transfers == before.reshape_transfers
+}
+
+// Whether a patch's cells have left the old layout, and no cell has come back to it.
+spec fn has_left_patch(now: Tiling, before: Tiling, patch: Area) -> Bool {
+  every row in 0..now.side() {
+    every column in 0..now.side() {
+      now.old_slot(row, column) is none
+        or (before.old_slot(row, column) is not none and not patch.has(row, column))
+    }
+  }
+}
