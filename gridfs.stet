@@ -249,7 +249,6 @@ fn buffer_size(file: Grid, rect: Rect) -> Size fails Problem {
     fail :out_of_bounds
   }
 
-  prove rect.height * rect.width * file.cell_size >= rect.height * rect.width
   cells = rect.height.checked_mul(rect.width) else fail :too_large
   size = cells.checked_mul(file.cell_size) else fail :too_large
   if size > max_list_size { fail :too_large }

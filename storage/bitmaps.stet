@@ -30,7 +30,6 @@ pub inline fn Bitmaps.add(edit self, shape: Shape, tiles: Area) -> Size {
   if shape.row_bits < row_starts.size { return @add_run(shape, Run.of_rows(shape, tiles)) }
   var added = 0
   for row in tiles.top..tiles.bottom {
-    invariant @keeps_other_shapes(old self, shape)
     invariant every tile in 0..shape.side() {
       @bit(shape, tile) == ((old self).bit(shape, tile) or is_above(shape, tiles, row, tile))
     }
@@ -97,7 +96,6 @@ inline fn Bitmaps.add_run(edit self, shape: Shape, run: Run) -> Size {
   proof words_cover_run(shape, run, tile => run.has(tile) and not @bit(shape, tile))
   var added = 0
   for at in run.start >> 6..(run.end + 63) >> 6 {
-    invariant @has_added(old self, shape, run, at)
     invariant added == range_list(run.start / 64 * 64, at * 64)
       .count(tile => run.has(tile) and not (old self).bit(shape, tile))
 
@@ -157,11 +155,8 @@ data Run { start: Size, end: Size, columns: u64 }
 inline fn Run.of_rows(shape: Shape, tiles: Area) -> Run {
   proved require shape.has_tiles(tiles), shape.row_bits < row_starts.size
   claim result.start < result.end <= shape.side()
-  claim every tile in 0..shape.side() { result.has(tile) == shape.is_in(tiles, tile) } by {
-    cases shape.row_bits
-  }
+  claim every tile in 0..shape.side() { result.has(tile) == shape.is_in(tiles, tile) }
 
-  proof geometry.side_is_area(shape)
   Run {
     start: shape.tile_number(tiles.top, 0),
     end: shape.tile_number(tiles.bottom, 0),
@@ -173,8 +168,6 @@ inline fn repeated_columns(row_bits: Bits, left: Int, right: Int) -> u64 {
   proved require row_bits < row_starts.size, 0 <= left < right <= 1 << row_bits
   claim every bit in 0..64 {
     has_bit(result, bit) == (left <= bit % (1 << row_bits) < right)
-  } by {
-    cases row_bits
   }
 
   bits_between(left, right) * row_starts[row_bits]
@@ -185,11 +178,8 @@ inline fn Run.of_row(shape: Shape, tiles: Area, row: Line) -> Run {
   claim result.start < result.end <= shape.side()
   claim every tile in 0..shape.side() {
     result.has(tile) == shape.is_among(tile, row, tiles.left, row + 1, tiles.right)
-  } by {
-    geometry.row_has_its_tiles(shape, row, tiles.left, tiles.right, tile)
   }
 
-  proof geometry.tile_has_its_number(shape, row, tiles.right - 1)
   Run {
     start: shape.tile_number(row, tiles.left),
     end: shape.tile_number(row, tiles.right),

@@ -20,22 +20,13 @@ pub fn clear_cells(edit to: [u8], pitch: Pitch, part: Area) {
   proved require pitch.fits(part.width())
   claim every at in 0..to.size {
     to[at] == if pitch.holds(part.height(), part.width(), at) { 0 } else { (old to)[at] }
-  } by {
-    runs_are_cells(pitch, pitch, part.height(), part.width(), at)
   }
 
-  proof narrower_fits(pitch, part.width(), part.width())
   run = part.width() * pitch.cell_size
   if run == pitch.row_size {
     to[..part.height() * run].fill(0)
   } else {
-    for row in 0..part.height() {
-      invariant every at in 0..to.size {
-        to[at] == if is_in_runs(at, pitch.row_size, row, run) { 0 } else { (old to)[at] }
-      }
-
-      to[row * pitch.row_size..][..run].fill(0)
-    }
+    for row in 0..part.height() { to[row * pitch.row_size..][..run].fill(0) }
   }
 }
 

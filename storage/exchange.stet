@@ -5,7 +5,7 @@
 // piece j of tile i only has to change places with piece i of tile j. A tall tile is already stored
 // that way, and so is a flat tile with one row. Any other flat tile has its rows cut up and
 // regrouped.
-import ./buffer { copy_lines, place_in_tile, prefetch, tile_pitch }
+import ./buffer { copy_lines, place_in_tile, prefetch }
 import ./geometry { CellSize, Line, Shape, TileSize }
 import ./patch {
   Patch, cell_is_in_two_tiles, flatter, mirror_swaps_numbers, shapes_differ_by_count, taller,
@@ -43,7 +43,9 @@ pub fn exchange(
   is_to_tall = target.row_bits > current.row_bits
   (flat, tall) = if is_to_tall { (current, target) } else { (target, current) }
   (rows, pieces, run) = (flat.height(), tall.height() / flat.height(), tall.width() * cell_size)
-  prove pieces == tiles_in_patch(current, target) by { unfold tiles_in_patch(current, target) }
+  prove pieces == tiles_in_patch(current, target)
+
+  // A tile has one piece for each tile of the other shape in its patch.
   prove tile_size == pieces * (rows * run)
 
   // Either way, the first pass goes through the tiles in order, and leaves them in the cache.
@@ -74,11 +76,6 @@ simd fn transpose_tiles(edit slots: [u8], pairs: [Pair], height: Line, width: Li
   tile_size: TileSize = height * width * run
   var scratch = List.filled(tile_size, u8(0))
   for n, pair in pairs {
-    invariant scratch.size == tile_size
-    invariant every at in 0..slots.size {
-      (old slots).get(unturned(pairs[..n], table, at)) == slots[at]
-    }
-
     spec before = slots
     next = (pairs.get(n + 1) else pair).slot * tile_size
     copy_lines(edit scratch, slots.chunk(pair.slot, tile_size), at => slots.prefetch(next + at))
@@ -141,6 +138,7 @@ simd fn swap_pieces(
 
   if not is_done {
     each_two_groups(pairs, (first, later, these, those) => {
+      // Every two groups before these have swapped their pieces, and the rest are untouched.
       invariant pieces.has_swapped(slots, old slots, first, later, 0)
 
       swap_singly(
@@ -207,8 +205,6 @@ inline fn swap_each<step>(
   claim groups.has_swapped(slots, square_side, 0)
 
   for _j, b in those {
-    invariant groups.has_swapped(slots, _j, 0)
-
     for _i, a in these {
       invariant groups.has_swapped(slots, _j, _i)
 
@@ -216,7 +212,6 @@ inline fn swap_each<step>(
       prove a == groups.pieces.pairs[i] and b == groups.pieces.pairs[j]
       if a.number >= b.number { break }
       (in_a, in_b) = (a.slot * tile_size + b.number * size, b.slot * tile_size + a.number * size)
-      prove i < j
       proof pieces_are_apart(groups.pieces, i, j)
       swap_bytes<step>(edit slots, in_a, in_b, size)
       proof pair_is_swapped(groups.pieces, slots, before, groups.original, groups.first, i, j)

@@ -6,8 +6,8 @@
 import ./bitmaps { Bitmaps, other_shape_is_kept }
 import ./geometry { Area, Bits, Shape, divide_up, tile_shape }
 import ./prices {
-  blocks_for, cost_for, counts_add, is_written, one_more_area, part_with_same_count_is_all,
-  reads_for, rectangle_has_its_tiles, shape_at, write_skips_filled_tiles, writes_for,
+  blocks_for, cost_for, is_written, part_with_same_count_is_all, rectangle_has_its_tiles, shape_at,
+  write_skips_filled_tiles,
 }
 
 part terms/footprint
@@ -43,9 +43,7 @@ pub type Footprint {
 }
 
 pub fn Footprint.new(side_bits: Bits) -> Footprint {
-  claim result.written == [] and result.is_valid() and result.side_bits == side_bits by {
-    new_footprint_is_valid(result)
-  }
+  claim result.written == [] and result.is_valid() and result.side_bits == side_bits
 
   Footprint { side_bits }
 }
@@ -150,14 +148,10 @@ pub inline fn Footprint.mark(edit self, area: Area) {
     return
   }
 
-  proof is_ready_for_gaps(self, was, area)
   @mark_with_gaps(before, area, earlier)
   spec with_gaps = self
   if @counts[..=@side_bits] == counts[..=@side_bits] {
     @bitmaps = none
-    prove every n in 0..=@side_bits { @counts[n] == counts[n] } by {
-      prove @counts[..=@side_bits][n] == counts[..=@side_bits][n]
-    }
 
     proof gaps_are_filled(self, with_gaps)
   }
@@ -204,7 +198,6 @@ simd fn Footprint.mark_with_gaps(
   }
 
   @counts[side_bits..].fill(@counts[side_bits])
-  proof bitmaps_make_it_valid(self)
 }
 
 simd fn costs_with_gaps(bitmaps: Bitmaps, side_bits: Bits, access: Access, area: Area) -> PerShape {
@@ -227,9 +220,7 @@ simd fn costs_with_gaps(bitmaps: Bitmaps, side_bits: Bits, access: Access, area:
       if shape.covered_by(area) is some(tiles) { cost -= bitmaps.count_among(shape, tiles) }
     }
 
-    prove cost == cost_by_bits(bitmaps, shape, access, area) by {
-      unfold cost_by_bits(bitmaps, shape, access, area)
-    }
+    prove cost == cost_by_bits(bitmaps, shape, access, area)
 
     costs[row_bits] = cost
   }

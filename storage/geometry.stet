@@ -64,9 +64,7 @@ pub fn Shape.touching(self, cells: Area) -> Area {
     }
   }
 
-  claim if @has_area(cells) { @has_tiles(result) } by {
-    shifts_round(self, cells.top, cells.left, cells.bottom, cells.right)
-  }
+  claim if @has_area(cells) { @has_tiles(result) }
 
   claim every tile in 0..@side() { @is_in(result, tile) == @reaches(cells, tile) } by {
     shifts_round(self, cells.top, cells.left, cells.bottom, cells.right)

@@ -5,16 +5,9 @@ import ./disk { Block, Disk }
 import ./footprint { Access }
 import ./geometry { Area, Bits, CellSize, Shape, ShapeRange, shapes_for }
 import ./prices { cost_for }
-import ./region {
-  Region, Setting, Standing, doing_nothing_follows, following_is_sound, request_is_served,
-}
-import ./store {
-  PageSize, Store, all_includes_others, caught_up_slots_are_ready, doing_nothing_keeps_all,
-  waiting_slots_are_listed,
-}
-import ./tiling {
-  kept_tiling_has_same_cells, unwritten_cell_is_zeros, valid_tiling_has_its_layouts,
-}
+import ./region { Region, Setting, Standing, doing_nothing_follows, request_is_served }
+import ./store { PageSize, Store, doing_nothing_keeps_all }
+import ./tiling { kept_tiling_has_same_cells, unwritten_cell_is_zeros }
 
 part terms/grid
 part proofs/grid
@@ -59,13 +52,11 @@ pub fn Grid.new(
 
   // A tile has as many cells as fit in a block, rounded down to a power of two.
   claim result.tile_size() <= block_size < 2 * result.tile_size()
-  claim result.is_valid() and result.blocks() == 0 by { unfold result.parts().is_valid() }
+  claim result.is_valid() and result.blocks() == 0
   claim every row: Int {
     every column: Int {
       every byte: Int { result.byte(row, column, byte) is none }
     }
-  } by {
-    unfold result.parts().byte(row, column, byte)
   }
 
   side_bits = u64(block_size / cell_size).bit_width() - 1
@@ -198,10 +189,8 @@ simd fn Grid.read_large(
   proved require @can_read(extent, out, contents)
   claim (old self).is_read(extent, out) and @follows_read(disk, old self, old disk, extent)
 
-  proof store_is_valid(self)
   @store.catch_up()
   proof catching_up_keeps_cells(self, old self)
-  proof cost_is_the_same(self, old self, extent, extent.top, extent.left)
   disk.count(@copy_bands(extent, edit out, contents))
   proof same_cells_read_the_same(self, old self, extent, out)
   spec walk = Walk { grid: old self, disk, access: :read, extent, is_paid: true }
@@ -209,12 +198,10 @@ simd fn Grid.read_large(
   pitch = @pitch(extent)
   var row = extent.top, column = extent.left
   while row < extent.bottom {
-    invariant extent.is_corner(@side(), row, column)
     invariant walk.has_reached(self, disk, (row, column)) and @has_cells_of(old self)
 
     piece = @piece_at(extent, pitch, row, column)
     spec (earlier, earlier_disk) = (self, disk)
-    proof piece_fits(@side(), extent, pitch, piece, row, column)
     @record_read(edit disk, piece)
     proof walk_steps(walk, self, disk, earlier, earlier_disk, piece, row, column)
     (row, column) = piece.next
@@ -330,7 +317,6 @@ fn Grid.copy_bands(self, extent: Extent, edit out: [u8], contents: Contents) -> 
   pitch = @pitch(extent)
   tops = band_tops(@side_bits, extent)
   bounds = tops.map(top => (top - extent.top) * pitch.row_size)
-  proof buffer.packed_buffer_has_its_cells(pitch, 1, extent.width(), 0)
   counts = parallel.map_parts(edit out, bounds, (n, edit band) => {
     invariant every at in 0..out.size {
       out[at] == if at < bounds[n] { @byte_for(extent, at) } else { (old out)[at] }
@@ -340,13 +326,8 @@ fn Grid.copy_bands(self, extent: Extent, edit out: [u8], contents: Contents) -> 
     reads = @copy_band(part, edit band, contents)
     proof band_is_read(self, extent, part, band)
     proof band_costs_its_share(self, extent, part, part.top, part.left)
-    prove reads == @cost_below(extent, tops[n]) - @cost_below(extent, tops[n + 1])
     reads
   })
-
-  prove every n in 0..counts.size {
-    counts[n] == @cost_below(extent, tops[n]) - @cost_below(extent, tops[n + 1])
-  }
 
   proof bands_add_up(self, extent, tops, counts)
   counts.sum()
@@ -361,10 +342,7 @@ fn band_tops(side_bits: Bits, extent: Extent) -> List<Size> {
 
   (first, last) = (extent.top >> side_bits, (extent.bottom - 1) >> side_bits)
   var tops: List<Size> = [extent.top]
-  for row in first + 1..=last by (last - first).ceil_div(most_bands) {
-    proof band_starts_inside(side_bits, extent, row)
-    tops.push(row << side_bits)
-  }
+  for row in first + 1..=last by (last - first).ceil_div(most_bands) { tops.push(row << side_bits) }
 
   tops.push(extent.bottom)
   tops
@@ -392,7 +370,6 @@ inline fn Grid.copy_band(self, extent: Extent, edit out: [u8], contents: Content
       buffer_is_ready(self, extent, out, old out, piece, row, column)
     }
 
-    proof piece_costs_its_share(self, :read, extent, piece, row, column)
     reads += @copy_piece(piece, edit out[piece.offset..], pitch, contents)
     proof if is_fit {
       read_steps(self, self, extent, out, before, old out, piece, row, column)
@@ -599,7 +576,6 @@ pub fn Grid.release(self, edit disk: Disk) {
   claim disk.blocks_in_use() == (old disk).blocks_in_use() - @blocks()
     and disk.transfers_made() == (old disk).transfers_made()
 
-  proof unfold @parts().is_valid()
   for _, region in @regions { region.release(edit disk) }
 }
 

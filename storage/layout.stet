@@ -4,7 +4,7 @@ import ./buffer {
   Pitch, copy_and_prefetch, copy_runs, has_runs, is_in_runs, place_in_tile, tile_pitch,
 }
 import ./disk { Disk }
-import ./exchange { Pair, are_in_order, has_slot, one_more_pair, pair_has_its_slot, slot_for }
+import ./exchange { Pair, are_in_order, has_slot, one_more_pair, slot_for }
 import ./footprint { Footprint }
 import ./geometry { Area, CellSize, Line, Shape, TileSize }
 import ./patch { Patch, nth_tile_is_in_patch, patch_is_whole_tiles, reached_tile_is_in_patch }
@@ -54,7 +54,6 @@ pub fn Layout.has_tiles_in(self, area: Area) -> Bool {
       }
 
       proof geometry.tile_has_its_number(@shape, row, column)
-      prove @shape.reaches(area, @shape.tile_at(row, column))
       if @slot_at(row, column) is not none { return true }
     }
   }
@@ -74,7 +73,6 @@ pub fn Layout.tile_at(self, cell_row: Size, cell_column: Size) -> (Area, Slot)? 
   } by {
     geometry.numbering_finds_cell(@shape, cell_row, cell_column)
     geometry.shifts_divide(cell_row, @shape.row_bits)
-    geometry.shifts_divide(cell_column, @shape.column_bits)
   }
 
   (row, column) = (cell_row >> @shape.row_bits, cell_column >> @shape.column_bits)
@@ -91,7 +89,6 @@ inline fn share_at(shape: Shape, area: Area, pitch: Pitch, top: Line, left: Line
   spec tile = shape.tile_of(top, left)
   proved require is_corner(shape, area, top, left)
   claim result.is_at(shape, area, pitch, top, left) by {
-    unfold pitch.offset(top - area.top, left - area.left, 0)
     unfold tile_pitch(shape, pitch.cell_size)
       .offset(top - shape.top_of(tile), left - shape.left_of(tile), 0)
   }
@@ -164,7 +161,6 @@ pub simd fn Layout.read(self, bytes: [u8], area: Area, edit out: [u8], pitch: Pi
   var reads = 0
   var top = area.top, left = area.left
   while top < area.bottom {
-    invariant top == area.bottom or is_corner(@shape, area, top, left)
     invariant reads == @count_reached(area, next_tile(@shape, area, top, left))
     invariant @has_read(bytes, area, out, old out, pitch, next_tile(@shape, area, top, left))
 
@@ -228,12 +224,9 @@ pub inline fn Layout.write(
   is_in_order = area.height() == 1 and area.top == @next_row
   @next_row = area.bottom
   proof walk_starts_at_first_tile(shape, area)
-  proof writing_starts(writing, self, shape.tile_of(area.top, area.left))
-  proof doing_nothing_keeps_others(store, room.home())
   var top = area.top, left = area.left
   while top < area.bottom {
     invariant top == area.bottom or is_corner(shape, area, top, left)
-    invariant @shape == shape and store.keeps_others(old store, (old room).home(), room.home())
     invariant writing.is_done(
       self,
       room,
@@ -256,7 +249,6 @@ pub inline fn Layout.write(
     disk.count(reads: Int(keeps_cells), writes: 1)
 
     spec ready = store
-    proof doing_nothing_keeps_others(earlier_store, earlier_room.home())
     proof changes_add_up(
       ready,
       earlier_store,
@@ -325,10 +317,6 @@ inline fn Layout.copy_share(
   } else {
     copy_runs(edit bytes[start..], row_size, source, pitch.row_size, share.rows, share.run)
   }
-
-  spec after = bytes
-  prove share.is_copied(after, before, @shape, slot, cells, pitch)
-  prove store.bytes_now(home) == after and (old store).bytes_now(home) == before
 }
 
 inline fn Layout.add_new_tile(
@@ -348,7 +336,6 @@ inline fn Layout.add_new_tile(
 
   slot = store.take_slot(edit room)
   @add_tile(edit disk, edit room, tile, slot)
-  proof new_tile_keeps_it_valid(self, old self, room, old room, tile, slot)
   slot
 }
 

@@ -8,7 +8,7 @@
 // compromise, and doesn't flip between the extremes. But a lead never falls more than one reshape
 // behind, or a long past would keep a region from following a real change of habit.
 import ./footprint { Access, Footprint, PerShape, lanes, most_shapes }
-import ./geometry { Area, Bits, Shape, ShapeRange, tile_shape }
+import ./geometry { Area, Shape, ShapeRange, tile_shape }
 import ./prices { blocks_for, cost_for, shape_at }
 
 part terms/ledger
@@ -60,6 +60,8 @@ pub inline fn Ledger.record(
   costs = footprint.costs(access, area)
   @add_savings(costs, footprint.counts, current)
   @history = proof_only(@history + [Request { access, area, written: footprint.written }])
+
+  // The footprint's prices are exact, so each shape's new record is this request's real saving.
   proof savings_stay_true(self, before, current, request, costs)
 }
 
@@ -123,6 +125,7 @@ pub fn Ledger.choose(self, footprint: Footprint, current: Shape, allowed: ShapeR
   claim if result is some(shape) and footprint.is_valid_for(current) and @is_true_for(current) {
     shape.has_side_of(current) and @justifies(footprint.written, current, shape)
   } by {
+    // The chosen shape's records are those of a run of the latest requests.
     if result is some(shape) { records_justify(self, footprint.written, current, shape) }
   }
 

@@ -16,6 +16,7 @@ pub fn run_in_order(edit slabs: [List<u8>], moves: [Move], cell_size: CellSize) 
   claim have_run(slabs, old slabs, moves, cell_size)
 
   for _n, move in moves {
+    // Each byte has come from where the moves so far say.
     invariant have_run(slabs, old slabs, moves[.._n], cell_size)
 
     spec before = slabs
@@ -34,7 +35,6 @@ pub fn run_on_cores(edit slabs: [List<u8>], moves: [Move], cell_size: CellSize) 
 
   // Each part runs from a slab or a room that has moves up to the next one.
   bounds = bounds_of(by_slab.keys(), slabs.size)
-  prove every move in moves { bounds[..bounds.size - 1].has(move.slab) }
   prove every n in 0..bounds.size - 1 {
     by_slab.get(bounds[n]) is some(own) and own == in_slab(moves, bounds[n])
   }
@@ -96,9 +96,7 @@ fn run_room(edit slots: [u8], _start: Int, moves: [Move], cell_size: CellSize) {
   for _n, move in moves {
     invariant room_has_run(slots, old slots, _start, moves[.._n], cell_size)
 
-    spec before = slots
     move.run(edit slots, cell_size)
-    proof room_has_one_more_move(slots, before, old slots, moves, _n, cell_size)
   }
 }
 

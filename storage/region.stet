@@ -10,11 +10,9 @@ import ./footprint { Access, Footprint }
 import ./geometry { Area, Shape, ShapeRange, patch_shape }
 import ./layout { Layout }
 import ./ledger { Ledger, Request, earlier_requests_dont_matter, justify }
-import ./patch { Patch, patch_is_valid, patch_is_whole_tiles }
+import ./patch { Patch, patch_is_valid }
 import ./prices { blocks_for, cost_for }
-import ./store {
-  Home, Room, Store, all_includes_others, changes_add_up, doing_nothing_keeps_others,
-}
+import ./store { Home, Room, Store, changes_add_up }
 import ./tiling {
   PatchMove, Tiling, area_is_read, blocks_in, cell_has_its_tile, cell_is_moved,
   column_is_in_one_tile, kept_tiling_has_same_cells, like_view_has_same_cells, new_tiling_is_zeros,
@@ -112,7 +110,7 @@ pub inline fn Region.read(
     @tiling().is_read(store.view(@home()), area, out, old out, pitch)
   }
 
-  claim result == @cost(:read, area) by { unfold @tiling().blocks_in(area) }
+  claim result == @cost(:read, area)
 
   proof valid_tiling_has_its_layouts(@tiling())
   if contents is :anything and not @footprint.surely_covers(area) {
@@ -121,7 +119,6 @@ pub inline fn Region.read(
 
   spec cleared = out
   bytes = store.bytes(@room)
-  prove bytes == store.bytes_now(@home())
   var reads = @layout.read(bytes, area, edit out, pitch)
   spec midway = out
   if @leaving is some(leaving) { reads += leaving.layout.read(bytes, area, edit out, pitch) }
@@ -150,7 +147,6 @@ pub inline fn Region.append_column(
   (start, size) = (cells.size, area.height() * pitch.cell_size)
   if @layout.shape.width() == 1 and @layout.tile_at(area.top, area.left) is some((_, slot)) {
     proof column_is_in_one_tile(@tiling(), store, area, slot, pitch)
-    prove store.bytes(@room) == store.bytes_now(@home())
     cells.extend(store.bytes(@room)[slot * store.tile_size + area.top * pitch.cell_size..][..size])
     return 1
   }
@@ -191,12 +187,13 @@ pub inline fn Region.write(
   proof if not recorded.region.is_reshaping() { doing_nothing_follows(recorded) }
   spec moved = Setting { region: self, disk, store }
   proof unfold moved.follows(recorded)
+
+  // No cell that's about to be written is still in the old shape.
   prove @tiling().is_clear_for(area)
 
   // A new tile may be given a slot that a move elsewhere in the room has yet to empty.
   store.catch_up_for(@room, if @footprint.surely_covers(area) { area } else { none })
-  spec (ready, tiling, view) = (store, @tiling(), store.view(@home()))
-  proof all_includes_others(store, moved.store, @home())
+  spec (tiling, view) = (@tiling(), store.view(@home()))
   proof kept_tiling_has_same_cells(tiling, store, moved.store)
   proof write_can_start(tiling, view, area, cells, pitch)
   @layout.write(edit disk, edit store, edit @room, area, cells, pitch)
@@ -214,7 +211,6 @@ pub inline fn Region.write(
       tiling,
       tiling.writing(view, area, cells, pitch),
     )
-    changes_add_up(store, ready, moved.store, @home(), moved.region.home(), moved.region.home())
     changes_add_up(
       store,
       moved.store,
@@ -223,7 +219,6 @@ pub inline fn Region.write(
       moved.region.home(),
       before.region.home(),
     )
-    unfold cost_for(tiling.written, @shape(), :write, area)
   }
 }
 
@@ -232,10 +227,8 @@ fn Region.move_patches_in(edit self, edit disk: Disk, edit store: Store, area: A
   proved require @is_in(store), @shape().has_area(area)
   claim Setting { region: self, disk, store }.continues(before) and @tiling().is_clear_for(area)
 
-  proof doing_nothing_follows(before)
   shape = @patch_shape() else return
   spec current = @leaving?.layout.shape else @shape()
-  proof valid_tiling_has_its_layouts(@tiling())
   patches = shape.touching(area)
   for row in patches.top..patches.bottom {
     invariant Setting { region: self, disk, store }.continues(before) and @is_leaving(current)
@@ -255,15 +248,6 @@ fn Region.move_patches_in(edit self, edit disk: Disk, edit store: Store, area: A
       )
       @move_patch(edit disk, edit store, patch)
       proof steps_add_up(Setting { region: self, disk, store }, earlier, before)
-      proof one_more_has_left(
-        @tiling(),
-        earlier.region.tiling(),
-        shape,
-        patches,
-        row,
-        column,
-        patch,
-      )
     }
   }
 
@@ -279,7 +263,6 @@ pub fn Region.adapt(edit self, edit disk: Disk, edit store: Store, allowed: Shap
   proved require @is_in(store)
   claim Setting { region: self, disk, store }.has_adapted(before)
 
-  proof doing_nothing_follows(before)
   if not @is_reshaping() {
     @begin_reshape(@ledger.choose(@footprint, @layout.shape, allowed) else return)
     proof beginning_follows(Setting { region: self, disk, store }, before)
@@ -300,8 +283,8 @@ pub fn Region.finish_reshaping(edit self, edit disk: Disk, edit store: Store) {
     settled_tiling_has_written_tiles(@tiling())
   }
 
-  proof doing_nothing_follows(before)
   while @is_reshaping() {
+    // Every step keeps the cells, and the cost that was predicted.
     invariant Setting { region: self, disk, store }.continues(before)
 
     spec earlier = Setting { region: self, disk, store }
@@ -316,7 +299,6 @@ pub fn Region.release(self, edit disk: Disk) {
   claim disk.blocks_in_use() == (old disk).blocks_in_use() - @tiling().blocks()
   claim disk.transfers_made() == (old disk).transfers_made()
 
-  proof valid_tiling_has_its_layouts(@tiling())
   @layout.release(edit disk, @room)
   if @leaving is some(leaving) { leaving.layout.release(edit disk, @room) }
 }
@@ -347,7 +329,6 @@ fn Region.advance(edit self, edit disk: Disk, edit store: Store) {
   proved require @is_in(store)
   claim Setting { region: self, disk, store }.continues(before)
 
-  proof doing_nothing_follows(before)
   proof valid_tiling_has_its_layouts(@tiling())
   spec target = @shape()
   shape = @patch_shape() else return
@@ -389,13 +370,8 @@ fn Region.move_patch(edit self, edit disk: Disk, edit store: Store, patch: Area)
 
   proof doing_nothing_follows(was)
   spec tiling = @tiling()
-  proof valid_tiling_has_its_layouts(tiling)
   edit leaving = @leaving else return
   spec source = leaving.layout
-  proof patch_is_whole_tiles(
-    Patch { area: patch, current: source.shape, target: tiling.layout.shape },
-    source.shape,
-  )
   if not leaving.layout.has_tiles_in(patch) { return }
 
   proof patch_can_move(tiling, source, patch)
@@ -424,6 +400,4 @@ fn Region.move_patch(edit self, edit disk: Disk, edit store: Store, patch: Area)
     @leaving = none
     proof reshape_ends(@tiling(), queued.after, store.view(@home()), store.cell_size)
   }
-
-  proof unfold Setting { region: self, disk, store }.follows(was)
 }

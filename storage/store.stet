@@ -11,8 +11,8 @@ import ./disk { Block }
 import ./exchange { Pair, can_exchange, exchange_stays_in_its_slots, has_slot, source_of }
 import ./geometry { Area, CellSize, Shape, TileSize }
 import ./queue {
-  Move, any_touches, are_sound, have_run, in_slab, keep_to_their_rooms, move_stays_in_its_slots,
-  moves_stay_in_their_slots, origin, run_in_order, run_on_cores, touched_byte_is_below,
+  Move, are_sound, have_run, in_slab, move_stays_in_its_slots, moves_stay_in_their_slots, origin,
+  run_in_order, run_on_cores, touched_byte_is_below,
 }
 
 part terms/store
@@ -41,8 +41,6 @@ pub proof fn held_slot_is_in_room(room: Room, slot: Int) {
   require room.holds(slot)
 
   claim 0 <= slot < room.size()
-
-  unfold room.holds(slot)
 }
 
 pub fn Room.block(self, slot: Slot) -> Block { @blocks[slot] }
@@ -160,11 +158,8 @@ pub inline fn Store.catch_up_for(edit self, room: Room, area: Area?) {
     @view(room.home()).is_ready_for(cells)
   } else {
     every slot: Int { @view(room.home()).waits_for(slot) is none }
-  } by {
-    waiting_slots_are_listed(@view(room.home()))
   }
 
-  proof doing_nothing_keeps_all(self)
   if @queued_in(room) is some(queued) and (area.map(cells => cells.meets(queued)) else true) {
     @catch_up()
   }
@@ -174,7 +169,6 @@ pub fn Store.catch_up(edit self) {
   proved require @is_valid()
   claim @keeps_all(old self) and @is_caught_up()
 
-  proof doing_nothing_keeps_all(self)
   first = @queue.first() else return
   is_one_room = @queue.all(move => (move.slab, move.start) == (first.slab, first.start))
   if is_one_room or @queued_size < @page_size / 16 {
@@ -216,8 +210,6 @@ pub inline fn Store.take_slot(edit self, edit room: Room) -> Slot {
     following_is_alike(@view(room.home()), before, @tile_size)
   }
 
-  proof doing_nothing_keeps_all(self)
-  proof all_includes_others(self, self, was)
   if room.spare.pop() is some(slot) { return slot }
   if not room.is_in_shared_slab or room.blocks.size == room.capacity { @make_space(edit room) }
   spec (spacious, home) = (self, room.home())
@@ -246,14 +238,12 @@ fn Store.make_space(edit self, edit room: Room) {
   proved require not room.is_in_shared_slab or room.blocks.size == room.capacity
 
   proof doing_nothing_keeps_all(self)
-  proof all_includes_others(self, self, was)
   if room.blocks.size == room.capacity {
     if room.is_in_shared_slab { @move_to_own_slab(edit room) }
 
     // A region has as many tiles as a tile has cells, and it never needs more slots than that.
     spec full = room.home()
     room.capacity = @tile_cells
-    proof own_slab_has_any_capacity(self, full, room.home())
     proof changes_add_up(self, self, old self, room.home(), full, was)
   }
 
@@ -267,7 +257,6 @@ fn Store.make_space(edit self, edit room: Room) {
     @idle += waiting
     @used_in_shared += size
     proof totals_dont_matter(self, moved, room.home())
-    proof changes_add_up(self, moved, alone, room.home(), room.home(), home)
     proof changes_add_up(self, alone, old self, room.home(), home, was)
   }
 }
@@ -279,16 +268,12 @@ fn Store.move_to_own_slab(edit self, edit room: Room) {
 
   @catch_up_for(room, none)
   spec (still, was) = (self, room.home())
-  proof all_includes_others(self, old self, was)
   bytes = copy @bytes(room)
   @idle += bytes.size
   @used_in_shared -= bytes.size
-  spec counted = self
   proof totals_dont_matter(self, still, was)
   (room.slab, room.start, room.is_in_shared_slab) = (@add_slab(bytes), 0, false)
   proof same_bytes_look_the_same(self, room.home(), still, was)
-  proof moving_keeps_others(self, counted, room.home(), was)
-  proof changes_add_up(self, counted, still, room.home(), was, was)
   proof changes_add_up(self, still, old self, room.home(), was, was)
 }
 
@@ -298,7 +283,6 @@ fn Store.move_to_shared_slab(edit self, edit room: Room) {
 
   @catch_up_for(room, none)
   spec (still, was) = (self, room.home())
-  proof all_includes_others(self, old self, was)
   bytes = @slabs[room.slab].take()
   spec (emptied, empty) = (self, Home { ..was, slots: 0 })
   proof slab_is_emptied(self, still, was)
@@ -327,7 +311,7 @@ fn Store.set_aside(edit self, size: Size) -> (Size, Size) {
     OpenSlab { number: @add_slab(List.filled(slab_size, u8(0))) }
   }
 
-  spec (grown, fresh) = (self, open)
+  spec grown = self
   start = open.taken
   open.taken += size
   if open.taken > open.mapped {
@@ -338,7 +322,6 @@ fn Store.set_aside(edit self, size: Size) -> (Size, Size) {
 
   @open = open
   prove @slabs == grown.slabs
-  proof zeros_are_set_aside(self, grown, old self, fresh, size)
   (open.number, start)
 }
 
@@ -349,8 +332,6 @@ fn map_pages(edit zeros: [u8], page_size: PageSize) {
   claim zeros == old zeros
 
   zeros.parallel_chunks(page_size, (_, edit page) => {
-    invariant every byte in zeros { byte == 0 }
-
     for at in 0..page.size by 4096 { page[at] = 0 }
   })
 }
@@ -361,6 +342,5 @@ fn Store.add_slab(edit self, take bytes: List<u8>) -> Size {
   claim identical(self, Store { ..old self, slabs: old @slabs + [bytes] })
 
   @slabs.push(bytes)
-  proof new_slab_keeps_all(self, old self)
   @slabs.size - 1
 }

@@ -5,13 +5,13 @@ import ./exchange {
   pair_has_its_slot, slot_for, source_of,
 }
 import ./geometry { Area, CellSize, Shape }
-import ./layout { Layout, Moving, Writing, patch_has_its_tiles, tiles_are_counted }
+import ./layout { Layout, Moving, Writing, tiles_are_counted }
 import ./patch {
   Patch, mirror_swaps_numbers, nth_tile_is_in_patch, patch_around, patch_around_has_cell,
   patch_is_whole_tiles, reached_tile_is_in_patch, tiles_of_a_patch_meet,
 }
-import ./prices { blocks_for, cost_for, counts_add, is_written, one_more_area, reads_for }
-import ./store { Room, Slot, Store, View, following_is_alike, ready_byte_is_there }
+import ./prices { blocks_for, cost_for, counts_add, is_written, reads_for }
+import ./store { Room, Slot, Store, View, ready_byte_is_there }
 
 part proofs/tiling
 

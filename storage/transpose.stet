@@ -1,5 +1,5 @@
 // Turns a table's rows into columns. Its items are runs of bytes, all of one size.
-import ./buffer { copy_runs, has_runs, is_in_runs }
+import ./buffer { copy_runs, has_runs }
 import ./geometry { Line, TileSize }
 
 part terms/transpose
@@ -43,11 +43,7 @@ pub inline fn load_square(edit square: Square, from: [u8], size: Size, starts: S
 
   line = square_side * size
   for row in 0..square_side {
-    invariant is_loaded(square, from, size, starts[..row])
-
-    spec before = square
     square.chunk(row, line).copy_from(from[starts[row]..][..line])
-    proof load_steps(square, before, from, size, starts, row)
   }
 }
 
@@ -58,16 +54,10 @@ pub inline fn store_turned(edit to: [u8], square: Square, size: Size, starts: St
 
   if size == 8 { return store_turned_words(edit to, square, starts) }
   for row in 0..square_side {
-    invariant is_stored(to, old to, square, size, starts[..row])
-
     spec before = to
     edit line = to[starts[row]..][..square_side * size]
     for n in 0..square_side {
-      invariant has_column(line, square, size, row, 0, n)
-
-      spec shorter = line
       line.chunk(n, size).copy_from(square.chunk(n * square_side + row, size))
-      proof column_grows(line, shorter, square, size, row, n)
     }
 
     proof store_steps(to, before, old to, square, size, starts, row)
@@ -91,13 +81,9 @@ inline fn store_turned_words(edit to: [u8], square: Square, starts: Starts) {
   }
 
   for row in 0..square_side {
-    invariant is_stored(to, old to, square, 8, starts[..row])
-
     spec before = to
     edit line = to[starts[row]..][..square_side * 8]
     for n in 0..square_side {
-      invariant has_column(line, square, 8, row, 0, n)
-
       spec shorter = line
       prove turned[row][n] == square.load_le64((n * square_side + row) * 8)
       line.store_le64(n * 8, turned[row][n])
@@ -127,16 +113,12 @@ pub simd fn transpose(edit to: [u8], from: [u8], height: Line, width: Line, size
   (to_line, from_line) = (height * size, width * size)
   if width >= height {
     for row in 0..height {
-      invariant table.has_turned(to, from, row, 0, 0)
-
       spec before = to
       copy_runs(edit to[row * size..], to_line, from[row * from_line..], size, width, size)
       proof row_is_turned(table, to, before, from, row)
     }
   } else {
     for row in 0..width {
-      invariant table.has_turned(to, from, 0, height, row)
-
       spec before = to
       copy_runs(edit to[row * to_line..], size, from[row * size..], from_line, height, size)
       proof column_is_turned(table, to, before, from, row)
@@ -154,10 +136,8 @@ inline fn interleave(edit to: [u8], from: [u8], width: Line, size: Size) {
   for n in 0..width {
     invariant table.has_turned(both, from, 0, 2, n)
 
-    spec before = both
     both.chunk(2 * n, size).copy_from(upper.chunk(n, size))
     both.chunk(2 * n + 1, size).copy_from(lower.chunk(n, size))
-    proof pair_is_turned(table, both, before, from, n)
   }
 }
 
@@ -180,6 +160,8 @@ inline fn transpose_squares(
       invariant table.has_turned(to, from, top, 0, 0)
 
       for left in 0..width by square_side {
+        // The rows above are turned, and so are these rows' squares so far. The prover can find
+        // this by itself, but slowly.
         invariant table.has_turned(to, from, top, top + square_side, left)
 
         spec before = to

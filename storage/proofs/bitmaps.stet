@@ -14,10 +14,6 @@ pub proof fn other_shape_is_kept(
 ) {
   require bitmaps.keeps_other_shapes(before, shape), other.has_side_of(shape), other != shape
   claim bitmaps.bit(other, tile) == before.bit(other, tile)
-
-  scaling_keeps_order(shape.row_bits, other.row_bits, words_in(shape))
-  unfold bitmaps.bit(other, tile)
-  unfold before.bit(other, tile)
 }
 
 proof fn ones_are_tiles(word: u64, start: Int, at: Int, test: fn(Int) -> Bool) {
@@ -29,8 +25,6 @@ proof fn ones_are_tiles(word: u64, start: Int, at: Int, test: fn(Int) -> Bool) {
     range_list(start, at * 64 + n).count(test)
       == range_list(start, at * 64).count(test) + count_ones(word, n)
   }
-
-  prove word.count_ones() == count_ones(word, 64)
 }
 
 proof fn words_cover_run(shape: Shape, run: Run, test: fn(Int) -> Bool) {
@@ -43,15 +37,6 @@ proof fn words_cover_run(shape: Shape, run: Run, test: fn(Int) -> Bool) {
 
   count_is_within(start, end, shape.side() + 64, test)
   count_is_within(0, shape.side(), shape.side() + 64, test)
-}
-
-proof fn word_has_bits(bitmaps: Bitmaps, shape: Shape, at: Int) {
-  require 0 <= at < words_in(shape), 0 <= first_word_of(shape) + at < bitmaps.words.size
-  claim every bit in 0..64 {
-    bitmaps.bit(shape, at * 64 + bit) == has_bit(bitmaps.words[first_word_of(shape) + at], bit)
-  } by {
-    unfold bitmaps.bit(shape, at * 64 + bit)
-  }
 }
 
 spec fn Run.has_mask(self, shape: Shape, at: Int, mask: u64) -> Bool {
@@ -67,11 +52,6 @@ proof fn word_is_counted(bitmaps: Bitmaps, shape: Shape, run: Run, at: Int, mask
   claim range_list(start, at * 64 + 64).count(tile => run.has(tile) and bitmaps.bit(shape, tile))
     == range_list(start, at * 64).count(tile => run.has(tile) and bitmaps.bit(shape, tile))
       + (word & mask).count_ones()
-
-  word_has_bits(bitmaps, shape, at)
-  prove every bit in 0..64 {
-    has_bit(word & mask, bit) == (has_bit(word, bit) and has_bit(mask, bit))
-  }
 
   ones_are_tiles(word & mask, start, at, tile => run.has(tile) and bitmaps.bit(shape, tile))
 }
@@ -103,21 +83,5 @@ proof fn word_is_added(
     == range_list(start, at * 64).count(tile => run.has(tile) and not first.bit(shape, tile))
       + (mask & ~word).count_ones()
 
-  word_has_bits(before, shape, at)
-  prove every bit in 0..64 {
-    has_bit(mask & ~word, bit) == (has_bit(mask, bit) and not has_bit(word, bit))
-  }
-
-  prove every bit in 0..64 {
-    has_bit(word | mask, bit) == (has_bit(mask, bit) or has_bit(word, bit))
-  }
-
   ones_are_tiles(mask & ~word, start, at, tile => run.has(tile) and not first.bit(shape, tile))
-  prove every tile in 0..shape.side() + 64 {
-    bitmaps.bit(shape, tile) == (before.bit(shape, tile) or (run.has(tile) and tile / 64 == at))
-  } by {
-    unfold bitmaps.bit(shape, tile)
-    unfold before.bit(shape, tile)
-    prove if tile / 64 == at { has_bit(mask, tile % 64) == run.has(tile) }
-  }
 }

@@ -10,11 +10,6 @@ pub proof fn byte_has_a_cell(pitch: Pitch, at: Int) {
     and pitch.column_at(at) >= 0
     and 0 <= pitch.byte_at(at) < pitch.cell_size
   claim pitch.offset(pitch.row_at(at), pitch.column_at(at), pitch.byte_at(at)) == at
-
-  unfold pitch.row_at(at)
-  unfold pitch.column_at(at)
-  unfold pitch.byte_at(at)
-  unfold pitch.offset(pitch.row_at(at), pitch.column_at(at), pitch.byte_at(at))
 }
 
 pub proof fn cell_has_its_bytes(pitch: Pitch, width: Int, row: Int, column: Int, byte: Int) {
@@ -26,32 +21,16 @@ pub proof fn cell_has_its_bytes(pitch: Pitch, width: Int, row: Int, column: Int,
     and pitch.row_at(at) == row
     and pitch.column_at(at) == column
     and pitch.byte_at(at) == byte
-
-  unfold pitch.fits(width)
-  unfold pitch.offset(row, column, byte)
-  scaling_keeps_order(column, width, pitch.cell_size)
-  index_splits(row, column * pitch.cell_size + byte, pitch.row_size)
-  index_splits(column, byte, pitch.cell_size)
-  unfold pitch.row_at(at)
-  unfold pitch.column_at(at)
-  unfold pitch.byte_at(at)
 }
 
 pub proof fn offsets_add(pitch: Pitch, top: Int, left: Int, row: Int, column: Int, byte: Int) {
   claim pitch.offset(top, left, 0) + pitch.offset(row - top, column - left, byte)
     == pitch.offset(row, column, byte)
-
-  unfold pitch.offset(top, left, 0)
-  unfold pitch.offset(row - top, column - left, byte)
-  unfold pitch.offset(row, column, byte)
 }
 
 pub proof fn narrower_fits(pitch: Pitch, width: Int, less: Int) {
   require pitch.fits(width), 0 < less <= width
   claim pitch.fits(less) and 0 < less * pitch.cell_size <= pitch.row_size
-
-  unfold pitch.fits(width)
-  unfold pitch.fits(less)
 }
 
 // A buffer that starts at a cell of a larger one has the same cells, counted from there.
@@ -77,17 +56,7 @@ pub proof fn part_has_same_cells(
   }
 
   narrower_fits(pitch, left + width, width)
-  byte_has_a_cell(pitch, at)
   if pitch.holds(height, width, within) {
-    byte_has_a_cell(pitch, within)
-    offsets_add(
-      pitch,
-      top,
-      left,
-      top + pitch.row_at(within),
-      left + pitch.column_at(within),
-      pitch.byte_at(within),
-    )
     cell_has_its_bytes(
       pitch,
       left + width,
@@ -98,7 +67,6 @@ pub proof fn part_has_same_cells(
   } else {
     if top <= row < top + height and left <= column < left + width {
       offsets_add(pitch, top, left, row, column, byte)
-      cell_has_its_bytes(pitch, width, row - top, column - left, byte)
     }
   }
 }
@@ -111,13 +79,6 @@ pub proof fn runs_are_cells(pitch: Pitch, source: Pitch, height: Int, width: Int
     == pitch.holds(height, width, at)
   claim at / pitch.row_size * source.row_size + at % pitch.row_size
     == source.offset(pitch.row_at(at), pitch.column_at(at), pitch.byte_at(at))
-
-  narrower_fits(pitch, width, width)
-  quotient_bound(at % pitch.row_size, pitch.cell_size, width)
-  unfold pitch.row_at(at)
-  unfold pitch.column_at(at)
-  unfold pitch.byte_at(at)
-  unfold source.offset(pitch.row_at(at), pitch.column_at(at), pitch.byte_at(at))
 }
 
 pub proof fn tile_has_its_cells(shape: Shape, cell_size: CellSize, at: Int) {
@@ -126,11 +87,6 @@ pub proof fn tile_has_its_cells(shape: Shape, cell_size: CellSize, at: Int) {
   claim pitch.holds(shape.height(), shape.width(), at) == (0 <= at < cell_size * shape.side())
 
   geometry.side_is_area(shape)
-  unfold pitch.fits(shape.width())
-  if at >= 0 {
-    runs_are_cells(pitch, pitch, shape.height(), shape.width(), at)
-    quotient_bound(at, pitch.row_size, shape.height())
-  }
 }
 
 // Each byte of each cell has a place of its own in its tile.
@@ -145,7 +101,6 @@ pub proof fn place_is_in_tile(shape: Shape, cell_size: CellSize, row: Int, colum
     and pitch.column_at(at) == column - shape.left_of(tile)
     and pitch.byte_at(at) == byte
 
-  geometry.cell_is_in_its_tile(shape, row, column)
   tile_has_its_cells(shape, cell_size, at)
   cell_has_its_bytes(
     pitch,
@@ -174,8 +129,6 @@ pub proof fn place_has_a_cell(shape: Shape, cell_size: CellSize, tile: Int, at: 
   claim place_in_tile(shape, cell_size, row, column, byte) == at
 
   tile_has_its_cells(shape, cell_size, at)
-  byte_has_a_cell(pitch, at)
-  geometry.tile_is_in_region(shape, tile)
   geometry.only_one_tile_has_a_cell(shape, tile, row, column)
 }
 
@@ -183,10 +136,4 @@ pub proof fn place_has_a_cell(shape: Shape, cell_size: CellSize, tile: Int, at: 
 pub proof fn packed_buffer_has_its_cells(pitch: Pitch, height: Int, width: Int, at: Int) {
   require width > 0, pitch.row_size == width * pitch.cell_size
   claim pitch.fits(width) and pitch.holds(height, width, at) == (0 <= at < height * pitch.row_size)
-
-  unfold pitch.fits(width)
-  if at >= 0 {
-    runs_are_cells(pitch, pitch, height, width, at)
-    quotient_bound(at, pitch.row_size, height)
-  }
 }

@@ -21,15 +21,8 @@ proof fn tile_is_turned(
     original.get(unturned(pairs[..n + 1], table, at)) == slots[at]
   } by {
     if start <= at < start + size {
-      spec from = table.source(at - start)
       division_is_unique(at, size, pairs[n].slot, at - start)
-      transpose.byte_has_an_item(table, at - start)
-      division_is_unique(start + from, size, pairs[n].slot, from)
-      prove slots[start..start + size][at - start] == before[start + from]
-      prove not has_slot(pairs[..n], pairs[n].slot) and pairs[..n + 1][n] == pairs[n]
-      prove original.get(start + from) == before[start + from]
     } else {
-      prove at / size != pairs[n].slot
       prove has_slot(pairs[..n + 1], at / size) == has_slot(pairs[..n], at / size)
     }
   }
@@ -68,24 +61,12 @@ proof fn numbered_piece_has_its_bytes(pieces: Pieces, i: Int, number: Int, at: I
 
   claim (start <= at < start + size)
     == (pieces.owner(at) == i and at % pieces.tile_size() / size == number)
-
-  unfold pieces.owner(at)
-  scaling_keeps_order(number, pieces.count, size)
-  if start <= at < start + size {
-    division_is_unique(at, pieces.tile_size(), pieces.pairs[i].slot, number * size + at - start)
-    index_splits(number, at - start, size)
-  }
 }
 
 proof fn piece_has_its_bytes(pieces: Pieces, i: Int, j: Int, at: Int) {
   require pieces.is_valid(), 0 <= i < pieces.pairs.size, 0 <= j < pieces.pairs.size, at >= 0
   claim (pieces.start(i, j) <= at < pieces.start(i, j) + pieces.size)
     == (pieces.owner(at) == i and pieces.partner(at) == j)
-
-  numbered_piece_has_its_bytes(pieces, i, pieces.pairs[j].number, at)
-  unfold pieces.partner(at)
-  prove (pieces.partner(at) == j)
-    == (at % pieces.tile_size() / pieces.size == pieces.pairs[j].number)
 }
 
 proof fn pieces_are_apart(pieces: Pieces, i: Int, j: Int) {
@@ -94,9 +75,6 @@ proof fn pieces_are_apart(pieces: Pieces, i: Int, j: Int) {
   require pieces.is_valid(), 0 <= i < j < pieces.pairs.size
 
   claim a + pieces.size <= b or b + pieces.size <= a
-
-  piece_has_its_bytes(pieces, i, j, max(a, b))
-  piece_has_its_bytes(pieces, j, i, max(a, b))
 }
 
 proof fn mirror_is_in_other_piece(pieces: Pieces, at: Int) {
@@ -106,7 +84,6 @@ proof fn mirror_is_in_other_piece(pieces: Pieces, at: Int) {
 
   claim other >= 0 and pieces.owner(other) == j and pieces.partner(other) == i
 
-  piece_has_its_bytes(pieces, i, j, at)
   piece_has_its_bytes(pieces, j, i, other)
 }
 
@@ -133,10 +110,6 @@ proof fn pair_is_swapped(
     if min(pieces.owner(at), pieces.partner(at)) == i
         and max(pieces.owner(at), pieces.partner(at)) == j {
       mirror_is_in_other_piece(pieces, at)
-      prove before.get(pieces.mirror(at)) == slots[at]
-      prove original.get(pieces.mirror(at)) == before[pieces.mirror(at)]
-    } else {
-      prove slots[at] == before[at]
     }
   }
 }
@@ -160,8 +133,6 @@ proof fn unbroken_pieces_touch(pieces: Pieces, i: Int, first: Int, n: Int) {
 
   spec (pairs, base) = (pieces.pairs, pieces.pairs[first].number)
   prove every k in 0..square_side { pairs[first + k].number >= base + k }
-  prove every k in 0..square_side { pairs[first + 7 - k].number <= base + 7 - k }
-  prove pairs[first + 7 - (7 - n)].number == base + n
 }
 
 proof fn row_has_its_pieces(pieces: Pieces, i: Int, first: Int, at: Int) {
@@ -176,15 +147,8 @@ proof fn row_has_its_pieces(pieces: Pieces, i: Int, first: Int, at: Int) {
   }
 
   if start <= at < start + square_side * size {
-    quotient_bound(at - start, size, square_side)
     unbroken_pieces_touch(pieces, i, first, (at - start) / size)
     piece_has_its_bytes(pieces, i, first + (at - start) / size, at)
-  } else {
-    if first <= j < first + square_side {
-      unbroken_pieces_touch(pieces, i, first, j - first)
-      piece_has_its_bytes(pieces, i, j, at)
-      scaling_keeps_order(j - first, square_side, size)
-    }
   }
 }
 
@@ -240,7 +204,6 @@ proof fn square_is_mirrored(
     scaling_keeps_order(i - rows, square_side, size)
     prove has_column(slots, square, size, i - rows, starts[i - rows], square_side)
     prove square_byte(square, size, j - columns, along) == slots[at]
-    prove from.get(from_starts[j - columns] + along) == slots[at]
   } else {
     prove every n in 0..square_side { not starts[n] <= at < starts[n] + square_side * size } by {
       row_has_its_pieces(pieces, rows + n, columns, at)
@@ -282,10 +245,6 @@ proof fn squares_are_swapped(
     square_is_mirrored(pieces, slots, midway, before, upper, later, first, at)
     if first <= low < first + square_side and later <= high < later + square_side {
       mirror_is_in_other_piece(pieces, at)
-      prove before.get(pieces.mirror(at)) == slots[at]
-      prove original.get(pieces.mirror(at)) == before[pieces.mirror(at)]
-    } else {
-      prove slots[at] == before[at]
     }
   }
 }
@@ -321,8 +280,6 @@ pub proof fn exchange_stays_in_its_slots(
   unfold source_of(pairs, current, target, cell_size, at)
   mirror_stays_in_its_slots(pieces, at)
   turning_stays_in_its_slot(pairs, flat, pieces.mirror(at))
-  turning_stays_in_its_slot(pairs, tall, at)
-  mirror_stays_in_its_slots(pieces, unturned(pairs, tall, at))
 }
 
 proof fn mirror_stays_in_its_slots(pieces: Pieces, at: Int) {
@@ -335,21 +292,12 @@ proof fn mirror_stays_in_its_slots(pieces: Pieces, at: Int) {
   } else {
     from == at
   }
-
-  unfold pieces.owner(at)
-  if pieces.owner(at) >= 0 and pieces.partner(at) >= 0 {
-    mirror_is_in_other_piece(pieces, at)
-    unfold pieces.owner(from)
-  }
 }
 
 proof fn turning_stays_in_its_slot(pairs: [Pair], table: Table, at: Int) {
   require at >= 0, table.bytes() > 0
   claim unturned(pairs, table, at) >= 0
     and unturned(pairs, table, at) / table.bytes() == at / table.bytes()
-
-  transpose.byte_has_an_item(table, at % table.bytes())
-  index_splits(at / table.bytes(), table.source(at % table.bytes()), table.bytes())
 }
 
 proof fn run_is_turned(pairs: [Pair], table: Table, n: Int, row: Int, column: Int, along: Int) {
@@ -365,9 +313,6 @@ proof fn run_is_turned(pairs: [Pair], table: Table, n: Int, row: Int, column: In
     == start + (row * table.width + column) * table.size + along
 
   transpose.item_is_turned(table, row, column, along)
-  scaling_keeps_order(column, table.width, table.height)
-  scaling_keeps_order(column * table.height + row, table.width * table.height, table.size)
-  index_splits(pairs[n].slot, at, table.bytes())
 }
 
 proof fn piece_is_mirrored(pieces: Pieces, n: Int, number: Int, along: Int) {
@@ -384,13 +329,6 @@ proof fn piece_is_mirrored(pieces: Pieces, n: Int, number: Int, along: Int) {
     }
 
   numbered_piece_has_its_bytes(pieces, n, number, at)
-  unfold pieces.partner(at)
-  prove pieces.owner(at) == n and at % pieces.tile_size() / size == number
-  if find_number(pairs, number) is some(k) {
-    piece_has_its_bytes(pieces, n, k, at)
-  } else {
-    prove pieces.partner(at) == -1
-  }
 }
 
 // Where a tile has one byte of the piece that it shares with the other shape's nth tile.
@@ -455,7 +393,6 @@ proof fn piece_is_exchanged(
   piece_is_mirrored(pieces, n, number, row * run + along)
   prove grouped == pairs[n].slot * pieces.tile_size() + number * pieces.size + (row * run + along)
   prove pieces.mirror(grouped) == regrouped
-  unfold source_of(pairs, current, target, cell_size, at)
   if rows == 1 {
     prove at == grouped
       and regrouped == from + in_piece(is_to_tall, rows, count, run, other, row, along)
@@ -491,15 +428,9 @@ proof fn cell_is_in_a_piece(patch: Patch, cell_size: CellSize, row: Int, column:
   claim place_in_tile(tall, cell_size, row, column, byte)
     == in_piece(false, rows, patch.count(), run, i, down, along)
 
-  unfold patch.is_valid()
   shapes_differ_by_count(patch.current, patch.target)
   cell_is_in_two_tiles(patch, row, column)
-  geometry.cell_is_in_its_tile(flat, row, column)
-  geometry.cell_is_in_its_tile(tall, row, column)
   scaling_keeps_order(column - patch.area.left - j * tall.width(), tall.width(), cell_size)
-  unfold tile_pitch(flat, cell_size).offset(down, column - patch.area.left, byte)
-  unfold tile_pitch(tall, cell_size)
-    .offset(row - patch.area.top, column - patch.area.left - j * tall.width(), byte)
   multiply_both_sides(flat.width(), patch.count() * tall.width(), cell_size * down)
 }
 
@@ -551,16 +482,12 @@ pub proof fn cell_is_exchanged(
 
 pub proof fn pair_has_its_slot(pairs: [Pair], count: Int) {
   require are_in_order(pairs, count)
-  claim every pair in pairs { slot_for(pairs, pair.number) == pair.slot } by {
-    unfold slot_for(pairs, pair.number)
-  }
+  claim every pair in pairs { slot_for(pairs, pair.number) == pair.slot }
 
   claim every number in 0..count {
     if slot_for(pairs, number) is some(slot) {
       any pair in pairs { pair.number == number and pair.slot == slot }
     }
-  } by {
-    unfold slot_for(pairs, number)
   }
 }
 
@@ -570,10 +497,5 @@ pub proof fn one_more_pair(pairs: [Pair], longer: [Pair], count: Int) {
     longer[..pairs.size] == pairs,
     longer[pairs.size].number == count
   claim slot_for(longer, count) == longer[pairs.size].slot
-  claim every number in 0..count { slot_for(longer, number) == slot_for(pairs, number) } by {
-    unfold slot_for(longer, number)
-    unfold slot_for(pairs, number)
-  }
-
-  unfold slot_for(longer, count)
+  claim every number in 0..count { slot_for(longer, number) == slot_for(pairs, number) }
 }

@@ -17,37 +17,6 @@ proof fn bitmaps_can_take_over(
   require shows(bitmaps, bounds, shape), bounds.tracks(count, written, shape)
 
   claim tracks(bitmaps, count, written, shape)
-
-  unfold bounds.tracks(count, written, shape)
-  prove every tile in 0..shape.side() {
-    bitmaps.bit(shape, tile) == is_written(written, shape, tile)
-  } by {
-    geometry.tile_is_in_region(shape, tile)
-  }
-
-  unfold tracks(bitmaps, count, written, shape)
-}
-
-proof fn new_footprint_is_valid(footprint: Footprint) {
-  require footprint.written == [],
-    footprint.bounds == Bounds {},
-    footprint.bitmaps is none,
-    every count in footprint.counts { count == 0 }
-  claim footprint.is_valid()
-
-  prove every n in 0..=footprint.side_bits { footprint.tracks(footprint.bounds, [], n) } by {
-    spec shape = shape_at(footprint.side_bits, n)
-    prove every tile in 0..shape.side() {
-      not is_written([], shape, tile) and not footprint.bounds.reaches(shape, tile)
-    } by {
-      unfold is_written([], shape, tile)
-      geometry.tile_is_in_region(shape, tile)
-    }
-
-    unfold footprint.bounds.tracks(0, [], shape)
-  }
-
-  unfold footprint.is_valid()
 }
 
 proof fn shape_is_tracked(footprint: Footprint, shape: Shape) {
@@ -65,21 +34,13 @@ proof fn shape_is_tracked(footprint: Footprint, shape: Shape) {
       }
   }
 
-  unfold footprint.is_valid()
   prove footprint.tracks(footprint.bounds, written, shape.row_bits)
     and shape == shape_at(footprint.side_bits, shape.row_bits)
-  if footprint.bitmaps is some(bitmaps) {
-    unfold tracks(bitmaps, count, written, shape)
-  } else {
-    unfold footprint.bounds.tracks(count, written, shape)
-  }
 }
 
 proof fn shift_up_divides(edge: Edge, bits: Bits) {
   claim shift_up(edge, i32(bits)) == divide_up(edge, 1 << bits)
-      and edge >> i32(bits) == edge / (1 << bits) by {
-    cases bits
-  }
+    and edge >> i32(bits) == edge / (1 << bits)
 }
 
 // A cut finds the same tiles as its shape.
@@ -199,7 +160,6 @@ proof fn costs_are_right(footprint: Footprint, shape: Shape, access: Access, are
   if footprint.bitmaps is some(bitmaps) {
     bits_give_cost(bitmaps, written, shape, access, area)
   } else {
-    unfold cost_for(written, shape, access, area)
     write_skips_filled_tiles(written, shape, area)
     cut_finds_tiles(shape, asked)
     cut_finds_tiles(shape, footprint.bounds)
@@ -258,14 +218,6 @@ proof fn corners_are_empty(
       - shared.0 * shared.1
 
   claim gap == (0, 0) and (first.0 == 0 or second.1 == 0) and (second.0 == 0 or first.1 == 0)
-
-  prove first.0 * second.1 + second.0 * first.1 + gap.0 * width + gap.1 * height + gap.0 * gap.1
-    == 0
-  scaling_keeps_order(0, first.0, second.1)
-  scaling_keeps_order(0, second.0, first.1)
-  scaling_keeps_order(0, gap.0, width)
-  scaling_keeps_order(0, gap.1, height)
-  mul_nonnegative(gap.0, gap.1)
 }
 
 // Whether two rectangles together are a rectangle.
@@ -292,13 +244,10 @@ proof fn same_count_leaves_no_gap(a: Bounds, b: Bounds) {
     (b.bottom - b.top - shared.0, b.right - b.left - shared.1),
   )
   spec around = a.around(b)
-  prove around.bottom - around.top == shared.0 + first.0 + second.0 + gap.0
-  prove around.right - around.left == shared.1 + first.1 + second.1 + gap.1
   prove around.count()
     == (shared.0 + first.0 + second.0 + gap.0) * (shared.1 + first.1 + second.1 + gap.1)
   prove a.count() == (shared.0 + first.0) * (shared.1 + first.1)
     and b.count() == (shared.0 + second.0) * (shared.1 + second.1)
-  prove a.shared_with(b) == shared.0 * shared.1
   corners_are_empty(shared, first, second, gap)
 }
 
@@ -323,28 +272,18 @@ proof fn rectangle_grows(footprint: Footprint, was: Footprint, area: Area) {
 
   claim footprint.is_valid()
 
-  unfold was.is_valid()
-  prove footprint.has_bounds()
   if was.bounds != Bounds {} and not was.bounds.holds(added) {
     same_count_leaves_no_gap(was.bounds, added)
   }
 
-  prove was.bounds == Bounds {} or make_a_rectangle(was.bounds, added)
   prove every n in 0..=side_bits { footprint.tracks(bounds, footprint.written, n) } by {
     spec shape = shape_at(side_bits, n)
     shape_is_tracked(was, shape)
     prove every tile in 0..shape.side() {
       bounds.reaches(shape, tile) == is_written(was.written + [area], shape, tile)
-    } by {
-      geometry.tile_is_in_region(shape, tile)
     }
 
     reached_tiles_are_counted(shape, bounds)
-    count_same(
-      shape.tiles(),
-      tile => bounds.reaches(shape, tile),
-      tile => is_written(footprint.written, shape, tile),
-    )
     if was.bounds.holds(added) {
       count_same(
         shape.tiles(),
@@ -352,29 +291,7 @@ proof fn rectangle_grows(footprint: Footprint, was: Footprint, area: Area) {
         tile => is_written(footprint.written, shape, tile),
       )
     }
-
-    unfold bounds.tracks(footprint.counts[n], footprint.written, shape)
   }
-
-  unfold footprint.is_valid()
-}
-
-proof fn is_ready_for_gaps(footprint: Footprint, was: Footprint, area: Area) {
-  require footprint.has_grown(was, area), footprint.counts == was.counts
-  claim footprint.is_behind(was.bounds, area, was.written)
-
-  unfold was.is_valid()
-}
-
-proof fn bitmaps_make_it_valid(footprint: Footprint) {
-  require footprint.has_bounds(),
-    footprint.bitmaps is some(bitmaps) and every n in 0..=footprint.side_bits {
-      tracks(bitmaps, footprint.counts[n], footprint.written, shape_at(footprint.side_bits, n))
-    }
-
-  claim footprint.is_valid()
-
-  unfold footprint.is_valid()
 }
 
 proof fn area_is_added(
@@ -398,15 +315,6 @@ proof fn area_is_added(
       + shape.tiles().count(tile => shape.is_in(tiles, tile) and not before.bit(shape, tile))
 
   claim tracks(bitmaps, count, written + [area], shape)
-
-  unfold tracks(before, earlier, written, shape)
-  counts_add(
-    shape.tiles(),
-    tile => is_written(written, shape, tile),
-    tile => shape.is_in(tiles, tile) and not before.bit(shape, tile),
-    tile => is_written(written + [area], shape, tile),
-  )
-  unfold tracks(bitmaps, count, written + [area], shape)
 }
 
 proof fn other_shape_is_tracked(
@@ -423,12 +331,9 @@ proof fn other_shape_is_tracked(
     tracks(before, count, written, other)
   claim tracks(bitmaps, count, written, other)
 
-  unfold tracks(before, count, written, other)
   prove every tile in 0..other.side() { bitmaps.bit(other, tile) == before.bit(other, tile) } by {
     other_shape_is_kept(bitmaps, before, shape, other, tile)
   }
-
-  unfold tracks(bitmaps, count, written, other)
 }
 
 proof fn other_shapes_are_tracked(
@@ -480,16 +385,6 @@ proof fn full_shape_stays_full(
 ) {
   require tracks(bitmaps, count, written, shape), count >= shape.side()
   claim tracks(bitmaps, count, written + [area], shape)
-
-  unfold tracks(bitmaps, count, written, shape)
-  part_with_same_count_is_all(shape.tiles(), tile => is_written(written, shape, tile), _ => true)
-  prove every tile in 0..shape.side() { is_written(written, shape, shape.tiles()[tile]) }
-  count_same(
-    shape.tiles(),
-    tile => is_written(written, shape, tile),
-    tile => is_written(written + [area], shape, tile),
-  )
-  unfold tracks(bitmaps, count, written + [area], shape)
 }
 
 // If as many tiles are written as touch the bounds, they're the same tiles.
@@ -506,12 +401,9 @@ proof fn gaps_are_filled(footprint: Footprint, with_gaps: Footprint) {
   unfold with_gaps.is_valid()
   prove every n in 0..=side_bits { footprint.tracks(bounds, written, n) } by {
     spec shape = shape_at(side_bits, n)
-    shape_is_tracked(with_gaps, shape)
     reached_tiles_are_counted(shape, bounds)
     prove every tile in 0..shape.side() {
       bounds.reaches(shape, tile) or not is_written(written, shape, tile)
-    } by {
-      unfold is_written(written, shape, tile)
     }
 
     part_with_same_count_is_all(
@@ -522,9 +414,5 @@ proof fn gaps_are_filled(footprint: Footprint, with_gaps: Footprint) {
     prove every tile in 0..shape.side() {
       bounds.reaches(shape, shape.tiles()[tile]) == is_written(written, shape, shape.tiles()[tile])
     }
-
-    unfold bounds.tracks(footprint.counts[n], written, shape)
   }
-
-  unfold footprint.is_valid()
 }

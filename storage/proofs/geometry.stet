@@ -3,7 +3,7 @@ part of geometry
 
 pub proof fn shifts_divide(n: Int, bits: Bits) {
   require 0 <= n <= 1 << 57
-  claim n >> bits == n / (1 << bits) and n & ((1 << bits) - 1) == n % (1 << bits) by { cases bits }
+  claim n >> bits == n / (1 << bits) and n & ((1 << bits) - 1) == n % (1 << bits)
   claim n << bits == n * (1 << bits)
 }
 
@@ -21,26 +21,12 @@ pub proof fn cell_is_in_its_tile(shape: Shape, row: Int, column: Int) {
   claim shape.left_of(tile) == column / shape.width() * shape.width()
 
   side_is_area(shape)
-  quotient_bound(row, shape.height(), shape.width())
-  quotient_bound(column, shape.width(), shape.height())
-  index_splits(row / shape.height(), column / shape.width(), shape.height())
-  scaling_keeps_order(row / shape.height(), shape.width(), shape.height())
-  unfold shape.tile_of(row, column)
-  unfold shape.top_of(tile)
-  unfold shape.left_of(tile)
 }
 
 pub proof fn tile_is_in_region(shape: Shape, tile: Int) {
   require 0 <= tile < shape.side()
   claim 0 <= shape.top_of(tile) <= shape.side() - shape.height()
   claim 0 <= shape.left_of(tile) <= shape.side() - shape.width()
-
-  side_is_area(shape)
-  quotient_bound(tile, shape.height(), shape.width())
-  scaling_keeps_order(tile / shape.height(), shape.width(), shape.height())
-  scaling_keeps_order(tile % shape.height(), shape.height(), shape.width())
-  unfold shape.top_of(tile)
-  unfold shape.left_of(tile)
 }
 
 // Tiles don't overlap, and they're numbered row by row.
@@ -48,21 +34,11 @@ pub proof fn tiles_are_in_order(shape: Shape, a: Int, b: Int) {
   require 0 <= a < b
   claim shape.top_of(a) + shape.height() <= shape.top_of(b)
     or (shape.top_of(a) == shape.top_of(b) and shape.left_of(a) + shape.width() <= shape.left_of(b))
-
-  scaling_keeps_order(a / shape.height(), b / shape.height(), shape.height())
-  scaling_keeps_order(a % shape.height(), b % shape.height(), shape.width())
-  unfold shape.top_of(a)
-  unfold shape.left_of(a)
-  unfold shape.top_of(b)
-  unfold shape.left_of(b)
 }
 
 pub proof fn only_one_tile_has_a_cell(shape: Shape, tile: Int, row: Int, column: Int) {
   require 0 <= tile < shape.side(), shape.has_cell(row, column)
   claim shape.tile_has(tile, row, column) == (shape.tile_of(row, column) == tile)
-
-  spec own = shape.tile_of(row, column)
-  if own != tile { tiles_are_in_order(shape, min(own, tile), max(own, tile)) }
 }
 
 // Two tiles are in the same rows or in different ones, and likewise for their columns.
@@ -73,13 +49,6 @@ pub proof fn tiles_line_up(shape: Shape, a: Int, b: Int) {
   claim down == 0 or down >= shape.height() or -down >= shape.height()
   claim across == 0 or across >= shape.width() or -across >= shape.width()
   claim if down == 0 and across == 0 { a == b }
-
-  scaling_keeps_order(a / shape.height(), b / shape.height(), shape.height())
-  scaling_keeps_order(a % shape.height(), b % shape.height(), shape.width())
-  unfold shape.top_of(a)
-  unfold shape.left_of(a)
-  unfold shape.top_of(b)
-  unfold shape.left_of(b)
 }
 
 // The code's numbering finds the same tile, and the cell's place in it.
@@ -96,10 +65,6 @@ pub proof fn numbering_finds_cell(shape: Shape, row: Line, column: Line) {
 
   shifts_divide(row, shape.row_bits)
   shifts_divide(column, shape.column_bits)
-  shifts_divide(row >> shape.row_bits, shape.row_bits)
-  shifts_divide(row & (shape.height() - 1), shape.column_bits)
-  cell_is_in_its_tile(shape, row, column)
-  unfold shape.tile_of(row, column)
 }
 
 pub proof fn next_tile_is_beside(shape: Shape, tile: Int) {
@@ -109,14 +74,6 @@ pub proof fn next_tile_is_beside(shape: Shape, tile: Int) {
   claim shape.left_of(tile + 1) == shape.left_of(tile) + shape.width()
 
   side_is_area(shape)
-  quotient_bound(tile, shape.height(), shape.width())
-  scaling_keeps_order(tile % shape.height() + 1, shape.height(), shape.width())
-  index_splits(tile / shape.height(), tile % shape.height() + 1, shape.height())
-  quotient_bound(tile + 1, shape.height(), shape.width())
-  unfold shape.top_of(tile)
-  unfold shape.left_of(tile)
-  unfold shape.top_of(tile + 1)
-  unfold shape.left_of(tile + 1)
 }
 
 pub proof fn tile_has_its_number(shape: Shape, row: Int, column: Int) {
@@ -127,21 +84,6 @@ pub proof fn tile_has_its_number(shape: Shape, row: Int, column: Int) {
   claim 0 <= tile < shape.side() and tile == shape.tile_number(row, column)
   claim tile / shape.height() == row and tile % shape.height() == column
   claim shape.top_of(tile) == row * shape.height() and shape.left_of(tile) == column * shape.width()
-
-  side_is_area(shape)
-  shifts_divide(row, shape.row_bits)
-  index_splits(row, column, shape.height())
-  scaling_keeps_order(row, shape.width(), shape.height())
-  unfold shape.top_of(tile)
-  unfold shape.left_of(tile)
-}
-
-pub proof fn row_has_its_tiles(shape: Shape, row: Int, left: Int, right: Int, tile: Int) {
-  require 0 <= row, 0 <= left, right <= shape.height(), 0 <= tile
-  claim shape.is_among(tile, row, left, row + 1, right)
-    == (shape.tile_at(row, left) <= tile < shape.tile_at(row, right))
-
-  scaling_keeps_order(tile / shape.height(), row, shape.height())
 }
 
 pub spec fn divide_up(n: Int, size: Int) -> Int {
@@ -150,45 +92,23 @@ pub spec fn divide_up(n: Int, size: Int) -> Int {
 
 pub proof fn shifts_round(shape: Shape, top: Line, left: Line, bottom: Line, right: Line) {
   spec (height, width) = (shape.height(), shape.width())
-  claim top >> shape.row_bits == top / height and bottom >> shape.row_bits == bottom / height by {
-    cases shape.row_bits
-  }
+  claim top >> shape.row_bits == top / height and bottom >> shape.row_bits == bottom / height
 
-  claim left >> shape.column_bits == left / width
-      and right >> shape.column_bits == right / width by {
-    cases shape.column_bits
-  }
+  claim left >> shape.column_bits == left / width and right >> shape.column_bits == right / width
 
   claim (top + height - 1) >> shape.row_bits == divide_up(top, height)
-      and ((bottom - 1) >> shape.row_bits) + 1 == divide_up(bottom, height) by {
-    cases shape.row_bits
-  }
+    and ((bottom - 1) >> shape.row_bits) + 1 == divide_up(bottom, height)
 
   claim (left + width - 1) >> shape.column_bits == divide_up(left, width)
-      and ((right - 1) >> shape.column_bits) + 1 == divide_up(right, width) by {
-    cases shape.column_bits
-  }
+    and ((right - 1) >> shape.column_bits) + 1 == divide_up(right, width)
 
   claim if bottom <= shape.side() { bottom / height <= divide_up(bottom, height) <= width } by {
-    side_is_area(shape)
     quotient_bound(bottom + height - 1, height, width + 1)
   }
 
   claim if right <= shape.side() { right / width <= divide_up(right, width) <= height } by {
-    side_is_area(shape)
     quotient_bound(right + width - 1, width, height + 1)
   }
-}
-
-proof fn rounding_finds_lines(start: Int, end: Int, size: Int, n: Int) {
-  require 0 <= start, 0 <= end, size > 0
-  claim (start / size <= n < divide_up(end, size)) == (start < n * size + size and n * size < end)
-  claim (divide_up(start, size) <= n < end / size) == (start <= n * size and n * size + size <= end)
-
-  quotient_bound(start, size, n + 1)
-  quotient_bound(end, size, n + 1)
-  quotient_bound(start + size - 1, size, n + 1)
-  quotient_bound(end + size - 1, size, n + 1)
 }
 
 // Rounding outward finds the tiles that some cells reach, and rounding inward those that they fill.
@@ -216,9 +136,4 @@ pub proof fn rounding_finds_tiles(
     bottom / height,
     right / width,
   ) == (top <= row and row + height <= bottom and left <= column and column + width <= right)
-
-  rounding_finds_lines(top, bottom, height, tile / height)
-  rounding_finds_lines(left, right, width, tile % height)
-  unfold shape.top_of(tile)
-  unfold shape.left_of(tile)
 }

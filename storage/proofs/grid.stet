@@ -7,8 +7,6 @@ proof fn piece_ends_well(side: Int, first: Int, end: Int, line: Int) {
   require starts_piece(side, first, end, line), first >= 0
 
   claim next == end or (starts_piece(side, first, end, next) and next / side == line / side + 1)
-
-  index_splits(line / side + 1, 0, side)
 }
 
 // The lines of one region's piece are those with its key.
@@ -17,8 +15,6 @@ proof fn piece_has_its_lines(side: Int, first: Int, end: Int, start: Int, line: 
   claim (line / side == start / side) == (start <= line < piece_end(side, end, start))
   claim if line / side == start / side { line % side == start % side + line - start }
   claim (line / side < start / side) == (line < start)
-
-  scaling_keeps_order(line / side, start / side, side)
 }
 
 // Whether the walk has visited a region by then.
@@ -45,31 +41,6 @@ proof fn piece_fits(side: Int, extent: Extent, pitch: Pitch, piece: Piece, row: 
   claim pitch.fits(piece.area.width())
     and pitch.fits(column - extent.left + piece.area.width())
     and pitch.row_size > 0
-
-  unfold extent.area_in(side, piece.key)
-  buffer.packed_buffer_has_its_cells(pitch, 1, extent.width(), 0)
-  buffer.narrower_fits(pitch, extent.width(), piece.area.width())
-  buffer.narrower_fits(pitch, extent.width(), column - extent.left + piece.area.width())
-}
-
-proof fn reached_key_is_in_range(extent: Extent, side: Int, key: (Int, Int)) {
-  require side > 0, extent.area_in(side, key) is not none
-  claim extent.top / side <= key.0
-    and key.0 * side < extent.bottom
-    and extent.left / side <= key.1
-    and key.1 * side < extent.right
-
-  unfold extent.area_in(side, key)
-  quotient_bound(extent.top, side, key.0 + 1)
-  quotient_bound(extent.left, side, key.1 + 1)
-}
-
-proof fn nothing_is_passed_at_first(extent: Extent, side: Int, key: (Int, Int)) {
-  require side > 0
-  claim not extent.has_passed(side, (extent.top, extent.left), key)
-
-  unfold extent.has_passed(side, (extent.top, extent.left), key)
-  if extent.area_in(side, key) is not none { reached_key_is_in_range(extent, side, key) }
 }
 
 proof fn one_more_is_passed(
@@ -90,24 +61,7 @@ proof fn one_more_is_passed(
 
   claim if key == piece.key { after and not before } else { after == before }
 
-  piece_fits(side, extent, pitch, piece, row, column)
   piece_ends_well(side, extent.top, extent.bottom, row)
-  piece_ends_well(side, extent.left, extent.right, column)
-  unfold extent.has_passed(side, (row, column), key)
-  unfold extent.has_passed(side, extent.after(side, row, column), key)
-  if extent.area_in(side, key) is not none {
-    reached_key_is_in_range(extent, side, key)
-    scaling_keeps_order(row / side, key.0, side)
-    scaling_keeps_order(column / side, key.1, side)
-  }
-}
-
-proof fn everything_is_passed_at_last(extent: Extent, side: Int, row: Int, column: Int) {
-  require 0 < side <= 1 << 20, extent.has(row, column)
-  claim extent.has_passed(side, (extent.bottom, extent.left), (row / side, column / side))
-
-  unfold extent.has_passed(side, (extent.bottom, extent.left), (row / side, column / side))
-  unfold extent.area_in(side, (row / side, column / side))
 }
 
 proof fn piece_costs_its_share(
@@ -124,7 +78,6 @@ proof fn piece_costs_its_share(
       + grid.cost_after(access, extent, extent.after(grid.side(), row, column))
 
   piece_fits(grid.side(), extent, extent.pitch(grid.cell_size), piece, row, column)
-  unfold grid.cost_from(access, extent, row, column)
 }
 
 proof fn store_is_valid(grid: Grid) {
@@ -132,8 +85,6 @@ proof fn store_is_valid(grid: Grid) {
   claim grid.store.is_valid() and every shape: Shape {
     if shape.row_bits + shape.column_bits == grid.side_bits { grid.store.suits(shape) }
   }
-
-  unfold grid.parts().is_valid()
 }
 
 proof fn region_is_sound(grid: Grid, key: (Int, Int)) {
@@ -141,20 +92,12 @@ proof fn region_is_sound(grid: Grid, key: (Int, Int)) {
   claim if grid.regions.get(key) is some(region) {
     grid.parts().has(region) and region.shape().side() == grid.side()
   }
-
-  unfold grid.parts().is_valid()
 }
 
 proof fn region_is_ready(grid: Grid, key: (Int, Int), area: Area) {
   require grid.is_valid(), grid.store.is_caught_up()
   claim if grid.regions.get(key) is some(region) {
     grid.parts().has(region) and grid.store.view(region.home()).is_ready_for(area)
-  }
-
-  region_is_sound(grid, key)
-  if grid.regions.get(key) is some(region) {
-    caught_up_slots_are_ready(grid.store, region.home())
-    waiting_slots_are_listed(grid.store.view(region.home()))
   }
 }
 
@@ -172,14 +115,6 @@ proof fn kept_region_has_same_byte(grid: Grid, before: Grid, row: Size, column: 
   }
 
   claim grid.byte(row, column, byte) == before.byte(row, column, byte)
-
-  region_is_sound(before, key)
-  if before.regions.get(key) is some(region) {
-    kept_tiling_has_same_cells(region.tiling(), grid.store, before.store)
-  }
-
-  unfold grid.parts().byte(row, column, byte)
-  unfold before.parts().byte(row, column, byte)
 }
 
 proof fn catching_up_keeps_cells(grid: Grid, before: Grid) {
@@ -189,12 +124,10 @@ proof fn catching_up_keeps_cells(grid: Grid, before: Grid) {
     grid.store.keeps_all(before.store)
   claim grid.is_valid() and grid.has_cells_of(before)
 
-  unfold before.parts().is_valid()
   prove every _, region in grid.regions { grid.parts().has(region) } by {
     kept_tiling_has_same_cells(region.tiling(), grid.store, before.store)
   }
 
-  unfold grid.parts().is_valid()
   prove every row: Size {
     every column: Size {
       every byte in 0..grid.cell_size {
@@ -202,7 +135,6 @@ proof fn catching_up_keeps_cells(grid: Grid, before: Grid) {
       }
     }
   } by {
-    region_is_sound(before, before.key_of(row, column))
     kept_region_has_same_byte(grid, before, row, column, byte)
   }
 }
@@ -335,10 +267,6 @@ proof fn shown_region_keeps_cells(grid: Grid, disk: Disk, before: Grid, key: (In
           or grid.byte(row, column, byte) == before.byte(row, column, byte)
       }
     }
-  } by {
-    unfold grid.parts().byte(row, column, byte)
-    unfold before.parts().byte(row, column, byte)
-    prove 0 <= row % grid.side() < grid.side() and 0 <= column % grid.side() < grid.side()
   }
 }
 
@@ -362,12 +290,6 @@ proof fn reshaping_keeps_cells(
 
   region_is_sound(before, key)
   if grid.regions.get(key) is some(region) and before.regions.get(key) is some(was) {
-    unfold Setting { region, disk, store: grid.store }.follows(Setting {
-      region: was,
-      disk: earlier,
-      store: before.store,
-    })
-
     region_is_replaced(grid, before, key, region, was)
     shown_region_keeps_cells(grid, disk, before, key)
   }
@@ -391,8 +313,6 @@ proof fn read_is_taken(taken: Setting, before: Setting, area: Area, cost: Int) {
     taken.store.cell_size,
   )
 
-  valid_tiling_has_its_layouts(was.tiling())
-  all_includes_others(taken.store, before.store, was.home())
   kept_tiling_has_same_cells(was.tiling(), taken.store, before.store)
   doing_nothing_follows(taken)
 }
@@ -449,7 +369,6 @@ proof fn reading_keeps_cells(
   claim grid.has_cells_of(before)
 
   if grid.regions.get(key) is some(region) {
-    unfold Setting { region, disk, store: grid.store }.follows(taken)
     prove region.tiling().side() == taken.region.tiling().side()
     shown_region_keeps_cells(grid, disk, before, key)
   }
@@ -490,10 +409,6 @@ proof fn paid_walk_starts(walk: Walk, grid: Grid) {
   require grid.is_valid(), grid.has_sizes_of(walk.grid), identical(grid.regions, walk.grid.regions)
 
   claim walk.has_reached(grid, walk.disk, first)
-
-  prove every key: (Int, Int) { not walk.extent.has_passed(grid.side(), first, key) } by {
-    nothing_is_passed_at_first(walk.extent, grid.side(), key)
-  }
 }
 
 proof fn walk_starts(walk: Walk) {
@@ -504,19 +419,13 @@ proof fn walk_starts(walk: Walk) {
   claim walk.has_reached(grid, walk.disk, (extent.top, extent.left))
   claim every key: (Int, Int) {
     not extent.has_passed(grid.side(), (extent.top, extent.left), key)
-  } by {
-    nothing_is_passed_at_first(extent, grid.side(), key)
   }
-
-  paid_walk_starts(walk, grid)
 }
 
 proof fn walk_ends(extent: Extent, side: Int, key: (Int, Int)) {
   about extent.has_passed(side, (extent.bottom, extent.left), key)
   claim extent.has_passed(side, (extent.bottom, extent.left), key)
     == (extent.area_in(side, key) is not none)
-
-  unfold extent.has_passed(side, (extent.bottom, extent.left), key)
 }
 
 proof fn walk_steps(
@@ -545,13 +454,10 @@ proof fn walk_steps(
   claim walk.has_reached(grid, disk, next)
 
   spec pitch = extent.pitch(first.cell_size)
-  piece_fits(side, extent, pitch, piece, row, column)
   piece_costs_its_share(first, access, extent, piece, row, column)
   one_more_is_passed(side, extent, pitch, piece, row, column, piece.key)
   prove before.regions.get(piece.key) == first.regions.get(piece.key)
     and before.standing(piece.key) == first.standing(piece.key)
-  prove before.cost_in(access, piece.key, piece.area)
-    == first.cost_in(access, piece.key, piece.area)
   prove every key: (Int, Int) {
     if extent.has_passed(side, next, key) and extent.area_in(side, key) is some(area) {
       grid.has_served_region(first, access, key, area)
@@ -560,7 +466,6 @@ proof fn walk_steps(
     }
   } by {
     one_more_is_passed(side, extent, pitch, piece, row, column, key)
-    cases key == piece.key
   }
 }
 
@@ -577,8 +482,6 @@ proof fn cell_is_in_region(grid: Grid, key: (Size, Size), row: Int, column: Int,
     }
 
   index_splits(key.0, row, side)
-  index_splits(key.1, column, side)
-  unfold grid.parts().byte(key.0 * side + row, key.1 * side + column, byte)
 }
 
 proof fn missing_piece_is_zeros(grid: Grid, piece: Piece, out: [u8], before: [u8], pitch: Pitch) {
@@ -591,7 +494,6 @@ proof fn missing_piece_is_zeros(grid: Grid, piece: Piece, out: [u8], before: [u8
 
   claim grid.has_read_piece(piece, out, before, pitch)
 
-  buffer.narrower_fits(pitch, area.width(), area.width())
   prove every at in 0..out.size {
     if pitch.holds(area.height(), area.width(), at) {
       grid.byte(
@@ -629,7 +531,6 @@ proof fn piece_is_read(
 
   claim grid.has_read_piece(piece, out, before, pitch)
 
-  buffer.narrower_fits(pitch, area.width(), area.width())
   prove every at in 0..out.size {
     if pitch.holds(area.height(), area.width(), at) {
       out[at]
@@ -642,7 +543,6 @@ proof fn piece_is_read(
   } by {
     spec (row, column, byte) =
       (area.top + pitch.row_at(at), area.left + pitch.column_at(at), pitch.byte_at(at))
-    buffer.byte_has_a_cell(pitch, at)
     cell_is_in_region(grid, piece.key, row, column, byte)
     unwritten_cell_is_zeros(tiling, view, grid.cell_size, row, column, byte)
   }
@@ -672,10 +572,6 @@ proof fn byte_is_in_extent(extent: Extent, cell_size: CellSize, size: Int, at: I
   claim pitch.row_size == extent.width() * cell_size
   claim extent.has(extent.top + pitch.row_at(at), extent.left + pitch.column_at(at))
     and 0 <= pitch.byte_at(at) < cell_size
-
-  mul_monotonic(1, extent.height(), extent.width() * cell_size)
-  buffer.packed_buffer_has_its_cells(pitch, extent.height(), extent.width(), at)
-  buffer.byte_has_a_cell(pitch, at)
 }
 
 // A byte of an extent's buffer is in a piece just if its cell is in that piece's region.
@@ -705,7 +601,6 @@ proof fn piece_has_its_bytes(
 
   piece_fits(side, extent, pitch, piece, row, column)
   byte_is_in_extent(extent, grid.cell_size, size, at)
-  piece_has_its_lines(side, extent.top, extent.bottom, row, extent.top + pitch.row_at(at))
   piece_has_its_lines(side, extent.left, extent.right, column, extent.left + pitch.column_at(at))
   buffer.part_has_same_cells(
     pitch,
@@ -720,12 +615,6 @@ proof fn piece_has_its_bytes(
 proof fn read_starts(grid: Grid, extent: Extent, out: [u8]) {
   require extent.has_size(grid.cell_size, out.size)
   claim grid.has_read(extent, out, out, (extent.top, extent.left))
-
-  prove every at in 0..out.size {
-    not extent.has_passed(grid.side(), (extent.top, extent.left), grid.key_for(extent, at))
-  } by {
-    nothing_is_passed_at_first(extent, grid.side(), grid.key_for(extent, at))
-  }
 }
 
 // If a buffer began as zeros, a piece's part of it still is.
@@ -747,8 +636,6 @@ proof fn buffer_is_ready(
     pitch.has_zeros(out[piece.offset..], piece.area)
   }
 
-  piece_fits(grid.side(), extent, pitch, piece, row, column)
-  one_more_is_passed(grid.side(), extent, pitch, piece, row, column, piece.key)
   prove every at in piece.offset..out.size {
     out[at] == first[at]
       or not pitch.holds(piece.area.height(), piece.area.width(), at - piece.offset)
@@ -789,11 +676,8 @@ proof fn read_steps(
         first[at]
       }
   } by {
-    byte_is_in_extent(extent, grid.cell_size, out.size, at)
     piece_has_its_bytes(grid, extent, out.size, piece, row, column, at)
     one_more_is_passed(grid.side(), extent, pitch, piece, row, column, grid.key_for(extent, at))
-    prove now.byte_for(extent, at) == grid.byte_for(extent, at)
-    if at < start { prove out[at] == before[at] } else { prove out[start..][at - start] == out[at] }
   }
 }
 
@@ -801,15 +685,8 @@ proof fn read_ends(grid: Grid, extent: Extent, out: [u8], first: [u8]) {
   require grid.has_read(extent, out, first, (extent.bottom, extent.left))
   claim grid.is_read(extent, out)
 
-  spec pitch = extent.pitch(grid.cell_size)
   prove every at in 0..out.size { out[at] == grid.byte_for(extent, at) } by {
     byte_is_in_extent(extent, grid.cell_size, out.size, at)
-    everything_is_passed_at_last(
-      extent,
-      grid.side(),
-      extent.top + pitch.row_at(at),
-      extent.left + pitch.column_at(at),
-    )
   }
 }
 
@@ -851,21 +728,11 @@ proof fn column_steps(
 
   claim grid.has_read_rows(extent, cells, extent.after(grid.side(), row, column).0)
 
-  unfold pitch.offset(row - extent.top, 0, 0)
   prove every at in start..cells.size { cells[at] == grid.byte_for(extent, at) } by {
     buffer.packed_buffer_has_its_cells(pitch, height, 1, at - start)
     buffer.part_has_same_cells(pitch, row - extent.top, 0, height, 1, at)
     buffer.byte_has_a_cell(pitch, at)
-    prove cells[start..][at - start] == cells[at]
     prove now.byte_for(extent, at) == grid.byte_for(extent, at)
-  }
-}
-
-proof fn band_starts_inside(side_bits: Bits, extent: Extent, row: Int) {
-  require extent.top >> side_bits < row <= (extent.bottom - 1) >> side_bits
-  claim extent.top < row << side_bits < extent.bottom
-      and (row << side_bits) % (1 << side_bits) == 0 by {
-    cases side_bits
   }
 }
 
@@ -884,8 +751,6 @@ proof fn band_is_read(grid: Grid, extent: Extent, band: Extent, out: [u8]) {
 
   claim every at in start..start + out.size { out[at - start] == grid.byte_for(extent, at) } by {
     byte_is_in_extent(band, grid.cell_size, out.size, at - start)
-    buffer.packed_buffer_has_its_cells(pitch, band.height(), band.width(), at - start)
-    unfold pitch.offset(band.top - extent.top, 0, 0)
     buffer.part_has_same_cells(pitch, band.top - extent.top, 0, band.height(), band.width(), at)
   }
 }
@@ -903,21 +768,11 @@ proof fn band_costs_its_share(grid: Grid, extent: Extent, band: Extent, row: Int
 
   spec (key, next) = (grid.key_of(row, column), band.after(side, row, column))
   scaling_keeps_order(row / side, band.bottom / side, side)
-  scaling_keeps_order(band.top / side, row / side, side)
   piece_ends_well(side, band.top, band.bottom, row)
   prove piece_end(side, band.bottom, row) == piece_end(side, extent.bottom, row)
-  prove band.area_in(side, key) == extent.area_in(side, key) by {
-    unfold band.area_in(side, key)
-    unfold extent.area_in(side, key)
-  }
+  prove band.area_in(side, key) == extent.area_in(side, key)
 
-  unfold grid.cost_from(:read, band, row, column)
-  unfold grid.cost_from(:read, extent, row, column)
-  if next.0 < band.bottom {
-    band_costs_its_share(grid, extent, band, next.0, next.1)
-  } else {
-    unfold grid.cost_from(:read, band, next.0, next.1)
-  }
+  if next.0 < band.bottom { band_costs_its_share(grid, extent, band, next.0, next.1) }
 }
 
 proof fn bands_add_up(grid: Grid, extent: Extent, tops: [Size], counts: [Size]) {
@@ -931,19 +786,6 @@ proof fn bands_add_up(grid: Grid, extent: Extent, tops: [Size], counts: [Size]) 
   prove every n in 0..counts.size + 1 {
     counts[..n].sum() == grid.cost_below(extent, tops[0]) - grid.cost_below(extent, tops[n])
   }
-
-  unfold grid.cost_from(:read, extent, extent.bottom, extent.left)
-}
-
-proof fn cost_is_the_same(grid: Grid, before: Grid, extent: Extent, row: Int, column: Int) {
-  require grid.has_sizes_of(before), identical(grid.regions, before.regions)
-  decreases (max(extent.bottom - row, 0), max(extent.right - column, 0))
-  claim grid.cost_from(:read, extent, row, column) == before.cost_from(:read, extent, row, column)
-
-  spec next = extent.after(grid.side(), row, column)
-  unfold grid.cost_from(:read, extent, row, column)
-  unfold before.cost_from(:read, extent, row, column)
-  if extent.has(row, column) { cost_is_the_same(grid, before, extent, next.0, next.1) }
 }
 
 proof fn piece_is_written(
@@ -986,14 +828,7 @@ proof fn piece_is_written(
         }
       }
     } by {
-      if grid.key_of(row, column) == key {
-        unfold grid.parts().byte(row, column, byte)
-        unfold before.parts().byte(row, column, byte)
-        prove 0 <= row % side < side and 0 <= column % side < side
-        prove region.tiling().was_written(row % side, column % side)
-          == (was.tiling().was_written(row % side, column % side)
-            or piece.area.has(row % side, column % side))
-      }
+      if grid.key_of(row, column) == key { unfold grid.parts().byte(row, column, byte) }
     }
   }
 }
@@ -1059,14 +894,6 @@ spec fn Grid.byte_after(
 
 proof fn write_starts(grid: Grid, extent: Extent, cells: [u8]) {
   claim grid.has_written_until(grid, extent, cells, (extent.top, extent.left))
-
-  prove every row: Size {
-    every column: Size {
-      not extent.has_passed(grid.side(), (extent.top, extent.left), grid.key_of(row, column))
-    }
-  } by {
-    nothing_is_passed_at_first(extent, grid.side(), grid.key_of(row, column))
-  }
 }
 
 proof fn write_steps(
@@ -1101,24 +928,10 @@ proof fn write_steps(
       }
     }
   } by {
-    prove grid.has_written_byte(added, piece, cells[piece.offset..], pitch, row, column, byte)
-    prove added.byte(row, column, byte)
-      == first.byte_after(extent, cells, (top, left), row, column, byte)
     one_more_is_passed(side, extent, pitch, piece, top, left, first.key_of(row, column))
     if first.key_of(row, column) == piece.key {
-      prove row - top == row % side - piece.area.top
-        and column - left == column % side - piece.area.left
       if extent.has(row, column) {
         piece_has_its_lines(side, extent.top, extent.bottom, top, row)
-        piece_has_its_lines(side, extent.left, extent.right, left, column)
-        buffer.offsets_add(
-          pitch,
-          top - extent.top,
-          left - extent.left,
-          row - extent.top,
-          column - extent.left,
-          byte,
-        )
         buffer.cell_has_its_bytes(pitch, piece.area.width(), row - top, column - left, byte)
       }
     }
@@ -1129,16 +942,6 @@ proof fn write_ends(grid: Grid, first: Grid, extent: Extent, cells: [u8]) {
   require grid.has_sizes_of(first),
     grid.has_written_until(first, extent, cells, (extent.bottom, extent.left))
   claim grid.has_written(first, extent, cells)
-
-  prove every row: Size {
-    every column: Size {
-      if extent.has(row, column) {
-        extent.has_passed(first.side(), (extent.bottom, extent.left), first.key_of(row, column))
-      }
-    }
-  } by {
-    everything_is_passed_at_last(extent, first.side(), row, column)
-  }
 }
 
 // Where an extent's buffer has one byte of a cell.
@@ -1161,11 +964,6 @@ pub proof fn buffer_has_cell(
   claim grid.byte_for(extent, at) == (grid.byte(row, column, byte) else 0)
 
   spec pitch = extent.pitch(grid.cell_size)
-  mul_monotonic(1, extent.height(), extent.width() * grid.cell_size)
-  prove pitch.row_size == extent.width() * grid.cell_size
-  unfold pitch.offset(row - extent.top, column - extent.left, byte)
-  prove at == pitch.offset(row - extent.top, column - extent.left, byte)
-  buffer.packed_buffer_has_its_cells(pitch, extent.height(), extent.width(), at)
   buffer.cell_has_its_bytes(pitch, extent.width(), row - extent.top, column - extent.left, byte)
 }
 
@@ -1186,6 +984,5 @@ proof fn tile_has_a_written_cell(grid: Grid, key: (Size, Size), tile: Area, cell
       and region.tiling().written.first_where(area => area.meets(tile)) is some(area) {
     spec (row, column) = (max(area.top, tile.top), max(area.left, tile.left))
     cell_is_in_region(grid, key, row, column, 0)
-    prove grid.byte(top + row, left + column, 0) is not none
   }
 }

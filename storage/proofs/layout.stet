@@ -57,19 +57,13 @@ proof fn walk_skips_no_tile(shape: Shape, area: Area, top: Int, left: Int) {
 
   claim 0 <= tile < next <= shape.side() and shape.reaches(area, tile)
   claim every other in tile + 1..next { not shape.reaches(area, other) } by {
-    geometry.tiles_are_in_order(shape, tile, other)
     geometry.tiles_are_in_order(shape, other, next)
   }
 
-  spec first = shape.tile_of(top, area.left)
-  geometry.tiles_line_up(shape, tile, first)
   if right < area.right {
     walk_goes_across(shape, area, top, left)
   } else {
-    if bottom_from(shape, area, top, area.left) < area.bottom {
-      walk_goes_down(shape, area, top)
-      if next < tile { geometry.tiles_are_in_order(shape, next, tile) }
-    }
+    if bottom_from(shape, area, top, area.left) < area.bottom { walk_goes_down(shape, area, top) }
   }
 }
 
@@ -103,8 +97,6 @@ proof fn share_has_its_bytes(
   spec (columns, tile) = (right_from(shape, area, top, left) - left, share.tile)
   spec own = tile_pitch(shape, pitch.cell_size)
   walk_skips_no_tile(shape, area, top, left)
-  buffer.narrower_fits(pitch, area.width(), left - area.left + columns)
-  buffer.narrower_fits(pitch, area.width(), columns)
   buffer.byte_has_a_cell(pitch, at)
   buffer.part_has_same_cells(pitch, top - area.top, left - area.left, share.rows, columns, at)
   if within >= 0 {
@@ -177,21 +169,12 @@ proof fn read_steps(
 
   claim layout.has_read(bytes, area, out, first, pitch, next)
 
-  unfold layout.has_read(bytes, area, before, first, pitch, share.tile)
   walk_skips_no_tile(shape, area, top, left)
   prove every at in 0..out.size {
     layout.has_read_byte(bytes, area, out, first, pitch, next, at)
   } by {
     share_has_its_bytes(share, shape, area, pitch, top, left, at)
-    prove layout.has_read_byte(bytes, area, before, first, pitch, share.tile, at)
-    if at < start {
-      prove out[at] == before[at]
-    } else {
-      if layout.has(share.tile) { prove out[start..][at - start] == out[at] }
-    }
   }
-
-  unfold layout.has_read(bytes, area, out, first, pitch, next)
 }
 
 pub proof fn tiles_are_counted(layout: Layout) {
@@ -200,11 +183,4 @@ pub proof fn tiles_are_counted(layout: Layout) {
   claim if layout.count_tiles() == 0 {
     every tile: Int { not layout.has(tile) }
   }
-
-  prove every n in 0..layout.slots.size + 1 {
-    layout.slots[..n].count(slot => slot is not none)
-      == range_list(0, n).count(tile => layout.has(tile))
-  }
-
-  count_range(layout.slots, slot => slot is not none)
 }

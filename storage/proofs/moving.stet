@@ -22,10 +22,8 @@ proof fn patch_is_numbered(patch: Patch, shape: Shape) {
   spec (down, across) = if width == area.width() { (patch.count(), 1) } else { (1, patch.count()) }
   patch_is_whole_tiles(patch, shape)
   geometry.shifts_round(shape, area.top, area.left, area.bottom, area.right)
-  prove area.height() == down * height and area.width() == across * width
   division_is_unique(area.bottom + height - 1, height, area.top / height + down, height - 1)
   division_is_unique(area.right + width - 1, width, area.left / width + across, width - 1)
-  prove tiles.height() == down and tiles.width() == across
 }
 
 proof fn tile_is_numbered(patch: Patch, shape: Shape, n: Int) {
@@ -41,10 +39,7 @@ proof fn tile_is_numbered(patch: Patch, shape: Shape, n: Int) {
 
   patch_is_numbered(patch, shape)
   nth_tile_is_in_patch(patch, shape, n)
-  geometry.tile_has_its_number(shape, tiles.top, tiles.left)
   unfold patch.tile(shape, n)
-  unfold shape.tile_of(patch.area.top, patch.area.left)
-  cases tiles.width() == 1
 }
 
 // How many of the patch's first old tiles have slots.
@@ -89,10 +84,6 @@ pub proof fn patch_has_its_tiles(patch: Patch, shape: Shape) {
 proof fn moving_starts(moving: Moving) {
   require moving.can_start()
   claim moving.has_moved(moving.source, moving.target, [], 0)
-
-  patch_has_its_tiles(moving.patch(), moving.source.shape)
-  patch_has_its_tiles(moving.patch(), moving.target.shape)
-  unfold moving.has_moved(moving.source, moving.target, [], 0)
 }
 
 proof fn tiles_are_as_they_were(
@@ -118,7 +109,6 @@ proof fn tiles_are_as_they_were(
   unfold moving.has_moved(source, target, pairs, n)
   nth_tile_is_in_patch(moving.patch(), moving.source.shape, n)
   nth_tile_is_in_patch(moving.patch(), moving.target.shape, n)
-  pair_has_its_slot(pairs, n)
   if source.slot(from) is some(slot) {
     prove every pair in pairs { pair.slot != slot } by {
       nth_tile_is_in_patch(moving.patch(), moving.source.shape, pair.number)
@@ -169,14 +159,8 @@ proof fn moving_steps(moving: Moving, now: Midway, was: Midway, n: Int) {
     spec pair = now.pairs[now.pairs.size - 1]
     one_more_pair(was.pairs, now.pairs, n)
     prove not has_slot(was.pairs, pair.slot) and not was.emptied.has(pair.slot)
-    prove every slot: Int {
-      has_slot(now.pairs, slot) == (has_slot(was.pairs, slot) or slot == pair.slot)
-    }
-
-    prove are_in_order(now.pairs, n + 1)
-    prove moving.has_taken(now.room, now.pairs, now.emptied)
   } else {
-    prove slot_for(now.pairs, n) is none by { unfold slot_for(now.pairs, n) }
+    prove slot_for(now.pairs, n) is none
   }
 
   prove every k in 0..n { slot_for(now.pairs, k) == slot_for(was.pairs, k) }
@@ -193,8 +177,6 @@ proof fn moving_steps(moving: Moving, now: Midway, was: Midway, n: Int) {
   nth_tile_is_in_patch(patch, shape, n)
   patch_has_its_tiles(patch, current)
   patch_has_its_tiles(patch, shape)
-  unfold moving.has_moved(was.source, was.target, was.pairs, n)
-  unfold moving.has_moved(now.source, now.target, now.pairs, n + 1)
 }
 
 proof fn emptied_slots_are_held(moving: Moving, room: Room, pairs: [Pair], emptied: [Slot]) {
@@ -209,8 +191,6 @@ proof fn moving_ends(moving: Moving, room: Room, full: Room, pairs: [Pair], empt
   }
 
   claim moving.has_slots(room, pairs)
-
-  prove every pair in pairs { full.holds(pair.slot) }
 }
 
 proof fn counter_doesnt_matter(
@@ -225,7 +205,4 @@ proof fn counter_doesnt_matter(
     source.shape == moved.shape,
     source.slots == moved.slots
   claim moving.has_moved(source, target, pairs, count)
-
-  unfold moving.has_moved(moved, target, pairs, count)
-  unfold moving.has_moved(source, target, pairs, count)
 }

@@ -16,8 +16,6 @@ pub proof fn shapes_differ_by_count(current: Shape, target: Shape) {
   shift_of_sum(bits, flat.row_bits)
   shift_of_sum(bits, tall.column_bits)
   division_is_unique(tall.height(), flat.height(), 1 << bits, 0)
-  geometry.side_is_area(flat)
-  unfold tiles_in_patch(current, target)
 }
 
 // A patch is one column of whole tiles, or one row.
@@ -34,15 +32,7 @@ pub proof fn patch_is_whole_tiles(patch: Patch, shape: Shape) {
     area.height() == shape.height() and area.width() == count * shape.width()
   }
 
-  unfold patch.is_valid()
   shapes_differ_by_count(patch.current, patch.target)
-  spec (flat, tall) = (patch.flat(), patch.tall())
-  index_splits(area.top / tall.height() * count, 0, flat.height())
-  index_splits(area.left / flat.width() * count, 0, tall.width())
-  prove area.top == area.top / tall.height() * count * flat.height()
-  prove area.left == area.left / flat.width() * count * tall.width()
-  scaling_keeps_order(1, count, tall.width())
-  multiply_both_sides(count, count, flat.height())
 }
 
 pub proof fn nth_tile_is_in_patch(patch: Patch, shape: Shape, n: Int) {
@@ -58,23 +48,12 @@ pub proof fn nth_tile_is_in_patch(patch: Patch, shape: Shape, n: Int) {
   spec (height, width) = (shape.height(), shape.width())
   spec (row, column) = (area.top + down * height, area.left + (n - down) * width)
   patch_is_whole_tiles(patch, shape)
-  scaling_keeps_order(n, patch.count(), height)
-  scaling_keeps_order(n, patch.count(), width)
   prove area.has(row, column) and row + height <= area.bottom and column + width <= area.right
   division_is_unique(row, height, area.top / height + down, 0)
   division_is_unique(column, width, area.left / width + n - down, 0)
-  prove tile == shape.tile_of(row, column) by {
-    unfold patch.tile(shape, n)
-    unfold shape.tile_of(row, column)
-    unfold shape.tile_of(area.top, area.left)
-    cases shape.width() == area.width()
-  }
+  prove tile == shape.tile_of(row, column)
 
-  geometry.cell_is_in_its_tile(shape, row, column)
   prove shape.top_of(tile) == row and shape.left_of(tile) == column
-  index_splits(down, 0, height)
-  index_splits(n - down, 0, width)
-  unfold patch.number(shape, tile)
 }
 
 pub proof fn reached_tile_is_in_patch(patch: Patch, shape: Shape, tile: Int) {
@@ -93,10 +72,8 @@ pub proof fn reached_tile_is_in_patch(patch: Patch, shape: Shape, tile: Int) {
   }
 
   patch_is_whole_tiles(patch, shape)
-  quotient_bound(row - area.top, height, patch.count())
-  quotient_bound(column - area.left, width, patch.count())
   nth_tile_is_in_patch(patch, shape, k)
-  prove shape.tile_has(patch.tile(shape, k), row, column) by { cases width == area.width() }
+  prove shape.tile_has(patch.tile(shape, k), row, column)
   geometry.only_one_tile_has_a_cell(shape, tile, row, column)
   geometry.only_one_tile_has_a_cell(shape, patch.tile(shape, k), row, column)
 }
@@ -115,15 +92,10 @@ pub proof fn cell_is_in_two_tiles(patch: Patch, row: Int, column: Int) {
   claim tall.top_of(in_tall) == area.top and tall.left_of(in_tall) == area.left + j * tall.width()
 
   unfold patch.is_valid()
-  shapes_differ_by_count(patch.current, patch.target)
-  geometry.cell_is_in_its_tile(flat, row, column)
-  geometry.cell_is_in_its_tile(tall, row, column)
   reached_tile_is_in_patch(patch, flat, in_flat)
   reached_tile_is_in_patch(patch, tall, in_tall)
   nth_tile_is_in_patch(patch, flat, i)
   nth_tile_is_in_patch(patch, tall, j)
-  scaling_keeps_order(1, patch.count(), tall.width())
-  prove if tall.width() == area.width() { j == 0 }
 }
 
 pub proof fn mirror_swaps_numbers(patch: Patch, row: Int, column: Int) {
@@ -140,19 +112,11 @@ pub proof fn mirror_swaps_numbers(patch: Patch, row: Int, column: Int) {
     and x - i * tall.width() == column - j * tall.width()
 
   unfold patch.mirror(row, column)
-  unfold patch.is_valid()
   shapes_differ_by_count(patch.current, patch.target)
   cell_is_in_two_tiles(patch, row, column)
-  geometry.cell_is_in_its_tile(flat, row, column)
-  geometry.cell_is_in_its_tile(tall, row, column)
   scaling_keeps_order(j, patch.count(), flat.height())
   scaling_keeps_order(i, patch.count(), tall.width())
-  prove y - j * flat.height() == row - i * flat.height()
-    and x - i * tall.width() == column - j * tall.width()
-  prove patch.area.has(y, x)
   cell_is_in_two_tiles(patch, y, x)
-  geometry.cell_is_in_its_tile(flat, y, x)
-  geometry.cell_is_in_its_tile(tall, y, x)
   scaling_keeps_order(j, patch.number_at(flat, y, x), flat.height())
   scaling_keeps_order(i, patch.number_at(tall, y, x), tall.width())
 }
@@ -173,12 +137,10 @@ pub proof fn tiles_of_a_patch_meet(patch: Patch, old_tile: Int, new_tile: Int) {
     and target.tile_of(row, column) == new_tile
 
   unfold patch.is_valid()
-  shapes_differ_by_count(current, target)
   reached_tile_is_in_patch(patch, current, old_tile)
   reached_tile_is_in_patch(patch, target, new_tile)
   prove current.tile_has(old_tile, row, column) and target.tile_has(new_tile, row, column)
   geometry.only_one_tile_has_a_cell(current, old_tile, row, column)
-  geometry.only_one_tile_has_a_cell(target, new_tile, row, column)
 }
 
 // Laid edge to edge, patches fill a region exactly.
@@ -195,9 +157,6 @@ pub proof fn patch_is_valid(patch: Patch, row: Int, column: Int) {
   claim patch.is_valid()
 
   patch_fits_region(patch.current, patch.target, row, column)
-  index_splits(row, 0, height)
-  index_splits(column, 0, width)
-  unfold patch.is_valid()
 }
 
 proof fn patch_fits_region(current: Shape, target: Shape, row: Int, column: Int) {
@@ -210,9 +169,6 @@ proof fn patch_fits_region(current: Shape, target: Shape, row: Int, column: Int)
     and side <= 1 << 20
 
   geometry.side_is_area(flat)
-  geometry.side_is_area(tall)
-  scaling_keeps_order(row, tall.width(), tall.height())
-  scaling_keeps_order(column, flat.height(), flat.width())
 }
 
 pub proof fn patch_around_has_cell(current: Shape, target: Shape, row: Int, column: Int) {
@@ -234,6 +190,4 @@ pub proof fn patch_around_has_cell(current: Shape, target: Shape, row: Int, colu
     and patch.area.width() == width
 
   patch_fits_region(current, target, row / height, column / width)
-  unfold patch_around(current, target, row, column)
-  patch_is_valid(patch, row / height, column / width)
 }

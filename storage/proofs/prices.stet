@@ -5,9 +5,6 @@ pub proof fn one_more_area(written: [Area], area: Area, shape: Shape, tile: Int)
   about is_written(written + [area], shape, tile)
   claim is_written(written + [area], shape, tile)
     == (is_written(written, shape, tile) or shape.reaches(area, tile))
-
-  unfold is_written(written + [area], shape, tile)
-  unfold is_written(written, shape, tile)
 }
 
 pub proof fn counts_add(
@@ -28,9 +25,6 @@ pub proof fn part_with_same_count_is_all(
   require every tile in tiles { whole(tile) or not part(tile) }
   require tiles.count(part) == tiles.count(whole)
   claim every tile in tiles { part(tile) == whole(tile) }
-
-  counts_add(tiles, part, tile => whole(tile) and not part(tile), whole)
-  count_range(tiles, tile => whole(tile) and not part(tile))
 }
 
 // A count doesn't depend on how far its range goes beyond the tiles that it counts.
@@ -43,7 +37,6 @@ pub proof fn count_is_within(start: Int, end: Int, limit: Int, test: fn(Int) -> 
     == range_list(0, start) + range_list(start, end) + range_list(end, limit)
 
   count_range(range_list(0, start), test)
-  count_range(range_list(end, limit), test)
 }
 
 // The tiles in some rows and columns of the coarser grid. There may be none.
@@ -61,8 +54,6 @@ pub proof fn rectangle_has_its_tiles(shape: Shape, top: Int, left: Int, bottom: 
     prove every tile in 0..shape.side() {
       shape.is_among(tile, bottom - 1, left, bottom, right)
         == (start + left <= tile < start + right)
-    } by {
-      geometry.row_has_its_tiles(shape, bottom - 1, left, right, tile)
     }
 
     count_is_within(
@@ -71,17 +62,12 @@ pub proof fn rectangle_has_its_tiles(shape: Shape, top: Int, left: Int, bottom: 
       shape.side(),
       tile => shape.is_among(tile, bottom - 1, left, bottom, right),
     )
-    prove range_list(start + left, start + right)
-        .count(tile => shape.is_among(tile, bottom - 1, left, bottom, right))
-      == right - left
     counts_add(
       shape.tiles(),
       tile => shape.is_among(tile, top, left, bottom - 1, right),
       tile => shape.is_among(tile, bottom - 1, left, bottom, right),
       tile => shape.is_among(tile, top, left, bottom, right),
     )
-  } else {
-    count_range(shape.tiles(), tile => shape.is_among(tile, top, left, bottom, right))
   }
 }
 
@@ -90,13 +76,4 @@ pub proof fn write_skips_filled_tiles(written: [Area], shape: Shape, area: Area)
   claim reads_for(written, shape, :write, area)
       + shape.tiles().count(tile => is_written(written, shape, tile) and shape.fills(area, tile))
     == reads_for(written, shape, :read, area)
-
-  counts_add(
-    shape.tiles(),
-    tile => is_written(written, shape, tile)
-      and shape.reaches(area, tile)
-      and not shape.fills(area, tile),
-    tile => is_written(written, shape, tile) and shape.fills(area, tile),
-    tile => is_written(written, shape, tile) and shape.reaches(area, tile),
-  )
 }

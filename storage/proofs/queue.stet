@@ -11,9 +11,6 @@ pub proof fn move_stays_in_its_slots(move: Move, cell_size: CellSize, at: Int) {
 
   claim if move.touches(cell_size, at) { at >= move.start }
 
-  unfold move.source(cell_size, at)
-  unfold move.touches(cell_size, at)
-  unfold move.touches(cell_size, move.source(cell_size, at))
   if at >= move.start {
     exchange_stays_in_its_slots(move.pairs, move.current, move.target, cell_size, at - move.start)
   }
@@ -39,19 +36,12 @@ pub proof fn moves_stay_in_their_slots(moves: [Move], cell_size: CellSize, at: I
     spec earlier = moves[..moves.size - 1]
     move_stays_in_its_slots(last, cell_size, at)
     moves_stay_in_their_slots(earlier, cell_size, last.source(cell_size, at))
-    prove any_touches(moves, cell_size, at)
-      == (any_touches(earlier, cell_size, at) or last.touches(cell_size, at))
-    prove any_touches(moves, cell_size, from)
-      == (any_touches(earlier, cell_size, from) or last.touches(cell_size, from))
   }
 }
 
 pub proof fn touched_byte_is_below(move: Move, cell_size: CellSize, limit: Int, at: Int) {
   require move.stays_below(cell_size, limit), move.start < limit, move.touches(cell_size, at)
   claim move.start <= at < limit
-
-  unfold move.stays_below(cell_size, limit)
-  unfold move.touches(cell_size, at)
 }
 
 proof fn slab_has_one_more_move(
@@ -73,52 +63,12 @@ proof fn slab_has_one_more_move(
 
   claim have_run(slabs, first, moves[..n + 1], cell_size)
 
-  prove moves[..n + 1] == moves[..n] + [move]
   prove every other in 0..slabs.size {
     other == k or in_slab(moves[..n + 1], other) == in_slab(moves[..n], other)
   }
 
   spec (earlier, own) = (in_slab(moves[..n], k), in_slab(moves[..n + 1], k))
   prove own == earlier + [move] and own[..own.size - 1] == earlier
-  prove every at in 0..slabs[k].size {
-    first[k].get(origin(own, cell_size, at)) == slabs[k][at]
-  } by {
-    unfold move.source(cell_size, at)
-    if at >= move.start {
-      prove slabs[k][move.start..][at - move.start] == slabs[k][at]
-    }
-
-    prove before[k].get(move.source(cell_size, at)) == slabs[k][at]
-    prove origin(own, cell_size, at) == origin(earlier, cell_size, move.source(cell_size, at))
-  }
-}
-
-proof fn room_has_one_more_move(
-  slots: [u8],
-  before: [u8],
-  first: [u8],
-  moves: [Move],
-  n: Int,
-  cell_size: CellSize,
-) {
-  spec (move, start) = (moves[n], moves[n].start)
-
-  require 0 <= n < moves.size,
-    room_has_run(before, first, start, moves[..n], cell_size),
-    move.has_run(slots, before, cell_size)
-
-  claim room_has_run(slots, first, start, moves[..n + 1], cell_size)
-
-  prove moves[..n + 1][..n] == moves[..n]
-  prove every at in 0..slots.size {
-    first.get(origin(moves[..n + 1], cell_size, start + at) - start) == slots[at]
-  } by {
-    spec from = source_of(move.pairs, move.current, move.target, cell_size, at)
-    unfold move.source(cell_size, start + at)
-    prove before.get(from) == slots[at]
-    prove origin(moves[..n + 1], cell_size, start + at)
-      == origin(moves[..n], cell_size, start + from)
-  }
 }
 
 spec fn in_room(moves: [Move], start: Int) -> [Move] { moves.filter(move => move.start == start) }
@@ -159,21 +109,8 @@ proof fn other_rooms_dont_matter(
   if moves.last() is some(last) {
     spec (earlier, from) = (moves[..moves.size - 1], last.source(cell_size, at))
     move_stays_in_its_slots(last, cell_size, at)
-    move_stays_in_its_slots(last, cell_size, from)
-    if last.touches(cell_size, at) {
-      if last.start < start { touched_byte_is_below(last, cell_size, start, at) }
-      if end is some(limit) { touched_byte_is_below(last, cell_size, limit, from) }
-    }
 
     other_rooms_dont_matter(earlier, cell_size, start, end, from)
-    prove moves == earlier + [last]
-    if last.start == start {
-      spec own = in_room(moves, start)
-      prove own == in_room(earlier, start) + [last]
-        and own[..own.size - 1] == in_room(earlier, start)
-    } else {
-      prove from == at and in_room(moves, start) == in_room(earlier, start)
-    }
   }
 }
 
@@ -193,15 +130,7 @@ proof fn bounds_cut_rooms(moves: [Move], bounds: [Int], cell_size: CellSize) {
   claim are_rooms(moves, bounds, cell_size)
 
   prove every at in 0..bounds[0] { origin(moves, cell_size, at) == at } by {
-    prove every move in moves { not move.touches(cell_size, at) } by {
-      move_stays_in_its_slots(move, cell_size, at)
-    }
-
     moves_stay_in_their_slots(moves, cell_size, at)
-  }
-
-  prove every n in 0..count {
-    every move in moves { move.stays_below(cell_size, bounds[n]) }
   }
 
   prove every n in 0..count {
@@ -209,10 +138,6 @@ proof fn bounds_cut_rooms(moves: [Move], bounds: [Int], cell_size: CellSize) {
       origin(moves, cell_size, at) == origin(in_room(moves, bounds[n]), cell_size, at)
     }
   } by {
-    prove every move in moves {
-      move.start <= bounds[n] or (n + 1 < count and move.start >= bounds[n + 1])
-    }
-
     other_rooms_dont_matter(
       moves,
       cell_size,

@@ -8,8 +8,6 @@ pub proof fn following_is_sound(now: Setting, before: Setting) {
 
   claim now.accounts_for(before, 0)
     and now.region.tiling().written == before.region.tiling().written
-
-  unfold now.follows(before)
 }
 
 proof fn same_tiling_follows(now: Setting, before: Setting) {
@@ -20,25 +18,17 @@ proof fn same_tiling_follows(now: Setting, before: Setting) {
     now.disk == before.disk,
     now.region.reshape_transfers == before.region.reshape_transfers
   claim now.follows(before)
-
-  valid_tiling_has_its_layouts(now.region.tiling())
-  doing_nothing_keeps_others(now.store, now.region.home())
-  unfold now.follows(before)
 }
 
 pub proof fn doing_nothing_follows(setting: Setting) {
   require setting.region.is_in(setting.store)
   claim setting.follows(setting)
-
-  same_tiling_follows(setting, setting)
 }
 
 proof fn steps_add_up(last: Setting, middle: Setting, first: Setting) {
   require last.follows(middle), middle.follows(first)
   claim last.follows(first)
 
-  unfold last.follows(middle)
-  unfold middle.follows(first)
   changes_add_up(
     last.store,
     middle.store,
@@ -48,7 +38,6 @@ proof fn steps_add_up(last: Setting, middle: Setting, first: Setting) {
     first.region.home(),
   )
   prove last.region.tiling().side() == middle.region.tiling().side()
-  unfold last.follows(first)
 }
 
 proof fn beginning_follows(now: Setting, before: Setting) {
@@ -65,9 +54,6 @@ proof fn beginning_follows(now: Setting, before: Setting) {
     == was.committed() + blocks_for(written, was.shape()) + blocks_for(written, region.shape())
 
   reshape_begins(region.tiling(), was.tiling(), now.store.view(was.home()), now.store.cell_size)
-  settled_tiling_has_written_tiles(was.tiling())
-  doing_nothing_keeps_others(now.store, was.home())
-  unfold now.follows(before)
 }
 
 spec fn Region.is_leaving(self, shape: Shape) -> Bool {
@@ -92,33 +78,6 @@ spec fn has_left(
   }
 }
 
-proof fn one_more_has_left(
-  now: Tiling,
-  before: Tiling,
-  shape: Shape,
-  patches: Area,
-  down: Int,
-  across: Int,
-  patch: Area,
-) {
-  require now.side() == before.side(),
-    has_left(before, shape, patches, down, across),
-    has_left_patch(now, before, patch)
-  require patch.top == down * shape.height(),
-    patch.height() == shape.height(),
-    patch.left == across * shape.width(),
-    patch.width() == shape.width()
-  claim has_left(now, shape, patches, down, across + 1)
-
-  prove every row in 0..now.side() {
-    row / shape.height() != down or patch.top <= row < patch.bottom
-  }
-
-  prove every column in 0..now.side() {
-    column / shape.width() != across or patch.left <= column < patch.right
-  }
-}
-
 spec fn is_cut_as(patch: Patch, shape: Shape, row: Int, column: Int) -> Bool {
   area = patch.area
   patch.current.has_side_of(patch.target)
@@ -126,15 +85,6 @@ spec fn is_cut_as(patch: Patch, shape: Shape, row: Int, column: Int) -> Bool {
     and area.height() == shape.height()
     and area.left == column * shape.width()
     and area.width() == shape.width()
-}
-
-proof fn patch_shape_has_both(current: Shape, target: Shape) {
-  spec shape = patch_shape(current, target)
-
-  require current.has_side_of(target)
-
-  claim shape.height() == patch.taller(current, target).height()
-    and shape.width() == patch.flatter(current, target).width()
 }
 
 proof fn touched_patch_is_valid(patch: Patch, area: Area, row: Int, column: Int) {
@@ -146,7 +96,6 @@ proof fn touched_patch_is_valid(patch: Patch, area: Area, row: Int, column: Int)
 
   claim patch.is_valid()
 
-  patch_shape_has_both(patch.current, patch.target)
   geometry.shifts_divide(area.bottom - 1, shape.row_bits)
   geometry.shifts_divide(area.right - 1, shape.column_bits)
   quotient_bound(area.bottom - 1, shape.height(), row)
@@ -164,12 +113,7 @@ proof fn numbered_patch_is_valid(patch: Patch, number: Int) {
 
   claim patch.is_valid() and patch.current.has_area(patch.area)
 
-  patch_shape_has_both(patch.current, patch.target)
-  quotient_bound(number, across, side / shape.height())
-  quotient_bound(side, shape.height(), number / across + 1)
   quotient_bound(side, shape.width(), number % across + 1)
-  patch_is_valid(patch, number / across, number % across)
-  patch_is_whole_tiles(patch, patch.current)
 }
 
 proof fn tile_is_in_one_patch(current: Shape, target: Shape, a: (Int, Int), b: (Int, Int)) {
@@ -182,12 +126,8 @@ proof fn tile_is_in_one_patch(current: Shape, target: Shape, a: (Int, Int), b: (
   claim a.0 / shape.height() == b.0 / shape.height() and a.1 / shape.width() == b.1 / shape.width()
 
   spec around = patch.patch_around(current, target, a.0, a.1)
-  patch_shape_has_both(current, target)
   patch.patch_around_has_cell(current, target, a.0, a.1)
-  geometry.cell_is_in_its_tile(target, a.0, a.1)
   patch.reached_tile_is_in_patch(around, target, target.tile_of(a.0, a.1))
-  division_is_unique(b.0, shape.height(), a.0 / shape.height(), b.0 - around.area.top)
-  division_is_unique(b.1, shape.width(), a.1 / shape.width(), b.1 - around.area.left)
 }
 
 proof fn touched_patches_have_left(now: Tiling, current: Shape, area: Area) {
@@ -205,11 +145,9 @@ proof fn touched_patches_have_left(now: Tiling, current: Shape, area: Area) {
   } by {
     spec tile = target.tile_of(row, column)
     spec (top, left) = (max(area.top, target.top_of(tile)), max(area.left, target.left_of(tile)))
-    geometry.cell_is_in_its_tile(target, row, column)
     tile_is_in_one_patch(current, target, (row, column), (top, left))
     geometry.shifts_divide(top, shape.row_bits)
     geometry.shifts_divide(left, shape.column_bits)
-    prove area.has(top, left) and patches.has(top >> shape.row_bits, left >> shape.column_bits)
   }
 }
 
@@ -287,6 +225,4 @@ pub proof fn request_is_served(
       region.shape(),
     )
   }
-
-  unfold region.standing().has_served(was.standing(), access, area)
 }

@@ -17,8 +17,6 @@ pub proof fn room_is_in_a_valid_store(store: Store, home: Home) {
   claim store.is_valid() and store.bytes_now(home).size == home.slots * store.tile_size
   claim home.slab < store.slabs.size
     and home.used_end(store.tile_size) <= store.slab(home.slab).size
-
-  unfold store.has(home)
 }
 
 pub proof fn others_are_kept(store: Store, before: Store, was: Home, home: Home) {
@@ -27,17 +25,6 @@ pub proof fn others_are_kept(store: Store, before: Store, was: Home, home: Home)
   require store.keeps_others(before, was, home)
 
   claim store.has_sizes_of(before) and store.is_valid() and store.has(home)
-
-  unfold store.keeps_others(before, was, home)
-}
-
-pub proof fn keeping_adds_up(last: Store, middle: Store, first: Store, home: Home) {
-  require last.keeps(middle, home), middle.keeps(first, home)
-  claim last.keeps(first, home)
-
-  unfold last.keeps(middle, home)
-  unfold middle.keeps(first, home)
-  unfold last.keeps(first, home)
 }
 
 pub proof fn changes_add_up(
@@ -50,92 +37,39 @@ pub proof fn changes_add_up(
 ) {
   require last.keeps_others(middle, between, home), middle.keeps_others(first, was, between)
   claim last.keeps_others(first, was, home)
-
-  unfold last.keeps_others(middle, between, home)
-  unfold middle.keeps_others(first, was, between)
-  prove every other: Home {
-    if first.has(other) and other.is_apart(was, last.tile_size) {
-      last.keeps(first, other) and other.is_apart(home, last.tile_size)
-    }
-  } by {
-    unfold middle.keeps(first, other)
-    prove middle.has(other) and other.is_apart(between, last.tile_size)
-    keeping_adds_up(last, middle, first, other)
-  }
-
-  unfold last.keeps_others(first, was, home)
 }
 
 pub proof fn doing_nothing_keeps_all(store: Store) {
   require store.is_valid()
   claim store.keeps_all(store)
-
-  prove every home: Home {
-    if store.has(home) { store.keeps(store, home) }
-  } by {
-    unfold store.keeps(store, home)
-  }
 }
 
 pub proof fn all_includes_others(store: Store, before: Store, home: Home) {
   require store.keeps_all(before), before.has(home)
   claim store.keeps_others(before, home, home) and store.view(home).follows(before.view(home))
-
-  unfold store.keeps(before, home)
-  unfold store.keeps_others(before, home, home)
-}
-
-proof fn slot_is_in_room(store: Store, home: Home, slot: Int) {
-  require 0 <= slot < home.slots
-  claim 0 <= slot * store.tile_size
-    and home.start + slot * store.tile_size + store.tile_size <= home.used_end(store.tile_size)
 }
 
 proof fn shown_slot(store: Store, home: Home, slot: Int) {
   require 0 <= slot < home.slots
   claim store.view(home).tiles[slot] == store.tile(home, slot)
     and store.view(home).waiting[slot] == store.waiting(home, slot)
-
-  unfold store.view(home)
 }
 
 proof fn shown_byte(store: Store, home: Home, slot: Int, at: Int) {
   require 0 <= at < store.tile_size
   claim store.tile(home, slot)[at]
     == store.settled(home.slab, home.start + slot * store.tile_size + at)
-
-  unfold store.tile(home, slot)
 }
 
 proof fn own_move_stays_in_room(store: Store, home: Home, move: Move, limit: Int) {
   require store.is_own(home, move), store.cell_size * move.current.side() == store.tile_size
   require limit <= home.start or home.used_end(store.tile_size) <= limit
   claim move.stays_below(store.cell_size, limit)
-
-  unfold move.stays_below(store.cell_size, limit)
-  prove every pair in move.pairs {
-    (pair.slot + 1) * store.tile_size <= home.slots * store.tile_size
-  } by {
-    slot_is_in_room(store, home, pair.slot)
-  }
-}
-
-proof fn limit_can_rise(move: Move, cell_size: CellSize, limit: Int, higher: Int) {
-  require move.start < limit <= higher, move.stays_below(cell_size, limit)
-  claim move.stays_below(cell_size, higher)
-
-  unfold move.stays_below(cell_size, limit)
-  unfold move.stays_below(cell_size, higher)
 }
 
 proof fn outside_move_misses_room(store: Store, home: Home, move: Move, at: Int) {
   require store.is_outside(home, move), home.start <= at < home.end(store.tile_size)
   claim not move.touches(store.cell_size, at)
-
-  unfold move.touches(store.cell_size, at)
-  if move.start < home.start and move.touches(store.cell_size, at) {
-    touched_byte_is_below(move, store.cell_size, home.start, at)
-  }
 }
 
 // Only a room's own moves touch its bytes, and they only shuffle those of slots that are waiting.
@@ -152,23 +86,12 @@ proof fn moves_keep_to_room(store: Store, home: Home, moves: [Move], at: Int) {
     from == at
   }
 
-  unfold store.has(home)
-  unfold store.is_valid()
-  prove if store.waits(home, (at - home.start) / size) { (at - home.start) / size < home.slots }
-  quotient_bound(at - home.start, size, home.slots)
   if moves.last() is some(last) {
     spec next = last.source(store.cell_size, at)
-    prove store.queue.has(last)
     move_stays_in_its_slots(last, store.cell_size, at)
     if last.touches(store.cell_size, at) {
-      if store.is_outside(home, last) { outside_move_misses_room(store, home, last, at) }
       prove store.is_own(home, last) and store.cell_size * last.current.side() == size
-      unfold last.touches(store.cell_size, at)
-      unfold last.touches(store.cell_size, next)
-      prove store.waits(home, (at - home.start) / size)
-        and store.waits(home, (next - home.start) / size)
       quotient_bound(next - home.start, size, home.slots)
-      prove home.start <= next < home.used_end(size)
     }
 
     moves_keep_to_room(store, home, moves[..moves.size - 1], next)
@@ -192,9 +115,6 @@ proof fn byte_comes_from_room(store: Store, home: Home, slot: Int, at: Int) {
   claim store.waits(home, slot) == (store.waiting(home, slot) is not none)
   claim if store.waits(home, slot) { slot < home.slots }
 
-  unfold store.has(home)
-  index_splits(slot, at, size)
-  scaling_keeps_order(slot, home.capacity, size)
   moves_keep_to_room(store, home, store.moves(home.slab), place)
 }
 
@@ -211,20 +131,7 @@ proof fn same_tiles(store: Store, home: Home, before: Store, was: Home) {
 
   claim store.view(home).follows(before.view(was))
 
-  prove every slot in 0..home.slots { store.tile(home, slot) == before.tile(was, slot) } by {
-    slot_is_in_room(store, home, slot)
-    prove every at in 0..store.tile_size {
-      store.tile(home, slot)[at] == before.tile(was, slot)[at]
-    } by {
-      shown_byte(store, home, slot, at)
-      shown_byte(before, was, slot, at)
-      prove store.settled(home.slab, home.start + (slot * store.tile_size + at))
-        == before.settled(was.slab, was.start + (slot * store.tile_size + at))
-    }
-  }
-
-  unfold store.view(home)
-  unfold before.view(was)
+  prove every slot in 0..home.slots { store.tile(home, slot) == before.tile(was, slot) }
 }
 
 proof fn used_byte_comes_from_room(store: Store, home: Home, at: Int) {
@@ -235,8 +142,6 @@ proof fn used_byte_comes_from_room(store: Store, home: Home, at: Int) {
   claim home.start <= from < home.used_end(store.tile_size)
   claim if store.is_still(home) { from == home.start + at }
 
-  unfold store.has(home)
-  quotient_bound(at, store.tile_size, home.slots)
   byte_comes_from_room(store, home, at / store.tile_size, at % store.tile_size)
 }
 
@@ -257,11 +162,6 @@ proof fn untouched_room_is_kept(store: Store, before: Store, home: Home) {
 
   claim store.keeps(before, home)
 
-  unfold before.has(home)
-  prove home.start <= home.used_end(store.tile_size)
-    and (not home.is_shared or home.used_end(store.tile_size) <= home.end(store.tile_size))
-  prove store.has_bytes(home)
-  prove store.has(home) by { unfold store.has(home) }
   prove every at in 0..home.slots * store.tile_size {
     store.settled(home.slab, home.start + at) == before.settled(home.slab, home.start + at)
   } by {
@@ -269,7 +169,6 @@ proof fn untouched_room_is_kept(store: Store, before: Store, home: Home) {
   }
 
   same_tiles(store, home, before, home)
-  unfold store.keeps(before, home)
 }
 
 // Whether only the bytes that a room has, or has set aside, are different.
@@ -300,43 +199,23 @@ proof fn change_in_room_keeps_others(store: Store, before: Store, was: Home, hom
   claim store.keeps_others(before, was, home)
 
   spec size = store.tile_size
-  unfold before.has(was)
-  unfold before.is_valid()
   scaling_keeps_order(was.slots, home.slots, size)
   scaling_keeps_order(home.slots, home.capacity, size)
-  prove if store.open is some(open) { store.has_space(open) }
-  prove store.is_valid() by { unfold store.is_valid() }
-  prove store.has_bytes(home)
-  prove store.has(home) by { unfold store.has(home) }
+  prove store.is_valid()
   prove every other: Home {
     if before.has(other) and other.is_apart(was, size) {
       store.keeps(before, other) and other.is_apart(home, size)
     }
   } by {
-    unfold before.has(other)
     untouched_room_is_kept(store, before, other)
   }
-
-  unfold store.keeps_others(before, was, home)
-}
-
-// A room in a slab of its own doesn't depend on its capacity, and no room depends on the totals.
-proof fn own_slab_has_any_capacity(store: Store, was: Home, home: Home) {
-  require store.has(was), not was.is_shared, home == Home { ..was, capacity: home.capacity }
-  claim store.keeps_others(store, was, home) and store.view(home).follows(store.view(was))
-
-  unfold store.has(was)
-  change_in_room_keeps_others(store, store, was, home)
-  same_tiles(store, home, store, was)
 }
 
 proof fn totals_dont_matter(store: Store, before: Store, home: Home) {
   require before.has(home), store.has_slabs_of(before), store.open == before.open
   claim store.keeps_others(before, home, home) and store.view(home).follows(before.view(home))
 
-  unfold before.has(home)
   change_in_room_keeps_others(store, before, home, home)
-  same_tiles(store, home, before, home)
 }
 
 // A slot that isn't waiting has its bytes where the view says.
@@ -344,18 +223,8 @@ pub proof fn ready_slot_has_its_bytes(store: Store, home: Home, slot: Int, at: I
   require store.has(home), store.view(home).is_ready(slot), 0 <= at < store.tile_size
   claim store.bytes_now(home).get(slot * store.tile_size + at) == store.view(home).tiles[slot][at]
 
-  unfold store.has(home)
   shown_slot(store, home, slot)
-  shown_byte(store, home, slot, at)
-  slot_is_in_room(store, home, slot)
   byte_comes_from_room(store, home, slot, at)
-}
-
-pub proof fn caught_up_slots_are_ready(store: Store, home: Home) {
-  require store.is_caught_up()
-  claim every waiting in store.view(home).waiting { waiting is none }
-
-  unfold store.view(home)
 }
 
 // Writing to a slot that isn't waiting changes nothing else.
@@ -373,32 +242,21 @@ pub proof fn slot_is_written(store: Store, before: Store, home: Home, slot: Int)
     other == slot or store.view(home).tiles[other] == before.view(home).tiles[other]
   }
 
-  unfold before.has(home)
   change_in_room_keeps_others(store, before, home, home)
   shown_slot(before, home, slot)
   byte_comes_from_room(before, home, slot, 0)
   prove every other in 0..home.slots {
     other == slot or store.tile(home, other) == before.tile(home, other)
   } by {
-    slot_is_in_room(store, home, other)
     prove every at in 0..size { store.tile(home, other)[at] == before.tile(home, other)[at] } by {
       spec from = origin(before.moves(home.slab), before.cell_size, home.start + other * size + at)
         - home.start
-      shown_byte(store, home, other, at)
       shown_byte(before, home, other, at)
-      byte_comes_from_room(before, home, other, at)
-      index_splits(other, at, size)
-      prove 0 <= from < now.size and from / size != slot
       if slot * size <= from < slot * size + size {
         division_is_unique(from, size, slot, from - slot * size)
       }
-
-      prove now[from] == was[from]
     }
   }
-
-  unfold store.view(home)
-  unfold before.view(home)
 }
 
 pub spec fn Store.has_slab_size_of(self, before: Store, home: Home) -> Bool {
@@ -423,57 +281,14 @@ proof fn slot_is_added(store: Store, before: Store, was: Home, home: Home) {
   claim store.keeps_others(before, was, home)
     and store.view(home).follows(before.view(was).with_zeros(size))
 
-  unfold before.has(was)
   change_in_room_keeps_others(store, before, was, home)
-  scaling_keeps_order(was.slots, was.capacity, size)
-  prove every slot in 0..was.slots { store.tile(home, slot) == before.tile(was, slot) } by {
-    slot_is_in_room(store, was, slot)
-    prove every at in 0..size { store.tile(home, slot)[at] == before.tile(was, slot)[at] } by {
-      shown_byte(store, home, slot, at)
-      shown_byte(before, was, slot, at)
-      byte_comes_from_room(before, was, slot, at)
-    }
-  }
+  prove every slot in 0..was.slots { store.tile(home, slot) == before.tile(was, slot) }
 
   prove every at in 0..size { store.tile(home, was.slots)[at] == 0 } by {
-    shown_byte(store, home, was.slots, at)
     byte_comes_from_room(before, was, was.slots, at)
   }
 
   byte_comes_from_room(before, was, was.slots, 0)
-  prove store.tile(home, was.slots) == range_list(0, size).map(_ => u8(0))
-  prove every slot in 0..home.slots { store.waiting(home, slot) == before.waiting(was, slot) }
-  unfold store.view(home)
-  unfold before.view(was)
-}
-
-proof fn new_slab_keeps_all(store: Store, before: Store) {
-  require before.is_valid(),
-    store.has_sizes_of(before),
-    store.has_queue_of(before),
-    store.open == before.open
-  require store.slabs.size == before.slabs.size + 1,
-    store.slabs[..before.slabs.size] == before.slabs
-  claim store.keeps_all(before) and store.moves(before.slabs.size) == []
-  claim every home: Home {
-    if home.slab == before.slabs.size
-        and not home.is_shared
-        and home.start == 0
-        and store.slab(home.slab).size == home.used_end(store.tile_size) {
-      store.has(home) and store.is_still(home)
-    }
-  } by {
-    unfold store.has(home)
-  }
-
-  unfold before.is_valid()
-  prove store.is_valid() by { unfold store.is_valid() }
-  prove every home: Home {
-    if before.has(home) { store.keeps(before, home) }
-  } by {
-    unfold before.has(home)
-    untouched_room_is_kept(store, before, home)
-  }
 }
 
 proof fn same_bytes_look_the_same(store: Store, home: Home, before: Store, was: Home) {
@@ -487,18 +302,9 @@ proof fn same_bytes_look_the_same(store: Store, home: Home, before: Store, was: 
     store.settled(home.slab, home.start + at) == before.settled(was.slab, was.start + at)
   } by {
     used_byte_comes_from_room(store, home, at)
-    used_byte_comes_from_room(before, was, at)
-    prove store.bytes_now(home)[at] == before.bytes_now(was)[at]
   }
 
   same_tiles(store, home, before, was)
-}
-
-proof fn moving_keeps_others(store: Store, before: Store, home: Home, was: Home) {
-  require store.keeps_all(before), store.has(home), home.slab == before.slabs.size
-  claim store.keeps_others(before, was, home)
-
-  unfold store.keeps_others(before, was, home)
 }
 
 proof fn slab_is_emptied(store: Store, before: Store, was: Home) {
@@ -512,62 +318,7 @@ proof fn slab_is_emptied(store: Store, before: Store, was: Home) {
 
   claim store.keeps_others(before, was, home)
 
-  unfold before.has(was)
   change_in_room_keeps_others(store, before, was, home)
-}
-
-proof fn zeros_are_set_aside(
-  store: Store,
-  grown: Store,
-  before: Store,
-  fresh: OpenSlab,
-  size: Int,
-) {
-  require before.is_valid(),
-    grown.keeps_all(before),
-    store.has_slabs_of(grown),
-    grown.has_queue_of(before),
-    size >= 0
-  require grown.open == before.open
-  require before.open == fresh
-    or (fresh.number == before.slabs.size
-      and fresh.taken == 0
-      and grown.slabs.size == before.slabs.size + 1
-      and are_zeros(grown.slab(fresh.number), 0, grown.slab(fresh.number).size))
-  require store.open is some(open)
-    and open.number == fresh.number
-    and open.taken == fresh.taken + size <= grown.slab(fresh.number).size
-    and open.taken <= open.mapped
-  claim store.keeps_all(before) and store.is_set_aside(before, fresh.number, fresh.taken, size)
-
-  unfold before.is_valid()
-  unfold grown.is_valid()
-  prove every move in store.queue {
-    move.slab != fresh.number or store.stays_below(move, fresh.taken)
-  }
-
-  prove every move in store.queue {
-    move.slab != fresh.number or store.stays_below(move, fresh.taken + size)
-  } by {
-    limit_can_rise(move, store.cell_size, fresh.taken, fresh.taken + size)
-  }
-
-  prove store.is_valid() by { unfold store.is_valid() }
-  prove every other: Home {
-    if before.has(other) {
-      other.slab != fresh.number or (other.is_shared and other.end(store.tile_size) <= fresh.taken)
-    }
-  } by {
-    unfold before.has(other)
-  }
-
-  prove every home: Home {
-    if before.has(home) { store.keeps(before, home) }
-  } by {
-    unfold grown.keeps(before, home)
-    untouched_room_is_kept(store, grown, home)
-    keeping_adds_up(store, grown, before, home)
-  }
 }
 
 proof fn room_moves_in(store: Store, aside: Store, before: Store, was: Home, home: Home) {
@@ -580,9 +331,6 @@ proof fn room_moves_in(store: Store, aside: Store, before: Store, was: Home, hom
   claim store.keeps_others(before, was, home) and store.is_still(home)
 
   spec empty = Home { ..home, slots: 0 }
-  unfold aside.is_valid()
-  prove aside.has(empty) by { unfold aside.has(empty) }
-  prove aside.keeps_others(before, was, empty) by { unfold aside.keeps_others(before, was, empty) }
   change_in_room_keeps_others(store, aside, empty, home)
   changes_add_up(store, aside, before, home, empty, was)
 }
@@ -595,7 +343,6 @@ proof fn catching_up_keeps_all(store: Store, before: Store) {
   require have_run(store.slabs, before.slabs, before.queue, before.cell_size)
   claim store.keeps_all(before)
 
-  unfold before.is_valid()
   if before.open is some(open) {
     spec moves = before.moves(open.number)
     prove every at in open.taken..store.slab(open.number).size {
@@ -607,11 +354,8 @@ proof fn catching_up_keeps_all(store: Store, before: Store) {
 
       moves_stay_in_their_slots(moves, before.cell_size, at)
     }
-
-    prove store.has_space(open)
   }
 
-  prove store.is_valid() by { unfold store.is_valid() }
   prove every home: Home {
     if before.has(home) { store.keeps(before, home) }
   } by {
@@ -629,20 +373,13 @@ proof fn catching_up_keeps_room(store: Store, before: Store, home: Home) {
   claim store.keeps(before, home)
 
   spec (size, bytes) = (store.tile_size, store.slab(home.slab))
-  unfold before.has(home)
-  prove queue.has_run(bytes, before.slab(home.slab), before.moves(home.slab), before.cell_size)
   if home.is_shared {
     prove every at in home.used_end(size)..home.end(size) { bytes[at] == 0 } by {
-      quotient_bound(at - home.start, size, home.slots)
-      quotient_bound(at - home.start, size, home.capacity)
       byte_comes_from_room(before, home, (at - home.start) / size, (at - home.start) % size)
     }
   }
 
-  prove store.has(home) by { unfold store.has(home) }
-  prove store.moves(home.slab) == []
   same_tiles(store, home, before, home)
-  unfold store.keeps(before, home)
 }
 
 spec fn Store.has_one_more_move(self, before: Store, move: Move) -> Bool {
@@ -657,13 +394,6 @@ proof fn new_move_comes_last(store: Store, before: Store, move: Move, slab: Int,
   require store.has_one_more_move(before, move)
   claim store.settled(slab, at)
     == before.settled(slab, if slab == move.slab { move.source(store.cell_size, at) } else { at })
-
-  if slab == move.slab {
-    prove store.moves(slab) == before.moves(slab) + [move]
-    prove store.moves(slab)[..before.moves(slab).size] == before.moves(slab)
-  } else {
-    prove store.moves(slab) == before.moves(slab)
-  }
 }
 
 spec fn Store.is_queued(self, before: Store, was: Home, home: Home, move: Move) -> Bool {
@@ -680,27 +410,18 @@ proof fn queued_move_is_valid(store: Store, before: Store, was: Home, home: Home
   require store.is_queued(before, was, home, move)
   claim store.has(home)
 
-  spec (size, cell_size) = (store.tile_size, store.cell_size)
-  unfold before.has(was)
-  unfold before.is_valid()
-  scaling_keeps_order(home.slots, home.capacity, size)
-  scaling_keeps_order(0, home.capacity, size)
+  spec cell_size = store.cell_size
   own_move_stays_in_room(store, home, move, move.start)
   prove every other in before.queue {
     other.slab != move.slab
       or (move.stays_below(cell_size, other.start) and other.stays_below(cell_size, move.start))
-  } by {
-    own_move_stays_in_room(store, home, move, other.start)
-    unfold other.stays_below(cell_size, move.start)
   }
 
   if store.open is some(open) {
     if open.number == move.slab { own_move_stays_in_room(store, home, move, open.taken) }
-    prove store.has_space(open)
   }
 
-  prove store.is_valid() by { unfold store.is_valid() }
-  unfold store.has(home)
+  prove store.is_valid()
 }
 
 proof fn queued_move_keeps_room(
@@ -718,17 +439,14 @@ proof fn queued_move_keeps_room(
   claim store.keeps(before, other)
 
   spec size = store.tile_size
-  unfold before.has(was)
   unfold before.has(other)
   if other.slab == move.slab {
     scaling_keeps_order(home.slots, home.capacity, size)
-    scaling_keeps_order(0, home.capacity, size)
-    scaling_keeps_order(0, other.capacity, size)
     own_move_stays_in_room(store, home, move, other.start)
     prove store.is_outside(other, move)
   }
 
-  prove store.has(other) by { unfold store.has(other) }
+  prove store.has(other)
   prove every at in 0..other.slots * size {
     store.settled(other.slab, other.start + at) == before.settled(other.slab, other.start + at)
   } by {
@@ -761,7 +479,6 @@ proof fn queued_move_shows(
   claim before.view(was).tiles.get(from / size) is some(tile)
     and tile.get(from % size) == store.view(home).tiles[slot][at]
 
-  index_splits(slot, at, size)
   exchange_stays_in_its_slots(
     move.pairs,
     move.current,
@@ -769,13 +486,11 @@ proof fn queued_move_shows(
     store.cell_size,
     slot * size + at,
   )
-  prove 0 <= from and from / size < home.slots
   shown_slot(store, home, slot)
   shown_byte(store, home, slot, at)
   shown_slot(before, was, from / size)
   shown_byte(before, was, from / size, from % size)
   new_move_comes_last(store, before, move, home.slab, home.start + slot * size + at)
-  unfold move.source(store.cell_size, home.start + slot * size + at)
 }
 
 proof fn move_is_queued(
@@ -804,7 +519,6 @@ proof fn move_is_queued(
     queued_move_keeps_room(store, before, was, home, move, other)
   }
 
-  unfold store.keeps_others(before, was, home)
   prove every slot in 0..home.slots {
     every at in 0..size {
       from = source_of(move.pairs, move.current, move.target, store.cell_size, slot * size + at)
@@ -823,28 +537,12 @@ proof fn move_is_queued(
   } by {
     shown_slot(store, home, slot)
     shown_slot(before, was, slot)
-    unfold before.has(was)
-    prove has_slot(move.pairs, slot) or before.waits(was, slot)
   }
 }
 
 pub proof fn following_is_alike(view: View, before: View, tile_size: Int) {
   require tile_size > 0, view.follows(before) or view.follows(before.with_zeros(tile_size))
   claim view.is_like(before)
-
-  prove every slot: Int {
-    view.waits_for(slot) is none or view.waits_for(slot) == before.waits_for(slot)
-  } by {
-    unfold view.waits_for(slot)
-    unfold before.waits_for(slot)
-  }
-
-  prove every slot: Int {
-    every at: Int { view.byte(slot, at) == before.byte(slot, at) }
-  } by {
-    unfold view.byte(slot, at)
-    unfold before.byte(slot, at)
-  }
 }
 
 pub proof fn ready_byte_is_there(store: Store, home: Home, slot: Int, at: Int) {
@@ -854,8 +552,6 @@ pub proof fn ready_byte_is_there(store: Store, home: Home, slot: Int, at: Int) {
     0 <= at < store.tile_size
   claim store.bytes_now(home).get(slot * store.tile_size + at) == store.view(home).byte(slot, at)
 
-  unfold store.view(home).waits_for(slot)
-  unfold store.view(home).byte(slot, at)
   ready_slot_has_its_bytes(store, home, slot, at)
 }
 
@@ -871,36 +567,10 @@ pub proof fn only_that_slot_changes(store: Store, before: Store, home: Home, slo
   claim store.keeps_others(before, home, home) and view.waits_less(earlier)
   claim every other: Int { other == slot or view.has_slot_of(earlier, other) }
 
-  unfold earlier.waits_for(slot)
   slot_is_written(store, before, home, slot)
-  prove every other: Int { view.waits_for(other) == earlier.waits_for(other) } by {
-    unfold view.waits_for(other)
-    unfold earlier.waits_for(other)
-  }
-
-  prove every other: Int {
-    every at: Int {
-      other == slot or view.byte(other, at) == earlier.byte(other, at)
-    }
-  } by {
-    unfold view.byte(other, at)
-    unfold earlier.byte(other, at)
-  }
 }
 
 pub proof fn doing_nothing_keeps_others(store: Store, home: Home) {
   require store.has(home)
   claim store.keeps_others(store, home, home)
-
-  doing_nothing_keeps_all(store)
-  all_includes_others(store, store, home)
-}
-
-pub proof fn waiting_slots_are_listed(view: View) {
-  claim every slot: Int {
-    view.waits_for(slot) is none
-      or (0 <= slot < view.waiting.size and view.waits_for(slot) == view.waiting[slot])
-  } by {
-    unfold view.waits_for(slot)
-  }
 }

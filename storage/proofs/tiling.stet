@@ -9,15 +9,11 @@ pub proof fn valid_tiling_has_its_layouts(tiling: Tiling) {
       and leaving.shape.has_side_of(tiling.layout.shape)
       and leaving.shape.side() == tiling.side()
   }
-
-  unfold tiling.is_valid()
 }
 
 proof fn cell_is_in_one_layout(tiling: Tiling, row: Int, column: Int) {
   require tiling.is_valid(), tiling.layout.shape.has_cell(row, column)
   claim tiling.has_cell_once(row, column)
-
-  unfold tiling.is_valid()
 }
 
 proof fn written_cell_has_a_written_tile(tiling: Tiling, shape: Shape, row: Int, column: Int) {
@@ -25,9 +21,6 @@ proof fn written_cell_has_a_written_tile(tiling: Tiling, shape: Shape, row: Int,
   claim if tiling.was_written(row, column) {
     is_written(tiling.written, shape, shape.tile_of(row, column))
   }
-
-  geometry.cell_is_in_its_tile(shape, row, column)
-  unfold is_written(tiling.written, shape, shape.tile_of(row, column))
 }
 
 // The first cell that an area has in a tile.
@@ -45,7 +38,6 @@ proof fn reached_tile_has_a_cell(shape: Shape, area: Area, tile: Int) {
     and shape.tile_of(cell.0, cell.1) == tile
 
   geometry.tile_is_in_region(shape, tile)
-  geometry.only_one_tile_has_a_cell(shape, tile, cell.0, cell.1)
 }
 
 spec fn written_cell(tiling: Tiling, shape: Shape, tile: Int) -> (Int, Int) {
@@ -63,8 +55,6 @@ proof fn written_tile_has_a_written_cell(tiling: Tiling, shape: Shape, tile: Int
     and tiling.was_written(cell.0, cell.1)
     and shape.tile_of(cell.0, cell.1) == tile
 
-  unfold is_written(tiling.written, shape, tile)
-  unfold written_cell(tiling, shape, tile)
   if tiling.written.first_where(cells => shape.reaches(cells, tile)) is some(area) {
     reached_tile_has_a_cell(shape, area, tile)
   }
@@ -87,11 +77,7 @@ proof fn moved_tile_has_a_slot_if_written(tiling: Tiling, tile: Int) {
   claim tiling.layout.has(tile) == is_written(tiling.written, shape, tile)
 
   if is_written(tiling.written, shape, tile) {
-    spec cell = written_cell(tiling, shape, tile)
     written_tile_has_a_written_cell(tiling, shape, tile)
-    cell_is_in_one_layout(tiling, cell.0, cell.1)
-  } else {
-    unfold tiling.is_valid()
   }
 }
 
@@ -113,15 +99,10 @@ pub proof fn settled_tiling_has_written_tiles(tiling: Tiling) {
     moved_tile_has_a_slot_if_written(tiling, tile)
   }
 
-  valid_tiling_has_its_layouts(tiling)
   tiles_are_counted(layout)
-  count_same(
-    shape.tiles(),
-    tile => layout.has(tile),
-    tile => is_written(tiling.written, shape, tile),
-  )
 }
 
+// No other proof needs this. It says that a read really costs what the ledger takes it to cost.
 pub proof fn settled_read_costs_its_price(tiling: Tiling, area: Area) {
   spec (layout, shape) = (tiling.layout, tiling.layout.shape)
 
@@ -130,8 +111,6 @@ pub proof fn settled_read_costs_its_price(tiling: Tiling, area: Area) {
   claim tiling.blocks_in(area) == cost_for(tiling.written, shape, :read, area)
 
   settled_tiling_has_written_tiles(tiling)
-  unfold tiling.blocks_in(area)
-  unfold cost_for(tiling.written, shape, :read, area)
   count_same(
     shape.tiles(),
     tile => layout.has(tile) and shape.reaches(area, tile),
@@ -157,23 +136,6 @@ pub proof fn new_tiling_is_zeros(tiling: Tiling, view: View, cell_size: CellSize
       every byte: Int { tiling.byte(view, cell_size, row, column, byte) == 0 }
     }
   }
-
-  unfold tiling.is_valid()
-  prove every row: Int {
-    every column: Int {
-      every byte: Int { tiling.byte(view, cell_size, row, column, byte) == 0 }
-    }
-  } by {
-    unfold tiling.byte(view, cell_size, row, column, byte)
-  }
-
-  prove every slot: Int {
-    every at: Int { view.byte(slot, at) == 0 }
-  } by {
-    unfold view.byte(slot, at)
-  }
-
-  unfold tiling.is_sound(view, cell_size)
 }
 
 pub proof fn like_view_has_same_cells(
@@ -194,16 +156,11 @@ pub proof fn like_view_has_same_cells(
       }
     }
   } by {
-    unfold tiling.byte(view, cell_size, row, column, byte)
-    unfold tiling.byte(before, cell_size, row, column, byte)
     buffer.place_is_in_tile(tiling.layout.shape, cell_size, row, column, byte)
     if tiling.leaving is some(leaving) {
       buffer.place_is_in_tile(leaving.shape, cell_size, row, column, byte)
     }
   }
-
-  unfold tiling.is_sound(before, cell_size)
-  unfold tiling.is_sound(view, cell_size)
 }
 
 // A reshape begins by setting the layout aside, and ends when that's empty.
@@ -221,10 +178,7 @@ pub proof fn reshape_begins(tiling: Tiling, before: Tiling, view: View, cell_siz
 
   settled_tiling_has_written_tiles(before)
   prove tiling.side() == before.side()
-  prove tiling.is_valid() by {
-    unfold before.is_valid()
-    unfold tiling.is_valid()
-  }
+  prove tiling.is_valid() by { unfold tiling.is_valid() }
 
   prove every row in 0..tiling.side() {
     every column in 0..tiling.side() {
@@ -253,17 +207,12 @@ pub proof fn reshape_ends(tiling: Tiling, before: Tiling, view: View, cell_size:
 
   valid_tiling_has_its_layouts(before)
   if before.leaving is some(leaving) {
-    tiles_are_counted(leaving)
-    prove every tile: Int { not leaving.has(tile) }
     prove every row in 0..tiling.side() {
       every column in 0..tiling.side() { before.old_slot(row, column) is none }
     }
   }
 
-  prove tiling.is_valid() by {
-    unfold before.is_valid()
-    unfold tiling.is_valid()
-  }
+  prove tiling.is_valid()
 
   prove every row in 0..tiling.side() {
     every column in 0..tiling.side() {
@@ -272,13 +221,7 @@ pub proof fn reshape_ends(tiling: Tiling, before: Tiling, view: View, cell_size:
           == before.byte(view, cell_size, row, column, byte)
       }
     }
-  } by {
-    unfold tiling.byte(view, cell_size, row, column, byte)
-    unfold before.byte(view, cell_size, row, column, byte)
   }
-
-  unfold before.is_sound(view, cell_size)
-  unfold tiling.is_sound(view, cell_size)
 }
 
 // Each patch has blocks in at most one of the layouts.
@@ -299,13 +242,7 @@ proof fn patch_is_in_one_layout(
 
   claim not (leaving.has(old_tile) and tiling.layout.has(new_tile))
 
-  spec (row, column) = (
-    max(current.top_of(old_tile), target.top_of(new_tile)),
-    max(current.left_of(old_tile), target.left_of(new_tile)),
-  )
-  valid_tiling_has_its_layouts(tiling)
   tiles_of_a_patch_meet(Patch { area, current, target }, old_tile, new_tile)
-  cell_is_in_one_layout(tiling, row, column)
 }
 
 pub spec fn Tiling.moving(self, leaving: Layout, area: Area) -> Moving {
@@ -322,7 +259,6 @@ pub proof fn patch_can_move(tiling: Tiling, leaving: Layout, area: Area) {
 
   claim moving.can_start()
 
-  valid_tiling_has_its_layouts(tiling)
   prove every old_tile in 0..tiling.side() {
     every new_tile in 0..tiling.side() {
       not (leaving.has(old_tile)
@@ -333,8 +269,6 @@ pub proof fn patch_can_move(tiling: Tiling, leaving: Layout, area: Area) {
   } by {
     patch_is_in_one_layout(tiling, leaving, area, old_tile, new_tile)
   }
-
-  unfold tiling.is_valid()
 }
 
 // A patch's move: the tiling before and after, its area, and its pairs.
@@ -367,9 +301,6 @@ pub proof fn step_has_its_pairs(step: PatchMove) {
   claim step.left.has_shape_of(step.leaving) and step.after.layout.has_shape_of(step.before.layout)
   claim can_exchange(step.pairs, step.leaving.shape, step.before.layout.shape)
     and step.leaving.shape.side() == step.before.side()
-
-  valid_tiling_has_its_layouts(step.before)
-  unfold step.moving().has_moved(step.left, step.after.layout, step.pairs, step.patch().count())
 }
 
 proof fn nth_tile_is_moved(step: PatchMove, n: Int) {
@@ -392,9 +323,6 @@ proof fn nth_tile_is_moved(step: PatchMove, n: Int) {
       and step.after.room.holds(slot) == moving.keeps(n)
       and slot < step.after.room.size()
   }
-
-  unfold moving.has_moved(step.left, step.after.layout, step.pairs, step.patch().count())
-  pair_has_its_slot(step.pairs, step.patch().count())
 }
 
 // Whether a slot is that of a tile outside the patch.
@@ -409,8 +337,6 @@ proof fn outside_slot_stays(step: PatchMove, layout: Layout, tile: Int, slot: Sl
   claim not has_slot(step.pairs, slot) and step.after.room.holds(slot)
 
   step_has_its_pairs(step)
-  pair_has_its_slot(step.pairs, step.patch().count())
-  prove step.before.room.holds(slot)
   prove every pair in step.pairs { pair.slot != slot } by {
     nth_tile_is_moved(step, pair.number)
     nth_tile_is_in_patch(step.patch(), step.leaving.shape, pair.number)
@@ -428,9 +354,7 @@ proof fn old_tile_is_moved(step: PatchMove, tile: Int) {
     not has_slot(step.pairs, slot) and step.after.room.holds(slot)
   }
 
-  step_has_its_pairs(step)
   if shape.reaches(step.area, tile) { reached_tile_is_in_patch(step.patch(), shape, tile) }
-  unfold step.moving().has_moved(step.left, step.after.layout, step.pairs, step.patch().count())
   if step.left.slot(tile) is some(slot) { outside_slot_stays(step, step.leaving, tile, slot) }
 }
 
@@ -458,7 +382,6 @@ proof fn new_tile_is_made(step: PatchMove, tile: Int) {
   unfold step.moving().has_moved(step.left, layout, step.pairs, step.patch().count())
   if shape.reaches(step.area, tile) {
     reached_tile_is_in_patch(step.patch(), shape, tile)
-    nth_tile_is_moved(step, n)
   } else {
     if layout.slot(tile) is some(slot) { outside_slot_stays(step, step.before.layout, tile, slot) }
   }
@@ -475,7 +398,6 @@ proof fn cell_is_in_patch_with_its_tile(patch: Patch, shape: Shape, row: Int, co
       and patch.tile(shape, patch.number(shape, tile)) == tile
   }
 
-  geometry.cell_is_in_its_tile(shape, row, column)
   if shape.reaches(patch.area, tile) { reached_tile_is_in_patch(patch, shape, tile) }
 }
 
@@ -498,7 +420,6 @@ pub proof fn cell_is_moved(step: PatchMove, row: Int, column: Int) {
   cell_is_in_patch_with_its_tile(step.patch(), step.leaving.shape, row, column)
   old_tile_is_moved(step, step.leaving.shape.tile_of(row, column))
   new_tile_is_made(step, shape.tile_of(row, column))
-  written_cell_has_a_written_tile(before, shape, row, column)
 }
 
 pub proof fn step_keeps_it_valid(step: PatchMove) {
@@ -523,7 +444,6 @@ pub proof fn step_keeps_it_valid(step: PatchMove) {
     }
   } by {
     new_tile_is_made(step, tile)
-    unfold before.is_valid()
   }
 
   prove every a in 0..side {
@@ -547,10 +467,7 @@ pub proof fn step_keeps_it_valid(step: PatchMove) {
     every column in 0..side { after.has_cell_once(row, column) }
   } by {
     cell_is_moved(step, row, column)
-    cell_is_in_one_layout(before, row, column)
   }
-
-  unfold after.is_valid()
 }
 
 pub spec fn PatchMove.is_exchanged(self, view: View, before: View, cell_size: CellSize) -> Bool {
@@ -581,8 +498,6 @@ proof fn byte_is_exchanged(
       before.byte(slot, at)
     }
 
-  step_has_its_pairs(step)
-  unfold view.byte(slot, at)
   if 0 <= slot < view.tiles.size {
     index_splits(slot, at, size)
     exchange_stays_in_its_slots(
@@ -592,10 +507,6 @@ proof fn byte_is_exchanged(
       cell_size,
       slot * size + at,
     )
-    unfold before.byte(from / size, from % size)
-    prove view.byte(slot, at) == before.byte(from / size, from % size)
-  } else {
-    unfold before.byte(slot, at)
   }
 }
 
@@ -634,8 +545,6 @@ proof fn pair_has_old_cells(
   nth_tile_is_moved(step, step.patch().number_at(current, row, column))
   buffer.place_is_in_tile(current, cell_size, row, column, byte)
   written_cell_has_a_written_tile(step.before, step.before.layout.shape, row, column)
-  unfold step.before.is_sound(before, cell_size)
-  unfold step.before.byte(before, cell_size, row, column, byte)
 }
 
 // Afterward, it has its new tile's.
@@ -666,8 +575,6 @@ proof fn pair_has_new_cells(
   spec (y, x) = patch.mirror(row, column)
   step_has_its_pairs(step)
   cell_is_in_patch_with_its_tile(patch, current, row, column)
-  unfold slot_for(pairs, j)
-  unfold slot_for(pairs, i)
   buffer.place_is_in_tile(target, cell_size, row, column, byte)
   byte_is_exchanged(
     step,
@@ -686,7 +593,6 @@ proof fn pair_has_new_cells(
     } else {
       mirror_swaps_numbers(patch, row, column)
       patch_is_whole_tiles(patch, current)
-      prove patch.number_at(current, y, x) == j and patch.number_at(target, y, x) == i
       nth_tile_is_moved(step, i)
       pair_has_old_cells(step, before, cell_size, y, x, byte)
       buffer.place_is_in_tile(current, cell_size, y, x, byte)
@@ -715,19 +621,14 @@ proof fn step_keeps_cell(
 
   step_has_its_pairs(step)
   cell_is_moved(step, row, column)
-  cell_is_in_patch_with_its_tile(step.patch(), target, row, column)
   new_tile_is_made(step, target.tile_of(row, column))
-  unfold step.after.byte(view, cell_size, row, column, byte)
   if step.area.has(row, column) {
-    pair_has_old_cells(step, before, cell_size, row, column, byte)
     if step.after.new_slot(row, column) is some(slot) {
       pair_has_new_cells(step, view, before, cell_size, slot, row, column, byte)
     }
   } else {
-    unfold step.before.byte(before, cell_size, row, column, byte)
     buffer.place_is_in_tile(target, cell_size, row, column, byte)
     buffer.place_is_in_tile(current, cell_size, row, column, byte)
-    geometry.cell_is_in_its_tile(current, row, column)
     old_tile_is_moved(step, current.tile_of(row, column))
     if step.after.new_slot(row, column) is some(slot) {
       byte_is_exchanged(
@@ -774,14 +675,12 @@ proof fn emptied_slot_is_zeros(
     spec (tile, pitch) = (step.patch().tile(shape, pair.number), tile_pitch(shape, cell_size))
     spec (row, column) =
       (shape.top_of(tile) + pitch.row_at(at), shape.left_of(tile) + pitch.column_at(at))
-    pair_has_its_slot(step.pairs, step.patch().count())
     nth_tile_is_in_patch(step.patch(), shape, pair.number)
     buffer.place_has_a_cell(shape, cell_size, tile, at)
     pair_has_old_cells(step, before, cell_size, row, column, pitch.byte_at(at))
     pair_has_new_cells(step, view, before, cell_size, pair.slot, row, column, pitch.byte_at(at))
   } else {
     byte_is_exchanged(step, view, before, cell_size, slot, at)
-    unfold step.before.is_sound(before, cell_size)
   }
 }
 
@@ -798,9 +697,6 @@ proof fn waiting_slot_is_watched(
       and (has_slot(step.pairs, slot)
         or (before.waits_for(slot) is some(earlier) and area.holds(earlier)))
   }
-
-  unfold view.waits_for(slot)
-  unfold before.waits_for(slot)
 }
 
 pub proof fn step_keeps_cells(step: PatchMove, view: View, before: View, cell_size: CellSize) {
@@ -865,7 +761,6 @@ proof fn covered_cell_has_a_slot(tiling: Tiling, row: Int, column: Int) {
 
   spec a = written_cell(tiling, target, target.tile_of(row, column))
   valid_tiling_has_its_layouts(tiling)
-  geometry.cell_is_in_its_tile(target, row, column)
   written_tile_has_a_written_cell(tiling, target, target.tile_of(row, column))
   cell_is_in_one_layout(tiling, a.0, a.1)
   if tiling.leaving is some(leaving) {
@@ -874,15 +769,11 @@ proof fn covered_cell_has_a_slot(tiling: Tiling, row: Int, column: Int) {
       patch_around(current, target, row, column),
       written_cell(tiling, current, current.tile_of(row, column)),
     )
-    geometry.cell_is_in_its_tile(current, row, column)
     written_tile_has_a_written_cell(tiling, current, current.tile_of(row, column))
     cell_is_in_one_layout(tiling, b.0, b.1)
     patch_around_has_cell(current, target, row, column)
-    cell_is_in_patch_with_its_tile(around, target, row, column)
     cell_is_in_patch_with_its_tile(around, current, row, column)
     cell_is_in_patch_with_its_tile(around, target, a.0, a.1)
-    cell_is_in_patch_with_its_tile(around, current, a.0, a.1)
-    cell_is_in_patch_with_its_tile(around, target, b.0, b.1)
     cell_is_in_patch_with_its_tile(around, current, b.0, b.1)
     patch_is_in_one_layout(
       tiling,
@@ -985,13 +876,6 @@ pub proof fn area_is_read(
 
   claim tiling.is_read(store.view(home), area, out, before, pitch)
 
-  valid_tiling_has_its_layouts(tiling)
-  buffer.narrower_fits(pitch, area.width(), area.width())
-  unfold tiling.layout.has_read(bytes, area, midway, cleared, pitch, tiling.side())
-  if tiling.leaving is some(leaving) {
-    unfold leaving.has_read(bytes, area, out, midway, pitch, leaving.shape.side())
-  }
-
   prove every at in 0..out.size {
     out[at]
       == if pitch.holds(area.height(), area.width(), at) {
@@ -1008,23 +892,15 @@ pub proof fn area_is_read(
   } by {
     spec (row, column, byte) =
       (area.top + pitch.row_at(at), area.left + pitch.column_at(at), pitch.byte_at(at))
-    buffer.byte_has_a_cell(pitch, at)
-    prove tiling.layout.has_read_byte(bytes, area, midway, cleared, pitch, tiling.side(), at)
-    if tiling.leaving is some(leaving) {
-      prove leaving.has_read_byte(bytes, area, out, midway, pitch, leaving.shape.side(), at)
-    }
 
     if pitch.holds(area.height(), area.width(), at) {
-      geometry.cell_is_in_its_tile(tiling.layout.shape, row, column)
       ready_cell_is_there(tiling, store, tiling.layout, area, row, column, byte)
       if tiling.leaving is some(leaving) {
-        geometry.cell_is_in_its_tile(leaving.shape, row, column)
         ready_cell_is_there(tiling, store, leaving, area, row, column, byte)
       }
 
       cell_is_in_one_layout(tiling, row, column)
       if tiling.covers(area) { covered_cell_has_a_slot(tiling, row, column) }
-      unfold tiling.byte(store.view(home), pitch.cell_size, row, column, byte)
     }
   }
 }
@@ -1058,12 +934,8 @@ pub proof fn column_is_in_one_tile(
   } by {
     spec (row, byte) = (area.top + pitch.row_at(at), pitch.byte_at(at))
     buffer.packed_buffer_has_its_cells(pitch, area.height(), 1, at)
-    buffer.byte_has_a_cell(pitch, at)
     geometry.only_one_tile_has_a_cell(shape, shape.tile_of(area.top, area.left), row, area.left)
     ready_cell_is_there(tiling, store, tiling.layout, area, row, area.left, byte)
-    unfold tiling.byte(store.view(home), size, row, area.left, byte)
-    unfold pitch.offset(pitch.row_at(at), 0, byte)
-    unfold tile_pitch(shape, size).offset(row, 0, byte)
     prove place_in_tile(shape, size, row, area.left, byte) == area.top * size + at
   }
 
@@ -1073,9 +945,7 @@ pub proof fn column_is_in_one_tile(
   geometry.cell_is_in_its_tile(shape, area.top, area.left)
   geometry.tile_is_in_region(shape, own)
   prove shape.top_of(own) == 0 and shape.left_of(own) == area.left
-  prove every tile in 0..shape.side() { shape.reaches(area, tile) == (tile == own) } by {
-    geometry.tiles_line_up(shape, tile, own)
-  }
+  prove every tile in 0..shape.side() { shape.reaches(area, tile) == (tile == own) }
 
   prices.count_is_within(
     own,
@@ -1089,17 +959,9 @@ pub proof fn column_is_in_one_tile(
     } by {
       spec cell = corner_of(leaving.shape, area, tile)
       reached_tile_has_a_cell(leaving.shape, area, tile)
-      geometry.only_one_tile_has_a_cell(shape, own, cell.0, cell.1)
       cell_is_in_one_layout(tiling, cell.0, cell.1)
     }
-
-    count_range(
-      leaving.shape.tiles(),
-      tile => leaving.has(tile) and leaving.shape.reaches(area, tile),
-    )
   }
-
-  unfold tiling.blocks_in(area)
 }
 
 // Whether every patch that an area reaches has been moved.
@@ -1125,21 +987,11 @@ pub proof fn write_can_start(tiling: Tiling, view: View, area: Area, cells: [u8]
   claim tiling.writing(view, area, cells, pitch).can_start()
   claim layout.count_kept(area, shape.side()) == reads_for(tiling.written, shape, :write, area)
 
-  valid_tiling_has_its_layouts(tiling)
   prove every tile in 0..shape.side() {
     if shape.reaches(area, tile) { layout.has(tile) == is_written(tiling.written, shape, tile) }
   } by {
     moved_tile_has_a_slot_if_written(tiling, tile)
   }
-
-  count_same(
-    shape.tiles(),
-    tile => layout.has(tile) and shape.reaches(area, tile) and not shape.fills(area, tile),
-    tile => is_written(tiling.written, shape, tile)
-      and shape.reaches(area, tile)
-      and not shape.fills(area, tile),
-  )
-  unfold tiling.is_sound(view, pitch.cell_size)
 }
 
 pub spec fn Tiling.follows_write(self, view: View, before: Tiling, writing: Writing) -> Bool {
@@ -1173,15 +1025,6 @@ proof fn tile_is_written(tiling: Tiling, view: View, before: Tiling, writing: Wr
       }
     }
   }
-
-  unfold writing.is_done(tiling.layout, tiling.room, view, before.side())
-  if tiling.layout.slot(tile) is some(slot) {
-    prove every other in 0..shape.side() {
-      other == tile or not tiling.layout.uses_for(other, slot)
-    }
-
-    prove shape.reaches(area, tile) or view.has_slot_of(writing.view, slot)
-  }
 }
 
 pub proof fn write_keeps_it_valid(tiling: Tiling, view: View, before: Tiling, writing: Writing) {
@@ -1191,7 +1034,6 @@ pub proof fn write_keeps_it_valid(tiling: Tiling, view: View, before: Tiling, wr
 
   claim tiling.is_valid() and layout.shape == shape and tiling.unmoved() == before.unmoved()
 
-  unfold writing.is_done(layout, tiling.room, view, before.side())
   valid_tiling_has_its_layouts(before)
   prove every tile in 0..shape.side() {
     layout.has(tile) == (before.layout.has(tile) or shape.reaches(area, tile))
@@ -1200,18 +1042,10 @@ pub proof fn write_keeps_it_valid(tiling: Tiling, view: View, before: Tiling, wr
   prove every row in 0..shape.side() {
     every column in 0..shape.side() { tiling.has_cell_once(row, column) }
   } by {
-    geometry.cell_is_in_its_tile(shape, row, column)
     cell_is_in_one_layout(before, row, column)
-    prove tiling.was_written(row, column)
-      == (before.was_written(row, column) or area.has(row, column))
     prove if shape.reaches(area, shape.tile_of(row, column)) {
       before.has_moved(shape.tile_of(row, column))
     }
-  }
-
-  prove tiling.is_valid() by {
-    unfold before.is_valid()
-    unfold tiling.is_valid()
   }
 
   prove every tile in 0..shape.side() {
@@ -1260,34 +1094,20 @@ proof fn cell_is_written(
     before.byte(writing.view, pitch.cell_size, row, column, byte) == now
   }
 
-  spec (tile, place) =
-    (shape.tile_of(row, column), place_in_tile(shape, pitch.cell_size, row, column, byte))
+  spec tile = shape.tile_of(row, column)
   write_keeps_it_valid(tiling, view, before, writing)
-  valid_tiling_has_its_layouts(before)
   geometry.cell_is_in_its_tile(shape, row, column)
   buffer.place_is_in_tile(shape, pitch.cell_size, row, column, byte)
   tile_is_written(tiling, view, before, writing, tile)
   cell_is_in_one_layout(tiling, row, column)
-  unfold tiling.byte(view, pitch.cell_size, row, column, byte)
-  unfold before.byte(writing.view, pitch.cell_size, row, column, byte)
-  if tiling.new_slot(row, column) is some(slot) {
-    prove writing.covers(tile, place) == area.has(row, column)
-    prove before.layout.has(tile) or writing.view.byte(slot, place) == 0 by {
-      unfold before.is_sound(writing.view, pitch.cell_size)
-    }
-  }
 
   if tiling.leaving is some(leaving) {
     if tiling.old_slot(row, column) is some(slot) {
       geometry.cell_is_in_its_tile(leaving.shape, row, column)
       buffer.place_is_in_tile(leaving.shape, pitch.cell_size, row, column, byte)
-      prove every other in 0..shape.side() { not tiling.layout.uses_for(other, slot) } by {
-        unfold tiling.is_valid()
-      }
+      prove every other in 0..shape.side() { not tiling.layout.uses_for(other, slot) }
 
-      prove view.has_slot_of(writing.view, slot) by {
-        unfold writing.is_done(tiling.layout, tiling.room, view, before.side())
-      }
+      prove view.has_slot_of(writing.view, slot)
     }
   }
 }
@@ -1317,7 +1137,6 @@ pub proof fn write_changes_its_cells(tiling: Tiling, view: View, before: Tiling,
   }
 
   unfold writing.is_done(tiling.layout, tiling.room, view, side)
-  unfold before.is_sound(writing.view, pitch.cell_size)
   prove every row in 0..side {
     every column in 0..side {
       tiling.was_written(row, column) == (before.was_written(row, column) or area.has(row, column))
@@ -1329,7 +1148,6 @@ pub proof fn write_changes_its_cells(tiling: Tiling, view: View, before: Tiling,
   }
 
   prove is_watched(tiling.layout, view)
-  unfold tiling.is_sound(view, pitch.cell_size)
 }
 
 // A change elsewhere in the store, or its catching up, leaves a region's cells as they were.
@@ -1341,8 +1159,6 @@ pub proof fn kept_tiling_has_same_cells(tiling: Tiling, store: Store, before: St
   claim tiling.is_in(store)
     and tiling.has_cells_of(store.view(home), tiling, before.view(home), store.cell_size)
 
-  unfold store.keeps(before, home)
-  following_is_alike(store.view(home), before.view(home), store.tile_size)
   like_view_has_same_cells(tiling, store.view(home), before.view(home), store.cell_size)
 }
 
@@ -1358,8 +1174,6 @@ pub proof fn unwritten_cell_is_zeros(
     tiling.layout.shape.has_cell(row, column),
     0 <= byte < cell_size
   claim tiling.was_written(row, column) or tiling.byte(view, cell_size, row, column, byte) == 0
-
-  unfold tiling.is_sound(view, cell_size)
 }
 
 // A tile has a slot only if it was written, and a written cell's tile has one.
@@ -1385,10 +1199,6 @@ pub proof fn cell_has_its_tile(tiling: Tiling, row: Int, column: Int, area: Area
     not tiling.was_written(row, column)
   }
 
-  valid_tiling_has_its_layouts(tiling)
-  cell_is_in_one_layout(tiling, row, column)
   geometry.cell_is_in_its_tile(layout.shape, row, column)
   geometry.tile_is_in_region(layout.shape, tile)
-  unfold tiling.is_valid()
-  unfold is_written(tiling.written, layout.shape, tile)
 }

@@ -11,15 +11,6 @@ pub proof fn byte_has_an_item(table: Table, at: Int) {
   claim at == (column * table.height + row) * table.size + byte
   claim table.source(at) == (row * table.width + column) * table.size + byte
   claim 0 <= table.source(at) < table.bytes()
-
-  unfold table.row_at(at)
-  unfold table.column_at(at)
-  unfold table.source(at)
-  quotient_bound(at, table.size, table.height * table.width)
-  quotient_bound(at / table.size, table.height, table.width)
-  multiply_both_sides(at / table.size, column * table.height + row, table.size)
-  scaling_keeps_order(row, table.height, table.width)
-  scaling_keeps_order(row * table.width + column, table.height * table.width, table.size)
 }
 
 pub proof fn item_is_turned(table: Table, row: Int, column: Int, byte: Int) {
@@ -30,10 +21,6 @@ pub proof fn item_is_turned(table: Table, row: Int, column: Int, byte: Int) {
   claim table.source(at) == (row * table.width + column) * table.size + byte
 
   index_splits(column, row, table.height)
-  index_splits(column * table.height + row, byte, table.size)
-  unfold table.row_at(at)
-  unfold table.column_at(at)
-  unfold table.source(at)
 }
 
 // Which bytes some items of one column take, once they're turned.
@@ -49,14 +36,7 @@ proof fn run_has_its_items(table: Table, top: Int, bottom: Int, column: Int, at:
       and (at - start) % table.size == at % table.size
   }
 
-  spec item = table.column_at(at) * table.height + table.row_at(at)
   byte_has_an_item(table, at)
-  scaling_keeps_order(table.column_at(at), column, table.height)
-  scaling_keeps_order(item, column * table.height + top, table.size)
-  scaling_keeps_order(item, column * table.height + bottom, table.size)
-  if table.column_at(at) == column and top <= table.row_at(at) {
-    division_is_unique(at - start, table.size, table.row_at(at) - top, at % table.size)
-  }
 }
 
 // The rows above `top` are done, and so are the columns before `left` in the rows above `bottom`.
@@ -74,8 +54,6 @@ proof fn item_is_in_table(table: Table, at: Int) {
   require 0 <= at < table.bytes()
 
   claim 0 <= table.row_at(at) < table.height and 0 <= table.column_at(at) < table.width
-
-  byte_has_an_item(table, at)
 }
 
 proof fn row_is_turned(table: Table, to: [u8], before: [u8], from: [u8], row: Int) {
@@ -94,17 +72,10 @@ proof fn row_is_turned(table: Table, to: [u8], before: [u8], from: [u8], row: In
     if table.row_at(at) <= row { from.get(table.source(at)) == to[at] }
   } by {
     spec (own, column, byte) = (table.row_at(at), table.column_at(at), at % size)
-    byte_has_an_item(table, at)
-    if at < start {
-      scaling_keeps_order(column * table.height + own, row, size)
-      prove own < row and to[at] == before[at]
-    } else {
-      prove to[start..][at - start] == to[at]
+    if at < start {} else {
       if own == row {
         division_is_unique(at - start, line, column, byte)
       } else {
-        scaling_keeps_order(table.height + own - row, table.height, size)
-        scaling_keeps_order(0, table.height + own - row, size)
         division_is_unique(at - start, line, column - 1, (table.height + own - row) * size + byte)
         prove to[at] == before[at]
       }
@@ -123,79 +94,6 @@ proof fn column_is_turned(table: Table, to: [u8], before: [u8], from: [u8], colu
   require has_runs(to[start..], before[start..], size, from[from_start..], line, table.height, size)
 
   claim table.has_turned(to, from, 0, table.height, column + 1)
-
-  prove every at in 0..to.size {
-    if table.column_at(at) <= column { from.get(table.source(at)) == to[at] }
-  } by {
-    byte_has_an_item(table, at)
-    run_has_its_items(table, 0, table.height, column, at)
-    if table.column_at(at) < column {
-      scaling_keeps_order(table.column_at(at), column, table.height)
-      scaling_keeps_order(
-        table.column_at(at) * table.height + table.row_at(at),
-        column * table.height,
-        size,
-      )
-      prove at < start and to[at] == before[at]
-    } else {
-      prove to[start..][at - start] == to[at]
-      prove table.source(at) == from_start + (at - start) / size * line + (at - start) % size
-    }
-  }
-}
-
-proof fn pair_is_turned(table: Table, to: [u8], before: [u8], from: [u8], column: Int) {
-  spec (size, start) = (table.size, 2 * column * table.size)
-  spec (upper, lower) = (column * size, (table.width + column) * size)
-
-  require table.height == 2, 0 <= column < table.width, table.has_turned(before, from, 0, 2, column)
-  require to.size == before.size, 0 <= start, start + 2 * size <= to.size
-  require every at in 0..start + 2 * size {
-    if at < start {
-      to[at] == before[at]
-    } else {
-      from.get(at - start + if at < start + size { upper } else { lower - size }) == to[at]
-    }
-  }
-
-  claim table.has_turned(to, from, 0, 2, column + 1)
-
-  prove every at in 0..to.size {
-    if table.column_at(at) <= column { from.get(table.source(at)) == to[at] }
-  } by {
-    byte_has_an_item(table, at)
-    scaling_keeps_order(table.column_at(at), column, size)
-    cases table.row_at(at) == 0, table.column_at(at) == column
-  }
-}
-
-proof fn load_steps(square: [u8], before: [u8], from: [u8], size: Int, starts: [Int], row: Int) {
-  spec start = row * square_side * size
-
-  require size >= 0, 0 <= row < starts.size, is_loaded(before, from, size, starts[..row])
-  require square.size == before.size, 0 <= start, start + square_side * size <= square.size
-  require every at in 0..start + square_side * size {
-    if at < start {
-      square[at] == before[at]
-    } else {
-      from.get(starts[row] + at - start) == square[at]
-    }
-  }
-
-  claim is_loaded(square, from, size, starts[..row + 1])
-
-  prove every n in 0..row + 1 {
-    every along in 0..square_side * size {
-      square_byte(square, size, n, along) == from.get(starts[n] + along)
-    }
-  } by {
-    scaling_keeps_order(n, row, square_side * size)
-    unfold square_byte(square, size, n, along)
-    unfold square_byte(before, size, n, along)
-    prove if n < row {
-      square_byte(before, size, n, along) == from.get(starts[..row][n] + along)
-    }
-  }
 }
 
 proof fn column_grows(line: [u8], before: [u8], square: [u8], size: Int, column: Int, count: Int) {
@@ -208,13 +106,6 @@ proof fn column_grows(line: [u8], before: [u8], square: [u8], size: Int, column:
   }
 
   claim has_column(line, square, size, column, 0, count + 1)
-
-  prove every at in start..start + size {
-    square_byte(square, size, at / size, column * size + at % size) == line[at]
-  } by {
-    division_is_unique(at, size, count, at - start)
-    unfold square_byte(square, size, count, column * size + at - start)
-  }
 }
 
 proof fn store_steps(
@@ -236,16 +127,6 @@ proof fn store_steps(
   require every at in 0..to.size { start <= at < end or to[at] == before[at] }
 
   claim is_stored(to, first, square, size, starts[..row + 1])
-
-  prove every at in start..end {
-    square_byte(square, size, (at - start) / size, row * size + (at - start) % size) == to[at]
-  } by {
-    prove to[start..end][at - start] == to[at]
-  }
-
-  prove every n in 0..row { has_column(to, square, size, n, starts[n], square_side) } by {
-    prove has_column(before, square, size, n, starts[..row][n], square_side)
-  }
 }
 
 spec fn Table.old_starts(self, top: Int, left: Int) -> [Int] {
@@ -262,17 +143,6 @@ proof fn rows_are_apart(table: Table, top: Int, left: Int) {
   require table.height >= square_side
 
   claim are_apart(starts, table.size)
-
-  prove every b in 0..square_side {
-    every a in 0..b { starts[a] + square_side * table.size <= starts[b] }
-  } by {
-    scaling_keeps_order(left + a, left + b, table.height)
-    mul_monotonic(
-      (left + a) * table.height + top + square_side,
-      (left + b) * table.height + top,
-      table.size,
-    )
-  }
 }
 
 proof fn square_is_turned(
@@ -308,16 +178,11 @@ proof fn square_is_turned(
       } by {
         run_has_its_items(table, top, bottom, left + n, at)
       }
-
-      prove to[at] == before[at]
     } else {
       run_has_its_items(table, top, bottom, left + column, at)
       prove has_column(to, square, size, column, new_starts[column], square_side)
       prove square_byte(square, size, row, column * size + byte) == to[at]
-      scaling_keeps_order(column, square_side, size)
       prove from.get(old_starts[row] + column * size + byte) == to[at]
-      byte_has_an_item(table, at)
-      prove old_starts[row] + column * size + byte == table.source(at)
     }
   }
 }

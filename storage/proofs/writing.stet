@@ -37,14 +37,6 @@ proof fn write_is_counted(
   }
 }
 
-proof fn writing_starts(writing: Writing, layout: Layout, first: Int) {
-  require writing.can_start(), layout == Layout { ..writing.layout, next_row: layout.next_row }
-  require every tile in 0..first { not layout.shape.reaches(writing.area, tile) }
-  claim writing.is_done(layout, writing.room, writing.view, first)
-
-  unfold writing.is_done(layout, writing.room, writing.view, first)
-}
-
 proof fn tile_is_as_it_was(writing: Writing, layout: Layout, room: Room, view: View, tile: Int) {
   require writing.can_start(),
     writing.is_done(layout, room, view, tile),
@@ -55,27 +47,6 @@ proof fn tile_is_as_it_was(writing: Writing, layout: Layout, room: Room, view: V
     room.holds(slot) and view.waits_for(slot) is none
   } else {
     every slot: Int { view.waits_for(slot) is none }
-  }
-
-  unfold writing.is_done(layout, room, view, tile)
-}
-
-proof fn new_tile_keeps_it_valid(
-  layout: Layout,
-  before: Layout,
-  room: Room,
-  earlier: Room,
-  tile: Int,
-  slot: Slot,
-) {
-  require before.is_in(earlier),
-    not before.has(tile),
-    layout.has_one_more(before, room, earlier, tile, slot),
-    layout.tile_count == before.tile_count + 1
-  claim layout.is_in(room)
-
-  prove every other in 0..layout.shape.side() {
-    layout.slot(other) == if other == tile { slot } else { before.slot(other) }
   }
 }
 
@@ -95,11 +66,6 @@ proof fn one_run_is_copied(
 
   claim to[..start] == before[..start]
     and has_runs(to[start..], before[start..], to_step, source, source_step, 1, run)
-
-  prove every at in 0..to.size - start {
-    is_in_runs(at, to_step, 1, run) == (at < run)
-      and (at >= run or (at / to_step == 0 and at % to_step == at))
-  }
 }
 
 // A byte of a room is in a share's runs just if it's in one of the cells that are being written.
@@ -123,11 +89,7 @@ proof fn share_has_its_cells(writing: Writing, share: Share, top: Int, left: Int
       left - shape.left_of(tile),
       right_from(shape, area, top, left) - left,
     )
-    geometry.cell_is_in_its_tile(shape, top, left)
     buffer.tile_has_its_cells(shape, pitch.cell_size, at)
-    buffer.narrower_fits(own, shape.width(), across + columns)
-    buffer.narrower_fits(own, shape.width(), columns)
-    buffer.byte_has_a_cell(own, at)
     buffer.part_has_same_cells(own, down, across, share.rows, columns, at)
     if within >= 0 {
       buffer.runs_are_cells(own, pitch, share.rows, columns, within)
@@ -186,7 +148,7 @@ proof fn share_is_written(
     }
   } by {
     share_has_its_cells(writing, share, top, left, at - slot * size)
-    if at < start { prove now[at] == was[at] } else { prove now[start..][at - start] == now[at] }
+    if at < start { prove now[at] == was[at] }
   }
 
   only_that_slot_changes(store, before, home, slot)
@@ -198,8 +160,6 @@ proof fn share_is_written(
     }
   } by {
     ready_byte_is_there(store, home, slot, at)
-    ready_byte_is_there(before, home, slot, at)
-    prove now[slot * size + at] == store.view(home).byte(slot, at)
   }
 }
 
@@ -236,7 +196,6 @@ proof fn writing_steps(
 
   spec size = writing.pitch.cell_size * shape.side()
   walk_skips_no_tile(shape, area, top, left)
-  unfold writing.is_done(earlier, earlier_room, earlier_view, tile)
   prove every other in 0..shape.side() {
     layout.slot(other) == if other == tile { slot } else { earlier.slot(other) }
   }
@@ -253,18 +212,11 @@ proof fn writing_steps(
         }
       }
     }
-  } by {
-    cases other == tile
   }
 
-  prove layout.uses_for(tile, slot)
   prove every own: Int {
     view.has_slot_of(writing.view, own) or any other in 0..shape.side() {
       other < next and shape.reaches(area, other) and layout.uses_for(other, own)
     }
-  } by {
-    cases own == slot, earlier_view.has_slot_of(writing.view, own)
   }
-
-  unfold writing.is_done(layout, room, view, next)
 }
