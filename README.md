@@ -97,25 +97,57 @@ has other loads, such as sparse files and odd sizes.
 - Large reads use several cores too. Set `STET_CORES=1` to keep a program to one.
 
 ## What's proved
-These hold for every call that returns.
-- Growing a grid touches no block, and moves no tile of any file.
-- `create`, `remove`, `grow`, `read`, `read_into`, `write` and `finish_reshaping` are refused only
-  for a wrong name, a bad size or a rectangle outside the grid, and a refused call changes nothing.
-- The ledger chooses a shape only if the savings that it has recorded for that shape add up to more
-  than the reshape's predicted cost. Adopting a shape clears those records. That the savings and
-  the prediction are right, and that a region obeys its ledger, is only tested.
-- In every shape, the numbering of tiles and cells gives each cell of a region a place of its own.
+These hold for every call that returns, at every size, on the tuned code itself. The claims are on
+the public calls in gridfs.stet. What their words mean is there and in storage/terms/, and the
+reasoning is in storage/proofs/.
+
+- **A read returns the last values written, with zeros elsewhere,** even midway through a reshape.
+  A new file has no written cell, a write changes just its rectangle, and reading, growing and
+  reshaping change no cell. This goes down to the bytes in memory: a slot without a block is all
+  zeros, no two tiles share a slot, no two regions' rooms overlap, a waiting move is made before its
+  bytes are used, and an exchange puts each cell where the new shape looks for it.
+- **A call on one file leaves every other file just as it was.** A removed file is gone, and its
+  data never shows in a new one.
+- **Only tiles that were written to have blocks,** before, during and after a reshape. Every tile
+  that `tile_at` shows has a written cell, and it shows one for every written cell. The disk's count
+  of blocks in use is the number of those tiles. A tile fits in a block.
+- **Growing a grid touches no block,** and moves no tile of any file.
+- **A reshape is paid for.** It begins only if a run of the region's latest requests would have
+  saved more than a read of each old tile and a write of each new one. Those savings are the true
+  ones, in every shape. A region records a request at most once, and forgets those that paid.
+  By the time that the reshape ends, it has cost exactly what was predicted.
+- **Every transfer is counted.** A read adds one for each tile with a block that it reaches. A write
+  adds one for each tile that it reaches, and another if it keeps some of that tile's block. The
+  disk's total rises by exactly that, plus the transfers of any reshaping.
+- **A refused call changes nothing.** `create`, `remove`, `grow`, `read`, `read_into`, `write`,
+  `finish_reshaping` and `tile_at` are refused just for a wrong name, a bad size or a place outside
+  the grid.
+
+### Where the proofs stop
+- They don't say that a call returns. Indexes, arithmetic and `require`s that the compiler can't
+  prove safe are checked at run time, and would panic. So would a disk of 2^32 blocks, a room with
+  more slots than its region has tiles, or an unfinished reshape with no tile left to move.
+- They take the standard library's claims as given, among them that work on several cores has the
+  effect of a plain loop.
+- They say when a region may be reshaped, and would all hold if none ever was.
+- The claims about tiles and transfers take a shape's height and width, and a new region's shape,
+  from the code. The claims about cells don't depend on those.
 
 ## What's only tested
-- Any rectangle returns the last values written, with zeros elsewhere, even midway through a
-  reshape. Random calls are compared with a plain map (tests/model.tests), and small regions are
-  checked at each step between every pair of shapes (storage/region.tests).
-- Only tiles that were written to have blocks, and a removed file's data never shows.
-- Each reshape really costs less than its requests would have saved. An auditor works out the
-  savings cell by cell, and takes the cost from the disk's counts (tests/justified.tests).
+- Reading in one direction comes to take few blocks: that regions do reshape, which shapes they
+  start with and choose, and when their records expire (tests/adapting.tests, tests/sizes.tests,
+  storage/ledger.tests, test/full-size.sh).
+- How the disk's total splits into reads and writes, over a whole call. An auditor works out both,
+  and each reshape's savings, cell by cell, in files of several regions that grow
+  (tests/justified.tests).
+- No two tiles have the same block number (tests/model.tests), and freed numbers are used again
+  (storage/disk.tests).
+- Which `Problem` a refused call gives, what `names` lists, and how many reshapes `reshaping` says
+  have begun or are unfinished.
+- Calls that should return do. Random calls are compared with a plain map (tests/model.tests), and
+  small regions are checked at each step between every pair of shapes (storage/region.tests).
 - The tuned code gives the same cells, transfers, reshapes and block numbers as a plain version
   (tests/plain/), on generated calls (gridfs.tests). test/projections.sh compares the benchmarks'
   digests and counts with that version's, at full size and on several cores.
-- Reading in one direction comes to take few blocks (tests/adapting.tests, test/full-size.sh).
-
-Indexes and arithmetic that the compiler can't prove safe are checked at run time.
+- How much memory is set aside (storage/store.tests). The times and sizes above were measured by
+  hand.
