@@ -68,6 +68,17 @@ test "a narrow grid isn't given tiles that would be mostly empty" {
   expect tile_size(fs, 0, 0) == (4, 16) and fs.usage().blocks == 16
 }
 
+test "a narrow grid that grows a row at a time gets narrow tiles" {
+  var fs = filled(0, 1)
+  for row in 0..640 {
+    fs.grow("f", row + 1, 1)
+    fs.write("f", across(row, 1), [2])
+  }
+
+  // The first region began while the grid was one cell, so it has 8 square tiles.
+  expect tile_size(fs, 639, 0) == (64, 1) and fs.usage().blocks == 8 + 9
+}
+
 // Square tiles cost 8 transfers a read. Flipping at every burst of 4 would cost 80.
 test "readers who keep changing direction pay at most three times what square tiles would cost" {
   burst = each(1, 2, 4, 8, 16, 24, 32, 40, 48, 64, 256)
