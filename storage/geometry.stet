@@ -130,6 +130,9 @@ pub data ShapeRange { flattest: Bits, tallest: Bits } where flattest <= tallest
 // would be wasted. If that leaves none, it returns the tiles that hold the whole grid.
 pub fn shapes_for(side_bits: Bits, height: Size, width: Size) -> ShapeRange {
   claim result.tallest <= side_bits
+  claim every shape: Shape {
+    if result.has(side_bits, shape) { shape.suits(height, width) }
+  }
 
   by_height = min(bits_to_hold(height), side_bits)
   by_width = side_bits - min(bits_to_hold(width), side_bits)
@@ -155,6 +158,8 @@ pub fn ShapeRange.most_tiles(self, side_bits: Bits, height: Size, width: Size) -
 }
 
 fn bits_to_hold(count: Size) -> Size {
+  claim every bits: Bits { (result <= bits) == (count <= 1 << bits) }
+
   if count == 0 { 0 } else { u64(count - 1).bit_width() }
 }
 

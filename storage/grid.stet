@@ -478,7 +478,7 @@ inline fn Grid.write_piece(
 
 fn Grid.adapt(edit self, edit disk: Disk, at: Size) {
   spec key = (old @regions).key_at(at)
-  proved require at < @regions.size, @regions.values()[at].is_in(@store)
+  proved require at < @regions.size, @parts().has(@regions.values()[at])
   claim @has_replaced(old self, key)
   claim @regions.get(key) is some(region)
     and Setting { region, disk, store: @store }.has_adapted(Setting {
@@ -486,6 +486,9 @@ fn Grid.adapt(edit self, edit disk: Disk, at: Size) {
       disk: old disk,
       store: old @store,
     })
+
+  claim @standing(key).shape == (old self).standing(key).shape
+    or @is_suited_by(@standing(key).shape, key)
 
   allowed = @shapes_at(@regions.key_at(at))
   @regions.value_at(at).adapt(edit disk, edit @store, allowed)
@@ -583,6 +586,7 @@ pub fn Grid.release(self, edit disk: Disk) {
 fn Grid.add_region(edit self, key: (Size, Size)) -> Size {
   proved require @is_valid(), not @regions.has(key)
   claim @has_added(old self, key) and @regions.position(key) == result
+  claim @is_suited_by(@standing(key).shape, key)
 
   proof store_is_valid(self)
   (allowed, (height, width)) = (@shapes_at(key), @size_at(key))

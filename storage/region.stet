@@ -262,6 +262,7 @@ pub fn Region.adapt(edit self, edit disk: Disk, edit store: Store, allowed: Shap
   spec before = Setting { region: old self, disk: old disk, store: old store }
   proved require @is_in(store)
   claim Setting { region: self, disk, store }.has_adapted(before)
+  claim @shape() == (old self).shape() or allowed.flattest <= @shape().row_bits <= allowed.tallest
 
   if not @is_reshaping() {
     @begin_reshape(@ledger.choose(@footprint, @layout.shape, allowed) else return)

@@ -17,6 +17,16 @@ pub spec fn Shape.has_side_of(self, other: Shape) -> Bool {
   @row_bits + @column_bits == other.row_bits + other.column_bits <= 20
 }
 
+// Whether a tile is less than twice as high and as wide as some cells, or else holds them all.
+pub spec fn Shape.suits(self, height: Int, width: Int) -> Bool {
+  (@height() < 2 * max(height, 1) and @width() < 2 * max(width, 1))
+    or (height <= @height() and width <= @width())
+}
+
+pub spec fn ShapeRange.has(self, side_bits: Bits, shape: Shape) -> Bool {
+  shape.row_bits + shape.column_bits == side_bits and @flattest <= shape.row_bits <= @tallest
+}
+
 // The numbers of a region's tiles.
 pub spec fn Shape.tiles(self) -> [Int] { range_list(0, @side()) }
 

@@ -181,6 +181,12 @@ spec fn Parts.byte(self, row: Int, column: Int, byte: Int) -> u8? {
 
 spec fn Grid.key_of(self, row: Int, column: Int) -> (Int, Int) { (row / @side(), column / @side()) }
 
+// Whether tiles of this shape suit both the grid and one region's part of it.
+spec fn Grid.is_suited_by(self, shape: Shape, key: (Int, Int)) -> Bool {
+  shape.suits(@height, @width)
+    and shape.suits(min(@height - key.0 * @side(), @side()), min(@width - key.1 * @side(), @side()))
+}
+
 spec fn first_shape(side_bits: Bits, height: Int, width: Int, key: (Int, Int)) -> Shape {
   side = 1 << side_bits
   shapes_for(
