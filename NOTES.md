@@ -29,7 +29,8 @@
   of one reshape. So a reshape can come later than rule 4 would allow.
 - Requests that reach a region midway through a reshape aren't recorded.
 - A region isn't given tiles that are twice as wide or as high as its part of the grid, or more,
-  unless that part is so small that one tile holds it all.
+  unless that part is so small that one tile holds it all. The same goes for the whole grid, at the
+  size that it has then.
 - The disk reuses freed blocks' numbers, and panics past 2^32 blocks.
 - A region keeps the memory for the most tiles that it has had, until its file is removed. A large
   file may also set aside up to about a quarter more, for tiles that it's expected to get.

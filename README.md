@@ -111,6 +111,9 @@ reasoning is in storage/proofs/.
 - **Only tiles that were written to have blocks,** before, during and after a reshape. Every tile
   that `tile_at` shows has a written cell, and it shows one for every written cell. The disk's count
   of blocks in use is the number of those tiles. A tile fits in a block.
+- **A region is only given tiles that suit the grid,** at the size that it has then. They're less
+  than twice as high and as wide as the grid, or else one would hold it all. The same goes for the
+  region's part of the grid.
 - **Growing a grid touches no block,** and moves no tile of any file.
 - **A reshape is paid for.** It begins only if a run of the region's latest requests would have
   saved more than a read of each old tile and a write of each new one. Those savings are the true
@@ -130,8 +133,8 @@ reasoning is in storage/proofs/.
 - They take the standard library's claims as given, among them that work on several cores has the
   effect of a plain loop.
 - They say when a region may be reshaped, and would all hold if none ever was.
-- The claims about tiles and transfers take a shape's height and width, and a new region's shape,
-  from the code. The claims about cells don't depend on those.
+- The claims about tiles and transfers take a shape's height and width from the code, and also which
+  of the suitable shapes a new region gets. The claims about cells don't depend on those.
 
 ## What's only tested
 - Reading in one direction comes to take few blocks: that regions do reshape, which shapes they

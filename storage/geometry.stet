@@ -139,6 +139,11 @@ pub fn shapes_for(side_bits: Bits, height: Size, width: Size) -> ShapeRange {
   ShapeRange { flattest: min(by_height, by_width), tallest: max(by_height, by_width) }
 }
 
+// The shapes that are in both ranges, which have to share one.
+pub fn ShapeRange.overlap(self, other: ShapeRange) -> ShapeRange {
+  ShapeRange { flattest: max(@flattest, other.flattest), tallest: min(@tallest, other.tallest) }
+}
+
 pub fn ShapeRange.squarest(self, side_bits: Bits) -> Shape {
   require @tallest <= side_bits
   claim never panics

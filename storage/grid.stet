@@ -596,10 +596,12 @@ fn Grid.add_region(edit self, key: (Size, Size)) -> Size {
   @regions.size - 1
 }
 
-// A region at the grid's edge may hold only a thin strip, and its tiles should suit that.
+// A region at the grid's edge may hold only a thin strip, and its tiles should suit that. They have
+// to suit the whole grid too, since one tile of any shape holds a narrow grid's newest row. Some
+// shape always suits both.
 fn Grid.shapes_at(self, key: (Size, Size)) -> ShapeRange {
   (height, width) = @size_at(key)
-  shapes_for(@side_bits, height, width)
+  shapes_for(@side_bits, height, width).overlap(shapes_for(@side_bits, @height, @width))
 }
 
 // The height and width of a region's part of the grid.

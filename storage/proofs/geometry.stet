@@ -137,3 +137,21 @@ pub proof fn rounding_finds_tiles(
     right / width,
   ) == (top <= row and row + height <= bottom and left <= column and column + width <= right)
 }
+
+// So `overlap` can't panic on the shapes for a grid and for a part of it.
+pub proof fn some_shape_suits_both(
+  side_bits: Bits,
+  rows: Size,
+  columns: Size,
+  height: Size,
+  width: Size,
+) {
+  spec (part, whole) = (shapes_for(side_bits, rows, columns), shapes_for(side_bits, height, width))
+
+  require rows <= height, columns <= width
+
+  claim part.flattest <= whole.tallest and whole.flattest <= part.tallest
+
+  prove bits_to_hold(rows) <= bits_to_hold(height)
+  prove bits_to_hold(columns) <= bits_to_hold(width)
+}

@@ -187,13 +187,14 @@ spec fn Grid.is_suited_by(self, shape: Shape, key: (Int, Int)) -> Bool {
     and shape.suits(min(@height - key.0 * @side(), @side()), min(@width - key.1 * @side(), @side()))
 }
 
-spec fn first_shape(side_bits: Bits, height: Int, width: Int, key: (Int, Int)) -> Shape {
+spec fn first_shape(side_bits: Bits, height: Size, width: Size, key: (Int, Int)) -> Shape {
+  opaque
   side = 1 << side_bits
-  shapes_for(
-    side_bits,
-    (height - key.0 * side).clamp(0, side),
-    (width - key.1 * side).clamp(0, side),
-  ).squarest(side_bits)
+  rows = (height - key.0 * side).clamp(0, min(side, height))
+  columns = (width - key.1 * side).clamp(0, min(side, width))
+  proof geometry.some_shape_suits_both(side_bits, rows, columns, height, width)
+  allowed = shapes_for(side_bits, rows, columns).overlap(shapes_for(side_bits, height, width))
+  allowed.squarest(side_bits)
 }
 
 spec fn Grid.standing(self, key: (Int, Int)) -> Standing {

@@ -88,9 +88,10 @@ pub fn Grid.release(take self, edit disk: Disk) {
 
 fn Grid.region_shape(self) -> Shape { Shape { row_bits: @side_bits, column_bits: @side_bits } }
 
-// A region at the grid's edge may hold only a thin strip, and its tiles should suit that.
+// A region's tiles should suit both its part of the grid, which may be a thin strip, and the whole.
 fn Grid.shapes_at(self, key: (Size, Size)) -> ShapeRange {
   shapes_for(@side_bits, @height - (key.0 << @side_bits), @width - (key.1 << @side_bits))
+    .overlap(shapes_for(@side_bits, @height, @width))
 }
 
 fn Grid.pitch(self, area: Area) -> Pitch {
