@@ -109,8 +109,8 @@ reasoning is in storage/proofs/.
 - **A call on one file leaves every other file just as it was.** A removed file is gone, and its
   data never shows in a new one.
 - **Only tiles that were written to have blocks,** before, during and after a reshape. Every tile
-  that `tile_at` shows has a written cell, and it shows one for every written cell. The disk's count
-  of blocks in use is the number of those tiles. A tile fits in a block.
+  that `tile_at` shows has a written cell, and fits in a block of the size that you asked for. It
+  shows one for every written cell. `usage` counts one block for each tile that the files hold.
 - **A region is only given tiles that suit the grid,** at the size that it has then. They're less
   than twice as high and as wide as the grid, or else one would hold it all. The same goes for the
   region's part of the grid.
@@ -124,7 +124,8 @@ reasoning is in storage/proofs/.
   disk's total rises by exactly that, plus the transfers of any reshaping.
 - **A refused call changes nothing.** `create`, `remove`, `grow`, `read`, `read_into`, `write`,
   `finish_reshaping` and `tile_at` are refused just for a wrong name, a bad size or a place outside
-  the grid.
+  the grid, and the `Problem` says which.
+- **`names` lists just the files that exist,** in order.
 
 ### Where the proofs stop
 - They don't say that a call returns. Indexes, arithmetic and `require`s that the compiler can't
@@ -145,8 +146,7 @@ reasoning is in storage/proofs/.
   (tests/justified.tests).
 - No two tiles have the same block number (tests/model.tests), and freed numbers are used again
   (storage/disk.tests).
-- Which `Problem` a refused call gives, what `names` lists, and how many reshapes `reshaping` says
-  have begun or are unfinished.
+- What `reshaping` reports, and just where the tile that `tile_at` shows begins and ends.
 - Calls that should return do. Random calls are compared with a plain map (tests/model.tests), and
   small regions are checked at each step between every pair of shapes (storage/region.tests).
 - The tuned code gives the same cells, transfers, reshapes and block numbers as a plain version

@@ -64,6 +64,7 @@ pub type FileSystem { disk: Disk, files: Map<Text, Grid>, page_size: PageSize = 
   claim every pub method except [create, remove, write] {
     every name: Text { @keeps_cells(old self, name) }
   }
+  claim every pub method { @disk.block_size == old @disk.block_size }
 
 // What one byte of a file's cell holds. It's none if the cell was never written, and then it reads
 // as zero. The claims below say that only `write` gives it a value, and that reads return it.
@@ -73,6 +74,7 @@ pub spec fn FileSystem.byte(self, name: Str, row: Int, column: Int, byte: Int) -
 
 pub fn FileSystem.new(block_size: BlockSize = 4096) -> FileSystem {
   claim every name: Text { result.info(name) is none }
+  claim result.disk.block_size == block_size and result.disk.reads == result.disk.writes == 0
 
   FileSystem { disk: Disk.new(block_size), files: Map() }
 }
@@ -81,6 +83,12 @@ pub fn FileSystem.new(block_size: BlockSize = 4096) -> FileSystem {
 pub fn FileSystem.create(edit self, name: Str, height: Size, width: Size, cell_size: Size)
     fails Problem {
   claim succeeds == (not (old @files).has(name) and 1 <= cell_size <= old @disk.block_size)
+  claim if (old @files).has(name) {
+    fails :already_exists
+  } else {
+    succeeds or fails :bad_cell_size
+  }
+
   claim if fails { identical(self, old self) }
   claim @keeps_other_files(old self, name)
 
@@ -102,7 +110,7 @@ pub fn FileSystem.create(edit self, name: Str, height: Size, width: Size, cell_s
 
 // Removes a file, and frees its blocks.
 pub fn FileSystem.remove(edit self, name: Str) fails Problem {
-  claim succeeds == (old @files).has(name)
+  claim if (old @files).has(name) { succeeds } else { fails :no_such_file }
   claim if fails { identical(self, old self) }
   claim @keeps_other_files(old self, name)
   claim not @files.has(name) and @disk.transfers_made() == (old @disk).transfers_made()
@@ -115,6 +123,7 @@ pub fn FileSystem.remove(edit self, name: Str) fails Problem {
 pub fn FileSystem.grow(edit self, name: Str, height: Size, width: Size) fails Problem {
   claim succeeds
     == ((old @files).get(name) is some(file) and height >= file.height and width >= file.width)
+  claim if (old @files).has(name) { succeeds or fails :would_shrink } else { fails :no_such_file }
   claim if fails { identical(self, old self) }
   claim @keeps_other_files(old self, name)
   claim if succeeds {
@@ -134,6 +143,7 @@ pub fn FileSystem.grow(edit self, name: Str, height: Size, width: Size) fails Pr
 
 pub fn FileSystem.write(edit self, name: Str, rect: Rect, cells: [u8]) fails Problem {
   claim succeeds == ((old self).bytes_in(name, rect) is some(size) and size == cells.size)
+  claim if fails Problem(problem) { problem == (old self).problem_with(name, rect) }
   claim if fails { identical(self, old self) }
   claim @keeps_other_files(old self, name)
 
@@ -151,6 +161,7 @@ pub fn FileSystem.write(edit self, name: Str, rect: Rect, cells: [u8]) fails Pro
 // patch of each region that it reached.
 pub fn FileSystem.read(edit self, name: Str, rect: Rect) -> List<u8> fails Problem {
   claim succeeds == ((old self).bytes_in(name, rect) is some(size) and size <= max_list_size)
+  claim if fails Problem(problem) { problem == (old self).problem_with(name, rect) }
   claim if fails { identical(self, old self) }
   claim @keeps_other_files(old self, name)
 
@@ -169,6 +180,7 @@ pub fn FileSystem.read(edit self, name: Str, rect: Rect) -> List<u8> fails Probl
 // The same as `read`, for a caller that reuses a buffer.
 pub fn FileSystem.read_into(edit self, name: Str, rect: Rect, edit cells: [u8]) fails Problem {
   claim succeeds == ((old self).bytes_in(name, rect) is some(size) and size == old cells.size)
+  claim if fails Problem(problem) { problem == (old self).problem_with(name, rect) }
   claim if fails { identical(self, old self) and cells == old cells }
   claim @keeps_other_files(old self, name)
 
@@ -186,7 +198,7 @@ pub fn FileSystem.read_into(edit self, name: Str, rect: Rect, edit cells: [u8]) 
 // Completes a file's unfinished reshapes, for a caller that has time to spare. Otherwise, each one
 // advances with the requests that reach its region.
 pub fn FileSystem.finish_reshaping(edit self, name: Str) fails Problem {
-  claim succeeds == (old @files).has(name)
+  claim if (old @files).has(name) { succeeds } else { fails :no_such_file }
   claim if fails { identical(self, old self) }
   claim @keeps_other_files(old self, name)
 
@@ -201,7 +213,11 @@ pub fn FileSystem.finish_reshaping(edit self, name: Str) fails Problem {
 }
 
 // The files' names, sorted.
-pub fn FileSystem.names(self) -> List<Text> { @files.keys().sorted() }
+pub fn FileSystem.names(self) -> List<Text> {
+  claim is_permutation(result, @files.keys()) and result.is_sorted()
+
+  @files.keys().sorted()
+}
 
 pub fn FileSystem.info(self, name: Str) -> FileInfo? {
   file = try @files.get(name)
@@ -214,6 +230,7 @@ pub fn FileSystem.reshaping(self, name: Str) -> Reshaping? { (try @files.get(nam
 // Shows where a cell is stored, or returns none if its tile has no block. It costs no transfers.
 pub fn FileSystem.tile_at(self, name: Str, row: Size, column: Size) -> Tile? fails Problem {
   claim succeeds == (@files.get(name) is some(file) and row < file.height and column < file.width)
+  claim if @files.has(name) { succeeds or fails :out_of_bounds } else { fails :no_such_file }
 
   // A written cell's tile has a block, and no other tile has.
   claim if succeeds {
@@ -222,6 +239,11 @@ pub fn FileSystem.tile_at(self, name: Str, row: Size, column: Size) -> Tile? fai
     } else {
       @byte(name, row, column, 0) is none
     }
+  }
+
+  // It shows one whole tile, which fits in a block.
+  claim if succeeds and result is some(tile) and @files.get(name) is some(file) {
+    tile.rect.height * tile.rect.width * file.cell_size == file.tile_size() <= @disk.block_size
   }
 
   file = @files.get(name) else fail :no_such_file
@@ -238,6 +260,9 @@ pub fn FileSystem.tile_at(self, name: Str, row: Size, column: Size) -> Tile? fai
 }
 
 pub fn FileSystem.usage(self) -> Usage {
+  claim result.reads + result.writes == @disk.transfers_made()
+  claim result.blocks == @files.values().sum(file => file.blocks())
+
   Usage { reads: @disk.reads, writes: @disk.writes, blocks: @disk.blocks_in_use() }
 }
 
@@ -266,6 +291,13 @@ spec fn FileSystem.bytes_in(self, name: Str, rect: Rect) -> Int? {
   file = try @files.get(name)
   is_inside = rect.row + rect.height <= file.height and rect.column + rect.width <= file.width
   if is_inside { rect.height * rect.width * file.cell_size } else { none }
+}
+
+// Why a read or a write is refused, if it is.
+spec fn FileSystem.problem_with(self, name: Str, rect: Rect) -> Problem {
+  if not @files.has(name) { return :no_such_file }
+  size = @bytes_in(name, rect) else return :out_of_bounds
+  if size > max_list_size { :too_large } else { :wrong_buffer_size }
 }
 
 // Every file but this one is just as it was: its size, its bytes, its tiles and its ledgers.

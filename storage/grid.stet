@@ -548,7 +548,7 @@ pub fn Grid.grow(edit self, height: Size, width: Size) {
 pub fn Grid.tile_at(self, row: Size, column: Size) -> (Extent, Block)? {
   proved require @is_valid()
   claim if result is some((cells, _)) {
-    cells.has(row, column) and @has_written_in(cells)
+    cells.has(row, column) and @has_written_in(cells) and cells.height() * cells.width() == @side()
   } else {
     @byte(row, column, 0) is none
   }

@@ -70,7 +70,9 @@ pub fn Region.is_reshaping(self) -> Bool { @leaving is not none }
 pub fn Region.tile_at(self, row: Size, column: Size) -> (Area, Block)? {
   proved require @tiling().is_valid(), @shape().has_cell(row, column)
   claim if result is some((cells, _)) {
-    cells.has(row, column) and @tiling().has_written_in(cells)
+    cells.has(row, column)
+      and @tiling().has_written_in(cells)
+      and cells.height() * cells.width() == @shape().side()
   } else {
     not @tiling().was_written(row, column)
   } by {

@@ -79,6 +79,13 @@ test "growing adds zeros, and leaves a tile where it was" {
   expect fs.read("a", rect(4, 4, 1, 1996)) == [7, 8] + List.filled(3990, u8(0))
 }
 
+test "names are listed in order" {
+  var fs = FileSystem.new()
+  for name in ["b", "c", "", "a"] { fs.create(name, 0, 0, cell_size: 1) }
+  fs.remove("c")
+  expect fs.names() == ["", "a", "b"]
+}
+
 test "every call on a missing file says so" {
   var fs = with_sample(), cell = [u8(0); 2]
   expect fs.write("b", rect(0, 0, 1, 1), cell) fails :no_such_file

@@ -1194,7 +1194,9 @@ pub proof fn cell_has_its_tile(tiling: Tiling, row: Int, column: Int, area: Area
   }
 
   claim if area is some(cells) {
-    cells.has(row, column) and tiling.has_written_in(cells)
+    cells.has(row, column)
+      and tiling.has_written_in(cells)
+      and cells.height() * cells.width() == tiling.side()
   } else {
     not tiling.was_written(row, column)
   }
