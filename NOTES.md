@@ -23,8 +23,8 @@
 - Any text can be a file's name, and there are no folders.
 - A write reads a tile first if the tile has a block and the write doesn't cover all of it. No
   transfer is saved by a cache.
-- A region's recorded savings expire after 16 requests for each of its tiles, which is 8,192 for
-  cells of 8 bytes in blocks of 4,096.
+- A region's recorded savings expire all together, even the newest, once it has recorded 16 requests
+  for each tile of a full region. That's 8,192 for cells of 8 bytes in blocks of 4,096.
 - A shape that has lately done badly has to make up its losses before it's adopted, up to the cost
   of one reshape. So a reshape can come later than rule 4 would allow.
 - Requests that reach a region midway through a reshape aren't recorded.

@@ -119,6 +119,9 @@ reasoning is in storage/proofs/.
   saved more than a read of each old tile and a write of each new one. Those savings are the true
   ones, in every shape. A region records a request at most once, and forgets those that paid.
   By the time that the reshape ends, it has cost exactly what was predicted.
+- **A ledger overlooks no saving.** It credits every shape for each request that it records, until
+  the records expire. It signals when a shape would pay, and when asked to choose among some shapes,
+  it picks one that pays the most.
 - **Every transfer is counted.** A read adds one for each tile with a block that it reaches. A write
   adds one for each tile that it reaches, and another if it keeps some of that tile's block. The
   disk's total rises by exactly that, plus the transfers of any reshaping.
@@ -133,14 +136,15 @@ reasoning is in storage/proofs/.
   more slots than its region has tiles, or an unfinished reshape with no tile left to move.
 - They take the standard library's claims as given, among them that work on several cores has the
   effect of a plain loop.
-- They say when a region may be reshaped, and would all hold if none ever was.
+- They say when a region may be reshaped, and what its ledger advises. They would all hold if no
+  region ever took that advice.
 - The claims about tiles and transfers take a shape's height and width from the code, and also which
   of the suitable shapes a new region gets. The claims about cells don't depend on those.
 
 ## What's only tested
 - Reading in one direction comes to take few blocks: that regions do reshape, which shapes they
-  start with and choose, and when their records expire (tests/adapting.tests, tests/sizes.tests,
-  storage/ledger.tests, test/full-size.sh).
+  start with and may choose among, ties, and the losses that outlast a reshape
+  (tests/adapting.tests, tests/sizes.tests, storage/ledger.tests, test/full-size.sh).
 - How the disk's total splits into reads and writes, over a whole call. An auditor works out both,
   and each reshape's savings, cell by cell, in files of several regions that grow
   (tests/justified.tests).

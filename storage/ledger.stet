@@ -8,7 +8,7 @@
 // compromise, and doesn't flip between the extremes. But a lead never falls more than one reshape
 // behind, or a long past would keep a region from following a real change of habit.
 import ./footprint { Access, Footprint, PerShape, lanes, most_shapes }
-import ./geometry { Area, Shape, ShapeRange, tile_shape }
+import ./geometry { Area, Bits, Shape, ShapeRange, tile_shape }
 import ./prices { blocks_for, cost_for, shape_at }
 
 part terms/ledger
@@ -32,7 +32,7 @@ pub type Ledger {
   // next, no lead can rise and no cost can fall, so there's nothing to choose.
   pub readonly may_pay: Bool = false,
 }
-  claim @recorded.size == most_shapes
+  claim @recorded.size == most_shapes and @history.size == @requests
   claim every n in 0..most_shapes { @leads[n] <= @recorded[n].sum() }
 
 pub fn Ledger.new() -> Ledger {
@@ -50,15 +50,28 @@ pub inline fn Ledger.record(
   area: Area,
 ) {
   spec request = Request { access, area, written: footprint.written }
+  spec expires = (old @history).size == 16 * current.side()
   proved require footprint.is_valid_for(current), current.has_area(area), @is_true_for(current)
   claim @is_true_for(current)
-  claim @history == old @history + [request] or @history == [request]
+
+  // The records expire together, just when there are 16 for each tile.
+  claim @history == if expires { [request] } else { old @history + [request] }
+
+  // No saving is overlooked, and no shape falls more than one reshape behind.
+  claim every n in 0..=current.side_bits() {
+    kept = if expires { min((old @leads)[n], 0) } else { (old @leads)[n] }
+    saving = request.saving(current, shape_at(current.side_bits(), n))
+    @leads[n] == max(kept + saving, -(footprint.counts[current.row_bits] + footprint.counts[n]))
+  }
+
+  claim @may_pay
+    or every n in 0..=current.side_bits() { @profit(footprint.counts, current, n) <= 0 }
 
   if @requests == requests_per_tile << current.side_bits() { @restart(0) }
-  @requests += 1
   spec before = self
   costs = footprint.costs(access, area)
   @add_savings(costs, footprint.counts, current)
+  @requests += 1
   @history = proof_only(@history + [Request { access, area, written: footprint.written }])
 
   // The footprint's prices are exact, so each shape's new record is this request's real saving.
@@ -74,6 +87,14 @@ inline fn Ledger.add_savings(edit self, costs: PerShape, blocks: PerShape, curre
   }
 
   claim @history == old @history
+  claim every n in 0..=current.side_bits() {
+    @leads[n] == max(
+      (old @leads)[n] + costs[current.row_bits] - costs[n],
+      -(blocks[current.row_bits] + blocks[n]),
+    )
+  }
+
+  claim @may_pay or every n in 0..=current.side_bits() { @profit(blocks, current, n) <= 0 }
 
   (paid, blocks_now) = (costs[current.row_bits], blocks[current.row_bits])
   groups = current.side_bits() / lanes + 1
@@ -99,6 +120,8 @@ inline fn Ledger.add_savings(edit self, costs: PerShape, blocks: PerShape, curre
           (old @leads)[n]
         }
     }
+
+    invariant every n in 0..group * lanes { @leads[n] - blocks[n] <= most_profit }
 
     var leads = [0; lanes], profits = [0; lanes]
     for lane in 0..lanes {
@@ -129,15 +152,25 @@ pub fn Ledger.choose(self, footprint: Footprint, current: Shape, allowed: ShapeR
     if result is some(shape) { records_justify(self, footprint.written, current, shape) }
   }
 
+  // No shape that would have paid is passed over, except for one that would have paid as much.
+  claim every n in allowed.flattest..=allowed.tallest {
+    @profit(footprint.counts, current, n)
+      <= if result is some(shape) { @profit(footprint.counts, current, shape.row_bits) } else { 0 }
+  }
+
   var best: Shape? = none, best_profit = 0
   for row_bits in allowed.flattest..=allowed.tallest {
     invariant if best is some(leader) {
       leader.has_side_of(current)
         and allowed.flattest <= leader.row_bits <= allowed.tallest
-        and @leads[leader.row_bits] > footprint.blocks(current) + footprint.blocks(leader)
+        and best_profit == @profit(footprint.counts, current, leader.row_bits)
         and best_profit > 0
     } else {
       best_profit == 0
+    }
+
+    invariant every n in allowed.flattest..row_bits {
+      @profit(footprint.counts, current, n) <= best_profit
     }
 
     shape = tile_shape(current.side_bits(), row_bits)

@@ -40,3 +40,8 @@ pub spec fn justify(requests: [Request], written: [Area], current: Shape, target
 pub spec fn Ledger.justifies(self, written: [Area], current: Shape, target: Shape) -> Bool {
   justify(@history, written, current, target)
 }
+
+// How far the nth shape leads after paying for its reshape, given each shape's count of blocks.
+spec fn Ledger.profit(self, blocks: PerShape, current: Shape, n: Bits) -> Int {
+  @leads[n] - blocks[current.row_bits] - blocks[n]
+}
