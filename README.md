@@ -144,7 +144,9 @@ reasoning is in storage/proofs/.
 ## What's only tested
 - Reading in one direction comes to take few blocks: that regions do reshape, which shapes they
   start with and may choose among, ties, and the losses that outlast a reshape
-  (tests/adapting.tests, tests/sizes.tests, storage/ledger.tests, test/full-size.sh).
+  (tests/adapting.tests, tests/sizes.tests, storage/ledger.tests, test/full-size.sh). Files with a
+  generated past settle at about one block for each row or column of a region
+  (tests/settling.tests).
 - How the disk's total splits into reads and writes, over a whole call. An auditor works out both,
   and each reshape's savings, cell by cell, in files of several regions that grow
   (tests/justified.tests).
