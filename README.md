@@ -150,8 +150,8 @@ reasoning is in storage/proofs/.
 - How the disk's total splits into reads and writes, over a whole call. An auditor works out both,
   and each reshape's savings, cell by cell, in files of several regions that grow
   (tests/justified.tests).
-- No two tiles have the same block number (tests/model.tests), and freed numbers are used again
-  (storage/disk.tests).
+- No two tiles have the same block number (tests/model.tests, tests/sizes.tests), and freed numbers
+  are used again (storage/disk.tests). A number is only a label: no cell is found by it.
 - What `reshaping` reports, and just where the tile that `tile_at` shows begins and ends.
 - Calls that should return do. Random calls are compared with a plain map (tests/model.tests), and
   small regions are checked at each step between every pair of shapes (storage/region.tests).

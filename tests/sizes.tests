@@ -45,3 +45,26 @@ test "reading down settles on tiles of one column, however high that makes them"
   for column in 0..64 { _ = fs.read("f", Rect { row: 0, column, height, width: 1 }) }
   expect fs.tile_at("f", 0, 63)?.rect == Rect { row: 0, column: 63, height, width: 1 }
 }
+
+test "no two tiles share a block, on a disk of more than 2^16" {
+  var fs = FileSystem.new(block_size: 4)
+  whole = Rect { row: 0, column: 0, height: 400, width: 400 }
+  for name in ["a", "b", "c"] {
+    if name == "c" { fs.remove("a") }
+    fs.create(name, 400, 400, cell_size: 1)
+    fs.write(name, whole, pattern(400 * 400))
+    for n in 0..4 * 400 {
+      _ = fs.read(name, Rect { ..whole, column: n % 400, width: 1 })
+    }
+  }
+
+  // Those reads have made every tile 4 by 1.
+  var blocks = Set<Int?>()
+  for name in ["b", "c"] {
+    for row in 0..400 by 4 {
+      for column in 0..400 { blocks.add(fs.tile_at(name, row, column)?.block) }
+    }
+  }
+
+  expect blocks.size == 80_000 and fs.usage().blocks == 80_000
+}
