@@ -3,8 +3,16 @@
 ## Open questions
 - **Which requests are "recent" and "recorded"?** The spec doesn't say. Here they're an unbroken run
   of a region's latest requests, all made since its last reshape ended, so no request pays twice.
+  The run may start after requests that favored the old shape, so 5 reads down undo 1,000 across.
+  Counting them all would make a region slow to follow a new habit.
 - **Is anything kept after the program ends?** The blocks are "simulated", so here they live in
   memory, the disk never fills or fails, and the index of tiles costs no transfers.
+- **Should there be a limit on what adapting can cost?** The spec only asks that past requests pay
+  for a reshape. So readers who keep changing direction, or who write across a sparse region's
+  grain, can do much worse than with square tiles, as README.md says. Leaving out the thinnest
+  shapes would limit both, but a row or a column would then take several blocks in each region.
+- **Should memory be given back before a file is removed?** Here it isn't, as the last two rules
+  below say. Giving it back would mean copying tiles in memory, though not on the disk.
 
 ## Rules that must always hold
 1. Any rectangle returns the last values written, with zeros elsewhere, even midway through
@@ -34,3 +42,5 @@
 - The disk reuses freed blocks' numbers, and panics past 2^32 blocks.
 - A region keeps the memory for the most tiles that it has had, until its file is removed. A large
   file may also set aside up to about a quarter more, for tiles that it's expected to get.
+- If a large grid grows, and a region at its old edge gets more tiles than were expected, that
+  region's earlier memory is kept too. That happens once for each region, so at most doubles it.

@@ -94,6 +94,22 @@ test "readers who keep changing direction pay at most three times what square ti
   expect total <= 3 * 8 * 2000
 }
 
+// Square tiles cost 16 transfers for a row, and 32 for a column.
+test "in a region of 512 by 512 cells, those readers pay at most seven times" {
+  burst = each(8, 32, 48, 64, 80, 96, 128, 256)
+  whole = Rect { row: 0, column: 0, height: 512, width: 512 }
+  var fs = FileSystem.new(block_size: 512), total = 0
+  fs.create("f", 512, 512, cell_size: 1)
+  fs.write("f", whole, List.filled(512 * 512, u8(1)))
+  for column in 0..512 { _ = fs.read("f", Rect { ..whole, column, width: 1 }) }
+  for n in 0..4000 {
+    (row, column) = (across(n % 512, 512), Rect { ..whole, column: n % 512, width: 1 })
+    total += cost_of_reading(edit fs, if n / burst % 2 == 0 { row } else { column })
+  }
+
+  expect total <= 7 * 24 * 4000
+}
+
 test "a thin strip at a grid's edge gets tiles that suit it" {
   fs = filled(64, 66)
   expect tile_size(fs, 0, 63) == (8, 8) and tile_size(fs, 0, 64) == (32, 2)
