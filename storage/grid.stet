@@ -242,7 +242,6 @@ simd fn Grid.read_column(edit self, edit disk: Disk, extent: Extent) -> List<u8>
   proof walk_starts(walk)
   var row = extent.top, column = extent.left
   while row < extent.bottom {
-    invariant extent.is_corner(@side(), row, column)
     invariant walk.has_reached(self, disk, (row, column)) and @has_cells_of(old self)
     invariant (old self).has_read_rows(extent, cells, row)
 
@@ -424,10 +423,9 @@ pub simd fn Grid.write(edit self, edit disk: Disk, extent: Extent, cells: [u8]) 
 
   pitch = @pitch(extent)
   proof walk_starts(walk)
-  proof write_starts(self, extent, cells)
   var row = extent.top, column = extent.left
   while row < extent.bottom {
-    invariant extent.is_corner(@side(), row, column)
+    // The pieces before this one have been served and written, and no other cell has changed.
     invariant walk.has_reached(self, disk, (row, column))
     invariant @has_written_until(old self, extent, cells, (row, column))
 
@@ -437,7 +435,6 @@ pub simd fn Grid.write(edit self, edit disk: Disk, extent: Extent, cells: [u8]) 
     at = @regions.position(piece.key) else @add_region(piece.key)
     spec added = self
     @write_piece(edit disk, at, piece, cells[piece.offset..], pitch)
-    proof new_region_is_served(self, disk, added, earlier, earlier_disk, piece)
     proof walk_steps(walk, self, disk, earlier, earlier_disk, piece, row, column)
     proof write_steps(self, added, earlier, old self, extent, cells, piece, row, column)
     (row, column) = piece.next

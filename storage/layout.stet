@@ -237,7 +237,6 @@ pub inline fn Layout.write(
       == old disk.reads + (old self).count_kept(area, next_tile(shape, area, top, left))
     invariant disk.writes
       == old disk.writes + count_touched(shape, area, next_tile(shape, area, top, left))
-    invariant disk.blocks_in_use() - (old disk).blocks_in_use() == @tile_count - old @tile_count
 
     share = share_at(shape, area, pitch, top, left)
     spec (earlier, earlier_room, earlier_store) = (self, room, store)

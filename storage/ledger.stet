@@ -112,6 +112,7 @@ inline fn Ledger.add_savings(edit self, costs: PerShape, blocks: PerShape, curre
 
   var most_profit = 0
   for group in 0..groups {
+    // The groups so far have their new leads, and `most_profit` covers each of them.
     invariant every n in 0..most_shapes {
       @leads[n]
         == if n < group * lanes {

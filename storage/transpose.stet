@@ -85,7 +85,6 @@ inline fn store_turned_words(edit to: [u8], square: Square, starts: Starts) {
     edit line = to[starts[row]..][..square_side * 8]
     for n in 0..square_side {
       spec shorter = line
-      prove turned[row][n] == square.load_le64((n * square_side + row) * 8)
       line.store_le64(n * 8, turned[row][n])
       proof column_grows(line, shorter, square, 8, row, n)
     }

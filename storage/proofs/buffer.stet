@@ -129,7 +129,6 @@ pub proof fn place_has_a_cell(shape: Shape, cell_size: CellSize, tile: Int, at: 
   claim place_in_tile(shape, cell_size, row, column, byte) == at
 
   tile_has_its_cells(shape, cell_size, at)
-  geometry.only_one_tile_has_a_cell(shape, tile, row, column)
 }
 
 // A buffer with nothing between its rows.

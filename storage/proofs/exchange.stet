@@ -20,11 +20,7 @@ proof fn tile_is_turned(
   claim every at in 0..slots.size {
     original.get(unturned(pairs[..n + 1], table, at)) == slots[at]
   } by {
-    if start <= at < start + size {
-      division_is_unique(at, size, pairs[n].slot, at - start)
-    } else {
-      prove has_slot(pairs[..n + 1], at / size) == has_slot(pairs[..n], at / size)
-    }
+    if start <= at < start + size { division_is_unique(at, size, pairs[n].slot, at - start) }
   }
 }
 
@@ -276,8 +272,6 @@ pub proof fn exchange_stays_in_its_slots(
     Table { height: rows, width: count, size: run },
     Table { height: count, width: rows, size: run },
   )
-  prove size == pieces.tile_size() == flat.bytes() == tall.bytes()
-  unfold source_of(pairs, current, target, cell_size, at)
   mirror_stays_in_its_slots(pieces, at)
   turning_stays_in_its_slot(pairs, flat, pieces.mirror(at))
 }
@@ -389,9 +383,7 @@ proof fn piece_is_exchanged(
   spec (start, from) = (pairs[n].slot * size, pairs[k].slot * size)
   spec (grouped, regrouped) =
     (start + (number * rows + row) * run + along, from + (other * rows + row) * run + along)
-  scaling_keeps_order(row, rows, run)
   piece_is_mirrored(pieces, n, number, row * run + along)
-  prove grouped == pairs[n].slot * pieces.tile_size() + number * pieces.size + (row * run + along)
   prove pieces.mirror(grouped) == regrouped
   if rows == 1 {
     prove at == grouped

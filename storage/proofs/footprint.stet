@@ -330,10 +330,6 @@ proof fn other_shape_is_tracked(
     other != shape,
     tracks(before, count, written, other)
   claim tracks(bitmaps, count, written, other)
-
-  prove every tile in 0..other.side() { bitmaps.bit(other, tile) == before.bit(other, tile) } by {
-    other_shape_is_kept(bitmaps, before, shape, other, tile)
-  }
 }
 
 proof fn other_shapes_are_tracked(
@@ -402,9 +398,6 @@ proof fn gaps_are_filled(footprint: Footprint, with_gaps: Footprint) {
   prove every n in 0..=side_bits { footprint.tracks(bounds, written, n) } by {
     spec shape = shape_at(side_bits, n)
     reached_tiles_are_counted(shape, bounds)
-    prove every tile in 0..shape.side() {
-      bounds.reaches(shape, tile) or not is_written(written, shape, tile)
-    }
 
     part_with_same_count_is_all(
       shape.tiles(),

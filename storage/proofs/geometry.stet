@@ -106,9 +106,7 @@ pub proof fn shifts_round(shape: Shape, top: Line, left: Line, bottom: Line, rig
     quotient_bound(bottom + height - 1, height, width + 1)
   }
 
-  claim if right <= shape.side() { right / width <= divide_up(right, width) <= height } by {
-    quotient_bound(right + width - 1, width, height + 1)
-  }
+  claim if right <= shape.side() { right / width <= divide_up(right, width) <= height }
 }
 
 // Rounding outward finds the tiles that some cells reach, and rounding inward those that they fill.
@@ -151,7 +149,4 @@ pub proof fn some_shape_suits_both(
   require rows <= height, columns <= width
 
   claim part.flattest <= whole.tallest and whole.flattest <= part.tallest
-
-  prove bits_to_hold(rows) <= bits_to_hold(height)
-  prove bits_to_hold(columns) <= bits_to_hold(width)
 }

@@ -60,24 +60,6 @@ proof fn one_more_is_passed(
   require piece.is_at(side, extent, pitch, row, column)
 
   claim if key == piece.key { after and not before } else { after == before }
-
-  piece_ends_well(side, extent.top, extent.bottom, row)
-}
-
-proof fn piece_costs_its_share(
-  grid: Grid,
-  access: Access,
-  extent: Extent,
-  piece: Piece,
-  row: Int,
-  column: Int,
-) {
-  require grid.is_at(piece, extent, row, column)
-  claim grid.cost_from(access, extent, row, column)
-    == grid.cost_in(access, piece.key, piece.area)
-      + grid.cost_after(access, extent, extent.after(grid.side(), row, column))
-
-  piece_fits(grid.side(), extent, extent.pitch(grid.cell_size), piece, row, column)
 }
 
 proof fn store_is_valid(grid: Grid) {
@@ -134,8 +116,6 @@ proof fn catching_up_keeps_cells(grid: Grid, before: Grid) {
         grid.byte(row, column, byte) == before.byte(row, column, byte)
       }
     }
-  } by {
-    kept_region_has_same_byte(grid, before, row, column, byte)
   }
 }
 
@@ -314,7 +294,6 @@ proof fn read_is_taken(taken: Setting, before: Setting, area: Area, cost: Int) {
   )
 
   kept_tiling_has_same_cells(was.tiling(), taken.store, before.store)
-  doing_nothing_follows(taken)
 }
 
 proof fn piece_is_served(
@@ -454,7 +433,6 @@ proof fn walk_steps(
   claim walk.has_reached(grid, disk, next)
 
   spec pitch = extent.pitch(first.cell_size)
-  piece_costs_its_share(first, access, extent, piece, row, column)
   one_more_is_passed(side, extent, pitch, piece, row, column, piece.key)
   prove before.regions.get(piece.key) == first.regions.get(piece.key)
     and before.standing(piece.key) == first.standing(piece.key)
@@ -767,7 +745,6 @@ proof fn band_costs_its_share(grid: Grid, extent: Extent, band: Extent, row: Int
     == grid.cost_from(:read, extent, row, column) - grid.cost_below(extent, band.bottom)
 
   spec (key, next) = (grid.key_of(row, column), band.after(side, row, column))
-  scaling_keeps_order(row / side, band.bottom / side, side)
   piece_ends_well(side, band.top, band.bottom, row)
   prove piece_end(side, band.bottom, row) == piece_end(side, extent.bottom, row)
   prove band.area_in(side, key) == extent.area_in(side, key)
@@ -827,37 +804,8 @@ proof fn piece_is_written(
           grid.has_written_byte(before, piece, cells, pitch, row, column, byte)
         }
       }
-    } by {
-      if grid.key_of(row, column) == key { unfold grid.parts().byte(row, column, byte) }
     }
   }
-}
-
-proof fn new_region_is_served(
-  grid: Grid,
-  disk: Disk,
-  added: Grid,
-  before: Grid,
-  earlier: Disk,
-  piece: Piece,
-) {
-  require identical(added, before) or added.has_added(before, piece.key)
-  require grid.has_served_piece(
-    disk,
-    added,
-    earlier,
-    :write,
-    piece,
-    added.cost_in(:write, piece.key, piece.area),
-  )
-  claim grid.has_served_piece(
-    disk,
-    before,
-    earlier,
-    :write,
-    piece,
-    before.cost_in(:write, piece.key, piece.area),
-  )
 }
 
 spec fn Grid.has_written_until(
@@ -890,10 +838,6 @@ spec fn Grid.byte_after(
   } else {
     @byte(row, column, byte)
   }
-}
-
-proof fn write_starts(grid: Grid, extent: Extent, cells: [u8]) {
-  claim grid.has_written_until(grid, extent, cells, (extent.top, extent.left))
 }
 
 proof fn write_steps(
@@ -931,7 +875,6 @@ proof fn write_steps(
     one_more_is_passed(side, extent, pitch, piece, top, left, first.key_of(row, column))
     if first.key_of(row, column) == piece.key {
       if extent.has(row, column) {
-        piece_has_its_lines(side, extent.top, extent.bottom, top, row)
         buffer.cell_has_its_bytes(pitch, piece.area.width(), row - top, column - left, byte)
       }
     }

@@ -60,11 +60,7 @@ proof fn walk_skips_no_tile(shape: Shape, area: Area, top: Int, left: Int) {
     geometry.tiles_are_in_order(shape, other, next)
   }
 
-  if right < area.right {
-    walk_goes_across(shape, area, top, left)
-  } else {
-    if bottom_from(shape, area, top, area.left) < area.bottom { walk_goes_down(shape, area, top) }
-  }
+  if right < area.right { walk_goes_across(shape, area, top, left) }
 }
 
 // A byte of an area's buffer is in a share's runs just if its cell is in that share's tile.

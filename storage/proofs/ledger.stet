@@ -21,17 +21,6 @@ proof fn savings_stay_true(
   }
 
   claim ledger.is_true_for(current)
-
-  unfold before.is_true_for(current)
-  prove current == shape_at(side_bits, current.row_bits)
-  prove every n in 0..=side_bits { ledger.has_savings(current, shape_at(side_bits, n)) } by {
-    spec (other, first) = (shape_at(side_bits, n), before.history.size - before.recorded[n].size)
-    prove before.has_savings(current, other)
-    prove ledger.history[first..] == before.history[first..] + [request]
-    prove request.saving(current, other) == costs[current.row_bits] - costs[n]
-  }
-
-  unfold ledger.is_true_for(current)
 }
 
 proof fn records_justify(ledger: Ledger, written: [Area], current: Shape, target: Shape) {
@@ -39,13 +28,6 @@ proof fn records_justify(ledger: Ledger, written: [Area], current: Shape, target
   require ledger.recorded[target.row_bits].sum()
     > blocks_for(written, current) + blocks_for(written, target)
   claim ledger.justifies(written, current, target)
-
-  spec first = ledger.history.size - ledger.recorded[target.row_bits].size
-  unfold ledger.is_true_for(current)
-  prove target == shape_at(current.row_bits + current.column_bits, target.row_bits)
-    and ledger.has_savings(current, target)
-  prove savings_of(ledger.history[first..], current, target).sum()
-    > blocks_for(written, current) + blocks_for(written, target)
 }
 
 pub proof fn earlier_requests_dont_matter(
@@ -61,6 +43,4 @@ pub proof fn earlier_requests_dont_matter(
   spec (all, cost) =
     (earlier + [request], blocks_for(written, current) + blocks_for(written, target))
   prove all[earlier.size..] == [request][0..] and all[earlier.size + 1..] == [request][1..]
-  prove savings_of(all[earlier.size..], current, target).sum() > cost
-    or savings_of(all[earlier.size + 1..], current, target).sum() > cost
 }

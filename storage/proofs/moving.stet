@@ -176,7 +176,6 @@ proof fn moving_steps(moving: Moving, now: Midway, was: Midway, n: Int) {
   nth_tile_is_in_patch(patch, current, n)
   nth_tile_is_in_patch(patch, shape, n)
   patch_has_its_tiles(patch, current)
-  patch_has_its_tiles(patch, shape)
 }
 
 proof fn emptied_slots_are_held(moving: Moving, room: Room, pairs: [Pair], emptied: [Slot]) {

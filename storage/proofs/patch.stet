@@ -75,7 +75,6 @@ pub proof fn reached_tile_is_in_patch(patch: Patch, shape: Shape, tile: Int) {
   nth_tile_is_in_patch(patch, shape, k)
   prove shape.tile_has(patch.tile(shape, k), row, column)
   geometry.only_one_tile_has_a_cell(shape, tile, row, column)
-  geometry.only_one_tile_has_a_cell(shape, patch.tile(shape, k), row, column)
 }
 
 // A cell's numbers say which flat tile's rows it's in, and which tall tile's columns.

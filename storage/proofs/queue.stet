@@ -63,10 +63,6 @@ proof fn slab_has_one_more_move(
 
   claim have_run(slabs, first, moves[..n + 1], cell_size)
 
-  prove every other in 0..slabs.size {
-    other == k or in_slab(moves[..n + 1], other) == in_slab(moves[..n], other)
-  }
-
   spec (earlier, own) = (in_slab(moves[..n], k), in_slab(moves[..n + 1], k))
   prove own == earlier + [move] and own[..own.size - 1] == earlier
 }

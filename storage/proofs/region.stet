@@ -112,8 +112,6 @@ proof fn numbered_patch_is_valid(patch: Patch, number: Int) {
     is_cut_as(patch, shape, number / across, number % across)
 
   claim patch.is_valid() and patch.current.has_area(patch.area)
-
-  quotient_bound(side, shape.width(), number % across + 1)
 }
 
 proof fn tile_is_in_one_patch(current: Shape, target: Shape, a: (Int, Int), b: (Int, Int)) {

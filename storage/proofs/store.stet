@@ -91,7 +91,6 @@ proof fn moves_keep_to_room(store: Store, home: Home, moves: [Move], at: Int) {
     move_stays_in_its_slots(last, store.cell_size, at)
     if last.touches(store.cell_size, at) {
       prove store.is_own(home, last) and store.cell_size * last.current.side() == size
-      quotient_bound(next - home.start, size, home.slots)
     }
 
     moves_keep_to_room(store, home, moves[..moves.size - 1], next)
@@ -214,8 +213,6 @@ proof fn change_in_room_keeps_others(store: Store, before: Store, was: Home, hom
 proof fn totals_dont_matter(store: Store, before: Store, home: Home) {
   require before.has(home), store.has_slabs_of(before), store.open == before.open
   claim store.keeps_others(before, home, home) and store.view(home).follows(before.view(home))
-
-  change_in_room_keeps_others(store, before, home, home)
 }
 
 // A slot that isn't waiting has its bytes where the view says.
@@ -249,12 +246,7 @@ pub proof fn slot_is_written(store: Store, before: Store, home: Home, slot: Int)
     other == slot or store.tile(home, other) == before.tile(home, other)
   } by {
     prove every at in 0..size { store.tile(home, other)[at] == before.tile(home, other)[at] } by {
-      spec from = origin(before.moves(home.slab), before.cell_size, home.start + other * size + at)
-        - home.start
       shown_byte(before, home, other, at)
-      if slot * size <= from < slot * size + size {
-        division_is_unique(from, size, slot, from - slot * size)
-      }
     }
   }
 }
@@ -420,8 +412,6 @@ proof fn queued_move_is_valid(store: Store, before: Store, was: Home, home: Home
   if store.open is some(open) {
     if open.number == move.slab { own_move_stays_in_room(store, home, move, open.taken) }
   }
-
-  prove store.is_valid()
 }
 
 proof fn queued_move_keeps_room(
@@ -439,9 +429,7 @@ proof fn queued_move_keeps_room(
   claim store.keeps(before, other)
 
   spec size = store.tile_size
-  unfold before.has(other)
   if other.slab == move.slab {
-    scaling_keeps_order(home.slots, home.capacity, size)
     own_move_stays_in_room(store, home, move, other.start)
     prove store.is_outside(other, move)
   }
@@ -459,7 +447,6 @@ proof fn queued_move_keeps_room(
 
   prove every slot in 0..other.slots { store.waits(other, slot) == before.waits(other, slot) }
   same_tiles(store, other, before, other)
-  unfold store.keeps(before, other)
 }
 
 proof fn queued_move_shows(

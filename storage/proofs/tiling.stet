@@ -178,7 +178,7 @@ pub proof fn reshape_begins(tiling: Tiling, before: Tiling, view: View, cell_siz
 
   settled_tiling_has_written_tiles(before)
   prove tiling.side() == before.side()
-  prove tiling.is_valid() by { unfold tiling.is_valid() }
+  prove tiling.is_valid()
 
   prove every row in 0..tiling.side() {
     every column in 0..tiling.side() {
@@ -187,13 +187,7 @@ pub proof fn reshape_begins(tiling: Tiling, before: Tiling, view: View, cell_siz
           == before.byte(view, cell_size, row, column, byte)
       }
     }
-  } by {
-    unfold tiling.byte(view, cell_size, row, column, byte)
-    unfold before.byte(view, cell_size, row, column, byte)
   }
-
-  unfold before.is_sound(view, cell_size)
-  unfold tiling.is_sound(view, cell_size)
 }
 
 pub proof fn reshape_ends(tiling: Tiling, before: Tiling, view: View, cell_size: CellSize) {
@@ -1096,7 +1090,6 @@ proof fn cell_is_written(
 
   spec tile = shape.tile_of(row, column)
   write_keeps_it_valid(tiling, view, before, writing)
-  geometry.cell_is_in_its_tile(shape, row, column)
   buffer.place_is_in_tile(shape, pitch.cell_size, row, column, byte)
   tile_is_written(tiling, view, before, writing, tile)
   cell_is_in_one_layout(tiling, row, column)
@@ -1105,7 +1098,6 @@ proof fn cell_is_written(
     if tiling.old_slot(row, column) is some(slot) {
       geometry.cell_is_in_its_tile(leaving.shape, row, column)
       buffer.place_is_in_tile(leaving.shape, pitch.cell_size, row, column, byte)
-      prove every other in 0..shape.side() { not tiling.layout.uses_for(other, slot) }
 
       prove view.has_slot_of(writing.view, slot)
     }

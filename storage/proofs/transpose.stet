@@ -77,7 +77,6 @@ proof fn row_is_turned(table: Table, to: [u8], before: [u8], from: [u8], row: In
         division_is_unique(at - start, line, column, byte)
       } else {
         division_is_unique(at - start, line, column - 1, (table.height + own - row) * size + byte)
-        prove to[at] == before[at]
       }
     }
   }

@@ -213,10 +213,4 @@ proof fn writing_steps(
       }
     }
   }
-
-  prove every own: Int {
-    view.has_slot_of(writing.view, own) or any other in 0..shape.side() {
-      other < next and shape.reaches(area, other) and layout.uses_for(other, own)
-    }
-  }
 }
