@@ -66,8 +66,8 @@ With blocks of 4,096 bytes and cells of 8:
   the whole region (storage/region.stet).
 
 A tile's cell count is a power of two, so some sizes leave part of each block unused: a quarter for
-cells of 12 bytes, and always less than half. Adapting has a price too, which grows with the cells in
-a tile:
+cells of 12 bytes, and always less than half. Adapting has a price too, which grows with the cells
+in a tile:
 - Readers who change direction just after each reshape make more transfers than fixed square tiles
   would. In the bursts that are tested, that's under 3 times as many with 64 cells to a tile, and
   under 7 times with 512. With 4,096, it has been measured at 19 times.
@@ -95,9 +95,9 @@ would take 120 million each time. bench/main.stet times a grid of any size, and 
 has other loads, such as sparse files and odd sizes.
 
 - A region's tiles lie together in memory, and take only the bytes of their cells. Most of the
-  memory beyond the cells is in tiles that reach past the grid's edge (storage/store.stet). Filling in
-  a large grid after growing it can double its memory: 102,400 by 256 cells of 8 bytes take 482 MB
-  once a column is added, and 240 MB if they're created with it.
+  memory beyond the cells is in tiles that reach past the grid's edge (storage/store.stet).
+- Filling in a large grid after growing it can double its memory: 102,400 by 256 cells of 8 bytes
+  take 482 MB once a column is added, and 240 MB if they're created with it.
 - A patch is reshaped where it lies, by swapping pieces between its tiles (storage/exchange.stet).
   Its transfers are counted at once, but the swapping may wait until a request needs that patch, so
   that many patches can be shared among the cores (storage/queue.stet).
