@@ -30,7 +30,8 @@ test "the predicted costs are those of a real layout in each shape" (seed: u32) 
       disk.count(layout.read(store.bytes(room), area, edit cells, pitch))
       expect disk.transfers() - before == footprint.costs(:read, area)[shape.row_bits]
     } else {
-      layout.write(edit disk, edit store, edit room, area, cells, pitch)
+      (reads, writes) = layout.write(edit disk, edit store, edit room, area, cells, pitch)
+      disk.count(reads, writes)
       expect disk.transfers() - before == footprint.costs(:write, area)[shape.row_bits]
       footprint.mark(area)
     }

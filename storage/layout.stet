@@ -192,7 +192,8 @@ pub simd fn Layout.read(self, bytes: [u8], area: Area, edit out: [u8], pitch: Pi
   reads
 }
 
-// Writes each tile once. A tile is read first only if it has old cells that have to be kept.
+// Writes each tile once, and returns the block reads and writes for the caller to count. A tile is
+// read first only if it has old cells that have to be kept.
 pub inline fn Layout.write(
   edit self,
   edit disk: Disk,
@@ -201,7 +202,7 @@ pub inline fn Layout.write(
   area: Area,
   cells: [u8],
   pitch: Pitch,
-) {
+) -> (Size, Size) {
   spec writing = Writing {
     area,
     cells,
@@ -216,14 +217,16 @@ pub inline fn Layout.write(
   proved require writing.can_start()
   claim store.keeps_others(old store, (old room).home(), room.home())
   claim writing.is_done(self, room, store.view(room.home()), (old @shape).side())
-  claim disk.reads == old disk.reads + (old self).count_kept(area, @shape.side())
-  claim disk.writes == old disk.writes + writes_for(@shape, :write, area)
+  claim result.0 == (old self).count_kept(area, @shape.side())
+  claim result.1 == writes_for(@shape, :write, area)
+  claim disk.reads == old disk.reads and disk.writes == old disk.writes
   claim disk.blocks_in_use() - (old disk).blocks_in_use() == @tile_count - old @tile_count
 
   (shape, (row_size, _)) = (@shape, @tile_sizes(pitch.cell_size))
   is_in_order = area.height() == 1 and area.top == @next_row
   @next_row = area.bottom
   proof walk_starts_at_first_tile(shape, area)
+  var reads = 0, writes = 0
   var top = area.top, left = area.left
   while top < area.bottom {
     invariant top == area.bottom or is_corner(shape, area, top, left)
@@ -233,10 +236,8 @@ pub inline fn Layout.write(
       store.view(room.home()),
       next_tile(shape, area, top, left),
     )
-    invariant disk.reads
-      == old disk.reads + (old self).count_kept(area, next_tile(shape, area, top, left))
-    invariant disk.writes
-      == old disk.writes + count_touched(shape, area, next_tile(shape, area, top, left))
+    invariant reads == (old self).count_kept(area, next_tile(shape, area, top, left))
+    invariant writes == count_touched(shape, area, next_tile(shape, area, top, left))
 
     share = share_at(shape, area, pitch, top, left)
     spec (earlier, earlier_room, earlier_store) = (self, room, store)
@@ -245,7 +246,8 @@ pub inline fn Layout.write(
     existing = @slots[share.tile]
     slot = existing else @add_new_tile(edit disk, edit store, edit room, share.tile)
     keeps_cells = existing is not none and (share.rows < shape.height() or share.run < row_size)
-    disk.count(reads: Int(keeps_cells), writes: 1)
+    reads += Int(keeps_cells)
+    writes += 1
 
     spec ready = store
     proof changes_add_up(
@@ -274,6 +276,8 @@ pub inline fn Layout.write(
     )
     (top, left) = share.next
   }
+
+  (reads, writes)
 }
 
 inline fn Layout.copy_share(

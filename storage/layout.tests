@@ -12,7 +12,8 @@ fn Trial.new(row_bits: RowBits) -> Trial {
 }
 
 fn Trial.write(edit self, area: Area, cells: [u8]) {
-  @layout.write(edit @disk, edit @store, edit @room, area, cells, pitch_of(area))
+  (reads, writes) = @layout.write(edit @disk, edit @store, edit @room, area, cells, pitch_of(area))
+  @disk.count(reads, writes)
 }
 
 fn Trial.read(edit self, area: Area) -> List<u8> {

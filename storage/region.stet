@@ -198,7 +198,8 @@ pub inline fn Region.write(
   spec (tiling, view) = (@tiling(), store.view(@home()))
   proof kept_tiling_has_same_cells(tiling, store, moved.store)
   proof write_can_start(tiling, view, area, cells, pitch)
-  @layout.write(edit disk, edit store, edit @room, area, cells, pitch)
+  (reads, writes) = @layout.write(edit disk, edit store, edit @room, area, cells, pitch)
+  disk.count(reads, writes)
   @footprint.mark(area)
   proof {
     write_keeps_it_valid(
