@@ -1,6 +1,7 @@
 // What the tests of a single region share. Their regions are 8 by 8, and a cell is one byte.
 import ./buffer { Pitch }
 import ./geometry { Area, Shape, tile_shape }
+import ./mesh { Span, joined }
 
 pub const side = 8
 pub const whole_region = Area { top: 0, left: 0, bottom: side, right: side }
@@ -20,6 +21,14 @@ pub fn Corners.area(self) -> Area {
     bottom: max(@rows.0, @rows.1) + 1,
     right: max(@columns.0, @columns.1) + 1,
   }
+}
+
+// A span's first and last lines, in either order.
+pub type Ends = (Line, Line)
+
+pub fn spans_of(ends: [Ends]) -> List<Span> {
+  spans = ends.map(((a, b)) => Span { start: min(a, b), end: max(a, b) + 1 })
+  joined(spans.sorted_by(span => span.start))
 }
 
 pub fn whole_row(row: Line) -> Area { Area { top: row, left: 0, bottom: row + 1, right: side } }
