@@ -5,6 +5,7 @@
 // arithmetic, which is done for eight shapes at a time. Only a region with gaps needs bitmaps.
 import ./bitmaps { Bitmaps, other_shape_is_kept }
 import ./geometry { Area, Bits, Shape, divide_up, tile_shape }
+import ./mesh { Mesh }
 import ./prices {
   blocks_for, cost_for, is_written, part_with_same_count_is_all, rectangle_has_its_tiles, shape_at,
   write_skips_filled_tiles,
@@ -123,6 +124,35 @@ pub inline fn Footprint.costs(self, access: Access, area: Area) -> PerShape {
     (touched, stored) = (cut.touching(asked), cut.touching(written))
     touched.count() + touched.shared_with(stored) - cut.covered_by(asked).shared_with(stored)
   })
+}
+
+// The same, for one request that takes all of a mesh's cells.
+pub fn Footprint.mesh_costs(self, access: Access, mesh: Mesh) -> PerShape {
+  var costs: PerShape = [0; most_shapes]
+  for row_bits in 0..@side_bits + 1 {
+    (reads, writes) = @mesh_transfers(tile_shape(@side_bits, row_bits), access, mesh)
+    costs[row_bits] = reads + writes
+  }
+
+  costs[@side_bits..].fill(costs[@side_bits])
+  costs
+}
+
+// That request's block reads and writes in one shape.
+pub fn Footprint.mesh_transfers(self, shape: Shape, access: Access, mesh: Mesh) -> (Size, Size) {
+  reached = mesh.reached_tiles(shape)
+  stored = @blocks_among(shape, reached)
+  if access is :read { return (stored, 0) }
+  replaced = @blocks_among(shape, mesh.filled_tiles(shape))
+  (stored - replaced, reached.sum(tiles => tiles.height() * tiles.width()))
+}
+
+// How many tiles would have blocks, in these areas of tiles.
+fn Footprint.blocks_among(self, shape: Shape, areas: [Area]) -> Size {
+  if @bitmaps is some(bitmaps) { return areas.sum(tiles => bitmaps.count_among(shape, tiles)) }
+  stored =
+    Cut { row_bits: i32(shape.row_bits), column_bits: i32(shape.column_bits) }.touching(@bounds)
+  areas.sum(tiles => Bounds.of(tiles).shared_with(stored))
 }
 
 // Notes that these cells have been written.

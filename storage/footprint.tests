@@ -2,6 +2,7 @@ import random
 import ./buffer { Pitch }
 import ./disk { Disk }
 import ./layout { Layout }
+import ./mesh { Span, crossing, joined }
 import ./store { Store }
 
 // Lengths of every magnitude are equally likely, so that regions stay partly empty for a while.
@@ -90,5 +91,66 @@ test "every shape is priced correctly in the largest regions, with gaps or witho
   costs = footprint.costs(access, area)
   for row_bits in 0..=side_bits {
     expect costs[row_bits] == plain_cost(written, 1 << row_bits, side >> row_bits, access, area)
+  }
+}
+
+fn random_spans(edit rng: random.Rng, side_bits: Bits, count: Size) -> List<Span> {
+  spans = List.filled_by(count, _ => {
+    (start, end) = random_span(edit rng, side_bits)
+    Span { start, end }
+  })
+
+  joined(spans.sorted_by(span => span.start))
+}
+
+// The tile of each of a mesh's cells.
+fn tiles_of(mesh: Mesh, shape: Shape) -> List<(Int, Int)> {
+  var tiles = List<(Int, Int)>()
+  for rows in mesh.rows {
+    for columns in mesh.columns {
+      for row in rows.start..rows.end {
+        for column in columns.start..columns.end {
+          tiles.push((row / shape.height(), column / shape.width()))
+        }
+      }
+    }
+  }
+
+  tiles
+}
+
+test "a mesh is priced by the tiles that its cells are in, each once" (seed: u32) {
+  side_bits = each(0, 3, 5)
+  shape = tile_shape(side_bits, each(0..=side_bits))
+  var rng = random.new(seed), footprint = Footprint.new(side_bits), stored = Set<(Int, Int)>()
+  for _ in 0..8 {
+    rows = random_spans(edit rng, side_bits, 1 + rng.below(4))
+    columns = random_spans(edit rng, side_bits, 1 + rng.below(4))
+    mesh = Mesh { rows, columns }
+    by_tile = tiles_of(mesh, shape).group_by(tile => tile)
+    kept = by_tile.count((tile, cells) => stored.has(tile) and cells.size < 1 << side_bits)
+    expect footprint.mesh_transfers(shape, :write, mesh) == (kept, by_tile.size)
+    expect footprint.mesh_costs(:write, mesh)[shape.row_bits] == kept + by_tile.size
+    expect footprint.mesh_costs(:read, mesh)[shape.row_bits]
+      == by_tile.count((tile, _) => stored.has(tile))
+
+    footprint.mark(crossing(rows[0], columns[0]))
+    stored.extend(tiles_of(Mesh { rows: rows[..1], columns: columns[..1] }, shape))
+  }
+}
+
+test "a mesh of one area costs what that area does, in regions of any size" (seed: u32) {
+  side_bits = each(0, 7, 8, 16, 20)
+  var rng = random.new(seed), footprint = Footprint.new(side_bits)
+  for _ in 0..3 {
+    (rows, columns) =
+      (random_spans(edit rng, min(side_bits, 10), 1), random_spans(edit rng, min(side_bits, 10), 1))
+    area = crossing(rows[0], columns[0])
+    for access in Access.all {
+      expect footprint.mesh_costs(access, Mesh { rows, columns })[..=side_bits]
+        == footprint.costs(access, area)[..=side_bits]
+    }
+
+    footprint.mark(area)
   }
 }
