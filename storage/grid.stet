@@ -161,17 +161,18 @@ inline fn Grid.read_piece(
   region.record(:read, piece.area)
   disk.count(region.read(@store, piece.area, edit out, pitch, contents))
   spec taken = Setting { region, disk, store: @store }
-  proof read_is_taken(taken, before, piece.area, before.region.cost(:read, piece.area))
+  proof read_is_taken(taken, before, [piece.area], before.region.cost(:read, piece.area))
   proof piece_is_read(old self, taken, piece, out, old out, pitch)
   if region.may_adapt() { @adapt(edit disk, at) }
-  proof piece_is_served(
+  proof areas_are_served(
     self,
     disk,
     old self,
     old disk,
     taken,
     :read,
-    piece,
+    piece.key,
+    [piece.area],
     before.region.cost(:read, piece.area),
   )
   proof reading_keeps_cells(self, disk, old self, taken, piece.key)
@@ -219,9 +220,9 @@ inline fn Grid.record_read(edit self, edit disk: Disk, piece: Piece) {
   region.record(:read, piece.area)
   spec taken = Setting { region, disk, store: @store }
   proof doing_nothing_keeps_all(before.store)
-  proof read_is_taken(taken, before, piece.area, 0)
+  proof read_is_taken(taken, before, [piece.area], 0)
   if region.may_adapt() { @adapt(edit disk, at) }
-  proof piece_is_served(self, disk, old self, old disk, taken, :read, piece, 0)
+  proof areas_are_served(self, disk, old self, old disk, taken, :read, piece.key, [piece.area], 0)
   proof reading_keeps_cells(self, disk, old self, taken, piece.key)
 }
 
@@ -292,17 +293,18 @@ inline fn Grid.append_piece(
   region.record(:read, piece.area)
   disk.count(region.append_column(@store, piece.area, edit cells, pitch))
   spec taken = Setting { region, disk, store: @store }
-  proof read_is_taken(taken, before, piece.area, before.region.cost(:read, piece.area))
+  proof read_is_taken(taken, before, [piece.area], before.region.cost(:read, piece.area))
   proof piece_is_read(old self, taken, piece, cells[end..], cells[end..], pitch)
   if region.may_adapt() { @adapt(edit disk, at) }
-  proof piece_is_served(
+  proof areas_are_served(
     self,
     disk,
     old self,
     old disk,
     taken,
     :read,
-    piece,
+    piece.key,
+    [piece.area],
     before.region.cost(:read, piece.area),
   )
   proof reading_keeps_cells(self, disk, old self, taken, piece.key)
@@ -469,7 +471,17 @@ inline fn Grid.write_piece(
   spec taken = Setting { region, disk, store: @store }
   proof doing_nothing_follows(taken)
   if region.may_adapt() { @adapt(edit disk, at) }
-  proof piece_is_served(self, disk, old self, old disk, taken, :write, piece, cost)
+  proof areas_are_served(
+    self,
+    disk,
+    old self,
+    old disk,
+    taken,
+    :write,
+    piece.key,
+    [piece.area],
+    cost,
+  )
   proof piece_is_written(self, disk, old self, taken, piece, cells, pitch)
 }
 

@@ -9,7 +9,7 @@
 // behind, or a long past would keep a region from following a real change of habit.
 import ./footprint { Access, Footprint, PerShape, lanes, most_shapes }
 import ./geometry { Area, Bits, Shape, ShapeRange, tile_shape }
-import ./prices { blocks_for, cost_for, shape_at }
+import ./prices { blocks_for, joint_cost, shape_at }
 
 part terms/ledger
 part proofs/ledger
@@ -41,17 +41,22 @@ pub fn Ledger.new() -> Ledger {
   Ledger {}
 }
 
-// Records a request. The footprint has to be as the request found it, before a write is marked.
+// Records a request, given what it would have cost in each shape. The footprint has to be as the
+// request found it, before a write is marked.
 pub inline fn Ledger.record(
   edit self,
   footprint: Footprint,
   current: Shape,
-  access: Access,
-  area: Area,
+  costs: PerShape,
+  request: ProofOnly<Request>,
 ) {
-  spec request = Request { access, area, written: footprint.written }
   spec expires = (old @history).size == 16 * current.side()
-  proved require footprint.is_valid_for(current), current.has_area(area), @is_true_for(current)
+  proved require footprint.is_valid_for(current), @is_true_for(current)
+  proved require request.written == footprint.written
+  proved require every n in 0..=current.side_bits() {
+    costs[n] == request.cost(shape_at(current.side_bits(), n))
+  }
+
   claim @is_true_for(current)
 
   // The records expire together, just when there are 16 for each tile.
@@ -69,12 +74,11 @@ pub inline fn Ledger.record(
 
   if @requests == requests_per_tile << current.side_bits() { @restart(0) }
   spec before = self
-  costs = footprint.costs(access, area)
   @add_savings(costs, footprint.counts, current)
   @requests += 1
-  @history = proof_only(@history + [Request { access, area, written: footprint.written }])
+  @history = proof_only(@history + [request])
 
-  // The footprint's prices are exact, so each shape's new record is this request's real saving.
+  // The prices are exact, so each shape's new record is this request's real saving.
   proof savings_stay_true(self, before, current, request, costs)
 }
 

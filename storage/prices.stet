@@ -39,3 +39,37 @@ pub spec fn cost_for(written: [Area], shape: Shape, access: Access, area: Area) 
   opaque
   reads_for(written, shape, access, area) + writes_for(shape, access, area)
 }
+
+// Whether some areas together have all of a tile's cells.
+pub spec fn is_filled(areas: [Area], shape: Shape, tile: Int) -> Bool {
+  opaque
+  every row in shape.top_of(tile)..shape.top_of(tile) + shape.height() {
+    every column in shape.left_of(tile)..shape.left_of(tile) + shape.width() {
+      any area in areas { area.has(row, column) }
+    }
+  }
+}
+
+// Whether they have any of them.
+pub spec fn is_reached(areas: [Area], shape: Shape, tile: Int) -> Bool {
+  is_written(areas, shape, tile)
+}
+
+// The same prices for one request that takes several areas. A tile counts once, however many of
+// them reach it.
+pub spec fn joint_reads(written: [Area], shape: Shape, access: Access, areas: [Area]) -> Int {
+  shape.tiles().count(
+    tile => is_written(written, shape, tile)
+      and is_reached(areas, shape, tile)
+      and not (access is :write and is_filled(areas, shape, tile))
+  )
+}
+
+pub spec fn joint_writes(shape: Shape, access: Access, areas: [Area]) -> Int {
+  if access is :write { shape.tiles().count(tile => is_reached(areas, shape, tile)) } else { 0 }
+}
+
+pub spec fn joint_cost(written: [Area], shape: Shape, access: Access, areas: [Area]) -> Int {
+  opaque
+  joint_reads(written, shape, access, areas) + joint_writes(shape, access, areas)
+}

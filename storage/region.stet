@@ -181,7 +181,7 @@ pub inline fn Region.write(
     pitch,
   )
   claim @tiling().written == (old self).tiling().written + [area]
-  claim @has_recorded(old self, :write, area) and @committed() == (old self).committed()
+  claim @has_recorded(old self, :write, [area]) and @committed() == (old self).committed()
 
   @record(:write, area)
   spec recorded = Setting { region: self, disk, store }
@@ -312,9 +312,11 @@ pub inline fn Region.record(edit self, access: Access, area: Area) {
   proved require @footprint.is_valid_for(@shape()),
     @ledger.is_true_for(@shape()),
     @shape().has_area(area)
-  claim @has_recorded(old self, access, area) and @is_recording_of(old self)
+  claim @has_recorded(old self, access, [area]) and @is_recording_of(old self)
 
-  if not @is_reshaping() { @ledger.record(@footprint, @layout.shape, access, area) }
+  if @is_reshaping() { return }
+  spec request = Request { access, areas: [area], written: @footprint.written }
+  @ledger.record(@footprint, @layout.shape, @footprint.costs(access, area), proof_only(request))
 }
 
 fn Region.begin_reshape(edit self, shape: Shape) {

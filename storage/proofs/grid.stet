@@ -275,17 +275,17 @@ proof fn reshaping_keeps_cells(
   }
 }
 
-proof fn read_is_taken(taken: Setting, before: Setting, area: Area, cost: Int) {
+proof fn read_is_taken(taken: Setting, before: Setting, areas: [Area], cost: Int) {
   spec (region, was) = (taken.region, before.region)
 
   require was.is_in(before.store),
     taken.store.keeps_all(before.store),
     region.is_recording_of(was),
-    region.has_recorded(was, :read, area)
+    region.has_recorded(was, :read, areas)
   require taken.disk.transfers_made() == before.disk.transfers_made() + cost,
     taken.disk.blocks_in_use() == before.disk.blocks_in_use()
 
-  claim taken.has_taken(before, :read, area, cost) and taken.follows(taken)
+  claim taken.has_taken(before, :read, areas, cost) and taken.follows(taken)
   claim region.tiling().has_cells_of(
     taken.store.view(region.home()),
     was.tiling(),
@@ -296,28 +296,27 @@ proof fn read_is_taken(taken: Setting, before: Setting, area: Area, cost: Int) {
   kept_tiling_has_same_cells(was.tiling(), taken.store, before.store)
 }
 
-proof fn piece_is_served(
+proof fn areas_are_served(
   grid: Grid,
   disk: Disk,
   before: Grid,
   earlier: Disk,
   taken: Setting,
   access: Access,
-  piece: Piece,
+  key: (Int, Int),
+  areas: [Area],
   cost: Int,
 ) {
-  spec key = piece.key
-
   require before.is_valid(), grid.has_replaced(before, key), grid.has_adapted(disk, taken, key)
   require before.regions.get(key) is some(was)
     and taken.has_taken(
       Setting { region: was, disk: earlier, store: before.store },
       access,
-      piece.area,
+      areas,
       cost,
     )
 
-  claim grid.has_served_piece(disk, before, earlier, access, piece, cost)
+  claim grid.has_served_areas(disk, before, earlier, access, key, areas, cost)
     and grid.has_other_cells_of(before, key)
 
   if grid.regions.get(key) is some(region) and before.regions.get(key) is some(was) {
@@ -326,7 +325,7 @@ proof fn piece_is_served(
       taken,
       Setting { region: was, disk: earlier, store: before.store },
       access,
-      piece.area,
+      areas,
       cost,
     )
     region_is_replaced(grid, before, key, region, was)
@@ -362,7 +361,7 @@ spec fn Grid.has_served_until(
 ) -> Bool {
   @is_valid() and @has_sizes_of(before) and every key: (Int, Int) {
     if extent.has_passed(@side(), next, key) and extent.area_in(@side(), key) is some(area) {
-      @has_served_region(before, access, key, area)
+      @has_served_region(before, access, key, [area])
     } else {
       @regions.get(key) == before.regions.get(key)
     }
@@ -438,7 +437,7 @@ proof fn walk_steps(
     and before.standing(piece.key) == first.standing(piece.key)
   prove every key: (Int, Int) {
     if extent.has_passed(side, next, key) and extent.area_in(side, key) is some(area) {
-      grid.has_served_region(first, access, key, area)
+      grid.has_served_region(first, access, key, [area])
     } else {
       grid.regions.get(key) == first.regions.get(key)
     }

@@ -11,9 +11,7 @@ proof fn savings_stay_true(
   spec side_bits = current.row_bits + current.column_bits
 
   require side_bits <= 20, before.is_true_for(current), ledger.history == before.history + [request]
-  require every n in 0..=side_bits {
-    costs[n] == cost_for(request.written, shape_at(side_bits, n), request.access, request.area)
-  }
+  require every n in 0..=side_bits { costs[n] == request.cost(shape_at(side_bits, n)) }
 
   require every n in 0..=side_bits {
     ledger.recorded[n] == before.recorded[n] + [costs[current.row_bits] - costs[n]]

@@ -77,3 +77,28 @@ pub proof fn write_skips_filled_tiles(written: [Area], shape: Shape, area: Area)
       + shape.tiles().count(tile => is_written(written, shape, tile) and shape.fills(area, tile))
     == reads_for(written, shape, :read, area)
 }
+
+proof fn one_area_fills_its_tiles(area: Area, shape: Shape, tile: Int) {
+  spec (top, left) = (shape.top_of(tile), shape.left_of(tile))
+  claim is_filled([area], shape, tile) == shape.fills(area, tile)
+
+  unfold is_filled([area], shape, tile)
+  prove if is_filled([area], shape, tile) {
+    [area][0].has(top, left) and [area][0].has(top + shape.height() - 1, left + shape.width() - 1)
+  }
+}
+
+pub proof fn one_area_has_its_price(written: [Area], shape: Shape, access: Access, area: Area) {
+  about joint_cost(written, shape, access, [area])
+  claim joint_cost(written, shape, access, [area]) == cost_for(written, shape, access, area)
+
+  prove every tile in 0..shape.side() {
+    is_filled([area], shape, tile) == shape.fills(area, tile)
+      and is_reached([area], shape, tile) == shape.reaches(area, tile)
+  } by {
+    one_area_fills_its_tiles(area, shape, tile)
+  }
+
+  prove joint_reads(written, shape, access, [area]) == reads_for(written, shape, access, area)
+  prove joint_writes(shape, access, [area]) == writes_for(shape, access, area)
+}

@@ -192,17 +192,17 @@ pub proof fn request_is_served(
   taken: Setting,
   before: Setting,
   access: Access,
-  area: Area,
+  areas: [Area],
   cost: Int,
 ) {
   spec (region, was) = (now.region, before.region)
 
-  require taken.has_taken(before, access, area, cost), now.has_adapted(taken)
+  require taken.has_taken(before, access, areas, cost), now.has_adapted(taken)
 
   claim now.accounts_for(before, cost)
-    and region.standing().has_served(was.standing(), access, area)
+    and region.standing().has_served(was.standing(), access, areas)
 
-  spec request = Request { access, area, written: was.tiling().written }
+  spec request = Request { access, areas, written: was.tiling().written }
   following_is_sound(now, taken)
   changes_add_up(
     now.store,

@@ -81,7 +81,7 @@ pub spec fn Grid.is_counted(self, disk: Disk, before: Grid, earlier: Disk, cost:
 pub spec fn Grid.has_served(self, before: Grid, access: Access, extent: Extent) -> Bool {
   @is_valid() and @has_sizes_of(before) and every key: (Int, Int) {
     if extent.area_in(@side(), key) is some(area) {
-      @has_served_region(before, access, key, area)
+      @has_served_region(before, access, key, [area])
     } else {
       @regions.get(key) == before.regions.get(key)
     }
@@ -317,13 +317,30 @@ spec fn Grid.has_served_region(
   before: Grid,
   access: Access,
   key: (Int, Int),
-  area: Area,
+  areas: [Area],
 ) -> Bool {
   if access is :read and not before.regions.has(key) {
     not @regions.has(key)
   } else {
-    @regions.has(key) and @standing(key).has_served(before.standing(key), access, area)
+    @regions.has(key) and @standing(key).has_served(before.standing(key), access, areas)
   }
+}
+
+// Whether one region has served a request for some of its areas, and the others are as they were.
+spec fn Grid.has_served_areas(
+  self,
+  disk: Disk,
+  before: Grid,
+  earlier: Disk,
+  access: Access,
+  key: (Int, Int),
+  areas: [Area],
+  cost: Int,
+) -> Bool {
+  @is_valid()
+    and @keeps_other_regions(before, key)
+    and @has_served_region(before, access, key, areas)
+    and @is_counted(disk, before, earlier, cost)
 }
 
 spec fn Grid.has_served_piece(
@@ -335,10 +352,7 @@ spec fn Grid.has_served_piece(
   piece: Piece,
   cost: Int,
 ) -> Bool {
-  @is_valid()
-    and @keeps_other_regions(before, piece.key)
-    and @has_served_region(before, access, piece.key, piece.area)
-    and @is_counted(disk, before, earlier, cost)
+  @has_served_areas(disk, before, earlier, access, piece.key, [piece.area], cost)
 }
 
 spec fn Grid.has_adapted(self, disk: Disk, taken: Setting, key: (Int, Int)) -> Bool {

@@ -1,12 +1,14 @@
 // What the claims about the ledger mean. Nothing here runs.
 part of ledger
 
-// A request, and the areas that had been written when it came.
-pub spec data Request { access: Access, area: Area, written: List<Area> }
+// A request for all the cells of some areas, and the areas that had been written when it came.
+pub spec data Request { access: Access, areas: List<Area>, written: List<Area> }
+
+pub spec fn Request.cost(self, shape: Shape) -> Int { joint_cost(@written, shape, @access, @areas) }
 
 // The transfers that it would have saved in another shape.
 pub spec fn Request.saving(self, current: Shape, other: Shape) -> Int {
-  cost_for(@written, current, @access, @area) - cost_for(@written, other, @access, @area)
+  @cost(current) - @cost(other)
 }
 
 spec fn no_records() -> List<List<Int>> { range_list(0, most_shapes).map(_ => List<Int>()) }

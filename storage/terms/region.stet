@@ -26,8 +26,8 @@ pub spec fn Region.cost(self, access: Access, area: Area) -> Int {
 }
 
 // Whether the ledger has gained just this request, or none if it came midway through a reshape.
-pub spec fn Region.has_recorded(self, before: Region, access: Access, area: Area) -> Bool {
-  request = Request { access, area, written: before.footprint.written }
+pub spec fn Region.has_recorded(self, before: Region, access: Access, areas: [Area]) -> Bool {
+  request = Request { access, areas, written: before.footprint.written }
   if before.is_reshaping() {
     @history() == before.history()
   } else {
@@ -120,11 +120,11 @@ pub spec fn Standing.has_begun(self, before: Standing) -> Bool {
 // What one request may do to a region. It's recorded once, unless it comes midway through a
 // reshape, and earlier requests may expire. Or else it begins a reshape that the recorded requests
 // justify.
-pub spec fn Standing.has_served(self, before: Standing, access: Access, area: Area) -> Bool {
+pub spec fn Standing.has_served(self, before: Standing, access: Access, areas: [Area]) -> Bool {
   opaque
-  request = Request { access, area, written: before.written }
+  request = Request { access, areas, written: before.written }
   requests = if before.is_reshaping { before.history } else { before.history + [request] }
-  @written == (if access is :write { before.written + [area] } else { before.written })
+  @written == (if access is :write { before.written + areas } else { before.written })
     and if @reshapes == before.reshapes {
       @shape == before.shape
         and @committed == before.committed
@@ -139,17 +139,17 @@ pub spec fn Setting.has_taken(
   self,
   before: Setting,
   access: Access,
-  area: Area,
+  areas: [Area],
   cost: Int,
 ) -> Bool {
   (region, was) = (@region, before.region)
   @accounts_for(before, cost)
-    and region.has_recorded(was, access, area)
+    and region.has_recorded(was, access, areas)
     and region.shape() == was.shape()
     and region.reshapes == was.reshapes
     and region.committed() == was.committed()
     and region.tiling().written
-      == if access is :write { was.tiling().written + [area] } else { was.tiling().written }
+      == if access is :write { was.tiling().written + areas } else { was.tiling().written }
 }
 
 // What a byte of a cell holds, or none if the cell was never written.
