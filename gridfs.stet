@@ -1,14 +1,16 @@
 // A file system whose files are grids of fixed-size cells, kept on a simulated disk.
 //
-// Calls read and write rectangles. A rectangle's bytes go row by row, with nothing between them.
-// Cells are stored in tiles, one to a block. Each region of a grid changes the shape of its tiles
-// when its recent requests would have saved more transfers than the change costs.
+// Calls read and write rectangles, or selections of rows and columns. Their bytes go row by row,
+// with nothing between them. Cells are stored in tiles, one to a block. Each region of a grid
+// changes the shape of its tiles when its recent requests would have saved more transfers than the
+// change costs.
 
 pub module
 
 import ./storage/disk { Disk }
 import ./storage/footprint { Access }
 import ./storage/grid { Extent, Grid, buffer_has_cell }
+import ./storage/selection { count_lines }
 import ./storage/store { PageSize, huge_page }
 
 part proofs/gridfs
@@ -18,6 +20,13 @@ pub type BlockSize = disk.BlockSize
 
 // Rows and columns count from 0.
 pub data Rect { row: Size, column: Size, height: Size, width: Size }
+
+// `Run { first, count }` is `count` rows or columns, from `first` on.
+pub type Run = selection.Run
+
+// `Selection { rows, columns }` has two lists of runs, and chooses every listed row at every listed
+// column, in the order listed. Runs may come in any order, and may touch, overlap or repeat.
+pub type Selection = selection.Selection
 
 pub data FileInfo { height: Size, width: Size, cell_size: Size }
 
@@ -195,6 +204,23 @@ pub fn FileSystem.read_into(edit self, name: Str, rect: Rect, edit cells: [u8]) 
   proof rect_is_read(old self, name, rect, cells)
 }
 
+// Like `read`. A cell is returned each time that it's listed, but no block is read twice.
+pub fn FileSystem.read_selection(edit self, name: Str, selection: Selection) -> List<u8>
+    fails Problem {
+  edit file = @files.get(name) else fail :no_such_file
+  var cells = List.filled(selection_size(file, selection), u8(0))
+  if not selection.is_empty() { file.read_selection(edit @disk, selection, edit cells) }
+  cells
+}
+
+// The same as `read_selection`, for a caller that reuses a buffer.
+pub fn FileSystem.read_selection_into(edit self, name: Str, selection: Selection, edit cells: [u8])
+    fails Problem {
+  edit file = @files.get(name) else fail :no_such_file
+  if selection_size(file, selection) != cells.size { fail :wrong_buffer_size }
+  if not selection.is_empty() { file.read_selection(edit @disk, selection, edit cells) }
+}
+
 // Completes a file's unfinished reshapes, for a caller that has time to spare. Otherwise, each one
 // advances with the requests that reach its region.
 pub fn FileSystem.finish_reshaping(edit self, name: Str) fails Problem {
@@ -274,7 +300,20 @@ fn buffer_size(file: Grid, rect: Rect) -> Size fails Problem {
     fail :out_of_bounds
   }
 
-  cells = rect.height.checked_mul(rect.width) else fail :too_large
+  size_in_bytes(file, rect.height, rect.width)
+}
+
+// The same for a selection. One with no cells may list any number of rows, or of columns.
+fn selection_size(file: Grid, selection: Selection) -> Size fails Problem {
+  if not selection.is_inside(file.height, file.width) { fail :out_of_bounds }
+  if selection.is_empty() { return 0 }
+  height = count_lines(selection.rows) else fail :too_large
+  width = count_lines(selection.columns) else fail :too_large
+  size_in_bytes(file, height, width)
+}
+
+fn size_in_bytes(file: Grid, height: Size, width: Size) -> Size fails Problem {
+  cells = height.checked_mul(width) else fail :too_large
   size = cells.checked_mul(file.cell_size) else fail :too_large
   if size > max_list_size { fail :too_large }
   size

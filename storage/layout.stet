@@ -7,6 +7,7 @@ import ./disk { Disk }
 import ./exchange { Pair, are_in_order, has_slot, one_more_pair, slot_for }
 import ./footprint { Footprint }
 import ./geometry { Area, CellSize, Line, Shape, TileSize }
+import ./mesh { Mesh }
 import ./patch { Patch, nth_tile_is_in_patch, patch_is_whole_tiles, reached_tile_is_in_patch }
 import ./prices { is_written, writes_for }
 import ./store {
@@ -59,6 +60,20 @@ pub fn Layout.has_tiles_in(self, area: Area) -> Bool {
   }
 
   false
+}
+
+// How many of the tiles that hold a mesh's cells have blocks.
+pub fn Layout.count_blocks(self, mesh: Mesh) -> Size {
+  mesh.reached_tiles(@shape).sum(tiles => @count_among(tiles))
+}
+
+fn Layout.count_among(self, tiles: Area) -> Size {
+  var count = 0
+  for row in tiles.top..tiles.bottom {
+    for column in tiles.left..tiles.right { count += Int(@slot_at(row, column) is not none) }
+  }
+
+  count
 }
 
 // The cells and the slot of the tile that holds a cell, if that tile has a block.

@@ -2,6 +2,8 @@
 // that hold them.
 import ./geometry { Area, Bits, Line, Shape }
 
+part terms/mesh
+
 // A region's rows `start..end`, or its columns. They may also be rows or columns of tiles.
 pub data Span { start: Line, end: Line } where start < end
 

@@ -10,6 +10,7 @@ import ./footprint { Access, Footprint }
 import ./geometry { Area, Shape, ShapeRange, patch_shape }
 import ./layout { Layout }
 import ./ledger { Ledger, Request, earlier_requests_dont_matter, justify }
+import ./mesh { Mesh }
 import ./patch { Patch, patch_is_valid }
 import ./prices { blocks_for, cost_for }
 import ./store { Home, Room, Store, changes_add_up }
@@ -155,6 +156,13 @@ pub inline fn Region.append_column(
 
   cells.grow_by(size, 0)
   @read(store, area, edit cells[start..], pitch, :zeros)
+}
+
+// How many blocks hold any of a mesh's cells.
+pub fn Region.count_blocks(self, mesh: Mesh) -> Size {
+  var blocks = @layout.count_blocks(mesh)
+  if @leaving is some(leaving) { blocks += leaving.layout.count_blocks(mesh) }
+  blocks
 }
 
 pub inline fn Region.write(
@@ -317,6 +325,18 @@ pub inline fn Region.record(edit self, access: Access, area: Area) {
   if @is_reshaping() { return }
   spec request = Request { access, areas: [area], written: @footprint.written }
   @ledger.record(@footprint, @layout.shape, @footprint.costs(access, area), proof_only(request))
+}
+
+// All of a mesh's cells are one request.
+pub fn Region.record_mesh(edit self, access: Access, mesh: Mesh) {
+  if @is_reshaping() { return }
+  spec request = Request { access, areas: mesh.areas(), written: @footprint.written }
+  @ledger.record(
+    @footprint,
+    @layout.shape,
+    @footprint.mesh_costs(access, mesh),
+    proof_only(request),
+  )
 }
 
 fn Region.begin_reshape(edit self, shape: Shape) {

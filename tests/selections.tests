@@ -1,0 +1,151 @@
+// Reading and writing chosen rows and columns, as a user of the package does.
+import gridfs { FileSystem, Rect, Reshaping, Run, Selection, Usage }
+
+const most = 1 << 56
+
+fn one(line: Size) -> Run { Run { first: line, count: 1 } }
+fn from_to(first: Size, last: Size) -> Run { Run { first, count: last - first + 1 } }
+
+// Runs of one line each.
+fn lines(numbers: [Int]) -> List<Run> { numbers.map(line => one(line)) }
+
+fn at(rows: [Run], columns: [Run]) -> Selection { Selection { rows, columns } }
+
+fn square_cell(row: Int, column: Int) -> u8 { u8((row * 64 + column) % 251 + 1) }
+
+// A file of 64 by 64 bytes, in tiles of 8 by 8.
+fn square() -> FileSystem {
+  var fs = FileSystem.new(block_size: 64)
+  fs.create("f", height: 64, width: 64, cell_size: 1)
+  cells = List.filled_by(64 * 64, n => square_cell(n / 64, n % 64))
+  fs.write("f", Rect { row: 0, column: 0, height: 64, width: 64 }, cells)
+  fs
+}
+
+fn square_rows(rows: [Int]) -> List<u8> {
+  rows.flat_map(row => List.filled_by(64, column => square_cell(row, column)))
+}
+
+// The block reads and writes since an earlier count.
+fn since(fs: FileSystem, before: Usage) -> (Int, Int) {
+  (fs.usage().reads - before.reads, fs.usage().writes - before.writes)
+}
+
+// Reads whole rows of the square, checks their bytes, and returns the transfers.
+fn read_rows(edit fs: FileSystem, rows: [Int]) -> (Int, Int) {
+  before = fs.usage()
+  expect fs.read_selection("f", at(lines(rows), [from_to(0, 63)])) == square_rows(rows)
+  since(fs, before)
+}
+
+test "a read returns cells in the order listed, with their repeats" {
+  var fs = FileSystem.new()
+  fs.create("f", height: 4, width: 5, cell_size: 1)
+  cells = List.filled_by(20, n => u8(10 * (n / 5) + n % 5))
+  fs.write("f", Rect { row: 0, column: 0, height: 4, width: 5 }, cells)
+
+  (chosen, before) = (at(lines([3, 0, 3]), [one(4), from_to(1, 2)]), fs.usage())
+  expect fs.read_selection("f", chosen) == [34, 31, 32, 4, 1, 2, 34, 31, 32]
+  expect since(fs, before) == (1, 0)
+
+  var reused = [u8(9); 9]
+  fs.read_selection_into("f", chosen, edit reused)
+  expect reused == [34, 31, 32, 4, 1, 2, 34, 31, 32]
+}
+
+test "a caller's buffer gets zeros for cells that have no tile, or no region" {
+  var fs = FileSystem.new(block_size: 4), reused = [u8(9); 6]
+  fs.create("f", height: 12, width: 4, cell_size: 1)
+  fs.write("f", Rect { row: 0, column: 0, height: 1, width: 1 }, [7])
+  before = fs.usage()
+  fs.read_selection_into("f", at(lines([11, 0, 3]), lines([3, 0])), edit reused)
+  expect reused == [0, 0, 0, 7, 0, 0] and since(fs, before) == (1, 0)
+}
+
+test "a read takes each tile once, and none that lie between its cells" {
+  var fs = square()
+  expect read_rows(edit fs, [63, 0, 7, 0]) == (16, 0)
+}
+
+test "runs that share their tiles begin no reshape" {
+  var fs = square()
+  for _ in 0..100 {
+    expect read_rows(edit fs, [0, 1, 2, 3, 4, 5, 6, 7]) == (8, 0)
+  }
+
+  expect fs.reshaping("f") == Reshaping {}
+}
+
+test "scattered rows bring flat tiles, once they would have paid for them" {
+  var fs = square()
+  for _ in 0..4 { expect read_rows(edit fs, [0, 8, 16, 24]) == (32, 0) }
+  expect fs.reshaping("f") == Reshaping {}
+
+  _ = read_rows(edit fs, [0, 8, 16, 24])
+  expect fs.reshaping("f") == Reshaping { begun: 1, unfinished: 1, transfers: 16 }
+
+  // Each call that comes midway moves one more of the eight patches.
+  for call in 1..=each(0, 3, 7) {
+    _ = read_rows(edit fs, [0, 8, 16, 24])
+    expect fs.reshaping("f")?.transfers == 16 + 16 * call
+  }
+
+  fs.finish_reshaping("f")
+  expect fs.reshaping("f") == Reshaping { begun: 1, unfinished: 0, transfers: 128 }
+  expect fs.tile_at("f", 0, 0)?.rect == Rect { row: 0, column: 0, height: 1, width: 64 }
+  expect read_rows(edit fs, [0, 8, 16, 24]) == (4, 0)
+}
+
+test "a selection with no cells does nothing, but its runs have to be inside the grid" {
+  var fs = square()
+  (before, all) = (fs.usage(), from_to(0, 63))
+  expect fs.read_selection("f", at([], [all])) == []
+  expect fs.read_selection("f", at([Run { first: 64, count: 0 }], [all])) == []
+  expect fs.read_selection("f", at([Run { first: 65, count: 0 }], [all])) fails :out_of_bounds
+  expect fs.read_selection("f", at([], [one(64)])) fails :out_of_bounds
+  expect fs.usage() == before
+}
+
+test "a read is refused for the first thing that's wrong with it" {
+  var fs = FileSystem.new(), short = [u8(9)]
+  fs.create("f", most, most, cell_size: 8)
+  all = List.filled(each(1, 200, 256), Run { first: 0, count: most })
+  expect fs.read_selection("g", at(all, [one(most)])) fails :no_such_file
+  expect fs.read_selection("f", at(all + [one(most)], [one(0)])) fails :out_of_bounds
+  expect fs.read_selection("f", at(all, [one(most)])) fails :out_of_bounds
+  expect fs.read_selection("f", at(all, [one(0)])) fails :too_large
+  expect fs.read_selection("f", at([one(0)], all)) fails :too_large
+  expect fs.read_selection_into("g", at(all, all), edit short) fails :no_such_file
+  expect fs.read_selection_into("f", at(all, all), edit short) fails :too_large
+  expect fs.read_selection_into("f", at([one(0)], [one(0)]), edit short) fails :wrong_buffer_size
+  expect fs.read_selection_into("f", at([], []), edit short) fails :wrong_buffer_size
+  expect short == [9]
+
+  // However many rows it lists, it has no bytes if it has no column.
+  expect fs.read_selection("f", at(all, [Run { first: 3, count: 0 }])) == []
+  expect fs.read_selection("f", at([], all)) == []
+}
+
+test "500 scenarios take one read of each block, where separate calls take ten times as many" {
+  var fs = FileSystem.new()
+  fs.create("f", height: 10_000, width: 100, cell_size: 8)
+  for row in 0..10_000 {
+    var cells = List<u8>()
+    for column in 0..100 { cells.put_le64(u64(row * 100 + column)) }
+    fs.write("f", Rect { row, column: 0, height: 1, width: 100 }, cells)
+  }
+
+  for column in 0..100 {
+    _ = fs.read("f", Rect { row: 0, column, height: 10_000, width: 1 })
+  }
+
+  var apart = copy fs
+  (rows, before, reshaping) =
+    (List.filled_by(500, n => 9980 - 20 * n), fs.usage(), fs.reshaping("f"))
+  expect fs.read_selection("f", at(lines(rows), [from_to(0, 99)]))
+    == rows.flat_map(row => apart.read("f", Rect { row, column: 0, height: 1, width: 100 }))
+  expect since(fs, before) == (2000, 0) and fs.reshaping("f") == reshaping
+
+  (reads, writes) = since(apart, before)
+  expect reads + writes == 21_466
+}
