@@ -70,13 +70,13 @@ pub type FileSystem { disk: Disk, files: Map<Text, Grid>, page_size: PageSize = 
   // Every block that's in use is a tile's.
   claim @disk.blocks_in_use() == @files.values().sum(file => file.blocks())
   // No other call changes a cell, or whether it was written, even as it reshapes.
-  claim every pub method except [create, remove, write] {
+  claim every pub method except [create, remove, write, write_selection] {
     every name: Text { @keeps_cells(old self, name) }
   }
   claim every pub method { @disk.block_size == old @disk.block_size }
 
 // What one byte of a file's cell holds. It's none if the cell was never written, and then it reads
-// as zero. The claims below say that only `write` gives it a value, and that reads return it.
+// as zero. The claims below say that only writes give it a value, and that reads return it.
 pub spec fn FileSystem.byte(self, name: Str, row: Int, column: Int, byte: Int) -> u8? {
   (try @files.get(name)).byte(row, column, byte)
 }
@@ -202,6 +202,15 @@ pub fn FileSystem.read_into(edit self, name: Str, rect: Rect, edit cells: [u8]) 
   extent = rect.extent() else return
   file.read(edit @disk, extent, edit cells, :anything)
   proof rect_is_read(old self, name, rect, cells)
+}
+
+// Like `write`. A cell that's listed more than once gets the value that's latest in the buffer, and
+// no block is written twice.
+pub fn FileSystem.write_selection(edit self, name: Str, selection: Selection, cells: [u8])
+    fails Problem {
+  edit file = @files.get(name) else fail :no_such_file
+  if selection_size(file, selection) != cells.size { fail :wrong_buffer_size }
+  if not selection.is_empty() { file.write_selection(edit @disk, selection, cells) }
 }
 
 // Like `read`. A cell is returned each time that it's listed, but no block is read twice.

@@ -5,7 +5,7 @@
 // arithmetic, which is done for eight shapes at a time. Only a region with gaps needs bitmaps.
 import ./bitmaps { Bitmaps, other_shape_is_kept }
 import ./geometry { Area, Bits, Shape, divide_up, tile_shape }
-import ./mesh { Mesh }
+import ./mesh { Mesh, crossing }
 import ./prices {
   blocks_for, cost_for, is_written, part_with_same_count_is_all, rectangle_has_its_tiles, shape_at,
   write_skips_filled_tiles,
@@ -184,6 +184,12 @@ pub inline fn Footprint.mark(edit self, area: Area) {
     @bitmaps = none
 
     proof gaps_are_filled(self, with_gaps)
+  }
+}
+
+pub fn Footprint.mark_mesh(edit self, mesh: Mesh) {
+  for rows in mesh.rows {
+    for columns in mesh.columns { @mark(crossing(rows, columns)) }
   }
 }
 

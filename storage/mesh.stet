@@ -39,11 +39,21 @@ pub fn Mesh.filled_tiles(self, shape: Shape) -> List<Area> {
 }
 
 // With the lines cut into bands of 2^bits, these are the bands that hold any of the spans' lines.
-pub fn touching(spans: [Span], bits: Bits) -> List<Span> {
+fn touching(spans: [Span], bits: Bits) -> List<Span> {
   joined(spans.map(span => Span { start: span.start >> bits, end: ((span.end - 1) >> bits) + 1 }))
 }
 
-// And these are the bands that they fill. Spans don't touch, so it never takes two to fill one.
+// The same bands, one by one.
+pub fn bands_of(spans: [Span], bits: Bits) -> List<Line> {
+  var bands = List<Line>()
+  for span in touching(spans, bits) {
+    for band in span.start..span.end { bands.push(band) }
+  }
+
+  bands
+}
+
+// The bands that they fill. Spans don't touch, so it never takes two to fill one.
 fn covered_by(spans: [Span], bits: Bits) -> List<Span> {
   var bands = List<Span>()
   for span in spans {

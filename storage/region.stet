@@ -10,9 +10,10 @@ import ./footprint { Access, Footprint }
 import ./geometry { Area, Shape, ShapeRange, patch_shape }
 import ./layout { Layout }
 import ./ledger { Ledger, Request, earlier_requests_dont_matter, justify }
-import ./mesh { Mesh }
+import ./mesh { Mesh, bands_of, crossing }
 import ./patch { Patch, patch_is_valid }
 import ./prices { blocks_for, cost_for }
+import ./selection { Stretch, Strip }
 import ./store { Home, Room, Store, changes_add_up }
 import ./tiling {
   PatchMove, Tiling, area_is_read, blocks_in, cell_has_its_tile, cell_is_moved,
@@ -263,6 +264,52 @@ fn Region.move_patches_in(edit self, edit disk: Disk, edit store: Store, area: A
   }
 
   proof touched_patches_have_left(@tiling(), current, area)
+}
+
+// Writes the cells where two strips cross, as one request. `cells` is the whole selection's buffer.
+pub fn Region.write_strips(
+  edit self,
+  edit disk: Disk,
+  edit store: Store,
+  down: Strip,
+  across: Strip,
+  cells: [u8],
+  pitch: Pitch,
+) {
+  mesh = Mesh { rows: down.spans, columns: across.spans }
+  @record_mesh(:write, mesh)
+  @move_patches_of(edit disk, edit store, mesh)
+  (reads, writes) = @footprint.mesh_transfers(@layout.shape, :write, mesh)
+  disk.count(reads, writes)
+
+  // They're copied in the order listed, so a cell is left with the value that's latest.
+  store.catch_up_for(@room, none)
+  for rows in down.stretches {
+    for columns in across.stretches {
+      source = cells[rows.place * pitch.row_size + columns.place * pitch.cell_size..]
+      _ = @layout.write(
+        edit disk,
+        edit store,
+        edit @room,
+        crossing(rows.lines, columns.lines),
+        source,
+        pitch,
+      )
+    }
+  }
+
+  @footprint.mark_mesh(mesh)
+}
+
+// Moves the patches that hold any of a mesh's cells, and looks at each only once.
+fn Region.move_patches_of(edit self, edit disk: Disk, edit store: Store, mesh: Mesh) {
+  shape = @patch_shape() else return
+  columns = bands_of(mesh.columns, shape.column_bits)
+  for row in bands_of(mesh.rows, shape.row_bits) {
+    for column in columns {
+      @move_patch(edit disk, edit store, shape.cells_at(row, column))
+    }
+  }
 }
 
 // If this is false, `adapt` would do nothing.

@@ -48,3 +48,27 @@ fn Grid.record_strips(edit self, edit disk: Disk, down: Strip, across: Strip) {
   disk.count(region.count_blocks(mesh))
   if region.may_adapt() { @adapt(edit disk, at) }
 }
+
+pub fn Grid.write_selection(edit self, edit disk: Disk, selection: Selection, cells: [u8]) {
+  rows = Axis.new(selection.rows, @side_bits)
+  columns = Axis.new(selection.columns, @side_bits)
+  pitch = Pitch { cell_size: @cell_size, row_size: columns.size * @cell_size }
+  for down in rows.strips {
+    for across in columns.strips { @write_strips(edit disk, down, across, cells, pitch) }
+  }
+}
+
+fn Grid.write_strips(
+  edit self,
+  edit disk: Disk,
+  down: Strip,
+  across: Strip,
+  cells: [u8],
+  pitch: Pitch,
+) {
+  key = (down.key, across.key)
+  at = @regions.position(key) else @add_region(key)
+  edit region = @regions.value_at(at)
+  region.write_strips(edit disk, edit @store, down, across, cells, pitch)
+  if region.may_adapt() { @adapt(edit disk, at) }
+}

@@ -149,3 +149,68 @@ test "500 scenarios take one read of each block, where separate calls take ten t
   (reads, writes) = since(apart, before)
   expect reads + writes == 21_466
 }
+
+test "in a write, the value that's latest in the buffer wins" {
+  var fs = FileSystem.new()
+  fs.create("f", height: 4, width: 5, cell_size: 1)
+  fs.write_selection("f", at(lines([2, 0, 2]), lines([3, 1, 3])), [1, 2, 3, 4, 5, 6, 7, 8, 9])
+  expect fs.usage() == Usage { reads: 0, writes: 1, blocks: 1 }
+  expect fs.read("f", Rect { row: 0, column: 0, height: 4, width: 5 })
+    == [0, 5, 0, 6, 0, 0, 0, 0, 0, 0, 0, 8, 0, 9, 0, 0, 0, 0, 0, 0]
+}
+
+test "a write reads a tile only if its runs together don't cover it" {
+  var fs = square(), before = fs.usage()
+  cells = List.filled(64, u8(1))
+  fs.write_selection("f", at([from_to(4, 7), from_to(0, 3)], [from_to(0, 7)]), cells)
+  expect since(fs, before) == (0, 1)
+
+  before = fs.usage()
+  fs.write_selection("f", at([from_to(0, 3), from_to(0, 3)], [from_to(0, 7)]), cells)
+  expect since(fs, before) == (1, 1)
+}
+
+test "the four corners of the largest file take four blocks" {
+  var fs = FileSystem.new()
+  fs.create("f", most, most, cell_size: 8)
+  (corners, cells) =
+    (at(lines([0, most - 1]), lines([0, most - 1])), List.filled_by(32, n => u8(n + 1)))
+  fs.write_selection("f", corners, cells)
+  expect fs.usage() == Usage { reads: 0, writes: 4, blocks: 4 }
+  expect fs.read_selection("f", corners) == cells
+  expect fs.usage() == Usage { reads: 4, writes: 4, blocks: 4 }
+}
+
+test "a write that's refused, or has no cells, changes no cell and no count" {
+  var fs = square()
+  (before, buffer) = (fs.usage(), List.filled(each(0, 2, 6), u8(0)))
+  expect fs.write_selection("g", at([one(64)], [one(0)]), buffer) fails :no_such_file
+  expect fs.write_selection(
+    "f",
+    at([one(0), from_to(60, 64)], [one(0)]),
+    buffer,
+  ) fails :out_of_bounds
+  expect fs.write_selection("f", at(lines([5, 5, 6]), [one(0)]), buffer) fails :wrong_buffer_size
+  expect fs.write_selection("f", at([], [one(0)]), [0]) fails :wrong_buffer_size
+  fs.write_selection("f", at([one(0)], [Run { first: 64, count: 0 }]), [])
+  fs.create("huge", most, most, cell_size: 1)
+  expect fs.write_selection("huge", at([from_to(0, 1 << 48)], [one(0)]), buffer) fails :too_large
+
+  expect fs.usage() == before
+  expect fs.read("f", Rect { row: 0, column: 0, height: 64, width: 64 })
+    == square_rows(List.filled_by(64, row => row))
+}
+
+test "midway through a reshape, a write moves just the patches that hold its cells, and one more" {
+  var fs = square()
+  for _ in 0..5 { _ = read_rows(edit fs, [0, 8, 16, 24]) }
+
+  // A patch is 8 whole rows, and the first has been moved.
+  before = fs.usage()
+  fs.write_selection("f", at(lines([63, 30, 31]), lines([0, 63])), [1, 2, 3, 4, 5, 6])
+  expect List.filled_by(8, patch => fs.tile_at("f", 8 * patch, 0)?.rect.height else 0)
+    == [1, 1, 8, 1, 8, 8, 8, 1]
+  expect since(fs, before) == (3 + 3 * 8, 3 + 3 * 8)
+  expect fs.read_selection("f", at(lines([30, 63, 40]), lines([63, 1])))
+    == [4, square_cell(30, 1), 2, square_cell(63, 1), square_cell(40, 63), square_cell(40, 1)]
+}
