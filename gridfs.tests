@@ -2,6 +2,7 @@
 // transfers, the reshapes, and each tile's shape and block.
 import random
 import ./tests/plain/files as plain
+import ./tests/plain/selection as plain_selections
 
 data Pair { fast: FileSystem, slow: plain.FileSystem, rng: random.Rng }
 
@@ -33,12 +34,17 @@ fn Pair.grow(edit self, name: Str, down: Size, across: Size) {
 // A run of bytes whose length is prime, so that it doesn't line up with rows or tiles.
 const noise = List.filled_by(1021, n => u8((n * n * 31 + n) % 251 + 1))
 
-fn Pair.write(edit self, name: Str, rect: Rect) {
-  size = rect.height * rect.width * @info(name).cell_size
+fn Pair.noise(edit self, size: Size) -> List<u8> {
   var cells = copy noise[@rng.below(noise.size)..]
   while cells.size < size { cells.extend(noise) }
-  @fast.write(name, rect, cells[..size])
-  @slow.write(name, plain_rect(rect), cells[..size])
+  cells.truncate(size)
+  cells
+}
+
+fn Pair.write(edit self, name: Str, rect: Rect) {
+  cells = @noise(rect.height * rect.width * @info(name).cell_size)
+  @fast.write(name, rect, cells)
+  @slow.write(name, plain_rect(rect), cells)
   @check_counts()
 }
 
@@ -110,10 +116,8 @@ fn Pair.follow_habit(edit self, name: Str) {
 
 type SmallBlock = Int where 1 <= it <= 600
 
-test "generated calls on two files get the plain version's answers" (
-  seed: u32,
-  block_size: SmallBlock,
-) {
+// `follow` makes a run of requests to a file.
+fn compare_calls(seed: u32, block_size: SmallBlock, follow: fn(edit Pair, Str)) {
   // With small pages, these small files are stored and read as large ones are.
   page_size =
     [1, 1 + block_size * block_size / 32, 1 + block_size * block_size / 8, huge_page][seed % 4]
@@ -121,7 +125,7 @@ test "generated calls on two files get the plain version's answers" (
   for name in ["a", "b"] { pair.create_any(name, block_size) }
   for _ in 0..16 {
     name = ["a", "b"][pair.rng.below(2)]
-    pair.follow_habit(name)
+    follow(edit pair, name)
     match pair.rng.below(16) {
       0 => {
         pair.fast.remove(name)
@@ -144,6 +148,117 @@ test "generated calls on two files get the plain version's answers" (
     info = pair.info(name)
     pair.read(name, Rect { row: 0, column: 0, height: info.height, width: info.width })
   }
+}
+
+test "generated calls on two files get the plain version's answers" (
+  seed: u32,
+  block_size: SmallBlock,
+) {
+  compare_calls(seed, block_size, (edit pair, name) => pair.follow_habit(name))
+}
+
+fn plain_selection(chosen: Selection) -> plain_selections.Selection {
+  plain_selections.Selection {
+    rows: chosen.rows.map(run => plain_selections.Run { first: run.first, count: run.count }),
+    columns: chosen.columns.map(run => plain_selections.Run { first: run.first, count: run.count }),
+  }
+}
+
+fn Pair.write_selection(edit self, name: Str, chosen: Selection) {
+  count = chosen.rows.sum(run => run.count) * chosen.columns.sum(run => run.count)
+  cells = @noise(count * @info(name).cell_size)
+  @fast.write_selection(name, chosen, cells)
+  @slow.write_selection(name, plain_selection(chosen), cells)
+  @check_counts()
+}
+
+fn Pair.read_selection(edit self, name: Str, chosen: Selection) {
+  expected = @slow.read_selection(name, plain_selection(chosen))
+  if @rng.below(2) == 0 {
+    expect @fast.read_selection(name, chosen) == expected
+  } else {
+    var cells = List.filled(expected.size, u8(0xee))
+    @fast.read_selection_into(name, chosen, edit cells)
+    expect cells == expected
+  }
+
+  @check_counts()
+}
+
+// How rows or columns are chosen. A stretch that's shuffled fills tiles that none of its runs does.
+type Choice = few_lines | short_runs | shuffled_stretch
+
+fn Pair.next_runs(edit self, choice: Choice, size: Size) -> List<Run> {
+  if choice is not :shuffled_stretch {
+    return List.filled_by(1 + @rng.below(4), _ => {
+      count = if choice is :few_lines { 1 } else { @rng.below(min(size, 6) + 1) }
+      Run { first: @rng.below(size - count + 1), count }
+    })
+  }
+
+  var runs = List<Run>(), first = @rng.below(size) / 16 * 16
+  end = min(first + 32, size)
+  while first < end {
+    count = 1 + @rng.below(min(end - first, 12))
+    runs.push(Run { first, count })
+    first += count
+  }
+
+  if @rng.below(2) == 0 { runs.push(runs[0]) }
+  @rng.shuffle(edit runs)
+  runs
+}
+
+fn Pair.follow_choices(edit self, name: Str) {
+  (down, across) = (Choice.all[@rng.below(3)], Choice.all[@rng.below(3)])
+  (info, writes_in_four) = (@info(name), [0, 1, 1, 4][@rng.below(4)])
+  for _ in 0..@rng.below(25) {
+    chosen = Selection {
+      rows: @next_runs(down, info.height),
+      columns: @next_runs(across, info.width),
+    }
+
+    if @rng.below(4) < writes_in_four {
+      @write_selection(name, chosen)
+    } else {
+      @read_selection(name, chosen)
+    }
+  }
+}
+
+test "selections among rectangles get the plain version's answers" (
+  seed: u32,
+  block_size: SmallBlock,
+) {
+  compare_calls(seed, block_size, (edit pair, name) => {
+    if pair.rng.below(3) == 0 { pair.follow_habit(name) } else { pair.follow_choices(name) }
+  })
+}
+
+test "one run by one run does just what the plain version does with that rectangle" (
+  seed: u32,
+  block_size: SmallBlock,
+) {
+  compare_calls(seed, block_size, (edit pair, name) => {
+    habit = Habit.all[pair.rng.below(Habit.all.size)]
+    for step in 0..pair.rng.below(50) {
+      rect = pair.next_rect(name, habit, step)
+      chosen = Selection {
+        rows: [Run { first: rect.row, count: rect.height }],
+        columns: [Run { first: rect.column, count: rect.width }],
+      }
+
+      if pair.rng.below(3) == 0 {
+        cells = pair.noise(rect.height * rect.width * pair.info(name).cell_size)
+        pair.fast.write_selection(name, chosen, cells)
+        pair.slow.write(name, plain_rect(rect), cells)
+      } else {
+        expect pair.fast.read_selection(name, chosen) == pair.slow.read(name, plain_rect(rect))
+      }
+
+      pair.check_counts()
+    }
+  })
 }
 
 test "an actuary's projections get the plain version's answers" {

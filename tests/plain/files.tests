@@ -4,6 +4,7 @@
 import ./disk { Disk }
 import ./geometry { Area }
 import ./grid { Grid }
+import ./selection { Selection, cells_of }
 
 // From 1 byte to 1 MiB.
 pub type BlockSize = disk.BlockSize
@@ -98,6 +99,21 @@ pub fn FileSystem.read_into(edit self, name: Str, rect: Rect, edit cells: [u8]) 
   if rect.area() is some(area) { file.read(edit @disk, area, edit cells) }
 }
 
+pub fn FileSystem.write_selection(edit self, name: Str, selection: Selection, cells: [u8])
+    fails Problem {
+  edit file = @files.get(name) else fail :no_such_file
+  if selection_size(file, selection) != cells.size { fail :wrong_buffer_size }
+  file.write_cells(edit @disk, cells_of(selection, file.cell_size), cells)
+}
+
+pub fn FileSystem.read_selection(edit self, name: Str, selection: Selection) -> List<u8>
+    fails Problem {
+  edit file = @files.get(name) else fail :no_such_file
+  var cells = List.filled(selection_size(file, selection), u8(0))
+  file.read_cells(edit @disk, cells_of(selection, file.cell_size), edit cells)
+  cells
+}
+
 // Completes a file's unfinished reshapes, for a caller that has time to spare. Otherwise, each one
 // advances with the requests that reach its region.
 pub fn FileSystem.finish_reshaping(edit self, name: Str) fails Problem {
@@ -139,6 +155,13 @@ fn buffer_size(file: Grid, rect: Rect) -> Size fails Problem {
   size = cells.checked_mul(file.cell_size) else fail :too_large
   if size > max_list_size { fail :too_large }
   size
+}
+
+// The same for a selection, which the tests keep small.
+fn selection_size(file: Grid, selection: Selection) -> Size fails Problem {
+  if selection.rows.any(run => run.first + run.count > file.height) { fail :out_of_bounds }
+  if selection.columns.any(run => run.first + run.count > file.width) { fail :out_of_bounds }
+  selection.rows.sum(run => run.count) * selection.columns.sum(run => run.count) * file.cell_size
 }
 
 // Returns none if the rectangle has no cells.

@@ -3,6 +3,7 @@ import ./buffer { Pitch }
 import ./disk { Block, Disk }
 import ./geometry { Area, Bits, Shape, ShapeRange, shapes_for }
 import ./region { Region }
+import ./selection { Cell, grouped }
 
 pub type Grid {
   pub readonly height: Size,
@@ -46,6 +47,39 @@ pub fn Grid.write(edit self, edit disk: Disk, area: Area, cells: [u8]) {
     region.write(edit disk, piece.area, cells[piece.offset..], pitch)
     region.adapt(edit disk, pitch.cell_size, allowed)
   })
+}
+
+// Like `read`, for a selection's cells.
+pub fn Grid.read_cells(edit self, edit disk: Disk, cells: [Cell], edit out: [u8]) {
+  cell_size = @cell_size
+  for (key, own) in @by_region(cells) {
+    allowed = @shapes_at(key)
+    edit region = @regions.get(key) else continue
+    region.read_cells(edit disk, own, edit out, cell_size)
+    region.adapt(edit disk, cell_size, allowed)
+  }
+}
+
+pub fn Grid.write_cells(edit self, edit disk: Disk, cells: [Cell], bytes: [u8]) {
+  (cell_size, side_bits) = (@cell_size, @side_bits)
+  for (key, own) in @by_region(cells) {
+    allowed = @shapes_at(key)
+    edit region = @regions.get_or_insert_by(key, () => Region.new(allowed.squarest(side_bits)))
+    region.write_cells(edit disk, own, bytes, cell_size)
+    region.adapt(edit disk, cell_size, allowed)
+  }
+}
+
+// Each region's cells, counted from its corner. Regions come in the order that the buffer has them.
+fn Grid.by_region(self, cells: [Cell]) -> List<((Size, Size), List<Cell>)> {
+  side = 1 << @side_bits
+  var parts = List<((Size, Size), List<Cell>)>()
+  for key, own in grouped(cells, @region_shape()) {
+    moved = own.map(cell => Cell { ..cell, row: cell.row % side, column: cell.column % side })
+    parts.push(((key.0, key.1), moved))
+  }
+
+  parts.sorted_by(((_, own)) => own[0].offset)
 }
 
 pub fn Grid.finish_reshaping(edit self, edit disk: Disk) {

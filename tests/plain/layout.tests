@@ -3,6 +3,7 @@
 import ./buffer { Pitch, copy_cells, scatter_pieces }
 import ./disk { Block, Disk }
 import ./geometry { Area, Shape }
+import ./selection { Cell, cover, grouped }
 
 pub type Layout { pub readonly shape: Shape, blocks: List<Block?>, block_count: Size = 0 }
 
@@ -64,6 +65,39 @@ pub fn Layout.write(edit self, edit disk: Disk, area: Area, cells: [u8], pitch: 
       edit bytes = if keeps_cells { disk.update(block) } else { disk.overwrite(block) }
       source = cells[pitch.offset(area, part)..]
       copy_cells(edit bytes[tile_pitch.offset(tile, part)..], tile_pitch, source, pitch, part)
+    }
+  }
+}
+
+// Reads each tile that has a block and any of these cells, once.
+pub fn Layout.read_cells(self, edit disk: Disk, cells: [Cell], edit out: [u8], cell_size: Size) {
+  for (row, column), own in grouped(cells, @shape) {
+    block = @block_at(row, column) else continue
+    disk.read(block, bytes => {
+      for cell in own {
+        source = bytes.chunk(@shape.cell_number(cell.row, cell.column), cell_size)
+        out[cell.offset..][..cell_size].copy_from(source)
+      }
+    })
+  }
+}
+
+// Writes each tile that has any of these cells once, and the latest in the buffer wins.
+pub fn Layout.write_cells(
+  edit self,
+  edit disk: Disk,
+  cells: [Cell],
+  source: [u8],
+  cell_size: Size,
+) {
+  for (row, column), own in grouped(cells, @shape) {
+    existing = @block_at(row, column)
+    block = existing else @allocate(edit disk, row, column)
+    keeps_cells = existing is not none and not cover(own, @shape)
+    edit bytes = if keeps_cells { disk.update(block) } else { disk.overwrite(block) }
+    for cell in own.sorted_by(cell => cell.offset) {
+      number = @shape.cell_number(cell.row, cell.column)
+      bytes.chunk(number, cell_size).copy_from(source[cell.offset..][..cell_size])
     }
   }
 }

@@ -9,6 +9,7 @@
 // behind, or a long past would keep a region from following a real change of habit.
 import ./footprint { Footprint }
 import ./geometry { Area, Bits, Shape, ShapeRange, tile_shape }
+import ./selection { Cell, cover, grouped }
 
 // Savings expire after this many requests for each of a region's tiles. A reshape costs at most two
 // transfers a tile, so a saving of more than half a transfer a request is always noticed in time.
@@ -40,14 +41,28 @@ pub fn Ledger.new(side_bits: Bits) -> Ledger {
 
 // Records a request. The footprint has to be as the request found it, before a write is marked.
 pub fn Ledger.record(edit self, footprint: Footprint, current: Shape, access: Access, area: Area) {
+  @record_costs(footprint, current, shape => cost(footprint, shape, access, area))
+}
+
+pub fn Ledger.record_cells(
+  edit self,
+  footprint: Footprint,
+  current: Shape,
+  access: Access,
+  cells: [Cell],
+) {
+  @record_costs(footprint, current, shape => cells_cost(footprint, shape, access, cells))
+}
+
+fn Ledger.record_costs(edit self, footprint: Footprint, current: Shape, cost_in: fn(Shape) -> Int) {
   side_bits = current.side_bits()
   if @requests == requests_per_tile << side_bits { @restart(0) }
   @requests += 1
 
-  paid = cost(footprint, current, access, area)
+  paid = cost_in(current)
   for row_bits in 0..=side_bits {
     shape = tile_shape(side_bits, row_bits)
-    saved = paid - cost(footprint, shape, access, area)
+    saved = paid - cost_in(shape)
     @accounts[row_bits].record(saved, footprint.reshape_cost(current, shape))
   }
 }
@@ -82,6 +97,19 @@ fn cost(footprint: Footprint, shape: Shape, access: Access, area: Area) -> Size 
     :read => footprint.read_cost(shape, area)
     :write => footprint.write_cost(shape, area)
   }
+}
+
+fn cells_cost(footprint: Footprint, shape: Shape, access: Access, cells: [Cell]) -> Int {
+  var total = 0
+  for (row, column), own in grouped(cells, shape) {
+    has_block = footprint.has(shape, row, column)
+    total += match access {
+      :read => Int(has_block)
+      :write => 1 + Int(has_block and not cover(own, shape))
+    }
+  }
+
+  total
 }
 
 fn skew(shape: Shape) -> Int { (shape.row_bits - shape.column_bits).abs() }

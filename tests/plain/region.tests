@@ -10,6 +10,7 @@ import ./footprint { Footprint }
 import ./geometry { Area, Shape, ShapeRange, patch_shape }
 import ./layout { Layout }
 import ./ledger { Access, Ledger }
+import ./selection { Cell, grouped }
 
 pub type Region {
   layout: Layout,
@@ -67,6 +68,39 @@ pub fn Region.write(edit self, edit disk: Disk, area: Area, cells: [u8], pitch: 
   @footprint.mark(area)
 }
 
+pub fn Region.read_cells(
+  edit self,
+  edit disk: Disk,
+  cells: [Cell],
+  edit out: [u8],
+  cell_size: Size,
+) {
+  @record_cells(:read, cells)
+  @layout.read_cells(edit disk, cells, edit out, cell_size)
+  if @leaving is some(leaving) {
+    leaving.layout.read_cells(edit disk, cells, edit out, cell_size)
+  }
+}
+
+pub fn Region.write_cells(edit self, edit disk: Disk, cells: [Cell], bytes: [u8], cell_size: Size) {
+  @record_cells(:write, cells)
+  if @patch_shape() is some(shape) {
+    for (row, column) in grouped(cells, shape).keys().sorted() {
+      @move_patch(edit disk, shape.cells_at(row, column), cell_size)
+    }
+  }
+
+  @layout.write_cells(edit disk, cells, bytes, cell_size)
+  for cell in cells {
+    @footprint.mark(Area {
+      top: cell.row,
+      left: cell.column,
+      bottom: cell.row + 1,
+      right: cell.column + 1,
+    })
+  }
+}
+
 // Begins a reshape if the ledger justifies one, and takes the next step of one that's under way.
 pub fn Region.adapt(edit self, edit disk: Disk, cell_size: Size, allowed: ShapeRange) {
   if not @is_reshaping() {
@@ -89,6 +123,12 @@ pub fn Region.release(take self, edit disk: Disk) {
 // A request that comes midway isn't recorded, since its cost is that of neither shape.
 fn Region.record(edit self, access: Access, area: Area) {
   if not @is_reshaping() { @ledger.record(@footprint, @layout.shape, access, area) }
+}
+
+fn Region.record_cells(edit self, access: Access, cells: [Cell]) {
+  if not @is_reshaping() {
+    @ledger.record_cells(@footprint, @layout.shape, access, cells)
+  }
 }
 
 fn Region.begin_reshape(edit self, shape: Shape) {
