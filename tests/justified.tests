@@ -1,7 +1,7 @@
 // Audits every transfer and every reshape from outside. The auditor works out costs cell by cell,
 // from its own list of what was written, and compares them with what the disk counted. All that it
 // asks the package is how high each written cell's tile is.
-import gridfs { FileSystem, Rect, Reshaping }
+import gridfs { FileSystem, Rect, Reshaping, Run, Selection }
 import random
 
 type Cell = (Int, Int)
@@ -135,6 +135,27 @@ fn Auditor.request(edit self, edit fs: FileSystem, rect: Rect, is_write: Bool) {
     _ = fs.read("f", rect)
   }
 
+  @account_for(fs, cells, is_write)
+}
+
+fn lines_of(runs: [Run]) -> List<Int> {
+  runs.flat_map(run => List.filled_by(run.count, n => run.first + n))
+}
+
+fn Auditor.select(edit self, edit fs: FileSystem, chosen: Selection, is_write: Bool) {
+  columns = lines_of(chosen.columns)
+  cells = lines_of(chosen.rows).flat_map(row => columns.map(column => (row, column)))
+  if is_write {
+    fs.write_selection("f", chosen, List.filled(cells.size * @cell_size, u8(1)))
+  } else {
+    _ = fs.read_selection("f", chosen)
+  }
+
+  @account_for(fs, Set.of(cells).keys(), is_write)
+}
+
+// Checks a call that has just been made, given each of its cells once.
+fn Auditor.account_for(edit self, fs: FileSystem, cells: [Cell], is_write: Bool) {
   for key, part in cells.group_by(cell => (cell.0 / @side, cell.1 / @side)) {
     if is_write and not @regions.has(key) {
       @regions[key] = RegionAudit { side: @side, tile_height: height_at(fs, part[0]) }
@@ -167,6 +188,13 @@ fn random_span(edit rng: random.Rng, longest: Int, within: Int) -> (Int, Int) {
   (rng.below(within - length + 1), length)
 }
 
+fn random_runs(edit rng: random.Rng, longest: Int, within: Int) -> List<Run> {
+  List.filled_by(1 + rng.below(3), _ => {
+    (first, count) = random_span(edit rng, longest, within)
+    Run { first, count }
+  })
+}
+
 // Each has a block size, a cell size, the cells in a tile, a height and width, and whether it
 // grows.
 table Sample    | block_size: Int | cell_size: Int | side: Int | size: (Int, Int) | grows: Bool {
@@ -177,13 +205,20 @@ table Sample    | block_size: Int | cell_size: Int | side: Int | size: (Int, Int
 }
 
 // Returns how many reshapes there were.
-fn audit(sample: Sample, seed: u32) -> Int {
+fn audit(sample: Sample, seed: u32, has_selections: Bool) -> Int {
   var rng = random.new(seed), fs = FileSystem.new(sample.block_size), size = sample.size
   var auditor = Auditor { side: sample.side, cell_size: sample.cell_size }
   fs.create("f", size.0, size.1, sample.cell_size)
   for _ in 0..8 {
     (tallest, widest) = [(1, size.1), (size.0, 1), (2, size.1), (size.0, 2), size][rng.below(5)]
     for _ in 0..rng.below(60) {
+      if has_selections and rng.below(4) > 0 {
+        rows = random_runs(edit rng, tallest, size.0)
+        chosen = Selection { rows, columns: random_runs(edit rng, widest, size.1) }
+        auditor.select(edit fs, chosen, is_write: rng.below(4) == 0)
+        continue
+      }
+
       (row, height) = random_span(edit rng, tallest, size.0)
       (column, width) = random_span(edit rng, widest, size.1)
       auditor.request(edit fs, Rect { row, column, height, width }, is_write: rng.below(4) == 0)
@@ -206,10 +241,10 @@ fn audit(sample: Sample, seed: u32) -> Int {
 test "every transfer is counted, and every reshape costs less than its requests would have saved" (
   seed: u32,
 ) {
-  _ = audit(each(Sample.all), seed)
+  _ = audit(each(Sample.all), seed, has_selections: each(false, true))
 }
 
 test "the audit sees plenty of reshapes" {
-  sample = each(Sample.all)
-  expect [1, 2, 3, 4].sum(seed => audit(sample, u32(seed))) >= 10
+  (sample, has_selections) = (each(Sample.all), each(false, true))
+  expect [1, 2, 3, 4].sum(seed => audit(sample, u32(seed), has_selections)) >= 10
 }
