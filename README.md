@@ -1,13 +1,13 @@
 # gridfs
 
-A Stet package for files that are grids of fixed-size cells. You read and write rectangles. The cells
-are stored in tiles on a simulated disk, and the tiles change shape to suit whether you read across
-or down. The disk is in memory, and counts its transfers.
+A Stet package for files that are grids of fixed-size cells. You read and write rectangles, or
+chosen rows and columns. The cells are stored in tiles on a simulated disk, and the tiles change
+shape to suit whether you read across or down. The disk is in memory, and counts its transfers.
 
 Add it to a program with `stet add PATH/TO/gridfs local/gridfs`, and then:
 
 ```stet
-import local/gridfs { FileSystem, Rect }
+import local/gridfs { FileSystem, Rect, Run, Selection }
 
 fn main() {
   var fs = FileSystem.new(block_size: 4096)
@@ -18,6 +18,11 @@ fn main() {
   fs.write("claims", Rect { row: 2, column: 0, height: 1, width: 3 }, [30, 31, 32])
   year = fs.read("claims", Rect { row: 0, column: 1, height: 3, width: 1 })
   Console.print("{year.map(cell => Int(cell))}")  // [11, 0, 31]
+
+  // Read row 2 and then row 0, at columns 1 and 2, in one call.
+  rows = [Run { first: 2, count: 1 }, Run { first: 0, count: 1 }]
+  chosen = fs.read_selection("claims", Selection { rows, columns: [Run { first: 1, count: 2 }] })
+  Console.print("{chosen.map(cell => Int(cell))}")  // [31, 32, 11, 12]
 }
 ```
 
@@ -28,6 +33,9 @@ fn main() {
 | `write(name, rect, cells)` | Writes a rectangle. |
 | `read(name, rect)` | Returns a rectangle, which has to fit in memory. |
 | `read_into(name, rect, edit cells)` | The same, into your buffer. |
+| `write_selection(name, selection, cells)` | Writes chosen rows at chosen columns. |
+| `read_selection(name, selection)` | Returns them, and they have to fit in memory. |
+| `read_selection_into(name, selection, edit cells)` | The same, into your buffer. |
 | `grow(name, height, width)` | Makes a grid larger, with no transfers. |
 | `remove(name)` | Removes a file, and frees its blocks. |
 | `finish_reshaping(name)` | Completes the reshapes that are under way. It's never required. |
@@ -35,6 +43,12 @@ fn main() {
 | `usage()`, `reshaping(name)`, `tile_at(name, row, column)` | Show the transfers so far, a file's reshapes, and where a cell is stored. |
 
 A call that's refused fails with a `Problem`, such as `:out_of_bounds`.
+
+A **selection** is a list of runs of rows and a list of runs of columns, and chooses every listed
+row at every listed column. Its bytes go row by row, with rows and columns in the order listed. Runs
+may come in any order, and may touch, overlap or repeat. A read returns a repeated cell each time,
+and in a write the value that's latest in the buffer wins. Apart from reshaping, the call reads a
+block at most once and writes it at most once, and leaves alone the tiles between its cells.
 
 ## The demo
 demo/main.stet is an actuary's projection. Build it with `stet build demo/main.stet -o tmp/demo`, and
@@ -51,6 +65,8 @@ run `tmp/demo`:
       99      56306            4  512 x 1
     Reading every year took 3344 transfers, with the reshaping.
     A flat file would take 40000.
+    The worst 102 scenarios end with 1000 to 1340.
+    Fetching them in one call took 100 transfers.
 
 ## How it works
 With blocks of 4,096 bytes and cells of 8:
@@ -64,6 +80,8 @@ With blocks of 4,096 bytes and cells of 8:
 - It then moves a **patch** with each request, which is the smallest rectangle of whole tiles in both
   shapes. A write also moves the patches that it reaches. Between the two extreme shapes, a patch is
   the whole region (storage/region.stet).
+- A selection is one request to each region that holds a chosen cell, and is priced by the tiles
+  that its cells reach and fill together (storage/selecting.stet, storage/mesh.stet).
 
 A tile's cell count is a power of two, so some sizes leave part of each block unused: a quarter for
 cells of 12 bytes, and always less than half. Adapting has a price too, which grows with the cells

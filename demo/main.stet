@@ -1,5 +1,6 @@
 // An actuary writes a projection one scenario at a time, and reads it back one year at a time.
-import gridfs { FileSystem, Rect }
+// They then fetch the worst scenarios, all in one call.
+import gridfs { FileSystem, Rect, Run, Selection }
 
 const scenarios = 2048
 const years = 100
@@ -14,10 +15,27 @@ fn project(scenario: Int) -> List<u8> {
   cells
 }
 
+fn funds(cells: [u8]) -> List<F64> { cells.load_le64s(bits => F64.from_bits(bits)) }
+
 fn mean(cells: [u8]) -> F64 {
-  values = cells.load_le64s(bits => F64.from_bits(bits))
+  values = funds(cells)
   values.sum() / F64(values.size)
 }
+
+// Ranks the scenarios by their last year, and fetches every year of the lowest 5%, worst first.
+fn fetch_worst(edit fs: FileSystem) {
+  last = funds(fs.read("fund", Rect { row: 0, column: years - 1, height: scenarios, width: 1 }))
+  ranked = List.filled_by(scenarios, row => row).sorted_by(row => last[row])
+  rows = ranked[..scenarios / 20].map(row => Run { first: row, count: 1 })
+
+  before = transfers(fs)
+  cells = fs.read_selection("fund", Selection { rows, columns: [Run { first: 0, count: years }] })
+  ends = funds(cells).chunks(years).map(scenario => scenario[years - 1].to_fixed(0))
+  Console.print("The worst {rows.size} scenarios end with {ends[0]} to {ends[ends.size - 1]}.")
+  Console.print("Fetching them in one call took {transfers(fs) - before} transfers.")
+}
+
+fn transfers(fs: FileSystem) -> Int { fs.usage().reads + fs.usage().writes }
 
 fn main() {
   var fs = FileSystem.new(block_size)
@@ -43,7 +61,8 @@ fn main() {
 
   // In a flat file, each block has some of every year, so each year reads the whole file.
   flat = years * (scenarios * years * cell_size).ceil_div(block_size)
-  total = fs.usage().reads + fs.usage().writes - written.reads - written.writes
+  total = transfers(fs) - written.reads - written.writes
   Console.print("Reading every year took {total} transfers, with the reshaping.")
   Console.print("A flat file would take {flat}.")
+  fetch_worst(edit fs)
 }

@@ -16,5 +16,7 @@ test "the demo prints what README.md shows" {
     "  99      56306            4  512 x 1",
     "Reading every year took 3344 transfers, with the reshaping.",
     "A flat file would take 40000.",
+    "The worst 102 scenarios end with 1000 to 1340.",
+    "Fetching them in one call took 100 transfers.",
   ]
 }
