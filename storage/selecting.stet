@@ -24,17 +24,16 @@ fn Grid.copy_selection(self, rows: Axis, columns: Axis, edit out: [u8]) {
 }
 
 simd fn Grid.copy_strips(self, down: Strip, across: Strip, edit out: [u8], pitch: Pitch) {
+  found = @regions.get((down.key, across.key))
   for rows in down.stretches {
     for columns in across.stretches {
-      offset = rows.place * pitch.row_size + columns.place * pitch.cell_size
-      piece = Piece {
-        key: (rows.key, columns.key),
-        area: crossing(rows.lines, columns.lines),
-        offset,
-        next: (0, 0),
+      area = crossing(rows.lines, columns.lines)
+      start = rows.place * pitch.row_size + columns.place * pitch.cell_size
+      if found is some(region) {
+        _ = region.read(@store, area, edit out[start..], pitch, :anything)
+      } else {
+        clear_cells(edit out[start..], pitch, area)
       }
-
-      _ = @copy_piece(piece, edit out[offset..], pitch, :anything)
     }
   }
 }
