@@ -5,9 +5,10 @@
 // arithmetic, which is done for eight shapes at a time. Only a region with gaps needs bitmaps.
 import ./bitmaps { Bitmaps, other_shape_is_kept }
 import ./geometry { Area, Bits, Shape, divide_up, tile_shape }
-import ./mesh { Mesh, crossing }
+import ./mesh { Mesh, areas_of, crossing, listed_tiles_add_up, times_listed }
 import ./prices {
-  blocks_for, cost_for, is_written, part_with_same_count_is_all, rectangle_has_its_tiles, shape_at,
+  blocks_for, cost_for, is_filled, is_reached, is_written, joint_cost, joint_reads, joint_writes,
+  part_with_same_count_is_all, joint_write_skips_filled_tiles, rectangle_has_its_tiles, shape_at,
   write_skips_filled_tiles,
 }
 
@@ -128,8 +129,18 @@ pub inline fn Footprint.costs(self, access: Access, area: Area) -> PerShape {
 
 // The same, for one request that takes all of a mesh's cells.
 pub fn Footprint.mesh_costs(self, access: Access, mesh: Mesh) -> PerShape {
+  proved require @is_valid(), mesh.fits(1 << @side_bits)
+  claim every n in 0..=@side_bits {
+    result[n] == joint_cost(@written, shape_at(@side_bits, n), access, mesh.areas())
+  }
+
   var costs: PerShape = [0; most_shapes]
   for row_bits in 0..@side_bits + 1 {
+    invariant every n in 0..row_bits {
+      costs[n] == joint_cost(@written, shape_at(@side_bits, n), access, mesh.areas())
+    }
+
+    proof unfold joint_cost(@written, shape_at(@side_bits, row_bits), access, mesh.areas())
     (reads, writes) = @mesh_transfers(tile_shape(@side_bits, row_bits), access, mesh)
     costs[row_bits] = reads + writes
   }
@@ -140,19 +151,44 @@ pub fn Footprint.mesh_costs(self, access: Access, mesh: Mesh) -> PerShape {
 
 // That request's block reads and writes in one shape.
 pub fn Footprint.mesh_transfers(self, shape: Shape, access: Access, mesh: Mesh) -> (Size, Size) {
+  proved require @is_valid_for(shape), mesh.fits(shape.side())
+  claim result.0 == joint_reads(@written, shape, access, mesh.areas())
+  claim result.1 == joint_writes(shape, access, mesh.areas())
+
   reached = mesh.reached_tiles(shape)
   stored = @blocks_among(shape, reached)
   if access is :read { return (stored, 0) }
   replaced = @blocks_among(shape, mesh.filled_tiles(shape))
+  proof listed_tiles_are_counted(reached, shape)
+  proof joint_write_skips_filled_tiles(@written, shape, mesh.areas())
   (stored - replaced, reached.sum(tiles => tiles.height() * tiles.width()))
 }
 
 // How many tiles would have blocks, in these areas of tiles.
 fn Footprint.blocks_among(self, shape: Shape, areas: [Area]) -> Size {
-  if @bitmaps is some(bitmaps) { return areas.sum(tiles => bitmaps.count_among(shape, tiles)) }
+  proved require @is_valid_for(shape), are_tiles_of(areas, shape)
+  claim result == shape.tiles()
+    .count(tile => times_listed(areas, shape, tile) == 1 and is_written(@written, shape, tile))
+
   stored =
     Cut { row_bits: i32(shape.row_bits), column_bits: i32(shape.column_bits) }.touching(@bounds)
-  areas.sum(tiles => Bounds.of(tiles).shared_with(stored))
+  var count = 0
+  for _n, tiles in areas {
+    invariant count == areas[.._n].sum(
+      area => shape.tiles()
+        .count(tile => shape.is_in(area, tile) and is_written(@written, shape, tile))
+    )
+
+    proof blocks_are_counted(self, shape, tiles)
+    count += if @bitmaps is some(bitmaps) {
+      bitmaps.count_among(shape, tiles)
+    } else {
+      Bounds.of(tiles).shared_with(stored)
+    }
+  }
+
+  proof listed_tiles_add_up(areas, shape, tile => is_written(@written, shape, tile))
+  count
 }
 
 // Notes that these cells have been written.
@@ -188,8 +224,20 @@ pub inline fn Footprint.mark(edit self, area: Area) {
 }
 
 pub fn Footprint.mark_mesh(edit self, mesh: Mesh) {
-  for rows in mesh.rows {
-    for columns in mesh.columns { @mark(crossing(rows, columns)) }
+  proved require @is_valid(), mesh.fits(1 << @side_bits)
+  claim @is_valid() and @side_bits == old @side_bits and @written == old @written + mesh.areas()
+
+  for _i, rows in mesh.rows {
+    invariant @is_valid() and @side_bits == old @side_bits
+    invariant @written == old @written + areas_of(mesh.rows[.._i], mesh.columns)
+
+    spec above = @written
+    for _j, columns in mesh.columns {
+      invariant @is_valid() and @side_bits == old @side_bits
+      invariant @written == above + mesh.columns[.._j].map(span => crossing(rows, span))
+
+      @mark(crossing(rows, columns))
+    }
   }
 }
 

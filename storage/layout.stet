@@ -7,9 +7,9 @@ import ./disk { Disk }
 import ./exchange { Pair, are_in_order, has_slot, one_more_pair, slot_for }
 import ./footprint { Footprint }
 import ./geometry { Area, CellSize, Line, Shape, TileSize }
-import ./mesh { Mesh }
+import ./mesh { Mesh, listed_tiles_add_up }
 import ./patch { Patch, nth_tile_is_in_patch, patch_is_whole_tiles, reached_tile_is_in_patch }
-import ./prices { is_written, writes_for }
+import ./prices { is_reached, is_written, writes_for }
 import ./store {
   Home, Room, Slot, Store, View, changes_add_up, doing_nothing_keeps_others, only_that_slot_changes,
   ready_byte_is_there,
@@ -64,13 +64,37 @@ pub fn Layout.has_tiles_in(self, area: Area) -> Bool {
 
 // How many of the tiles that hold a mesh's cells have blocks.
 pub fn Layout.count_blocks(self, mesh: Mesh) -> Size {
-  mesh.reached_tiles(@shape).sum(tiles => @count_among(tiles))
+  proved require mesh.fits(@shape.side())
+  claim result == @blocks_reached(mesh.areas())
+
+  reached = mesh.reached_tiles(@shape)
+  var count = 0
+  for _n, tiles in reached {
+    invariant count == reached[.._n].sum(
+      area => @shape.tiles().count(tile => @shape.is_in(area, tile) and @has(tile))
+    )
+
+    count += @count_among(tiles)
+  }
+
+  proof listed_tiles_add_up(reached, @shape, tile => @has(tile))
+  count
 }
 
 fn Layout.count_among(self, tiles: Area) -> Size {
+  proved require @shape.has_tiles(tiles)
+  claim result == @shape.tiles().count(tile => @shape.is_in(tiles, tile) and @has(tile))
+
   var count = 0
   for row in tiles.top..tiles.bottom {
-    for column in tiles.left..tiles.right { count += Int(@slot_at(row, column) is not none) }
+    invariant count == @count_before(tiles, row, tiles.left)
+
+    for column in tiles.left..tiles.right {
+      invariant count == @count_before(tiles, row, column)
+
+      proof one_more_is_counted(self, tiles, row, column)
+      count += Int(@slot_at(row, column) is not none)
+    }
   }
 
   count

@@ -409,3 +409,41 @@ proof fn gaps_are_filled(footprint: Footprint, with_gaps: Footprint) {
     }
   }
 }
+
+// The bitmaps or the bounds count the written tiles in an area of tiles.
+proof fn blocks_are_counted(footprint: Footprint, shape: Shape, tiles: Area) {
+  spec (written, stored) = (footprint.written, cut_of(shape).touching(footprint.bounds))
+
+  require footprint.is_valid_for(shape), shape.has_tiles(tiles)
+
+  claim shape.tiles().count(tile => shape.is_in(tiles, tile) and is_written(written, shape, tile))
+    == if footprint.bitmaps is some(bitmaps) {
+      bits_among(bitmaps, shape, tiles)
+    } else {
+      Bounds.of(tiles).shared_with(stored)
+    }
+
+  shape_is_tracked(footprint, shape)
+  if footprint.bitmaps is none {
+    cut_finds_tiles(shape, footprint.bounds)
+    shared_tiles_are_counted(
+      shape,
+      Bounds.of(tiles),
+      stored,
+      tile => shape.is_in(tiles, tile) and is_written(written, shape, tile),
+    )
+  }
+}
+
+proof fn listed_tiles_are_counted(areas: [Area], shape: Shape) {
+  require are_tiles_of(areas, shape)
+  claim areas.sum(tiles => tiles.height() * tiles.width())
+    == shape.tiles().count(tile => times_listed(areas, shape, tile) == 1)
+
+  listed_tiles_add_up(areas, shape, _ => true)
+  prove every tiles in areas {
+    tiles.height() * tiles.width() == shape.tiles().count(tile => shape.is_in(tiles, tile))
+  } by {
+    rectangle_has_its_tiles(shape, tiles.top, tiles.left, tiles.bottom, tiles.right)
+  }
+}

@@ -180,3 +180,34 @@ pub proof fn tiles_are_counted(layout: Layout) {
     every tile: Int { not layout.has(tile) }
   }
 }
+
+// How many of an area's tiles have slots, before the one at this row and column of tiles.
+spec fn Layout.count_before(self, tiles: Area, row: Int, column: Int) -> Int {
+  @shape.tiles().count(
+    tile => @has(tile)
+      and (@shape.is_among(tile, tiles.top, tiles.left, row, tiles.right)
+        or @shape.is_among(tile, row, tiles.left, row + 1, column))
+  )
+}
+
+proof fn one_more_is_counted(layout: Layout, tiles: Area, row: Int, column: Int) {
+  spec (shape, own) = (layout.shape, layout.shape.tile_at(row, column))
+
+  require shape.has_tiles(tiles), tiles.has(row, column)
+
+  claim own == shape.tile_number(row, column)
+  claim layout.count_before(tiles, row, column + 1)
+    == layout.count_before(tiles, row, column) + Int(layout.has(own))
+
+  geometry.tile_has_its_number(shape, row, column)
+  count_differs_at(
+    shape.tiles(),
+    own,
+    tile => layout.has(tile)
+      and (shape.is_among(tile, tiles.top, tiles.left, row, tiles.right)
+        or shape.is_among(tile, row, tiles.left, row + 1, column)),
+    tile => layout.has(tile)
+      and (shape.is_among(tile, tiles.top, tiles.left, row, tiles.right)
+        or shape.is_among(tile, row, tiles.left, row + 1, column + 1)),
+  )
+}

@@ -102,3 +102,18 @@ pub proof fn one_area_has_its_price(written: [Area], shape: Shape, access: Acces
   prove joint_reads(written, shape, access, [area]) == reads_for(written, shape, access, area)
   prove joint_writes(shape, access, [area]) == writes_for(shape, access, area)
 }
+
+pub proof fn joint_write_skips_filled_tiles(written: [Area], shape: Shape, areas: [Area]) {
+  claim joint_reads(written, shape, :write, areas) + shape.tiles()
+      .count(tile => is_filled(areas, shape, tile) and is_written(written, shape, tile))
+    == joint_reads(written, shape, :read, areas)
+
+  prove every tile in 0..shape.side() {
+    is_reached(areas, shape, tile) or not is_filled(areas, shape, tile)
+  } by {
+    unfold is_filled(areas, shape, tile)
+    prove if is_filled(areas, shape, tile) {
+      any area in areas { area.has(shape.top_of(tile), shape.left_of(tile)) }
+    }
+  }
+}

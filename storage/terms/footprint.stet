@@ -90,3 +90,9 @@ spec fn cost_by_bits(bitmaps: Bitmaps, shape: Shape, access: Access, area: Area)
   bits_among(bitmaps, shape, touched)
     + if access is :write { touched.height() * touched.width() - replaced } else { 0 }
 }
+
+// Whether some areas of tiles are inside the region, and don't overlap.
+spec fn are_tiles_of(areas: [Area], shape: Shape) -> Bool {
+  (every tiles in areas { shape.has_tiles(tiles) })
+    and every tile in 0..shape.side() { times_listed(areas, shape, tile) <= 1 }
+}

@@ -10,6 +10,11 @@ pub spec fn Layout.uses_for(self, tile: Int, slot: Int) -> Bool {
 
 pub spec fn Layout.count_tiles(self) -> Int { @slots.count(slot => slot is not none) }
 
+// The tiles that have slots, and that any of these areas reaches.
+pub spec fn Layout.blocks_reached(self, areas: [Area]) -> Int {
+  @shape.tiles().count(tile => is_reached(areas, @shape, tile) and @has(tile))
+}
+
 pub spec fn Layout.has_shape_of(self, other: Layout) -> Bool {
   @shape == other.shape and @slots.size == other.slots.size
 }

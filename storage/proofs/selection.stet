@@ -1,0 +1,117 @@
+// Why an axis's strips have just the lines that its runs list.
+part of selection
+
+pub proof fn lines_are_counted(runs: [Run]) {
+  claim lines_of(runs).size == runs.sum(run => run.count)
+  claim (lines_of(runs).size == 0) == every run in runs { run.count == 0 }
+}
+
+pub proof fn lines_are_inside(runs: [Run], end: Int) {
+  require every run in runs { run.first + run.count <= end }
+  claim every line in lines_of(runs) { 0 <= line < end }
+}
+
+proof fn first_runs_list_first_lines(runs: [Run], count: Int) {
+  require 0 <= count <= runs.size
+  decreases runs.size
+  claim lines_of(runs[..count]).is_prefix_of(lines_of(runs))
+
+  if count < runs.size { first_runs_list_first_lines(runs[..runs.size - 1], count) }
+}
+
+// Whether a run's lines are listed from this place on.
+spec fn Run.is_at(self, lines: [Int], place: Int) -> Bool {
+  0 <= place
+    and place + @count <= lines.size
+    and every at in place..place + @count { lines[at] == @first + at - place }
+}
+
+proof fn run_is_listed(runs: [Run], n: Int) {
+  spec place = lines_of(runs[..n]).size
+
+  require 0 <= n < runs.size
+
+  claim runs[n].is_at(lines_of(runs), place)
+    and lines_of(runs[..n + 1]).size == place + runs[n].count
+
+  first_runs_list_first_lines(runs, n + 1)
+}
+
+pub proof fn stretch_has_its_line(stretch: Stretch, lines: [Int], side: Int, place: Int) {
+  require stretch.shows(lines, side), stretch.has_place(place)
+  claim 0 <= place < lines.size and lines[place] >= 0 and lines[place] / side == stretch.key
+  claim lines[place] % side == stretch.lines.start + place - stretch.place
+
+  index_splits(stretch.key, stretch.lines.start + place - stretch.place, side)
+}
+
+proof fn some_stretches_stay_in_order(stretches: [Stretch], key: Int) {
+  require are_in_order(stretches)
+  claim are_in_order(stretches.filter(stretch => stretch.key == key))
+}
+
+proof fn strip_shows_its_lines(strip: Strip, stretches: [Stretch], lines: [Int], side: Int) {
+  require side > 0, are_cut_from(stretches, lines, side, lines.size), strip.has_its_spans()
+  require strip.stretches == stretches.filter(stretch => stretch.key == strip.key),
+    strip.stretches.size > 0
+  claim strip.shows(lines, side)
+
+  some_stretches_stay_in_order(stretches, strip.key)
+  prove every stretch in strip.stretches {
+    stretch.key == strip.key and stretch.shows(lines, side) and stretch.lines.end <= side
+  }
+
+  prove every span in strip.spans { span.end <= side } by {
+    prove has_line(strip.spans, span.end - 1)
+  }
+
+  prove strip.is_valid(side)
+  prove every place in 0..lines.size {
+    lines[place] / side != strip.key or has_place(strip.stretches, place)
+  } by {
+    if stretches.first_where(stretch => stretch.has_place(place)) is some(stretch) {
+      stretch_has_its_line(stretch, lines, side, place)
+    }
+  }
+}
+
+spec fn Strip.has_its_spans(self) -> Bool {
+  are_apart(@spans) and every line: Int {
+    has_line(@spans, line) == any stretch in @stretches { stretch.lines.has(line) }
+  }
+}
+
+pub proof fn latest_place_is_in_a_stretch(stretches: [Stretch], line: Int) {
+  decreases stretches.size
+  claim if stretches.find_last_where(stretch => stretch.lines.has(line)) is some(n) {
+    latest_place(stretches, line) == stretches[n].place + line - stretches[n].lines.start
+  } else {
+    latest_place(stretches, line) is none
+  }
+
+  if stretches.size > 0 {
+    latest_place_is_in_a_stretch(stretches[..stretches.size - 1], line)
+  }
+}
+
+// Stretches are in the order listed, so the last one to have a line has its last place.
+pub proof fn strip_has_the_last_place(strip: Strip, lines: [Int], side: Int, line: Int) {
+  spec own = strip.stretches
+
+  require strip.shows(lines, side), side > 0, line >= 0, line / side == strip.key
+
+  claim latest_place(own, line % side) == last_place(lines, line)
+
+  unfold strip.shows(lines, side)
+  latest_place_is_in_a_stretch(own, line % side)
+  if own.find_last_where(stretch => stretch.lines.has(line % side)) is some(n) {
+    stretch_has_its_line(own[n], lines, side, own[n].place + line % side - own[n].lines.start)
+    prove lines[own[n].place + line % side - own[n].lines.start] == line
+  }
+
+  if last_place(lines, line) is some(place)
+      and own.find_where(stretch => stretch.has_place(place)) is some(k) {
+    stretch_has_its_line(own[k], lines, side, place)
+    prove own[k].lines.has(line % side)
+  }
+}
