@@ -4,10 +4,10 @@ import ./buffer { Contents, Pitch, clear_cells }
 import ./disk { Block, Disk }
 import ./footprint { Access }
 import ./geometry { Area, Bits, CellSize, Shape, ShapeRange, shapes_for }
-import ./mesh { Mesh, crossing }
+import ./mesh { crossing }
 import ./prices { cost_for }
 import ./region { Region, Setting, Standing, doing_nothing_follows, request_is_served }
-import ./selection { Axis, Selection, Stretch, Strip }
+import ./selection { Axis, Selection, Strip, mesh_of }
 import ./store { PageSize, Store, doing_nothing_keeps_all }
 import ./tiling { kept_tiling_has_same_cells, unwritten_cell_is_zeros }
 

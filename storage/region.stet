@@ -7,24 +7,26 @@
 import ./buffer { Contents, Pitch, clear_cells }
 import ./disk { Block, Disk }
 import ./footprint { Access, Footprint }
-import ./geometry { Area, Shape, ShapeRange, patch_shape }
+import ./geometry { Area, Line, Shape, ShapeRange, patch_shape }
 import ./layout { Layout }
 import ./ledger { Ledger, Request, earlier_requests_dont_matter, justify }
-import ./mesh { Mesh, bands_of, crossing }
+import ./mesh { Mesh, Span, areas_have_the_cells, bands_of, crossing, has_line, meet }
 import ./patch { Patch, patch_is_valid }
-import ./prices { blocks_for, cost_for }
-import ./selection { Stretch, Strip }
-import ./store { Home, Room, Store, changes_add_up }
+import ./prices { blocks_for, cost_for, joint_cost }
+import ./selection { Strip, chosen_line_has_a_place, latest_place, mesh_of, strips_make_a_mesh }
+import ./store {
+  Home, Room, Store, View, all_includes_others, changes_add_up, doing_nothing_keeps_others,
+}
 import ./tiling {
-  PatchMove, Tiling, area_is_read, blocks_in, cell_has_its_tile, cell_is_moved,
+  PatchMove, Tiling, area_is_read, areas_dont_matter, blocks_in, cell_has_its_tile, cell_is_moved,
   column_is_in_one_tile, kept_tiling_has_same_cells, like_view_has_same_cells, new_tiling_is_zeros,
-  patch_can_move, reshape_begins, reshape_ends, settled_tiling_has_written_tiles,
-  step_has_its_pairs, step_keeps_cells, step_keeps_it_valid, valid_tiling_has_its_layouts,
-  write_can_start, write_changes_its_cells, write_keeps_it_valid,
+  part_of_mesh_is_clear, patch_can_move, reshape_begins, reshape_ends,
+  settled_tiling_has_written_tiles, step_has_its_pairs, step_keeps_cells, step_keeps_it_valid,
+  valid_tiling_has_its_layouts, write_can_start, write_changes_its_cells, write_keeps_it_valid,
 }
 
 part terms/region
-part proofs/region
+part proofs/region, proofs/crossing
 
 pub type Region {
   room: Room,
@@ -161,6 +163,10 @@ pub inline fn Region.append_column(
 
 // How many blocks hold any of a mesh's cells.
 pub fn Region.count_blocks(self, mesh: Mesh) -> Size {
+  proved require @tiling().is_valid(), mesh.fits(@shape().side())
+  claim result == @joint_cost(:read, mesh.areas())
+
+  proof valid_tiling_has_its_layouts(@tiling())
   var blocks = @layout.count_blocks(mesh)
   if @leaving is some(leaving) { blocks += leaving.layout.count_blocks(mesh) }
   blocks
@@ -276,40 +282,138 @@ pub fn Region.write_strips(
   cells: [u8],
   pitch: Pitch,
 ) {
-  mesh = Mesh { rows: down.spans, columns: across.spans }
+  spec before = Setting { region: old self, disk: old disk, store: old store }
+  spec chosen = Crossing { down, across, cells, pitch }
+  spec areas = mesh_of(down, across).areas()
+  proved require @is_in(store), chosen.fits(@shape().side(), store.cell_size)
+  claim Setting { region: self, disk, store }.has_taken(
+    before,
+    :write,
+    areas,
+    (old self).joint_cost(:write, areas),
+  )
+  claim chosen.is_written(
+    @tiling(),
+    store.view(@home()),
+    (old self).tiling(),
+    (old store).view((old self).home()),
+  )
+
+  mesh = mesh_of(down, across)
+  proof strips_make_a_mesh(down, across, @shape().side())
   @record_mesh(:write, mesh)
+  spec recorded = Setting { region: self, disk, store }
   @move_patches_of(edit disk, edit store, mesh)
+  spec moved = Setting { region: self, disk, store }
+  proof unfold moved.follows(recorded)
   (reads, writes) = @footprint.mesh_transfers(@layout.shape, :write, mesh)
   disk.count(reads, writes)
+  prove reads + writes == (old self).joint_cost(:write, areas)
 
-  // They're copied in the order listed, so a cell is left with the value that's latest.
   store.catch_up_for(@room, none)
-  for rows in down.stretches {
-    for columns in across.stretches {
-      source = cells[rows.place * pitch.row_size + columns.place * pitch.cell_size..]
-      _ = @layout.write(
-        edit disk,
-        edit store,
-        edit @room,
-        crossing(rows.lines, columns.lines),
-        source,
-        pitch,
+  spec ready = store
+  proof kept_tiling_has_same_cells(@tiling(), store, moved.store)
+  proof all_includes_others(store, moved.store, @home())
+  @copy_strips(edit disk, edit store, down, across, cells, pitch)
+  @footprint.mark_mesh(mesh)
+  proof changes_add_up(
+    ready,
+    moved.store,
+    old store,
+    moved.region.home(),
+    moved.region.home(),
+    before.region.home(),
+  )
+  proof changes_add_up(store, ready, old store, @home(), moved.region.home(), before.region.home())
+}
+
+// Stretches are copied in the order listed, so a cell is left with the value that's latest.
+fn Region.copy_strips(
+  edit self,
+  edit disk: Disk,
+  edit store: Store,
+  down: Strip,
+  across: Strip,
+  cells: [u8],
+  pitch: Pitch,
+) {
+  spec before = Setting { region: old self, disk: old disk, store: old store }
+  spec chosen = Crossing { down, across, cells, pitch }
+  spec all = (old @footprint).written + chosen.mesh().areas()
+  proved require chosen.can_start(before)
+  claim Setting { region: self, disk, store }.has_copied(before, all)
+  claim chosen.is_written(
+    @tiling_with(all),
+    store.view(@home()),
+    (old self).tiling(),
+    (old store).view((old self).home()),
+  )
+
+  spec var written = @footprint.written
+  proof copying_starts(chosen, before)
+  for _i, rows in down.stretches {
+    invariant chosen.has_reached(Setting { region: self, disk, store }, before, written, _i, 0)
+
+    for _j, columns in across.stretches {
+      invariant chosen.has_reached(Setting { region: self, disk, store }, before, written, _i, _j)
+
+      area = crossing(rows.lines, columns.lines)
+      start = rows.place * pitch.row_size + columns.place * pitch.cell_size
+      spec earlier = Setting { region: self, disk, store }
+      proof copying_can_go_on(chosen, earlier, before, written, _i, _j)
+      _ = @layout.write(edit disk, edit store, edit @room, area, cells[start..], pitch)
+      proof copying_steps(
+        chosen,
+        Setting { region: self, disk, store },
+        earlier,
+        before,
+        written,
+        _i,
+        _j,
       )
+      spec written = written + [area]
     }
+
+    proof copying_goes_down(chosen, Setting { region: self, disk, store }, before, written, _i)
   }
 
-  @footprint.mark_mesh(mesh)
+  proof copying_ends(chosen, Setting { region: self, disk, store }, before, written)
 }
 
 // Moves the patches that hold any of a mesh's cells, and looks at each only once.
 fn Region.move_patches_of(edit self, edit disk: Disk, edit store: Store, mesh: Mesh) {
+  spec before = Setting { region: old self, disk: old disk, store: old store }
+  proved require @is_in(store), mesh.fits(@shape().side())
+  claim Setting { region: self, disk, store }.continues(before) and @tiling().is_clear_at(mesh)
+
+  proof doing_nothing_follows(before)
+  proof valid_tiling_has_its_layouts(@tiling())
   shape = @patch_shape() else return
-  columns = bands_of(mesh.columns, shape.column_bits)
-  for row in bands_of(mesh.rows, shape.row_bits) {
-    for column in columns {
-      @move_patch(edit disk, edit store, shape.cells_at(row, column))
+  spec current = @leaving?.layout.shape else @shape()
+  (rows, columns) = (bands_of(mesh.rows, shape.row_bits), bands_of(mesh.columns, shape.column_bits))
+  for _i, row in rows {
+    invariant Setting { region: self, disk, store }.continues(before) and @is_leaving(current)
+    invariant have_left(@tiling(), shape, rows[.._i], columns)
+
+    for _j, column in columns {
+      invariant Setting { region: self, disk, store }.continues(before) and @is_leaving(current)
+      invariant have_left(@tiling(), shape, rows[.._i], columns)
+      invariant have_left(@tiling(), shape, [row], columns[.._j])
+
+      spec earlier = Setting { region: self, disk, store }
+      patch = shape.cells_at(row, column)
+      proof chosen_patch_is_valid(
+        Patch { area: patch, current, target: @shape() },
+        mesh,
+        row,
+        column,
+      )
+      @move_patch(edit disk, edit store, patch)
+      proof steps_add_up(Setting { region: self, disk, store }, earlier, before)
     }
   }
+
+  proof chosen_patches_have_left(@tiling(), current, mesh, rows, columns)
 }
 
 // If this is false, `adapt` would do nothing.
@@ -376,6 +480,11 @@ pub inline fn Region.record(edit self, access: Access, area: Area) {
 
 // All of a mesh's cells are one request.
 pub fn Region.record_mesh(edit self, access: Access, mesh: Mesh) {
+  proved require @footprint.is_valid_for(@shape()),
+    @ledger.is_true_for(@shape()),
+    mesh.fits(@shape().side())
+  claim @has_recorded(old self, access, mesh.areas()) and @is_recording_of(old self)
+
   if @is_reshaping() { return }
   spec request = Request { access, areas: mesh.areas(), written: @footprint.written }
   @ledger.record(

@@ -42,7 +42,7 @@ simd fn Grid.copy_strips(self, down: Strip, across: Strip, edit out: [u8], pitch
 fn Grid.record_strips(edit self, edit disk: Disk, down: Strip, across: Strip) {
   at = @regions.position((down.key, across.key)) else return
   edit region = @regions.value_at(at)
-  mesh = Mesh { rows: down.spans, columns: across.spans }
+  mesh = mesh_of(down, across)
   region.record_mesh(:read, mesh)
   disk.count(region.count_blocks(mesh))
   if region.may_adapt() { @adapt(edit disk, at) }

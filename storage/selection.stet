@@ -1,6 +1,6 @@
 // Chosen rows and columns, and how they're cut up among a grid's regions.
 import ./geometry { Bits }
-import ./mesh { Span, are_apart, are_within, has_line, joined }
+import ./mesh { Mesh, Span, are_apart, are_within, has_line, joined }
 
 part terms/selection
 part proofs/selection
@@ -121,4 +121,9 @@ fn Strip.new(key: Size, stretches: [Stretch]) -> Strip {
   var spans = stretches.map(stretch => stretch.lines)
   spans.sort_by_int(span => span.start)
   Strip { key, stretches, spans: joined(spans) }
+}
+
+// The cells where a strip of rows crosses a strip of columns.
+pub fn mesh_of(down: Strip, across: Strip) -> Mesh {
+  Mesh { rows: down.spans, columns: across.spans }
 }

@@ -6,11 +6,12 @@ import ./exchange {
 }
 import ./geometry { Area, CellSize, Shape }
 import ./layout { Layout, Moving, Writing, tiles_are_counted }
+import ./mesh { Mesh }
 import ./patch {
   Patch, mirror_swaps_numbers, nth_tile_is_in_patch, patch_around, patch_around_has_cell,
   patch_is_whole_tiles, reached_tile_is_in_patch, tiles_of_a_patch_meet,
 }
-import ./prices { blocks_for, cost_for, counts_add, is_written, reads_for }
+import ./prices { blocks_for, cost_for, counts_add, is_reached, is_written, joint_cost, reads_for }
 import ./store { Room, Slot, Store, View, ready_byte_is_there }
 
 part proofs/tiling
@@ -190,6 +191,13 @@ pub spec fn Tiling.blocks_in(self, area: Area) -> Int {
 
 pub spec fn blocks_in(layout: Layout, area: Area) -> Int {
   layout.shape.tiles().count(tile => layout.has(tile) and layout.shape.reaches(area, tile))
+}
+
+// The same for several areas, with each tile counted once.
+pub spec fn Tiling.blocks_reached(self, areas: [Area]) -> Int {
+  opaque
+  @layout.blocks_reached(areas)
+    + if @leaving is some(leaving) { leaving.blocks_reached(areas) } else { 0 }
 }
 
 // The transfers that a reshape has still to make.

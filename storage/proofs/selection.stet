@@ -115,3 +115,15 @@ pub proof fn strip_has_the_last_place(strip: Strip, lines: [Int], side: Int, lin
     prove own[k].lines.has(line % side)
   }
 }
+
+pub proof fn chosen_line_has_a_place(strip: Strip, side: Int, line: Int) {
+  require strip.is_valid(side)
+  claim (latest_place(strip.stretches, line) is not none) == has_line(strip.spans, line)
+
+  latest_place_is_in_a_stretch(strip.stretches, line)
+}
+
+pub proof fn strips_make_a_mesh(down: Strip, across: Strip, side: Int) {
+  require down.is_valid(side), across.is_valid(side)
+  claim mesh_of(down, across).fits(side)
+}

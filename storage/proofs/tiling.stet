@@ -118,6 +118,15 @@ pub proof fn settled_read_costs_its_price(tiling: Tiling, area: Area) {
   )
 }
 
+// Nor this, which says the same of a selection.
+pub proof fn settled_selection_costs_its_price(tiling: Tiling, areas: [Area]) {
+  require tiling.is_valid(), tiling.leaving is none
+  claim tiling.blocks_reached(areas)
+    == joint_cost(tiling.written, tiling.layout.shape, :read, areas)
+
+  settled_tiling_has_written_tiles(tiling)
+}
+
 pub spec fn is_empty(layout: Layout) -> Bool {
   layout.has_each_tile()
     and layout.tile_count == layout.count_tiles() == 0
@@ -963,6 +972,36 @@ pub spec fn Tiling.is_clear_for(self, area: Area) -> Bool {
   every tile in 0..@side() { @has_moved(tile) or not @layout.shape.reaches(area, tile) }
 }
 
+// Likewise for the patches that hold a mesh's cells.
+pub spec fn Tiling.is_clear_at(self, mesh: Mesh) -> Bool {
+  opaque
+  every row in 0..@side() {
+    every column in 0..@side() {
+      @has_moved(@layout.shape.tile_of(row, column)) or not mesh.has(row, column)
+    }
+  }
+}
+
+pub proof fn part_of_mesh_is_clear(tiling: Tiling, before: Tiling, mesh: Mesh, area: Area) {
+  spec shape = tiling.layout.shape
+
+  require before.is_clear_at(mesh), shape == before.layout.shape, tiling.leaving == before.leaving
+  require every row in area.top..area.bottom {
+    every column in area.left..area.right { mesh.has(row, column) }
+  }
+
+  claim tiling.is_clear_for(area)
+
+  prove every tile in 0..shape.side() {
+    tiling.has_moved(tile) or not shape.reaches(area, tile)
+  } by {
+    if shape.reaches(area, tile) {
+      reached_tile_has_a_cell(shape, area, tile)
+      prove before.has_moved(tile)
+    }
+  }
+}
+
 pub spec fn Tiling.writing(self, view: View, area: Area, cells: [u8], pitch: Pitch) -> Writing {
   Writing { area, cells, pitch, layout: @layout, room: @room, view }
 }
@@ -1195,4 +1234,44 @@ pub proof fn cell_has_its_tile(tiling: Tiling, row: Int, column: Int, area: Area
 
   geometry.cell_is_in_its_tile(layout.shape, row, column)
   geometry.tile_is_in_region(layout.shape, tile)
+}
+
+proof fn same_cells_have_same_tiles(tiling: Tiling, other: Tiling, shape: Shape) {
+  require shape.side() == tiling.side(), tiling.has_written_cells_of(other)
+  claim every tile in 0..shape.side() {
+    is_written(tiling.written, shape, tile) == is_written(other.written, shape, tile)
+  } by {
+    if is_written(tiling.written, shape, tile) {
+      written_tile_has_a_written_cell(tiling, shape, tile)
+    }
+
+    if is_written(other.written, shape, tile) {
+      written_tile_has_a_written_cell(other, shape, tile)
+    }
+  }
+}
+
+pub spec fn Tiling.has_written_cells_of(self, other: Tiling) -> Bool {
+  every row in 0..@side() {
+    every column in 0..@side() { @was_written(row, column) == other.was_written(row, column) }
+  }
+}
+
+// Only which cells were written matters, and not which areas they came in.
+pub proof fn areas_dont_matter(tiling: Tiling, other: Tiling, store: Store) {
+  spec view = store.view(tiling.room.home())
+
+  require other.is_in(store),
+    tiling == Tiling { ..other, written: tiling.written },
+    tiling.has_written_cells_of(other)
+
+  claim tiling.is_in(store) and tiling.unmoved() == other.unmoved()
+  claim tiling.has_cells_of(view, other, view, store.cell_size)
+
+  valid_tiling_has_its_layouts(other)
+  same_cells_have_same_tiles(tiling, other, tiling.layout.shape)
+  if tiling.leaving is some(leaving) { same_cells_have_same_tiles(tiling, other, leaving.shape) }
+  prove tiling.is_valid() by { unfold other.is_valid() }
+  prove tiling.has_cells_of(view, other, view, store.cell_size)
+  prove tiling.is_sound(view, store.cell_size) by { unfold other.is_sound(view, store.cell_size) }
 }

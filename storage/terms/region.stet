@@ -25,6 +25,15 @@ pub spec fn Region.cost(self, access: Access, area: Area) -> Int {
   }
 }
 
+// The same for one request that takes several areas.
+pub spec fn Region.joint_cost(self, access: Access, areas: [Area]) -> Int {
+  if access is :read {
+    @tiling().blocks_reached(areas)
+  } else {
+    joint_cost(@footprint.written, @shape(), :write, areas)
+  }
+}
+
 // Whether the ledger has gained just this request, or none if it came midway through a reshape.
 pub spec fn Region.has_recorded(self, before: Region, access: Access, areas: [Area]) -> Bool {
   request = Request { access, areas, written: before.footprint.written }
@@ -168,6 +177,70 @@ pub spec fn Region.can_read(self, store: Store, area: Area, pitch: Pitch) -> Boo
     and @shape().has_area(area)
     and pitch.cell_size == store.cell_size
     and pitch.fits(area.width())
+}
+
+// A write of the cells where two strips cross, and its selection's buffer.
+pub spec data Crossing { down: Strip, across: Strip, cells: List<u8>, pitch: Pitch }
+
+pub spec fn Crossing.mesh(self) -> Mesh { mesh_of(@down, @across) }
+
+pub spec fn Crossing.fits(self, side: Int, cell_size: Int) -> Bool {
+  @down.is_valid(side)
+    and @across.is_valid(side)
+    and @pitch.cell_size == cell_size
+    and every stretch in @across.stretches { @pitch.fits(stretch.end_place()) }
+}
+
+// The row and column of the buffer that have a cell's latest value, if it's chosen.
+pub spec fn Crossing.source(self, row: Int, column: Int) -> (Int, Int)? {
+  (try latest_place(@down.stretches, row), try latest_place(@across.stretches, column))
+}
+
+// Whether each chosen cell has that value, and all the others are as they were.
+pub spec fn Crossing.is_written(
+  self,
+  now: Tiling,
+  view: View,
+  before: Tiling,
+  earlier: View,
+) -> Bool {
+  every row in 0..now.side() {
+    every column in 0..now.side() {
+      every byte in 0..@pitch.cell_size {
+        value = now.byte(view, @pitch.cell_size, row, column, byte)
+        if @source(row, column) is some((down, across)) {
+          @cells.get(@pitch.offset(down, across, byte)) == value
+        } else {
+          before.byte(earlier, @pitch.cell_size, row, column, byte) == value
+        }
+      }
+    }
+  }
+}
+
+// Its patches have been moved, and no slot is waiting for an exchange.
+spec fn Crossing.can_start(self, setting: Setting) -> Bool {
+  (region, store) = (setting.region, setting.store)
+  region.is_in(store)
+    and @fits(region.shape().side(), store.cell_size)
+    and region.tiling().is_clear_at(@mesh())
+    and every slot: Int { store.view(region.home()).waits_for(slot) is none }
+}
+
+spec fn Region.tiling_with(self, written: [Area]) -> Tiling { Tiling { ..@tiling(), written } }
+
+// Whether nothing but a write's copying has happened, after which these areas have been written.
+// The footprint has yet to be told of them.
+spec fn Setting.has_copied(self, before: Setting, written: [Area]) -> Bool {
+  (region, was, now) = (@region, before.region, @region.tiling_with(written))
+  region == Region { ..was, room: region.room, layout: region.layout }
+    and region.shape() == was.shape()
+    and now.is_in(@store)
+    and now.unmoved() == was.tiling().unmoved()
+    and @store.keeps_others(before.store, was.home(), region.home())
+    and (every slot: Int { @store.view(region.home()).waits_for(slot) is none })
+    and @disk.transfers_made() == before.disk.transfers_made()
+    and @disk.blocks_in_use() - before.disk.blocks_in_use() == now.blocks() - was.tiling().blocks()
 }
 
 spec fn Region.has_begun(self, before: Region) -> Bool {
