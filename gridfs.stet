@@ -10,7 +10,7 @@ pub module
 import ./storage/disk { Disk }
 import ./storage/footprint { Access }
 import ./storage/grid { Extent, Grid, buffer_has_cell }
-import ./storage/selection { count_lines }
+import ./storage/selection { count_lines, lines_of }
 import ./storage/store { PageSize, huge_page }
 
 part proofs/gridfs
@@ -208,6 +208,16 @@ pub fn FileSystem.read_into(edit self, name: Str, rect: Rect, edit cells: [u8]) 
 // no block is written twice.
 pub fn FileSystem.write_selection(edit self, name: Str, selection: Selection, cells: [u8])
     fails Problem {
+  claim succeeds == ((old self).bytes_chosen(name, selection) is some(size) and size == cells.size)
+  claim if fails Problem(problem) { problem == (old self).problem_choosing(name, selection) }
+  claim if fails { identical(self, old self) }
+  claim @keeps_other_files(old self, name)
+
+  claim if succeeds {
+    @has_written_chosen(old self, name, selection, cells)
+      and @has_served_chosen(old self, name, :write, selection)
+  }
+
   edit file = @files.get(name) else fail :no_such_file
   if selection_size(file, selection) != cells.size { fail :wrong_buffer_size }
   if not selection.is_empty() { file.write_selection(edit @disk, selection, cells) }
@@ -216,6 +226,17 @@ pub fn FileSystem.write_selection(edit self, name: Str, selection: Selection, ce
 // Like `read`. A cell is returned each time that it's listed, but no block is read twice.
 pub fn FileSystem.read_selection(edit self, name: Str, selection: Selection) -> List<u8>
     fails Problem {
+  claim succeeds
+    == ((old self).bytes_chosen(name, selection) is some(size) and size <= max_list_size)
+  claim if fails Problem(problem) { problem == (old self).problem_choosing(name, selection) }
+  claim if fails { identical(self, old self) }
+  claim @keeps_other_files(old self, name)
+
+  claim if succeeds {
+    (old self).has_chosen(name, selection, result)
+      and @has_served_chosen(old self, name, :read, selection)
+  }
+
   edit file = @files.get(name) else fail :no_such_file
   var cells = List.filled(selection_size(file, selection), u8(0))
   if not selection.is_empty() { file.read_selection(edit @disk, selection, edit cells) }
@@ -225,6 +246,17 @@ pub fn FileSystem.read_selection(edit self, name: Str, selection: Selection) -> 
 // The same as `read_selection`, for a caller that reuses a buffer.
 pub fn FileSystem.read_selection_into(edit self, name: Str, selection: Selection, edit cells: [u8])
     fails Problem {
+  claim succeeds
+    == ((old self).bytes_chosen(name, selection) is some(size) and size == old cells.size)
+  claim if fails Problem(problem) { problem == (old self).problem_choosing(name, selection) }
+  claim if fails { identical(self, old self) and cells == old cells }
+  claim @keeps_other_files(old self, name)
+
+  claim if succeeds {
+    (old self).has_chosen(name, selection, cells)
+      and @has_served_chosen(old self, name, :read, selection)
+  }
+
   edit file = @files.get(name) else fail :no_such_file
   if selection_size(file, selection) != cells.size { fail :wrong_buffer_size }
   if not selection.is_empty() { file.read_selection(edit @disk, selection, edit cells) }
@@ -314,6 +346,15 @@ fn buffer_size(file: Grid, rect: Rect) -> Size fails Problem {
 
 // The same for a selection. One with no cells may list any number of rows, or of columns.
 fn selection_size(file: Grid, selection: Selection) -> Size fails Problem {
+  spec size = selection.count_cells() * file.cell_size
+  claim if not selection.fits(file.height, file.width) {
+    fails :out_of_bounds
+  } else if size > max_list_size {
+    fails :too_large
+  } else {
+    succeeds and result == size
+  }
+
   if not selection.is_inside(file.height, file.width) { fail :out_of_bounds }
   if selection.is_empty() { return 0 }
   height = count_lines(selection.rows) else fail :too_large
@@ -429,4 +470,73 @@ spec fn FileSystem.has_served(
   extent = rect.extent() else return identical(self, before)
   file.has_served(was, access, extent)
     and file.is_counted(@disk, was, before.disk, was.cost(access, extent))
+}
+
+// A selection's size in bytes, with its repeats, if the file exists and every run is inside it.
+spec fn FileSystem.bytes_chosen(self, name: Str, selection: Selection) -> Int? {
+  file = try @files.get(name)
+  if selection.fits(file.height, file.width) {
+    selection.count_cells() * file.cell_size
+  } else {
+    none
+  }
+}
+
+spec fn FileSystem.problem_choosing(self, name: Str, selection: Selection) -> Problem {
+  if not @files.has(name) { return :no_such_file }
+  size = @bytes_chosen(name, selection) else return :out_of_bounds
+  if size > max_list_size { :too_large } else { :wrong_buffer_size }
+}
+
+// Whether a buffer has the last values that were written in each listed row at each listed column,
+// with zeros elsewhere.
+spec fn FileSystem.has_chosen(self, name: Str, selection: Selection, cells: [u8]) -> Bool {
+  file = @files.get(name) else return false
+  cells.size == selection.count_cells() * file.cell_size
+    and every i, row in lines_of(selection.rows) {
+      every j, column in lines_of(selection.columns) {
+        every byte in 0..file.cell_size {
+          cells.get(selection.offset(file.cell_size, i, j, byte))
+            == (@byte(name, row, column, byte) else 0)
+        }
+      }
+    }
+}
+
+// Whether each chosen cell has the value that's latest in a buffer, and the file's other cells are
+// as they were.
+spec fn FileSystem.has_written_chosen(
+  self,
+  before: FileSystem,
+  name: Str,
+  selection: Selection,
+  cells: [u8],
+) -> Bool {
+  file = @files.get(name) else return false
+  every row: Size {
+    every column: Size {
+      every byte in 0..file.cell_size {
+        @byte(name, row, column, byte)
+          == if selection.last_places(row, column) is some((i, j)) {
+            cells.get(selection.offset(file.cell_size, i, j, byte))
+          } else {
+            before.byte(name, row, column, byte)
+          }
+      }
+    }
+  }
+}
+
+// Like `has_served`. Each region takes all of its chosen cells as one request.
+spec fn FileSystem.has_served_chosen(
+  self,
+  before: FileSystem,
+  name: Str,
+  access: Access,
+  selection: Selection,
+) -> Bool {
+  file = @files.get(name) else return false
+  was = before.files.get(name) else return false
+  if selection.count_cells() == 0 { return identical(self, before) }
+  file.follows_selection(@disk, was, before.disk, access, selection)
 }

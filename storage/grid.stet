@@ -5,15 +5,22 @@ import ./disk { Block, Disk }
 import ./footprint { Access }
 import ./geometry { Area, Bits, CellSize, Shape, ShapeRange, shapes_for }
 import ./mesh { crossing }
-import ./prices { cost_for }
-import ./region { Region, Setting, Standing, doing_nothing_follows, request_is_served }
-import ./selection { Axis, Selection, Strip, mesh_of }
+import ./prices { cost_for, joint_cost }
+import ./region {
+  Crossing, Region, Setting, Standing, chosen_cell_is_written, doing_nothing_follows,
+  request_is_served,
+}
+import ./selection {
+  Axis, Selection, Stretch, Strip, has_place, last_place, lines_are_inside, lines_have_strips,
+  lines_of, mesh_of, stretch_has_its_line, strip_has_its_places, strip_has_the_last_place,
+  strip_is_numbered, strips_make_a_mesh,
+}
 import ./store { PageSize, Store, doing_nothing_keeps_all }
 import ./tiling { kept_tiling_has_same_cells, unwritten_cell_is_zeros }
 
 part selecting
-part terms/grid
-part proofs/grid
+part terms/grid, terms/selecting
+part proofs/grid, proofs/selecting
 
 // A large read is cut into about this many jobs, which is enough to keep the cores evenly busy.
 const most_bands = 64

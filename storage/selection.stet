@@ -12,11 +12,17 @@ pub data Run { first: Size, count: Size }
 pub data Selection { rows: List<Run>, columns: List<Run> }
 
 pub fn Selection.is_inside(self, height: Size, width: Size) -> Bool {
+  claim result == @fits(height, width)
+
   @rows.all(run => run.first + run.count <= height)
     and @columns.all(run => run.first + run.count <= width)
 }
 
 pub fn Selection.is_empty(self) -> Bool {
+  claim result == (lines_of(@rows).size == 0 or lines_of(@columns).size == 0)
+
+  proof lines_are_counted(@rows)
+  proof lines_are_counted(@columns)
   @rows.all(run => run.count == 0) or @columns.all(run => run.count == 0)
 }
 
@@ -53,7 +59,7 @@ pub type Axis { pub readonly size: Size, pub readonly strips: List<Strip> }
 pub fn Axis.new(runs: [Run], side_bits: Bits) -> Axis {
   spec lines = lines_of(runs)
   spec side = 1 << side_bits
-  claim result.shows(lines, side)
+  claim result.shows(lines, side) and result.size == lines.size
 
   var stretches = List<Stretch>(), size = 0
   for _n, run in runs {

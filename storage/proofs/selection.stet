@@ -127,3 +127,25 @@ pub proof fn strips_make_a_mesh(down: Strip, across: Strip, side: Int) {
   require down.is_valid(side), across.is_valid(side)
   claim mesh_of(down, across).fits(side)
 }
+
+pub proof fn strip_is_numbered(axis: Axis, lines: [Int], side: Int, n: Int) {
+  require axis.shows(lines, side), 0 <= n < axis.strips.size
+  claim axis.strips[n].shows(lines, side) and axis.number_of(axis.strips[n].key) == n
+}
+
+pub proof fn lines_have_strips(axis: Axis, lines: [Int], side: Int) {
+  require axis.shows(lines, side)
+  claim side > 0 and every line in lines { axis.number_of(line / side) is not none }
+}
+
+pub proof fn strip_has_its_places(strip: Strip, lines: [Int], side: Int) {
+  require strip.shows(lines, side)
+  claim side > 0 and strip.is_valid(side)
+  claim every stretch in strip.stretches {
+    stretch.key == strip.key and stretch.shows(lines, side) and stretch.end_place() <= lines.size
+  }
+
+  claim every place in 0..lines.size {
+    lines[place] / side != strip.key or has_place(strip.stretches, place)
+  }
+}

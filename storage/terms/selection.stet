@@ -13,6 +13,25 @@ pub spec fn last_place(lines: [Int], line: Int) -> Int? {
   lines.find_last_where(listed => listed == line)
 }
 
+// The last row and column of the buffer that have a cell, if it's chosen.
+pub spec fn Selection.last_places(self, row: Int, column: Int) -> (Int, Int)? {
+  (try last_place(lines_of(@rows), row), try last_place(lines_of(@columns), column))
+}
+
+// Where the buffer has one byte of the cell at its row i and its column j.
+pub spec fn Selection.offset(self, cell_size: Int, i: Int, j: Int, byte: Int) -> Int {
+  (i * lines_of(@columns).size + j) * cell_size + byte
+}
+
+// With their repeats.
+pub spec fn Selection.count_cells(self) -> Int { lines_of(@rows).size * lines_of(@columns).size }
+
+// Whether every run is inside a grid of this size, even those with no lines.
+pub spec fn Selection.fits(self, height: Int, width: Int) -> Bool {
+  (every run in @rows { run.first + run.count <= height })
+    and every run in @columns { run.first + run.count <= width }
+}
+
 pub spec fn Stretch.end_place(self) -> Int { @place + @lines.end - @lines.start }
 
 pub spec fn Stretch.has_place(self, place: Int) -> Bool { @place <= place < @end_place() }
