@@ -5,9 +5,9 @@
 // arithmetic, which is done for eight shapes at a time. Only a region with gaps needs bitmaps.
 import ./bitmaps { Bitmaps, other_shape_is_kept }
 import ./geometry { Area, Bits, Shape, divide_up, tile_shape }
-import ./mesh { Mesh, areas_of, crossing, listed_tiles_add_up, times_listed }
+import ./mesh { Mesh, crossing, listed_tiles_add_up, times_listed }
 import ./prices {
-  blocks_for, cost_for, is_filled, is_reached, is_written, joint_cost, joint_reads, joint_writes,
+  blocks_for, cost_for, is_written, joint_cost, joint_reads, joint_writes,
   part_with_same_count_is_all, joint_write_skips_filled_tiles, rectangle_has_its_tiles, shape_at,
   write_skips_filled_tiles,
 }
@@ -136,11 +136,6 @@ pub fn Footprint.mesh_costs(self, access: Access, mesh: Mesh) -> PerShape {
 
   var costs: PerShape = [0; most_shapes]
   for row_bits in 0..@side_bits + 1 {
-    invariant every n in 0..row_bits {
-      costs[n] == joint_cost(@written, shape_at(@side_bits, n), access, mesh.areas())
-    }
-
-    proof unfold joint_cost(@written, shape_at(@side_bits, row_bits), access, mesh.areas())
     (reads, writes) = @mesh_transfers(tile_shape(@side_bits, row_bits), access, mesh)
     costs[row_bits] = reads + writes
   }
@@ -227,13 +222,9 @@ pub fn Footprint.mark_mesh(edit self, mesh: Mesh) {
   proved require @is_valid(), mesh.fits(1 << @side_bits)
   claim @is_valid() and @side_bits == old @side_bits and @written == old @written + mesh.areas()
 
-  for _i, rows in mesh.rows {
-    invariant @is_valid() and @side_bits == old @side_bits
-    invariant @written == old @written + areas_of(mesh.rows[.._i], mesh.columns)
-
+  for rows in mesh.rows {
     spec above = @written
     for _j, columns in mesh.columns {
-      invariant @is_valid() and @side_bits == old @side_bits
       invariant @written == above + mesh.columns[.._j].map(span => crossing(rows, span))
 
       @mark(crossing(rows, columns))

@@ -11,9 +11,8 @@ import ./region {
   request_is_served,
 }
 import ./selection {
-  Axis, Selection, Stretch, Strip, has_place, last_place, lines_are_inside, lines_have_strips,
-  lines_of, mesh_of, stretch_has_its_line, strip_has_its_places, strip_has_the_last_place,
-  strip_is_numbered, strips_make_a_mesh,
+  Axis, Selection, Stretch, Strip, has_place, last_place, lines_are_inside, lines_of, mesh_of,
+  strip_has_its_places, strip_has_the_last_place, strip_is_numbered, strips_make_a_mesh,
 }
 import ./store { PageSize, Store, doing_nothing_keeps_all }
 import ./tiling { kept_tiling_has_same_cells, unwritten_cell_is_zeros }

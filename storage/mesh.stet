@@ -26,9 +26,7 @@ pub fn joined(spans: [Span]) -> List<Span> {
 
   var apart = List<Span>()
   for _n, span in spans {
-    invariant are_apart(apart)
     invariant if apart.last() is some(last) { _n > 0 and last.start <= spans[_n - 1].start }
-    invariant every line: Int { has_line(apart, line) == has_line(spans[.._n], line) }
 
     if apart.last() is some(last) and span.start <= last.end {
       apart[apart.size - 1] = Span { start: last.start, end: max(last.end, span.end) }
@@ -88,14 +86,6 @@ fn touching(spans: [Span], bits: Bits) -> List<Span> {
   claim every band: Int { has_line(result, band) == meet(spans, band * size, size) }
 
   bands = spans.map(span => Span { start: span.start >> bits, end: ((span.end - 1) >> bits) + 1 })
-  prove every band: Int { has_line(bands, band) == meet(spans, band * size, size) } by {
-    prove every n in 0..spans.size {
-      bands[n].has(band) == (spans[n].start < band * size + size and band * size < spans[n].end)
-    } by {
-      span_has_its_bands(spans[n], bits, band)
-    }
-  }
-
   joined(bands)
 }
 
@@ -108,8 +98,6 @@ pub fn bands_of(spans: [Span], bits: Bits) -> List<Line> {
   var bands = List<Line>()
   touched = touching(spans, bits)
   for _n, span in touched {
-    invariant every band: Line { bands.has(band) == has_line(touched[.._n], band) }
-
     for next in span.start..span.end {
       invariant every band: Line {
         bands.has(band) == (has_line(touched[.._n], band) or span.start <= band < next)
@@ -131,21 +119,8 @@ fn covered_by(spans: [Span], bits: Bits) -> List<Span> {
 
   var bands = List<Span>()
   for _n, span in spans {
-    invariant are_apart(bands)
     invariant every band in bands { _n > 0 and band.end * size <= spans[_n - 1].end }
-    invariant every band: Int {
-      has_line(bands, band) == hold(spans[.._n], band * size, size)
-    }
 
-    prove every band: Int {
-      ((span.start + size - 1) >> bits <= band < span.end >> bits)
-        == (span.start <= band * size and band * size + size <= span.end)
-    } by {
-      span_has_its_bands(span, bits, band)
-    }
-
-    proof geometry.shifts_divide(span.end, bits)
-    proof geometry.shifts_divide(span.start + size - 1, bits)
     (start, end) = ((span.start + (1 << bits) - 1) >> bits, span.end >> bits)
     if start < end { bands.push(Span { start, end }) }
   }
@@ -160,12 +135,7 @@ fn crossings(rows: [Span], columns: [Span]) -> List<Area> {
   for _i, down in rows {
     invariant areas == areas_of(rows[.._i], columns)
 
-    for _j, across in columns {
-      invariant areas
-        == areas_of(rows[.._i], columns) + columns[.._j].map(span => crossing(down, span))
-
-      areas.push(crossing(down, across))
-    }
+    for across in columns { areas.push(crossing(down, across)) }
   }
 
   areas

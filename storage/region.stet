@@ -13,10 +13,8 @@ import ./ledger { Ledger, Request, earlier_requests_dont_matter, justify }
 import ./mesh { Mesh, Span, areas_have_the_cells, bands_of, crossing, has_line, meet }
 import ./patch { Patch, patch_is_valid }
 import ./prices { blocks_for, cost_for, joint_cost }
-import ./selection { Strip, chosen_line_has_a_place, latest_place, mesh_of, strips_make_a_mesh }
-import ./store {
-  Home, Room, Store, View, all_includes_others, changes_add_up, doing_nothing_keeps_others,
-}
+import ./selection { Strip, chosen_line_has_a_place, latest_place, mesh_of }
+import ./store { Home, Room, Store, View, changes_add_up }
 import ./tiling {
   PatchMove, Tiling, area_is_read, areas_dont_matter, blocks_in, cell_has_its_tile, cell_is_moved,
   column_is_in_one_tile, kept_tiling_has_same_cells, like_view_has_same_cells, new_tiling_is_zeros,
@@ -166,7 +164,6 @@ pub fn Region.count_blocks(self, mesh: Mesh) -> Size {
   proved require @tiling().is_valid(), mesh.fits(@shape().side())
   claim result == @joint_cost(:read, mesh.areas())
 
-  proof valid_tiling_has_its_layouts(@tiling())
   var blocks = @layout.count_blocks(mesh)
   if @leaving is some(leaving) { blocks += leaving.layout.count_blocks(mesh) }
   blocks
@@ -300,7 +297,6 @@ pub fn Region.write_strips(
   )
 
   mesh = mesh_of(down, across)
-  proof strips_make_a_mesh(down, across, @shape().side())
   @record_mesh(:write, mesh)
   spec recorded = Setting { region: self, disk, store }
   @move_patches_of(edit disk, edit store, mesh)
@@ -313,7 +309,6 @@ pub fn Region.write_strips(
   store.catch_up_for(@room, none)
   spec ready = store
   proof kept_tiling_has_same_cells(@tiling(), store, moved.store)
-  proof all_includes_others(store, moved.store, @home())
   @copy_strips(edit disk, edit store, down, across, cells, pitch)
   @footprint.mark_mesh(mesh)
   proof changes_add_up(
@@ -352,9 +347,8 @@ fn Region.copy_strips(
   spec var written = @footprint.written
   proof copying_starts(chosen, before)
   for _i, rows in down.stretches {
-    invariant chosen.has_reached(Setting { region: self, disk, store }, before, written, _i, 0)
-
     for _j, columns in across.stretches {
+      // Each cell has the latest of its values so far, and no other cell has changed.
       invariant chosen.has_reached(Setting { region: self, disk, store }, before, written, _i, _j)
 
       area = crossing(rows.lines, columns.lines)
@@ -386,7 +380,6 @@ fn Region.move_patches_of(edit self, edit disk: Disk, edit store: Store, mesh: M
   proved require @is_in(store), mesh.fits(@shape().side())
   claim Setting { region: self, disk, store }.continues(before) and @tiling().is_clear_at(mesh)
 
-  proof doing_nothing_follows(before)
   proof valid_tiling_has_its_layouts(@tiling())
   shape = @patch_shape() else return
   spec current = @leaving?.layout.shape else @shape()

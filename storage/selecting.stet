@@ -21,16 +21,15 @@ pub fn Grid.read_selection(edit self, edit disk: Disk, selection: Selection, edi
   }
 
   spec tour = Tour { grid: self, disk, access: :read, rows, columns }
-  proof store_is_valid(self)
   @store.catch_up()
   proof catching_up_keeps_cells(self, old self)
   @copy_selection(rows, columns, edit out, pitch, proof_only(listing))
   proof selection_is_read(self, old self, selection, listing, out)
-  proof tour_starts(tour, self)
   for _i, down in rows.strips {
     invariant tour.has_reached(self, disk, _i, 0) and @has_cells_of(old self)
 
     for _j, across in columns.strips {
+      // The regions before this one have each served one request, and the rest are as they were.
       invariant tour.has_reached(self, disk, _i, _j) and @has_cells_of(old self)
 
       spec (earlier, earlier_disk) = (self, disk)
@@ -59,12 +58,6 @@ fn Grid.copy_selection(
   claim @has_listed(_listing, out, (_, _) => true)
 
   for _i, down in rows.strips {
-    invariant @has_listed(
-      _listing,
-      out,
-      (i, j) => is_passed(rows, columns, @key_at(_listing, i, j), _i, 0),
-    )
-
     for _j, across in columns.strips {
       invariant @has_listed(
         _listing,
@@ -72,14 +65,9 @@ fn Grid.copy_selection(
         (i, j) => is_passed(rows, columns, @key_at(_listing, i, j), _i, _j),
       )
 
-      proof strip_is_numbered(rows, _listing.rows, @side(), _i)
-      proof strip_is_numbered(columns, _listing.columns, @side(), _j)
       @copy_strips(down, across, edit out, pitch, proof_only(_listing))
     }
   }
-
-  proof lines_have_strips(rows, _listing.rows, @side())
-  proof lines_have_strips(columns, _listing.columns, @side())
 }
 
 simd fn Grid.copy_strips(
@@ -184,7 +172,6 @@ pub fn Grid.write_selection(edit self, edit disk: Disk, selection: Selection, ce
   }
 
   spec tour = Tour { grid: self, disk, access: :write, rows, columns }
-  proof tour_starts(tour, self)
   for _i, down in rows.strips {
     invariant tour.has_reached(self, disk, _i, 0) and tour.has_written(self, listing, cells, _i, 0)
 

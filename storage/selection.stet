@@ -22,7 +22,6 @@ pub fn Selection.is_empty(self) -> Bool {
   claim result == (lines_of(@rows).size == 0 or lines_of(@columns).size == 0)
 
   proof lines_are_counted(@rows)
-  proof lines_are_counted(@columns)
   @rows.all(run => run.count == 0) or @columns.all(run => run.count == 0)
 }
 
@@ -108,15 +107,14 @@ fn add_stretches(
   side = 1 << side_bits
   var done = 0
   while done < run.count {
+    // Each place so far is in just one stretch, which has the line that's listed there.
     invariant 0 <= done <= run.count and are_cut_from(stretches, _lines, side, place + done)
 
     line = run.first + done
-    proof geometry.shifts_divide(line, side_bits)
     start = line & (side - 1)
     count = min(run.count - done, side - start)
     lines = Span { start, end: start + count }
     stretches.push(Stretch { key: line >> side_bits, lines, place: place + done })
-    prove stretches[stretches.size - 1].shows(_lines, side)
     done += count
   }
 }

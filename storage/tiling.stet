@@ -11,7 +11,7 @@ import ./patch {
   Patch, mirror_swaps_numbers, nth_tile_is_in_patch, patch_around, patch_around_has_cell,
   patch_is_whole_tiles, reached_tile_is_in_patch, tiles_of_a_patch_meet,
 }
-import ./prices { blocks_for, cost_for, counts_add, is_reached, is_written, joint_cost, reads_for }
+import ./prices { blocks_for, cost_for, counts_add, is_written, joint_cost, reads_for }
 import ./store { Room, Slot, Store, View, ready_byte_is_there }
 
 part proofs/tiling

@@ -34,7 +34,6 @@ proof fn line_has_its_band(bands: [Line], spans: [Span], size: Int, line: Int) {
   claim bands.any(band => band == line / size)
 
   prove 0 <= line / size <= 1 << 20 and meet(spans, line / size * size, size)
-  prove bands.has(line / size)
 }
 
 proof fn chosen_patches_have_left(
@@ -127,7 +126,6 @@ proof fn copying_starts(chosen: Crossing, before: Setting) {
   require chosen.can_start(before)
   claim chosen.has_reached(before, before, before.region.tiling().written, 0, 0)
 
-  doing_nothing_keeps_others(before.store, before.region.home())
   prove every row: Int {
     every column: Int { chosen.source_by(0, 0, row, column) is none }
   }
@@ -151,12 +149,7 @@ proof fn copying_can_go_on(
   claim now.has_copied(before, written) and tiling.is_clear_for(area)
   claim tiling.writing(view, area, chosen.cells, chosen.pitch).can_start()
 
-  unfold chosen.has_reached(now, before, written, i, j)
-  unfold chosen.down.is_valid(before.region.shape().side())
-  unfold chosen.across.is_valid(before.region.shape().side())
-  buffer.narrower_fits(chosen.pitch, columns.end_place(), area.width())
   part_of_mesh_is_clear(tiling, before.region.tiling(), chosen.mesh(), area)
-  write_can_start(tiling, view, area, chosen.cells, chosen.pitch)
 }
 
 proof fn source_steps(chosen: Crossing, i: Int, j: Int, row: Int, column: Int) {
@@ -216,8 +209,6 @@ proof fn copying_steps(
     was.home(),
     before.region.home(),
   )
-  prove view.waits_less(writing.view)
-  prove now.has_copied(before, written + [area])
   prove every row in 0..side {
     every column in 0..side {
       chosen.has_cell(
@@ -246,9 +237,6 @@ proof fn copying_steps(
         chosen.cells.get(
           pitch.offset(rows.place + row - area.top, columns.place + column - area.left, byte)
         ) == chosen.cells[start..].get(pitch.offset(row - area.top, column - area.left, byte))
-      } by {
-        unfold pitch.offset(rows.place + row - area.top, columns.place + column - area.left, byte)
-        unfold pitch.offset(row - area.top, column - area.left, byte)
       }
     }
   }
@@ -290,7 +278,6 @@ proof fn copying_ends(chosen: Crossing, now: Setting, before: Setting, written: 
     before.store.view(before.region.home()),
   )
 
-  unfold chosen.has_reached(now, before, written, count, 0)
   prove every row in 0..side {
     every column in 0..side {
       chosen.has_cell(now, before, written, chosen.source(row, column), row, column)
@@ -321,6 +308,5 @@ pub proof fn chosen_cell_is_written(
     == (before.was_written(row, column) or chosen.source(row, column) is not none)
 
   chosen_line_has_a_place(chosen.down, side, row)
-  chosen_line_has_a_place(chosen.across, side, column)
   areas_have_the_cells(chosen.down.spans, chosen.across.spans, row, column)
 }

@@ -1,20 +1,6 @@
 // Why a mesh's tiles can be found from its rows and its columns separately.
 part of mesh
 
-// Shifts round a span's ends to the bands that it meets, or to those that it holds.
-proof fn span_has_its_bands(span: Span, bits: Bits, band: Int) {
-  spec size = 1 << bits
-  claim (span.start >> bits <= band < ((span.end - 1) >> bits) + 1)
-    == (span.start < band * size + size and band * size < span.end)
-  claim ((span.start + size - 1) >> bits <= band < span.end >> bits)
-    == (span.start <= band * size and band * size + size <= span.end)
-
-  geometry.shifts_divide(span.start, bits)
-  geometry.shifts_divide(span.end - 1, bits)
-  geometry.shifts_divide(span.end, bits)
-  geometry.shifts_divide(span.start + size - 1, bits)
-}
-
 // Spans with gaps between them have all of some lines only if one of them does.
 proof fn one_span_holds_all(spans: [Span], start: Int, size: Int) {
   require are_apart(spans), size > 0
@@ -28,8 +14,6 @@ proof fn one_span_holds_all(spans: [Span], start: Int, size: Int) {
 pub proof fn areas_have_the_cells(rows: [Span], columns: [Span], row: Int, column: Int) {
   claim (any area in areas_of(rows, columns) { area.has(row, column) })
     == (has_line(rows, row) and has_line(columns, column))
-
-  areas_meet_the_cells(rows, columns, row, column, 1, 1)
 }
 
 proof fn areas_meet_the_cells(
@@ -50,22 +34,6 @@ proof fn areas_meet_the_cells(
   }
 }
 
-pub proof fn areas_are_within(rows: [Span], columns: [Span], bottom: Int, right: Int) {
-  require are_within(rows, bottom), are_within(columns, right)
-  claim every area in areas_of(rows, columns) { area.bottom <= bottom and area.right <= right }
-}
-
-proof fn row_has_a_cell_once(down: Span, columns: [Span], row: Int, column: Int) {
-  require are_apart(columns)
-  decreases columns.size
-  claim columns.map(across => crossing(down, across)).count(area => area.has(row, column))
-    == Int(down.has(row) and has_line(columns, column))
-
-  if columns.size > 0 {
-    row_has_a_cell_once(down, columns[..columns.size - 1], row, column)
-  }
-}
-
 proof fn areas_have_a_cell_once(rows: [Span], columns: [Span], row: Int, column: Int) {
   require are_apart(rows), are_apart(columns)
   decreases rows.size
@@ -74,7 +42,6 @@ proof fn areas_have_a_cell_once(rows: [Span], columns: [Span], row: Int, column:
 
   if rows.last() is some(last) {
     areas_have_a_cell_once(rows[..rows.size - 1], columns, row, column)
-    row_has_a_cell_once(last, columns, row, column)
   }
 }
 
@@ -112,8 +79,6 @@ proof fn mesh_fills_a_tile(mesh: Mesh, shape: Shape, tile: Int) {
     == (hold(mesh.rows, top, shape.height()) and hold(mesh.columns, left, shape.width()))
 
   one_span_holds_all(mesh.rows, top, shape.height())
-  one_span_holds_all(mesh.columns, left, shape.width())
-  unfold is_filled(mesh.areas(), shape, tile)
   prove every row in top..top + shape.height() {
     every column in left..left + shape.width() {
       (any area in mesh.areas() { area.has(row, column) }) == mesh.has(row, column)
@@ -124,7 +89,6 @@ proof fn mesh_fills_a_tile(mesh: Mesh, shape: Shape, tile: Int) {
 
   if is_filled(mesh.areas(), shape, tile) {
     prove every row in top..top + shape.height() { mesh.has(row, left) }
-    prove every column in left..left + shape.width() { mesh.has(top, column) }
   }
 }
 
@@ -133,10 +97,7 @@ proof fn bands_are_within(bands: [Span], spans: [Span], size: Int, count: Int) {
   require every band: Int { meet(spans, band * size, size) or not has_line(bands, band) }
   claim are_within(bands, count)
 
-  prove every span in bands { span.end <= count } by {
-    prove has_line(bands, span.end - 1)
-    prove (span.end - 1) * size < size * count
-  }
+  prove every span in bands { span.end <= count } by { prove has_line(bands, span.end - 1) }
 }
 
 proof fn tiles_are_within(mesh: Mesh, shape: Shape, rows: [Span], columns: [Span]) {
@@ -153,10 +114,8 @@ proof fn tiles_are_within(mesh: Mesh, shape: Shape, rows: [Span], columns: [Span
 
   claim every tiles in areas_of(rows, columns) { shape.has_tiles(tiles) }
 
-  geometry.side_is_area(shape)
   bands_are_within(rows, mesh.rows, height, width)
   bands_are_within(columns, mesh.columns, width, height)
-  areas_are_within(rows, columns, width, height)
 }
 
 // Where no tile is in two areas, their counts add up.

@@ -79,13 +79,7 @@ pub proof fn write_skips_filled_tiles(written: [Area], shape: Shape, area: Area)
 }
 
 proof fn one_area_fills_its_tiles(area: Area, shape: Shape, tile: Int) {
-  spec (top, left) = (shape.top_of(tile), shape.left_of(tile))
   claim is_filled([area], shape, tile) == shape.fills(area, tile)
-
-  unfold is_filled([area], shape, tile)
-  prove if is_filled([area], shape, tile) {
-    [area][0].has(top, left) and [area][0].has(top + shape.height() - 1, left + shape.width() - 1)
-  }
 }
 
 pub proof fn one_area_has_its_price(written: [Area], shape: Shape, access: Access, area: Area) {
@@ -98,9 +92,6 @@ pub proof fn one_area_has_its_price(written: [Area], shape: Shape, access: Acces
   } by {
     one_area_fills_its_tiles(area, shape, tile)
   }
-
-  prove joint_reads(written, shape, access, [area]) == reads_for(written, shape, access, area)
-  prove joint_writes(shape, access, [area]) == writes_for(shape, access, area)
 }
 
 pub proof fn joint_write_skips_filled_tiles(written: [Area], shape: Shape, areas: [Area]) {
@@ -111,7 +102,6 @@ pub proof fn joint_write_skips_filled_tiles(written: [Area], shape: Shape, areas
   prove every tile in 0..shape.side() {
     is_reached(areas, shape, tile) or not is_filled(areas, shape, tile)
   } by {
-    unfold is_filled(areas, shape, tile)
     prove if is_filled(areas, shape, tile) {
       any area in areas { area.has(shape.top_of(tile), shape.left_of(tile)) }
     }

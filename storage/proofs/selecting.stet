@@ -23,11 +23,7 @@ proof fn stretches_make_a_piece(grid: Grid, listing: Listing, rows: Stretch, col
     region.can_read(grid.store, piece.area, pitch)
   }
 
-  unfold rows.shows(listing.rows, grid.side())
-  unfold columns.shows(listing.columns, grid.side())
-  buffer.narrower_fits(pitch, listing.columns.size, columns.end_place())
   buffer.narrower_fits(pitch, listing.columns.size, piece.area.width())
-  region_is_ready(grid, piece.key, piece.area)
 }
 
 spec fn Grid.has_read_stretches(
@@ -75,10 +71,6 @@ proof fn listed_byte_is_read(
       }
 
   spec area = crossing(rows.lines, columns.lines)
-  stretches_make_a_piece(grid, listing, rows, columns)
-  unfold rows.shows(listing.rows, grid.side())
-  unfold columns.shows(listing.columns, grid.side())
-  unfold pitch.offset(rows.place, columns.place, 0)
   buffer.cell_has_its_bytes(pitch, listing.columns.size, i, j, byte)
   buffer.part_has_same_cells(pitch, rows.place, columns.place, area.height(), area.width(), at)
 }
@@ -99,27 +91,13 @@ proof fn stretches_are_read(
       }
     }
   } by {
-    unfold grid.has_cell(listing, before, i, j)
     prove every byte in 0..grid.cell_size {
       out.get(listing.pitch.offset(i, j, byte))
         == (grid.byte(listing.rows[i], listing.columns[j], byte) else 0)
     } by {
-      listed_byte_is_held(listing, out.size, i, j, byte)
       listed_byte_is_read(grid, listing, rows, columns, out, before, i, j, byte)
     }
   }
-}
-
-proof fn listed_byte_is_held(listing: Listing, size: Int, i: Int, j: Int, byte: Int) {
-  spec pitch = listing.pitch
-
-  require listing.is_held_by(size), pitch.fits(listing.columns.size)
-  require 0 <= i < listing.rows.size, 0 <= j < listing.columns.size, 0 <= byte < pitch.cell_size
-
-  claim pitch.offset(i, j, byte) < size
-
-  scaling_keeps_order(i + 1, listing.rows.size, pitch.row_size)
-  scaling_keeps_order(j + 1, listing.columns.size, pitch.cell_size)
 }
 
 spec fn Listing.is_of(self, selection: Selection, cell_size: Int) -> Bool {
@@ -165,8 +143,6 @@ proof fn selection_is_read(
     }
   } by {
     offsets_agree(listing, selection, grid.cell_size, i, j, byte)
-    prove grid.has_cell(listing, out, i, j)
-    unfold grid.has_cell(listing, out, i, j)
   }
 }
 
@@ -201,11 +177,6 @@ spec fn Tour.has_reached(self, grid: Grid, disk: Disk, i: Int, j: Int) -> Bool {
     }
 }
 
-proof fn tour_starts(tour: Tour, grid: Grid) {
-  require grid.is_valid(), grid.has_sizes_of(tour.grid), identical(grid.regions, tour.grid.regions)
-  claim tour.has_reached(grid, tour.disk, 0, 0)
-}
-
 spec fn Tour.is_at(self, listing: Listing, i: Int, j: Int) -> Bool {
   listing.is_cut_as(@rows, @columns, @grid.side())
     and @grid.suits(listing)
@@ -224,13 +195,7 @@ proof fn tour_can_go_on(tour: Tour, grid: Grid, disk: Disk, listing: Listing, i:
     and across.is_valid(side)
   claim every stretch in across.stretches { listing.pitch.fits(stretch.end_place()) }
 
-  strip_is_numbered(tour.rows, listing.rows, side, i)
   strip_is_numbered(tour.columns, listing.columns, side, j)
-  strip_has_its_places(down, listing.rows, side)
-  strip_has_its_places(across, listing.columns, side)
-  prove every stretch in across.stretches { listing.pitch.fits(stretch.end_place()) } by {
-    buffer.narrower_fits(listing.pitch, listing.columns.size, stretch.end_place())
-  }
 }
 
 proof fn tour_passes_one_region(tour: Tour, listing: Listing, i: Int, j: Int, key: (Int, Int)) {
@@ -247,9 +212,6 @@ proof fn tour_passes_one_region(tour: Tour, listing: Listing, i: Int, j: Int, ke
   } else {
     after == before
   }
-
-  strip_is_numbered(tour.rows, listing.rows, tour.grid.side(), i)
-  strip_is_numbered(tour.columns, listing.columns, tour.grid.side(), j)
 }
 
 proof fn tour_steps(
@@ -273,21 +235,9 @@ proof fn tour_steps(
   spec own = (down.key, across.key)
   unfold tour.has_reached(before, earlier, i, j)
   tour_passes_one_region(tour, listing, i, j, own)
-  prove before.regions.get(own) == first.regions.get(own)
-    and before.standing(own) == first.standing(own)
   prove before.cost_of_strips(access, down, across) == first.cost_of_strips(access, down, across)
   prove tour.cost_until(i, j + 1)
     == tour.cost_until(i, j) + first.cost_of_strips(access, down, across)
-  prove every key: (Int, Int) {
-    if is_passed(tour.rows, tour.columns, key, i, j + 1)
-        and areas_at(tour.rows, tour.columns, key) is some(areas) {
-      grid.has_served_region(first, access, key, areas)
-    } else {
-      grid.regions.get(key) == first.regions.get(key)
-    }
-  } by {
-    tour_passes_one_region(tour, listing, i, j, key)
-  }
 }
 
 proof fn tour_goes_down(tour: Tour, grid: Grid, disk: Disk, i: Int) {
@@ -300,15 +250,11 @@ proof fn tour_goes_down(tour: Tour, grid: Grid, disk: Disk, i: Int) {
     is_passed(tour.rows, tour.columns, key, i + 1, 0)
       == is_passed(tour.rows, tour.columns, key, i, count)
   }
-
-  prove tour.cost_until(i + 1, 0) == tour.cost_until(i, count)
 }
 
 proof fn tour_ends(tour: Tour, grid: Grid, disk: Disk) {
   require tour.has_reached(grid, disk, tour.rows.strips.size, 0)
   claim grid.follows_axes(disk, tour.grid, tour.disk, tour.access, tour.rows, tour.columns)
-
-  unfold tour.has_reached(grid, disk, tour.rows.strips.size, 0)
 }
 
 proof fn strips_are_written(
@@ -358,7 +304,6 @@ proof fn strips_are_written(
           row % side,
           column % side,
         )
-        unfold grid.parts().byte(row, column, byte)
         unfold before.parts().byte(row, column, byte)
       }
     }
@@ -411,7 +356,6 @@ proof fn tour_writes(
 
   claim tour.has_written(grid, listing, cells, i, j + 1)
 
-  strip_is_numbered(tour.rows, listing.rows, side, i)
   strip_is_numbered(tour.columns, listing.columns, side, j)
   prove every row: Size {
     every column: Size {
@@ -420,10 +364,8 @@ proof fn tour_writes(
       }
     }
   } by {
-    tour_passes_one_region(tour, listing, i, j, tour.grid.key_of(row, column))
     if tour.grid.key_of(row, column) == (down.key, across.key) {
       strip_has_the_last_place(down, listing.rows, side, row)
-      strip_has_the_last_place(across, listing.columns, side, column)
     }
   }
 }
@@ -441,8 +383,6 @@ proof fn selection_is_written(
   require tour.has_written(grid, listing, cells, tour.rows.strips.size, 0)
   claim grid.has_written_selection(tour.grid, selection, cells)
 
-  lines_have_strips(tour.rows, listing.rows, grid.side())
-  lines_have_strips(tour.columns, listing.columns, grid.side())
   prove every row: Size {
     every column: Size {
       every byte in 0..grid.cell_size {

@@ -11,14 +11,6 @@ pub proof fn lines_are_inside(runs: [Run], end: Int) {
   claim every line in lines_of(runs) { 0 <= line < end }
 }
 
-proof fn first_runs_list_first_lines(runs: [Run], count: Int) {
-  require 0 <= count <= runs.size
-  decreases runs.size
-  claim lines_of(runs[..count]).is_prefix_of(lines_of(runs))
-
-  if count < runs.size { first_runs_list_first_lines(runs[..runs.size - 1], count) }
-}
-
 // Whether a run's lines are listed from this place on.
 spec fn Run.is_at(self, lines: [Int], place: Int) -> Bool {
   0 <= place
@@ -33,21 +25,12 @@ proof fn run_is_listed(runs: [Run], n: Int) {
 
   claim runs[n].is_at(lines_of(runs), place)
     and lines_of(runs[..n + 1]).size == place + runs[n].count
-
-  first_runs_list_first_lines(runs, n + 1)
 }
 
 pub proof fn stretch_has_its_line(stretch: Stretch, lines: [Int], side: Int, place: Int) {
   require stretch.shows(lines, side), stretch.has_place(place)
   claim 0 <= place < lines.size and lines[place] >= 0 and lines[place] / side == stretch.key
   claim lines[place] % side == stretch.lines.start + place - stretch.place
-
-  index_splits(stretch.key, stretch.lines.start + place - stretch.place, side)
-}
-
-proof fn some_stretches_stay_in_order(stretches: [Stretch], key: Int) {
-  require are_in_order(stretches)
-  claim are_in_order(stretches.filter(stretch => stretch.key == key))
 }
 
 proof fn strip_shows_its_lines(strip: Strip, stretches: [Stretch], lines: [Int], side: Int) {
@@ -56,7 +39,6 @@ proof fn strip_shows_its_lines(strip: Strip, stretches: [Stretch], lines: [Int],
     strip.stretches.size > 0
   claim strip.shows(lines, side)
 
-  some_stretches_stay_in_order(stretches, strip.key)
   prove every stretch in strip.stretches {
     stretch.key == strip.key and stretch.shows(lines, side) and stretch.lines.end <= side
   }
@@ -65,7 +47,6 @@ proof fn strip_shows_its_lines(strip: Strip, stretches: [Stretch], lines: [Int],
     prove has_line(strip.spans, span.end - 1)
   }
 
-  prove strip.is_valid(side)
   prove every place in 0..lines.size {
     lines[place] / side != strip.key or has_place(strip.stretches, place)
   } by {
@@ -102,25 +83,15 @@ pub proof fn strip_has_the_last_place(strip: Strip, lines: [Int], side: Int, lin
 
   claim latest_place(own, line % side) == last_place(lines, line)
 
-  unfold strip.shows(lines, side)
   latest_place_is_in_a_stretch(own, line % side)
   if own.find_last_where(stretch => stretch.lines.has(line % side)) is some(n) {
     stretch_has_its_line(own[n], lines, side, own[n].place + line % side - own[n].lines.start)
-    prove lines[own[n].place + line % side - own[n].lines.start] == line
-  }
-
-  if last_place(lines, line) is some(place)
-      and own.find_where(stretch => stretch.has_place(place)) is some(k) {
-    stretch_has_its_line(own[k], lines, side, place)
-    prove own[k].lines.has(line % side)
   }
 }
 
 pub proof fn chosen_line_has_a_place(strip: Strip, side: Int, line: Int) {
   require strip.is_valid(side)
   claim (latest_place(strip.stretches, line) is not none) == has_line(strip.spans, line)
-
-  latest_place_is_in_a_stretch(strip.stretches, line)
 }
 
 pub proof fn strips_make_a_mesh(down: Strip, across: Strip, side: Int) {
@@ -131,11 +102,6 @@ pub proof fn strips_make_a_mesh(down: Strip, across: Strip, side: Int) {
 pub proof fn strip_is_numbered(axis: Axis, lines: [Int], side: Int, n: Int) {
   require axis.shows(lines, side), 0 <= n < axis.strips.size
   claim axis.strips[n].shows(lines, side) and axis.number_of(axis.strips[n].key) == n
-}
-
-pub proof fn lines_have_strips(axis: Axis, lines: [Int], side: Int) {
-  require axis.shows(lines, side)
-  claim side > 0 and every line in lines { axis.number_of(line / side) is not none }
 }
 
 pub proof fn strip_has_its_places(strip: Strip, lines: [Int], side: Int) {

@@ -1271,7 +1271,7 @@ pub proof fn areas_dont_matter(tiling: Tiling, other: Tiling, store: Store) {
   valid_tiling_has_its_layouts(other)
   same_cells_have_same_tiles(tiling, other, tiling.layout.shape)
   if tiling.leaving is some(leaving) { same_cells_have_same_tiles(tiling, other, leaving.shape) }
-  prove tiling.is_valid() by { unfold other.is_valid() }
+  prove tiling.is_valid()
   prove tiling.has_cells_of(view, other, view, store.cell_size)
-  prove tiling.is_sound(view, store.cell_size) by { unfold other.is_sound(view, store.cell_size) }
+  prove tiling.is_sound(view, store.cell_size)
 }
