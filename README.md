@@ -112,6 +112,10 @@ The first pass over the months takes 1,919,856 transfers and the second 235,200,
 would take 120 million each time. bench/main.stet times a grid of any size, and bench/unusual.stet
 has other loads, such as sparse files and odd sizes.
 
+bench/selections.stet times selections. Of 100,000 scenarios by 1,200 months, reading 5,000 takes
+0.013 s, and every twelfth month 0.12 s. Where both the rows and the columns are single lines, a
+cell takes about 20 to 30 ns to read and 70 ns to write. A selection is copied on one core.
+
 - A region's tiles lie together in memory, and take only the bytes of their cells. Most of the
   memory beyond the cells is in tiles that reach past the grid's edge (storage/store.stet).
 - Filling in a large grid after growing it can double its memory: 102,400 by 256 cells of 8 bytes
@@ -131,6 +135,9 @@ reasoning is in storage/proofs/.
   reshaping change no cell. This goes down to the bytes in memory: a slot without a block is all
   zeros, no two tiles share a slot, no two regions' rooms overlap, a waiting move is made before its
   bytes are used, and an exchange puts each cell where the new shape looks for it.
+- **The same goes for a selection,** whichever kind of call wrote the cells. A read returns them in
+  the order listed, with their repeats. A write changes just the chosen cells, and leaves each with
+  the value that's latest in the buffer.
 - **A call on one file leaves every other file just as it was.** A removed file is gone, and its
   data never shows in a new one.
 - **Only tiles that were written to have blocks,** before, during and after a reshape. Every tile
@@ -143,16 +150,19 @@ reasoning is in storage/proofs/.
 - **A reshape is paid for.** It begins only if a run of the region's latest requests would have
   saved more than a read of each old tile and a write of each new one. Those savings are the true
   ones, in every shape. A region records a request at most once, and forgets those that paid.
-  By the time that the reshape ends, it has cost exactly what was predicted.
+  By the time that the reshape ends, it has cost exactly what was predicted. A selection is one
+  request to each region that holds a chosen cell, and leaves every other region as it was.
 - **A ledger overlooks no saving.** It credits every shape for each request that it records, until
   the records expire. It signals when a shape would pay, and when asked to choose among some shapes,
   it picks one that pays the most.
 - **Every transfer is counted.** A read adds one for each tile with a block that it reaches. A write
   adds one for each tile that it reaches, and another if it keeps some of that tile's block. The
-  disk's total rises by exactly that, plus the transfers of any reshaping.
-- **A refused call changes nothing.** `create`, `remove`, `grow`, `read`, `read_into`, `write`,
-  `finish_reshaping` and `tile_at` are refused just for a wrong name, a bad size or a place outside
-  the grid, and the `Problem` says which.
+  disk's total rises by exactly that, plus the transfers of any reshaping. A selection counts a tile
+  once, however many runs reach it, and only if it holds a chosen cell. Its write keeps none of a
+  tile that the chosen cells together cover.
+- **A refused call changes nothing.** `create`, `remove`, `grow`, `finish_reshaping`, `tile_at` and
+  the six calls that read or write are refused just for a wrong name, a bad size or a place outside
+  the grid, and the `Problem` says which. A selection with no cells changes nothing either.
 - **`names` lists just the files that exist,** in order.
 
 ### Where the proofs stop
@@ -163,6 +173,8 @@ reasoning is in storage/proofs/.
   effect of a plain loop.
 - They say when a region may be reshaped, and what its ledger advises. They would all hold if no
   region ever took that advice.
+- They're about the disk's counts. A selection's bytes are copied in memory a pair of runs at a
+  time, which may visit a tile more than once, and its transfers are counted separately.
 - The claims about tiles and transfers take a shape's height and width from the code, and also which
   of the suitable shapes a new region gets. The claims about cells don't depend on those.
 
@@ -173,8 +185,10 @@ reasoning is in storage/proofs/.
   generated past settle at about one block for each row or column of a region
   (tests/settling.tests).
 - How the disk's total splits into reads and writes, over a whole call. An auditor works out both,
-  and each reshape's savings, cell by cell, in files of several regions that grow
-  (tests/justified.tests).
+  and each reshape's savings, cell by cell, for rectangles and selections in files of several
+  regions that grow (tests/justified.tests).
+- Which patches a request moves midway through a reshape (tests/selections.tests, gridfs.tests), and
+  that one run by one run does all that its rectangle does, down to block numbers (gridfs.tests).
 - No two tiles have the same block number (tests/model.tests, tests/sizes.tests), and freed numbers
   are used again (storage/disk.tests). A number is only a label: no cell is found by it.
 - What `reshaping` reports, and just where the tile that `tile_at` shows begins and ends.
@@ -182,6 +196,8 @@ reasoning is in storage/proofs/.
   small regions are checked at each step between every pair of shapes (storage/region.tests).
 - The tuned code gives the same cells, transfers, reshapes and block numbers as a plain version
   (tests/plain/), on generated calls (gridfs.tests). test/projections.sh compares the benchmarks'
-  digests and counts with that version's, at full size and on several cores.
+  digests and counts with that version's, at full size and on several cores. That version serves a
+  selection tile by tile, and can only reach a block's bytes by a counted transfer.
+- Large and far-flung selections return, with the right cells (test/selections.sh).
 - How much memory is set aside (storage/store.tests). The times and sizes above were measured by
   hand.

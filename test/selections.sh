@@ -5,7 +5,7 @@ stet build bench/selections.stet -o tmp/selections
 tmp/selections > tmp/selections.txt
 cat tmp/selections.txt
 
-# 100,000 by 1,200 cells are 6,250 by 38 tiles of 16 x 32, and shuffling their rows adds no transfer.
+# 100,000 by 1,200 cells are 6,250 by 38 tiles of 16 x 32, in whatever order their rows come.
 grep -q '^write every scenario, shuffled: 0 reads, 237500 writes' tmp/selections.txt
 grep -q '^read every twelfth month: 237500 reads, 0 writes' tmp/selections.txt
 
