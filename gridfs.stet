@@ -54,9 +54,9 @@ Problem is Shown {
       :no_such_file => "there's no file with that name"
       :already_exists => "there's already a file with that name"
       :bad_cell_size => "a cell needs at least one byte, and has to fit in a block"
-      :out_of_bounds => "the rectangle isn't inside the grid"
-      :wrong_buffer_size => "the buffer's size isn't the rectangle's cells times the cell size"
-      :too_large => "the rectangle has more bytes than a list can hold"
+      :out_of_bounds => "a place that was asked for isn't inside its grid"
+      :wrong_buffer_size => "the buffer's size isn't that of the cells that were asked for"
+      :too_large => "the cells that were asked for have more bytes than a list can hold"
       :would_shrink => "a grid can't be made shorter or narrower"
     }
   }

@@ -102,3 +102,11 @@ test "a rectangle whose size in bytes overflows is refused" {
   fs.create("f", 1 << 31, 1 << 31, cell_size: 8)
   expect fs.write("f", rect(0, 0, 1 << 31, 1 << 31), []) fails :too_large
 }
+
+test "a refusal's text doesn't speak of a rectangle, since a selection or a cell may get it too" {
+  expect "{Problem.out_of_bounds}" == "a place that was asked for isn't inside its grid"
+  expect "{Problem.wrong_buffer_size}"
+    == "the buffer's size isn't that of the cells that were asked for"
+  expect "{Problem.too_large}"
+    == "the cells that were asked for have more bytes than a list can hold"
+}
