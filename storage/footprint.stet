@@ -9,7 +9,7 @@ import ./mesh { Mesh, crossing, listed_tiles_add_up, times_listed }
 import ./prices {
   blocks_for, cost_for, is_written, joint_cost, joint_reads, joint_writes,
   part_with_same_count_is_all, joint_write_skips_filled_tiles, rectangle_has_its_tiles, shape_at,
-  write_skips_filled_tiles,
+  spared_reads, write_skips_filled_tiles,
 }
 
 part terms/footprint
@@ -127,7 +127,46 @@ pub inline fn Footprint.costs(self, access: Access, area: Area) -> PerShape {
   })
 }
 
-// The same, for one request that takes all of a mesh's cells.
+// The same, for the write of a copy that has read `source` from this region.
+pub fn Footprint.copy_costs(self, area: Area, source: Area) -> PerShape {
+  proved require @is_valid(), @has_area(area)
+  claim every n in 0..=@side_bits {
+    shape = shape_at(@side_bits, n)
+    result[n]
+      == cost_for(@written, shape, :write, area) - spared_reads(@written, shape, [area], source)
+  }
+
+  var costs = @costs(:write, area)
+  for row_bits in 0..@side_bits + 1 {
+    costs[row_bits] -= @count_spared(tile_shape(@side_bits, row_bits), area, source)
+  }
+
+  costs[@side_bits..].fill(costs[@side_bits])
+  costs
+}
+
+// The block reads that such a write is spared in one shape.
+pub fn Footprint.count_spared(self, shape: Shape, area: Area, source: Area) -> Size {
+  proved require @is_valid_for(shape), shape.has_area(area)
+  claim result == spared_reads(@written, shape, [area], source)
+
+  held = shape.touching(source)
+  reached = @blocks_in_both(shape, shape.touching(area), held)
+  filled = shape.covered_by(area) else return reached
+  reached - @blocks_in_both(shape, filled, held)
+}
+
+// How many tiles would have blocks, where two areas of tiles overlap.
+fn Footprint.blocks_in_both(self, shape: Shape, a: Area, b: Area) -> Size {
+  proved require @is_valid_for(shape), shape.has_tiles(a)
+  claim result == shape.tiles().count(
+    tile => shape.is_in(a, tile) and shape.is_in(b, tile) and is_written(@written, shape, tile)
+  )
+
+  if a.meets(b) { @blocks_among(shape, [a.overlap(b)]) } else { 0 }
+}
+
+// The same as `costs`, for one request that takes all of a mesh's cells.
 pub fn Footprint.mesh_costs(self, access: Access, mesh: Mesh) -> PerShape {
   proved require @is_valid(), mesh.fits(1 << @side_bits)
   claim every n in 0..=@side_bits {

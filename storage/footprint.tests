@@ -139,6 +139,47 @@ test "a mesh is priced by the tiles that its cells are in, each once" (seed: u32
   }
 }
 
+fn random_area(edit rng: random.Rng, side_bits: Bits) -> Area {
+  ((top, bottom), (left, right)) =
+    (random_span(edit rng, side_bits), random_span(edit rng, side_bits))
+  Area { top, left, bottom, right }
+}
+
+// How many of an area's cells are in each tile.
+fn cells_by_tile(area: Area, shape: Shape) -> Map<(Int, Int), Int> {
+  var counts = Map<(Int, Int), Int>()
+  for row in area.top..area.bottom {
+    for column in area.left..area.right {
+      counts.increment((row / shape.height(), column / shape.width()))
+    }
+  }
+
+  counts
+}
+
+test "a copy's read and write are together priced at one read of each block that they need" (
+  seed: u32,
+) {
+  side_bits = each(0, 3, 5)
+  shape = tile_shape(side_bits, each(0..=side_bits))
+  var rng = random.new(seed), footprint = Footprint.new(side_bits), stored = Set<(Int, Int)>()
+  for _ in 0..8 {
+    (source, area) = (random_area(edit rng, side_bits), random_area(edit rng, side_bits))
+    var needed = Set.of(cells_by_tile(source, shape).keys())
+    written = cells_by_tile(area, shape)
+    for tile, count in written {
+      if count < 1 << side_bits { needed.add(tile) }
+    }
+
+    (read, write) = (footprint.costs(:read, source), footprint.copy_costs(area, source))
+    expect read[shape.row_bits] + write[shape.row_bits]
+      == needed.intersection(stored).size + written.size
+
+    footprint.mark(area)
+    stored.extend(written.keys())
+  }
+}
+
 test "a mesh of one area costs what that area does, in regions of any size" (seed: u32) {
   side_bits = each(0, 7, 8, 16, 20)
   var rng = random.new(seed), footprint = Footprint.new(side_bits)

@@ -29,6 +29,16 @@ pub fn Area.meets(self, other: Area) -> Bool {
   @top < other.bottom and other.top < @bottom and @left < other.right and other.left < @right
 }
 
+// The part that's in both, which have to meet.
+pub fn Area.overlap(self, other: Area) -> Area {
+  Area {
+    top: max(@top, other.top),
+    left: max(@left, other.left),
+    bottom: min(@bottom, other.bottom),
+    right: min(@right, other.right),
+  }
+}
+
 // The smallest area that holds both.
 pub fn Area.around(self, other: Area) -> Area {
   Area {
