@@ -468,7 +468,7 @@ spec fn FileSystem.has_served(
   file = @files.get(name) else return false
   was = before.files.get(name) else return false
   extent = rect.extent() else return identical(self, before)
-  file.has_served(was, access, extent)
+  file.has_served(was, access, extent, none)
     and file.is_counted(@disk, was, before.disk, was.cost(access, extent))
 }
 

@@ -5,7 +5,7 @@ import ./disk { Block, Disk }
 import ./footprint { Access }
 import ./geometry { Area, Bits, CellSize, Shape, ShapeRange, shapes_for }
 import ./mesh { crossing }
-import ./prices { cost_for, joint_cost }
+import ./prices { cost_for, joint_cost, spared_reads }
 import ./region {
   Crossing, Region, Setting, Standing, chosen_cell_is_written, doing_nothing_follows,
   request_is_served,
@@ -154,6 +154,7 @@ inline fn Grid.read_piece(
     :read,
     piece,
     (old self).cost_in(:read, piece.key, piece.area),
+    none,
   )
 
   at = @regions.position(piece.key) else {
@@ -183,6 +184,7 @@ inline fn Grid.read_piece(
     piece.key,
     [piece.area],
     before.region.cost(:read, piece.area),
+    none,
   )
   proof reading_keeps_cells(self, disk, old self, taken, piece.key)
 }
@@ -220,7 +222,8 @@ simd fn Grid.read_large(
 
 inline fn Grid.record_read(edit self, edit disk: Disk, piece: Piece) {
   proved require @is_valid(), @has_piece(piece)
-  claim @has_served_piece(disk, old self, old disk, :read, piece, 0) and @has_cells_of(old self)
+  claim @has_served_piece(disk, old self, old disk, :read, piece, 0, none)
+    and @has_cells_of(old self)
 
   at = @regions.position(piece.key) else return
   proof region_is_sound(self, piece.key)
@@ -231,7 +234,18 @@ inline fn Grid.record_read(edit self, edit disk: Disk, piece: Piece) {
   proof doing_nothing_keeps_all(before.store)
   proof read_is_taken(taken, before, [piece.area], 0)
   if region.may_adapt() { @adapt(edit disk, at) }
-  proof areas_are_served(self, disk, old self, old disk, taken, :read, piece.key, [piece.area], 0)
+  proof areas_are_served(
+    self,
+    disk,
+    old self,
+    old disk,
+    taken,
+    :read,
+    piece.key,
+    [piece.area],
+    0,
+    none,
+  )
   proof reading_keeps_cells(self, disk, old self, taken, piece.key)
 }
 
@@ -286,6 +300,7 @@ inline fn Grid.append_piece(
     :read,
     piece,
     (old self).cost_in(:read, piece.key, piece.area),
+    none,
   )
 
   at = @regions.position(piece.key) else {
@@ -315,6 +330,7 @@ inline fn Grid.append_piece(
     piece.key,
     [piece.area],
     before.region.cost(:read, piece.area),
+    none,
   )
   proof reading_keeps_cells(self, disk, old self, taken, piece.key)
 }
@@ -426,11 +442,23 @@ inline fn Grid.copy_piece(
   reads
 }
 
-pub simd fn Grid.write(edit self, edit disk: Disk, extent: Extent, cells: [u8]) {
-  spec walk = Walk { grid: old self, disk: old disk, access: :write, extent }
+// `source` is what a copy has just read from this grid, and its tiles aren't read again.
+pub simd fn Grid.write(
+  edit self,
+  edit disk: Disk,
+  extent: Extent,
+  cells: [u8],
+  source: Extent? = none,
+) {
+  spec walk = Walk { grid: old self, disk: old disk, access: :write, extent, source }
   proved require @is_valid()
-  claim @has_written(old self, extent, cells) and @has_served(old self, :write, extent)
-  claim @is_counted(disk, old self, old disk, (old self).cost(:write, extent))
+  claim @has_written(old self, extent, cells) and @has_served(old self, :write, extent, source)
+  claim @is_counted(
+    disk,
+    old self,
+    old disk,
+    (old self).cost(:write, extent) - (old self).spared(extent, source),
+  )
 
   pitch = @pitch(extent)
   proof walk_starts(walk)
@@ -445,7 +473,8 @@ pub simd fn Grid.write(edit self, edit disk: Disk, extent: Extent, cells: [u8]) 
     proof piece_fits(@side(), extent, pitch, piece, row, column)
     at = @regions.position(piece.key) else @add_region(piece.key)
     spec added = self
-    @write_piece(edit disk, at, piece, cells[piece.offset..], pitch)
+    held = if source is some(whole) { @area_of(whole, piece.key) } else { none }
+    @write_piece(edit disk, at, piece, cells[piece.offset..], pitch, held)
     proof walk_steps(walk, self, disk, earlier, earlier_disk, piece, row, column)
     proof write_steps(self, added, earlier, old self, extent, cells, piece, row, column)
     (row, column) = piece.next
@@ -461,6 +490,7 @@ inline fn Grid.write_piece(
   piece: Piece,
   cells: [u8],
   pitch: Pitch,
+  source: Area?,
 ) {
   proved require @can_serve(piece, pitch), @regions.position(piece.key) == at
   claim @has_written_piece(old self, piece, cells, pitch)
@@ -470,13 +500,15 @@ inline fn Grid.write_piece(
     old disk,
     :write,
     piece,
-    (old self).cost_in(:write, piece.key, piece.area),
+    (old self).cost_in(:write, piece.key, piece.area)
+      - (old self).spared_in(piece.key, piece.area, source),
+    source,
   )
 
   proof region_is_sound(self, piece.key)
   edit region = @regions.value_at(at)
-  spec cost = region.cost(:write, piece.area)
-  region.write(edit disk, edit @store, piece.area, cells, pitch)
+  spec cost = region.cost(:write, piece.area) - region.spared(piece.area, source)
+  region.write(edit disk, edit @store, piece.area, cells, pitch, source)
   spec taken = Setting { region, disk, store: @store }
   proof doing_nothing_follows(taken)
   if region.may_adapt() { @adapt(edit disk, at) }
@@ -490,6 +522,7 @@ inline fn Grid.write_piece(
     piece.key,
     [piece.area],
     cost,
+    source,
   )
   proof piece_is_written(self, disk, old self, taken, piece, cells, pitch)
 }
@@ -626,6 +659,17 @@ fn Grid.shapes_at(self, key: (Size, Size)) -> ShapeRange {
 fn Grid.size_at(self, key: (Size, Size)) -> (Size, Size) {
   side = 1 << @side_bits
   (min(@height - key.0 * side, side), min(@width - key.1 * side, side))
+}
+
+// The part of an extent that's in a region, if any is.
+fn Grid.area_of(self, extent: Extent, key: (Size, Size)) -> Area? {
+  claim result == extent.area_in(@side(), key)
+
+  side = 1 << @side_bits
+  (row, column) = (key.0 * side, key.1 * side)
+  (top, left) = (max(extent.top - row, 0), max(extent.left - column, 0))
+  (bottom, right) = (min(extent.bottom - row, side), min(extent.right - column, side))
+  if top < bottom and left < right { Area { top, left, bottom, right } } else { none }
 }
 
 fn Grid.pitch(self, extent: Extent) -> Pitch {

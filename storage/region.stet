@@ -12,7 +12,7 @@ import ./layout { Layout }
 import ./ledger { Ledger, Request, earlier_requests_dont_matter, justify }
 import ./mesh { Mesh, Span, areas_have_the_cells, bands_of, crossing, has_line, meet }
 import ./patch { Patch, patch_is_valid }
-import ./prices { blocks_for, cost_for, joint_cost }
+import ./prices { blocks_for, cost_for, joint_cost, spared_reads }
 import ./selection { Strip, chosen_line_has_a_place, latest_place, mesh_of }
 import ./store { Home, Room, Store, View, changes_add_up }
 import ./tiling {
@@ -169,6 +169,8 @@ pub fn Region.count_blocks(self, mesh: Mesh) -> Size {
   blocks
 }
 
+// `source` is what a copy has just read from this region. It has those tiles in memory, even any
+// that it has since made by reshaping, so they aren't read again.
 pub inline fn Region.write(
   edit self,
   edit disk: Disk,
@@ -176,6 +178,7 @@ pub inline fn Region.write(
   area: Area,
   cells: [u8],
   pitch: Pitch,
+  source: Area? = none,
 ) {
   spec before = Setting { region: old self, disk: old disk, store: old store }
   require cells.size >= pitch.span(area)
@@ -183,7 +186,10 @@ pub inline fn Region.write(
     @shape().has_area(area),
     pitch.cell_size == store.cell_size,
     pitch.fits(area.width())
-  claim Setting { region: self, disk, store }.accounts_for(before, (old self).cost(:write, area))
+  claim Setting { region: self, disk, store }.accounts_for(
+    before,
+    (old self).cost(:write, area) - (old self).spared(area, source),
+  )
   claim @tiling().has_written(
     store.view(@home()),
     (old self).tiling(),
@@ -193,9 +199,9 @@ pub inline fn Region.write(
     pitch,
   )
   claim @tiling().written == (old self).tiling().written + [area]
-  claim @has_recorded(old self, :write, [area]) and @committed() == (old self).committed()
+  claim @has_recorded(old self, :write, [area], source) and @committed() == (old self).committed()
 
-  @record(:write, area)
+  @record(:write, area, source)
   spec recorded = Setting { region: self, disk, store }
   if @is_reshaping() { @move_patches_in(edit disk, edit store, area) }
   proof if not recorded.region.is_reshaping() { doing_nothing_follows(recorded) }
@@ -211,7 +217,8 @@ pub inline fn Region.write(
   proof kept_tiling_has_same_cells(tiling, store, moved.store)
   proof write_can_start(tiling, view, area, cells, pitch)
   (reads, writes) = @layout.write(edit disk, edit store, edit @room, area, cells, pitch)
-  disk.count(reads, writes)
+  spared = if source is some(held) { @footprint.count_spared(@layout.shape, area, held) } else { 0 }
+  disk.count(reads - spared, writes)
   @footprint.mark(area)
   proof {
     write_keeps_it_valid(
@@ -288,6 +295,7 @@ pub fn Region.write_strips(
     :write,
     areas,
     (old self).joint_cost(:write, areas),
+    none,
   )
   claim chosen.is_written(
     @tiling(),
@@ -460,15 +468,22 @@ pub fn Region.release(self, edit disk: Disk) {
 }
 
 // A request that comes midway isn't recorded, since its cost is that of neither shape.
-pub inline fn Region.record(edit self, access: Access, area: Area) {
+pub inline fn Region.record(edit self, access: Access, area: Area, source: Area? = none) {
   proved require @footprint.is_valid_for(@shape()),
     @ledger.is_true_for(@shape()),
     @shape().has_area(area)
-  claim @has_recorded(old self, access, [area]) and @is_recording_of(old self)
+  proved require access is :write or source is none
+  claim @has_recorded(old self, access, [area], source) and @is_recording_of(old self)
 
   if @is_reshaping() { return }
-  spec request = Request { access, areas: [area], written: @footprint.written }
-  @ledger.record(@footprint, @layout.shape, @footprint.costs(access, area), proof_only(request))
+  spec request = Request { access, areas: [area], written: @footprint.written, source }
+  costs = if source is some(held) {
+    @footprint.copy_costs(area, held)
+  } else {
+    @footprint.costs(access, area)
+  }
+
+  @ledger.record(@footprint, @layout.shape, costs, proof_only(request))
 }
 
 // All of a mesh's cells are one request.
@@ -476,7 +491,7 @@ pub fn Region.record_mesh(edit self, access: Access, mesh: Mesh) {
   proved require @footprint.is_valid_for(@shape()),
     @ledger.is_true_for(@shape()),
     mesh.fits(@shape().side())
-  claim @has_recorded(old self, access, mesh.areas()) and @is_recording_of(old self)
+  claim @has_recorded(old self, access, mesh.areas(), none) and @is_recording_of(old self)
 
   if @is_reshaping() { return }
   spec request = Request { access, areas: mesh.areas(), written: @footprint.written }

@@ -61,6 +61,20 @@ test "a reshape keeps every cell at every step, and costs what was predicted" (
   expect trial.disk.blocks_in_use() == written_tiles.size
 }
 
+test "a copy's write doesn't read its source's tiles, even as it moves their patch" {
+  var trial = Trial.new(0)
+  trial.write(whole_region)
+  trial.region.begin_reshape(shape_of(1))
+
+  // The new tiles are 2 by 4, so row 1 has two of them, and the source is in one.
+  (area, source) = (whole_row(1), Area { top: 0, left: 0, bottom: 1, right: 4 })
+  cells = trial.flat.write_fresh(area)
+  trial.region.write(edit trial.disk, edit trial.store, area, cells, pitch_of(area), source)
+  expect trial.region.reshape_transfers == 2 + 2
+  expect (trial.disk.reads, trial.disk.writes) == (2 + 1, 8 + 2 + 2)
+  trial.check_read(whole_region)
+}
+
 test "each step moves one patch, and skips those that are empty" {
   var trial = Trial.new(0)
   for row in [0, 6, 7] { trial.write(whole_row(row)) }

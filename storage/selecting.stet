@@ -153,7 +153,18 @@ fn Grid.record_strips(edit self, edit disk: Disk, down: Strip, across: Strip) {
   proof doing_nothing_keeps_all(before.store)
   proof read_is_taken(taken, before, mesh.areas(), cost)
   if region.may_adapt() { @adapt(edit disk, at) }
-  proof areas_are_served(self, disk, old self, old disk, taken, :read, key, mesh.areas(), cost)
+  proof areas_are_served(
+    self,
+    disk,
+    old self,
+    old disk,
+    taken,
+    :read,
+    key,
+    mesh.areas(),
+    cost,
+    none,
+  )
   proof reading_keeps_cells(self, disk, old self, taken, key)
 }
 
@@ -217,6 +228,6 @@ fn Grid.write_strips(
   spec taken = Setting { region, disk, store: @store }
   proof doing_nothing_follows(taken)
   if region.may_adapt() { @adapt(edit disk, at) }
-  proof areas_are_served(self, disk, added, old disk, taken, :write, key, areas, cost)
+  proof areas_are_served(self, disk, added, old disk, taken, :write, key, areas, cost, none)
   proof strips_are_written(self, disk, added, taken, chosen)
 }

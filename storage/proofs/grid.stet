@@ -281,11 +281,11 @@ proof fn read_is_taken(taken: Setting, before: Setting, areas: [Area], cost: Int
   require was.is_in(before.store),
     taken.store.keeps_all(before.store),
     region.is_recording_of(was),
-    region.has_recorded(was, :read, areas)
+    region.has_recorded(was, :read, areas, none)
   require taken.disk.transfers_made() == before.disk.transfers_made() + cost,
     taken.disk.blocks_in_use() == before.disk.blocks_in_use()
 
-  claim taken.has_taken(before, :read, areas, cost) and taken.follows(taken)
+  claim taken.has_taken(before, :read, areas, cost, none) and taken.follows(taken)
   claim region.tiling().has_cells_of(
     taken.store.view(region.home()),
     was.tiling(),
@@ -306,6 +306,7 @@ proof fn areas_are_served(
   key: (Int, Int),
   areas: [Area],
   cost: Int,
+  source: Area?,
 ) {
   require before.is_valid(), grid.has_replaced(before, key), grid.has_adapted(disk, taken, key)
   require before.regions.get(key) is some(was)
@@ -314,9 +315,10 @@ proof fn areas_are_served(
       access,
       areas,
       cost,
+      source,
     )
 
-  claim grid.has_served_areas(disk, before, earlier, access, key, areas, cost)
+  claim grid.has_served_areas(disk, before, earlier, access, key, areas, cost, source)
     and grid.has_other_cells_of(before, key)
 
   if grid.regions.get(key) is some(region) and before.regions.get(key) is some(was) {
@@ -327,6 +329,7 @@ proof fn areas_are_served(
       access,
       areas,
       cost,
+      source,
     )
     region_is_replaced(grid, before, key, region, was)
   }
@@ -357,11 +360,12 @@ spec fn Grid.has_served_until(
   before: Grid,
   access: Access,
   extent: Extent,
+  source: Extent?,
   next: (Int, Int),
 ) -> Bool {
   @is_valid() and @has_sizes_of(before) and every key: (Int, Int) {
     if extent.has_passed(@side(), next, key) and extent.area_in(@side(), key) is some(area) {
-      @has_served_region(before, access, key, [area])
+      @has_served_region(before, access, key, [area], @source_in(source, key))
     } else {
       @regions.get(key) == before.regions.get(key)
     }
@@ -369,16 +373,25 @@ spec fn Grid.has_served_until(
 }
 
 // A request, and the grid and the disk as it found them. A large read's copying is paid for first.
-spec data Walk { grid: Grid, disk: Disk, access: Access, extent: Extent, is_paid: Bool = false }
+spec data Walk {
+  grid: Grid,
+  disk: Disk,
+  access: Access,
+  extent: Extent,
+  source: Extent? = none,
+  is_paid: Bool = false,
+}
 
 spec fn Walk.has_reached(self, grid: Grid, disk: Disk, next: (Int, Int)) -> Bool {
+  spared = @grid.spared(@extent, @source) - @grid.spared_from(@extent, @source, next.0, next.1)
   cost = if @is_paid {
     0
   } else {
-    @grid.cost(@access, @extent) - @grid.cost_after(@access, @extent, next)
+    @grid.cost(@access, @extent) - @grid.cost_after(@access, @extent, next) - spared
   }
 
-  grid.has_served_until(@grid, @access, @extent, next) and grid.is_counted(disk, @grid, @disk, cost)
+  grid.has_served_until(@grid, @access, @extent, @source, next)
+    and grid.is_counted(disk, @grid, @disk, cost)
 }
 
 proof fn paid_walk_starts(walk: Walk, grid: Grid) {
@@ -417,7 +430,9 @@ proof fn walk_steps(
   column: Int,
 ) {
   spec (first, extent, access, side) = (walk.grid, walk.extent, walk.access, walk.grid.side())
-  spec next = extent.after(side, row, column)
+  spec (next, source) = (extent.after(side, row, column), first.source_in(walk.source, piece.key))
+  spec cost =
+    before.cost_in(access, piece.key, piece.area) - before.spared_in(piece.key, piece.area, source)
 
   require first.is_at(piece, extent, row, column), walk.has_reached(before, earlier, (row, column))
   require grid.has_served_piece(
@@ -426,7 +441,8 @@ proof fn walk_steps(
     earlier,
     access,
     piece,
-    if walk.is_paid { 0 } else { before.cost_in(access, piece.key, piece.area) },
+    if walk.is_paid { 0 } else { cost },
+    source,
   )
 
   claim walk.has_reached(grid, disk, next)
@@ -437,7 +453,7 @@ proof fn walk_steps(
     and before.standing(piece.key) == first.standing(piece.key)
   prove every key: (Int, Int) {
     if extent.has_passed(side, next, key) and extent.area_in(side, key) is some(area) {
-      grid.has_served_region(first, access, key, [area])
+      grid.has_served_region(first, access, key, [area], first.source_in(walk.source, key))
     } else {
       grid.regions.get(key) == first.regions.get(key)
     }

@@ -194,15 +194,16 @@ pub proof fn request_is_served(
   access: Access,
   areas: [Area],
   cost: Int,
+  source: Area?,
 ) {
   spec (region, was) = (now.region, before.region)
 
-  require taken.has_taken(before, access, areas, cost), now.has_adapted(taken)
+  require taken.has_taken(before, access, areas, cost, source), now.has_adapted(taken)
 
   claim now.accounts_for(before, cost)
-    and region.standing().has_served(was.standing(), access, areas)
+    and region.standing().has_served(was.standing(), access, areas, source)
 
-  spec request = Request { access, areas, written: was.tiling().written }
+  spec request = Request { access, areas, written: was.tiling().written, source }
   following_is_sound(now, taken)
   changes_add_up(
     now.store,

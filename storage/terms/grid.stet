@@ -69,6 +69,11 @@ pub spec fn Grid.cost(self, access: Access, extent: Extent) -> Int {
   @cost_from(access, extent, extent.top, extent.left)
 }
 
+// The reads that a copy's write is spared, if its source is in this grid.
+pub spec fn Grid.spared(self, extent: Extent, source: Extent?) -> Int {
+  @spared_from(extent, source, extent.top, extent.left)
+}
+
 // Whether the disk has counted the grid's blocks, its reshaping and `cost` other transfers.
 pub spec fn Grid.is_counted(self, disk: Disk, before: Grid, earlier: Disk, cost: Int) -> Bool {
   disk.transfers_made() - earlier.transfers_made()
@@ -78,10 +83,16 @@ pub spec fn Grid.is_counted(self, disk: Disk, before: Grid, earlier: Disk, cost:
 
 // Whether each region that a request reaches has served its part of it, and the rest are as they
 // were.
-pub spec fn Grid.has_served(self, before: Grid, access: Access, extent: Extent) -> Bool {
+pub spec fn Grid.has_served(
+  self,
+  before: Grid,
+  access: Access,
+  extent: Extent,
+  source: Extent?,
+) -> Bool {
   @is_valid() and @has_sizes_of(before) and every key: (Int, Int) {
     if extent.area_in(@side(), key) is some(area) {
-      @has_served_region(before, access, key, [area])
+      @has_served_region(before, access, key, [area], @source_in(source, key))
     } else {
       @regions.get(key) == before.regions.get(key)
     }
@@ -97,7 +108,7 @@ pub spec fn Grid.follows_read(
   extent: Extent,
 ) -> Bool {
   @has_cells_of(before)
-    and @has_served(before, :read, extent)
+    and @has_served(before, :read, extent, none)
     and @is_counted(disk, before, earlier, before.cost(:read, extent))
 }
 
@@ -214,6 +225,15 @@ spec fn Grid.cost_in(self, access: Access, key: (Int, Int), area: Area) -> Int {
   region.cost(:read, area)
 }
 
+// The part of a copy's source that's in a region.
+spec fn Grid.source_in(self, source: Extent?, key: (Int, Int)) -> Area? {
+  (try source).area_in(@side(), key)
+}
+
+spec fn Grid.spared_in(self, key: (Int, Int), area: Area, source: Area?) -> Int {
+  spared_reads(@standing(key).written, @standing(key).shape, [area], source)
+}
+
 // Where the piece that starts at a row or a column ends.
 spec fn piece_end(side: Int, end: Int, start: Int) -> Int {
   claim result > start or end <= start or start < 0
@@ -275,6 +295,21 @@ spec fn Grid.cost_from(self, access: Access, extent: Extent, row: Int, column: I
   own + @cost_from(access, extent, next.0, next.1)
 }
 
+spec fn Grid.spared_from(self, extent: Extent, source: Extent?, row: Int, column: Int) -> Int {
+  decreases (max(extent.bottom - row, 0), max(extent.right - column, 0))
+  claim result >= 0 and (result == 0 or source is not none)
+
+  if not extent.has(row, column) { return 0 }
+  (key, next) = (@key_of(row, column), extent.after(@side(), row, column))
+  own = if extent.area_in(@side(), key) is some(area) {
+    @spared_in(key, area, @source_in(source, key))
+  } else {
+    0
+  }
+
+  own + @spared_from(extent, source, next.0, next.1)
+}
+
 spec fn Grid.keeps_other_regions(self, before: Grid, key: (Int, Int)) -> Bool {
   @has_sizes_of(before) and every other: (Int, Int) {
     other == key or @regions.get(other) == before.regions.get(other)
@@ -318,11 +353,12 @@ spec fn Grid.has_served_region(
   access: Access,
   key: (Int, Int),
   areas: [Area],
+  source: Area?,
 ) -> Bool {
   if access is :read and not before.regions.has(key) {
     not @regions.has(key)
   } else {
-    @regions.has(key) and @standing(key).has_served(before.standing(key), access, areas)
+    @regions.has(key) and @standing(key).has_served(before.standing(key), access, areas, source)
   }
 }
 
@@ -336,10 +372,11 @@ spec fn Grid.has_served_areas(
   key: (Int, Int),
   areas: [Area],
   cost: Int,
+  source: Area?,
 ) -> Bool {
   @is_valid()
     and @keeps_other_regions(before, key)
-    and @has_served_region(before, access, key, areas)
+    and @has_served_region(before, access, key, areas, source)
     and @is_counted(disk, before, earlier, cost)
 }
 
@@ -351,8 +388,9 @@ spec fn Grid.has_served_piece(
   access: Access,
   piece: Piece,
   cost: Int,
+  source: Area?,
 ) -> Bool {
-  @has_served_areas(disk, before, earlier, access, piece.key, [piece.area], cost)
+  @has_served_areas(disk, before, earlier, access, piece.key, [piece.area], cost, source)
 }
 
 spec fn Grid.has_adapted(self, disk: Disk, taken: Setting, key: (Int, Int)) -> Bool {

@@ -1,10 +1,18 @@
 // What the claims about the ledger mean. Nothing here runs.
 part of ledger
 
-// A request for all the cells of some areas, and the areas that had been written when it came.
-pub spec data Request { access: Access, areas: List<Area>, written: List<Area> }
+// A request for all the cells of some areas, and the areas that had been written when it came. A
+// copy's write also has the part of its source that's in the same region.
+pub spec data Request {
+  access: Access,
+  areas: List<Area>,
+  written: List<Area>,
+  source: Area? = none,
+}
 
-pub spec fn Request.cost(self, shape: Shape) -> Int { joint_cost(@written, shape, @access, @areas) }
+pub spec fn Request.cost(self, shape: Shape) -> Int {
+  joint_cost(@written, shape, @access, @areas) - spared_reads(@written, shape, @areas, @source)
+}
 
 // The transfers that it would have saved in another shape.
 pub spec fn Request.saving(self, current: Shape, other: Shape) -> Int {

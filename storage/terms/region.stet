@@ -34,9 +34,20 @@ pub spec fn Region.joint_cost(self, access: Access, areas: [Area]) -> Int {
   }
 }
 
+// The reads that a copy's write is spared.
+pub spec fn Region.spared(self, area: Area, source: Area?) -> Int {
+  spared_reads(@footprint.written, @shape(), [area], source)
+}
+
 // Whether the ledger has gained just this request, or none if it came midway through a reshape.
-pub spec fn Region.has_recorded(self, before: Region, access: Access, areas: [Area]) -> Bool {
-  request = Request { access, areas, written: before.footprint.written }
+pub spec fn Region.has_recorded(
+  self,
+  before: Region,
+  access: Access,
+  areas: [Area],
+  source: Area?,
+) -> Bool {
+  request = Request { access, areas, written: before.footprint.written, source }
   if before.is_reshaping() {
     @history() == before.history()
   } else {
@@ -129,9 +140,15 @@ pub spec fn Standing.has_begun(self, before: Standing) -> Bool {
 // What one request may do to a region. It's recorded once, unless it comes midway through a
 // reshape, and earlier requests may expire. Or else it begins a reshape that the recorded requests
 // justify.
-pub spec fn Standing.has_served(self, before: Standing, access: Access, areas: [Area]) -> Bool {
+pub spec fn Standing.has_served(
+  self,
+  before: Standing,
+  access: Access,
+  areas: [Area],
+  source: Area?,
+) -> Bool {
   opaque
-  request = Request { access, areas, written: before.written }
+  request = Request { access, areas, written: before.written, source }
   requests = if before.is_reshaping { before.history } else { before.history + [request] }
   @written == (if access is :write { before.written + areas } else { before.written })
     and if @reshapes == before.reshapes {
@@ -150,10 +167,11 @@ pub spec fn Setting.has_taken(
   access: Access,
   areas: [Area],
   cost: Int,
+  source: Area?,
 ) -> Bool {
   (region, was) = (@region, before.region)
   @accounts_for(before, cost)
-    and region.has_recorded(was, access, areas)
+    and region.has_recorded(was, access, areas, source)
     and region.shape() == was.shape()
     and region.reshapes == was.reshapes
     and region.committed() == was.committed()

@@ -77,7 +77,7 @@ spec fn Grid.follows_axes(
     and @is_counted(disk, before, earlier, cost)
     and every key: (Int, Int) {
       if areas_at(rows, columns, key) is some(areas) {
-        @has_served_region(before, access, key, areas)
+        @has_served_region(before, access, key, areas, none)
       } else {
         @regions.get(key) == before.regions.get(key)
       }
@@ -124,6 +124,7 @@ spec fn Grid.has_served_strips(
     key,
     areas,
     before.cost_of_strips(access, down, across),
+    none,
   )
 }
 
