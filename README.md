@@ -36,6 +36,7 @@ fn main() {
 | `write_selection(name, selection, cells)` | Writes chosen rows at chosen columns. |
 | `read_selection(name, selection)` | Returns them, and they have to fit in memory. |
 | `read_selection_into(name, selection, edit cells)` | The same, into your buffer. |
+| `copy(source, rect, destination, row, column)` | Copies a rectangle, which has to fit in memory, to that row and column of the same file or another. |
 | `grow(name, height, width)` | Makes a grid larger, with no transfers. |
 | `remove(name)` | Removes a file, and frees its blocks. |
 | `finish_reshaping(name)` | Completes the reshapes that are under way. It's never required. |

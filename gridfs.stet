@@ -53,7 +53,8 @@ Problem is Shown {
     match self {
       :no_such_file => "there's no file with that name"
       :already_exists => "there's already a file with that name"
-      :bad_cell_size => "a cell needs at least one byte, and has to fit in a block"
+      :bad_cell_size =>
+        "a cell has to have from one byte to a block, and the same size in both files of a copy"
       :out_of_bounds => "a place that was asked for isn't inside its grid"
       :wrong_buffer_size => "the buffer's size isn't that of the cells that were asked for"
       :too_large => "the cells that were asked for have more bytes than a list can hold"
@@ -70,7 +71,7 @@ pub type FileSystem { disk: Disk, files: Map<Text, Grid>, page_size: PageSize = 
   // Every block that's in use is a tile's.
   claim @disk.blocks_in_use() == @files.values().sum(file => file.blocks())
   // No other call changes a cell, or whether it was written, even as it reshapes.
-  claim every pub method except [create, remove, write, write_selection] {
+  claim every pub method except [create, remove, write, write_selection, copy] {
     every name: Text { @keeps_cells(old self, name) }
   }
   claim every pub method { @disk.block_size == old @disk.block_size }
@@ -157,7 +158,7 @@ pub fn FileSystem.write(edit self, name: Str, rect: Rect, cells: [u8]) fails Pro
   claim @keeps_other_files(old self, name)
 
   claim if succeeds {
-    @has_written(old self, name, rect, cells) and @has_served(old self, name, :write, rect)
+    @has_written(old self, name, rect, cells) and @has_served(old self, name, :write, rect, none)
   }
 
   edit file = @files.get(name) else fail :no_such_file
@@ -175,7 +176,7 @@ pub fn FileSystem.read(edit self, name: Str, rect: Rect) -> List<u8> fails Probl
   claim @keeps_other_files(old self, name)
 
   claim if succeeds {
-    (old self).has_cells(name, rect, result) and @has_served(old self, name, :read, rect)
+    (old self).has_cells(name, rect, result) and @has_served(old self, name, :read, rect, none)
   }
 
   edit file = @files.get(name) else fail :no_such_file
@@ -194,7 +195,7 @@ pub fn FileSystem.read_into(edit self, name: Str, rect: Rect, edit cells: [u8]) 
   claim @keeps_other_files(old self, name)
 
   claim if succeeds {
-    (old self).has_cells(name, rect, cells) and @has_served(old self, name, :read, rect)
+    (old self).has_cells(name, rect, cells) and @has_served(old self, name, :read, rect, none)
   }
 
   edit file = @files.get(name) else fail :no_such_file
@@ -260,6 +261,40 @@ pub fn FileSystem.read_selection_into(edit self, name: Str, selection: Selection
   edit file = @files.get(name) else fail :no_such_file
   if selection_size(file, selection) != cells.size { fail :wrong_buffer_size }
   if not selection.is_empty() { file.read_selection(edit @disk, selection, edit cells) }
+}
+
+// Copies a rectangle so that its first cell is at `row` and `column` of the destination. That may
+// be the same file, and the two places may overlap. It's a read and then a write, except that no
+// block is read twice, so the rectangle has to fit in memory.
+pub fn FileSystem.copy(
+  edit self,
+  source: Str,
+  rect: Rect,
+  destination: Str,
+  row: Size,
+  column: Size,
+) fails Problem {
+  spec copying = Copying { source, rect, destination, place: Rect { ..rect, row, column } }
+  claim succeeds == ((old self).problem_copying(copying) is none)
+  claim if fails Problem(problem) { (old self).problem_copying(copying) == problem }
+  claim if fails { identical(self, old self) }
+
+  // The source's tiles may be reshaped, but only the destination's cells change.
+  claim every name: Text {
+    name == source or name == destination or identical(@files.get(name), (old @files).get(name))
+  }
+
+  claim source == destination or @keeps_cells(old self, source)
+  claim if succeeds {
+    @has_copied(old self, copying) and @has_served_copy(old self, copying)
+  }
+
+  place = Rect { ..rect, row, column }
+  @check_destination(source, destination, place)
+  cells = @read(source, rect)
+  extent = place.extent() else return
+  edit file = @files.get(destination) else panic("it was just checked")
+  file.write(edit @disk, extent, cells, if source == destination { rect.extent() } else { none })
 }
 
 // Completes a file's unfinished reshapes, for a caller that has time to spare. Otherwise, each one
@@ -333,14 +368,25 @@ pub fn FileSystem.usage(self) -> Usage {
   Usage { reads: @disk.reads, writes: @disk.writes, blocks: @disk.blocks_in_use() }
 }
 
+// A read may reshape, so whatever else could refuse a copy has to come before it.
+fn FileSystem.check_destination(self, source: Str, destination: Str, place: Rect) fails Problem {
+  from = @files.get(source) else fail :no_such_file
+  to = @files.get(destination) else fail :no_such_file
+  if from.cell_size != to.cell_size { fail :bad_cell_size }
+  check_bounds(to, place)
+}
+
+fn check_bounds(file: Grid, rect: Rect) fails Problem {
+  if rect.row + rect.height > file.height or rect.column + rect.width > file.width {
+    fail :out_of_bounds
+  }
+}
+
 // Checks that a rectangle is inside a file, and returns its size in bytes.
 fn buffer_size(file: Grid, rect: Rect) -> Size fails Problem {
   claim if succeeds { result == rect.height * (rect.width * file.cell_size) }
 
-  if rect.row + rect.height > file.height or rect.column + rect.width > file.width {
-    fail :out_of_bounds
-  }
-
+  check_bounds(file, rect)
   size_in_bytes(file, rect.height, rect.width)
 }
 
@@ -457,19 +503,25 @@ spec fn FileSystem.keeps_cells(self, before: FileSystem, name: Str) -> Bool {
 
 // Whether each region that a request reached has recorded it, and has begun a reshape only if
 // that's justified, and the disk has counted every transfer. A rectangle with no cells does
-// nothing.
+// nothing. `source` is what a copy has just read from the same file.
 spec fn FileSystem.has_served(
   self,
   before: FileSystem,
   name: Str,
   access: Access,
   rect: Rect,
+  source: Extent?,
 ) -> Bool {
   file = @files.get(name) else return false
   was = before.files.get(name) else return false
   extent = rect.extent() else return identical(self, before)
-  file.has_served(was, access, extent, none)
-    and file.is_counted(@disk, was, before.disk, was.cost(access, extent))
+  file.has_served(was, access, extent, source)
+    and file.is_counted(
+      @disk,
+      was,
+      before.disk,
+      was.cost(access, extent) - was.spared(extent, source),
+    )
 }
 
 // A selection's size in bytes, with its repeats, if the file exists and every run is inside it.
@@ -539,4 +591,50 @@ spec fn FileSystem.has_served_chosen(
   was = before.files.get(name) else return false
   if selection.count_cells() == 0 { return identical(self, before) }
   file.follows_selection(@disk, was, before.disk, access, selection)
+}
+
+// A copy of `rect` in one file to `place` in another, or in the same one.
+spec data Copying { source: Text, rect: Rect, destination: Text, place: Rect }
+
+// Why a copy is refused, if it is.
+spec fn FileSystem.problem_copying(self, copying: Copying) -> Problem? {
+  from = @files.get(copying.source) else return :no_such_file
+  to = @files.get(copying.destination) else return :no_such_file
+  if from.cell_size != to.cell_size { return :bad_cell_size }
+  size = @bytes_in(copying.source, copying.rect) else return :out_of_bounds
+  if @bytes_in(copying.destination, copying.place) is none { return :out_of_bounds }
+  if size > max_list_size { :too_large } else { none }
+}
+
+// Whether each cell of the destination has been written with what its source cell read as, and that
+// file's other cells are as they were.
+spec fn FileSystem.has_copied(self, before: FileSystem, copying: Copying) -> Bool {
+  file = @files.get(copying.destination) else return false
+  every row: Size {
+    every column: Size {
+      every byte in 0..file.cell_size {
+        @byte(copying.destination, row, column, byte)
+          == before.byte_after(copying, row, column, byte)
+      }
+    }
+  }
+}
+
+spec fn FileSystem.byte_after(self, copying: Copying, row: Int, column: Int, byte: Int) -> u8? {
+  (rect, place) = (copying.rect, copying.place)
+  if not place.has(row, column) { return @byte(copying.destination, row, column, byte) }
+  (down, across) = (row - place.row, column - place.column)
+  some(@byte(copying.source, rect.row + down, rect.column + across, byte) else 0)
+}
+
+// Whether the source has been served as a read, and then the destination as a write. Within one
+// file, that write reads no tile of the source, and is recorded at that price.
+spec fn FileSystem.has_served_copy(self, before: FileSystem, copying: Copying) -> Bool {
+  held = if copying.source == copying.destination { copying.rect.extent() } else { none }
+  any midway: FileSystem {
+    midway.has_served(before, copying.source, :read, copying.rect, none)
+      and midway.keeps_other_files(before, copying.source)
+      and @has_served(midway, copying.destination, :write, copying.place, held)
+      and @keeps_other_files(midway, copying.destination)
+  }
 }

@@ -37,7 +37,8 @@ Problem is Shown {
     match self {
       :no_such_file => "there's no file with that name"
       :already_exists => "there's already a file with that name"
-      :bad_cell_size => "a cell needs at least one byte, and has to fit in a block"
+      :bad_cell_size =>
+        "a cell has to have from one byte to a block, and the same size in both files of a copy"
       :out_of_bounds => "a place that was asked for isn't inside its grid"
       :wrong_buffer_size => "the buffer's size isn't that of the cells that were asked for"
       :too_large => "the cells that were asked for have more bytes than a list can hold"
