@@ -261,6 +261,41 @@ test "one run by one run does just what the plain version does with that rectang
   })
 }
 
+fn Pair.copy(edit self, source: Str, rect: Rect, destination: Str, row: Size, column: Size) {
+  @fast.copy(source, rect, destination, row, column)
+  @slow.copy(source, plain_rect(rect), destination, row, column)
+  @check_counts()
+}
+
+// A line from 0 to `last`, which is within `reach` of another if it can be.
+fn Pair.line_near(edit self, line: Size, reach: Size, last: Size) -> Size {
+  (line - reach + @rng.below(2 * reach + 1)).clamp(0, last)
+}
+
+// Copies within a file, mostly to places near enough to share tiles. Some go by way of another.
+fn Pair.follow_copies(edit self, name: Str) {
+  (info, habit) = (@info(name), Habit.all[@rng.below(Habit.all.size)])
+  (reach, has_detour) = ([1, 3, 10, 150][@rng.below(4)], @rng.below(4) == 0)
+  @create("detour", info.height, info.width, info.cell_size)
+  for step in 0..@rng.below(30) {
+    rect = @next_rect(name, habit, step)
+    row = @line_near(rect.row, reach, info.height - rect.height)
+    column = @line_near(rect.column, reach, info.width - rect.width)
+    if has_detour { @copy(name, rect, "detour", rect.row, rect.column) }
+    @copy(if has_detour { "detour" } else { name }, rect, name, row, column)
+  }
+
+  @check_tiles("detour", 5)
+  @fast.remove("detour")
+  @slow.remove("detour")
+}
+
+test "copies among rectangles get the plain version's answers" (seed: u32, block_size: SmallBlock) {
+  compare_calls(seed, block_size, (edit pair, name) => {
+    if pair.rng.below(3) == 0 { pair.follow_habit(name) } else { pair.follow_copies(name) }
+  })
+}
+
 test "an actuary's projections get the plain version's answers" {
   set_time_limit(120s)
   (height, width, cell_size) = each((700, 690, 8), (1100, 100, 12))

@@ -13,6 +13,8 @@ pub type Disk {
   pub readonly writes: Int = 0,
   bytes: List<u8> = [],
   free: List<Block> = [],
+  // During a copy, the blocks that it has transferred, and so has in memory.
+  held: Set<Block>? = none,
 }
 
 pub fn Disk.new(block_size: BlockSize) -> Disk { Disk { block_size } }
@@ -34,6 +36,7 @@ pub fn Disk.release(edit self, block: Block) { @free.push(block) }
 // Lends a block's bytes, for one read.
 pub fn Disk.read(edit self, block: Block, receive: fn([u8])) {
   @reads += 1
+  @hold(block)
   receive(@bytes.chunk(block, @block_size))
 }
 
@@ -44,10 +47,26 @@ pub fn Disk.update(edit self, block: Block) -> edit [u8] {
   @bytes.chunk(block, @block_size)
 }
 
+// The same without the read, for a block that a copy has in memory.
+pub fn Disk.update_held(edit self, block: Block) -> edit [u8] {
+  require @held is some(blocks) and blocks.has(block)
+
+  @writes += 1
+  @bytes.chunk(block, @block_size)
+}
+
 // Lends zeros that replace a block's bytes, for one write.
 pub fn Disk.overwrite(edit self, block: Block) -> edit [u8] {
   @writes += 1
+  @hold(block)
   edit bytes = @bytes.chunk(block, @block_size)
   bytes.fill(0)
   bytes
+}
+
+pub fn Disk.begin_copy(edit self) { @held = Set() }
+pub fn Disk.end_copy(edit self) { @held = none }
+
+fn Disk.hold(edit self, block: Block) {
+  if edit @held is some(blocks) { blocks.add(block) }
 }

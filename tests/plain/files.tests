@@ -115,6 +115,28 @@ pub fn FileSystem.read_selection(edit self, name: Str, selection: Selection) -> 
   cells
 }
 
+pub fn FileSystem.copy(
+  edit self,
+  source: Str,
+  rect: Rect,
+  destination: Str,
+  row: Size,
+  column: Size,
+) fails Problem {
+  from = @info(source) else fail :no_such_file
+  to = @info(destination) else fail :no_such_file
+  if from.cell_size != to.cell_size { fail :bad_cell_size }
+  if row + rect.height > to.height or column + rect.width > to.width { fail :out_of_bounds }
+  _ = buffer_size(@files[source], rect)
+  area = Rect { ..rect, row, column }.area() else return
+
+  @disk.begin_copy()
+  cells = @read(source, rect)
+  fetched = if source == destination { rect.area() } else { none }
+  @files[destination].write(edit @disk, area, cells, fetched)
+  @disk.end_copy()
+}
+
 // Completes a file's unfinished reshapes, for a caller that has time to spare. Otherwise, each one
 // advances with the requests that reach its region.
 pub fn FileSystem.finish_reshaping(edit self, name: Str) fails Problem {

@@ -14,6 +14,10 @@ pub data Area { top: Size, left: Size, bottom: Size, right: Size }
 pub fn Area.height(self) -> Size { @bottom - @top }
 pub fn Area.width(self) -> Size { @right - @left }
 
+pub fn Area.meets(self, other: Area) -> Bool {
+  @top < other.bottom and other.top < @bottom and @left < other.right and other.left < @right
+}
+
 // The cells that are in both areas, which have to overlap.
 pub fn Area.overlap(self, other: Area) -> Area {
   require @top < other.bottom, other.top < @bottom, @left < other.right, other.left < @right

@@ -38,13 +38,19 @@ pub fn Grid.read(edit self, edit disk: Disk, area: Area, edit out: [u8]) {
   })
 }
 
-pub fn Grid.write(edit self, edit disk: Disk, area: Area, cells: [u8]) {
+// `fetched` is what a copy has just read from this grid.
+pub fn Grid.write(edit self, edit disk: Disk, area: Area, cells: [u8], fetched: Area? = none) {
   (pitch, side_bits) = (@pitch(area), @side_bits)
+  var parts = Map<(Size, Size), Area>()
+  if fetched is some(held) {
+    split(@region_shape(), held, @pitch(held), piece => { parts[piece.key] = piece.area })
+  }
+
   split(@region_shape(), area, pitch, piece => {
     allowed = @shapes_at(piece.key)
     edit region =
       @regions.get_or_insert_by(piece.key, () => Region.new(allowed.squarest(side_bits)))
-    region.write(edit disk, piece.area, cells[piece.offset..], pitch)
+    region.write(edit disk, piece.area, cells[piece.offset..], pitch, parts.get(piece.key))
     region.adapt(edit disk, pitch.cell_size, allowed)
   })
 }

@@ -49,8 +49,16 @@ pub fn Layout.read(self, edit disk: Disk, area: Area, edit out: [u8], pitch: Pit
   }
 }
 
-// Writes each tile once. A tile is read first only if it has old cells that have to be kept.
-pub fn Layout.write(edit self, edit disk: Disk, area: Area, cells: [u8], pitch: Pitch) {
+// Writes each tile once. A tile is read first only if it has old cells that have to be kept, and
+// none that a copy has `fetched`.
+pub fn Layout.write(
+  edit self,
+  edit disk: Disk,
+  area: Area,
+  cells: [u8],
+  pitch: Pitch,
+  fetched: Area?,
+) {
   require cells.size >= pitch.span(area)
 
   tiles = @shape.touching(area)
@@ -62,7 +70,14 @@ pub fn Layout.write(edit self, edit disk: Disk, area: Area, cells: [u8], pitch: 
       existing = @block_at(row, column)
       block = existing else @allocate(edit disk, row, column)
       keeps_cells = existing is not none and part != tile
-      edit bytes = if keeps_cells { disk.update(block) } else { disk.overwrite(block) }
+      edit bytes = if not keeps_cells {
+        disk.overwrite(block)
+      } else if fetched is some(held) and held.meets(tile) {
+        disk.update_held(block)
+      } else {
+        disk.update(block)
+      }
+
       source = cells[pitch.offset(area, part)..]
       copy_cells(edit bytes[tile_pitch.offset(tile, part)..], tile_pitch, source, pitch, part)
     }

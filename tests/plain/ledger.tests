@@ -40,8 +40,21 @@ pub fn Ledger.new(side_bits: Bits) -> Ledger {
 }
 
 // Records a request. The footprint has to be as the request found it, before a write is marked.
-pub fn Ledger.record(edit self, footprint: Footprint, current: Shape, access: Access, area: Area) {
-  @record_costs(footprint, current, shape => cost(footprint, shape, access, area))
+pub fn Ledger.record(
+  edit self,
+  footprint: Footprint,
+  current: Shape,
+  access: Access,
+  area: Area,
+  fetched: Area?,
+) {
+  @record_costs(footprint, current, shape => {
+    if fetched is some(held) {
+      copy_cost(footprint, shape, area, held)
+    } else {
+      cost(footprint, shape, access, area)
+    }
+  })
 }
 
 pub fn Ledger.record_cells(
@@ -97,6 +110,21 @@ fn cost(footprint: Footprint, shape: Shape, access: Access, area: Area) -> Size 
     :read => footprint.read_cost(shape, area)
     :write => footprint.write_cost(shape, area)
   }
+}
+
+// The write of a copy that has `fetched` some of the same region's cells.
+fn copy_cost(footprint: Footprint, shape: Shape, area: Area, fetched: Area) -> Int {
+  tiles = shape.touching(area)
+  var total = 0
+  for row in tiles.top..tiles.bottom {
+    for column in tiles.left..tiles.right {
+      tile = shape.cells_at(row, column)
+      keeps_cells = footprint.has(shape, row, column) and tile.overlap(area) != tile
+      total += 1 + Int(keeps_cells and not tile.meets(fetched))
+    }
+  }
+
+  total
 }
 
 fn cells_cost(footprint: Footprint, shape: Shape, access: Access, cells: [Cell]) -> Int {

@@ -46,15 +46,22 @@ pub fn Region.tile_at(self, row: Size, column: Size) -> (Area, Block)? {
 pub fn Region.read(edit self, edit disk: Disk, area: Area, edit out: [u8], pitch: Pitch) {
   require out.size >= pitch.span(area)
 
-  @record(:read, area)
+  @record(:read, area, none)
   @layout.read(edit disk, area, edit out, pitch)
   if @leaving is some(leaving) { leaving.layout.read(edit disk, area, edit out, pitch) }
 }
 
-pub fn Region.write(edit self, edit disk: Disk, area: Area, cells: [u8], pitch: Pitch) {
+pub fn Region.write(
+  edit self,
+  edit disk: Disk,
+  area: Area,
+  cells: [u8],
+  pitch: Pitch,
+  fetched: Area?,
+) {
   require cells.size >= pitch.span(area)
 
-  @record(:write, area)
+  @record(:write, area, fetched)
   if @patch_shape() is some(shape) {
     patches = shape.touching(area)
     for row in patches.top..patches.bottom {
@@ -64,7 +71,7 @@ pub fn Region.write(edit self, edit disk: Disk, area: Area, cells: [u8], pitch: 
     }
   }
 
-  @layout.write(edit disk, area, cells, pitch)
+  @layout.write(edit disk, area, cells, pitch, fetched)
   @footprint.mark(area)
 }
 
@@ -121,8 +128,10 @@ pub fn Region.release(take self, edit disk: Disk) {
 }
 
 // A request that comes midway isn't recorded, since its cost is that of neither shape.
-fn Region.record(edit self, access: Access, area: Area) {
-  if not @is_reshaping() { @ledger.record(@footprint, @layout.shape, access, area) }
+fn Region.record(edit self, access: Access, area: Area, fetched: Area?) {
+  if not @is_reshaping() {
+    @ledger.record(@footprint, @layout.shape, access, area, fetched)
+  }
 }
 
 fn Region.record_cells(edit self, access: Access, cells: [Cell]) {
