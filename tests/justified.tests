@@ -38,13 +38,21 @@ fn RegionAudit.tiles_of(self, cells: [Cell], height: Int) -> Set<(Int, Int, Int)
   Set.of(cells.map(cell => @tile_of(cell, height)))
 }
 
-// What a request costs in tiles of this height, if these cells are stored in them.
-fn RegionAudit.cost(self, stored: [Cell], cells: [Cell], is_write: Bool, height: Int) -> Transfers {
-  with_blocks = @tiles_of(stored, height)
+// What a request costs in tiles of this height, if these cells are stored in them. A copy's write
+// doesn't read the tiles of the cells that it has `fetched`.
+fn RegionAudit.cost(
+  self,
+  stored: [Cell],
+  cells: [Cell],
+  is_write: Bool,
+  height: Int,
+  fetched: [Cell] = [],
+) -> Transfers {
+  on_disk = @tiles_of(stored, height).difference(@tiles_of(fetched, height))
   var cells_in_tile = Map<(Int, Int, Int), Int>(), cost = Transfers {}
   for cell in cells { cells_in_tile.increment(@tile_of(cell, height)) }
   for tile, count in cells_in_tile {
-    cost.reads += Int(with_blocks.has(tile) and not (is_write and count == @side))
+    cost.reads += Int(on_disk.has(tile) and not (is_write and count == @side))
     cost.writes += Int(is_write)
   }
 
@@ -56,16 +64,18 @@ fn RegionAudit.cells_in(self, height: Int) -> List<Cell> {
 }
 
 // Returns what a request should cost, apart from reshaping.
-fn RegionAudit.request(edit self, cells: [Cell], is_write: Bool) -> Transfers {
+fn RegionAudit.request(edit self, cells: [Cell], is_write: Bool, fetched: [Cell]) -> Transfers {
   (stored, height) = (@written.keys(), @target else @tile_height)
   if @target is none {
     heights = List.filled_by(u64(@side).bit_width(), n => 1 << n)
-    @costs.push(Map.of(heights, other => (other, @cost(stored, cells, is_write, other).total())))
+    @costs.push(
+      Map.of(heights, other => (other, @cost(stored, cells, is_write, other, fetched).total()))
+    )
   }
 
   if is_write {
     for cell in cells { _ = @written.get_or_insert(cell, height) }
-    return @cost(stored, cells, true, height)
+    return @cost(stored, cells, true, height, fetched)
   }
 
   var cost = @cost(@cells_in(height), cells, false, height)
@@ -123,12 +133,15 @@ data Auditor {
   reshape_transfers: Int = 0,
 }
 
-fn Auditor.request(edit self, edit fs: FileSystem, rect: Rect, is_write: Bool) {
-  cells = List.filled_by(
+fn cells_of(rect: Rect) -> List<Cell> {
+  List.filled_by(
     rect.height * rect.width,
     n => (rect.row + n / rect.width, rect.column + n % rect.width),
   )
+}
 
+fn Auditor.request(edit self, edit fs: FileSystem, rect: Rect, is_write: Bool) {
+  cells = cells_of(rect)
   if is_write {
     fs.write("f", rect, List.filled(cells.size * @cell_size, u8(1)))
   } else {
@@ -136,6 +149,23 @@ fn Auditor.request(edit self, edit fs: FileSystem, rect: Rect, is_write: Bool) {
   }
 
   @account_for(fs, cells, is_write)
+}
+
+// A twin makes a read and then a write, and shows the tiles as they are between the two.
+fn Auditor.copy(edit self, edit fs: FileSystem, rect: Rect, row: Size, column: Size) {
+  place = Rect { ..rect, row, column }
+  var twin = copy fs
+  bytes = twin.read("f", rect)
+  @account_for(twin, cells_of(rect), false)
+  twin.write("f", place, bytes)
+
+  fs.copy("f", rect, "f", row, column)
+  @account_for(fs, cells_of(place), true, fetched: cells_of(rect))
+  expect request_transfers(fs) <= request_transfers(twin)
+}
+
+fn request_transfers(fs: FileSystem) -> Int {
+  fs.usage().reads + fs.usage().writes - (fs.reshaping("f") else panic("it exists")).transfers
 }
 
 fn lines_of(runs: [Run]) -> List<Int> {
@@ -155,14 +185,20 @@ fn Auditor.select(edit self, edit fs: FileSystem, chosen: Selection, is_write: B
 }
 
 // Checks a call that has just been made, given each of its cells once.
-fn Auditor.account_for(edit self, fs: FileSystem, cells: [Cell], is_write: Bool) {
+fn Auditor.account_for(
+  edit self,
+  fs: FileSystem,
+  cells: [Cell],
+  is_write: Bool,
+  fetched: [Cell] = [],
+) {
   for key, part in cells.group_by(cell => (cell.0 / @side, cell.1 / @side)) {
     if is_write and not @regions.has(key) {
       @regions[key] = RegionAudit { side: @side, tile_height: height_at(fs, part[0]) }
     }
 
     edit region = @regions.get(key) else continue
-    @expected.add(region.request(part, is_write))
+    @expected.add(region.request(part, is_write, fetched))
   }
 
   @check_counts(fs)
@@ -204,15 +240,18 @@ table Sample    | block_size: Int | cell_size: Int | side: Int | size: (Int, Int
   growing_strip | 64              | 2              | 32        | (36, 1)          | true
 }
 
+// Most of an audit's calls. The rest read and write rectangles.
+type Calls = rectangles | selections | copies
+
 // Returns how many reshapes there were.
-fn audit(sample: Sample, seed: u32, has_selections: Bool) -> Int {
+fn audit(sample: Sample, seed: u32, calls: Calls) -> Int {
   var rng = random.new(seed), fs = FileSystem.new(sample.block_size), size = sample.size
   var auditor = Auditor { side: sample.side, cell_size: sample.cell_size }
   fs.create("f", size.0, size.1, sample.cell_size)
   for _ in 0..8 {
     (tallest, widest) = [(1, size.1), (size.0, 1), (2, size.1), (size.0, 2), size][rng.below(5)]
     for _ in 0..rng.below(60) {
-      if has_selections and rng.below(4) > 0 {
+      if calls is :selections and rng.below(4) > 0 {
         rows = random_runs(edit rng, tallest, size.0)
         chosen = Selection { rows, columns: random_runs(edit rng, widest, size.1) }
         auditor.select(edit fs, chosen, is_write: rng.below(4) == 0)
@@ -221,7 +260,14 @@ fn audit(sample: Sample, seed: u32, has_selections: Bool) -> Int {
 
       (row, height) = random_span(edit rng, tallest, size.0)
       (column, width) = random_span(edit rng, widest, size.1)
-      auditor.request(edit fs, Rect { row, column, height, width }, is_write: rng.below(4) == 0)
+      rect = Rect { row, column, height, width }
+      if calls is :copies and rng.below(4) > 0 {
+        (down, across) = (rng.below(size.0 - height + 1), rng.below(size.1 - width + 1))
+        auditor.copy(edit fs, rect, down, across)
+        continue
+      }
+
+      auditor.request(edit fs, rect, is_write: rng.below(4) == 0)
     }
 
     if sample.grows {
@@ -241,10 +287,14 @@ fn audit(sample: Sample, seed: u32, has_selections: Bool) -> Int {
 test "every transfer is counted, and every reshape costs less than its requests would have saved" (
   seed: u32,
 ) {
-  _ = audit(each(Sample.all), seed, has_selections: each(false, true))
+  _ = audit(each(Sample.all), seed, each(Calls.rectangles, Calls.selections))
+}
+
+test "that goes for copies too, and none takes more transfers than a read and a write" (seed: u32) {
+  _ = audit(each(Sample.all), seed, :copies)
 }
 
 test "the audit sees plenty of reshapes" {
-  (sample, has_selections) = (each(Sample.all), each(false, true))
-  expect [1, 2, 3, 4].sum(seed => audit(sample, u32(seed), has_selections)) >= 10
+  (sample, calls) = (each(Sample.all), each(Calls.all))
+  expect [1, 2, 3, 4].sum(seed => audit(sample, u32(seed), calls)) >= 10
 }

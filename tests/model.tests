@@ -93,6 +93,34 @@ fn take_random_step(edit fs: FileSystem, edit file: PlainFile, edit rng: random.
   }
 }
 
+// Copies as much of a rectangle as will fit, unless the two files' cells differ in size.
+fn copy_at_random(
+  edit fs: FileSystem,
+  source: PlainFile,
+  edit file: PlainFile,
+  edit rng: random.Rng,
+  habit: Habit,
+) {
+  chosen = source.random_rect(edit rng, habit)
+  rect = Rect {
+    ..chosen,
+    height: min(chosen.height, file.height),
+    width: min(chosen.width, file.width),
+  }
+
+  (row, column) = (rng.below(file.height - rect.height + 1), rng.below(file.width - rect.width + 1))
+  if source.cell_size != file.cell_size {
+    expect fs.copy(source.name, rect, file.name, row, column) fails :bad_cell_size
+    return
+  }
+
+  fs.copy(source.name, rect, file.name, row, column)
+  bytes = source.read(rect)
+  for n, cell in cells_of(Rect { ..rect, row, column }) {
+    file.cells[cell] = copy bytes.chunk(n, file.cell_size)
+  }
+}
+
 type SmallBlock = Int where 4 <= it <= 64
 
 // Returns how many steps left a region midway through a reshape.
@@ -105,6 +133,10 @@ fn compare_with_plain_maps(seed: u32, block_size: SmallBlock) -> Int {
   for _ in 0..250 {
     if rng.below(30) == 0 { habit = Habit.all[rng.below(3)] }
     take_random_step(edit fs, edit files[rng.below(2)], edit rng, habit)
+    if rng.below(8) == 0 {
+      source = copy files[rng.below(2)]
+      copy_at_random(edit fs, source, edit files[rng.below(2)], edit rng, habit)
+    }
 
     blocks = files.flat_map(file => written_tiles(fs, file).map(tile => tile.block))
     expect Set.of(blocks).size == fs.usage().blocks
