@@ -292,9 +292,13 @@ pub fn FileSystem.copy(
   place = Rect { ..rect, row, column }
   @check_destination(source, destination, place)
   cells = @read(source, rect)
-  extent = place.extent() else return
+  spec midway = self
+  fetched = if source == destination { rect.extent() } else { none }
   edit file = @files.get(destination) else panic("it was just checked")
-  file.write(edit @disk, extent, cells, if source == destination { rect.extent() } else { none })
+  if place.extent() is some(extent) { file.write(edit @disk, extent, cells, fetched) }
+  proof rect_is_written(self, midway, destination, place, cells)
+  proof rect_is_copied(self, midway, old self, copying, cells)
+  prove @has_served_by_way_of(midway, old self, copying)
 }
 
 // Completes a file's unfinished reshapes, for a caller that has time to spare. Otherwise, each one
@@ -630,11 +634,19 @@ spec fn FileSystem.byte_after(self, copying: Copying, row: Int, column: Int, byt
 // Whether the source has been served as a read, and then the destination as a write. Within one
 // file, that write reads no tile of the source, and is recorded at that price.
 spec fn FileSystem.has_served_copy(self, before: FileSystem, copying: Copying) -> Bool {
-  held = if copying.source == copying.destination { copying.rect.extent() } else { none }
-  any midway: FileSystem {
-    midway.has_served(before, copying.source, :read, copying.rect, none)
-      and midway.keeps_other_files(before, copying.source)
-      and @has_served(midway, copying.destination, :write, copying.place, held)
-      and @keeps_other_files(midway, copying.destination)
-  }
+  any midway: FileSystem { @has_served_by_way_of(midway, before, copying) }
+}
+
+spec fn FileSystem.has_served_by_way_of(
+  self,
+  midway: FileSystem,
+  before: FileSystem,
+  copying: Copying,
+) -> Bool {
+  opaque
+  fetched = if copying.source == copying.destination { copying.rect.extent() } else { none }
+  midway.has_served(before, copying.source, :read, copying.rect, none)
+    and midway.keeps_other_files(before, copying.source)
+    and @has_served(midway, copying.destination, :write, copying.place, fetched)
+    and @keeps_other_files(midway, copying.destination)
 }

@@ -150,6 +150,7 @@ pub fn Footprint.count_spared(self, shape: Shape, area: Area, source: Area) -> S
   proved require @is_valid_for(shape), shape.has_area(area)
   claim result == spared_reads(@written, shape, [area], source)
 
+  proof prices.one_area_has_its_spared_reads(@written, shape, area, source)
   held = shape.touching(source)
   reached = @blocks_in_both(shape, shape.touching(area), held)
   filled = shape.covered_by(area) else return reached

@@ -107,3 +107,38 @@ pub proof fn joint_write_skips_filled_tiles(written: [Area], shape: Shape, areas
     }
   }
 }
+
+// A copy's read and write together read each tile that either needs just once, and no other.
+pub proof fn copy_reads_no_tile_twice(written: [Area], shape: Shape, source: Area, area: Area) {
+  claim reads_for(written, shape, :read, source)
+      + reads_for(written, shape, :write, area)
+      - spared_reads(written, shape, [area], source)
+    == shape.tiles().count(
+      tile => is_written(written, shape, tile)
+        and (shape.reaches(source, tile)
+          or (shape.reaches(area, tile) and not shape.fills(area, tile)))
+    )
+
+  one_area_has_its_spared_reads(written, shape, area, source)
+}
+
+pub proof fn one_area_has_its_spared_reads(
+  written: [Area],
+  shape: Shape,
+  area: Area,
+  source: Area,
+) {
+  claim spared_reads(written, shape, [area], source) == shape.tiles().count(
+    tile => is_written(written, shape, tile)
+      and shape.reaches(area, tile)
+      and not shape.fills(area, tile)
+      and shape.reaches(source, tile)
+  )
+
+  prove every tile in 0..shape.side() {
+    is_filled([area], shape, tile) == shape.fills(area, tile)
+      and is_reached([area], shape, tile) == shape.reaches(area, tile)
+  } by {
+    one_area_fills_its_tiles(area, shape, tile)
+  }
+}
