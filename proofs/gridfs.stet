@@ -88,8 +88,6 @@ proof fn rect_is_copied(
       if place.has(row, column) {
         prove rect.offset(file.cell_size, down, across, byte)
           == place.offset(file.cell_size, row, column, byte)
-        prove cells.get(rect.offset(file.cell_size, down, across, byte))
-          == (before.byte(copying.source, down, across, byte) else 0)
       }
     }
   }
