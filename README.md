@@ -1,8 +1,9 @@
 # gridfs
 
-A Stet package for files that are grids of fixed-size cells. You read and write rectangles, or
-chosen rows and columns. The cells are stored in tiles on a simulated disk, and the tiles change
-shape to suit whether you read across or down. The disk is in memory, and counts its transfers.
+A Stet package for files that are grids of fixed-size cells. You read, write and copy rectangles,
+or read and write chosen rows and columns. The cells are stored in tiles on a simulated disk, and
+the tiles change shape to suit whether you read across or down. The disk is in memory, and counts
+its transfers.
 
 Add it to a program with `stet add PATH/TO/gridfs local/gridfs`, and then:
 
@@ -23,6 +24,10 @@ fn main() {
   rows = [Run { first: 2, count: 1 }, Run { first: 0, count: 1 }]
   chosen = fs.read_selection("claims", Selection { rows, columns: [Run { first: 1, count: 2 }] })
   Console.print("{chosen.map(cell => Int(cell))}")  // [31, 32, 11, 12]
+
+  // Start row 1 from row 0.
+  first = Rect { row: 0, column: 0, height: 1, width: 3 }
+  fs.copy("claims", first, "claims", row: 1, column: 0)
 }
 ```
 
@@ -50,6 +55,11 @@ row at every listed column. Its bytes go row by row, with rows and columns in th
 may come in any order, and may touch, overlap or repeat. A read returns a repeated cell each time,
 and in a write the value that's latest in the buffer wins. Apart from reshaping, the call reads a
 block at most once and writes it at most once, and leaves alone the tiles between its cells.
+
+A **copy** leaves the destination reading as the source did before the call, even if they overlap.
+Every destination cell counts as written, so copying empty space takes blocks. The two files' cells
+have to be the same size, and the destination doesn't grow to fit. It's a read and then a write, and
+regions adapt to both, but a tile that holds cells of both places is read only once.
 
 ## The demo
 demo/main.stet is an actuary's projection. Build it with `stet build demo/main.stet -o tmp/demo`, and
@@ -83,6 +93,8 @@ With blocks of 4,096 bytes and cells of 8:
   the whole region (storage/region.stet).
 - A selection is one request to each region that holds a chosen cell, and is priced by the tiles
   that its cells reach and fill together (storage/selecting.stet, storage/mesh.stet).
+- A copy within a file has its source's tiles in memory when it writes. So that write is counted,
+  and priced in every shape, without reading them (storage/footprint.stet).
 
 A tile's cell count is a power of two, so some sizes leave part of each block unused: a quarter for
 cells of 12 bytes, and always less than half. Adapting has a price too, which grows with the cells
@@ -117,6 +129,9 @@ bench/selections.stet times selections. Of 100,000 scenarios by 1,200 months, re
 0.013 s, and every twelfth month 0.12 s. Where both the rows and the columns are single lines, a
 cell takes about 20 to 30 ns to read and 70 ns to write. A selection is copied on one core.
 
+bench/copies.stet times copies. Rolling that projection forward by a year takes 0.4 s, and memory
+for one more set of its cells while the call lasts.
+
 - A region's tiles lie together in memory, and take only the bytes of their cells. Most of the
   memory beyond the cells is in tiles that reach past the grid's edge (storage/store.stet).
 - Filling in a large grid after growing it can double its memory: 102,400 by 256 cells of 8 bytes
@@ -139,7 +154,9 @@ reasoning is in storage/proofs/.
 - **The same goes for a selection,** whichever kind of call wrote the cells. A read returns them in
   the order listed, with their repeats. A write changes just the chosen cells, and leaves each with
   the value that's latest in the buffer.
-- **A call on one file leaves every other file just as it was.** A removed file is gone, and its
+- **After a copy, the destination reads as the source did before it,** even if they overlap. Every
+  destination cell counts as written, and no other cell of any file has changed.
+- **A call leaves every file that it doesn't name just as it was.** A removed file is gone, and its
   data never shows in a new one.
 - **Only tiles that were written to have blocks,** before, during and after a reshape. Every tile
   that `tile_at` shows has a written cell, and fits in a block of the size that you asked for. It
@@ -152,7 +169,8 @@ reasoning is in storage/proofs/.
   saved more than a read of each old tile and a write of each new one. Those savings are the true
   ones, in every shape. A region records a request at most once, and forgets those that paid.
   By the time that the reshape ends, it has cost exactly what was predicted. A selection is one
-  request to each region that holds a chosen cell, and leaves every other region as it was.
+  request to each region that holds a chosen cell, and leaves every other region as it was. A copy
+  is a read and then a write, and that write's savings leave out the reads that it's spared.
 - **A ledger overlooks no saving.** It credits every shape for each request that it records, until
   the records expire. It signals when a shape would pay, and when asked to choose among some shapes,
   it picks one that pays the most.
@@ -160,10 +178,12 @@ reasoning is in storage/proofs/.
   adds one for each tile that it reaches, and another if it keeps some of that tile's block. The
   disk's total rises by exactly that, plus the transfers of any reshaping. A selection counts a tile
   once, however many runs reach it, and only if it holds a chosen cell. Its write keeps none of a
-  tile that the chosen cells together cover.
-- **A refused call changes nothing.** `create`, `remove`, `grow`, `finish_reshaping`, `tile_at` and
-  the six calls that read or write are refused just for a wrong name, a bad size or a place outside
-  the grid, and the `Problem` says which. A selection with no cells changes nothing either.
+  tile that the chosen cells together cover. A copy counts what its read and then its write would,
+  less the write's read of each tile that holds a source cell.
+- **A refused call changes nothing.** `create`, `remove`, `grow`, `finish_reshaping`, `tile_at`,
+  `copy` and the six calls that read or write are refused just for a wrong name, a bad size or a
+  place outside the grid, and the `Problem` says which. A selection or a copy with no cells changes
+  nothing either.
 - **`names` lists just the files that exist,** in order.
 
 ### Where the proofs stop
@@ -175,7 +195,8 @@ reasoning is in storage/proofs/.
 - They say when a region may be reshaped, and what its ledger advises. They would all hold if no
   region ever took that advice.
 - They're about the disk's counts. A selection's bytes are copied in memory a pair of runs at a
-  time, which may visit a tile more than once, and its transfers are counted separately.
+  time, which may visit a tile more than once, and its transfers are counted separately. A copy's
+  spared reads are likewise taken off its count, and no tile is really set aside for it.
 - The claims about tiles and transfers take a shape's height and width from the code, and also which
   of the suitable shapes a new region gets. The claims about cells don't depend on those.
 
@@ -186,8 +207,10 @@ reasoning is in storage/proofs/.
   generated past settle at about one block for each row or column of a region
   (tests/settling.tests).
 - How the disk's total splits into reads and writes, over a whole call. An auditor works out both,
-  and each reshape's savings, cell by cell, for rectangles and selections in files of several
-  regions that grow (tests/justified.tests).
+  and each reshape's savings, cell by cell, for rectangles, selections and copies in files of
+  several regions that grow (tests/justified.tests).
+- That a copy reshapes just as a separate read would before its write, and so never takes more
+  transfers than the two calls, apart from reshaping (tests/justified.tests).
 - Which patches a request moves midway through a reshape (tests/selections.tests, gridfs.tests), and
   that one run by one run does all that its rectangle does, down to block numbers (gridfs.tests).
 - No two tiles have the same block number (tests/model.tests, tests/sizes.tests), and freed numbers
@@ -198,7 +221,9 @@ reasoning is in storage/proofs/.
 - The tuned code gives the same cells, transfers, reshapes and block numbers as a plain version
   (tests/plain/), on generated calls (gridfs.tests). test/projections.sh compares the benchmarks'
   digests and counts with that version's, at full size and on several cores. That version serves a
-  selection tile by tile, and can only reach a block's bytes by a counted transfer.
-- Large and far-flung selections return, with the right cells (test/selections.sh).
+  selection tile by tile, and can only reach a block's bytes by a counted transfer in the same call.
+- Large and far-flung selections return, with the right cells (test/selections.sh), and so do large
+  copies (test/copies.sh).
+- The wording of the refusals (tests/files.tests, tests/copies.tests).
 - How much memory is set aside (storage/store.tests). The times and sizes above were measured by
   hand.

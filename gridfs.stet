@@ -1,9 +1,9 @@
 // A file system whose files are grids of fixed-size cells, kept on a simulated disk.
 //
 // Calls read and write rectangles, or selections of rows and columns. Their bytes go row by row,
-// with nothing between them. Cells are stored in tiles, one to a block. Each region of a grid
-// changes the shape of its tiles when its recent requests would have saved more transfers than the
-// change costs.
+// with nothing between them. A rectangle can also be copied to another place. Cells are stored in
+// tiles, one to a block. Each region of a grid changes the shape of its tiles when its recent
+// requests would have saved more transfers than the change costs.
 
 pub module
 
