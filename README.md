@@ -142,63 +142,66 @@ for one more set of its cells while the call lasts.
 - Large reads use several cores too. Set `STET_CORES=1` to keep a program to one.
 
 ## What's proved
-These hold for every call that returns, at every size, on the tuned code itself. The claims are on
-the public calls in gridfs.stet. What their words mean is there and in storage/terms/, and the
-reasoning is in storage/proofs/.
+These hold at every size, for every call that returns.
 
+Your data:
 - **A read returns the last values written, with zeros elsewhere,** even midway through a reshape.
-  A new file has no written cell, a write changes just its rectangle, and reading, growing and
-  reshaping change no cell. This goes down to the bytes in memory: a slot without a block is all
-  zeros, no two tiles share a slot, no two regions' rooms overlap, a waiting move is made before its
-  bytes are used, and an exchange puts each cell where the new shape looks for it.
-- **The same goes for a selection,** whichever kind of call wrote the cells. A read returns them in
-  the order listed, with their repeats. A write changes just the chosen cells, and leaves each with
-  the value that's latest in the buffer.
+  A write changes just its own cells. Reading, growing and reshaping change none.
+- **The same goes for a selection.** A read returns its cells in the order listed, with their
+  repeats. If a write lists a cell twice, the value that's latest in the buffer wins.
 - **After a copy, the destination reads as the source did before it,** even if they overlap. Every
-  destination cell counts as written, and no other cell of any file has changed.
+  destination cell counts as written, and no other cell has changed.
 - **A call leaves every file that it doesn't name just as it was.** A removed file is gone, and its
-  data never shows in a new one.
-- **Only tiles that were written to have blocks,** before, during and after a reshape. Every tile
-  that `tile_at` shows has a written cell, and fits in a block of the size that you asked for. It
-  shows one for every written cell. `usage` counts one block for each tile that the files hold.
+  data never shows in a new one. `names` lists just the files that exist, sorted.
+- **A refused call changes nothing,** and nor does a read, write or copy of no cells. A call is only
+  refused for a wrong name, a bad size or a place outside the grid, and the `Problem` says which.
+
+Blocks and transfers:
+- **A tile has a block just if one of its cells has been written,** before, during and after a
+  reshape. `tile_at` shows just those tiles, each fits in a block, and `usage` counts one block for
+  each.
+- **Growing a grid moves no tile,** and makes no transfer.
+- **Every transfer is counted.** The sum of `usage`'s reads and writes rises by exactly these, plus
+  those of any reshaping:
+  - For a read, one for each tile that has a block and holds any of the cells.
+  - For a write, one for each tile that holds any of the cells. It's two if the tile already has a
+    block, and the write doesn't cover all of it.
+  - For a selection, the same, with each tile counted once however many runs reach it.
+  - For a copy, a read and then a write. But that write takes only one for a tile that holds a
+    source cell.
+
+Reshaping:
+- **A region is only reshaped if that would have paid.** Over an unbroken run of the region's
+  latest requests, the new shape would have saved more transfers than the reshape costs. That cost
+  is exactly a read of each old tile and a write of each new one. No request helps to pay for two
+  reshapes of a region. A selection is one request to each region that holds a chosen cell, and a
+  copy is a read and then a write.
+- **Each request that a region records counts for or against every shape,** by the transfers that
+  the shape would have saved or added. A choice among shapes goes to the one that's furthest ahead
+  after the reshape's cost. Old savings expire, and earlier losses have to be made up, so a reshape
+  can come later than the rule above allows, or never.
 - **A region is only given tiles that suit the grid,** at the size that it has then. They're less
   than twice as high and as wide as the grid, or else one would hold it all. The same goes for the
   region's part of the grid.
-- **Growing a grid touches no block,** and moves no tile of any file.
-- **A reshape is paid for.** It begins only if a run of the region's latest requests would have
-  saved more than a read of each old tile and a write of each new one. Those savings are the true
-  ones, in every shape. A region records a request at most once, and forgets those that paid.
-  By the time that the reshape ends, it has cost exactly what was predicted. A selection is one
-  request to each region that holds a chosen cell, and leaves every other region as it was. A copy
-  is a read and then a write, and that write's savings leave out the reads that it's spared.
-- **A ledger overlooks no saving.** It credits every shape for each request that it records, until
-  the records expire. It signals when a shape would pay, and when asked to choose among some shapes,
-  it picks one that pays the most.
-- **Every transfer is counted.** A read adds one for each tile with a block that it reaches. A write
-  adds one for each tile that it reaches, and another if it keeps some of that tile's block. The
-  disk's total rises by exactly that, plus the transfers of any reshaping. A selection counts a tile
-  once, however many runs reach it, and only if it holds a chosen cell. Its write keeps none of a
-  tile that the chosen cells together cover. A copy counts what its read and then its write would,
-  less the write's read of each tile that holds a source cell.
-- **A refused call changes nothing.** `create`, `remove`, `grow`, `finish_reshaping`, `tile_at`,
-  `copy` and the six calls that read or write are refused just for a wrong name, a bad size or a
-  place outside the grid, and the `Problem` says which. A selection or a copy with no cells changes
-  nothing either.
-- **`names` lists just the files that exist,** in order.
+
+The claims for the last two rules are on the code that scores and chooses shapes, in
+storage/ledger.stet and storage/grid.stet. The others are on the public calls in gridfs.stet. Their
+words are defined there and in storage/terms/, and the reasoning is in storage/proofs/.
 
 ### Where the proofs stop
-- They don't say that a call returns. Indexes, arithmetic and `require`s that the compiler can't
-  prove safe are checked at run time, and would panic. So would a disk of 2^32 blocks, a room with
-  more slots than its region has tiles, or an unfinished reshape with no tile left to move.
-- They take the standard library's claims as given, among them that work on several cores has the
+- **They don't say that reads get cheaper.** They would all hold if no region were ever reshaped.
+  That regions do adapt is only tested. And a reshape that would have paid for past requests can
+  make later ones cost more.
+- **They don't say that a call returns, or what time and memory it takes.** A read or a copy is only
+  refused as `:too_large` above 2^48 bytes. A smaller one that doesn't fit in memory ends the
+  program. A disk of more than 2^32 blocks panics, as would a failed check on an index, a sum or the
+  package's own records.
+- The transfers are a count of what a disk would have to do. In memory, a selection may visit a tile
+  more than once, and a copy may go back to a tile of its source.
+- The rules about tiles and transfers rely on the code for a shape's height and width, and for which
+  suitable shape a new region gets. The rules about your data don't.
+- They take the standard library's claims as given, such as that work on several cores has the
   effect of a plain loop.
-- They say when a region may be reshaped, and what its ledger advises. They would all hold if no
-  region ever took that advice.
-- They're about the disk's counts. A selection's bytes are copied in memory a pair of runs at a
-  time, which may visit a tile more than once, and its transfers are counted separately. A copy's
-  spared reads are likewise taken off its count, and no tile is really set aside for it.
-- The claims about tiles and transfers take a shape's height and width from the code, and also which
-  of the suitable shapes a new region gets. The claims about cells don't depend on those.
 
 ## What's only tested
 - Reading in one direction comes to take few blocks: that regions do reshape, which shapes they
