@@ -15,3 +15,14 @@ grep -q '^250400 and 249148 blocks, 1 and 9$' tmp/memory.txt
 [ $peak -lt 2600 ]
 measure checkpoint 100 10000 128
 [ $peak -lt 2600 ]
+
+# Whatever the files' sizes, the copy takes at most a quarter more than the original.
+for width in 20 128 520 1200; do
+  for cells in 50000 270000 530000 640000 800000 1100000 1700000 2700000 4300000 9000000 30000000; do
+    size="$((60000000 / cells)) $((cells / width)) $width"
+    measure files $size
+    alone=$peak
+    measure checkpoint $size
+    [ $((peak - alone)) -le $((alone * 5 / 4)) ]
+  done
+done

@@ -70,3 +70,29 @@ test "a file that turns sparse sets aside at most a quarter more than it uses" {
 
   expect set_aside <= (40 * 16 + 160) * 5 / 4
 }
+
+// Memory that's never been touched costs nothing, until a copy of the store writes all of it.
+test "a store never holds more than a quarter beyond what its rooms have been given" (seed: u32) {
+  var rng = random.new(seed), store = Store.new(2, 16, page_size: 16 << rng.below(6))
+  var rooms = List<Room>(), given = Map<(Int, Int), Int>()
+  usual = [1 + rng.below(16), 1 + rng.below(16)]
+  for number in 0..rng.below(300) {
+    expected = usual[number % 2]
+    rooms.push(store.new_room(expected))
+    for _ in 0..(if rng.below(8) == 0 { 1 + rng.below(16) } else { expected }) {
+      edit room = rooms[number]
+      store.fill_slot(edit room, 1)
+      slots = if room.is_in_shared_slab { room.capacity } else { room.blocks.size }
+      given[(room.slab, room.start)] = slots * 32
+    }
+
+    held = store.slabs.sum(slab => slab.size)
+    in_rooms = given.filter_map(((slab, _), size) => if store.slabs[slab].is_empty() {
+      none
+    } else {
+      some(size)
+    })
+
+    expect held <= in_rooms.sum() * 5 / 4
+  }
+}
