@@ -17,6 +17,8 @@ None.
    holds none of its cells.
 8. After a copy, the destination reads as the source did before it, even if they overlap, and no
    other cell has changed.
+9. A disk and its copy are independent, and the copy takes at most about a quarter more memory than
+   the original, whatever the files' sizes.
 
 ## Other rules
 - Writing zeros counts as writing, so it allocates a tile. So does copying cells that were never

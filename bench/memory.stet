@@ -20,7 +20,9 @@ fn checkpoint(edit fs: FileSystem) {
   what_if.remove("0")
   what_if.write("1", cell_at(0, 0), List.filled(8, u8(9)))
   (kept, changed) = (fs.read("1", cell_at(0, 0)), what_if.read("1", cell_at(0, 0)))
-  Console.print("{fs.usage().blocks} and {what_if.usage().blocks} blocks, {kept[0]} and {changed[0]}")
+  Console.print(
+    "{fs.usage().blocks} and {what_if.usage().blocks} blocks, {kept[0]} and {changed[0]}"
+  )
 }
 
 fn main() -> u8 {

@@ -66,8 +66,9 @@ pub fn Room.give_back(edit self, slot: Slot) {
 pub type PageSize = Int where 1 <= it <= 1 << 21
 pub const huge_page = 1 << 21
 
-// The shared slab that rooms are being added to. Its memory has been mapped up to `mapped`.
-data OpenSlab { number: Size, taken: Size = 0, mapped: Size = 0 }
+// The shared slab that rooms are being added to, until it has `capacity` bytes. Its memory has been
+// mapped up to `mapped`.
+data OpenSlab { number: Size, capacity: Size, taken: Size = 0, mapped: Size = 0 }
 
 pub type Store {
   pub readonly cell_size: CellSize,
@@ -303,26 +304,51 @@ fn Store.set_aside(edit self, size: Size) -> (Size, Size) {
   claim @keeps_all(old self) and @is_set_aside(old self, result.0, result.1, size)
 
   proof doing_nothing_keeps_all(self)
-  var open = if @open is some(last) and last.taken + size <= @slabs[last.number].size {
+  var open = if @open is some(last) and last.taken + size <= last.capacity {
     last
   } else {
-    // A large list of zeros takes no memory until it's touched.
-    slab_size = max(size, @used.clamp(16 * @page_size, 128 * @page_size))
-    OpenSlab { number: @add_slab(List.filled(slab_size, u8(0))) }
+    @open_slab(size)
   }
 
-  spec grown = self
+  spec (opened, was) = (self, open)
+  edit slab = @slabs[open.number]
   start = open.taken
   open.taken += size
-  if open.taken > open.mapped {
-    end = min(open.taken + min(4 * @page_size, @used / 16), @slabs[open.number].size)
-    map_pages(edit @slabs[open.number][open.mapped..end], @page_size)
+  if open.taken > slab.size {
+    slab.reserve_exact(open.capacity - slab.size)
+    slab.grow_to(open.taken, 0)
+    open.mapped = open.taken
+  } else if open.taken > open.mapped {
+    end = min(open.taken + min(3 * @page_size, @used / 16), slab.size)
+    map_pages(edit slab[open.mapped..end], @page_size)
     open.mapped = end
   }
 
   @open = open
-  prove @slabs == grown.slabs
+  proof spare_end_doesnt_matter(self, opened, was)
   (open.number, start)
+}
+
+// Zeros that have never been touched take no memory, but a copy of the store has to write them all.
+// So a slab only starts full of them if they're a small part of the file. Otherwise it grows into
+// spare capacity, which a copy doesn't get.
+fn Store.open_slab(edit self, size: Size) -> OpenSlab {
+  proved require @is_valid()
+  claim @keeps_all(old self) and @open == result and result.taken == 0
+  claim result.number == old @slabs.size and @has_queue_of(old self)
+
+  proof doing_nothing_keeps_all(self)
+  if @open is some(last) {
+    @slabs[last.number].truncate(last.taken)
+    proof spare_end_doesnt_matter(self, old self, last)
+  }
+
+  spare = @used / (5 * @page_size) * @page_size
+  capacity = max(size, spare.clamp(16 * @page_size, 128 * @page_size))
+  zeros = List.filled(if capacity <= spare { capacity } else { 0 }, u8(0))
+  open = OpenSlab { number: @add_slab(zeros), capacity }
+  @open = open
+  open
 }
 
 // The system clears a page when it's first touched. Touching several at once shares that among the

@@ -149,8 +149,9 @@ proof fn untouched_room_is_kept(store: Store, before: Store, home: Home) {
   spec (now, was) = (store.slab(home.slab), before.slab(home.slab))
 
   require before.has(home), store.is_valid(), store.has_sizes_of(before), store.has_queue_of(before)
-  require store.slabs.size >= before.slabs.size, now.size == was.size
-  require every at in 0..now.size {
+  require store.slabs.size >= before.slabs.size
+  require if home.is_shared { home.end(store.tile_size) <= now.size } else { now.size == was.size }
+  require every at in 0..min(now.size, was.size) {
     now[at] == was[at] or (home.is_shared and not home.start <= at < home.end(store.tile_size))
   }
 
@@ -168,6 +169,36 @@ proof fn untouched_room_is_kept(store: Store, before: Store, home: Home) {
   }
 
   same_tiles(store, home, before, home)
+}
+
+// The open slab may grow or shrink, beyond what has been taken of it.
+proof fn spare_end_doesnt_matter(store: Store, before: Store, open: OpenSlab) {
+  spec (now, was) = (store.slab(open.number), before.slab(open.number))
+
+  require before.is_valid(),
+    before.open == open,
+    store.has_sizes_of(before),
+    store.has_queue_of(before)
+  require store.slabs.size == before.slabs.size,
+    every n in 0..store.slabs.size { n == open.number or store.slabs[n] == before.slabs[n] }
+  require open.taken <= now.size,
+    every at in 0..now.size {
+      now[at] == if at < was.size { was[at] } else { 0 }
+    }
+
+  require store.open is none
+    or (store.open is some(next)
+      and next.number == open.number
+      and open.taken <= next.taken <= min(next.mapped, now.size))
+
+  claim store.keeps_all(before)
+
+  prove store.is_valid()
+  prove every home: Home {
+    if before.has(home) { store.keeps(before, home) }
+  } by {
+    untouched_room_is_kept(store, before, home)
+  }
 }
 
 // Whether only the bytes that a room has, or has set aside, are different.
