@@ -1,0 +1,85 @@
+// Times loads with large blocks, and fails if one takes five times as long as with the default
+// blocks. What each did goes to standard output, and the times go to the log.
+import gridfs { FileSystem, Rect }
+
+const default_block = 4096
+
+type Load = uneven_rows | ragged_rows | narrow_by_cells | flat_by_cells
+
+type TooSlow { load: Text, block_size: Size }
+
+fn put(edit fs: FileSystem, rect: Rect, cell_size: Size = 1) {
+  fs.write("f", rect, List.filled(rect.height * rect.width * cell_size, u8(1)))
+}
+
+fn cell_at(row: Size, column: Size) -> Rect { Rect { row, column, height: 1, width: 1 } }
+fn start_of(row: Size, width: Size) -> Rect { Rect { row, column: 0, height: 1, width } }
+
+fn run(edit fs: FileSystem, load: Load) {
+  match load {
+    :uneven_rows => {
+      fs.create("f", 1_000_000, 100, 1)
+      for row in 0..1_000_000 {
+        put(edit fs, start_of(row, if row == 0 { 100 } else { 99 }))
+      }
+    }
+    :ragged_rows => {
+      fs.create("f", 1_000_000, 100, 8)
+      for row in 0..1_000_000 { put(edit fs, start_of(row, 100 - 7 * row % 51), 8) }
+    }
+    :narrow_by_cells => {
+      fs.create("f", 1_000_000, 2, 1)
+      for n in 0..2_000_000 { put(edit fs, cell_at(n / 2, n % 2)) }
+    }
+    :flat_by_cells => {
+      fs.create("f", 2, 100_000, 1)
+      for n in 0..200_000 { put(edit fs, cell_at(n % 2, n / 2)) }
+    }
+  }
+}
+
+// Whether a rectangle's first bytes are ones, and the rest are zeros.
+fn starts_with_ones(edit fs: FileSystem, rect: Rect, ones: Size) -> Bool {
+  cells = fs.read("f", rect)
+  cells == List.filled(ones, u8(1)) + List.filled(cells.size - ones, u8(0))
+}
+
+fn has_right_cells(edit fs: FileSystem, load: Load) -> Bool {
+  column = Rect { row: 0, column: 0, height: 1_000_000, width: 1 }
+  match load {
+    :uneven_rows => starts_with_ones(edit fs, Rect { ..column, column: 99 }, 1)
+      and starts_with_ones(edit fs, Rect { ..column, column: 98 }, 1_000_000)
+    :ragged_rows => starts_with_ones(edit fs, start_of(1, 100), 93 * 8)
+    :narrow_by_cells => starts_with_ones(edit fs, Rect { ..column, width: 2 }, 2_000_000)
+    :flat_by_cells => starts_with_ones(edit fs, Rect { ..start_of(0, 100_000), height: 2 }, 200_000)
+  }
+}
+
+// Returns how long a load took, and its counts.
+fn measure(load: Load, block_size: Size) -> (Duration, Text) {
+  var fs = FileSystem.new(block_size)
+  start = Clock.monotonic()
+  run(edit fs, load)
+  time = Clock.monotonic() - start
+  (usage, reshapes) = (fs.usage(), fs.reshaping("f")?.begun else panic("the load made the file"))
+  if not has_right_cells(edit fs, load) { panic("a read has the last values written") }
+  (time, "{usage.reads} reads, {usage.writes} writes, {usage.blocks} blocks, {reshapes} reshapes")
+}
+
+// A busy machine can hold up any one run, so a load has three tries.
+fn compare(load: Load, block_size: Size) {
+  name: Text = "{load}"
+  for _ in 0..3 {
+    ((usual, _), (time, counts)) = (measure(load, default_block), measure(load, block_size))
+    Log.line("{time.ms()} ms against {usual.ms()}: {name}, {block_size}")
+    if time <= usual * 5 { return Console.print("{name}, {block_size}: {counts}") }
+  }
+
+  fail TooSlow { load: name, block_size }
+}
+
+fn main() {
+  for load in [Load.flat_by_cells, :narrow_by_cells, :uneven_rows, :ragged_rows] {
+    compare(load, 1 << 20)
+  }
+}
