@@ -1,12 +1,13 @@
 // Times loads with large blocks, and fails if one takes five times as long as with the default
 // blocks. What each did goes to standard output, and the times go to the log.
 import gridfs { FileSystem, Rect }
+import random
 
 const default_block = 4096
 
-type Load = uneven_rows | ragged_rows | narrow_by_cells | flat_by_cells
+type Load = uneven_rows | ragged_rows | narrow_by_cells | flat_by_cells | drawn_lines(Int)
 
-type TooSlow { load: Text, block_size: Size }
+data TooSlow { load: Text, block_size: Size }
 
 fn put(edit fs: FileSystem, rect: Rect, cell_size: Size = 1) {
   fs.write("f", rect, List.filled(rect.height * rect.width * cell_size, u8(1)))
@@ -14,6 +15,30 @@ fn put(edit fs: FileSystem, rect: Rect, cell_size: Size = 1) {
 
 fn cell_at(row: Size, column: Size) -> Rect { Rect { row, column, height: 1, width: 1 } }
 fn start_of(row: Size, width: Size) -> Rect { Rect { row, column: 0, height: 1, width } }
+
+// Fills a narrow grid by rows, or a flat one by columns. The lines come forward or backward, and
+// may be a little out of order. They may stop short, or come in two parts.
+fn write_lines(edit fs: FileSystem, seed: Int) {
+  var rng = random.new(seed)
+  (count, length, cell_size) = (1 << 17, 2 + rng.below(60), 1 + rng.below(4))
+  (is_flat, is_backward) = (rng.below(2) == 0, rng.below(2) == 0)
+  (disorder, has_parts) = (rng.below(8), rng.below(2) == 0)
+  if is_flat {
+    fs.create("f", length, count, cell_size)
+  } else {
+    fs.create("f", count, length, cell_size)
+  }
+
+  for n in 0..count {
+    line = (if is_backward { count - 1 - n } else { n }) ^ disorder
+    cut = 1 + rng.below(length)
+    for (first, end) in [(0, cut), (cut, if has_parts { length } else { cut })] {
+      across = Rect { row: line, column: first, height: 1, width: end - first }
+      down = Rect { row: first, column: line, height: end - first, width: 1 }
+      put(edit fs, if is_flat { down } else { across }, cell_size)
+    }
+  }
+}
 
 fn run(edit fs: FileSystem, load: Load) {
   match load {
@@ -35,6 +60,7 @@ fn run(edit fs: FileSystem, load: Load) {
       fs.create("f", 2, 100_000, 1)
       for n in 0..200_000 { put(edit fs, cell_at(n % 2, n / 2)) }
     }
+    :drawn_lines(seed) => write_lines(edit fs, seed)
   }
 }
 
@@ -52,6 +78,7 @@ fn has_right_cells(edit fs: FileSystem, load: Load) -> Bool {
     :ragged_rows => starts_with_ones(edit fs, start_of(1, 100), 93 * 8)
     :narrow_by_cells => starts_with_ones(edit fs, Rect { ..column, width: 2 }, 2_000_000)
     :flat_by_cells => starts_with_ones(edit fs, Rect { ..start_of(0, 100_000), height: 2 }, 200_000)
+    :drawn_lines(_) => starts_with_ones(edit fs, cell_at(0, 0), fs.info("f")?.cell_size else 0)
   }
 }
 
@@ -79,6 +106,7 @@ fn compare(load: Load, block_size: Size) {
 }
 
 fn main() {
+  for seed in 0..16 { compare(:drawn_lines(seed), 1 << 20) }
   for load in [Load.flat_by_cells, :narrow_by_cells, :uneven_rows, :ragged_rows] {
     compare(load, 1 << 20)
   }

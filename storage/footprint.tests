@@ -1,4 +1,5 @@
 import random
+import sim
 import ./buffer { Pitch }
 import ./disk { Disk }
 import ./layout { Layout }
@@ -194,4 +195,27 @@ test "a mesh of one area costs what that area does, in regions of any size" (see
 
     footprint.mark(area)
   }
+}
+
+// What's built for one write has to serve the next, or each would cost as much as the whole region.
+test "however gaps open and close, marking asks for little more memory than it ends up with" (
+  seed: u32,
+) {
+  side_bits = each(8, 12, 16, 20)
+  var rng = random.new(seed), footprint = Footprint.new(side_bits)
+  (disorder, width) = (rng.below(4), 1 + rng.below(8))
+  areas = List.filled_by(200, n => {
+    (line, end) = (n ^ disorder, 1 + rng.below(width))
+    across = Area { top: line, left: 0, bottom: line + 1, right: end }
+    if seed % 2 == 0 { across } else { Area { top: 0, left: line, bottom: end, right: line + 1 } }
+  })
+
+  // A cell that's apart from the rest leaves a gap at the end.
+  last = Area { top: 255, left: 255, bottom: 256, right: 256 }
+  asked = sim.bytes_allocated(() => {
+    for area in areas + [last] { footprint.mark(area) }
+  })
+
+  var copies = List<Footprint>()
+  expect asked <= 20_000 + 5 * sim.bytes_allocated(() => copies.push(copy footprint))
 }
