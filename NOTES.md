@@ -32,6 +32,8 @@ None.
 - A refusal's text is true of every call that can give it.
 - One run of rows by one run of columns behaves exactly as that rectangle does.
 - A selection's time and memory go by its runs and its cells, and not by the distances between them.
+- Uneven rows, and a narrow or flat grid that's filled a cell at a time, take at most five times as
+  long to write with large blocks as with the default ones.
 - Nothing is kept after the program ends. The disk never fills or fails, and the index of tiles
   costs no transfers.
 - Any text can be a file's name, and there are no folders.

@@ -37,7 +37,10 @@ pub type Footprint {
   pub readonly side_bits: Bits,
   // The smallest rectangle around the written cells.
   bounds: Bounds = Bounds {},
-  // This is none if every tile that touches `bounds` has a written cell, whatever its shape.
+  // This is false if every tile that touches `bounds` has a written cell, whatever its shape.
+  has_gaps: Bool = false,
+  // These are made at the first gap, and then kept up. Gaps may open and close with every write,
+  // and making them again would take as long as all the writes so far.
   bitmaps: Bitmaps? = none,
   pub readonly counts: PerShape = [0; most_shapes],
   // Every area that has been written. Only the proofs use it.
@@ -76,7 +79,7 @@ pub inline fn Footprint.surely_covers(self, area: Area) -> Bool {
     shape_is_tracked(self, shape)
   }
 
-  @bitmaps is none and @bounds.holds(Bounds.of(area))
+  not @has_gaps and @bounds.holds(Bounds.of(area))
 }
 
 // Whether any cell has been written in the tile at this row and column of tiles.
@@ -86,7 +89,7 @@ pub inline fn Footprint.has(self, shape: Shape, row: Size, column: Size) -> Bool
 
   proof shape_is_tracked(self, shape)
   proof geometry.tile_has_its_number(shape, row, column)
-  if @bitmaps is some(bitmaps) { return bitmaps.has(shape, row, column) }
+  if @has_gaps and @bitmaps is some(bitmaps) { return bitmaps.has(shape, row, column) }
   tile = shape.cells_at(row, column)
   tile.top < @bounds.bottom
     and tile.bottom > @bounds.top
@@ -104,7 +107,10 @@ pub inline fn Footprint.costs(self, access: Access, area: Area) -> PerShape {
     costs_are_right(self, shape_at(@side_bits, n), access, area)
   }
 
-  if @bitmaps is some(bitmaps) { return costs_with_gaps(bitmaps, @side_bits, access, area) }
+  if @has_gaps and @bitmaps is some(bitmaps) {
+    return costs_with_gaps(bitmaps, @side_bits, access, area)
+  }
+
   (asked, written) = (Bounds.of(area), @bounds)
   if written.holds(asked) {
     if access is :read {
@@ -215,7 +221,7 @@ fn Footprint.blocks_among(self, shape: Shape, areas: [Area]) -> Size {
     )
 
     proof blocks_are_counted(self, shape, tiles)
-    count += if @bitmaps is some(bitmaps) {
+    count += if @has_gaps and @bitmaps is some(bitmaps) {
       bitmaps.count_among(shape, tiles)
     } else {
       Bounds.of(tiles).shared_with(stored)
@@ -252,7 +258,7 @@ pub inline fn Footprint.mark(edit self, area: Area) {
   @mark_with_gaps(before, area, earlier)
   spec with_gaps = self
   if @counts[..=@side_bits] == counts[..=@side_bits] {
-    @bitmaps = none
+    @has_gaps = false
 
     proof gaps_are_filled(self, with_gaps)
   }
@@ -279,10 +285,11 @@ simd fn Footprint.mark_with_gaps(
   _earlier: ProofOnly<List<Area>>,
 ) {
   proved require @is_behind(before, area, _earlier)
-  claim @is_valid() and @bitmaps is not none
+  claim @is_valid() and @has_gaps
   claim @side_bits == old @side_bits and @bounds == old @bounds and @written == old @written
 
   side_bits = @side_bits
+  @has_gaps = true
   if @bitmaps is none { @bitmaps = before.bitmaps(side_bits) }
   edit bitmaps = @bitmaps else panic("they were just made")
   for row_bits in 0..side_bits + 1 {

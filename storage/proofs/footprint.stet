@@ -25,9 +25,15 @@ proof fn shape_is_tracked(footprint: Footprint, shape: Shape) {
   require footprint.is_valid_for(shape)
 
   claim count == blocks_for(written, shape) and footprint.has_bounds()
+  claim if footprint.bitmaps is some(bitmaps) {
+    tracks(bitmaps, count, written, shape)
+  } else {
+    not footprint.has_gaps
+  }
+
   claim every tile in 0..shape.side() {
     is_written(written, shape, tile)
-      == if footprint.bitmaps is some(bitmaps) {
+      == if footprint.has_gaps and footprint.bitmaps is some(bitmaps) {
         bitmaps.bit(shape, tile)
       } else {
         footprint.bounds.reaches(shape, tile)
@@ -144,20 +150,23 @@ proof fn costs_are_right(footprint: Footprint, shape: Shape, access: Access, are
 
   require footprint.is_valid_for(shape), shape.has_area(area)
 
-  claim if footprint.bitmaps is some(bitmaps) { cost == cost_by_bits(bitmaps, shape, access, area) }
-  claim if footprint.bitmaps is none {
+  claim if footprint.has_gaps and footprint.bitmaps is some(bitmaps) {
+    cost == cost_by_bits(bitmaps, shape, access, area)
+  }
+
+  claim if not footprint.has_gaps {
     cost
       == touched.shared_with(stored)
         + if access is :write { touched.count() - covered.shared_with(stored) } else { 0 }
   }
 
-  claim if footprint.bitmaps is none and footprint.bounds.holds(asked) {
+  claim if not footprint.has_gaps and footprint.bounds.holds(asked) {
     touched.shared_with(stored) == touched.count()
       and covered.shared_with(stored) == covered.count()
   }
 
   shape_is_tracked(footprint, shape)
-  if footprint.bitmaps is some(bitmaps) {
+  if footprint.has_gaps and footprint.bitmaps is some(bitmaps) {
     bits_give_cost(bitmaps, written, shape, access, area)
   } else {
     write_skips_filled_tiles(written, shape, area)
@@ -257,6 +266,7 @@ spec fn Footprint.has_grown(self, was: Footprint, area: Area) -> Bool {
     and @side_bits == was.side_bits
     and @written == was.written + [area]
     and @bitmaps == was.bitmaps
+    and @has_gaps == was.has_gaps
     and @bounds
       == if was.bounds == Bounds {} { Bounds.of(area) } else { was.bounds.around(Bounds.of(area)) }
 }
@@ -264,11 +274,13 @@ spec fn Footprint.has_grown(self, was: Footprint, area: Area) -> Bool {
 proof fn rectangle_grows(footprint: Footprint, was: Footprint, area: Area) {
   spec (bounds, added, side_bits) = (footprint.bounds, Bounds.of(area), footprint.side_bits)
 
-  require footprint.has_grown(was, area), was.bitmaps is none
+  require footprint.has_grown(was, area), not was.has_gaps
   require (was.bounds.holds(added) and footprint.counts == was.counts)
-    or (bounds.count() == was.bounds.count_with(added) and every n in 0..=side_bits {
-      footprint.counts[n] == cut_at(side_bits, n).touching(bounds).count()
-    })
+    or (was.bitmaps is none
+      and bounds.count() == was.bounds.count_with(added)
+      and every n in 0..=side_bits {
+        footprint.counts[n] == cut_at(side_bits, n).touching(bounds).count()
+      })
 
   claim footprint.is_valid()
 
@@ -387,7 +399,9 @@ proof fn full_shape_stays_full(
 proof fn gaps_are_filled(footprint: Footprint, with_gaps: Footprint) {
   spec (bounds, written, side_bits) = (footprint.bounds, footprint.written, footprint.side_bits)
 
-  require with_gaps.is_valid(), footprint == Footprint { ..with_gaps, bitmaps: none }
+  require with_gaps.is_valid(),
+    with_gaps.has_gaps,
+    footprint == Footprint { ..with_gaps, has_gaps: false }
   require every n in 0..=side_bits {
     footprint.counts[n] == cut_at(side_bits, n).touching(bounds).count()
   }
@@ -417,14 +431,14 @@ proof fn blocks_are_counted(footprint: Footprint, shape: Shape, tiles: Area) {
   require footprint.is_valid_for(shape), shape.has_tiles(tiles)
 
   claim shape.tiles().count(tile => shape.is_in(tiles, tile) and is_written(written, shape, tile))
-    == if footprint.bitmaps is some(bitmaps) {
+    == if footprint.has_gaps and footprint.bitmaps is some(bitmaps) {
       bits_among(bitmaps, shape, tiles)
     } else {
       Bounds.of(tiles).shared_with(stored)
     }
 
   shape_is_tracked(footprint, shape)
-  if footprint.bitmaps is none {
+  if not footprint.has_gaps {
     cut_finds_tiles(shape, footprint.bounds)
     shared_tiles_are_counted(
       shape,

@@ -47,11 +47,8 @@ spec fn Footprint.has_bounds(self) -> Bool {
 spec fn Footprint.tracks(self, bounds: Bounds, written: [Area], n: Int) -> Bool {
   shape = shape_at(@side_bits, n)
   count = @counts[shape.row_bits]
-  if @bitmaps is some(bitmaps) {
-    tracks(bitmaps, count, written, shape)
-  } else {
-    bounds.tracks(count, written, shape)
-  }
+  (if @bitmaps is some(bitmaps) { tracks(bitmaps, count, written, shape) } else { not @has_gaps })
+    and (@has_gaps or bounds.tracks(count, written, shape))
 }
 
 pub spec fn Footprint.is_valid(self) -> Bool {
