@@ -1,5 +1,5 @@
 // Loads whose memory matters. Each prints its counts, and slow/memory.sh measures its peak.
-import gridfs { FileSystem, Rect }
+import gridfs { FileSystem, Rect, Run, Selection }
 
 fn cell_at(row: Size, column: Size) -> Rect { Rect { row, column, height: 1, width: 1 } }
 
@@ -25,16 +25,45 @@ fn checkpoint(edit fs: FileSystem) {
   )
 }
 
+// Single lines that are `step` apart.
+fn spaced(count: Size, step: Size) -> List<Run> {
+  List.filled_by(count, n => Run { first: n * step, count: 1 })
+}
+
+// Writes `count` by `count` cells that are `step` apart, and reads them back.
+fn spread(block_size: Size, cell_size: Size, count: Size, step: Size, is_selection: Bool) {
+  var fs = FileSystem.new(block_size)
+  fs.create("f", 1 << 30, 1 << 30, cell_size)
+  chosen = Selection { rows: spaced(count, step), columns: spaced(count, step) }
+  cells = List.filled(count * count * cell_size, u8(1))
+  if is_selection {
+    fs.write_selection("f", chosen, cells)
+  } else {
+    for n in 0..count * count {
+      fs.write("f", cell_at(n / count * step, n % count * step), cells[..cell_size])
+    }
+  }
+
+  written = fs.usage()
+  if fs.read_selection("f", chosen) != cells { panic("a read has the last values written") }
+  (reads, beside) = (fs.usage().reads - written.reads, fs.read("f", cell_at(1, 1))[0])
+  Console.print(
+    "{written.reads} reads, {written.writes} writes, {written.blocks} blocks, {reads} reads back, {beside}"
+  )
+}
+
 fn main() -> u8 {
   args = Env.args()
   load = (args.first() else return usage()).utf8_lossy()
-  [a, b, c] = args[1..].filter_map(arg => arg.to_int()) else return usage()
-  match load {
-    "files" => Console.print("{full_files(a, b, c).usage().blocks} blocks")
-    "checkpoint" => {
-      var fs = full_files(a, b, c)
+  match args[1..].filter_map(arg => arg.to_int()) {
+    [count, height, width] if load == "files" =>
+      Console.print("{full_files(count, height, width).usage().blocks} blocks")
+    [count, height, width] if load == "checkpoint" => {
+      var fs = full_files(count, height, width)
       checkpoint(edit fs)
     }
+    [block_size, cell_size, count, step] if load == "selection" or load == "cells" =>
+      spread(block_size, cell_size, count, step, is_selection: load == "selection")
     else => return usage()
   }
 
@@ -43,5 +72,6 @@ fn main() -> u8 {
 
 fn usage() -> u8 {
   Log.line("usage: memory files|checkpoint COUNT HEIGHT WIDTH")
+  Log.line("       memory selection|cells BLOCK_SIZE CELL_SIZE COUNT STEP")
   2
 }

@@ -11,10 +11,13 @@ measure() {
 }
 
 measure checkpoint 200 5000 128
-grep -q '^250400 and 249148 blocks, 1 and 9$' tmp/memory.txt
 [ $peak -lt 2600 ]
 measure checkpoint 100 10000 128
 [ $peak -lt 2600 ]
+measure selection 4096 1 300 4096
+[ $peak -lt 770 ]
+measure selection 65536 1 60 65536
+[ $peak -lt 480 ]
 
 # Whatever the files' sizes, the copy takes at most a quarter more than the original.
 for width in 20 128 520 1200; do

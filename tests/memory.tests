@@ -1,5 +1,5 @@
 // How much memory a disk holds. slow/memory.sh measures the real thing, at full size.
-import gridfs { FileSystem, Rect }
+import gridfs { FileSystem, Rect, Run, Selection }
 import sim
 
 // A copy asks for every byte that the original holds, even those that it has never touched.
@@ -41,4 +41,24 @@ test "a disk and its copy are independent" {
   expect fs.read("b", both) == List.filled(8, u8(1)) + List.filled(8, u8(7))
   expect what_if.read("b", both) == List.filled(8, u8(9)) + List.filled(8, u8(1))
   expect (fs.usage().blocks, what_if.usage().blocks) == (2504, 1252)
+}
+
+// A disk with `count` by `count` cells of one byte, which are `step` apart.
+fn spread(block_size: Size, count: Size, step: Size) -> FileSystem {
+  var fs = FileSystem.new(block_size)
+  fs.create("f", 1 << 30, 1 << 30, cell_size: 1)
+  runs = List.filled_by(count, n => Run { first: n * step, count: 1 })
+  fs.write_selection(
+    "f",
+    Selection { rows: runs, columns: runs },
+    List.filled(count * count, u8(1)),
+  )
+  expect fs.usage().blocks == count * count
+  fs
+}
+
+test "cells in regions of their own take at most twice the memory of cells in neighboring tiles" {
+  (block_size, near) = each((4096, 64), (65_536, 256))
+  expect bytes_in_copy(spread(block_size, 10, block_size))
+    <= 2 * bytes_in_copy(spread(block_size, 10, near))
 }

@@ -1,0 +1,15 @@
+#!/bin/sh
+# Checks the cells and counts of the loads whose memory slow/memory.sh measures.
+set -e
+stet build bench/memory.stet -o tmp/memory
+
+gives() {
+  found=$(tmp/memory $1)
+  echo "$1: $found"
+  [ "$found" = "$2" ]
+}
+
+gives 'checkpoint 200 5000 128' '250400 and 249148 blocks, 1 and 9'
+gives 'selection 4096 1 300 4096' '0 reads, 90000 writes, 90000 blocks, 90000 reads back, 0'
+gives 'cells 4096 1 300 4096' '0 reads, 90000 writes, 90000 blocks, 90000 reads back, 0'
+gives 'selection 65536 1 60 65536' '0 reads, 3600 writes, 3600 blocks, 3600 reads back, 0'
