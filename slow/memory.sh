@@ -29,3 +29,23 @@ for width in 20 128 520 1200; do
     [ $((peak - alone)) -le $((alone * 5 / 4)) ]
   done
 done
+
+# However far apart cells are, they take at most twice the memory of those in neighboring tiles.
+# Each line has a block size, a cell size, a count of lines, and a tile's longer side.
+while read block cell count near; do
+  measure selection $block $cell $count $near
+  limit=$((2 * peak))
+  for eighths in 9 12 16 20 24 32 48 64 96 128 160 171 205 256 384 512 768 2048 3072 4096 8192; do
+    for load in selection cells; do
+      measure $load $block $cell $count $((near * eighths / 8))
+      [ $peak -le $limit ]
+    done
+  done
+done <<END
+4096 1 200 64
+4096 5 200 32
+4096 8 200 32
+4096 33 200 8
+65536 1 50 256
+1048576 1 12 1024
+END
