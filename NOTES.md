@@ -31,7 +31,9 @@ None.
   selection's repeats count toward its size.
 - A refusal's text is true of every call that can give it.
 - One run of rows by one run of columns behaves exactly as that rectangle does.
-- A selection's time and memory go by its runs and its cells, and not by the distances between them.
+- A selection's time goes by its runs and its cells, and not by the distances between them.
+- With blocks of 4,096 bytes or more, cells that are far apart take at most twice the memory of
+  near ones that have as many blocks, whether a selection writes them or single calls do.
 - Uneven rows, and a narrow or flat grid that's filled a cell at a time, take at most five times as
   long to write with large blocks as with the default ones.
 - Nothing is kept after the program ends. The disk never fills or fails, and the index of tiles

@@ -1,19 +1,20 @@
 // Which of a region's tiles hold written cells, in every shape at once.
 import ./geometry { Area, Bits, Line, Shape }
 import ./prices { count_is_within, counts_add }
+import ./sparse { Sparse }
 
 part terms/bitmaps
 part proofs/bitmaps
 
 // A bitmap for each shape, from the flattest to the tallest, with a bit for each tile number.
-pub type Bitmaps { words: List<u64> }
+pub type Bitmaps { words: Sparse<u64, 8> }
 
 pub fn Bitmaps.new(side_bits: Bits) -> Bitmaps {
   claim every shape: Shape {
     every tile: Int { not result.bit(shape, tile) }
   }
 
-  Bitmaps { words: List.filled((side_bits + 1) * words_per_shape(side_bits), u64(0)) }
+  Bitmaps { words: Sparse<u64, 8>.new((side_bits + 1) * words_per_shape(side_bits)) }
 }
 
 // Sets the bits of these rows and columns of tiles, and returns how many weren't set before.
@@ -56,7 +57,7 @@ pub fn Bitmaps.has(self, shape: Shape, row: Size, column: Size) -> Bool {
 
   proof geometry.tile_has_its_number(shape, row, column)
   number = shape.tile_number(row, column)
-  word = @words[first_word(shape) + (number >> 6)]
+  word = @words.get(first_word(shape) + (number >> 6))
   ((word >> (number & 63)) & 1) == 1
 }
 
@@ -101,8 +102,12 @@ inline fn Bitmaps.add_run(edit self, shape: Shape, run: Run) -> Size {
 
     spec before = self
     mask = run.mask(at)
-    added += (mask & ~@words[first + at]).count_ones()
-    @words[first + at] |= mask
+    word = @words.get(first + at)
+    if (mask & ~word) != 0 {
+      added += (mask & ~word).count_ones()
+      _ = @words.replace(first + at, word | mask)
+    }
+
     proof word_is_added(self, before, old self, shape, run, at, mask)
   }
 
@@ -121,7 +126,7 @@ inline fn Bitmaps.count_run(self, shape: Shape, run: Run) -> Size {
       == range_list(run.start / 64 * 64, at * 64).count(tile => run.has(tile) and @bit(shape, tile))
 
     mask = run.mask(at)
-    count += (@words[first + at] & mask).count_ones()
+    count += (@words.get(first + at) & mask).count_ones()
     proof word_is_counted(self, shape, run, at, mask)
   }
 

@@ -1,7 +1,7 @@
 // A simulated disk's block numbers, and its count of transfers. The bytes of each file's blocks are
 // in that file's Store.
 
-// A region's index grows with the block size, and takes about 7 MB at this limit.
+// A full region's index grows with the block size, and takes about 7 MB at this limit.
 pub type BlockSize = Int where 1 <= it <= 1 << 20
 
 // A block's number on the disk.

@@ -41,7 +41,7 @@ pub type Footprint {
   has_gaps: Bool = false,
   // These are made at the first gap, and then kept up. Gaps may open and close with every write,
   // and making them again would take as long as all the writes so far.
-  bitmaps: Bitmaps? = none,
+  bitmaps: Box<Bitmaps>? = none,
   pub readonly counts: PerShape = [0; most_shapes],
   // Every area that has been written. Only the proofs use it.
   pub readonly written: ProofOnly<List<Area>> = proof_only([]),
@@ -290,7 +290,7 @@ simd fn Footprint.mark_with_gaps(
 
   side_bits = @side_bits
   @has_gaps = true
-  if @bitmaps is none { @bitmaps = before.bitmaps(side_bits) }
+  if @bitmaps is none { @bitmaps = Box.of(before.bitmaps(side_bits)) }
   edit bitmaps = @bitmaps else panic("they were just made")
   for row_bits in 0..side_bits + 1 {
     invariant every n in 0..=side_bits {

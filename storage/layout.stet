@@ -10,6 +10,7 @@ import ./geometry { Area, CellSize, Line, Shape, TileSize }
 import ./mesh { Mesh, listed_tiles_add_up }
 import ./patch { Patch, nth_tile_is_in_patch, patch_is_whole_tiles, reached_tile_is_in_patch }
 import ./prices { is_reached, is_written, writes_for }
+import ./sparse { Sparse }
 import ./store {
   Home, Room, Slot, Store, View, changes_add_up, doing_nothing_keeps_others, only_that_slot_changes,
   ready_byte_is_there,
@@ -20,7 +21,8 @@ part proofs/layout, proofs/writing, proofs/moving
 
 pub type Layout {
   pub readonly shape: Shape,
-  slots: List<Slot?>,
+  // One more than each tile's slot, or 0 if it has none.
+  slots: Sparse<u32, 64>,
   pub readonly tile_count: Size = 0,
   // Every slot that it uses is below this.
   slot_limit: Line = 0,
@@ -34,7 +36,7 @@ pub fn Layout.new(shape: Shape) -> Layout {
     and result.tile_count == result.count_tiles() == 0
   claim every tile: Int { not result.has(tile) }
 
-  Layout { shape, slots: List<Slot?>.filled(1 << shape.side_bits(), none) }
+  Layout { shape, slots: Sparse<u32, 64>.new(1 << shape.side_bits()) }
 }
 
 pub fn Layout.is_empty(self) -> Bool { @tile_count == 0 }
@@ -162,7 +164,7 @@ pub inline fn Layout.prefetch(self, bytes: [u8], area: Area, pitch: Pitch) {
 
     share = share_at(@shape, area, pitch, top, left)
     (top, left) = share.next
-    slot = @slots[share.tile] else continue
+    slot = @find(share.tile) else continue
     start = slot * tile_size + share.in_tile
     for row in 0..share.rows {
       bytes.prefetch(start + row * row_size)
@@ -207,11 +209,11 @@ pub simd fn Layout.read(self, bytes: [u8], area: Area, edit out: [u8], pitch: Pi
     spec before = out
     proof share_has_its_bytes(share, @shape, area, pitch, top, left, 0)
     proof count_steps(self, area, top, left)
-    if ahead > 0 and @slots.get(share.tile + ahead) is some(some(later)) {
+    if ahead > 0 and @find(share.tile + ahead) is some(later) {
       bytes.prefetch(later * tile_size + share.in_tile)
     }
 
-    if @slots[share.tile] is some(slot) {
+    if @find(share.tile) is some(slot) {
       source = bytes[slot * tile_size + share.in_tile..]
       copy_runs(
         edit out[share.in_buffer..],
@@ -282,7 +284,7 @@ pub inline fn Layout.write(
     spec (earlier, earlier_room, earlier_store) = (self, room, store)
     proof write_is_counted(old self, share, area, pitch, top, left)
     proof tile_is_as_it_was(writing, self, room, store.view(room.home()), share.tile)
-    existing = @slots[share.tile]
+    existing = @find(share.tile)
     slot = existing else @add_new_tile(edit disk, edit store, edit room, share.tile)
     keeps_cells = existing is not none and (share.rows < shape.height() or share.run < row_size)
     reads += Int(keeps_cells)
@@ -383,7 +385,7 @@ inline fn Layout.add_new_tile(
 
 // A tile that has no block yet will probably be given the next slot.
 inline fn Layout.likely_slot_below(self, tile: Size, slot: Slot) -> Size {
-  if @slots.get(tile + @shape.height()) is some(some(below)) { below } else { Int(slot) + 1 }
+  if @find(tile + @shape.height()) is some(below) { below } else { Int(slot) + 1 }
 }
 
 // Moves a patch's tiles to another layout, and returns the slots whose bytes have to be exchanged.
@@ -430,7 +432,7 @@ pub fn Layout.move_patch(
     invariant disk.reads == old disk.reads and disk.writes == old disk.writes
 
     proof tile_is_numbered(moving.patch(), @shape, number)
-    slot = @slots[old_first + number * old_step] else continue
+    slot = @find(old_first + number * old_step) else continue
     disk.release(room.block(slot))
     reads += 1
   }
@@ -458,7 +460,7 @@ pub fn Layout.move_patch(
     proof tile_is_numbered(moving.patch(), target.shape, number)
     proof tiles_are_as_they_were(moving, self, target, pairs, number)
     proof doing_nothing_keeps_others(store, room.home())
-    held = @slots[old_first + number * old_step].take()
+    held = slot_in(@slots.replace(old_first + number * old_step, 0))
     if footprint.has(
       target.shape,
       new_tiles.top + number * down,
@@ -514,20 +516,35 @@ pub fn Layout.release(self, edit disk: Disk, room: Room) {
   claim disk.blocks_in_use() == (old disk).blocks_in_use() - @count_tiles()
   claim disk.reads == old disk.reads and disk.writes == old disk.writes
 
-  for held in @slots {
-    if held is some(slot) { disk.release(room.block(slot)) }
+  for tile in 0..@slots.size {
+    invariant disk.blocks_in_use()
+      == (old disk).blocks_in_use()
+        - @slots.items[..tile].count(entry => slot_in(entry) is not none)
+
+    if @find(tile) is some(slot) { disk.release(room.block(slot)) }
   }
+}
+
+inline fn slot_in(entry: u32) -> Slot? {
+  if 1 <= entry <= 1 << 20 { entry - 1 } else { none }
+}
+
+// The slot of the tile with this number, if it has one.
+inline fn Layout.find(self, tile: Size) -> Slot? {
+  claim result == @slot(tile)
+
+  slot_in(@slots.get(tile))
 }
 
 // The slot of the tile at this row and column of tiles, if it has one.
 inline fn Layout.slot_at(self, row: Size, column: Size) -> Slot? {
-  @slots[@shape.tile_number(row, column)]
+  @find(@shape.tile_number(row, column))
 }
 
 // Gives the tile with this number a block, whose bytes are in this slot.
 inline fn Layout.add_tile(edit self, edit disk: Disk, edit room: Room, tile: Size, slot: Slot) {
   room.assign(slot, disk.allocate())
-  @slots[tile] = slot
+  _ = @slots.replace(tile, u32(slot) + 1)
   @tile_count += 1
   @slot_limit = max(@slot_limit, Int(slot) + 1)
 }

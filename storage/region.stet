@@ -29,7 +29,7 @@ part proofs/region, proofs/crossing
 pub type Region {
   room: Room,
   layout: Layout,
-  leaving: Leaving? = none,
+  leaving: Box<Leaving>? = none,
   footprint: Footprint,
   ledger: Ledger,
   // How many reshapes have begun, and the transfers that they've made.
@@ -509,7 +509,7 @@ fn Region.begin_reshape(edit self, shape: Shape) {
   claim @has_begun(old self) and @shape() == shape
 
   @ledger.adopt(shape)
-  @leaving = Leaving { layout: replace(edit @layout, Layout.new(shape)) }
+  @leaving = Box.of(Leaving { layout: replace(edit @layout, Layout.new(shape)) })
   @reshapes += 1
 }
 

@@ -45,9 +45,10 @@ spec fn Run.has_mask(self, shape: Shape, at: Int, mask: u64) -> Bool {
 }
 
 proof fn word_is_counted(bitmaps: Bitmaps, shape: Shape, run: Run, at: Int, mask: u64) {
-  spec (start, word) = (run.start / 64 * 64, bitmaps.words[first_word_of(shape) + at])
+  spec (start, word) =
+    (run.start / 64 * 64, bitmaps.words.items.get(first_word_of(shape) + at) else 0)
 
-  require run.has_mask(shape, at, mask), 0 <= first_word_of(shape) + at < bitmaps.words.size
+  require run.has_mask(shape, at, mask)
 
   claim range_list(start, at * 64 + 64).count(tile => run.has(tile) and bitmaps.bit(shape, tile))
     == range_list(start, at * 64).count(tile => run.has(tile) and bitmaps.bit(shape, tile))
@@ -72,11 +73,16 @@ proof fn word_is_added(
   at: Int,
   mask: u64,
 ) {
-  spec (start, word) = (run.start / 64 * 64, before.words[first_word_of(shape) + at])
+  spec place = first_word_of(shape) + at
+  spec (start, word) = (run.start / 64 * 64, before.words.items.get(place) else 0)
 
-  require run.has_mask(shape, at, mask), 0 <= first_word_of(shape) + at < before.words.size
-  require before.has_added(first, shape, run, at),
-    bitmaps.words == before.words.with_item_at(first_word_of(shape) + at, word | mask)
+  require run.has_mask(shape, at, mask), before.has_added(first, shape, run, at)
+  require if (mask & ~word) == 0 {
+    bitmaps == before
+  } else {
+    0 <= place < before.words.size
+      and bitmaps.words.items == before.words.items.with_item_at(place, word | mask)
+  }
 
   claim bitmaps.has_added(first, shape, run, at + 1)
   claim range_list(start, at * 64 + 64).count(tile => run.has(tile) and not first.bit(shape, tile))

@@ -124,7 +124,7 @@ spec fn Midway.follows(self, was: Midway, moving: Moving, n: Int) -> Bool {
   if not (0 <= from < was.source.slots.size and 0 <= to < was.target.slots.size) { return false }
   if @source.shape != was.source.shape
       or @target.shape != was.target.shape
-      or @source.slots != was.source.slots.with_item_at(from, none) {
+      or @source.slots.items != was.source.slots.items.with_item_at(from, 0) {
     return false
   }
 
@@ -138,7 +138,7 @@ spec fn Midway.follows(self, was: Midway, moving: Moving, n: Int) -> Bool {
       @room.holds(slot) == (was.room.holds(slot) or (held is none and slot == pair.slot))
     })
     and if moving.keeps(n) {
-      @target.slots == was.target.slots.with_item_at(to, some(pair.slot))
+      @target.slots.items == was.target.slots.items.with_item_at(to, u32(pair.slot) + 1)
         and @emptied == was.emptied
     } else {
       @target == was.target and @emptied == was.emptied + [pair.slot]

@@ -5,14 +5,14 @@ pub spec fn Bitmaps.bit(self, shape: Shape, tile: Int) -> Bool {
   opaque
   tile >= 0
     and tile / 64 < words_in(shape)
-    and @words.get(first_word_of(shape) + tile / 64) is some(word)
+    and @words.items.get(first_word_of(shape) + tile / 64) is some(word)
     and has_bit(word, tile % 64)
 }
 
 // Whether the other shapes' bits are as they were.
 pub spec fn Bitmaps.keeps_other_shapes(self, before: Bitmaps, shape: Shape) -> Bool {
   @words.size == before.words.size and every at in 0..@words.size {
-    @words[at] == before.words[at] or 0 <= at - first_word_of(shape) < words_in(shape)
+    @words.items[at] == before.words.items[at] or 0 <= at - first_word_of(shape) < words_in(shape)
   }
 }
 

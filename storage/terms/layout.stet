@@ -1,14 +1,16 @@
 // What the claims about a layout mean. Nothing here runs.
 part of layout
 
-pub spec fn Layout.slot(self, tile: Int) -> Slot? { @slots.get(tile) else none }
+pub spec fn Layout.slot(self, tile: Int) -> Slot? { slot_in(@slots.items.get(tile) else 0) }
 pub spec fn Layout.has(self, tile: Int) -> Bool { @slot(tile) is not none }
 
 pub spec fn Layout.uses_for(self, tile: Int, slot: Int) -> Bool {
   @slot(tile) is some(own) and own == slot
 }
 
-pub spec fn Layout.count_tiles(self) -> Int { @slots.count(slot => slot is not none) }
+pub spec fn Layout.count_tiles(self) -> Int {
+  @slots.items.count(entry => slot_in(entry) is not none)
+}
 
 // The tiles that have slots, and that any of these areas reaches.
 pub spec fn Layout.blocks_reached(self, areas: [Area]) -> Int {
@@ -285,7 +287,7 @@ spec fn Layout.has_one_more(
 ) -> Bool {
   0 <= tile < before.slots.size
     and @shape == before.shape
-    and @slots == before.slots.with_item_at(tile, some(slot))
+    and @slots.items == before.slots.items.with_item_at(tile, u32(slot) + 1)
     and not earlier.holds(slot)
     and every other: Int { room.holds(other) == (earlier.holds(other) or other == slot) }
 }

@@ -1,0 +1,76 @@
+// A list of numbers that start as zeros, which only takes memory around those that have been set.
+//
+// A region has as many tiles as a tile has cells, and it may use just one of them. So a plain list
+// with an item for each would be larger than that tile.
+
+part proofs/sparse
+
+import hint
+
+// The items are kept in pages, each of which is made when one of its items is first set. Once those
+// would be over half of the list, it's kept whole, which is quicker.
+pub type Sparse<T: Addable, page_size> {
+  pub readonly size: Size,
+  stored: List<T> = [],
+  // Where each page is in `stored`, counted in pages from 1, or else 0. It ends at the last page
+  // that's there, and it's empty if the list is whole.
+  directory: List<u16> = [],
+  // The list that this stands for. Only the proofs use it.
+  pub readonly items: ProofOnly<List<T>>,
+}
+  claim @items.size == @size and @has_its_items()
+
+pub fn Sparse.new(size: Size) -> Sparse<T, page_size> {
+  claim result.size == size and every item in result.items { item == 0 }
+
+  zero: T = 0
+  Sparse { size, items: proof_only(range_list(0, size).map(_ => zero)) }
+}
+
+// Past the end, it returns 0.
+pub inline fn Sparse.get(self, at: Size) -> T {
+  claim result == (@items.get(at) else 0)
+
+  @stored.get(@place(at)) else 0
+}
+
+// Returns the item that was there.
+pub inline fn Sparse.replace(edit self, at: Size, item: T) -> T {
+  require at < @size
+  claim @items == (old @items).with_item_at(at, item) and result == (old @items)[at]
+  claim @size == old @size
+
+  var place = @place(at)
+  if not 0 <= place < @stored.size {
+    if item == 0 { return 0 }
+    @add_page(at / page_size)
+    place = @place(at)
+  }
+
+  @items = proof_only(@items.with_item_at(at, item))
+  replace(edit @stored[place], item)
+}
+
+// Where an item is in `stored`. That's out of range if it has no page.
+inline fn Sparse.place(self, at: Size) -> Int {
+  if @directory.is_empty() { return at }
+  (Int(@directory.get(at / page_size) else 0) - 1) * page_size + at % page_size
+}
+
+// Pages would save too little of a list with this many items.
+const short_list = 100
+
+fn Sparse.add_page(edit self, number: Size) {
+  proved require number * page_size < @size, not @has_page(number)
+  claim @items == old @items and @size == old @size and @has_page(number)
+
+  hint.no_inline()
+  if @size <= short_list or 2 * (@stored.size + page_size) > @size {
+    @stored = List.filled_by(@size, at => @get(at))
+    @directory = []
+  } else {
+    @stored.grow_by(page_size, 0)
+    @directory.grow_to(number + 1, 0)
+    @directory[number] = u16(@stored.size / page_size)
+  }
+}
