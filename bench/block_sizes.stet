@@ -5,7 +5,13 @@ import random
 
 const default_block = 4096
 
-type Load = uneven_rows | ragged_rows | narrow_by_cells | flat_by_cells | drawn_lines(Int)
+type Load =
+  | uneven_rows
+  | ragged_rows
+  | narrow_by_cells
+  | flat_by_cells
+  | around_table
+  | drawn_lines(Int)
 
 data TooSlow { load: Text, block_size: Size }
 
@@ -15,6 +21,12 @@ fn put(edit fs: FileSystem, rect: Rect, cell_size: Size = 1) {
 
 fn cell_at(row: Size, column: Size) -> Rect { Rect { row, column, height: 1, width: 1 } }
 fn start_of(row: Size, width: Size) -> Rect { Rect { row, column: 0, height: 1, width } }
+
+fn check_cell(edit fs: FileSystem, row: Size, column: Size, is_written: Bool) {
+  if not fs.read("f", cell_at(row, column)).all(byte => byte == u8(Int(is_written))) {
+    panic("a read has the last values written")
+  }
+}
 
 // Fills a narrow grid by rows, or a flat one by columns. The lines come forward or backward, and
 // may be a little out of order. They may stop short, or come in two parts.
@@ -60,6 +72,14 @@ fn run(edit fs: FileSystem, load: Load) {
       fs.create("f", 2, 100_000, 1)
       for n in 0..200_000 { put(edit fs, cell_at(n % 2, n / 2)) }
     }
+    :around_table => {
+      fs.create("f", 1_000_000, 1_000_000, 1)
+      put(edit fs, Rect { row: 0, column: 0, height: 5, width: 5 })
+      for n in 0..2_000_000 {
+        (row, column) = (n / 10 % 10, n % 10)
+        check_cell(edit fs, row, column, is_written: row < 5 and column < 5)
+      }
+    }
     :drawn_lines(seed) => write_lines(edit fs, seed)
   }
 }
@@ -78,6 +98,7 @@ fn has_right_cells(edit fs: FileSystem, load: Load) -> Bool {
     :ragged_rows => starts_with_ones(edit fs, start_of(1, 100), 93 * 8)
     :narrow_by_cells => starts_with_ones(edit fs, Rect { ..column, width: 2 }, 2_000_000)
     :flat_by_cells => starts_with_ones(edit fs, Rect { ..start_of(0, 100_000), height: 2 }, 200_000)
+    :around_table => true  // It checks each of its own reads.
     :drawn_lines(_) => starts_with_ones(edit fs, cell_at(0, 0), fs.info("f")?.cell_size else 0)
   }
 }
@@ -106,6 +127,7 @@ fn compare(load: Load, block_size: Size) {
 }
 
 fn main() {
+  for block_size in [default_block, 1 << 16, 1 << 20] { compare(:around_table, block_size) }
   for seed in 0..16 { compare(:drawn_lines(seed), 1 << 20) }
   for load in [Load.flat_by_cells, :narrow_by_cells, :uneven_rows, :ragged_rows] {
     compare(load, 1 << 20)
