@@ -12,6 +12,7 @@ type Load =
   | flat_by_cells
   | around_table
   | drawn_lines(Int)
+  | drawn_table(Int)
 
 data TooSlow { load: Text, block_size: Size }
 
@@ -52,6 +53,35 @@ fn write_lines(edit fs: FileSystem, seed: Int) {
   }
 }
 
+// Reads the cells around a small table, by rows or at random. The table may be anywhere, and may
+// lack half its cells. The file may have one more cell that's far from it.
+fn read_around(edit fs: FileSystem, seed: Int) {
+  var rng = random.new(seed)
+  (size, cell_size, is_checkered) =
+    (1 + rng.below(12), [1, 1, 3, 8][rng.below(4)], rng.below(3) == 0)
+  (top, left) = (rng.below(2) * rng.below(1_000_000), rng.below(2) * rng.below(1_000_000))
+  fs.create("f", 1 << 20, 1 << 20, cell_size)
+  if rng.below(3) == 0 { put(edit fs, cell_at(1_040_000, 1_040_000), cell_size) }
+  cells = List.filled_by(size * size, n => not is_checkered or (n / size + n % size) % 2 == 0)
+  for n, is_written in cells {
+    if is_written {
+      put(edit fs, cell_at(top + n / size, left + n % size), cell_size)
+    }
+  }
+
+  (side, is_random) = (2 * size, rng.below(4) == 0)
+  for step in 0..500_000 {
+    n = if is_random { rng.below(side * side) } else { step % (side * side) }
+    (row, column) = (n / side, n % side)
+    check_cell(
+      edit fs,
+      top + row,
+      left + column,
+      is_written: row < size and column < size and cells[row * size + column],
+    )
+  }
+}
+
 fn run(edit fs: FileSystem, load: Load) {
   match load {
     :uneven_rows => {
@@ -81,6 +111,7 @@ fn run(edit fs: FileSystem, load: Load) {
       }
     }
     :drawn_lines(seed) => write_lines(edit fs, seed)
+    :drawn_table(seed) => read_around(edit fs, seed)
   }
 }
 
@@ -98,7 +129,7 @@ fn has_right_cells(edit fs: FileSystem, load: Load) -> Bool {
     :ragged_rows => starts_with_ones(edit fs, start_of(1, 100), 93 * 8)
     :narrow_by_cells => starts_with_ones(edit fs, Rect { ..column, width: 2 }, 2_000_000)
     :flat_by_cells => starts_with_ones(edit fs, Rect { ..start_of(0, 100_000), height: 2 }, 200_000)
-    :around_table => true  // It checks each of its own reads.
+    :around_table | :drawn_table(_) => true  // These check each of their own reads.
     :drawn_lines(_) => starts_with_ones(edit fs, cell_at(0, 0), fs.info("f")?.cell_size else 0)
   }
 }
@@ -127,6 +158,7 @@ fn compare(load: Load, block_size: Size) {
 }
 
 fn main() {
+  for seed in 0..24 { compare(:drawn_table(seed), 1 << 20) }
   for block_size in [default_block, 1 << 16, 1 << 20] { compare(:around_table, block_size) }
   for seed in 0..16 { compare(:drawn_lines(seed), 1 << 20) }
   for load in [Load.flat_by_cells, :narrow_by_cells, :uneven_rows, :ragged_rows] {
