@@ -61,6 +61,34 @@ pub fn Bitmaps.has(self, shape: Shape, row: Size, column: Size) -> Bool {
   ((word >> (number & 63)) & 1) == 1
 }
 
+// The numbers of the tiles whose bits are set.
+pub fn Bitmaps.tiles(self, shape: Shape) -> List<Size> {
+  claim every tile in 0..shape.side() { result.has(tile) or not @bit(shape, tile) }
+
+  first = first_word(shape)
+  places = @words.find_nonzero(first, first + words_per_shape(shape.side_bits()))
+  prove every tile in 0..shape.side() { places.has(first + tile / 64) or not @bit(shape, tile) }
+  var tiles = List<Size>()
+  for _n, place in places {
+    invariant every tile in 0..shape.side() {
+      tiles.has(tile) or not (places[.._n].has(first + tile / 64) and @bit(shape, tile))
+    }
+
+    word = @words.get(place)
+    for bit in 0..64 {
+      invariant every tile in 0..shape.side() {
+        is_passed =
+          places[.._n].has(first + tile / 64) or (first + tile / 64 == place and tile % 64 < bit)
+        tiles.has(tile) or not (is_passed and @bit(shape, tile))
+      }
+
+      if ((word >> bit) & 1) == 1 { tiles.push((place - first) * 64 + bit) }
+    }
+  }
+
+  tiles
+}
+
 pub inline fn Bitmaps.count_among(self, shape: Shape, tiles: Area) -> Size {
   proved require shape.has_tiles(tiles)
   claim result == shape.tiles().count(tile => shape.is_in(tiles, tile) and @bit(shape, tile))

@@ -48,10 +48,11 @@ pub fn exchange(
   // A tile has one piece for each tile of the other shape in its patch.
   prove tile_size == pieces * (rows * run)
 
-  // Either way, the first pass goes through the tiles in order, and leaves them in the cache.
+  // Either way, the first pass goes through the tiles in order, and leaves them in the cache. It's
+  // left out if just a few pieces of each will be touched.
   if rows > 1 and is_to_tall {
     transpose_tiles(edit slots, pairs, rows, pieces, run)
-  } else {
+  } else if rows > 1 or 4 * pairs.size >= pieces {
     for pair in pairs { prefetch(slots, pair.slot * tile_size, tile_size) }
   }
 

@@ -97,6 +97,32 @@ pub inline fn Footprint.has(self, shape: Shape, row: Size, column: Size) -> Bool
     and tile.right > @bounds.left
 }
 
+// The numbers of the tiles that would have blocks in this shape.
+pub fn Footprint.written_tiles(self, shape: Shape) -> List<Size> {
+  proved require @is_valid_for(shape)
+  claim every tile in 0..shape.side() { result.has(tile) or not is_written(@written, shape, tile) }
+
+  proof shape_is_tracked(self, shape)
+  if @has_gaps and @bitmaps is some(bitmaps) { return bitmaps.tiles(shape) }
+  proof cut_finds_tiles(shape, @bounds)
+  stored = Cut.of(shape).touching(@bounds)
+  var tiles = List<Size>()
+  for row in Int(stored.top)..stored.bottom {
+    for column in Int(stored.left)..stored.right {
+      invariant every tile in 0..shape.side() {
+        tiles.has(tile)
+          or not (shape.is_among(tile, stored.top, stored.left, row, stored.right)
+            or shape.is_among(tile, row, stored.left, row + 1, column))
+      }
+
+      proof geometry.tile_has_its_number(shape, row, column)
+      tiles.push(shape.tile_number(row, column))
+    }
+  }
+
+  tiles
+}
+
 // The transfers that a request would make in each shape. A read takes one for each tile that has a
 // block. A write takes one for each tile, and reads those with blocks that it doesn't replace.
 pub inline fn Footprint.costs(self, access: Access, area: Area) -> PerShape {
@@ -211,8 +237,7 @@ fn Footprint.blocks_among(self, shape: Shape, areas: [Area]) -> Size {
   claim result == shape.tiles()
     .count(tile => times_listed(areas, shape, tile) == 1 and is_written(@written, shape, tile))
 
-  stored =
-    Cut { row_bits: i32(shape.row_bits), column_bits: i32(shape.column_bits) }.touching(@bounds)
+  stored = Cut.of(shape).touching(@bounds)
   var count = 0
   for _n, tiles in areas {
     invariant count == areas[.._n].sum(
@@ -416,6 +441,10 @@ fn Bounds.bitmaps(self, side_bits: Bits) -> Bitmaps {
 // A tile's shape in one lane of a vector.
 type Shift = i32 where 0 <= it < most_shapes
 data Cut { row_bits: Shift, column_bits: Shift }
+
+inline fn Cut.of(shape: Shape) -> Cut {
+  Cut { row_bits: i32(shape.row_bits), column_bits: i32(shape.column_bits) }
+}
 
 inline fn Cut.touching(self, cells: Bounds) -> Bounds {
   Bounds {

@@ -128,6 +128,13 @@ pub fn patch_shape(a: Shape, b: Shape) -> Shape {
 // Numbers a region's tiles row by row. A region has as many tiles across as a tile has rows.
 pub fn Shape.tile_number(self, row: Line, column: Line) -> Size { (row << @row_bits) + column }
 
+// The cells of the tile with this number.
+pub fn Shape.cells_of(self, tile: Size) -> Area {
+  claim if tile < @side() { @is_tile(result, tile) } by { shifts_divide(tile, @row_bits) }
+
+  @cells_at(tile >> @row_bits, tile & (@height() - 1))
+}
+
 // Where a cell is within its tile, whose cells are stored row by row.
 pub fn Shape.cell_number(self, row: Size, column: Size) -> Size {
   ((row & (@height() - 1)) << @column_bits) + (column & (@width() - 1))

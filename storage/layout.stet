@@ -41,11 +41,27 @@ pub fn Layout.new(shape: Shape) -> Layout {
 
 pub fn Layout.is_empty(self) -> Bool { @tile_count == 0 }
 
+// The numbers of the tiles that have blocks, in order.
+pub fn Layout.tiles(self) -> List<Size> {
+  claim result == range_list(0, @slots.size).filter(tile => @slots.is_nonzero(tile))
+  claim every tile: Size { result.has(tile) or not @has(tile) }
+
+  @slots.find_nonzero(0, @slots.size)
+}
+
 pub fn Layout.has_tiles_in(self, area: Area) -> Bool {
   proved require @shape.has_area(area)
   claim result == any tile in 0..@shape.side() { @has(tile) and @shape.reaches(area, tile) }
 
   tiles = @shape.touching(area)
+  if @slots.stored_size() < tiles.height() * tiles.width() {
+    return @tiles().any(
+      tile => tile < 1 << @shape.side_bits()
+        and @find(tile) is not none
+        and @shape.cells_of(tile).meets(area)
+    )
+  }
+
   for row in tiles.top..tiles.bottom {
     invariant every tile in 0..@shape.side() {
       not (@has(tile) and @shape.is_among(tile, tiles.top, tiles.left, row, tiles.right))
@@ -424,38 +440,42 @@ pub fn Layout.move_patch(
   (old_tiles, new_tiles) = (@shape.touching(patch), target.shape.touching(patch))
   (old_first, old_step) = numbering(@shape, old_tiles)
   (new_first, new_step) = numbering(target.shape, new_tiles)
-  count = old_tiles.height() * old_tiles.width()
+  numbers = @numbers_to_move(target.shape, patch, footprint)
   var reads = 0, writes = 0
-  for number in 0..count {
-    invariant reads == moving.count_old(number)
+  for _n, number in numbers {
+    invariant reads == moving.count_old(passed(numbers, _n))
       and disk.blocks_in_use() == (old disk).blocks_in_use() - reads
     invariant disk.reads == old disk.reads and disk.writes == old disk.writes
 
+    proof unlisted_tiles_dont_count(moving, numbers, _n)
     proof tile_is_numbered(moving.patch(), @shape, number)
     slot = @find(old_first + number * old_step) else continue
     disk.release(room.block(slot))
     reads += 1
   }
 
+  proof unlisted_tiles_dont_count(moving, numbers, numbers.size)
   var pairs = List<Pair>(), emptied = List<Slot>()
   pairs.reserve(reads)
   (down, across) = (Int(new_tiles.width() == 1), Int(new_tiles.width() > 1))
   proof doing_nothing_keeps_others(store, room.home())
   proof moving_starts(moving)
-  for number in 0..count {
+  for _n, number in numbers {
     invariant store.keeps_others(old store, (old room).home(), room.home())
     invariant store.view(room.home()).is_like((old store).view((old room).home()))
-    invariant moving.has_moved(self, target, pairs, number)
+    invariant moving.has_moved(self, target, pairs, passed(numbers, _n))
       and moving.has_taken(room, pairs, emptied)
     invariant @shape == old @shape
       and target.shape == old target.shape
       and @tile_count == old @tile_count
-    invariant @count_tiles() == @tile_count - moving.count_old(number)
+    invariant @count_tiles() == @tile_count - moving.count_old(passed(numbers, _n))
     invariant target.tile_count == target.count_tiles() == old target.tile_count + writes
     invariant disk.blocks_in_use() == (old disk).blocks_in_use() - reads + writes
     invariant disk.reads == old disk.reads and disk.writes == old disk.writes
 
     spec (was, earlier_store) = (Midway { source: self, target, room, pairs, emptied }, store)
+    proof unlisted_tiles_dont_count(moving, numbers, _n)
+    proof unlisted_tiles_dont_move(moving, self, target, pairs, numbers, _n)
     proof tile_is_numbered(moving.patch(), @shape, number)
     proof tile_is_numbered(moving.patch(), target.shape, number)
     proof tiles_are_as_they_were(moving, self, target, pairs, number)
@@ -486,6 +506,8 @@ pub fn Layout.move_patch(
     proof moving_steps(moving, Midway { source: self, target, room, pairs, emptied }, was, number)
   }
 
+  proof unlisted_tiles_dont_move(moving, self, target, pairs, numbers, numbers.size)
+
   // These still have cells until the exchange, so this patch mustn't take them for zeros.
   spec (full, moved) = (room, self)
   proof emptied_slots_are_held(moving, room, pairs, emptied)
@@ -500,9 +522,65 @@ pub fn Layout.move_patch(
 
   proof moving_ends(moving, room, full, pairs, emptied)
   @tile_count -= reads
-  proof counter_doesnt_matter(moving, self, moved, target, pairs, count)
+  proof counter_doesnt_matter(moving, self, moved, target, pairs, moving.patch().count())
   disk.count(reads, writes)
   pairs
+}
+
+// The numbers in a patch that may have an old tile or a new one, in order. A patch can have a
+// million, so if the region has few tiles, it goes by those.
+fn Layout.numbers_to_move(self, target: Shape, area: Area, footprint: Footprint) -> List<Size> {
+  spec patch = Patch { area, current: @shape, target }
+  proved require patch.is_valid(), @has_each_tile(), footprint.is_valid_for(target)
+  claim lists_all(result, self, patch, footprint.written)
+
+  proof patch_is_numbered(patch, @shape)
+  tiles = @shape.touching(area)
+  count = tiles.height() * tiles.width()
+  if count <= @slots.stored_size() + footprint.blocks(target) {
+    return List.filled_by(count, n => n)
+  }
+
+  (held, written) = (@tiles(), footprint.written_tiles(target))
+  (from, to) = (
+    numbers_in(area, @shape, held, proof_only(patch)),
+    numbers_in(area, target, written, proof_only(patch)),
+  )
+  prove every n in 0..patch.count() {
+    (from.has(n) or not @has(patch.tile(@shape, n)))
+      and (to.has(n) or not is_written(footprint.written, target, patch.tile(target, n)))
+  } by {
+    nth_tile_is_in_patch(patch, @shape, n)
+    nth_tile_is_in_patch(patch, target, n)
+  }
+
+  in_order(from + to)
+}
+
+// The number in a patch of each of these tiles that's in it, and perhaps some others.
+fn numbers_in(area: Area, shape: Shape, tiles: [Size], _patch: ProofOnly<Patch>) -> List<Size> {
+  proved require _patch.area == area, _patch.has_shape(shape)
+  claim every n in result { n < _patch.count() }
+  claim every n in 0.._patch.count() { result.has(n) or not tiles.has(_patch.tile(shape, n)) } by {
+    tile_is_numbered(_patch, shape, n)
+  }
+
+  proof patch_is_numbered(_patch, shape)
+  own = shape.touching(area)
+  ((first, step), count) = (numbering(shape, own), own.height() * own.width())
+  tiles.filter(tile => first <= tile < first + count * step).map(tile => (tile - first) / step)
+}
+
+// Sorts some numbers, and leaves out their repeats.
+pub fn in_order(take numbers: List<Size>) -> List<Size> {
+  claim every n: Size { result.has(n) == (old numbers).has(n) }
+  claim every j in 0..result.size {
+    every i in 0..j { result[i] < result[j] }
+  }
+
+  numbers.sort()
+  numbers.dedup()
+  numbers
 }
 
 // In either shape, a patch's tiles are in one row or one column. This returns the number of the
@@ -516,10 +594,10 @@ pub fn Layout.release(self, edit disk: Disk, room: Room) {
   claim disk.blocks_in_use() == (old disk).blocks_in_use() - @count_tiles()
   claim disk.reads == old disk.reads and disk.writes == old disk.writes
 
-  for tile in 0..@slots.size {
+  tiles = @tiles()
+  for _n, tile in tiles {
     invariant disk.blocks_in_use()
-      == (old disk).blocks_in_use()
-        - @slots.items[..tile].count(entry => slot_in(entry) is not none)
+      == (old disk).blocks_in_use() - tiles[.._n].count(each => @has(each))
 
     if @find(tile) is some(slot) { disk.release(room.block(slot)) }
   }

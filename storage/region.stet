@@ -8,7 +8,7 @@ import ./buffer { Contents, Pitch, clear_cells }
 import ./disk { Block, Disk }
 import ./footprint { Access, Footprint }
 import ./geometry { Area, Line, Shape, ShapeRange, patch_shape }
-import ./layout { Layout }
+import ./layout { Layout, in_order }
 import ./ledger { Ledger, Request, earlier_requests_dont_matter, justify }
 import ./mesh { Mesh, Span, areas_have_the_cells, bands_of, crossing, has_line, meet }
 import ./patch { Patch, patch_is_valid }
@@ -41,9 +41,9 @@ pub type Region {
     @reshapes == old @reshapes and @shape() == (old self).shape()
   }
 
-// The layout that's being emptied, which always has a tile left. Patches are numbered row by row,
-// and those before `next_patch` have been moved.
-data Leaving { layout: Layout, next_patch: Size = 0 }
+// The layout that's being emptied, which always has a tile left. `patches` has the numbers of those
+// that had any, counted row by row, and the first `passed` of them have been moved.
+data Leaving { layout: Layout, patches: List<Size>, passed: Size = 0 }
 
 pub fn Region.new(shape: Shape, take room: Room) -> Region {
   proved require room.is_valid(), room.size() == 0
@@ -509,8 +509,18 @@ fn Region.begin_reshape(edit self, shape: Shape) {
   claim @has_begun(old self) and @shape() == shape
 
   @ledger.adopt(shape)
-  @leaving = Box.of(Leaving { layout: replace(edit @layout, Layout.new(shape)) })
+  patches = patches_of(@layout, patch_shape(@layout.shape, shape))
+  @leaving = Box.of(Leaving { layout: replace(edit @layout, Layout.new(shape)), patches })
   @reshapes += 1
+}
+
+// The numbers of the patches that hold a layout's tiles, in order.
+fn patches_of(layout: Layout, patch: Shape) -> List<Size> {
+  across = (1 << layout.shape.side_bits()) >> patch.column_bits
+  in_order(layout.tiles().map(tile => {
+    cells = layout.shape.cells_of(tile)
+    (cells.top >> patch.row_bits) * across + (cells.left >> patch.column_bits)
+  }))
 }
 
 // Moves the next patch that has any tiles, if the region is being reshaped.
@@ -525,14 +535,16 @@ fn Region.advance(edit self, edit disk: Disk, edit store: Store) {
   side = 1 << @layout.shape.side_bits()
   across = side / shape.width()
   edit leaving = @leaving else return
-  for number in leaving.next_patch..across * (side / shape.height()) {
+  for at in leaving.passed..leaving.patches.size {
+    number = leaving.patches[at]
+    if number >= across * (side / shape.height()) { panic("a tile's patch is in its region") }
     patch = shape.cells_at(number / across, number % across)
     proof numbered_patch_is_valid(
       Patch { area: patch, current: leaving.layout.shape, target },
       number,
     )
     if leaving.layout.has_tiles_in(patch) {
-      leaving.next_patch = number + 1
+      leaving.passed = at + 1
       spec chosen = Setting { region: self, disk, store }
       proof same_tiling_follows(chosen, before)
       @move_patch(edit disk, edit store, patch)

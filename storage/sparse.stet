@@ -27,6 +27,8 @@ pub fn Sparse.new(size: Size) -> Sparse<T, page_size> {
   Sparse { size, items: proof_only(range_list(0, size).map(_ => zero)) }
 }
 
+pub spec fn Sparse.is_nonzero(self, at: Int) -> Bool { (@items.get(at) else 0) != 0 }
+
 // Past the end, it returns 0.
 pub inline fn Sparse.get(self, at: Size) -> T {
   claim result == (@items.get(at) else 0)
@@ -49,6 +51,59 @@ pub inline fn Sparse.replace(edit self, at: Size, item: T) -> T {
 
   @items = proof_only(@items.with_item_at(at, item))
   replace(edit @stored[place], item)
+}
+
+// How many items `find_nonzero` may have to look at.
+pub fn Sparse.stored_size(self) -> Size { @stored.size }
+
+// The places in `start..end` that aren't zero, in order.
+pub fn Sparse.find_nonzero(self, start: Size, end: Size) -> List<Size> {
+  require start <= end
+  claim result == range_list(start, end).filter(at => @is_nonzero(at))
+  claim every at: Size { result.has(at) == (start <= at < end and @is_nonzero(at)) }
+
+  var found = List<Size>(), at = start
+  while at < end {
+    invariant start <= at <= end
+      and found == range_list(start, at).filter(place => @is_nonzero(place))
+
+    next = min(@next_stored(at) else end, end)
+    proof zeros_add_nothing(self, start, at, next)
+    at = min((next / page_size + 1) * page_size, end)
+    for place in next..at {
+      invariant found == range_list(start, place).filter(each => @is_nonzero(each))
+
+      if @get(place) != 0 { found.push(place) }
+    }
+  }
+
+  found
+}
+
+// A run of missing pages that's this long is passed in one step.
+const missing_pages = [u16(0); 128]
+
+// The first place from `at` on that's stored, if any is.
+fn Sparse.next_stored(self, at: Size) -> Size? {
+  claim if result is some(next) { next >= at }
+  claim every place: Size {
+    place < at or (result is some(next) and place >= next) or not @is_nonzero(place)
+  }
+
+  if @directory.is_empty() {
+    return if at < @stored.size { at } else { none }
+  }
+
+  var number = at / page_size
+  while number < @directory.size {
+    invariant number >= at / page_size
+      and every passed in at / page_size..number { not @has_page(passed) }
+
+    if @directory[number] > 0 { return max(at, number * page_size) }
+    number += if @directory[number..].starts_with(missing_pages) { missing_pages.size } else { 1 }
+  }
+
+  none
 }
 
 // Where an item is in `stored`. That's out of range if it has no page.

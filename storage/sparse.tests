@@ -19,3 +19,16 @@ test "only an item that isn't zero takes a page" {
 
   expect sparse.stored.size == 8
 }
+
+test "the items that aren't zero are found, however far apart they are" (
+  places: List<u16>,
+  a: u16,
+  b: u16,
+) {
+  var sparse = Sparse<u8, 8>.new(each(50, 200, 1 << 16))
+  set = places.map(place => Int(place) % sparse.size)
+  for at in set { _ = sparse.replace(at, 1) }
+  (start, end) = each((0, sparse.size), (Int(min(a, b)), Int(max(a, b))))
+  expect sparse.find_nonzero(start, end)
+    == Set.of(set.filter(at => start <= at < end)).keys().sorted()
+}

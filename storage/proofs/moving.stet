@@ -81,6 +81,66 @@ pub proof fn patch_has_its_tiles(patch: Patch, shape: Shape) {
   }
 }
 
+// Whether some numbers are in order, and include each one that has a tile in either shape.
+spec fn lists_all(numbers: [Size], source: Layout, patch: Patch, written: [Area]) -> Bool {
+  (every n in numbers { n < patch.count() })
+    and (every j in 0..numbers.size {
+      every i in 0..j { numbers[i] < numbers[j] }
+    })
+    and every n in 0..patch.count() {
+      numbers.has(n)
+        or not (source.has(patch.tile(patch.current, n))
+          or is_written(written, patch.target, patch.tile(patch.target, n)))
+    }
+}
+
+// The number after the last of the first `done`, and the one that a move goes on to.
+spec fn passed(numbers: [Size], done: Int) -> Int {
+  if numbers.get(done - 1) is some(last) { last + 1 } else { 0 }
+}
+
+spec fn Moving.next(self, numbers: [Size], done: Int) -> Int {
+  if numbers.get(done) is some(number) { number } else { @patch().count() }
+}
+
+proof fn unlisted_tiles_dont_count(moving: Moving, numbers: [Size], done: Int) {
+  spec (from, to) = (passed(numbers, done), moving.next(numbers, done))
+
+  require moving.patch().is_valid(), 0 <= done <= numbers.size
+  require lists_all(numbers, moving.source, moving.patch(), moving.written)
+
+  claim 0 <= from <= to <= moving.patch().count() and moving.count_old(from) == moving.count_old(to)
+  claim every n in from..to {
+    not moving.source.has(moving.patch().tile(moving.source.shape, n)) and not moving.keeps(n)
+  }
+
+  patch_is_whole_tiles(moving.patch(), moving.source.shape)
+  prove every n in from..to { not numbers.has(n) }
+  prove every n in from..=to { moving.count_old(n) == moving.count_old(from) }
+}
+
+proof fn unlisted_tiles_dont_move(
+  moving: Moving,
+  source: Layout,
+  target: Layout,
+  pairs: [Pair],
+  numbers: [Size],
+  done: Int,
+) {
+  spec (from, to) = (passed(numbers, done), moving.next(numbers, done))
+
+  require moving.can_start(), 0 <= done <= numbers.size
+  require lists_all(numbers, moving.source, moving.patch(), moving.written)
+  require moving.has_moved(source, target, pairs, from)
+
+  claim moving.has_moved(source, target, pairs, to)
+
+  unlisted_tiles_dont_count(moving, numbers, done)
+  unfold moving.has_moved(source, target, pairs, from)
+  prove every n in from..to { slot_for(pairs, n) is none }
+  patch_has_its_tiles(moving.patch(), moving.source.shape)
+}
+
 proof fn moving_starts(moving: Moving) {
   require moving.can_start()
   claim moving.has_moved(moving.source, moving.target, [], 0)

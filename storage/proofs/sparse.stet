@@ -25,3 +25,19 @@ spec fn Sparse.has_its_items(self) -> Bool {
     })
     and every at: Size { @found(at) == (@items.get(at) else 0) }
 }
+
+proof fn zeros_add_nothing<T: Addable, page_size>(
+  list: Sparse<T, page_size>,
+  start: Int,
+  from: Int,
+  to: Int,
+) {
+  require start <= from <= to, every at in from..to { not list.is_nonzero(at) }
+  claim range_list(start, to).filter(at => list.is_nonzero(at))
+    == range_list(start, from).filter(at => list.is_nonzero(at))
+
+  prove every end in from..=to {
+    range_list(start, end).filter(at => list.is_nonzero(at))
+      == range_list(start, from).filter(at => list.is_nonzero(at))
+  }
+}
