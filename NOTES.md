@@ -35,7 +35,8 @@ None.
 - With blocks of 4,096 bytes or more, cells that are far apart take at most twice the memory of
   near ones that have as many blocks, whether a selection writes them or single calls do.
 - Uneven rows, and a narrow or flat grid that's filled a cell at a time, take at most five times as
-  long to write with large blocks as with the default ones.
+  long to write with large blocks as with the default ones. The same goes for reading the cells
+  around a small table, however often that reshapes it.
 - Nothing is kept after the program ends. The disk never fills or fails, and the index of tiles
   costs no transfers.
 - Any text can be a file's name, and there are no folders.

@@ -71,10 +71,13 @@ fn Pair.check_tiles(edit self, name: Str, samples: Size) {
     == "{@slow.reshaping(name) else panic("it exists")}"
   info = @info(name)
   for _ in 0..samples {
-    (row, column) = (@rng.below(info.height), @rng.below(info.width))
-    expect @fast.tile_at(name, row, column).map(tile => (plain_rect(tile.rect), tile.block))
-      == @slow.tile_at(name, row, column).map(tile => (tile.rect, tile.block))
+    @check_tile(name, @rng.below(info.height), @rng.below(info.width))
   }
+}
+
+fn Pair.check_tile(self, name: Str, row: Size, column: Size) {
+  expect @fast.tile_at(name, row, column).map(tile => (plain_rect(tile.rect), tile.block))
+    == @slow.tile_at(name, row, column).map(tile => (tile.rect, tile.block))
 }
 
 // Runs of requests with one habit are what make regions change shape.
@@ -294,6 +297,42 @@ test "copies among rectangles get the plain version's answers" (seed: u32, block
   compare_calls(seed, block_size, (edit pair, name) => {
     if pair.rng.below(3) == 0 { pair.follow_habit(name) } else { pair.follow_copies(name) }
   })
+}
+
+// These regions are large enough to keep their indexes in pages, and to reshape by hops.
+test "small tables in large regions get the plain version's answers" (seed: u32) {
+  block_size = [1024, 4096, 8192][seed % 3]
+  var pair = Pair.new(block_size, huge_page, seed)
+  pair.create("f", 2 * block_size, 2 * block_size, cell_size: 1 + pair.rng.below(3))
+  corners = List.filled_by(3, _ => (pair.rng.below(block_size), pair.rng.below(block_size)))
+  for _ in 0..8 {
+    (top, left) = corners[pair.rng.below(3)]
+    (tallest, widest) = [(1, 1), (1, 300), (300, 1), (4, 4)][pair.rng.below(4)]
+    for step in 0..pair.rng.below(30) {
+      (row, column) = (top + pair.rng.below(6), left + pair.rng.below(6))
+      rect = Rect {
+        row,
+        column,
+        height: 1 + pair.rng.below(tallest),
+        width: 1 + pair.rng.below(widest),
+      }
+
+      if step % 10 == 0 {
+        pair.write("f", Rect { ..rect, height: min(rect.height, 4), width: min(rect.width, 4) })
+      } else {
+        pair.read("f", rect)
+      }
+
+      pair.check_tile("f", row, column)
+    }
+  }
+
+  // The next file is given the blocks in the order that they're freed.
+  pair.fast.remove("f")
+  pair.slow.remove("f")
+  pair.create("g", 8, 1, cell_size: block_size)
+  pair.write("g", Rect { row: 0, column: 0, height: 8, width: 1 })
+  for row in 0..8 { pair.check_tile("g", row, 0) }
 }
 
 test "an actuary's projections get the plain version's answers" {

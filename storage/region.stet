@@ -7,7 +7,8 @@
 import ./buffer { Contents, Pitch, clear_cells }
 import ./disk { Block, Disk }
 import ./footprint { Access, Footprint }
-import ./geometry { Area, Line, Shape, ShapeRange, patch_shape }
+import ./geometry { Area, Line, Shape, ShapeRange, patch_shape, tile_shape }
+import ./hops { hops_for, is_quicker_to_hop }
 import ./layout { Layout, in_order }
 import ./ledger { Ledger, Request, earlier_requests_dont_matter, justify }
 import ./mesh { Mesh, Span, areas_have_the_cells, bands_of, crossing, has_line, meet }
@@ -17,10 +18,11 @@ import ./selection { Strip, chosen_line_has_a_place, latest_place, mesh_of }
 import ./store { Home, Room, Store, View, changes_add_up }
 import ./tiling {
   PatchMove, Tiling, area_is_read, areas_dont_matter, blocks_in, cell_has_its_tile, cell_is_moved,
-  column_is_in_one_tile, kept_tiling_has_same_cells, like_view_has_same_cells, new_tiling_is_zeros,
-  part_of_mesh_is_clear, patch_can_move, reshape_begins, reshape_ends,
-  settled_tiling_has_written_tiles, step_has_its_pairs, step_keeps_cells, step_keeps_it_valid,
-  valid_tiling_has_its_layouts, write_can_start, write_changes_its_cells, write_keeps_it_valid,
+  column_is_in_one_tile, hops_make_the_exchange, kept_tiling_has_same_cells,
+  like_view_has_same_cells, new_tiling_is_zeros, part_of_mesh_is_clear, patch_can_move,
+  reshape_begins, reshape_ends, settled_tiling_has_written_tiles, step_has_its_pairs,
+  step_keeps_cells, step_keeps_it_valid, valid_tiling_has_its_layouts, write_can_start,
+  write_changes_its_cells, write_keeps_it_valid, written_cells_are_listed,
 }
 
 part terms/region
@@ -594,7 +596,32 @@ fn Region.move_patch(edit self, edit disk: Disk, edit store: Store, patch: Area)
   }
 
   proof step_has_its_pairs(step)
-  store.reshape(edit @room, patch, pairs, leaving.layout.shape, shape)
+  (current, side_bits) = (leaving.layout.shape, shape.side_bits())
+
+  // A tile of the flattest shape is a row, and one of the tallest is a column.
+  (row, column) = (tile_shape(side_bits, 0), tile_shape(side_bits, side_bits))
+  if is_quicker_to_hop(@footprint.blocks(row) * @footprint.blocks(column), pairs, current, shape) {
+    (rows, columns) = (@footprint.written_tiles(row), @footprint.written_tiles(column))
+    hops = hops_for(patch, pairs, current, shape, store.cell_size, rows, columns)
+    store.move_bytes(@room, hops)
+    proof like_view_has_same_cells(
+      tiling,
+      taken.view(@home()),
+      (old store).view(was.region.home()),
+      store.cell_size,
+    )
+    proof written_cells_are_listed(tiling, rows, columns)
+    proof hops_make_the_exchange(
+      step,
+      store.view(@home()),
+      taken.view(@home()),
+      store.cell_size,
+      hops,
+    )
+  } else {
+    store.reshape(edit @room, patch, pairs, current, shape)
+  }
+
   spec queued = PatchMove { ..step, after: Tiling { ..moved, room: @room } }
   proof patch_is_moved(queued, store, taken, old store, moved.room.home())
   @reshape_transfers += disk.transfers() - before

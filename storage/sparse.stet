@@ -100,7 +100,8 @@ fn Sparse.next_stored(self, at: Size) -> Size? {
       and every passed in at / page_size..number { not @has_page(passed) }
 
     if @directory[number] > 0 { return max(at, number * page_size) }
-    number += if @directory[number..].starts_with(missing_pages) { missing_pages.size } else { 1 }
+    can_pass = number % missing_pages.size == 0 and @directory[number..].starts_with(missing_pages)
+    number += if can_pass { missing_pages.size } else { 1 }
   }
 
   none

@@ -10,6 +10,7 @@
 import ./disk { Block }
 import ./exchange { Pair, can_exchange, exchange_stays_in_its_slots, has_slot, source_of }
 import ./geometry { Area, CellSize, Shape, TileSize }
+import ./hops { Hop, lands_at, leaves, make_hops }
 import ./queue {
   Move, are_sound, have_run, in_slab, move_stays_in_its_slots, moves_stay_in_their_slots, origin,
   run_in_order, run_on_cores, touched_byte_is_below,
@@ -142,6 +143,26 @@ pub fn Store.reshape(
     @catch_up()
     proof all_includes_others(self, pushed, room.home())
     proof changes_add_up(self, pushed, old self, room.home(), room.home(), was)
+  }
+}
+
+// Moves a few of a room's bytes at once, and leaves zeros where they were.
+pub fn Store.move_bytes(edit self, room: Room, hops: [Hop]) {
+  spec home = room.home()
+  proved require @has(home)
+  claim @keeps_others(old self, home, home)
+  claim @view(home).has_hopped((old self).view(home), hops, @tile_size)
+
+  @catch_up_for(room, none)
+  spec still = self
+  make_hops(edit @bytes(room), hops)
+  proof all_includes_others(still, old self, home)
+  proof change_in_room_keeps_others(self, still, home, home)
+  proof changes_add_up(self, still, old self, home, home, home)
+  proof still_room_has_its_bytes(still, home)
+  proof still_room_has_its_bytes(self, home)
+  prove every at in 0..home.slots * @tile_size {
+    still.view(home).byte_at(at, @tile_size) == (old self).view(home).byte_at(at, @tile_size)
   }
 }
 

@@ -5,6 +5,7 @@ import ./exchange {
   pair_has_its_slot, slot_for, source_of,
 }
 import ./geometry { Area, CellSize, Shape }
+import ./hops { Hop, Hopping, byte_follows_start, lands_at, leaves }
 import ./layout { Layout, Moving, Writing, tiles_are_counted }
 import ./mesh { Mesh }
 import ./patch {
@@ -14,7 +15,7 @@ import ./patch {
 import ./prices { blocks_for, cost_for, counts_add, is_written, joint_cost, reads_for }
 import ./store { Room, Slot, Store, View, ready_byte_is_there }
 
-part proofs/tiling
+part proofs/tiling, proofs/hopping
 
 // A region's slots, its layouts, and every area that has been written.
 pub spec data Tiling { room: Room, layout: Layout, leaving: Layout?, written: List<Area> }

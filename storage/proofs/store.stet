@@ -573,6 +573,24 @@ pub proof fn ready_byte_is_there(store: Store, home: Home, slot: Int, at: Int) {
   ready_slot_has_its_bytes(store, home, slot, at)
 }
 
+proof fn still_room_has_its_bytes(store: Store, home: Home) {
+  spec (size, view) = (store.tile_size, store.view(home))
+
+  require store.has(home), store.is_still(home)
+
+  claim every waiting in view.waiting { waiting is none }
+  claim every at in 0..home.slots * size {
+    store.bytes_now(home)[at] == view.byte_at(at, size)
+  } by {
+    shown_slot(store, home, at / size)
+    ready_byte_is_there(store, home, at / size, at % size)
+  }
+
+  prove every slot in 0..home.slots { view.waiting[slot] is none } by {
+    shown_slot(store, home, slot)
+  }
+}
+
 pub proof fn only_that_slot_changes(store: Store, before: Store, home: Home, slot: Int) {
   spec (size, now, was) = (store.tile_size, store.bytes_now(home), before.bytes_now(home))
   spec (view, earlier) = (store.view(home), before.view(home))

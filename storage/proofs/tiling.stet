@@ -550,6 +550,49 @@ proof fn pair_has_old_cells(
   written_cell_has_a_written_tile(step.before, step.before.layout.shape, row, column)
 }
 
+// An exchange fills a cell's new place from a byte that has its value.
+proof fn source_has_the_cell(
+  step: PatchMove,
+  before: View,
+  cell_size: CellSize,
+  slot: Slot,
+  row: Int,
+  column: Int,
+  byte: Int,
+) {
+  spec (patch, current, target) = (step.patch(), step.leaving.shape, step.before.layout.shape)
+  spec (pairs, size) = (step.pairs, cell_size * current.side())
+  spec at = slot * size + place_in_tile(target, cell_size, row, column, byte)
+
+  require step.is_made(), step.before.is_sound(before, cell_size)
+  require target.has_cell(row, column), step.area.has(row, column), 0 <= byte < cell_size
+  require slot_for(pairs, patch.number_at(target, row, column)) == slot
+
+  claim before.byte_at(source_of(pairs, current, target, cell_size, at), size)
+    == step.before.byte(before, cell_size, row, column, byte)
+
+  spec (i, j) = (patch.number_at(current, row, column), patch.number_at(target, row, column))
+  spec (y, x) = patch.mirror(row, column)
+  step_has_its_pairs(step)
+  cell_is_in_patch_with_its_tile(patch, current, row, column)
+  buffer.place_is_in_tile(target, cell_size, row, column, byte)
+  pair_has_old_cells(step, before, cell_size, row, column, byte)
+  if find_number(pairs, j) is some(n) {
+    cell_is_exchanged(pairs, patch, cell_size, n, row, column, byte)
+    if find_number(pairs, i) is some(k) {
+      buffer.place_is_in_tile(current, cell_size, row, column, byte)
+      index_splits(pairs[k].slot, place_in_tile(current, cell_size, row, column, byte), size)
+    } else {
+      mirror_swaps_numbers(patch, row, column)
+      patch_is_whole_tiles(patch, current)
+      nth_tile_is_moved(step, i)
+      pair_has_old_cells(step, before, cell_size, y, x, byte)
+      buffer.place_is_in_tile(current, cell_size, y, x, byte)
+      index_splits(slot, place_in_tile(current, cell_size, y, x, byte), size)
+    }
+  }
+}
+
 // Afterward, it has its new tile's.
 proof fn pair_has_new_cells(
   step: PatchMove,
@@ -572,12 +615,7 @@ proof fn pair_has_new_cells(
   claim view.byte(slot, place_in_tile(target, cell_size, row, column, byte))
     == step.before.byte(before, cell_size, row, column, byte)
 
-  spec (current, pairs, size) =
-    (step.leaving.shape, step.pairs, cell_size * step.leaving.shape.side())
-  spec (i, j) = (patch.number_at(current, row, column), patch.number_at(target, row, column))
-  spec (y, x) = patch.mirror(row, column)
   step_has_its_pairs(step)
-  cell_is_in_patch_with_its_tile(patch, current, row, column)
   buffer.place_is_in_tile(target, cell_size, row, column, byte)
   byte_is_exchanged(
     step,
@@ -587,21 +625,7 @@ proof fn pair_has_new_cells(
     slot,
     place_in_tile(target, cell_size, row, column, byte),
   )
-  pair_has_old_cells(step, before, cell_size, row, column, byte)
-  if find_number(pairs, j) is some(n) {
-    cell_is_exchanged(pairs, patch, cell_size, n, row, column, byte)
-    if find_number(pairs, i) is some(k) {
-      buffer.place_is_in_tile(current, cell_size, row, column, byte)
-      index_splits(pairs[k].slot, place_in_tile(current, cell_size, row, column, byte), size)
-    } else {
-      mirror_swaps_numbers(patch, row, column)
-      patch_is_whole_tiles(patch, current)
-      nth_tile_is_moved(step, i)
-      pair_has_old_cells(step, before, cell_size, y, x, byte)
-      buffer.place_is_in_tile(current, cell_size, y, x, byte)
-      index_splits(slot, place_in_tile(current, cell_size, y, x, byte), size)
-    }
-  }
+  source_has_the_cell(step, before, cell_size, slot, row, column, byte)
 }
 
 proof fn step_keeps_cell(

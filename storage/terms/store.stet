@@ -57,6 +57,11 @@ pub spec fn View.byte(self, slot: Int, at: Int) -> u8 {
   tile.get(at) else 0
 }
 
+// The same, counting from the first slot's start.
+pub spec fn View.byte_at(self, at: Int, tile_size: Int) -> u8 {
+  if tile_size > 0 { @byte(at / tile_size, at % tile_size) } else { 0 }
+}
+
 pub spec fn View.waits_for(self, slot: Int) -> Area? {
   opaque
   @waiting.get(slot) else none
@@ -176,6 +181,23 @@ pub spec fn View.is_exchanged(
             or (before.waiting[slot] is some(earlier) and area.holds(earlier)))
       }
     }
+}
+
+// Whether some bytes have hopped and left zeros behind, and no slot is waiting.
+pub spec fn View.has_hopped(self, before: View, hops: [Hop], size: Int) -> Bool {
+  @tiles.size == before.tiles.size
+    and (every waiting in @waiting { waiting is none })
+    and every at in 0..@tiles.size * size { @has_hopped_at(before, hops, size, at) }
+}
+
+pub spec fn View.has_hopped_at(self, before: View, hops: [Hop], size: Int, at: Int) -> Bool {
+  if lands_at(hops, at) {
+    any hop in hops {
+      hop.to == at and before.byte_at(hop.from, size) == @byte_at(at, size)
+    }
+  } else {
+    @byte_at(at, size) == if leaves(hops, at) { 0 } else { before.byte_at(at, size) }
+  }
 }
 
 spec fn Home.end(self, tile_size: Int) -> Int { @start + @capacity * tile_size }
