@@ -58,7 +58,8 @@ None.
 - A request that reaches a region midway through a reshape isn't recorded, and advances the reshape
   by one patch. A write also moves the patches that hold its cells.
 - Adapting has no limit beyond rule 4, and the thinnest shapes are allowed. So some loads do much
-  worse than with square tiles, and README.md has to warn of that.
+  worse than with square tiles, and reads alone can make a sparse file many times larger. README.md
+  has to warn of both.
 - A region isn't given tiles that are twice as wide or as high as its part of the grid, or more,
   unless that part is so small that one tile holds it all. The same goes for the whole grid, at the
   size that it has then.

@@ -105,6 +105,11 @@ in a tile:
 - Where a region's tiles are single rows, a column that's written in empty space takes a block for
   each cell, and likewise for a row among columns. With blocks of 1 MiB, one small write can need
   tens of gigabytes.
+- **Reading alone can make a sparse file many times larger.** A region adopts the shape that saves
+  transfers, even if that takes more blocks. The only limit is a block for each written cell, or as
+  many as the region would take if it were full. In 4,096 by 100,000 cells of one byte, write the
+  first row and the last, and read every column three times. The file goes from 3,126 blocks to
+  100,000, or from 13 MB to 410 MB. It keeps that memory until it's removed.
 
 ## Speed and memory
 bench/projections.stet, built in the same way, is an actuary's load on two files: 100,000 scenarios

@@ -52,6 +52,25 @@ fn spread(block_size: Size, cell_size: Size, count: Size, step: Size, is_selecti
   )
 }
 
+// Writes a grid's first row and its last, and reads every column three times.
+fn read_between(height: Size, width: Size) {
+  var fs = FileSystem.new()
+  fs.create("f", height, width, cell_size: 1)
+  for row in [0, height - 1] {
+    fs.write("f", Rect { row, column: 0, height: 1, width }, List.filled(width, u8(1)))
+  }
+
+  written = fs.usage().blocks
+  expected = List.filled_by(height, row => u8(Int(row == 0 or row == height - 1)))
+  for n in 0..3 * width {
+    if fs.read("f", Rect { row: 0, column: n % width, height, width: 1 }) != expected {
+      panic("a read has the last values written")
+    }
+  }
+
+  Console.print("{written} blocks, and then {fs.usage().blocks}")
+}
+
 fn main() -> u8 {
   args = Env.args()
   load = (args.first() else return usage()).utf8_lossy()
@@ -64,6 +83,7 @@ fn main() -> u8 {
     }
     [block_size, cell_size, count, step] if load == "selection" or load == "cells" =>
       spread(block_size, cell_size, count, step, is_selection: load == "selection")
+    [height, width] if load == "reads" => read_between(height, width)
     else => return usage()
   }
 
@@ -73,5 +93,6 @@ fn main() -> u8 {
 fn usage() -> u8 {
   Log.line("usage: memory files|checkpoint COUNT HEIGHT WIDTH")
   Log.line("       memory selection|cells BLOCK_SIZE CELL_SIZE COUNT STEP")
+  Log.line("       memory reads HEIGHT WIDTH")
   2
 }
