@@ -44,7 +44,7 @@ pub type Region {
   }
 
 // The layout that's being emptied, which always has a tile left. `patches` has the numbers of those
-// that had any, counted row by row, and the first `passed` of them have been moved.
+// that may have had any, counted row by row, and the first `passed` of them have been moved.
 data Leaving { layout: Layout, patches: List<Size>, passed: Size = 0 }
 
 pub fn Region.new(shape: Shape, take room: Room) -> Region {
@@ -516,9 +516,11 @@ fn Region.begin_reshape(edit self, shape: Shape) {
   @reshapes += 1
 }
 
-// The numbers of the patches that hold a layout's tiles, in order.
+// The numbers of the patches that may hold a layout's tiles, in order.
 fn patches_of(layout: Layout, patch: Shape) -> List<Size> {
-  across = (1 << layout.shape.side_bits()) >> patch.column_bits
+  side = 1 << layout.shape.side_bits()
+  (down, across) = (side / patch.height(), side / patch.width())
+  if down * across <= 4 * layout.tile_count { return List.filled_by(down * across, n => n) }
   in_order(layout.tiles().map(tile => {
     cells = layout.shape.cells_of(tile)
     (cells.top >> patch.row_bits) * across + (cells.left >> patch.column_bits)
