@@ -6,15 +6,18 @@ import ./sparse { Sparse }
 part terms/bitmaps
 part proofs/bitmaps
 
+// One written cell sets a bit in every shape, and so takes a page for each.
+const page_words = 8
+
 // A bitmap for each shape, from the flattest to the tallest, with a bit for each tile number.
-pub type Bitmaps { words: Sparse<u64, 8> }
+pub type Bitmaps { words: Sparse<u64, page_words> }
 
 pub fn Bitmaps.new(side_bits: Bits) -> Bitmaps {
   claim every shape: Shape {
     every tile: Int { not result.bit(shape, tile) }
   }
 
-  Bitmaps { words: Sparse<u64, 8>.new((side_bits + 1) * words_per_shape(side_bits)) }
+  Bitmaps { words: Sparse<u64, page_words>.new((side_bits + 1) * words_per_shape(side_bits)) }
 }
 
 // Sets the bits of these rows and columns of tiles, and returns how many weren't set before.
@@ -148,14 +151,27 @@ inline fn Bitmaps.count_run(self, shape: Shape, run: Run) -> Size {
 
   first = first_word(shape)
   proof words_cover_run(shape, run, tile => run.has(tile) and @bit(shape, tile))
-  var count = 0
-  for at in run.start >> 6..(run.end + 63) >> 6 {
-    invariant count
-      == range_list(run.start / 64 * 64, at * 64).count(tile => run.has(tile) and @bit(shape, tile))
+  var count = 0, at = run.start >> 6
+  end = (run.end + 63) >> 6
+  while at < end {
+    invariant run.start / 64 <= at <= end and count == @count_before(shape, run, at)
 
-    mask = run.mask(at)
-    count += (@words.get(first + at) & mask).count_ones()
-    proof word_is_counted(self, shape, run, at, mask)
+    words = @words.stored_from(first + at).first_items(end - at)
+    for n, word in words {
+      invariant count == @count_before(shape, run, at + n)
+
+      mask = run.mask(at + n)
+      count += (word & mask).count_ones()
+      proof word_is_counted(self, shape, run, at + n, mask)
+    }
+
+    if words.is_empty() {
+      next = min(at + page_words - (first + at) % page_words, end)
+      proof zeros_dont_count(self, shape, run, at, next)
+      at = next
+    } else {
+      at += words.size
+    }
   }
 
   count

@@ -36,6 +36,18 @@ pub inline fn Sparse.get(self, at: Size) -> T {
   @stored.get(@place(at)) else 0
 }
 
+// The items from `at` on that lie together in memory. If there are none, the rest of that page is
+// zeros.
+pub inline fn Sparse.stored_from(self, at: Size) -> [T] {
+  spec page_end = (at / page_size + 1) * page_size
+  claim every n, item in result { item == (@items.get(at + n) else 0) }
+  claim result.size > 0 or every place in at..page_end { not @is_nonzero(place) }
+
+  start = @place(at)
+  end = if @directory.is_empty() { @stored.size } else { start + page_size - at % page_size }
+  @stored.slice(start, end) else []
+}
+
 // Returns the item that was there.
 pub inline fn Sparse.replace(edit self, at: Size, item: T) -> T {
   require at < @size

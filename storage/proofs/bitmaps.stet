@@ -57,6 +57,26 @@ proof fn word_is_counted(bitmaps: Bitmaps, shape: Shape, run: Run, at: Int, mask
   ones_are_tiles(word & mask, start, at, tile => run.has(tile) and bitmaps.bit(shape, tile))
 }
 
+// How many of the run's bits are set in the words before `next`.
+spec fn Bitmaps.count_before(self, shape: Shape, run: Run, next: Int) -> Int {
+  range_list(run.start / 64 * 64, next * 64).count(tile => run.has(tile) and @bit(shape, tile))
+}
+
+proof fn zeros_dont_count(bitmaps: Bitmaps, shape: Shape, run: Run, at: Int, next: Int) {
+  spec start = run.start / 64 * 64
+
+  require run.start / 64 <= at <= next
+  require every word in at..next { not bitmaps.words.is_nonzero(first_word_of(shape) + word) }
+
+  claim bitmaps.count_before(shape, run, next) == bitmaps.count_before(shape, run, at)
+
+  prove every tile in at * 64..next * 64 { not bitmaps.bit(shape, tile) }
+  prove every end in at * 64..=next * 64 {
+    range_list(start, end).count(tile => run.has(tile) and bitmaps.bit(shape, tile))
+      == bitmaps.count_before(shape, run, at)
+  }
+}
+
 // Whether the run's bits have been set in the words before `next`.
 spec fn Bitmaps.has_added(self, first: Bitmaps, shape: Shape, run: Run, next: Int) -> Bool {
   @keeps_other_shapes(first, shape) and every tile in 0..shape.side() + 64 {
