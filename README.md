@@ -139,11 +139,19 @@ for one more set of its cells while the call lasts.
 
 - A region's tiles lie together in memory, and take only the bytes of their cells. Most of the
   memory beyond the cells is in tiles that reach past the grid's edge (storage/store.stet).
+- A copy of a whole disk (`copy fs`) is independent of it, and takes at most about a quarter more
+  memory than the original. 200 files of 5 MB take 2.1 GB with their copy.
+- A region's index only has the parts that it uses (storage/sparse.stet). With blocks of 4,096 bytes
+  or more, cells that are far apart take at most twice the memory of near ones that have as many
+  blocks. 300 by 300 cells take 0.37 GB at 64 apart, and 0.49 GB at 4,096.
 - Filling in a large grid after growing it can double its memory: 102,400 by 256 cells of 8 bytes
   take 482 MB once a column is added, and 240 MB if they're created with it.
 - A patch is reshaped where it lies, by swapping pieces between its tiles (storage/exchange.stet).
   Its transfers are counted at once, but the swapping may wait until a request needs that patch, so
   that many patches can be shared among the cores (storage/queue.stet).
+- If a region has few written cells, a reshape moves just those (storage/hops.stet). So reading
+  around a small table takes about as long with blocks of 1 MiB as with the default ones, and so
+  does writing uneven rows. bench/block_sizes.stet compares them.
 - Large reads use several cores too. Set `STET_CORES=1` to keep a program to one.
 
 ## What's proved
@@ -233,5 +241,8 @@ words are defined there and in storage/terms/, and the reasoning is in storage/p
 - Large and far-flung selections return, with the right cells (test/selections.sh), and so do large
   copies (test/copies.sh).
 - The wording of the refusals (tests/files.tests, tests/copies.tests).
-- How much memory is set aside (storage/store.tests). The times and sizes above were measured by
-  hand.
+- How much memory is set aside (storage/store.tests), and what distant cells and a copy of a disk
+  hold (tests/memory.tests). slow/memory.sh measures their real peaks, and isn't part of the gate.
+- That uneven rows, grids filled a cell at a time and reads around small tables take at most five
+  times as long with large blocks (test/block-sizes.sh). The other times and sizes above were
+  measured by hand.
