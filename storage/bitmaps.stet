@@ -73,10 +73,6 @@ pub fn Bitmaps.tiles(self, shape: Shape) -> List<Size> {
   prove every tile in 0..shape.side() { places.has(first + tile / 64) or not @bit(shape, tile) }
   var tiles = List<Size>()
   for _n, place in places {
-    invariant every tile in 0..shape.side() {
-      tiles.has(tile) or not (places[.._n].has(first + tile / 64) and @bit(shape, tile))
-    }
-
     word = @words.get(place)
     for bit in 0..64 {
       invariant every tile in 0..shape.side() {

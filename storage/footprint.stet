@@ -115,7 +115,6 @@ pub fn Footprint.written_tiles(self, shape: Shape) -> List<Size> {
             or shape.is_among(tile, row, stored.left, row + 1, column))
       }
 
-      proof geometry.tile_has_its_number(shape, row, column)
       tiles.push(shape.tile_number(row, column))
     }
   }
@@ -333,14 +332,6 @@ simd fn Footprint.mark_with_gaps(
       @counts[row_bits] += bitmaps.add(shape, shape.touching(area))
       proof area_is_added(bitmaps, was, @counts[row_bits], counts[row_bits], _earlier, shape, area)
       proof other_shapes_are_tracked(bitmaps, was, counts, _earlier, area, shape)
-    } else {
-      proof full_shape_stays_full(
-        bitmaps,
-        @counts[row_bits],
-        _earlier,
-        shape_at(side_bits, row_bits),
-        area,
-      )
     }
   }
 
@@ -355,10 +346,6 @@ simd fn costs_with_gaps(bitmaps: Bitmaps, side_bits: Bits, access: Access, area:
 
   var costs: PerShape = [0; most_shapes]
   for row_bits in 0..side_bits + 1 {
-    invariant every n in 0..row_bits {
-      costs[n] == cost_by_bits(bitmaps, shape_at(side_bits, n), access, area)
-    }
-
     shape = tile_shape(side_bits, row_bits)
     touched = shape.touching(area)
     var cost = bitmaps.count_among(shape, touched)
@@ -366,8 +353,6 @@ simd fn costs_with_gaps(bitmaps: Bitmaps, side_bits: Bits, access: Access, area:
       cost += touched.height() * touched.width()
       if shape.covered_by(area) is some(tiles) { cost -= bitmaps.count_among(shape, tiles) }
     }
-
-    prove cost == cost_by_bits(bitmaps, shape, access, area)
 
     costs[row_bits] = cost
   }

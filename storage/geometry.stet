@@ -130,7 +130,7 @@ pub fn Shape.tile_number(self, row: Line, column: Line) -> Size { (row << @row_b
 
 // The cells of the tile with this number.
 pub fn Shape.cells_of(self, tile: Size) -> Area {
-  claim if tile < @side() { @is_tile(result, tile) } by { shifts_divide(tile, @row_bits) }
+  claim if tile < @side() { @is_tile(result, tile) }
 
   @cells_at(tile >> @row_bits, tile & (@height() - 1))
 }

@@ -48,8 +48,6 @@ pub fn hops_for(
   across = columns.filter(column => area.left <= column < area.right)
   var hops = List<Hop>()
   for _i, row in rows {
-    invariant hopping.allows_all(hops) and hopping.has_cells(hops, rows[.._i], across)
-
     if not area.top <= row < area.bottom { continue }
     for _j, column in across {
       invariant hopping.allows_all(hops) and hopping.has_cells(hops, rows[.._i], across)

@@ -129,7 +129,6 @@ pub fn Layout.tile_at(self, cell_row: Size, cell_column: Size) -> (Area, Slot)? 
     }
   } by {
     geometry.numbering_finds_cell(@shape, cell_row, cell_column)
-    geometry.shifts_divide(cell_row, @shape.row_bits)
   }
 
   (row, column) = (cell_row >> @shape.row_bits, cell_column >> @shape.column_bits)
@@ -550,7 +549,6 @@ fn Layout.numbers_to_move(self, target: Shape, area: Area, footprint: Footprint)
     (from.has(n) or not @has(patch.tile(@shape, n)))
       and (to.has(n) or not is_written(footprint.written, target, patch.tile(target, n)))
   } by {
-    nth_tile_is_in_patch(patch, @shape, n)
     nth_tile_is_in_patch(patch, target, n)
   }
 

@@ -43,8 +43,8 @@ pub type Region {
     @reshapes == old @reshapes and @shape() == (old self).shape()
   }
 
-// The layout that's being emptied, which always has a tile left. `patches` has the numbers of those
-// that may have had any, counted row by row, and the first `passed` of them have been moved.
+// The layout that's being emptied, which always has a tile left. Patches are numbered row by row.
+// `patches` lists those that may have had tiles, and the first `passed` of them have been moved.
 data Leaving { layout: Layout, patches: List<Size>, passed: Size = 0 }
 
 pub fn Region.new(shape: Shape, take room: Room) -> Region {

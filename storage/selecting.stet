@@ -26,8 +26,6 @@ pub fn Grid.read_selection(edit self, edit disk: Disk, selection: Selection, edi
   @copy_selection(rows, columns, edit out, pitch, proof_only(listing))
   proof selection_is_read(self, old self, selection, listing, out)
   for _i, down in rows.strips {
-    invariant tour.has_reached(self, disk, _i, 0) and @has_cells_of(old self)
-
     for _j, across in columns.strips {
       // The regions before this one have each served one request, and the rest are as they were.
       invariant tour.has_reached(self, disk, _i, _j) and @has_cells_of(old self)

@@ -21,7 +21,6 @@ pub fn Selection.is_inside(self, height: Size, width: Size) -> Bool {
 pub fn Selection.is_empty(self) -> Bool {
   claim result == (lines_of(@rows).size == 0 or lines_of(@columns).size == 0)
 
-  proof lines_are_counted(@rows)
   @rows.all(run => run.count == 0) or @columns.all(run => run.count == 0)
 }
 

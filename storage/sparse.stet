@@ -2,10 +2,9 @@
 //
 // A region has as many tiles as a tile has cells, and it may use just one of them. So a plain list
 // with an item for each would be larger than that tile.
+import hint
 
 part proofs/sparse
-
-import hint
 
 // The items are kept in pages, each of which is made when one of its items is first set. Once those
 // would be over half of the list, it's kept whole, which is quicker.
@@ -83,8 +82,6 @@ pub fn Sparse.find_nonzero(self, start: Size, end: Size) -> List<Size> {
     proof zeros_add_nothing(self, start, at, next)
     at = min((next / page_size + 1) * page_size, end)
     for place in next..at {
-      invariant found == range_list(start, place).filter(each => @is_nonzero(each))
-
       if @get(place) != 0 { found.push(place) }
     }
   }
@@ -108,9 +105,6 @@ fn Sparse.next_stored(self, at: Size) -> Size? {
 
   var number = at / page_size
   while number < @directory.size {
-    invariant number >= at / page_size
-      and every passed in at / page_size..number { not @has_page(passed) }
-
     if @directory[number] > 0 { return max(at, number * page_size) }
     can_pass = number % missing_pages.size == 0 and @directory[number..].starts_with(missing_pages)
     number += if can_pass { missing_pages.size } else { 1 }

@@ -324,7 +324,6 @@ fn Store.set_aside(edit self, size: Size) -> (Size, Size) {
   proved require @is_valid()
   claim @keeps_all(old self) and @is_set_aside(old self, result.0, result.1, size)
 
-  proof doing_nothing_keeps_all(self)
   var open = if @open is some(last) and last.taken + size <= last.capacity {
     last
   } else {
@@ -358,7 +357,6 @@ fn Store.open_slab(edit self, size: Size) -> OpenSlab {
   claim @keeps_all(old self) and @open == result and result.taken == 0
   claim result.number == old @slabs.size and @has_queue_of(old self)
 
-  proof doing_nothing_keeps_all(self)
   if @open is some(last) {
     @slabs[last.number].truncate(last.taken)
     proof spare_end_doesnt_matter(self, old self, last)

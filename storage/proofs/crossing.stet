@@ -125,10 +125,6 @@ spec fn Crossing.has_reached(
 proof fn copying_starts(chosen: Crossing, before: Setting) {
   require chosen.can_start(before)
   claim chosen.has_reached(before, before, before.region.tiling().written, 0, 0)
-
-  prove every row: Int {
-    every column: Int { chosen.source_by(0, 0, row, column) is none }
-  }
 }
 
 proof fn copying_can_go_on(

@@ -384,17 +384,6 @@ proof fn other_shapes_are_tracked(
   }
 }
 
-proof fn full_shape_stays_full(
-  bitmaps: Bitmaps,
-  count: Int,
-  written: [Area],
-  shape: Shape,
-  area: Area,
-) {
-  require tracks(bitmaps, count, written, shape), count >= shape.side()
-  claim tracks(bitmaps, count, written + [area], shape)
-}
-
 // If as many tiles are written as touch the bounds, they're the same tiles.
 proof fn gaps_are_filled(footprint: Footprint, with_gaps: Footprint) {
   spec (bounds, written, side_bits) = (footprint.bounds, footprint.written, footprint.side_bits)

@@ -32,8 +32,6 @@ pub proof fn written_cells_are_listed(tiling: Tiling, rows: [Size], columns: [Si
   } by {
     spec (flat, tall) =
       (Shape { row_bits: 0, column_bits: bits }, Shape { row_bits: bits, column_bits: 0 })
-    written_cell_has_a_written_tile(tiling, flat, row, column)
-    written_cell_has_a_written_tile(tiling, tall, row, column)
     prove flat.tile_of(row, column) == row and tall.tile_of(row, column) == column
   }
 }
@@ -97,7 +95,6 @@ proof fn pair_has_a_cell(step: PatchMove, shape: Shape, cell_size: CellSize, pai
   claim slot_for(step.pairs, step.patch().number_at(shape, row, column)) == pair.slot
 
   step_has_its_pairs(step)
-  pair_has_its_slot(step.pairs, step.patch().count())
   nth_tile_is_in_patch(step.patch(), shape, pair.number)
   buffer.place_has_a_cell(shape, cell_size, step.patch().tile(shape, pair.number), at)
 }
@@ -207,7 +204,6 @@ pub proof fn hops_make_the_exchange(
       before.tiles.get(from / size) is some(tile) and tile.get(from % size) == view.tiles[slot][at]
     }
   } by {
-    scaling_keeps_order(slot + 1, view.tiles.size, size)
     byte_has_hopped(step, view, before, cell_size, hops, slot, at)
   }
 }

@@ -26,12 +26,10 @@ proof fn cell_is_numbered(
   geometry.numbering_finds_cell(shape, row, column)
   geometry.shifts_divide(row - area.top, shape.row_bits)
   geometry.shifts_divide(column - area.left, shape.column_bits)
-  geometry.shifts_divide(cell_size, shape.side_bits())
   division_is_unique(row - area.top, height, row / height - area.top / height, row % height)
   division_is_unique(column - area.left, width, column / width - area.left / width, column % width)
   division_is_unique(shape.top_of(tile) - area.top, height, row / height - area.top / height, 0)
   division_is_unique(shape.left_of(tile) - area.left, width, column / width - area.left / width, 0)
-  unfold patch.number(shape, tile)
   unfold tile_pitch(shape, cell_size)
     .offset(row - shape.top_of(tile), column - shape.left_of(tile), 0)
 }
@@ -56,7 +54,6 @@ proof fn byte_may_hop(hopping: Hopping, hop: Hop, row: Int, column: Int, byte: I
   claim hopping.allows(hop)
 
   spec place = place_in_tile(patch.target, cell_size, row, column, byte)
-  patch_is_whole_tiles(patch, patch.target)
   byte_follows_start(hopping, patch.current, row, column, byte)
   byte_follows_start(hopping, patch.target, row, column, byte)
   buffer.place_is_in_tile(patch.target, cell_size, row, column, byte)
@@ -87,10 +84,5 @@ proof fn cell_is_added(hopping: Hopping, hops: [Hop], before: [Hop], row: Int, c
 
   prove every n in before.size..hops.size { hopping.allows(hops[n]) } by {
     byte_may_hop(hopping, hops[n], row, column, n - before.size)
-  }
-
-  prove every at: Int {
-    (leaves(hops, at) or not leaves(before, at))
-      and (lands_at(hops, at) or not lands_at(before, at))
   }
 }

@@ -56,9 +56,7 @@ proof fn walk_skips_no_tile(shape: Shape, area: Area, top: Int, left: Int) {
   require is_corner(shape, area, top, left)
 
   claim 0 <= tile < next <= shape.side() and shape.reaches(area, tile)
-  claim every other in tile + 1..next { not shape.reaches(area, other) } by {
-    geometry.tiles_are_in_order(shape, other, next)
-  }
+  claim every other in tile + 1..next { not shape.reaches(area, other) }
 
   if right < area.right { walk_goes_across(shape, area, top, left) }
 }

@@ -86,10 +86,6 @@ proof fn mesh_fills_a_tile(mesh: Mesh, shape: Shape, tile: Int) {
   } by {
     areas_have_the_cells(mesh.rows, mesh.columns, row, column)
   }
-
-  if is_filled(mesh.areas(), shape, tile) {
-    prove every row in top..top + shape.height() { mesh.has(row, left) }
-  }
 }
 
 proof fn bands_are_within(bands: [Span], spans: [Span], size: Int, count: Int) {
@@ -127,10 +123,6 @@ pub proof fn listed_tiles_add_up(areas: [Area], shape: Shape, test: fn(Int) -> B
 
   if areas.last() is some(last) {
     spec rest = areas[..areas.size - 1]
-    prove every tile in 0..shape.side() {
-      times_listed(areas, shape, tile)
-        == times_listed(rest, shape, tile) + Int(shape.is_in(last, tile))
-    }
 
     listed_tiles_add_up(rest, shape, test)
     prices.counts_add(

@@ -136,8 +136,6 @@ proof fn unlisted_tiles_dont_move(
   claim moving.has_moved(source, target, pairs, to)
 
   unlisted_tiles_dont_count(moving, numbers, done)
-  unfold moving.has_moved(source, target, pairs, from)
-  prove every n in from..to { slot_for(pairs, n) is none }
   patch_has_its_tiles(moving.patch(), moving.source.shape)
 }
 

@@ -101,10 +101,6 @@ pub proof fn joint_write_skips_filled_tiles(written: [Area], shape: Shape, areas
 
   prove every tile in 0..shape.side() {
     is_reached(areas, shape, tile) or not is_filled(areas, shape, tile)
-  } by {
-    prove if is_filled(areas, shape, tile) {
-      any area in areas { area.has(shape.top_of(tile), shape.left_of(tile)) }
-    }
   }
 }
 

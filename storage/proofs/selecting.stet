@@ -22,8 +22,6 @@ proof fn stretches_make_a_piece(grid: Grid, listing: Listing, rows: Stretch, col
   claim if grid.regions.get(piece.key) is some(region) {
     region.can_read(grid.store, piece.area, pitch)
   }
-
-  buffer.narrower_fits(pitch, listing.columns.size, piece.area.width())
 }
 
 spec fn Grid.has_read_stretches(
@@ -194,8 +192,6 @@ proof fn tour_can_go_on(tour: Tour, grid: Grid, disk: Disk, listing: Listing, i:
     and down.is_valid(side)
     and across.is_valid(side)
   claim every stretch in across.stretches { listing.pitch.fits(stretch.end_place()) }
-
-  strip_is_numbered(tour.columns, listing.columns, side, j)
 }
 
 proof fn tour_passes_one_region(tour: Tour, listing: Listing, i: Int, j: Int, key: (Int, Int)) {
@@ -235,7 +231,6 @@ proof fn tour_steps(
   spec own = (down.key, across.key)
   unfold tour.has_reached(before, earlier, i, j)
   tour_passes_one_region(tour, listing, i, j, own)
-  prove before.cost_of_strips(access, down, across) == first.cost_of_strips(access, down, across)
   prove tour.cost_until(i, j + 1)
     == tour.cost_until(i, j) + first.cost_of_strips(access, down, across)
 }
@@ -304,7 +299,6 @@ proof fn strips_are_written(
           row % side,
           column % side,
         )
-        unfold before.parts().byte(row, column, byte)
       }
     }
   }

@@ -39,10 +39,6 @@ proof fn strip_shows_its_lines(strip: Strip, stretches: [Stretch], lines: [Int],
     strip.stretches.size > 0
   claim strip.shows(lines, side)
 
-  prove every stretch in strip.stretches {
-    stretch.key == strip.key and stretch.shows(lines, side) and stretch.lines.end <= side
-  }
-
   prove every span in strip.spans { span.end <= side } by {
     prove has_line(strip.spans, span.end - 1)
   }

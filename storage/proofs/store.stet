@@ -460,23 +460,18 @@ proof fn queued_move_keeps_room(
   claim store.keeps(before, other)
 
   spec size = store.tile_size
-  if other.slab == move.slab {
-    own_move_stays_in_room(store, home, move, other.start)
-    prove store.is_outside(other, move)
-  }
+  if other.slab == move.slab { prove store.is_outside(other, move) }
 
   prove store.has(other)
   prove every at in 0..other.slots * size {
     store.settled(other.slab, other.start + at) == before.settled(other.slab, other.start + at)
   } by {
-    new_move_comes_last(store, before, move, other.slab, other.start + at)
     if other.slab == move.slab {
       outside_move_misses_room(store, other, move, other.start + at)
       move_stays_in_its_slots(move, store.cell_size, other.start + at)
     }
   }
 
-  prove every slot in 0..other.slots { store.waits(other, slot) == before.waits(other, slot) }
   same_tiles(store, other, before, other)
 }
 
@@ -582,12 +577,7 @@ proof fn still_room_has_its_bytes(store: Store, home: Home) {
   claim every at in 0..home.slots * size {
     store.bytes_now(home)[at] == view.byte_at(at, size)
   } by {
-    shown_slot(store, home, at / size)
     ready_byte_is_there(store, home, at / size, at % size)
-  }
-
-  prove every slot in 0..home.slots { view.waiting[slot] is none } by {
-    shown_slot(store, home, slot)
   }
 }
 

@@ -156,7 +156,6 @@ pub proof fn like_view_has_same_cells(
   require tiling.is_valid(), tiling.is_sound(before, cell_size), view.is_like(before)
   claim tiling.is_sound(view, cell_size) and tiling.has_cells_of(view, tiling, before, cell_size)
 
-  valid_tiling_has_its_layouts(tiling)
   prove every row in 0..tiling.side() {
     every column in 0..tiling.side() {
       every byte in 0..cell_size {
@@ -575,7 +574,6 @@ proof fn source_has_the_cell(
   spec (y, x) = patch.mirror(row, column)
   step_has_its_pairs(step)
   cell_is_in_patch_with_its_tile(patch, current, row, column)
-  buffer.place_is_in_tile(target, cell_size, row, column, byte)
   pair_has_old_cells(step, before, cell_size, row, column, byte)
   if find_number(pairs, j) is some(n) {
     cell_is_exchanged(pairs, patch, cell_size, n, row, column, byte)
@@ -617,14 +615,6 @@ proof fn pair_has_new_cells(
 
   step_has_its_pairs(step)
   buffer.place_is_in_tile(target, cell_size, row, column, byte)
-  byte_is_exchanged(
-    step,
-    view,
-    before,
-    cell_size,
-    slot,
-    place_in_tile(target, cell_size, row, column, byte),
-  )
   source_has_the_cell(step, before, cell_size, slot, row, column, byte)
 }
 
@@ -859,7 +849,6 @@ proof fn ready_cell_is_there(
   }
 
   valid_tiling_has_its_layouts(tiling)
-  geometry.cell_is_in_its_tile(shape, row, column)
   buffer.place_is_in_tile(shape, store.cell_size, row, column, byte)
   unfold tiling.is_sound(store.view(home), store.cell_size)
   if layout.slot(shape.tile_of(row, column)) is some(slot) {
@@ -960,15 +949,10 @@ pub proof fn column_is_in_one_tile(
     )
   } by {
     spec (row, byte) = (area.top + pitch.row_at(at), pitch.byte_at(at))
-    buffer.packed_buffer_has_its_cells(pitch, area.height(), 1, at)
-    geometry.only_one_tile_has_a_cell(shape, shape.tile_of(area.top, area.left), row, area.left)
     ready_cell_is_there(tiling, store, tiling.layout, area, row, area.left, byte)
-    prove place_in_tile(shape, size, row, area.left, byte) == area.top * size + at
   }
 
   spec own = shape.tile_of(area.top, area.left)
-  valid_tiling_has_its_layouts(tiling)
-  geometry.side_is_area(shape)
   geometry.cell_is_in_its_tile(shape, area.top, area.left)
   geometry.tile_is_in_region(shape, own)
   prove shape.top_of(own) == 0 and shape.left_of(own) == area.left
