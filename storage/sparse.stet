@@ -2,7 +2,6 @@
 //
 // A region has as many tiles as a tile has cells, and it may use just one of them. So a plain list
 // with an item for each would be larger than that tile.
-import hint
 
 part proofs/sparse
 
@@ -126,7 +125,6 @@ fn Sparse.add_page(edit self, number: Size) {
   proved require number * page_size < @size, not @has_page(number)
   claim @items == old @items and @size == old @size and @has_page(number)
 
-  hint.no_inline()
   if @size <= short_list or 2 * (@stored.size + page_size) > @size {
     @stored = List.filled_by(@size, at => @get(at))
     @directory = []
