@@ -114,7 +114,7 @@ in a tile:
 ## Speed and memory
 bench/projections.stet, built in the same way, is an actuary's load on two files: 100,000 scenarios
 by 1,200 months in cells of 8 bytes, and 500,000 by 100 years in cells of 12. Run it with the
-arguments `1 1`. On four cores it takes 2.4 s (3.3 s on one), and 1.83 GB for 1.56 GB of cells.
+arguments `1 1`. On four cores it takes 2.4 s (3.3 s on one), and 1.84 GB for 1.56 GB of cells.
 
 | Pass, with its reshaping | Months | Years |
 |-|-:|-:|
