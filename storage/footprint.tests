@@ -104,20 +104,18 @@ fn random_spans(edit rng: random.Rng, side_bits: Bits, count: Size) -> List<Span
   joined(spans.sorted_by(span => span.start))
 }
 
-// The tile of each of a mesh's cells.
-fn tiles_of(mesh: Mesh, shape: Shape) -> List<(Int, Int)> {
-  var tiles = List<(Int, Int)>()
-  for rows in mesh.rows {
-    for columns in mesh.columns {
-      for row in rows.start..rows.end {
-        for column in columns.start..columns.end {
-          tiles.push((row / shape.height(), column / shape.width()))
-        }
+// How many of some areas' cells are in each tile.
+fn cells_by_tile(areas: [Area], shape: Shape) -> Map<(Int, Int), Int> {
+  var counts = Map<(Int, Int), Int>()
+  for area in areas {
+    for row in area.top..area.bottom {
+      for column in area.left..area.right {
+        counts.increment((row / shape.height(), column / shape.width()))
       }
     }
   }
 
-  tiles
+  counts
 }
 
 test "a mesh is priced by the tiles that its cells are in, each once" (seed: u32) {
@@ -128,15 +126,16 @@ test "a mesh is priced by the tiles that its cells are in, each once" (seed: u32
     rows = random_spans(edit rng, side_bits, 1 + rng.below(4))
     columns = random_spans(edit rng, side_bits, 1 + rng.below(4))
     mesh = Mesh { rows, columns }
-    by_tile = tiles_of(mesh, shape).group_by(tile => tile)
-    kept = by_tile.count((tile, cells) => stored.has(tile) and cells.size < 1 << side_bits)
+    areas = rows.flat_map(down => columns.map(across => crossing(down, across)))
+    by_tile = cells_by_tile(areas, shape)
+    kept = by_tile.count((tile, count) => stored.has(tile) and count < 1 << side_bits)
     expect footprint.mesh_transfers(shape, :write, mesh) == (kept, by_tile.size)
     expect footprint.mesh_costs(:write, mesh)[shape.row_bits] == kept + by_tile.size
     expect footprint.mesh_costs(:read, mesh)[shape.row_bits]
       == by_tile.count((tile, _) => stored.has(tile))
 
-    footprint.mark(crossing(rows[0], columns[0]))
-    stored.extend(tiles_of(Mesh { rows: rows[..1], columns: columns[..1] }, shape))
+    footprint.mark(areas[0])
+    stored.extend(cells_by_tile(areas[..1], shape).keys())
   }
 }
 
@@ -144,18 +143,6 @@ fn random_area(edit rng: random.Rng, side_bits: Bits) -> Area {
   ((top, bottom), (left, right)) =
     (random_span(edit rng, side_bits), random_span(edit rng, side_bits))
   Area { top, left, bottom, right }
-}
-
-// How many of an area's cells are in each tile.
-fn cells_by_tile(area: Area, shape: Shape) -> Map<(Int, Int), Int> {
-  var counts = Map<(Int, Int), Int>()
-  for row in area.top..area.bottom {
-    for column in area.left..area.right {
-      counts.increment((row / shape.height(), column / shape.width()))
-    }
-  }
-
-  counts
 }
 
 test "a copy's read and write are together priced at one read of each block that they need" (
@@ -166,8 +153,8 @@ test "a copy's read and write are together priced at one read of each block that
   var rng = random.new(seed), footprint = Footprint.new(side_bits), stored = Set<(Int, Int)>()
   for _ in 0..8 {
     (source, area) = (random_area(edit rng, side_bits), random_area(edit rng, side_bits))
-    var needed = Set.of(cells_by_tile(source, shape).keys())
-    written = cells_by_tile(area, shape)
+    var needed = Set.of(cells_by_tile([source], shape).keys())
+    written = cells_by_tile([area], shape)
     for tile, count in written {
       if count < 1 << side_bits { needed.add(tile) }
     }

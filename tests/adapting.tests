@@ -1,5 +1,6 @@
 // How tiles follow their readers, in full regions of 64 by 64 cells. A reshape costs 128 transfers.
 import gridfs { FileSystem, Rect, Reshaping }
+import ./helpers { transfers }
 
 fn filled(height: Size, width: Size) -> FileSystem {
   var fs = FileSystem.new(block_size: 64)
@@ -13,9 +14,8 @@ fn down(column: Size) -> Rect { Rect { row: 0, column, height: 64, width: 1 } }
 
 // Returns the transfers that a read makes, with any reshaping that it sets off.
 fn cost_of_reading(edit fs: FileSystem, rect: Rect) -> Int {
-  before = fs.usage()
-  _ = fs.read("f", rect)
-  fs.usage().reads + fs.usage().writes - before.reads - before.writes
+  (reads, writes) = transfers(edit fs, (edit own) => { _ = own.read("f", rect) })
+  reads + writes
 }
 
 fn tile_size(fs: FileSystem, row: Size, column: Size) -> (Int, Int)? {

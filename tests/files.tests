@@ -1,9 +1,6 @@
 // The calls, one at a time, as a user of the package makes them.
-import gridfs { FileInfo, FileSystem, Problem, Rect, Usage }
-
-fn rect(row: Size, column: Size, height: Size, width: Size) -> Rect {
-  Rect { row, column, height, width }
-}
+import gridfs { FileInfo, FileSystem, Problem, Usage }
+import ./helpers { rect }
 
 // A tile has 4 cells, so the file spans 3 by 3 regions.
 fn with_sample() -> FileSystem {

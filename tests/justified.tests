@@ -3,6 +3,7 @@
 // asks the package is how high each written cell's tile is.
 import gridfs { FileSystem, Rect, Reshaping, Run, Selection }
 import random
+import ./helpers { cells_of }
 
 type Cell = (Int, Int)
 
@@ -131,13 +132,6 @@ data Auditor {
   regions: Map<Cell, RegionAudit> = Map(),
   expected: Transfers = Transfers {},
   reshape_transfers: Int = 0,
-}
-
-fn cells_of(rect: Rect) -> List<Cell> {
-  List.filled_by(
-    rect.height * rect.width,
-    n => (rect.row + n / rect.width, rect.column + n % rect.width),
-  )
 }
 
 fn Auditor.request(edit self, edit fs: FileSystem, rect: Rect, is_write: Bool) {

@@ -2,6 +2,7 @@
 import gridfs { FileSystem, Rect, Run, Selection }
 import random
 import sim
+import ./helpers { cell_at }
 
 // A copy asks for every byte that the original holds, even those that it has never touched.
 fn bytes_in_copy(fs: FileSystem) -> Int {
@@ -10,8 +11,6 @@ fn bytes_in_copy(fs: FileSystem) -> Int {
   expect copies[0].usage() == fs.usage()
   size
 }
-
-fn cell_at(row: Size, column: Size) -> Rect { Rect { row, column, height: 1, width: 1 } }
 
 fn two_full_files(height: Size) -> FileSystem {
   var fs = FileSystem.new()

@@ -1,6 +1,7 @@
 // Compares the file system with a plain map of the cells that were written.
 import gridfs { FileSystem, Rect, Tile }
 import random
+import ./helpers { cells_of }
 
 data PlainFile {
   name: Text,
@@ -8,13 +9,6 @@ data PlainFile {
   width: Size,
   cell_size: Size,
   cells: Map<(Int, Int), List<u8>> = Map(),
-}
-
-fn cells_of(rect: Rect) -> List<(Int, Int)> {
-  List.filled_by(
-    rect.height * rect.width,
-    n => (rect.row + n / rect.width, rect.column + n % rect.width),
-  )
 }
 
 fn PlainFile.whole(self) -> Rect { Rect { row: 0, column: 0, height: @height, width: @width } }

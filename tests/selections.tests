@@ -1,5 +1,6 @@
 // Reading and writing chosen rows and columns, as a user of the package does.
 import gridfs { FileSystem, Rect, Reshaping, Run, Selection, Usage }
+import ./helpers { rect, square, square_cell, square_cells, transfers, whole_square }
 
 const most = 1 << 56
 
@@ -11,31 +12,19 @@ fn lines(numbers: [Int]) -> List<Run> { numbers.map(line => one(line)) }
 
 fn at(rows: [Run], columns: [Run]) -> Selection { Selection { rows, columns } }
 
-fn square_cell(row: Int, column: Int) -> u8 { u8((row * 64 + column) % 251 + 1) }
-
-// A file of 64 by 64 bytes, in tiles of 8 by 8.
-fn square() -> FileSystem {
-  var fs = FileSystem.new(block_size: 64)
-  fs.create("f", height: 64, width: 64, cell_size: 1)
-  cells = List.filled_by(64 * 64, n => square_cell(n / 64, n % 64))
-  fs.write("f", Rect { row: 0, column: 0, height: 64, width: 64 }, cells)
-  fs
+// Reads a selection of "f", checks its bytes, and returns the block reads and writes.
+fn read_cost(edit fs: FileSystem, chosen: Selection, expected: [u8]) -> (Int, Int) {
+  transfers(edit fs, (edit own) => { expect own.read_selection("f", chosen) == expected })
 }
 
-fn square_rows(rows: [Int]) -> List<u8> {
-  rows.flat_map(row => List.filled_by(64, column => square_cell(row, column)))
+fn write_cost(edit fs: FileSystem, chosen: Selection, cells: [u8]) -> (Int, Int) {
+  transfers(edit fs, (edit own) => own.write_selection("f", chosen, cells))
 }
 
-// The block reads and writes since an earlier count.
-fn since(fs: FileSystem, before: Usage) -> (Int, Int) {
-  (fs.usage().reads - before.reads, fs.usage().writes - before.writes)
-}
-
-// Reads whole rows of the square, checks their bytes, and returns the transfers.
+// Reads whole rows of the square, in that way.
 fn read_rows(edit fs: FileSystem, rows: [Int]) -> (Int, Int) {
-  before = fs.usage()
-  expect fs.read_selection("f", at(lines(rows), [from_to(0, 63)])) == square_rows(rows)
-  since(fs, before)
+  expected = rows.flat_map(row => square_cells(rect(row, 0, 1, 64)))
+  read_cost(edit fs, at(lines(rows), [from_to(0, 63)]), expected)
 }
 
 test "a read returns cells in the order listed, with their repeats" {
@@ -44,9 +33,8 @@ test "a read returns cells in the order listed, with their repeats" {
   cells = List.filled_by(20, n => u8(10 * (n / 5) + n % 5))
   fs.write("f", Rect { row: 0, column: 0, height: 4, width: 5 }, cells)
 
-  (chosen, before) = (at(lines([3, 0, 3]), [one(4), from_to(1, 2)]), fs.usage())
-  expect fs.read_selection("f", chosen) == [34, 31, 32, 4, 1, 2, 34, 31, 32]
-  expect since(fs, before) == (1, 0)
+  chosen = at(lines([3, 0, 3]), [one(4), from_to(1, 2)])
+  expect read_cost(edit fs, chosen, [34, 31, 32, 4, 1, 2, 34, 31, 32]) == (1, 0)
 
   var reused = [u8(9); 9]
   fs.read_selection_into("f", chosen, edit reused)
@@ -57,9 +45,9 @@ test "a caller's buffer gets zeros for cells that have no tile, or no region" {
   var fs = FileSystem.new(block_size: 4), reused = [u8(9); 6]
   fs.create("f", height: 12, width: 4, cell_size: 1)
   fs.write("f", Rect { row: 0, column: 0, height: 1, width: 1 }, [7])
-  before = fs.usage()
-  fs.read_selection_into("f", at(lines([11, 0, 3]), lines([3, 0])), edit reused)
-  expect reused == [0, 0, 0, 7, 0, 0] and since(fs, before) == (1, 0)
+  chosen = at(lines([11, 0, 3]), lines([3, 0]))
+  cost = transfers(edit fs, (edit own) => own.read_selection_into("f", chosen, edit reused))
+  expect reused == [0, 0, 0, 7, 0, 0] and cost == (1, 0)
 }
 
 test "a read takes each tile once, and none that lie between its cells" {
@@ -139,14 +127,14 @@ test "500 scenarios take one read of each block, where separate calls take ten t
     _ = fs.read("f", Rect { row: 0, column, height: 10_000, width: 1 })
   }
 
-  var apart = copy fs
-  (rows, before, reshaping) =
-    (List.filled_by(500, n => 9980 - 20 * n), fs.usage(), fs.reshaping("f"))
-  expect fs.read_selection("f", at(lines(rows), [from_to(0, 99)]))
-    == rows.flat_map(row => apart.read("f", Rect { row, column: 0, height: 1, width: 100 }))
-  expect since(fs, before) == (2000, 0) and fs.reshaping("f") == reshaping
+  var apart = copy fs, expected = List<u8>()
+  (rows, reshaping) = (List.filled_by(500, n => 9980 - 20 * n), fs.reshaping("f"))
+  (reads, writes) = transfers(edit apart, (edit own) => {
+    for row in rows { expected.extend(own.read("f", rect(row, 0, 1, 100))) }
+  })
 
-  (reads, writes) = since(apart, before)
+  expect read_cost(edit fs, at(lines(rows), [from_to(0, 99)]), expected) == (2000, 0)
+  expect fs.reshaping("f") == reshaping
   expect reads + writes == 21_466
 }
 
@@ -160,14 +148,10 @@ test "in a write, the value that's latest in the buffer wins" {
 }
 
 test "a write reads a tile only if its runs together don't cover it" {
-  var fs = square(), before = fs.usage()
+  var fs = square()
   cells = List.filled(64, u8(1))
-  fs.write_selection("f", at([from_to(4, 7), from_to(0, 3)], [from_to(0, 7)]), cells)
-  expect since(fs, before) == (0, 1)
-
-  before = fs.usage()
-  fs.write_selection("f", at([from_to(0, 3), from_to(0, 3)], [from_to(0, 7)]), cells)
-  expect since(fs, before) == (1, 1)
+  expect write_cost(edit fs, at([from_to(4, 7), from_to(0, 3)], [from_to(0, 7)]), cells) == (0, 1)
+  expect write_cost(edit fs, at([from_to(0, 3), from_to(0, 3)], [from_to(0, 7)]), cells) == (1, 1)
 }
 
 test "the four corners of the largest file take four blocks" {
@@ -197,8 +181,7 @@ test "a write that's refused, or has no cells, changes no cell and no count" {
   expect fs.write_selection("huge", at([from_to(0, 1 << 48)], [one(0)]), buffer) fails :too_large
 
   expect fs.usage() == before
-  expect fs.read("f", Rect { row: 0, column: 0, height: 64, width: 64 })
-    == square_rows(List.filled_by(64, row => row))
+  expect fs.read("f", whole_square) == square_cells(whole_square)
 }
 
 test "midway through a reshape, a write moves just the patches that hold its cells, and one more" {
@@ -206,11 +189,10 @@ test "midway through a reshape, a write moves just the patches that hold its cel
   for _ in 0..5 { _ = read_rows(edit fs, [0, 8, 16, 24]) }
 
   // A patch is 8 whole rows, and the first has been moved.
-  before = fs.usage()
-  fs.write_selection("f", at(lines([63, 30, 31]), lines([0, 63])), [1, 2, 3, 4, 5, 6])
+  cost = write_cost(edit fs, at(lines([63, 30, 31]), lines([0, 63])), [1, 2, 3, 4, 5, 6])
   expect List.filled_by(8, patch => fs.tile_at("f", 8 * patch, 0)?.rect.height else 0)
     == [1, 1, 8, 1, 8, 8, 8, 1]
-  expect since(fs, before) == (3 + 3 * 8, 3 + 3 * 8)
+  expect cost == (3 + 3 * 8, 3 + 3 * 8)
   expect fs.read_selection("f", at(lines([30, 63, 40]), lines([63, 1])))
     == [4, square_cell(30, 1), 2, square_cell(63, 1), square_cell(40, 63), square_cell(40, 1)]
 }
