@@ -1,6 +1,8 @@
 // Copying a rectangle to another place, as a user of the package does.
-import gridfs { FileSystem, Problem, Rect, Reshaping }
-import ./helpers { rect, square, square_cell, square_cells, transfers, whole_square }
+import gridfs { FileSystem, Problem, Rect, Reshaping, Usage }
+import ./helpers {
+  cell_at, cells_of, rect, square, square_cell, square_cells, transfers, whole_square,
+}
 
 const most = 1 << 56
 
@@ -164,4 +166,14 @@ test "a region comes to put both places in one tile, if that would have paid" {
   fs.finish_reshaping("f")
   expect fs.tile_at("f", 0, 0)?.rect == rect(0, 0, 16, 4)
   expect copy_cost(edit fs, "f", rect(0, 0, 1, 1), "f", (8, 0)) == (1, 1)
+}
+
+test "where both places reach four regions, each of their tiles is read once" {
+  var fs = FileSystem.new(block_size: 64)
+  fs.create("f", height: 128, width: 128, cell_size: 1)
+  all = rect(0, 0, 128, 128)
+  fs.write("f", all, cells_of(all).map(((row, column)) => u8((row + 2 * column) % 256)))
+  fs.copy("f", rect(60, 60, 8, 8), "f", row: 62, column: 62)
+  expect fs.usage() == Usage { reads: 4, writes: 260, blocks: 256 }
+  expect [61, 62, 64, 69, 70].map(n => fs.read("f", cell_at(n, n))[0]) == [183, 180, 186, 201, 210]
 }

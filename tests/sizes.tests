@@ -1,5 +1,6 @@
 // Real block sizes, and the extremes, which the generated tests are too small to reach.
 import gridfs { FileSystem, Rect }
+import ./helpers { cell_at }
 
 fn pattern(size: Size) -> List<u8> { List.filled_by(size, at => u8(at % 251 + 1)) }
 
@@ -67,4 +68,12 @@ test "no two tiles share a block, on a disk of more than 2^16" {
   }
 
   expect blocks.size == 80_000 and fs.usage().blocks == 80_000
+}
+
+test "a cell of 12 bytes gets a tile of 16 by 16, and the cells around that get none" {
+  var fs = FileSystem.new()
+  fs.create("f", 1000, 1000, cell_size: 12)
+  fs.write("f", cell_at(17, 300), pattern(12))
+  expect fs.tile_at("f", 17, 300)?.rect == Rect { row: 16, column: 288, height: 16, width: 16 }
+  expect fs.tile_at("f", 32, 303) is none and fs.tile_at("f", 31, 304) is none
 }
