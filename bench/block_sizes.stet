@@ -2,6 +2,7 @@
 // blocks. What each did goes to standard output, and the times go to the log.
 import gridfs { FileSystem, Rect }
 import random
+import ./helpers { cell_at, put }
 
 const default_block = 4096
 
@@ -16,11 +17,6 @@ type Load =
 
 data TooSlow { load: Text, block_size: Size }
 
-fn put(edit fs: FileSystem, rect: Rect, cell_size: Size = 1) {
-  fs.write("f", rect, List.filled(rect.height * rect.width * cell_size, u8(1)))
-}
-
-fn cell_at(row: Size, column: Size) -> Rect { Rect { row, column, height: 1, width: 1 } }
 fn start_of(row: Size, width: Size) -> Rect { Rect { row, column: 0, height: 1, width } }
 
 fn check_cell(edit fs: FileSystem, row: Size, column: Size, is_written: Bool) {
@@ -48,7 +44,7 @@ fn write_lines(edit fs: FileSystem, seed: Int) {
     for (first, end) in [(0, cut), (cut, if has_parts { length } else { cut })] {
       across = Rect { row: line, column: first, height: 1, width: end - first }
       down = Rect { row: first, column: line, height: end - first, width: 1 }
-      put(edit fs, if is_flat { down } else { across }, cell_size)
+      put(edit fs, "f", if is_flat { down } else { across }, cell_size)
     }
   }
 }
@@ -61,11 +57,11 @@ fn read_around(edit fs: FileSystem, seed: Int) {
     (1 + rng.below(12), [1, 1, 3, 8][rng.below(4)], rng.below(3) == 0)
   (top, left) = (rng.below(2) * rng.below(1_000_000), rng.below(2) * rng.below(1_000_000))
   fs.create("f", 1 << 20, 1 << 20, cell_size)
-  if rng.below(3) == 0 { put(edit fs, cell_at(1_040_000, 1_040_000), cell_size) }
+  if rng.below(3) == 0 { put(edit fs, "f", cell_at(1_040_000, 1_040_000), cell_size) }
   cells = List.filled_by(size * size, n => not is_checkered or (n / size + n % size) % 2 == 0)
   for n, is_written in cells {
     if is_written {
-      put(edit fs, cell_at(top + n / size, left + n % size), cell_size)
+      put(edit fs, "f", cell_at(top + n / size, left + n % size), cell_size)
     }
   }
 
@@ -87,24 +83,24 @@ fn run(edit fs: FileSystem, load: Load) {
     :uneven_rows => {
       fs.create("f", 1_000_000, 100, 1)
       for row in 0..1_000_000 {
-        put(edit fs, start_of(row, if row == 0 { 100 } else { 99 }))
+        put(edit fs, "f", start_of(row, if row == 0 { 100 } else { 99 }))
       }
     }
     :ragged_rows => {
       fs.create("f", 1_000_000, 100, 8)
-      for row in 0..1_000_000 { put(edit fs, start_of(row, 100 - 7 * row % 51), 8) }
+      for row in 0..1_000_000 { put(edit fs, "f", start_of(row, 100 - 7 * row % 51), 8) }
     }
     :narrow_by_cells => {
       fs.create("f", 1_000_000, 2, 1)
-      for n in 0..2_000_000 { put(edit fs, cell_at(n / 2, n % 2)) }
+      for n in 0..2_000_000 { put(edit fs, "f", cell_at(n / 2, n % 2)) }
     }
     :flat_by_cells => {
       fs.create("f", 2, 100_000, 1)
-      for n in 0..200_000 { put(edit fs, cell_at(n % 2, n / 2)) }
+      for n in 0..200_000 { put(edit fs, "f", cell_at(n % 2, n / 2)) }
     }
     :around_table => {
       fs.create("f", 1_000_000, 1_000_000, 1)
-      put(edit fs, Rect { row: 0, column: 0, height: 5, width: 5 })
+      put(edit fs, "f", Rect { row: 0, column: 0, height: 5, width: 5 })
       for n in 0..2_000_000 {
         (row, column) = (n / 10 % 10, n % 10)
         check_cell(edit fs, row, column, is_written: row < 5 and column < 5)

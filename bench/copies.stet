@@ -1,6 +1,7 @@
 // Large copies, with every cell checked. What each cost in transfers goes to standard output, and
 // the times go to the log.
 import gridfs { FileSystem, Rect }
+import ./helpers { timed }
 
 const scenarios = 100_000
 const months = 1200
@@ -13,16 +14,6 @@ fn base_cells(scenario: Size, first: Size) -> List<u8> {
 }
 
 fn scenario_at(row: Size) -> Rect { Rect { row, column: 0, height: 1, width: months } }
-
-fn timed<E>(edit fs: FileSystem, title: Str, call: fn(edit FileSystem) fails E) {
-  (before, start) = (fs.usage(), Clock.monotonic())
-  call(edit fs)
-  Log.line("{(Clock.monotonic() - start).ms()} ms: {title}")
-  after = fs.usage()
-  Console.print(
-    "{title}: {after.reads - before.reads} reads, {after.writes - before.writes} writes"
-  )
-}
 
 fn main() {
   whole = Rect { row: 0, column: 0, height: scenarios, width: months }

@@ -1,7 +1,6 @@
 // Loads whose memory matters. Each prints its counts, and slow/memory.sh measures its peak.
-import gridfs { FileSystem, Rect, Run, Selection }
-
-fn cell_at(row: Size, column: Size) -> Rect { Rect { row, column, height: 1, width: 1 } }
+import gridfs { FileSystem, Rect, Selection }
+import ./helpers { cell_at, put, spaced }
 
 // Full files of eight-byte cells, each filled by one write.
 fn full_files(count: Size, height: Size, width: Size) -> FileSystem {
@@ -23,11 +22,6 @@ fn checkpoint(edit fs: FileSystem) {
   Console.print(
     "{fs.usage().blocks} and {what_if.usage().blocks} blocks, {kept[0]} and {changed[0]}"
   )
-}
-
-// Single lines that are `step` apart.
-fn spaced(count: Size, step: Size) -> List<Run> {
-  List.filled_by(count, n => Run { first: n * step, count: 1 })
 }
 
 // Writes `count` by `count` cells that are `step` apart, and reads them back.
@@ -56,9 +50,7 @@ fn spread(block_size: Size, cell_size: Size, count: Size, step: Size, is_selecti
 fn read_between(height: Size, width: Size) {
   var fs = FileSystem.new()
   fs.create("f", height, width, cell_size: 1)
-  for row in [0, height - 1] {
-    fs.write("f", Rect { row, column: 0, height: 1, width }, List.filled(width, u8(1)))
-  }
+  for row in [0, height - 1] { put(edit fs, "f", Rect { row, column: 0, height: 1, width }) }
 
   written = fs.usage().blocks
   expected = List.filled_by(height, row => u8(Int(row == 0 or row == height - 1)))

@@ -2,6 +2,7 @@
 // and the times go to the log.
 import gridfs { FileSystem, Rect, Run, Selection }
 import random
+import ./helpers { spaced, timed }
 
 // Each pass writes other values, and no two cells of a file are the same.
 fn cells_of(chosen: Selection, pass: u32) -> List<u8> {
@@ -19,16 +20,6 @@ fn cells_of(chosen: Selection, pass: u32) -> List<u8> {
   cells
 }
 
-fn timed<E>(edit fs: FileSystem, title: Str, call: fn(edit FileSystem) fails E) {
-  (before, start) = (fs.usage(), Clock.monotonic())
-  call(edit fs)
-  Log.line("{(Clock.monotonic() - start).ms()} ms: {title}")
-  after = fs.usage()
-  Console.print(
-    "{title}: {after.reads - before.reads} reads, {after.writes - before.writes} writes"
-  )
-}
-
 fn write(edit fs: FileSystem, title: Str, chosen: Selection, pass: u32) {
   cells = cells_of(chosen, pass)
   timed(edit fs, "write {title}", (edit own) => own.write_selection("f", chosen, cells))
@@ -38,11 +29,6 @@ fn read(edit fs: FileSystem, title: Str, chosen: Selection, pass: u32) {
   var cells = List<u8>()
   timed(edit fs, "read {title}", (edit own) => { cells = own.read_selection("f", chosen) })
   if cells != cells_of(chosen, pass) { panic("a selection has the last values written") }
-}
-
-// Single lines that are `step` apart.
-fn spaced(count: Size, step: Size) -> List<Run> {
-  List.filled_by(count, n => Run { first: n * step, count: 1 })
 }
 
 fn projection() {

@@ -2,6 +2,7 @@
 // it.
 import gridfs { FileSystem, Rect }
 import random
+import ./helpers { put }
 
 type Load =
   | tiny
@@ -15,17 +16,14 @@ type Load =
   | large_blocks
   | whole
 
-fn put(edit fs: FileSystem, name: Str, rect: Rect, cell_size: Size) {
-  fs.write(
-    name,
-    rect,
-    List.filled(rect.height * rect.width * cell_size, u8.wrap(rect.row + rect.column)),
-  )
+// The value depends on the place, so that the sum which is printed depends on what was read.
+fn stamp(edit fs: FileSystem, name: Str, rect: Rect, cell_size: Size) {
+  put(edit fs, name, rect, cell_size, value: u8.wrap(rect.row + rect.column))
 }
 
 fn write_rows(edit fs: FileSystem, height: Size, width: Size, cell_size: Size) {
   for row in 0..height {
-    put(edit fs, "f", Rect { row, column: 0, height: 1, width }, cell_size)
+    stamp(edit fs, "f", Rect { row, column: 0, height: 1, width }, cell_size)
   }
 }
 
@@ -51,14 +49,14 @@ fn run(edit fs: FileSystem, load: Load) -> Int {
     :tiny => sum = rows_then_columns(edit fs, 3, 3, 8)
     :many_files => for n in 0..100_000 {
       fs.create("{n}", 4, 5, 8)
-      put(edit fs, "{n}", Rect { row: 0, column: 0, height: 4, width: 5 }, 8)
+      stamp(edit fs, "{n}", Rect { row: 0, column: 0, height: 4, width: 5 }, 8)
       sum += fs.read("{n}", Rect { row: 0, column: 2, height: 4, width: 1 })[0]
     }
     :sparse => {
       fs.create("f", 100_000, 100_000, 8)
       for _ in 0..100_000 {
         rect = Rect { row: rng.below(99_000), column: rng.below(99_000), height: 2, width: 2 }
-        put(edit fs, "f", rect, 8)
+        stamp(edit fs, "f", rect, 8)
         sum += fs.read("f", rect)[0]
       }
     }
@@ -66,7 +64,7 @@ fn run(edit fs: FileSystem, load: Load) -> Int {
       fs.create("f", 0, 100, 12)
       for row in 0..200_000 {
         fs.grow("f", row + 1, 100)
-        put(edit fs, "f", Rect { row, column: 0, height: 1, width: 100 }, 12)
+        stamp(edit fs, "f", Rect { row, column: 0, height: 1, width: 100 }, 12)
       }
 
       sum = read_columns(edit fs, 200_000, 100)
@@ -74,7 +72,7 @@ fn run(edit fs: FileSystem, load: Load) -> Int {
     :by_column => {
       fs.create("f", 30_000, 1200, 8)
       for column in 0..1200 {
-        put(edit fs, "f", Rect { row: 0, column, height: 30_000, width: 1 }, 8)
+        stamp(edit fs, "f", Rect { row: 0, column, height: 30_000, width: 1 }, 8)
       }
 
       for row in 0..30_000 {
@@ -89,7 +87,7 @@ fn run(edit fs: FileSystem, load: Load) -> Int {
       whole = Rect { row: 0, column: 0, height: 10_000, width: 1200 }
       fs.create("f", whole.height, whole.width, 8)
       for _ in 0..5 {
-        put(edit fs, "f", whole, 8)
+        stamp(edit fs, "f", whole, 8)
         sum += fs.read("f", whole)[0]
       }
     }
