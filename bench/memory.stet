@@ -63,6 +63,21 @@ fn read_between(height: Size, width: Size) {
   Console.print("{written} blocks, and then {fs.usage().blocks}")
 }
 
+// Writes a column of one-byte cells a row at a time. It may start with no rows, and grow for each.
+fn write_column(block_size: Size, height: Size, is_grown: Bool) {
+  var fs = FileSystem.new(block_size)
+  fs.create("f", if is_grown { 0 } else { height }, width: 1, cell_size: 1)
+  for row in 0..height {
+    if is_grown { fs.grow("f", row + 1, 1) }
+    put(edit fs, "f", cell_at(row, 0))
+  }
+
+  (counts, reshapes) = (fs.usage(), fs.reshaping("f")?.begun else panic("it was just made"))
+  Console.print(
+    "{counts.reads} reads, {counts.writes} writes, {counts.blocks} blocks, {reshapes} reshapes"
+  )
+}
+
 fn main() -> u8 {
   args = Env.args()
   load = (args.first() else return usage()).utf8_lossy()
@@ -76,6 +91,8 @@ fn main() -> u8 {
     [block_size, cell_size, count, step] if load == "selection" or load == "cells" =>
       spread(block_size, cell_size, count, step, is_selection: load == "selection")
     [height, width] if load == "reads" => read_between(height, width)
+    [block_size, height] if load == "column" or load == "grown_column" =>
+      write_column(block_size, height, is_grown: load == "grown_column")
     else => return usage()
   }
 
@@ -86,5 +103,6 @@ fn usage() -> u8 {
   Log.line("usage: memory files|checkpoint COUNT HEIGHT WIDTH")
   Log.line("       memory selection|cells BLOCK_SIZE CELL_SIZE COUNT STEP")
   Log.line("       memory reads HEIGHT WIDTH")
+  Log.line("       memory column|grown_column BLOCK_SIZE HEIGHT")
   2
 }

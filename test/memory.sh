@@ -16,3 +16,9 @@ gives 'selection 65536 1 60 65536' '0 reads, 3600 writes, 3600 blocks, 3600 read
 
 # README.md's example of a file that reading makes larger.
 gives 'reads 4096 100000' '3126 blocks, and then 100000'
+
+# And of a narrow grid that takes more blocks if it's grown than if it's created at its full height.
+gives 'grown_column 4096 1000000' '999692 reads, 1000000 writes, 308 blocks, 0 reshapes'
+gives 'column 4096 1000000' '999755 reads, 1000000 writes, 245 blocks, 0 reshapes'
+gives 'grown_column 1048576 1000000' '999023 reads, 1000000 writes, 977 blocks, 0 reshapes'
+gives 'column 1048576 1000000' '999999 reads, 1000000 writes, 1 blocks, 0 reshapes'
