@@ -1,6 +1,6 @@
 // Which of a region's tiles hold written cells, in every shape at once.
 import ./geometry { Area, Bits, Line, Shape }
-import ./prices { count_is_within, counts_add }
+import ./terms/prices { count_is_within, counts_add }
 import ./sparse { Sparse }
 
 part terms/bitmaps

@@ -7,7 +7,7 @@
 // regrouped.
 import ./buffer { copy_lines, place_in_tile, prefetch }
 import ./geometry { CellSize, Line, Shape, TileSize }
-import ./patch {
+import ./terms/patch {
   Patch, cell_is_in_two_tiles, flatter, mirror_swaps_numbers, shapes_differ_by_count, taller,
   tiles_in_patch,
 }

@@ -6,7 +6,7 @@
 import ./bitmaps { Bitmaps, other_shape_is_kept }
 import ./geometry { Area, Bits, Shape, divide_up, tile_shape }
 import ./mesh { Mesh, crossing, listed_tiles_add_up, times_listed }
-import ./prices {
+import ./terms/prices {
   blocks_for, cost_for, is_written, joint_cost, joint_reads, joint_writes,
   part_with_same_count_is_all, joint_write_skips_filled_tiles, rectangle_has_its_tiles, shape_at,
   spared_reads, write_skips_filled_tiles,

@@ -5,7 +5,7 @@ import ./disk { Block, Disk }
 import ./footprint { Access }
 import ./geometry { Area, Bits, CellSize, Shape, ShapeRange, shapes_for }
 import ./mesh { crossing }
-import ./prices { cost_for, joint_cost, spared_reads }
+import ./terms/prices { cost_for, joint_cost, spared_reads }
 import ./region {
   Crossing, Region, Setting, Standing, chosen_cell_is_written, doing_nothing_follows,
   request_is_served,
@@ -15,7 +15,7 @@ import ./selection {
   strip_has_its_places, strip_has_the_last_place, strip_is_numbered, strips_make_a_mesh,
 }
 import ./store { PageSize, Store, doing_nothing_keeps_all }
-import ./tiling { kept_tiling_has_same_cells, unwritten_cell_is_zeros }
+import ./terms/tiling { kept_tiling_has_same_cells, unwritten_cell_is_zeros }
 
 part selecting
 part terms/grid, terms/selecting

@@ -7,7 +7,7 @@ import ./exchange {
   Pair, are_in_order, can_exchange, cell_is_exchanged, find_number, has_slot, slot_for, source_of,
 }
 import ./geometry { Area, CellSize, Line, Shape }
-import ./patch { Patch, cell_is_in_two_tiles, patch_is_whole_tiles }
+import ./terms/patch { Patch, cell_is_in_two_tiles, patch_is_whole_tiles }
 import ./store { Slot }
 
 part terms/hops

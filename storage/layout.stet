@@ -8,8 +8,8 @@ import ./exchange { Pair, are_in_order, has_slot, one_more_pair, slot_for }
 import ./footprint { Footprint }
 import ./geometry { Area, CellSize, Line, Shape, TileSize }
 import ./mesh { Mesh, listed_tiles_add_up }
-import ./patch { Patch, nth_tile_is_in_patch, patch_is_whole_tiles, reached_tile_is_in_patch }
-import ./prices { is_reached, is_written, writes_for }
+import ./terms/patch { Patch, nth_tile_is_in_patch, patch_is_whole_tiles, reached_tile_is_in_patch }
+import ./terms/prices { is_reached, is_written, writes_for }
 import ./sparse { Sparse }
 import ./store {
   Home, Room, Slot, Store, View, changes_add_up, doing_nothing_keeps_others, only_that_slot_changes,

@@ -9,7 +9,7 @@
 // behind, or a long past would keep a region from following a real change of habit.
 import ./footprint { Access, Footprint, PerShape, lanes, most_shapes }
 import ./geometry { Area, Bits, Shape, ShapeRange, tile_shape }
-import ./prices { blocks_for, joint_cost, shape_at, spared_reads }
+import ./terms/prices { blocks_for, joint_cost, shape_at, spared_reads }
 
 part terms/ledger
 part proofs/ledger

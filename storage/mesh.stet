@@ -1,7 +1,7 @@
 // The cells that a selection has in one region, without their order or their repeats, and the tiles
 // that hold them.
 import ./geometry { Area, Bits, Line, Shape }
-import ./prices { is_filled, is_reached }
+import ./terms/prices { is_filled, is_reached }
 
 part terms/mesh
 part proofs/mesh

@@ -12,11 +12,11 @@ import ./hops { hops_for, is_quicker_to_hop }
 import ./layout { Layout, in_order }
 import ./ledger { Ledger, Request, earlier_requests_dont_matter, justify }
 import ./mesh { Mesh, Span, areas_have_the_cells, bands_of, crossing, has_line, meet }
-import ./patch { Patch, patch_is_valid }
-import ./prices { blocks_for, cost_for, joint_cost, spared_reads }
+import ./terms/patch { Patch, patch_is_valid }
+import ./terms/prices { blocks_for, cost_for, joint_cost, spared_reads }
 import ./selection { Strip, chosen_line_has_a_place, latest_place, mesh_of }
 import ./store { Home, Room, Store, View, changes_add_up }
-import ./tiling {
+import ./terms/tiling {
   PatchMove, Tiling, area_is_read, areas_dont_matter, blocks_in, cell_has_its_tile, cell_is_moved,
   column_is_in_one_tile, hops_make_the_exchange, kept_tiling_has_same_cells,
   like_view_has_same_cells, new_tiling_is_zeros, part_of_mesh_is_clear, patch_can_move,

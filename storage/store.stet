@@ -36,14 +36,6 @@ pub type Room {
   queued: (Int, Area)? = none,
 }
 
-pub proof fn held_slot_is_in_room(room: Room, slot: Int) {
-  about room.holds(slot)
-
-  require room.holds(slot)
-
-  claim 0 <= slot < room.size()
-}
-
 pub fn Room.block(self, slot: Slot) -> Block { @blocks[slot] }
 
 pub fn Room.assign(edit self, slot: Slot, block: Block) {

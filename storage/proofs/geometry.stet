@@ -150,3 +150,28 @@ pub proof fn some_shape_suits_both(
 
   claim part.flattest <= whole.tallest and whole.flattest <= part.tallest
 }
+
+// Two cells of a region never share a place, and each place is inside the region's tiles.
+// No other proof needs this. It stands alone, as a check on `tile_number` and `cell_number`.
+pub proof fn cells_have_their_own_places(shape: Shape, a: (Size, Size), b: (Size, Size)) {
+  spec side = 1 << (shape.row_bits + shape.column_bits)
+  spec coarse_a = (a.0 >> shape.row_bits, a.1 >> shape.column_bits)
+  spec coarse_b = (b.0 >> shape.row_bits, b.1 >> shape.column_bits)
+  spec tile = shape.tile_number(coarse_a.0, coarse_a.1)
+  spec cell = shape.cell_number(a.0, a.1)
+  spec same_tile = tile == shape.tile_number(coarse_b.0, coarse_b.1)
+  spec same_cell = cell == shape.cell_number(b.0, b.1)
+
+  require a.0 < side, a.1 < side, b.0 < side, b.1 < side
+
+  claim tile < side and cell < side
+  claim if same_tile and same_cell { a == b } by {
+    prove if same_tile { coarse_a == coarse_b } by { cases shape.row_bits }
+    prove if same_cell {
+      (a.0 & (shape.height() - 1)) == (b.0 & (shape.height() - 1))
+        and (a.1 & (shape.width() - 1)) == (b.1 & (shape.width() - 1))
+    } by {
+      cases shape.column_bits
+    }
+  }
+}

@@ -9,6 +9,14 @@ spec fn Store.has_queue_of(self, other: Store) -> Bool {
   @queue == other.queue and @batch == other.batch
 }
 
+pub proof fn held_slot_is_in_room(room: Room, slot: Int) {
+  about room.holds(slot)
+
+  require room.holds(slot)
+
+  claim 0 <= slot < room.size()
+}
+
 pub proof fn room_is_in_a_valid_store(store: Store, home: Home) {
   about store.has(home)
 

@@ -1,6 +1,6 @@
 // The words that claims use for a patch, and for its tiles in each of two shapes. Nothing here is
 // compiled.
-import ./geometry { Area, Shape }
+import ../geometry { Area, Shape }
 
 part proofs/patch
 

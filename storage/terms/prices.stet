@@ -1,8 +1,8 @@
 // What a region's blocks and transfers have to come to, given the areas that have been written. The
 // claims on the code that predicts them, and on the code that makes them, both use these words.
 // Nothing here is compiled.
-import ./footprint { Access }
-import ./geometry { Area, Bits, Shape }
+import ../footprint { Access }
+import ../geometry { Area, Bits, Shape }
 
 part proofs/prices
 

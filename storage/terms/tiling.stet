@@ -1,19 +1,19 @@
 // The words that claims use for a region's tiles and what its cells hold. Nothing here is compiled.
-import ./buffer { Pitch, place_in_tile, tile_pitch }
-import ./exchange {
+import ../buffer { Pitch, place_in_tile, tile_pitch }
+import ../exchange {
   Pair, can_exchange, cell_is_exchanged, exchange_stays_in_its_slots, find_number, has_slot,
   pair_has_its_slot, slot_for, source_of,
 }
-import ./geometry { Area, CellSize, Shape }
-import ./hops { Hop, Hopping, byte_follows_start, lands_at, leaves }
-import ./layout { Layout, Moving, Writing, tiles_are_counted }
-import ./mesh { Mesh }
+import ../geometry { Area, CellSize, Shape }
+import ../hops { Hop, Hopping, byte_follows_start, lands_at, leaves }
+import ../layout { Layout, Moving, Writing, tiles_are_counted }
+import ../mesh { Mesh }
 import ./patch {
   Patch, mirror_swaps_numbers, nth_tile_is_in_patch, patch_around, patch_around_has_cell,
   patch_is_whole_tiles, reached_tile_is_in_patch, tiles_of_a_patch_meet,
 }
 import ./prices { blocks_for, cost_for, counts_add, is_written, joint_cost, reads_for }
-import ./store { Room, Slot, Store, View, ready_byte_is_there }
+import ../store { Room, Slot, Store, View, ready_byte_is_there }
 
 part proofs/tiling, proofs/hopping
 
