@@ -7,8 +7,8 @@ import ./helpers { cell_at, put }
 const default_block = 4096
 
 type Load =
-  | uneven_rows
-  | ragged_rows
+  | rows_one_short
+  | rows_of_many_lengths
   | narrow_by_cells
   | flat_by_cells
   | around_table
@@ -80,13 +80,13 @@ fn read_around(edit fs: FileSystem, seed: Int) {
 
 fn run(edit fs: FileSystem, load: Load) {
   match load {
-    :uneven_rows => {
+    :rows_one_short => {
       fs.create("f", 1_000_000, 100, 1)
       for row in 0..1_000_000 {
         put(edit fs, "f", start_of(row, if row == 0 { 100 } else { 99 }))
       }
     }
-    :ragged_rows => {
+    :rows_of_many_lengths => {
       fs.create("f", 1_000_000, 100, 8)
       for row in 0..1_000_000 { put(edit fs, "f", start_of(row, 100 - 7 * row % 51), 8) }
     }
@@ -120,9 +120,9 @@ fn starts_with_ones(edit fs: FileSystem, rect: Rect, ones: Size) -> Bool {
 fn has_right_cells(edit fs: FileSystem, load: Load) -> Bool {
   column = Rect { row: 0, column: 0, height: 1_000_000, width: 1 }
   match load {
-    :uneven_rows => starts_with_ones(edit fs, Rect { ..column, column: 99 }, 1)
+    :rows_one_short => starts_with_ones(edit fs, Rect { ..column, column: 99 }, 1)
       and starts_with_ones(edit fs, Rect { ..column, column: 98 }, 1_000_000)
-    :ragged_rows => starts_with_ones(edit fs, start_of(1, 100), 93 * 8)
+    :rows_of_many_lengths => starts_with_ones(edit fs, start_of(1, 100), 93 * 8)
     :narrow_by_cells => starts_with_ones(edit fs, Rect { ..column, width: 2 }, 2_000_000)
     :flat_by_cells => starts_with_ones(edit fs, Rect { ..start_of(0, 100_000), height: 2 }, 200_000)
     :around_table | :drawn_table(_) => true  // These check each of their own reads.
@@ -157,7 +157,7 @@ fn main() {
   for seed in 0..24 { compare(:drawn_table(seed), 1 << 20) }
   for block_size in [default_block, 1 << 16, 1 << 20] { compare(:around_table, block_size) }
   for seed in 0..16 { compare(:drawn_lines(seed), 1 << 20) }
-  for load in [Load.flat_by_cells, :narrow_by_cells, :uneven_rows, :ragged_rows] {
+  for load in [Load.flat_by_cells, :narrow_by_cells, :rows_one_short, :rows_of_many_lengths] {
     compare(load, 1 << 20)
   }
 }

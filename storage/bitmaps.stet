@@ -31,7 +31,7 @@ pub inline fn Bitmaps.add(edit self, shape: Shape, tiles: Area) -> Size {
   claim result
     == shape.tiles().count(tile => shape.is_in(tiles, tile) and not (old self).bit(shape, tile))
 
-  if shape.row_bits < row_starts.size { return @add_run(shape, Run.of_rows(shape, tiles)) }
+  if shape.row_bits < row_starts.size { return @add_range(shape, BitRange.of_rows(shape, tiles)) }
   var added = 0
   for row in tiles.top..tiles.bottom {
     invariant every tile in 0..shape.side() {
@@ -41,14 +41,14 @@ pub inline fn Bitmaps.add(edit self, shape: Shape, tiles: Area) -> Size {
     invariant added == shape.tiles()
       .count(tile => is_above(shape, tiles, row, tile) and not (old self).bit(shape, tile))
 
-    run = Run.of_row(shape, tiles, row)
+    range = BitRange.of_row(shape, tiles, row)
     proof counts_add(
       shape.tiles(),
       tile => is_above(shape, tiles, row, tile) and not (old self).bit(shape, tile),
-      tile => run.has(tile) and not @bit(shape, tile),
+      tile => range.has(tile) and not @bit(shape, tile),
       tile => is_above(shape, tiles, row + 1, tile) and not (old self).bit(shape, tile),
     )
-    added += @add_run(shape, run)
+    added += @add_range(shape, range)
   }
 
   added
@@ -92,78 +92,78 @@ pub inline fn Bitmaps.count_among(self, shape: Shape, tiles: Area) -> Size {
   proved require shape.has_tiles(tiles)
   claim result == shape.tiles().count(tile => shape.is_in(tiles, tile) and @bit(shape, tile))
 
-  if shape.row_bits < row_starts.size { return @count_run(shape, Run.of_rows(shape, tiles)) }
+  if shape.row_bits < row_starts.size { return @count_range(shape, BitRange.of_rows(shape, tiles)) }
   var count = 0
   for row in tiles.top..tiles.bottom {
     invariant count
       == shape.tiles().count(tile => is_above(shape, tiles, row, tile) and @bit(shape, tile))
 
-    run = Run.of_row(shape, tiles, row)
+    range = BitRange.of_row(shape, tiles, row)
     proof counts_add(
       shape.tiles(),
       tile => is_above(shape, tiles, row, tile) and @bit(shape, tile),
-      tile => run.has(tile) and @bit(shape, tile),
+      tile => range.has(tile) and @bit(shape, tile),
       tile => is_above(shape, tiles, row + 1, tile) and @bit(shape, tile),
     )
-    count += @count_run(shape, run)
+    count += @count_range(shape, range)
   }
 
   count
 }
 
-inline fn Bitmaps.add_run(edit self, shape: Shape, run: Run) -> Size {
-  proved require run.start < run.end <= shape.side()
+inline fn Bitmaps.add_range(edit self, shape: Shape, range: BitRange) -> Size {
+  proved require range.start < range.end <= shape.side()
   claim @keeps_other_shapes(old self, shape)
   claim every tile in 0..shape.side() {
-    @bit(shape, tile) == ((old self).bit(shape, tile) or run.has(tile))
+    @bit(shape, tile) == ((old self).bit(shape, tile) or range.has(tile))
   }
 
-  claim result == shape.tiles().count(tile => run.has(tile) and not (old self).bit(shape, tile))
+  claim result == shape.tiles().count(tile => range.has(tile) and not (old self).bit(shape, tile))
 
   first = first_word(shape)
-  proof words_cover_run(shape, run, tile => run.has(tile) and not @bit(shape, tile))
+  proof words_cover_range(shape, range, tile => range.has(tile) and not @bit(shape, tile))
   var added = 0
-  for at in run.start >> 6..(run.end + 63) >> 6 {
-    invariant added == range_list(run.start / 64 * 64, at * 64)
-      .count(tile => run.has(tile) and not (old self).bit(shape, tile))
+  for at in range.start >> 6..(range.end + 63) >> 6 {
+    invariant added == range_list(range.start / 64 * 64, at * 64)
+      .count(tile => range.has(tile) and not (old self).bit(shape, tile))
 
     spec before = self
-    mask = run.mask(at)
+    mask = range.mask(at)
     word = @words.get(first + at)
     if (mask & ~word) != 0 {
       added += (mask & ~word).count_ones()
       _ = @words.replace(first + at, word | mask)
     }
 
-    proof word_is_added(self, before, old self, shape, run, at, mask)
+    proof word_is_added(self, before, old self, shape, range, at, mask)
   }
 
   added
 }
 
-inline fn Bitmaps.count_run(self, shape: Shape, run: Run) -> Size {
-  proved require run.start < run.end <= shape.side()
-  claim result == shape.tiles().count(tile => run.has(tile) and @bit(shape, tile))
+inline fn Bitmaps.count_range(self, shape: Shape, range: BitRange) -> Size {
+  proved require range.start < range.end <= shape.side()
+  claim result == shape.tiles().count(tile => range.has(tile) and @bit(shape, tile))
 
   first = first_word(shape)
-  proof words_cover_run(shape, run, tile => run.has(tile) and @bit(shape, tile))
-  var count = 0, at = run.start >> 6
-  end = (run.end + 63) >> 6
+  proof words_cover_range(shape, range, tile => range.has(tile) and @bit(shape, tile))
+  var count = 0, at = range.start >> 6
+  end = (range.end + 63) >> 6
   while at < end {
-    invariant run.start / 64 <= at <= end and count == @count_before(shape, run, at)
+    invariant range.start / 64 <= at <= end and count == @count_before(shape, range, at)
 
     words = @words.stored_from(first + at).first_items(end - at)
     for n, word in words {
-      invariant count == @count_before(shape, run, at + n)
+      invariant count == @count_before(shape, range, at + n)
 
-      mask = run.mask(at + n)
+      mask = range.mask(at + n)
       count += (word & mask).count_ones()
-      proof word_is_counted(self, shape, run, at + n, mask)
+      proof word_is_counted(self, shape, range, at + n, mask)
     }
 
     if words.is_empty() {
       next = min(at + page_words - (first + at) % page_words, end)
-      proof zeros_dont_count(self, shape, run, at, next)
+      proof zeros_dont_count(self, shape, range, at, next)
       at = next
     } else {
       at += words.size
@@ -193,16 +193,16 @@ const row_starts: [u64; 7] = [
 ]
 
 // The tiles whose numbers are in `start..end`, and whose bit in each word is among `columns`.
-data Run { start: Size, end: Size, columns: u64 }
+data BitRange { start: Size, end: Size, columns: u64 }
 
 // Where a word holds several rows of tiles, they're handled together, so a column costs as little
 // as a row.
-inline fn Run.of_rows(shape: Shape, tiles: Area) -> Run {
+inline fn BitRange.of_rows(shape: Shape, tiles: Area) -> BitRange {
   proved require shape.has_tiles(tiles), shape.row_bits < row_starts.size
   claim result.start < result.end <= shape.side()
   claim every tile in 0..shape.side() { result.has(tile) == shape.is_in(tiles, tile) }
 
-  Run {
+  BitRange {
     start: shape.tile_number(tiles.top, 0),
     end: shape.tile_number(tiles.bottom, 0),
     columns: repeated_columns(shape.row_bits, tiles.left, tiles.right),
@@ -218,22 +218,22 @@ inline fn repeated_columns(row_bits: Bits, left: Int, right: Int) -> u64 {
   bits_between(left, right) * row_starts[row_bits]
 }
 
-inline fn Run.of_row(shape: Shape, tiles: Area, row: Line) -> Run {
+inline fn BitRange.of_row(shape: Shape, tiles: Area, row: Line) -> BitRange {
   proved require shape.has_tiles(tiles), row < tiles.bottom
   claim result.start < result.end <= shape.side()
   claim every tile in 0..shape.side() {
     result.has(tile) == shape.is_among(tile, row, tiles.left, row + 1, tiles.right)
   }
 
-  Run {
+  BitRange {
     start: shape.tile_number(row, tiles.left),
     end: shape.tile_number(row, tiles.right),
     columns: u64.max_value(),
   }
 }
 
-// The run's bits in one word.
-inline fn Run.mask(self, at: Size) -> u64 {
+// The range's bits in one word.
+inline fn BitRange.mask(self, at: Size) -> u64 {
   claim every bit in 0..64 { has_bit(result, bit) == @has(at * 64 + bit) }
 
   bits_between(max(@start - at * 64, 0), min(@end - at * 64, 64)) & @columns

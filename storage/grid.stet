@@ -189,8 +189,8 @@ inline fn Grid.read_piece(
   proof reading_keeps_cells(self, disk, old self, taken, piece.key)
 }
 
-// The copying is shared among the cores. Regions then adapt in order, since they share the disk's
-// free blocks.
+// The cells are gathered on several cores, which changes nothing in the grid. Regions then record
+// the read and adapt in order, since they share the disk's free blocks.
 simd fn Grid.read_large(
   edit self,
   edit disk: Disk,
@@ -203,7 +203,7 @@ simd fn Grid.read_large(
 
   @store.catch_up()
   proof catching_up_keeps_cells(self, old self)
-  disk.count(@copy_bands(extent, edit out, contents))
+  disk.count(@gather_bands(extent, edit out, contents))
   proof same_cells_read_the_same(self, old self, extent, out)
   spec walk = Walk { grid: old self, disk, access: :read, extent, is_paid: true }
   proof paid_walk_starts(walk, self)
@@ -336,7 +336,7 @@ inline fn Grid.append_piece(
 }
 
 // Cuts an extent into bands between rows of regions, and returns how many blocks they read in all.
-fn Grid.copy_bands(self, extent: Extent, edit out: [u8], contents: Contents) -> Size {
+fn Grid.gather_bands(self, extent: Extent, edit out: [u8], contents: Contents) -> Size {
   proved require @can_read(extent, out, contents), @store.is_caught_up()
   claim @is_read(extent, out) and result == @cost(:read, extent)
 
@@ -349,7 +349,7 @@ fn Grid.copy_bands(self, extent: Extent, edit out: [u8], contents: Contents) -> 
     }
 
     part = Extent { ..extent, top: tops[n], bottom: tops[n + 1] }
-    reads = @copy_band(part, edit band, contents)
+    reads = @gather_band(part, edit band, contents)
     proof band_is_read(self, extent, part, band)
     proof band_costs_its_share(self, extent, part, part.top, part.left)
     reads
@@ -374,7 +374,7 @@ fn band_tops(side_bits: Bits, extent: Extent) -> List<Size> {
   tops
 }
 
-inline fn Grid.copy_band(self, extent: Extent, edit out: [u8], contents: Contents) -> Size {
+inline fn Grid.gather_band(self, extent: Extent, edit out: [u8], contents: Contents) -> Size {
   spec is_fit = @can_read(extent, old out, contents)
   proved require @is_valid(), @store.is_caught_up()
   claim result == @cost(:read, extent)
@@ -396,7 +396,7 @@ inline fn Grid.copy_band(self, extent: Extent, edit out: [u8], contents: Content
       buffer_is_ready(self, extent, out, old out, piece, row, column)
     }
 
-    reads += @copy_piece(piece, edit out[piece.offset..], pitch, contents)
+    reads += @gather_piece(piece, edit out[piece.offset..], pitch, contents)
     proof if is_fit {
       read_steps(self, self, extent, out, before, old out, piece, row, column)
     }
@@ -408,7 +408,7 @@ inline fn Grid.copy_band(self, extent: Extent, edit out: [u8], contents: Content
   reads
 }
 
-inline fn Grid.copy_piece(
+inline fn Grid.gather_piece(
   self,
   piece: Piece,
   edit out: [u8],

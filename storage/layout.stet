@@ -190,7 +190,7 @@ pub inline fn Layout.prefetch(self, bytes: [u8], area: Area, pitch: Pitch) {
 
 const tiles_ahead = 16
 
-// Copies out the cells whose tiles have blocks, and leaves the rest of `out` as it was. Returns how
+// Reads the cells whose tiles have blocks, and leaves the rest of `out` as it was. Returns how
 // many blocks it read.
 pub simd fn Layout.read(self, bytes: [u8], area: Area, edit out: [u8], pitch: Pitch) -> Size {
   require out.size >= pitch.span(area)
@@ -314,7 +314,7 @@ pub inline fn Layout.write(
       earlier_room.home(),
       (old room).home(),
     )
-    @copy_share(edit store, room, share, slot, cells, pitch, is_in_order)
+    @write_share(edit store, room, share, slot, cells, pitch, is_in_order)
     proof share_is_written(writing, store, ready, room.home(), share, slot, top, left)
     proof changes_add_up(store, ready, old store, room.home(), room.home(), (old room).home())
     proof writing_steps(
@@ -336,7 +336,7 @@ pub inline fn Layout.write(
   (reads, writes)
 }
 
-inline fn Layout.copy_share(
+inline fn Layout.write_share(
   self,
   edit store: Store,
   room: Room,
@@ -351,7 +351,7 @@ inline fn Layout.copy_share(
   proved require 0 < share.run <= @shape.width() * pitch.cell_size,
     share.rows == 1 or not is_in_order
   claim store.differs_only_in(old store, home) and store.has_slab_size_of(old store, home)
-  claim share.is_copied(
+  claim share.is_written(
     store.bytes_now(home),
     (old store).bytes_now(home),
     @shape,
@@ -372,7 +372,7 @@ inline fn Layout.copy_share(
     }
 
     copy_and_prefetch(edit bytes, start, source[..share.run], next)
-    proof one_run_is_copied(bytes, before, start, source, row_size, pitch.row_size, share.run)
+    proof one_run_is_written(bytes, before, start, source, row_size, pitch.row_size, share.run)
   } else {
     copy_runs(edit bytes[start..], row_size, source, pitch.row_size, share.rows, share.run)
   }
@@ -552,7 +552,7 @@ fn Layout.numbers_to_move(self, target: Shape, area: Area, footprint: Footprint)
     nth_tile_is_in_patch(patch, target, n)
   }
 
-  in_order(from + to)
+  sorted_without_repeats(from + to)
 }
 
 // The number in a patch of each of these tiles that's in it, and perhaps some others.
@@ -570,7 +570,7 @@ fn numbers_in(area: Area, shape: Shape, tiles: [Size], _patch: ProofOnly<Patch>)
 }
 
 // Sorts some numbers, and leaves out their repeats.
-pub fn in_order(take numbers: List<Size>) -> List<Size> {
+pub fn sorted_without_repeats(take numbers: List<Size>) -> List<Size> {
   claim every n: Size { result.has(n) == (old numbers).has(n) }
   claim every j in 0..result.size {
     every i in 0..j { result[i] < result[j] }

@@ -9,7 +9,7 @@ import ./disk { Block, Disk }
 import ./footprint { Access, Footprint }
 import ./geometry { Area, Line, Shape, ShapeRange, patch_shape, tile_shape }
 import ./hops { hops_for, is_quicker_to_hop }
-import ./layout { Layout, in_order }
+import ./layout { Layout, sorted_without_repeats }
 import ./ledger { Ledger, Request, earlier_requests_dont_matter, justify }
 import ./mesh { Mesh, Span, areas_have_the_cells, bands_of, crossing, has_line, meet }
 import ./terms/patch { Patch, patch_is_valid }
@@ -100,7 +100,7 @@ pub inline fn Region.prepare_read(self, edit store: Store, area: Area, pitch: Pi
   }
 }
 
-// Copies out an area that has been prepared, and returns how many blocks it read. It changes
+// Reads an area that has been prepared, and returns how many blocks it read. It changes
 // nothing, so regions can be read on several cores. The request still has to be recorded.
 pub inline fn Region.read(
   self,
@@ -319,7 +319,7 @@ pub fn Region.write_strips(
   store.catch_up_for(@room, none)
   spec ready = store
   proof kept_tiling_has_same_cells(@tiling(), store, moved.store)
-  @copy_strips(edit disk, edit store, down, across, cells, pitch)
+  @write_stretches(edit disk, edit store, down, across, cells, pitch)
   @footprint.mark_mesh(mesh)
   proof changes_add_up(
     ready,
@@ -332,8 +332,8 @@ pub fn Region.write_strips(
   proof changes_add_up(store, ready, old store, @home(), moved.region.home(), before.region.home())
 }
 
-// Stretches are copied in the order listed, so a cell is left with the value that's latest.
-fn Region.copy_strips(
+// Stretches are written in the order listed, so a cell is left with the value that's latest.
+fn Region.write_stretches(
   edit self,
   edit disk: Disk,
   edit store: Store,
@@ -346,7 +346,7 @@ fn Region.copy_strips(
   spec chosen = Crossing { down, across, cells, pitch }
   spec all = (old @footprint).written + chosen.mesh().areas()
   proved require chosen.can_start(before)
-  claim Setting { region: self, disk, store }.has_copied(before, all)
+  claim Setting { region: self, disk, store }.has_written_stretches(before, all)
   claim chosen.is_written(
     @tiling_with(all),
     store.view(@home()),
@@ -355,7 +355,7 @@ fn Region.copy_strips(
   )
 
   spec var written = @footprint.written
-  proof copying_starts(chosen, before)
+  proof stretches_start(chosen, before)
   for _i, rows in down.stretches {
     for _j, columns in across.stretches {
       // Each cell has the latest of its values so far, and no other cell has changed.
@@ -364,9 +364,9 @@ fn Region.copy_strips(
       area = crossing(rows.lines, columns.lines)
       start = rows.place * pitch.row_size + columns.place * pitch.cell_size
       spec earlier = Setting { region: self, disk, store }
-      proof copying_can_go_on(chosen, earlier, before, written, _i, _j)
+      proof stretches_can_go_on(chosen, earlier, before, written, _i, _j)
       _ = @layout.write(edit disk, edit store, edit @room, area, cells[start..], pitch)
-      proof copying_steps(
+      proof stretches_step(
         chosen,
         Setting { region: self, disk, store },
         earlier,
@@ -378,10 +378,10 @@ fn Region.copy_strips(
       spec written = written + [area]
     }
 
-    proof copying_goes_down(chosen, Setting { region: self, disk, store }, before, written, _i)
+    proof stretches_go_down(chosen, Setting { region: self, disk, store }, before, written, _i)
   }
 
-  proof copying_ends(chosen, Setting { region: self, disk, store }, before, written)
+  proof stretches_end(chosen, Setting { region: self, disk, store }, before, written)
 }
 
 // Moves the patches that hold any of a mesh's cells, and looks at each only once.
@@ -521,7 +521,7 @@ fn patches_of(layout: Layout, patch: Shape) -> List<Size> {
   side = 1 << layout.shape.side_bits()
   (down, across) = (side / patch.height(), side / patch.width())
   if down * across <= 4 * layout.tile_count { return List.filled_by(down * across, n => n) }
-  in_order(layout.tiles().map(tile => {
+  sorted_without_repeats(layout.tiles().map(tile => {
     cells = layout.shape.cells_of(tile)
     (cells.top >> patch.row_bits) * across + (cells.left >> patch.column_bits)
   }))

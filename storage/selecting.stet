@@ -1,11 +1,11 @@
 // How a file serves a selection. Each region that holds a chosen cell is where a strip of the rows
 // crosses a strip of the columns, and it takes all its cells as one request.
 //
-// The bytes are copied a rectangle at a time, where one stretch crosses another. Many of those may
-// be in one tile, so the transfers are counted apart from the copying, once for each tile.
+// The bytes are read or written a rectangle at a time, where one stretch crosses another. Many of
+// those may be in one tile, so the transfers are counted separately, once for each tile.
 part of grid
 
-// As in a large read, all the cells are copied before any region adapts.
+// As in a large read, all the cells are gathered before any region adapts.
 pub fn Grid.read_selection(edit self, edit disk: Disk, selection: Selection, edit out: [u8]) {
   proved require @can_select(selection, out.size)
   claim (old self).has_selected(selection, out) and @has_cells_of(old self)
@@ -23,7 +23,7 @@ pub fn Grid.read_selection(edit self, edit disk: Disk, selection: Selection, edi
   spec tour = Tour { grid: self, disk, access: :read, rows, columns }
   @store.catch_up()
   proof catching_up_keeps_cells(self, old self)
-  @copy_selection(rows, columns, edit out, pitch, proof_only(listing))
+  @gather_selection(rows, columns, edit out, pitch, proof_only(listing))
   proof selection_is_read(self, old self, selection, listing, out)
   for _i, down in rows.strips {
     for _j, across in columns.strips {
@@ -42,7 +42,7 @@ pub fn Grid.read_selection(edit self, edit disk: Disk, selection: Selection, edi
   proof tour_ends(tour, self, disk)
 }
 
-fn Grid.copy_selection(
+fn Grid.gather_selection(
   self,
   rows: Axis,
   columns: Axis,
@@ -50,7 +50,7 @@ fn Grid.copy_selection(
   pitch: Pitch,
   _listing: ProofOnly<Listing>,
 ) {
-  proved require @can_copy(_listing, pitch),
+  proved require @can_gather(_listing, pitch),
     _listing.is_held_by(out.size),
     _listing.is_cut_as(rows, columns, @side())
   claim @has_listed(_listing, out, (_, _) => true)
@@ -63,12 +63,12 @@ fn Grid.copy_selection(
         (i, j) => is_passed(rows, columns, @key_at(_listing, i, j), _i, _j),
       )
 
-      @copy_strips(down, across, edit out, pitch, proof_only(_listing))
+      @gather_strips(down, across, edit out, pitch, proof_only(_listing))
     }
   }
 }
 
-simd fn Grid.copy_strips(
+simd fn Grid.gather_strips(
   self,
   down: Strip,
   across: Strip,
@@ -77,7 +77,7 @@ simd fn Grid.copy_strips(
   _listing: ProofOnly<Listing>,
 ) {
   spec key = (down.key, across.key)
-  proved require @can_copy(_listing, pitch),
+  proved require @can_gather(_listing, pitch),
     _listing.is_held_by(out.size),
     down.shows(_listing.rows, @side()),
     across.shows(_listing.columns, @side())

@@ -70,7 +70,7 @@ proof fn chosen_patches_have_left(
   }
 }
 
-// A cell's source, once the stretches of rows before the ith have been copied, and the first j
+// A cell's source, once the stretches of rows before the ith have been written, and the first j
 // stretches of columns in that one.
 spec fn Crossing.source_by(self, i: Int, j: Int, row: Int, column: Int) -> (Int, Int)? {
   opaque
@@ -115,19 +115,19 @@ spec fn Crossing.has_reached(
   j: Int,
 ) -> Bool {
   opaque
-  now.has_copied(before, written) and every row in 0..before.region.shape().side() {
+  now.has_written_stretches(before, written) and every row in 0..before.region.shape().side() {
     every column in 0..before.region.shape().side() {
       @has_cell(now, before, written, @source_by(i, j, row, column), row, column)
     }
   }
 }
 
-proof fn copying_starts(chosen: Crossing, before: Setting) {
+proof fn stretches_start(chosen: Crossing, before: Setting) {
   require chosen.can_start(before)
   claim chosen.has_reached(before, before, before.region.tiling().written, 0, 0)
 }
 
-proof fn copying_can_go_on(
+proof fn stretches_can_go_on(
   chosen: Crossing,
   now: Setting,
   before: Setting,
@@ -142,7 +142,7 @@ proof fn copying_can_go_on(
   require 0 <= i < chosen.down.stretches.size, 0 <= j < chosen.across.stretches.size
   require chosen.can_start(before), chosen.has_reached(now, before, written, i, j)
 
-  claim now.has_copied(before, written) and tiling.is_clear_for(area)
+  claim now.has_written_stretches(before, written) and tiling.is_clear_for(area)
   claim tiling.writing(view, area, chosen.cells, chosen.pitch).can_start()
 
   part_of_mesh_is_clear(tiling, before.region.tiling(), chosen.mesh(), area)
@@ -162,7 +162,7 @@ proof fn source_steps(chosen: Crossing, i: Int, j: Int, row: Int, column: Int) {
   }
 }
 
-proof fn copying_steps(
+proof fn stretches_step(
   chosen: Crossing,
   now: Setting,
   earlier: Setting,
@@ -194,7 +194,7 @@ proof fn copying_steps(
   claim chosen.has_reached(now, before, written + [area], i, j + 1)
 
   spec (tiling, side) = (region.tiling_with(written + [area]), before.region.shape().side())
-  copying_can_go_on(chosen, earlier, before, written, i, j)
+  stretches_can_go_on(chosen, earlier, before, written, i, j)
   write_keeps_it_valid(tiling, view, was.tiling_with(written), writing)
   write_changes_its_cells(tiling, view, was.tiling_with(written), writing)
   changes_add_up(
@@ -238,7 +238,7 @@ proof fn copying_steps(
   }
 }
 
-proof fn copying_goes_down(
+proof fn stretches_go_down(
   chosen: Crossing,
   now: Setting,
   before: Setting,
@@ -258,7 +258,7 @@ proof fn copying_goes_down(
   }
 }
 
-proof fn copying_ends(chosen: Crossing, now: Setting, before: Setting, written: [Area]) {
+proof fn stretches_end(chosen: Crossing, now: Setting, before: Setting, written: [Area]) {
   spec (all, view) =
     (before.region.tiling().written + chosen.mesh().areas(), now.store.view(now.region.home()))
   spec (tiling, count, side) =
@@ -266,7 +266,7 @@ proof fn copying_ends(chosen: Crossing, now: Setting, before: Setting, written: 
 
   require chosen.can_start(before), chosen.has_reached(now, before, written, count, 0)
 
-  claim now.has_copied(before, all)
+  claim now.has_written_stretches(before, all)
   claim chosen.is_written(
     tiling,
     view,

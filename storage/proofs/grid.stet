@@ -372,7 +372,7 @@ spec fn Grid.has_served_until(
   }
 }
 
-// A request, and the grid and the disk as it found them. A large read's copying is paid for first.
+// A request, and the grid and the disk as it found them. A large read pays first, as it gathers.
 spec data Walk {
   grid: Grid,
   disk: Disk,

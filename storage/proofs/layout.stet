@@ -1,4 +1,4 @@
-// Lemmas about a walk over an area's tiles, and the bytes that it copies.
+// Lemmas about a walk over an area's tiles, and the bytes that it reads or writes.
 part of layout
 
 proof fn walk_starts_at_first_tile(shape: Shape, area: Area) {

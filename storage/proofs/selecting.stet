@@ -14,7 +14,7 @@ spec fn piece_of(rows: Stretch, columns: Stretch) -> Piece {
 proof fn stretches_make_a_piece(grid: Grid, listing: Listing, rows: Stretch, columns: Stretch) {
   spec (piece, pitch) = (piece_of(rows, columns), listing.pitch)
 
-  require grid.can_copy(listing, pitch),
+  require grid.can_gather(listing, pitch),
     rows.shows(listing.rows, grid.side()),
     columns.shows(listing.columns, grid.side())
 
@@ -33,7 +33,7 @@ spec fn Grid.has_read_stretches(
   before: [u8],
 ) -> Bool {
   start = rows.place * listing.pitch.row_size + columns.place * listing.pitch.cell_size
-  @can_copy(listing, listing.pitch)
+  @can_gather(listing, listing.pitch)
     and rows.shows(listing.rows, @side())
     and columns.shows(listing.columns, @side())
     and start <= out.size == before.size

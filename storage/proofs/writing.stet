@@ -50,7 +50,7 @@ proof fn tile_is_as_it_was(writing: Writing, layout: Layout, room: Room, view: V
   }
 }
 
-proof fn one_run_is_copied(
+proof fn one_run_is_written(
   to: [u8],
   before: [u8],
   start: Int,
@@ -135,7 +135,7 @@ proof fn share_is_written(
   require share.is_at(shape, writing.area, pitch, top, left), size == pitch.cell_size * shape.side()
   require before.has(home), 0 <= slot < home.slots, before.view(home).waits_for(slot) is none
   require store.differs_only_in(before, home), store.has_slab_size_of(before, home)
-  require share.is_copied(now, was, shape, slot, writing.cells, pitch)
+  require share.is_written(now, was, shape, slot, writing.cells, pitch)
 
   claim store.keeps_others(before, home, home)
   claim writing.has_written(store.view(home), before.view(home), share.tile, slot)

@@ -16,7 +16,9 @@ pub spec fn Bitmaps.keeps_other_shapes(self, before: Bitmaps, shape: Shape) -> B
   }
 }
 
-spec fn Run.has(self, tile: Int) -> Bool { @start <= tile < @end and has_bit(@columns, tile % 64) }
+spec fn BitRange.has(self, tile: Int) -> Bool {
+  @start <= tile < @end and has_bit(@columns, tile % 64)
+}
 
 spec fn words_in(shape: Shape) -> Int { (shape.side() + 63) / 64 }
 spec fn first_word_of(shape: Shape) -> Int { shape.row_bits * words_in(shape) }

@@ -292,7 +292,7 @@ spec fn Layout.has_one_more(
     and every other: Int { room.holds(other) == (earlier.holds(other) or other == slot) }
 }
 
-spec fn Share.is_copied(
+spec fn Share.is_written(
   self,
   bytes: [u8],
   before: [u8],

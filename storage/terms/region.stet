@@ -247,9 +247,9 @@ spec fn Crossing.can_start(self, setting: Setting) -> Bool {
 
 spec fn Region.tiling_with(self, written: [Area]) -> Tiling { Tiling { ..@tiling(), written } }
 
-// Whether nothing but a write's copying has happened, after which these areas have been written.
+// Whether nothing has happened but the writing of some stretches, which leaves these areas written.
 // The footprint has yet to be told of them.
-spec fn Setting.has_copied(self, before: Setting, written: [Area]) -> Bool {
+spec fn Setting.has_written_stretches(self, before: Setting, written: [Area]) -> Bool {
   (region, was, now) = (@region, before.region, @region.tiling_with(written))
   region == Region { ..was, room: region.room, layout: region.layout }
     and region.shape() == was.shape()

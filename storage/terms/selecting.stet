@@ -162,7 +162,7 @@ spec fn Grid.suits(self, listing: Listing) -> Bool {
   listing.pitch.cell_size == @cell_size and listing.pitch.fits(listing.columns.size)
 }
 
-spec fn Grid.can_copy(self, listing: Listing, pitch: Pitch) -> Bool {
+spec fn Grid.can_gather(self, listing: Listing, pitch: Pitch) -> Bool {
   @is_valid() and @store.is_caught_up() and @suits(listing) and pitch == listing.pitch
 }
 
