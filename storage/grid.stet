@@ -21,6 +21,14 @@ part selecting
 part terms/grid, terms/selecting
 part proofs/grid, proofs/selecting
 
+// These three were tuned by bench/, and changing one changes no answer or count.
+
+// A read of less than this part of a page isn't worth sharing among the cores.
+const parallel_read_divisor = 32
+
+// A list of up to this part of a page is taken to fit in one core's cache.
+const cache_divisor = 2
+
 // A large read is cut into about this many jobs, which is enough to keep the cores evenly busy.
 const most_bands = 64
 
@@ -83,7 +91,7 @@ pub fn Grid.read(edit self, edit disk: Disk, extent: Extent, edit out: [u8], con
   claim (old self).is_read(extent, out) and @follows_read(disk, old self, old disk, extent)
 
   has_bands = extent.top >> @side_bits < (extent.bottom - 1) >> @side_bits
-  if has_bands and out.size >= @store.page_size / 32 {
+  if has_bands and out.size >= @store.page_size / parallel_read_divisor {
     @read_large(edit disk, extent, edit out, contents)
   } else {
     @read_small(edit disk, extent, edit out, contents)
@@ -97,7 +105,8 @@ pub fn Grid.read_new(edit self, edit disk: Disk, extent: Extent, size: Size) -> 
 
   // A list has to be filled with zeros before other cores can write to it. If it fits in this
   // core's cache, that and handing it to and fro take longer than appending a column's tiles here.
-  if extent.width() == 1 and size <= @store.page_size / 2 and @starts_in_column_tile(extent) {
+  fits_in_cache = size <= @store.page_size / cache_divisor
+  if extent.width() == 1 and fits_in_cache and @starts_in_column_tile(extent) {
     return @read_column(edit disk, extent)
   }
 

@@ -59,6 +59,47 @@ pub fn Room.give_back(edit self, slot: Slot) {
 pub type PageSize = Int where 1 <= it <= 1 << 21
 pub const huge_page = 1 << 21
 
+// The system's smallest page.
+const small_page = 4096
+
+// The two numbers of this type keep promises about memory, so neither may give more than a quarter.
+type AtMostAQuarter = Int where it >= 4
+
+// Space that's set aside for expected tiles is at most this part of the tiles in shared slabs. So a
+// large file takes at most about a quarter more than its tiles.
+const idle_divisor: AtMostAQuarter = 4
+
+// Zeros that were never touched are at most this part of a file's tiles. Only a copy of the disk
+// pays for them, and a fifth leaves it some margin below a quarter more than the original.
+const untouched_divisor: AtMostAQuarter = 5
+
+// The rest were tuned by bench/, and changing one changes no answer. They trade time for memory, so
+// run slow/memory.sh afterward.
+
+// A room with fewer slots than this grows by just one at a time.
+const few_slots = 8
+
+// A file has shared slabs once it's this large, since a smaller one gains little from huge pages.
+const least_pages_to_share = 2
+
+// A room that's larger than this stays in its own list, since moving it would take as much again.
+const most_pages_to_move = 2
+
+// A new shared slab's capacity grows with the file, between these limits.
+const least_slab_pages = 16
+const most_slab_pages = 128
+
+// A slab is mapped this many pages ahead of its rooms, or this part of the file if that's less.
+const pages_to_map_ahead = 3
+const map_ahead_divisor = 16
+
+// These limit the queue's memory, and how long the request that has to wait for it takes.
+const most_queued_moves = 4096
+const most_queued_pages = 64
+
+// Moves with less than this part of a page between them aren't worth sharing among the cores.
+const parallel_moves_divisor = 16
+
 // The shared slab that rooms are being added to, until it has `capacity` bytes. Its memory has been
 // mapped up to `mapped`.
 data OpenSlab { number: Size, capacity: Size, taken: Size = 0, mapped: Size = 0 }
@@ -130,8 +171,7 @@ pub fn Store.reshape(
   spec pushed = self
   proof move_is_queued(self, old self, was, room.home(), patch, @queue[@queue.size - 1])
 
-  // This limits the queue's memory, and how long the request that has to wait for it takes.
-  if @queue.size >= 4096 or @queued_size >= 64 * @page_size {
+  if @queue.size >= most_queued_moves or @queued_size >= most_queued_pages * @page_size {
     @catch_up()
     proof all_includes_others(self, pushed, room.home())
     proof changes_add_up(self, pushed, old self, room.home(), room.home(), was)
@@ -185,7 +225,7 @@ pub fn Store.catch_up(edit self) {
 
   first = @queue.first() else return
   is_one_room = @queue.all(move => (move.slab, move.start) == (first.slab, first.start))
-  if is_one_room or @queued_size < @page_size / 16 {
+  if is_one_room or @queued_size < @page_size / parallel_moves_divisor {
     run_in_order(edit @slabs, @queue, @cell_size)
   } else {
     run_on_cores(edit @slabs, @queue, @cell_size)
@@ -229,7 +269,7 @@ pub inline fn Store.take_slot(edit self, edit room: Room) -> Slot {
   spec (spacious, home) = (self, room.home())
   if not room.is_in_shared_slab {
     // Most of a sparse file's rooms stay this small, and would waste what doubling gave them.
-    if room.blocks.size < 8 { @slabs[room.slab].reserve_exact(@tile_size) }
+    if room.blocks.size < few_slots { @slabs[room.slab].reserve_exact(@tile_size) }
     @slabs[room.slab].grow_by(@tile_size, 0)
   } else {
     @idle -= @tile_size
@@ -264,8 +304,9 @@ fn Store.make_space(edit self, edit room: Room) {
   if room.blocks.size >= room.capacity { panic("a room has more slots than its region has tiles") }
   spec (alone, home) = (self, room.home())
   (size, waiting) = (room.blocks.size * @tile_size, (room.capacity - room.blocks.size) * @tile_size)
-  is_worth_moving = @used >= 2 * @page_size and size <= 2 * @page_size
-  if is_worth_moving and @idle + waiting <= (@used_in_shared + size) / 4 {
+  is_worth_moving =
+    @used >= least_pages_to_share * @page_size and size <= most_pages_to_move * @page_size
+  if is_worth_moving and @idle + waiting <= (@used_in_shared + size) / idle_divisor {
     @move_to_shared_slab(edit room)
     spec moved = self
     @idle += waiting
@@ -331,7 +372,10 @@ fn Store.set_aside(edit self, size: Size) -> (Size, Size) {
     slab.grow_to(open.taken, 0)
     open.mapped = open.taken
   } else if open.taken > open.mapped {
-    end = min(open.taken + min(3 * @page_size, @used / 16), slab.size)
+    end = min(
+      open.taken + min(pages_to_map_ahead * @page_size, @used / map_ahead_divisor),
+      slab.size,
+    )
     map_pages(edit slab[open.mapped..end], @page_size)
     open.mapped = end
   }
@@ -354,22 +398,23 @@ fn Store.open_slab(edit self, size: Size) -> OpenSlab {
     proof spare_end_doesnt_matter(self, old self, last)
   }
 
-  spare = @used / (5 * @page_size) * @page_size
-  capacity = max(size, spare.clamp(16 * @page_size, 128 * @page_size))
-  zeros = List.filled(if capacity <= spare { capacity } else { 0 }, u8(0))
+  most_zeros = @used / (untouched_divisor * @page_size) * @page_size
+  capacity =
+    max(size, most_zeros.clamp(least_slab_pages * @page_size, most_slab_pages * @page_size))
+  zeros = List.filled(if capacity <= most_zeros { capacity } else { 0 }, u8(0))
   open = OpenSlab { number: @add_slab(zeros), capacity }
   @open = open
   open
 }
 
 // The system clears a page when it's first touched. Touching several at once shares that among the
-// cores. Some pages are small even in a large list, so this touches one byte in every 4,096.
+// cores. Some pages are small even in a large list, so this touches one byte in each.
 fn map_pages(edit zeros: [u8], page_size: PageSize) {
   proved require every byte in zeros { byte == 0 }
   claim zeros == old zeros
 
   zeros.parallel_chunks(page_size, (_, edit page) => {
-    for at in 0..page.size by 4096 { page[at] = 0 }
+    for at in 0..page.size by small_page { page[at] = 0 }
   })
 }
 
