@@ -21,7 +21,7 @@ pub const lanes = 8
 pub const most_shapes = 3 * lanes
 
 // A count for each shape, from the flattest to the tallest. Any that follow in the same group of
-// lanes repeat the tallest's.
+// lanes repeat the tallest's, as `repeat_tallest` explains.
 pub type PerShape = [Count; most_shapes]
 
 // A count is at most 2^21, but this is the range that's plain from the arithmetic.
@@ -33,15 +33,17 @@ type Edge = i32 where 0 <= it <= 1 << 20
 // Like an Area, but it may be empty, and it's narrow enough for vectors.
 data Bounds { top: Edge = 0, left: Edge = 0, bottom: Edge = 0, right: Edge = 0 }
 
+// A gap is a tile, of any shape, that touches a footprint's bounds and has no written cell.
+//
+// Bitmaps are made at the first gap, and are kept up even while there's none. Gaps may open and
+// close with every write, and making them again would take as long as all the writes so far.
+type Gaps = never_had | open(Box<Bitmaps>) | closed(Box<Bitmaps>)
+
 pub type Footprint {
   pub readonly side_bits: Bits,
   // The smallest rectangle around the written cells.
   bounds: Bounds = Bounds {},
-  // This is false if every tile that touches `bounds` has a written cell, whatever its shape.
-  has_gaps: Bool = false,
-  // These are made at the first gap, and then kept up. Gaps may open and close with every write,
-  // and making them again would take as long as all the writes so far.
-  bitmaps: Box<Bitmaps>? = none,
+  gaps: Gaps = :never_had,
   pub readonly counts: PerShape = [0; most_shapes],
   // Every area that has been written. Only the proofs use it.
   pub readonly written: ProofOnly<List<Area>> = proof_only([]),
@@ -79,7 +81,7 @@ pub inline fn Footprint.surely_covers(self, area: Area) -> Bool {
     shape_is_tracked(self, shape)
   }
 
-  not @has_gaps and @bounds.holds(Bounds.of(area))
+  @gaps is not :open(_) and @bounds.holds(Bounds.of(area))
 }
 
 // Whether any cell has been written in the tile at this row and column of tiles.
@@ -89,7 +91,7 @@ pub inline fn Footprint.has(self, shape: Shape, row: Size, column: Size) -> Bool
 
   proof shape_is_tracked(self, shape)
   proof geometry.tile_has_its_number(shape, row, column)
-  if @has_gaps and @bitmaps is some(bitmaps) { return bitmaps.has(shape, row, column) }
+  if @gaps is :open(bitmaps) { return bitmaps.has(shape, row, column) }
   tile = shape.cells_at(row, column)
   tile.top < @bounds.bottom
     and tile.bottom > @bounds.top
@@ -103,7 +105,7 @@ pub fn Footprint.written_tiles(self, shape: Shape) -> List<Size> {
   claim every tile in 0..shape.side() { result.has(tile) or not is_written(@written, shape, tile) }
 
   proof shape_is_tracked(self, shape)
-  if @has_gaps and @bitmaps is some(bitmaps) { return bitmaps.tiles(shape) }
+  if @gaps is :open(bitmaps) { return bitmaps.tiles(shape) }
   proof cut_finds_tiles(shape, @bounds)
   stored = Cut.of(shape).touching(@bounds)
   var tiles = List<Size>()
@@ -132,9 +134,7 @@ pub inline fn Footprint.costs(self, access: Access, area: Area) -> PerShape {
     costs_are_right(self, shape_at(@side_bits, n), access, area)
   }
 
-  if @has_gaps and @bitmaps is some(bitmaps) {
-    return costs_with_gaps(bitmaps, @side_bits, access, area)
-  }
+  if @gaps is :open(bitmaps) { return costs_with_gaps(bitmaps, @side_bits, access, area) }
 
   (asked, written) = (Bounds.of(area), @bounds)
   if written.holds(asked) {
@@ -172,7 +172,7 @@ pub fn Footprint.copy_costs(self, area: Area, source: Area) -> PerShape {
     costs[row_bits] -= @count_spared(tile_shape(@side_bits, row_bits), area, source)
   }
 
-  costs[@side_bits..].fill(costs[@side_bits])
+  repeat_tallest(edit costs, @side_bits)
   costs
 }
 
@@ -211,7 +211,7 @@ pub fn Footprint.mesh_costs(self, access: Access, mesh: Mesh) -> PerShape {
     costs[row_bits] = reads + writes
   }
 
-  costs[@side_bits..].fill(costs[@side_bits])
+  repeat_tallest(edit costs, @side_bits)
   costs
 }
 
@@ -245,7 +245,7 @@ fn Footprint.blocks_among(self, shape: Shape, areas: [Area]) -> Size {
     )
 
     proof blocks_are_counted(self, shape, tiles)
-    count += if @has_gaps and @bitmaps is some(bitmaps) {
+    count += if @gaps is :open(bitmaps) {
       bitmaps.count_among(shape, tiles)
     } else {
       Bounds.of(tiles).shared_with(stored)
@@ -273,18 +273,24 @@ pub inline fn Footprint.mark(edit self, area: Area) {
   bounds = if before == Bounds {} { added } else { before.around(added) }
   counts = for_shapes(@side_bits, cut => cut.touching(bounds).count())
   @bounds = bounds
-  if @bitmaps is none and bounds.count() == before.count_with(added) {
+  if @gaps is :never_had and bounds.count() == before.count_with(added) {
     @counts = counts
     proof rectangle_grows(self, was, area)
     return
   }
 
-  @mark_with_gaps(before, area, earlier)
-  spec with_gaps = self
-  if @counts[..=@side_bits] == counts[..=@side_bits] {
-    @has_gaps = false
+  var bitmaps = match replace(edit @gaps, :never_had) {
+    :never_had => Box.of(before.bitmaps(@side_bits))
+    :open(kept) | :closed(kept) => kept
+  }
 
+  mark_in_bitmaps(edit bitmaps, edit @counts, @side_bits, area, earlier)
+  spec with_gaps = Footprint { ..self, gaps: :open(bitmaps) }
+  if @counts[..=@side_bits] == counts[..=@side_bits] {
+    @gaps = :closed(bitmaps)
     proof gaps_are_filled(self, with_gaps)
+  } else {
+    @gaps = :open(bitmaps)
   }
 }
 
@@ -302,40 +308,38 @@ pub fn Footprint.mark_mesh(edit self, mesh: Mesh) {
   }
 }
 
-simd fn Footprint.mark_with_gaps(
-  edit self,
-  before: Bounds,
+// Sets an area's bits in every shape, and counts the tiles that are new.
+simd fn mark_in_bitmaps(
+  edit bitmaps: Bitmaps,
+  edit counts: PerShape,
+  side_bits: Bits,
   area: Area,
   _earlier: ProofOnly<List<Area>>,
 ) {
-  proved require @is_behind(before, area, _earlier)
-  claim @is_valid() and @has_gaps
-  claim @side_bits == old @side_bits and @bounds == old @bounds and @written == old @written
+  proved require area.bottom <= 1 << side_bits, area.right <= 1 << side_bits
+  proved require tracks_all(bitmaps, counts, _earlier, side_bits)
+  claim tracks_all(bitmaps, counts, _earlier + [area], side_bits)
 
-  side_bits = @side_bits
-  @has_gaps = true
-  if @bitmaps is none { @bitmaps = Box.of(before.bitmaps(side_bits)) }
-  edit bitmaps = @bitmaps else panic("they were just made")
   for row_bits in 0..side_bits + 1 {
     invariant every n in 0..=side_bits {
       tracks(
         bitmaps,
-        @counts[n],
+        counts[n],
         if n < row_bits { _earlier + [area] } else { _earlier },
         shape_at(side_bits, n),
       )
     }
 
-    spec (was, counts) = (bitmaps, @counts)
-    if @counts[row_bits] < 1 << side_bits {
+    spec (was, before) = (bitmaps, counts)
+    if counts[row_bits] < 1 << side_bits {
       shape = tile_shape(side_bits, row_bits)
-      @counts[row_bits] += bitmaps.add(shape, shape.touching(area))
-      proof area_is_added(bitmaps, was, @counts[row_bits], counts[row_bits], _earlier, shape, area)
-      proof other_shapes_are_tracked(bitmaps, was, counts, _earlier, area, shape)
+      counts[row_bits] += bitmaps.add(shape, shape.touching(area))
+      proof area_is_added(bitmaps, was, counts[row_bits], before[row_bits], _earlier, shape, area)
+      proof other_shapes_are_tracked(bitmaps, was, before, _earlier, area, shape)
     }
   }
 
-  @counts[side_bits..].fill(@counts[side_bits])
+  repeat_tallest(edit counts, side_bits)
 }
 
 simd fn costs_with_gaps(bitmaps: Bitmaps, side_bits: Bits, access: Access, area: Area) -> PerShape {
@@ -357,8 +361,14 @@ simd fn costs_with_gaps(bitmaps: Bitmaps, side_bits: Bits, access: Access, area:
     costs[row_bits] = cost
   }
 
-  costs[side_bits..].fill(costs[side_bits])
+  repeat_tallest(edit costs, side_bits)
   costs
+}
+
+// The ledger scores a whole group of lanes at once, even those past the tallest shape. A zero there
+// would look like a shape that costs nothing, and have it look for a reshape after every request.
+inline fn repeat_tallest(edit counts: PerShape, side_bits: Bits) {
+  counts[side_bits..].fill(counts[side_bits])
 }
 
 inline fn Bounds.of(area: Area) -> Bounds {

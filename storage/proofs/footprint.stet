@@ -25,15 +25,13 @@ proof fn shape_is_tracked(footprint: Footprint, shape: Shape) {
   require footprint.is_valid_for(shape)
 
   claim count == blocks_for(written, shape) and footprint.has_bounds()
-  claim if footprint.bitmaps is some(bitmaps) {
+  claim if footprint.gaps is :open(bitmaps) | :closed(bitmaps) {
     tracks(bitmaps, count, written, shape)
-  } else {
-    not footprint.has_gaps
   }
 
   claim every tile in 0..shape.side() {
     is_written(written, shape, tile)
-      == if footprint.has_gaps and footprint.bitmaps is some(bitmaps) {
+      == if footprint.gaps is :open(bitmaps) {
         bitmaps.bit(shape, tile)
       } else {
         footprint.bounds.reaches(shape, tile)
@@ -150,23 +148,21 @@ proof fn costs_are_right(footprint: Footprint, shape: Shape, access: Access, are
 
   require footprint.is_valid_for(shape), shape.has_area(area)
 
-  claim if footprint.has_gaps and footprint.bitmaps is some(bitmaps) {
-    cost == cost_by_bits(bitmaps, shape, access, area)
-  }
+  claim if footprint.gaps is :open(bitmaps) { cost == cost_by_bits(bitmaps, shape, access, area) }
 
-  claim if not footprint.has_gaps {
+  claim if footprint.gaps is not :open(_) {
     cost
       == touched.shared_with(stored)
         + if access is :write { touched.count() - covered.shared_with(stored) } else { 0 }
   }
 
-  claim if not footprint.has_gaps and footprint.bounds.holds(asked) {
+  claim if footprint.gaps is not :open(_) and footprint.bounds.holds(asked) {
     touched.shared_with(stored) == touched.count()
       and covered.shared_with(stored) == covered.count()
   }
 
   shape_is_tracked(footprint, shape)
-  if footprint.has_gaps and footprint.bitmaps is some(bitmaps) {
+  if footprint.gaps is :open(bitmaps) {
     bits_give_cost(bitmaps, written, shape, access, area)
   } else {
     write_skips_filled_tiles(written, shape, area)
@@ -265,8 +261,7 @@ spec fn Footprint.has_grown(self, was: Footprint, area: Area) -> Bool {
     and was.has_area(area)
     and @side_bits == was.side_bits
     and @written == was.written + [area]
-    and @bitmaps == was.bitmaps
-    and @has_gaps == was.has_gaps
+    and @gaps == was.gaps
     and @bounds
       == if was.bounds == Bounds {} { Bounds.of(area) } else { was.bounds.around(Bounds.of(area)) }
 }
@@ -274,9 +269,9 @@ spec fn Footprint.has_grown(self, was: Footprint, area: Area) -> Bool {
 proof fn rectangle_grows(footprint: Footprint, was: Footprint, area: Area) {
   spec (bounds, added, side_bits) = (footprint.bounds, Bounds.of(area), footprint.side_bits)
 
-  require footprint.has_grown(was, area), not was.has_gaps
+  require footprint.has_grown(was, area), was.gaps is not :open(_)
   require (was.bounds.holds(added) and footprint.counts == was.counts)
-    or (was.bitmaps is none
+    or (was.gaps is :never_had
       and bounds.count() == was.bounds.count_with(added)
       and every n in 0..=side_bits {
         footprint.counts[n] == cut_at(side_bits, n).touching(bounds).count()
@@ -389,8 +384,8 @@ proof fn gaps_are_filled(footprint: Footprint, with_gaps: Footprint) {
   spec (bounds, written, side_bits) = (footprint.bounds, footprint.written, footprint.side_bits)
 
   require with_gaps.is_valid(),
-    with_gaps.has_gaps,
-    footprint == Footprint { ..with_gaps, has_gaps: false }
+    with_gaps.gaps is :open(bitmaps)
+      and footprint == Footprint { ..with_gaps, gaps: :closed(bitmaps) }
   require every n in 0..=side_bits {
     footprint.counts[n] == cut_at(side_bits, n).touching(bounds).count()
   }
@@ -420,14 +415,14 @@ proof fn blocks_are_counted(footprint: Footprint, shape: Shape, tiles: Area) {
   require footprint.is_valid_for(shape), shape.has_tiles(tiles)
 
   claim shape.tiles().count(tile => shape.is_in(tiles, tile) and is_written(written, shape, tile))
-    == if footprint.has_gaps and footprint.bitmaps is some(bitmaps) {
+    == if footprint.gaps is :open(bitmaps) {
       bits_among(bitmaps, shape, tiles)
     } else {
       Bounds.of(tiles).shared_with(stored)
     }
 
   shape_is_tracked(footprint, shape)
-  if not footprint.has_gaps {
+  if footprint.gaps is not :open(_) {
     cut_finds_tiles(shape, footprint.bounds)
     shared_tiles_are_counted(
       shape,

@@ -34,6 +34,10 @@ spec fn tracks(bitmaps: Bitmaps, count: Int, written: [Area], shape: Shape) -> B
   }
 }
 
+spec fn tracks_all(bitmaps: Bitmaps, counts: PerShape, written: [Area], side_bits: Bits) -> Bool {
+  every n in 0..=side_bits { tracks(bitmaps, counts[n], written, shape_at(side_bits, n)) }
+}
+
 spec fn Bounds.tracks(self, count: Int, written: [Area], shape: Shape) -> Bool {
   opaque
   count == blocks_for(written, shape)
@@ -47,22 +51,17 @@ spec fn Footprint.has_bounds(self) -> Bool {
 spec fn Footprint.tracks(self, bounds: Bounds, written: [Area], n: Int) -> Bool {
   shape = shape_at(@side_bits, n)
   count = @counts[shape.row_bits]
-  (if @bitmaps is some(bitmaps) { tracks(bitmaps, count, written, shape) } else { not @has_gaps })
-    and (@has_gaps or bounds.tracks(count, written, shape))
+  match @gaps {
+    :never_had => bounds.tracks(count, written, shape)
+    :open(bitmaps) => tracks(bitmaps, count, written, shape)
+    :closed(bitmaps) =>
+      tracks(bitmaps, count, written, shape) and bounds.tracks(count, written, shape)
+  }
 }
 
 pub spec fn Footprint.is_valid(self) -> Bool {
   opaque
   @has_bounds() and every n in 0..=@side_bits { @tracks(@bounds, @written, n) }
-}
-
-// Midway through `mark`, the bounds have the new area, and the bitmaps and counts don't yet.
-spec fn Footprint.is_behind(self, before: Bounds, area: Area, earlier: [Area]) -> Bool {
-  @has_bounds()
-    and @has_area(area)
-    and @written == earlier + [area]
-    and before.is_within(1 << @side_bits)
-    and every n in 0..=@side_bits { @tracks(before, earlier, n) }
 }
 
 spec fn cut_at(side_bits: Bits, n: Int) -> Cut { cut_of(shape_at(side_bits, n)) }
