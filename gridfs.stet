@@ -9,7 +9,7 @@ pub module
 
 import ./storage/disk { Disk }
 import ./storage/footprint { Access }
-import ./storage/grid { Extent, Grid, buffer_has_cell }
+import ./storage/grid { Extent, Grid, GridRequest, buffer_has_cell }
 import ./storage/selection { count_lines, lines_of }
 import ./storage/store { PageSize, huge_page }
 
@@ -158,7 +158,7 @@ pub fn FileSystem.write(edit self, name: Str, rect: Rect, cells: [u8]) fails Pro
   claim @keeps_other_files(old self, name)
 
   claim if succeeds {
-    @has_written(old self, name, rect, cells) and @has_served(old self, name, :write, rect, none)
+    @has_written(old self, name, rect, cells) and @has_served(old self, name, rect.request(:write))
   }
 
   edit file = @files.get(name) else fail :no_such_file
@@ -176,7 +176,7 @@ pub fn FileSystem.read(edit self, name: Str, rect: Rect) -> List<u8> fails Probl
   claim @keeps_other_files(old self, name)
 
   claim if succeeds {
-    (old self).has_cells(name, rect, result) and @has_served(old self, name, :read, rect, none)
+    (old self).has_cells(name, rect, result) and @has_served(old self, name, rect.request(:read))
   }
 
   edit file = @files.get(name) else fail :no_such_file
@@ -195,7 +195,7 @@ pub fn FileSystem.read_into(edit self, name: Str, rect: Rect, edit cells: [u8]) 
   claim @keeps_other_files(old self, name)
 
   claim if succeeds {
-    (old self).has_cells(name, rect, cells) and @has_served(old self, name, :read, rect, none)
+    (old self).has_cells(name, rect, cells) and @has_served(old self, name, rect.request(:read))
   }
 
   edit file = @files.get(name) else fail :no_such_file
@@ -505,27 +505,19 @@ spec fn FileSystem.keeps_cells(self, before: FileSystem, name: Str) -> Bool {
   @files.get(name) is some(file) and file.cell_size == was.cell_size and file.has_cells_of(was)
 }
 
+// Returns none if the rectangle has no cells.
+spec fn Rect.request(self, access: Access) -> GridRequest? {
+  GridRequest { access, extent: try @extent() }
+}
+
 // Whether each region that a request reached has recorded it, and has begun a reshape only if
-// that's justified, and the disk has counted every transfer. A rectangle with no cells does
-// nothing. `source` is what a copy has just read from the same file.
-spec fn FileSystem.has_served(
-  self,
-  before: FileSystem,
-  name: Str,
-  access: Access,
-  rect: Rect,
-  source: Extent?,
-) -> Bool {
+// that's justified, and the disk has counted every transfer. With no request, nothing has changed.
+spec fn FileSystem.has_served(self, before: FileSystem, name: Str, made: GridRequest?) -> Bool {
   file = @files.get(name) else return false
   was = before.files.get(name) else return false
-  extent = rect.extent() else return identical(self, before)
-  file.has_served(was, access, extent, source)
-    and file.is_counted(
-      @disk,
-      was,
-      before.disk,
-      was.cost(access, extent) - was.spared(extent, source),
-    )
+  request = made else return identical(self, before)
+  cost = was.cost(request.access, request.extent) - was.spared(request)
+  file.has_served(was, request) and file.is_counted(@disk, was, before.disk, cost)
 }
 
 // A selection's size in bytes, with its repeats, if the file exists and every run is inside it.
@@ -600,6 +592,12 @@ spec fn FileSystem.has_served_chosen(
 // A copy of `rect` in one file to `place` in another, or in the same one.
 spec data Copying { source: Text, rect: Rect, destination: Text, place: Rect }
 
+// Within one file, a copy has fetched its source's tiles by the time that it writes.
+spec fn Copying.write_request(self) -> GridRequest? {
+  fetched = if @source == @destination { @rect.extent() } else { none }
+  GridRequest { access: :write, extent: try @place.extent(), fetched }
+}
+
 // Why a copy is refused, if it is.
 spec fn FileSystem.problem_copying(self, copying: Copying) -> Problem? {
   from = @files.get(copying.source) else return :no_such_file
@@ -644,9 +642,8 @@ spec fn FileSystem.has_served_by_way_of(
   copying: Copying,
 ) -> Bool {
   opaque
-  fetched = if copying.source == copying.destination { copying.rect.extent() } else { none }
-  midway.has_served(before, copying.source, :read, copying.rect, none)
+  midway.has_served(before, copying.source, copying.rect.request(:read))
     and midway.keeps_other_files(before, copying.source)
-    and @has_served(midway, copying.destination, :write, copying.place, fetched)
+    and @has_served(midway, copying.destination, copying.write_request())
     and @keeps_other_files(midway, copying.destination)
 }

@@ -158,18 +158,18 @@ pub inline fn Footprint.costs(self, access: Access, area: Area) -> PerShape {
   })
 }
 
-// The same, for the write of a copy that has read `source` from this region.
-pub fn Footprint.copy_costs(self, area: Area, source: Area) -> PerShape {
+// The same, for the write of a copy that has just `fetched` some cells from this region.
+pub fn Footprint.copy_costs(self, area: Area, fetched: Area) -> PerShape {
   proved require @is_valid(), @has_area(area)
   claim every n in 0..=@side_bits {
     shape = shape_at(@side_bits, n)
     result[n]
-      == cost_for(@written, shape, :write, area) - spared_reads(@written, shape, [area], source)
+      == cost_for(@written, shape, :write, area) - spared_reads(@written, shape, [area], fetched)
   }
 
   var costs = @costs(:write, area)
   for row_bits in 0..@side_bits + 1 {
-    costs[row_bits] -= @count_spared(tile_shape(@side_bits, row_bits), area, source)
+    costs[row_bits] -= @count_spared(tile_shape(@side_bits, row_bits), area, fetched)
   }
 
   repeat_tallest(edit costs, @side_bits)
@@ -177,15 +177,15 @@ pub fn Footprint.copy_costs(self, area: Area, source: Area) -> PerShape {
 }
 
 // The block reads that such a write is spared in one shape.
-pub fn Footprint.count_spared(self, shape: Shape, area: Area, source: Area) -> Size {
+pub fn Footprint.count_spared(self, shape: Shape, area: Area, fetched: Area) -> Size {
   proved require @is_valid_for(shape), shape.has_area(area)
-  claim result == spared_reads(@written, shape, [area], source)
+  claim result == spared_reads(@written, shape, [area], fetched)
 
-  proof prices.one_area_has_its_spared_reads(@written, shape, area, source)
-  held = shape.touching(source)
-  reached = @blocks_in_both(shape, shape.touching(area), held)
+  proof prices.one_area_has_its_spared_reads(@written, shape, area, fetched)
+  fetched_tiles = shape.touching(fetched)
+  reached = @blocks_in_both(shape, shape.touching(area), fetched_tiles)
   filled = shape.covered_by(area) else return reached
-  reached - @blocks_in_both(shape, filled, held)
+  reached - @blocks_in_both(shape, filled, fetched_tiles)
 }
 
 // How many tiles would have blocks, where two areas of tiles overlap.

@@ -152,14 +152,14 @@ test "a copy's read and write are together priced at one read of each block that
   shape = tile_shape(side_bits, each(0..=side_bits))
   var rng = random.new(seed), footprint = Footprint.new(side_bits), stored = Set<(Int, Int)>()
   for _ in 0..8 {
-    (source, area) = (random_area(edit rng, side_bits), random_area(edit rng, side_bits))
-    var needed = Set.of(cells_by_tile([source], shape).keys())
+    (fetched, area) = (random_area(edit rng, side_bits), random_area(edit rng, side_bits))
+    var needed = Set.of(cells_by_tile([fetched], shape).keys())
     written = cells_by_tile([area], shape)
     for tile, count in written {
       if count < 1 << side_bits { needed.add(tile) }
     }
 
-    (read, write) = (footprint.costs(:read, source), footprint.copy_costs(area, source))
+    (read, write) = (footprint.costs(:read, fetched), footprint.copy_costs(area, fetched))
     expect read[shape.row_bits] + write[shape.row_bits]
       == needed.intersection(stored).size + written.size
 

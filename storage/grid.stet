@@ -4,6 +4,7 @@ import ./buffer { Contents, Pitch, clear_cells }
 import ./disk { Block, Disk }
 import ./footprint { Access }
 import ./geometry { Area, Bits, CellSize, Shape, ShapeRange, shapes_for }
+import ./ledger { Request }
 import ./mesh { crossing }
 import ./terms/prices { cost_for, joint_cost, spared_reads }
 import ./region {
@@ -122,7 +123,12 @@ simd fn Grid.read_small(
   edit out: [u8],
   contents: Contents,
 ) {
-  spec walk = Walk { grid: old self, disk: old disk, access: :read, extent }
+  spec walk = Walk {
+    grid: old self,
+    disk: old disk,
+    request: GridRequest { access: :read, extent },
+  }
+
   proved require @can_read(extent, out, contents)
   claim (old self).is_read(extent, out) and @follows_read(disk, old self, old disk, extent)
 
@@ -156,14 +162,13 @@ inline fn Grid.read_piece(
 ) {
   proved require @can_serve(piece, pitch), contents is :anything or pitch.has_zeros(out, piece.area)
   claim (old self).has_read_piece(piece, out, old out, pitch) and @has_cells_of(old self)
-  claim @has_served_piece(
+  claim @has_served_areas(
     disk,
     old self,
     old disk,
-    :read,
-    piece,
+    piece.key,
+    piece.request(:read),
     (old self).cost_in(:read, piece.key, piece.area),
-    none,
   )
 
   at = @regions.position(piece.key) else {
@@ -189,11 +194,9 @@ inline fn Grid.read_piece(
     old self,
     old disk,
     taken,
-    :read,
     piece.key,
-    [piece.area],
+    piece.request(:read),
     before.region.cost(:read, piece.area),
-    none,
   )
   proof reading_keeps_cells(self, disk, old self, taken, piece.key)
 }
@@ -214,7 +217,13 @@ simd fn Grid.read_large(
   proof catching_up_keeps_cells(self, old self)
   disk.count(@gather_bands(extent, edit out, contents))
   proof same_cells_read_the_same(self, old self, extent, out)
-  spec walk = Walk { grid: old self, disk, access: :read, extent, is_paid: true }
+  spec walk = Walk {
+    grid: old self,
+    disk,
+    request: GridRequest { access: :read, extent },
+    is_paid: true,
+  }
+
   proof paid_walk_starts(walk, self)
   pitch = @pitch(extent)
   var row = extent.top, column = extent.left
@@ -231,7 +240,7 @@ simd fn Grid.read_large(
 
 inline fn Grid.record_read(edit self, edit disk: Disk, piece: Piece) {
   proved require @is_valid(), @has_piece(piece)
-  claim @has_served_piece(disk, old self, old disk, :read, piece, 0, none)
+  claim @has_served_areas(disk, old self, old disk, piece.key, piece.request(:read), 0)
     and @has_cells_of(old self)
 
   at = @regions.position(piece.key) else return
@@ -243,18 +252,7 @@ inline fn Grid.record_read(edit self, edit disk: Disk, piece: Piece) {
   proof doing_nothing_keeps_all(before.store)
   proof read_is_taken(taken, before, [piece.area], 0)
   if region.may_adapt() { @adapt(edit disk, at) }
-  proof areas_are_served(
-    self,
-    disk,
-    old self,
-    old disk,
-    taken,
-    :read,
-    piece.key,
-    [piece.area],
-    0,
-    none,
-  )
+  proof areas_are_served(self, disk, old self, old disk, taken, piece.key, piece.request(:read), 0)
   proof reading_keeps_cells(self, disk, old self, taken, piece.key)
 }
 
@@ -265,7 +263,12 @@ fn Grid.starts_in_column_tile(self, extent: Extent) -> Bool {
 }
 
 simd fn Grid.read_column(edit self, edit disk: Disk, extent: Extent) -> List<u8> {
-  spec walk = Walk { grid: old self, disk: old disk, access: :read, extent }
+  spec walk = Walk {
+    grid: old self,
+    disk: old disk,
+    request: GridRequest { access: :read, extent },
+  }
+
   proved require @is_valid(), extent.width() == 1
   claim (old self).is_read(extent, result) and @follows_read(disk, old self, old disk, extent)
 
@@ -302,14 +305,13 @@ inline fn Grid.append_piece(
   claim cells.size == end + piece.area.height() * pitch.cell_size and cells[..end] == old cells
   claim (old self).has_read_piece(piece, cells[end..], cells[end..], pitch)
     and @has_cells_of(old self)
-  claim @has_served_piece(
+  claim @has_served_areas(
     disk,
     old self,
     old disk,
-    :read,
-    piece,
+    piece.key,
+    piece.request(:read),
     (old self).cost_in(:read, piece.key, piece.area),
-    none,
   )
 
   at = @regions.position(piece.key) else {
@@ -335,11 +337,9 @@ inline fn Grid.append_piece(
     old self,
     old disk,
     taken,
-    :read,
     piece.key,
-    [piece.area],
+    piece.request(:read),
     before.region.cost(:read, piece.area),
-    none,
   )
   proof reading_keeps_cells(self, disk, old self, taken, piece.key)
 }
@@ -451,22 +451,23 @@ inline fn Grid.gather_piece(
   reads
 }
 
-// `source` is what a copy has just read from this grid, and its tiles aren't read again.
+// A copy passes the cells that it has just `fetched` from this grid, whose tiles aren't read again.
 pub simd fn Grid.write(
   edit self,
   edit disk: Disk,
   extent: Extent,
   cells: [u8],
-  source: Extent? = none,
+  fetched: Extent? = none,
 ) {
-  spec walk = Walk { grid: old self, disk: old disk, access: :write, extent, source }
+  spec request = GridRequest { access: :write, extent, fetched }
+  spec walk = Walk { grid: old self, disk: old disk, request }
   proved require @is_valid()
-  claim @has_written(old self, extent, cells) and @has_served(old self, :write, extent, source)
+  claim @has_written(old self, extent, cells) and @has_served(old self, request)
   claim @is_counted(
     disk,
     old self,
     old disk,
-    (old self).cost(:write, extent) - (old self).spared(extent, source),
+    (old self).cost(:write, extent) - (old self).spared(request),
   )
 
   pitch = @pitch(extent)
@@ -482,8 +483,8 @@ pub simd fn Grid.write(
     proof piece_fits(@side(), extent, pitch, piece, row, column)
     at = @regions.position(piece.key) else @add_region(piece.key)
     spec added = self
-    held = if source is some(whole) { @area_of(whole, piece.key) } else { none }
-    @write_piece(edit disk, at, piece, cells[piece.offset..], pitch, held)
+    fetched_here = if fetched is some(in_memory) { @area_of(in_memory, piece.key) } else { none }
+    @write_piece(edit disk, at, piece, cells[piece.offset..], pitch, fetched_here)
     proof walk_steps(walk, self, disk, earlier, earlier_disk, piece, row, column)
     proof write_steps(self, added, earlier, old self, extent, cells, piece, row, column)
     (row, column) = piece.next
@@ -499,40 +500,29 @@ inline fn Grid.write_piece(
   piece: Piece,
   cells: [u8],
   pitch: Pitch,
-  source: Area?,
+  fetched: Area?,
 ) {
+  spec request = Request { access: :write, areas: [piece.area], fetched }
   proved require @can_serve(piece, pitch), @regions.position(piece.key) == at
   claim @has_written_piece(old self, piece, cells, pitch)
-  claim @has_served_piece(
+  claim @has_served_areas(
     disk,
     old self,
     old disk,
-    :write,
-    piece,
+    piece.key,
+    request,
     (old self).cost_in(:write, piece.key, piece.area)
-      - (old self).spared_in(piece.key, piece.area, source),
-    source,
+      - (old self).spared_in(piece.key, piece.area, fetched),
   )
 
   proof region_is_sound(self, piece.key)
   edit region = @regions.value_at(at)
-  spec cost = region.cost(:write, piece.area) - region.spared(piece.area, source)
-  region.write(edit disk, edit @store, piece.area, cells, pitch, source)
+  spec cost = region.cost(:write, piece.area) - region.spared(piece.area, fetched)
+  region.write(edit disk, edit @store, piece.area, cells, pitch, fetched)
   spec taken = Setting { region, disk, store: @store }
   proof doing_nothing_follows(taken)
   if region.may_adapt() { @adapt(edit disk, at) }
-  proof areas_are_served(
-    self,
-    disk,
-    old self,
-    old disk,
-    taken,
-    :write,
-    piece.key,
-    [piece.area],
-    cost,
-    source,
-  )
+  proof areas_are_served(self, disk, old self, old disk, taken, piece.key, request, cost)
   proof piece_is_written(self, disk, old self, taken, piece, cells, pitch)
 }
 

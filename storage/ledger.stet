@@ -26,7 +26,7 @@ pub type Ledger {
   recorded: ProofOnly<List<List<Int>>> = proof_only(no_records()),
   // The requests since the last reshape began, or since the savings last expired. That's also only
   // for the proofs.
-  pub readonly history: ProofOnly<List<Request>> = proof_only([]),
+  pub readonly history: ProofOnly<List<Entry>> = proof_only([]),
   requests: Size = 0,
   // This is false if no shape led by more than its reshape's cost at the last request. Until the
   // next, no lead can rise and no cost can fall, so there's nothing to choose.
@@ -48,24 +48,24 @@ pub inline fn Ledger.record(
   footprint: Footprint,
   current: Shape,
   costs: PerShape,
-  request: ProofOnly<Request>,
+  entry: ProofOnly<Entry>,
 ) {
   spec expires = (old @history).size == 16 * current.side()
   proved require footprint.is_valid_for(current), @is_true_for(current)
-  proved require request.written == footprint.written
+  proved require entry.written == footprint.written
   proved require every n in 0..=current.side_bits() {
-    costs[n] == request.cost(shape_at(current.side_bits(), n))
+    costs[n] == entry.cost(shape_at(current.side_bits(), n))
   }
 
   claim @is_true_for(current)
 
   // The records expire together, just when there are 16 for each tile.
-  claim @history == if expires { [request] } else { old @history + [request] }
+  claim @history == if expires { [entry] } else { old @history + [entry] }
 
   // No saving is overlooked, and no shape falls more than one reshape behind.
   claim every n in 0..=current.side_bits() {
     kept = if expires { min((old @leads)[n], 0) } else { (old @leads)[n] }
-    saving = request.saving(current, shape_at(current.side_bits(), n))
+    saving = entry.saving(current, shape_at(current.side_bits(), n))
     @leads[n] == max(kept + saving, -(footprint.counts[current.row_bits] + footprint.counts[n]))
   }
 
@@ -76,10 +76,10 @@ pub inline fn Ledger.record(
   spec before = self
   @add_savings(costs, footprint.counts, current)
   @requests += 1
-  @history = proof_only(@history + [request])
+  @history = proof_only(@history + [entry])
 
   // The prices are exact, so each shape's new record is this request's real saving.
-  proof savings_stay_true(self, before, current, request, costs)
+  proof savings_stay_true(self, before, current, entry, costs)
 }
 
 // `costs` has what a request would have cost in each shape, and `blocks` what the region would

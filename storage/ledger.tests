@@ -14,9 +14,13 @@ fn Trial.new(row_bits: RowBits) -> Trial {
 
 // Records some reads, and returns the height of the tile that's then chosen.
 fn Trial.read(edit self, times: Int, area: Area, allowed: ShapeRange = any_shape) -> Int? {
-  spec request = Request { access: :read, areas: [area], written: @footprint.written }
+  spec entry = Entry {
+    request: Request { access: :read, areas: [area] },
+    written: @footprint.written,
+  }
+
   for _ in 0..times {
-    @ledger.record(@footprint, @current, @footprint.costs(:read, area), proof_only(request))
+    @ledger.record(@footprint, @current, @footprint.costs(:read, area), proof_only(entry))
   }
 
   (try @ledger.choose(@footprint, @current, allowed)).height()

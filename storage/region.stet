@@ -10,7 +10,7 @@ import ./footprint { Access, Footprint }
 import ./geometry { Area, Line, Shape, ShapeRange, patch_shape, tile_shape }
 import ./hops { hops_for, is_quicker_to_hop }
 import ./layout { Layout, sorted_without_repeats }
-import ./ledger { Ledger, Request, earlier_requests_dont_matter, justify }
+import ./ledger { Entry, Ledger, Request, earlier_requests_dont_matter, justify }
 import ./mesh { Mesh, Span, areas_have_the_cells, bands_of, crossing, has_line, meet }
 import ./terms/patch { Patch, patch_is_valid }
 import ./terms/prices { blocks_for, cost_for, joint_cost, spared_reads }
@@ -171,8 +171,8 @@ pub fn Region.count_blocks(self, mesh: Mesh) -> Size {
   blocks
 }
 
-// `source` is what a copy has just read from this region. It has those tiles in memory, even any
-// that it has since made by reshaping, so they aren't read again.
+// A copy passes the cells that it has just `fetched` from this region, whose tiles aren't read
+// again.
 pub inline fn Region.write(
   edit self,
   edit disk: Disk,
@@ -180,7 +180,7 @@ pub inline fn Region.write(
   area: Area,
   cells: [u8],
   pitch: Pitch,
-  source: Area? = none,
+  fetched: Area? = none,
 ) {
   spec before = Setting { region: old self, disk: old disk, store: old store }
   require cells.size >= pitch.span(area)
@@ -190,7 +190,7 @@ pub inline fn Region.write(
     pitch.fits(area.width())
   claim Setting { region: self, disk, store }.accounts_for(
     before,
-    (old self).cost(:write, area) - (old self).spared(area, source),
+    (old self).cost(:write, area) - (old self).spared(area, fetched),
   )
   claim @tiling().has_written(
     store.view(@home()),
@@ -201,9 +201,10 @@ pub inline fn Region.write(
     pitch,
   )
   claim @tiling().written == (old self).tiling().written + [area]
-  claim @has_recorded(old self, :write, [area], source) and @committed() == (old self).committed()
+  claim @has_recorded(old self, Request { access: :write, areas: [area], fetched })
+    and @committed() == (old self).committed()
 
-  @record(:write, area, source)
+  @record(:write, area, fetched)
   spec recorded = Setting { region: self, disk, store }
   if @is_reshaping() { @move_patches_in(edit disk, edit store, area) }
   proof if not recorded.region.is_reshaping() { doing_nothing_follows(recorded) }
@@ -219,7 +220,12 @@ pub inline fn Region.write(
   proof kept_tiling_has_same_cells(tiling, store, moved.store)
   proof write_can_start(tiling, view, area, cells, pitch)
   (reads, writes) = @layout.write(edit disk, edit store, edit @room, area, cells, pitch)
-  spared = if source is some(held) { @footprint.count_spared(@layout.shape, area, held) } else { 0 }
+  spared = if fetched is some(in_memory) {
+    @footprint.count_spared(@layout.shape, area, in_memory)
+  } else {
+    0
+  }
+
   disk.count(reads - spared, writes)
   @footprint.mark(area)
   proof {
@@ -294,10 +300,8 @@ pub fn Region.write_strips(
   proved require @is_in(store), chosen.fits(@shape().side(), store.cell_size)
   claim Setting { region: self, disk, store }.has_taken(
     before,
-    :write,
-    areas,
+    Request { access: :write, areas },
     (old self).joint_cost(:write, areas),
-    none,
   )
   claim chosen.is_written(
     @tiling(),
@@ -470,39 +474,36 @@ pub fn Region.release(self, edit disk: Disk) {
 }
 
 // A request that comes midway isn't recorded, since its cost is that of neither shape.
-pub inline fn Region.record(edit self, access: Access, area: Area, source: Area? = none) {
+pub inline fn Region.record(edit self, access: Access, area: Area, fetched: Area? = none) {
+  spec request = Request { access, areas: [area], fetched }
   proved require @footprint.is_valid_for(@shape()),
     @ledger.is_true_for(@shape()),
     @shape().has_area(area)
-  proved require access is :write or source is none
-  claim @has_recorded(old self, access, [area], source) and @is_recording_of(old self)
+  proved require access is :write or fetched is none
+  claim @has_recorded(old self, request) and @is_recording_of(old self)
 
   if @is_reshaping() { return }
-  spec request = Request { access, areas: [area], written: @footprint.written, source }
-  costs = if source is some(held) {
-    @footprint.copy_costs(area, held)
+  spec entry = Entry { request, written: @footprint.written }
+  costs = if fetched is some(in_memory) {
+    @footprint.copy_costs(area, in_memory)
   } else {
     @footprint.costs(access, area)
   }
 
-  @ledger.record(@footprint, @layout.shape, costs, proof_only(request))
+  @ledger.record(@footprint, @layout.shape, costs, proof_only(entry))
 }
 
 // All of a mesh's cells are one request.
 pub fn Region.record_mesh(edit self, access: Access, mesh: Mesh) {
+  spec request = Request { access, areas: mesh.areas() }
   proved require @footprint.is_valid_for(@shape()),
     @ledger.is_true_for(@shape()),
     mesh.fits(@shape().side())
-  claim @has_recorded(old self, access, mesh.areas(), none) and @is_recording_of(old self)
+  claim @has_recorded(old self, request) and @is_recording_of(old self)
 
   if @is_reshaping() { return }
-  spec request = Request { access, areas: mesh.areas(), written: @footprint.written }
-  @ledger.record(
-    @footprint,
-    @layout.shape,
-    @footprint.mesh_costs(access, mesh),
-    proof_only(request),
-  )
+  spec entry = Entry { request, written: @footprint.written }
+  @ledger.record(@footprint, @layout.shape, @footprint.mesh_costs(access, mesh), proof_only(entry))
 }
 
 fn Region.begin_reshape(edit self, shape: Shape) {

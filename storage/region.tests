@@ -67,9 +67,9 @@ test "a copy's write doesn't read its source's tiles, even as it moves their pat
   trial.region.begin_reshape(shape_of(1))
 
   // The new tiles are 2 by 4, so row 1 has two of them, and the source is in one.
-  (area, source) = (whole_row(1), Area { top: 0, left: 0, bottom: 1, right: 4 })
+  (area, fetched) = (whole_row(1), Area { top: 0, left: 0, bottom: 1, right: 4 })
   cells = trial.flat.write_fresh(area)
-  trial.region.write(edit trial.disk, edit trial.store, area, cells, pitch_of(area), source)
+  trial.region.write(edit trial.disk, edit trial.store, area, cells, pitch_of(area), fetched)
   expect trial.region.reshape_transfers == 2 + 2
   expect (trial.disk.reads, trial.disk.writes) == (2 + 1, 8 + 2 + 2)
   trial.check_read(whole_region)

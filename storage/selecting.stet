@@ -157,11 +157,9 @@ fn Grid.record_strips(edit self, edit disk: Disk, down: Strip, across: Strip) {
     old self,
     old disk,
     taken,
-    :read,
     key,
-    mesh.areas(),
+    Request { access: :read, areas: mesh.areas() },
     cost,
-    none,
   )
   proof reading_keeps_cells(self, disk, old self, taken, key)
 }
@@ -226,6 +224,15 @@ fn Grid.write_strips(
   spec taken = Setting { region, disk, store: @store }
   proof doing_nothing_follows(taken)
   if region.may_adapt() { @adapt(edit disk, at) }
-  proof areas_are_served(self, disk, added, old disk, taken, :write, key, areas, cost, none)
+  proof areas_are_served(
+    self,
+    disk,
+    added,
+    old disk,
+    taken,
+    key,
+    Request { access: :write, areas },
+    cost,
+  )
   proof strips_are_written(self, disk, added, taken, chosen)
 }

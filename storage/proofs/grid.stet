@@ -281,11 +281,11 @@ proof fn read_is_taken(taken: Setting, before: Setting, areas: [Area], cost: Int
   require was.is_in(before.store),
     taken.store.keeps_all(before.store),
     region.is_recording_of(was),
-    region.has_recorded(was, :read, areas, none)
+    region.has_recorded(was, Request { access: :read, areas })
   require taken.disk.transfers_made() == before.disk.transfers_made() + cost,
     taken.disk.blocks_in_use() == before.disk.blocks_in_use()
 
-  claim taken.has_taken(before, :read, areas, cost, none) and taken.follows(taken)
+  claim taken.has_taken(before, Request { access: :read, areas }, cost) and taken.follows(taken)
   claim region.tiling().has_cells_of(
     taken.store.view(region.home()),
     was.tiling(),
@@ -302,23 +302,15 @@ proof fn areas_are_served(
   before: Grid,
   earlier: Disk,
   taken: Setting,
-  access: Access,
   key: (Int, Int),
-  areas: [Area],
+  request: Request,
   cost: Int,
-  source: Area?,
 ) {
   require before.is_valid(), grid.has_replaced(before, key), grid.has_adapted(disk, taken, key)
   require before.regions.get(key) is some(was)
-    and taken.has_taken(
-      Setting { region: was, disk: earlier, store: before.store },
-      access,
-      areas,
-      cost,
-      source,
-    )
+    and taken.has_taken(Setting { region: was, disk: earlier, store: before.store }, request, cost)
 
-  claim grid.has_served_areas(disk, before, earlier, access, key, areas, cost, source)
+  claim grid.has_served_areas(disk, before, earlier, key, request, cost)
     and grid.has_other_cells_of(before, key)
 
   if grid.regions.get(key) is some(region) and before.regions.get(key) is some(was) {
@@ -326,10 +318,8 @@ proof fn areas_are_served(
       Setting { region, disk, store: grid.store },
       taken,
       Setting { region: was, disk: earlier, store: before.store },
-      access,
-      areas,
+      request,
       cost,
-      source,
     )
     region_is_replaced(grid, before, key, region, was)
   }
@@ -355,17 +345,11 @@ proof fn reading_keeps_cells(
   }
 }
 
-spec fn Grid.has_served_until(
-  self,
-  before: Grid,
-  access: Access,
-  extent: Extent,
-  source: Extent?,
-  next: (Int, Int),
-) -> Bool {
+spec fn Grid.has_served_until(self, before: Grid, request: GridRequest, next: (Int, Int)) -> Bool {
   @is_valid() and @has_sizes_of(before) and every key: (Int, Int) {
-    if extent.has_passed(@side(), next, key) and extent.area_in(@side(), key) is some(area) {
-      @has_served_region(before, access, key, [area], @source_in(source, key))
+    if request.extent.has_passed(@side(), next, key)
+        and request.part_in(@side(), key) is some(part) {
+      @has_served_region(before, key, part)
     } else {
       @regions.get(key) == before.regions.get(key)
     }
@@ -373,29 +357,22 @@ spec fn Grid.has_served_until(
 }
 
 // A request, and the grid and the disk as it found them. A large read pays first, as it gathers.
-spec data Walk {
-  grid: Grid,
-  disk: Disk,
-  access: Access,
-  extent: Extent,
-  source: Extent? = none,
-  is_paid: Bool = false,
-}
+spec data Walk { grid: Grid, disk: Disk, request: GridRequest, is_paid: Bool = false }
 
 spec fn Walk.has_reached(self, grid: Grid, disk: Disk, next: (Int, Int)) -> Bool {
-  spared = @grid.spared(@extent, @source) - @grid.spared_from(@extent, @source, next.0, next.1)
+  (access, extent) = (@request.access, @request.extent)
+  spared = @grid.spared(@request) - @grid.spared_from(@request, next.0, next.1)
   cost = if @is_paid {
     0
   } else {
-    @grid.cost(@access, @extent) - @grid.cost_after(@access, @extent, next) - spared
+    @grid.cost(access, extent) - @grid.cost_after(access, extent, next) - spared
   }
 
-  grid.has_served_until(@grid, @access, @extent, @source, next)
-    and grid.is_counted(disk, @grid, @disk, cost)
+  grid.has_served_until(@grid, @request, next) and grid.is_counted(disk, @grid, @disk, cost)
 }
 
 proof fn paid_walk_starts(walk: Walk, grid: Grid) {
-  spec first = (walk.extent.top, walk.extent.left)
+  spec first = (walk.request.extent.top, walk.request.extent.left)
 
   require grid.is_valid(), grid.has_sizes_of(walk.grid), identical(grid.regions, walk.grid.regions)
 
@@ -403,7 +380,7 @@ proof fn paid_walk_starts(walk: Walk, grid: Grid) {
 }
 
 proof fn walk_starts(walk: Walk) {
-  spec (grid, extent) = (walk.grid, walk.extent)
+  spec (grid, extent) = (walk.grid, walk.request.extent)
 
   require grid.is_valid()
 
@@ -429,20 +406,20 @@ proof fn walk_steps(
   row: Int,
   column: Int,
 ) {
-  spec (first, extent, access, side) = (walk.grid, walk.extent, walk.access, walk.grid.side())
-  spec (next, source) = (extent.after(side, row, column), first.source_in(walk.source, piece.key))
+  spec (first, extent, access, side) =
+    (walk.grid, walk.request.extent, walk.request.access, walk.grid.side())
+  spec (next, fetched) = (extent.after(side, row, column), walk.request.fetched_in(side, piece.key))
   spec cost =
-    before.cost_in(access, piece.key, piece.area) - before.spared_in(piece.key, piece.area, source)
+    before.cost_in(access, piece.key, piece.area) - before.spared_in(piece.key, piece.area, fetched)
 
   require first.is_at(piece, extent, row, column), walk.has_reached(before, earlier, (row, column))
-  require grid.has_served_piece(
+  require grid.has_served_areas(
     disk,
     before,
     earlier,
-    access,
-    piece,
+    piece.key,
+    Request { access, areas: [piece.area], fetched },
     if walk.is_paid { 0 } else { cost },
-    source,
   )
 
   claim walk.has_reached(grid, disk, next)
@@ -452,8 +429,8 @@ proof fn walk_steps(
   prove before.regions.get(piece.key) == first.regions.get(piece.key)
     and before.standing(piece.key) == first.standing(piece.key)
   prove every key: (Int, Int) {
-    if extent.has_passed(side, next, key) and extent.area_in(side, key) is some(area) {
-      grid.has_served_region(first, access, key, [area], first.source_in(walk.source, key))
+    if extent.has_passed(side, next, key) and walk.request.part_in(side, key) is some(part) {
+      grid.has_served_region(first, key, part)
     } else {
       grid.regions.get(key) == first.regions.get(key)
     }

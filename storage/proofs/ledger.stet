@@ -5,13 +5,13 @@ proof fn savings_stay_true(
   ledger: Ledger,
   before: Ledger,
   current: Shape,
-  request: Request,
+  entry: Entry,
   costs: PerShape,
 ) {
   spec side_bits = current.row_bits + current.column_bits
 
-  require side_bits <= 20, before.is_true_for(current), ledger.history == before.history + [request]
-  require every n in 0..=side_bits { costs[n] == request.cost(shape_at(side_bits, n)) }
+  require side_bits <= 20, before.is_true_for(current), ledger.history == before.history + [entry]
+  require every n in 0..=side_bits { costs[n] == entry.cost(shape_at(side_bits, n)) }
 
   require every n in 0..=side_bits {
     ledger.recorded[n] == before.recorded[n] + [costs[current.row_bits] - costs[n]]
@@ -29,16 +29,15 @@ proof fn records_justify(ledger: Ledger, written: [Area], current: Shape, target
 }
 
 pub proof fn earlier_requests_dont_matter(
-  earlier: [Request],
-  request: Request,
+  earlier: [Entry],
+  entry: Entry,
   written: [Area],
   current: Shape,
   target: Shape,
 ) {
-  require justify([request], written, current, target)
-  claim justify(earlier + [request], written, current, target)
+  require justify([entry], written, current, target)
+  claim justify(earlier + [entry], written, current, target)
 
-  spec (all, cost) =
-    (earlier + [request], blocks_for(written, current) + blocks_for(written, target))
-  prove all[earlier.size..] == [request][0..] and all[earlier.size + 1..] == [request][1..]
+  spec (all, cost) = (earlier + [entry], blocks_for(written, current) + blocks_for(written, target))
+  prove all[earlier.size..] == [entry][0..] and all[earlier.size + 1..] == [entry][1..]
 }

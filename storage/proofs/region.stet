@@ -191,19 +191,16 @@ pub proof fn request_is_served(
   now: Setting,
   taken: Setting,
   before: Setting,
-  access: Access,
-  areas: [Area],
+  request: Request,
   cost: Int,
-  source: Area?,
 ) {
   spec (region, was) = (now.region, before.region)
 
-  require taken.has_taken(before, access, areas, cost, source), now.has_adapted(taken)
+  require taken.has_taken(before, request, cost), now.has_adapted(taken)
 
-  claim now.accounts_for(before, cost)
-    and region.standing().has_served(was.standing(), access, areas, source)
+  claim now.accounts_for(before, cost) and region.standing().has_served(was.standing(), request)
 
-  spec request = Request { access, areas, written: was.tiling().written, source }
+  spec entry = Entry { request, written: was.tiling().written }
   following_is_sound(now, taken)
   changes_add_up(
     now.store,
@@ -215,10 +212,10 @@ pub proof fn request_is_served(
   )
   if region.reshapes != was.reshapes
       and not was.is_reshaping()
-      and taken.region.history() == [request] {
+      and taken.region.history() == [entry] {
     earlier_requests_dont_matter(
       was.history(),
-      request,
+      entry,
       region.tiling().written,
       was.shape(),
       region.shape(),

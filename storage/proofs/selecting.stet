@@ -168,7 +168,7 @@ spec fn Tour.has_reached(self, grid: Grid, disk: Disk, i: Int, j: Int) -> Bool {
     and grid.is_counted(disk, @grid, @disk, @cost_until(i, j))
     and every key: (Int, Int) {
       if is_passed(@rows, @columns, key, i, j) and areas_at(@rows, @columns, key) is some(areas) {
-        grid.has_served_region(@grid, @access, key, areas, none)
+        grid.has_served_region(@grid, key, Request { access: @access, areas })
       } else {
         grid.regions.get(key) == @grid.regions.get(key)
       }

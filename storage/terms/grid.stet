@@ -14,6 +14,24 @@ pub spec fn Extent.has_size(self, cell_size: CellSize, size: Int) -> Bool {
   size == @height() * (@width() * cell_size) and size <= 1 << 56
 }
 
+// A request for all the cells of an extent.
+pub spec data GridRequest {
+  access: Access,
+  extent: Extent,
+  // For a copy's write, what the same call has just read from this grid.
+  fetched: Extent? = none,
+}
+
+// A region's part of it, if it has any.
+spec fn GridRequest.part_in(self, side: Int, key: (Int, Int)) -> Request? {
+  area = try @extent.area_in(side, key)
+  Request { access: @access, areas: [area], fetched: @fetched_in(side, key) }
+}
+
+spec fn GridRequest.fetched_in(self, side: Int, key: (Int, Int)) -> Area? {
+  (try @fetched).area_in(side, key)
+}
+
 // Each region is sound, and has a room of its own in the store.
 pub spec fn Grid.is_valid(self) -> Bool { @parts().is_valid() and @store.cell_size == @cell_size }
 
@@ -69,9 +87,9 @@ pub spec fn Grid.cost(self, access: Access, extent: Extent) -> Int {
   @cost_from(access, extent, extent.top, extent.left)
 }
 
-// The reads that a copy's write is spared, if its source is in this grid.
-pub spec fn Grid.spared(self, extent: Extent, source: Extent?) -> Int {
-  @spared_from(extent, source, extent.top, extent.left)
+// The reads that a copy's write is spared, if it has fetched its cells from this grid.
+pub spec fn Grid.spared(self, request: GridRequest) -> Int {
+  @spared_from(request, request.extent.top, request.extent.left)
 }
 
 // Whether the disk has counted the grid's blocks, its reshaping and `cost` other transfers.
@@ -83,16 +101,10 @@ pub spec fn Grid.is_counted(self, disk: Disk, before: Grid, earlier: Disk, cost:
 
 // Whether each region that a request reaches has served its part of it, and the rest are as they
 // were.
-pub spec fn Grid.has_served(
-  self,
-  before: Grid,
-  access: Access,
-  extent: Extent,
-  source: Extent?,
-) -> Bool {
+pub spec fn Grid.has_served(self, before: Grid, request: GridRequest) -> Bool {
   @is_valid() and @has_sizes_of(before) and every key: (Int, Int) {
-    if extent.area_in(@side(), key) is some(area) {
-      @has_served_region(before, access, key, [area], @source_in(source, key))
+    if request.part_in(@side(), key) is some(part) {
+      @has_served_region(before, key, part)
     } else {
       @regions.get(key) == before.regions.get(key)
     }
@@ -108,7 +120,7 @@ pub spec fn Grid.follows_read(
   extent: Extent,
 ) -> Bool {
   @has_cells_of(before)
-    and @has_served(before, :read, extent, none)
+    and @has_served(before, GridRequest { access: :read, extent })
     and @is_counted(disk, before, earlier, before.cost(:read, extent))
 }
 
@@ -225,13 +237,8 @@ spec fn Grid.cost_in(self, access: Access, key: (Int, Int), area: Area) -> Int {
   region.cost(:read, area)
 }
 
-// The part of a copy's source that's in a region.
-spec fn Grid.source_in(self, source: Extent?, key: (Int, Int)) -> Area? {
-  (try source).area_in(@side(), key)
-}
-
-spec fn Grid.spared_in(self, key: (Int, Int), area: Area, source: Area?) -> Int {
-  spared_reads(@standing(key).written, @standing(key).shape, [area], source)
+spec fn Grid.spared_in(self, key: (Int, Int), area: Area, fetched: Area?) -> Int {
+  spared_reads(@standing(key).written, @standing(key).shape, [area], fetched)
 }
 
 // Where the piece that starts at a row or a column ends.
@@ -295,19 +302,20 @@ spec fn Grid.cost_from(self, access: Access, extent: Extent, row: Int, column: I
   own + @cost_from(access, extent, next.0, next.1)
 }
 
-spec fn Grid.spared_from(self, extent: Extent, source: Extent?, row: Int, column: Int) -> Int {
-  decreases (max(extent.bottom - row, 0), max(extent.right - column, 0))
-  claim result >= 0 and (result == 0 or source is not none)
+spec fn Grid.spared_from(self, request: GridRequest, row: Int, column: Int) -> Int {
+  decreases (max(request.extent.bottom - row, 0), max(request.extent.right - column, 0))
+  claim result >= 0 and (result == 0 or request.fetched is not none)
 
+  extent = request.extent
   if not extent.has(row, column) { return 0 }
   (key, next) = (@key_of(row, column), extent.after(@side(), row, column))
   own = if extent.area_in(@side(), key) is some(area) {
-    @spared_in(key, area, @source_in(source, key))
+    @spared_in(key, area, request.fetched_in(@side(), key))
   } else {
     0
   }
 
-  own + @spared_from(extent, source, next.0, next.1)
+  own + @spared_from(request, next.0, next.1)
 }
 
 spec fn Grid.keeps_other_regions(self, before: Grid, key: (Int, Int)) -> Bool {
@@ -347,18 +355,11 @@ spec fn Grid.can_serve(self, piece: Piece, pitch: Pitch) -> Bool {
 }
 
 // A read of a region that was never written leaves no trace.
-spec fn Grid.has_served_region(
-  self,
-  before: Grid,
-  access: Access,
-  key: (Int, Int),
-  areas: [Area],
-  source: Area?,
-) -> Bool {
-  if access is :read and not before.regions.has(key) {
+spec fn Grid.has_served_region(self, before: Grid, key: (Int, Int), request: Request) -> Bool {
+  if request.access is :read and not before.regions.has(key) {
     not @regions.has(key)
   } else {
-    @regions.has(key) and @standing(key).has_served(before.standing(key), access, areas, source)
+    @regions.has(key) and @standing(key).has_served(before.standing(key), request)
   }
 }
 
@@ -368,30 +369,17 @@ spec fn Grid.has_served_areas(
   disk: Disk,
   before: Grid,
   earlier: Disk,
-  access: Access,
   key: (Int, Int),
-  areas: [Area],
+  request: Request,
   cost: Int,
-  source: Area?,
 ) -> Bool {
   @is_valid()
     and @keeps_other_regions(before, key)
-    and @has_served_region(before, access, key, areas, source)
+    and @has_served_region(before, key, request)
     and @is_counted(disk, before, earlier, cost)
 }
 
-spec fn Grid.has_served_piece(
-  self,
-  disk: Disk,
-  before: Grid,
-  earlier: Disk,
-  access: Access,
-  piece: Piece,
-  cost: Int,
-  source: Area?,
-) -> Bool {
-  @has_served_areas(disk, before, earlier, access, piece.key, [piece.area], cost, source)
-}
+spec fn Piece.request(self, access: Access) -> Request { Request { access, areas: [@area] } }
 
 spec fn Grid.has_adapted(self, disk: Disk, taken: Setting, key: (Int, Int)) -> Bool {
   @regions.get(key) is some(region) and Setting { region, disk, store: @store }.has_adapted(taken)

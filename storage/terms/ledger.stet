@@ -1,21 +1,25 @@
 // What the claims about the ledger mean. Nothing here runs.
 part of ledger
 
-// A request for all the cells of some areas, and the areas that had been written when it came. A
-// copy's write also has the part of its source that's in the same region.
+// A request to one region, for all the cells of some areas.
 pub spec data Request {
   access: Access,
   areas: List<Area>,
-  written: List<Area>,
-  source: Area? = none,
+  // For a copy's write, what the same call has just read from this region. Those tiles are still in
+  // memory, even any that the call has since made by reshaping, so they aren't read again.
+  fetched: Area? = none,
 }
 
-pub spec fn Request.cost(self, shape: Shape) -> Int {
-  joint_cost(@written, shape, @access, @areas) - spared_reads(@written, shape, @areas, @source)
+// A request that was recorded, and the areas that had been written when it came.
+pub spec data Entry { request: Request, written: List<Area> }
+
+pub spec fn Entry.cost(self, shape: Shape) -> Int {
+  joint_cost(@written, shape, @request.access, @request.areas)
+    - spared_reads(@written, shape, @request.areas, @request.fetched)
 }
 
 // The transfers that it would have saved in another shape.
-pub spec fn Request.saving(self, current: Shape, other: Shape) -> Int {
+pub spec fn Entry.saving(self, current: Shape, other: Shape) -> Int {
   @cost(current) - @cost(other)
 }
 
@@ -34,15 +38,15 @@ spec fn Ledger.has_savings(self, current: Shape, other: Shape) -> Bool {
     and savings == savings_of(@history[@history.size - savings.size..], current, other)
 }
 
-pub spec fn savings_of(requests: [Request], current: Shape, other: Shape) -> [Int] {
-  requests.map(request => request.saving(current, other))
+pub spec fn savings_of(entries: [Entry], current: Shape, other: Shape) -> [Int] {
+  entries.map(entry => entry.saving(current, other))
 }
 
 // Whether a run of the latest requests would have saved more than a reshape costs, which is a read
 // of each old tile and a write of each new one.
-pub spec fn justify(requests: [Request], written: [Area], current: Shape, target: Shape) -> Bool {
-  any first in 0..=requests.size {
-    savings_of(requests[first..], current, target).sum()
+pub spec fn justify(entries: [Entry], written: [Area], current: Shape, target: Shape) -> Bool {
+  any first in 0..=entries.size {
+    savings_of(entries[first..], current, target).sum()
       > blocks_for(written, current) + blocks_for(written, target)
   }
 }

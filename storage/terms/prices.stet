@@ -74,14 +74,14 @@ pub spec fn joint_cost(written: [Area], shape: Shape, access: Access, areas: [Ar
   joint_reads(written, shape, access, areas) + joint_writes(shape, access, areas)
 }
 
-// A copy within a file has the tiles of its source in memory. These are the ones among them that a
-// write of some areas would otherwise have read.
-pub spec fn spared_reads(written: [Area], shape: Shape, areas: [Area], source: Area?) -> Int {
-  held = source else return 0
+// A copy within a file has the tiles that it has fetched in memory. These are the ones among
+// them that a write of some areas would otherwise have read.
+pub spec fn spared_reads(written: [Area], shape: Shape, areas: [Area], fetched: Area?) -> Int {
+  area = fetched else return 0
   shape.tiles().count(
     tile => is_written(written, shape, tile)
       and is_reached(areas, shape, tile)
       and not is_filled(areas, shape, tile)
-      and shape.reaches(held, tile)
+      and shape.reaches(area, tile)
   )
 }

@@ -3,7 +3,7 @@ part of region
 
 pub spec fn Region.shape(self) -> Shape { @layout.shape }
 pub spec fn Region.home(self) -> Home { @room.home() }
-pub spec fn Region.history(self) -> [Request] { @ledger.history }
+pub spec fn Region.history(self) -> [Entry] { @ledger.history }
 
 pub spec fn Region.tiling(self) -> Tiling {
   Tiling { room: @room, layout: @layout, leaving: @leaving?.layout, written: @footprint.written }
@@ -35,23 +35,17 @@ pub spec fn Region.joint_cost(self, access: Access, areas: [Area]) -> Int {
 }
 
 // The reads that a copy's write is spared.
-pub spec fn Region.spared(self, area: Area, source: Area?) -> Int {
-  spared_reads(@footprint.written, @shape(), [area], source)
+pub spec fn Region.spared(self, area: Area, fetched: Area?) -> Int {
+  spared_reads(@footprint.written, @shape(), [area], fetched)
 }
 
 // Whether the ledger has gained just this request, or none if it came midway through a reshape.
-pub spec fn Region.has_recorded(
-  self,
-  before: Region,
-  access: Access,
-  areas: [Area],
-  source: Area?,
-) -> Bool {
-  request = Request { access, areas, written: before.footprint.written, source }
+pub spec fn Region.has_recorded(self, before: Region, request: Request) -> Bool {
+  entry = Entry { request, written: before.footprint.written }
   if before.is_reshaping() {
     @history() == before.history()
   } else {
-    @history() == before.history() + [request] or @history() == [request]
+    @history() == before.history() + [entry] or @history() == [entry]
   }
 }
 
@@ -113,7 +107,7 @@ pub spec fn Setting.has_adapted(self, before: Setting) -> Bool {
 pub spec data Standing {
   shape: Shape,
   written: List<Area> = [],
-  history: List<Request> = [],
+  history: List<Entry> = [],
   is_reshaping: Bool = false,
   reshapes: Int = 0,
   committed: Int = 0,
@@ -140,43 +134,35 @@ pub spec fn Standing.has_begun(self, before: Standing) -> Bool {
 // What one request may do to a region. It's recorded once, unless it comes midway through a
 // reshape, and earlier requests may expire. Or else it begins a reshape that the recorded requests
 // justify.
-pub spec fn Standing.has_served(
-  self,
-  before: Standing,
-  access: Access,
-  areas: [Area],
-  source: Area?,
-) -> Bool {
+pub spec fn Standing.has_served(self, before: Standing, request: Request) -> Bool {
   opaque
-  request = Request { access, areas, written: before.written, source }
-  requests = if before.is_reshaping { before.history } else { before.history + [request] }
-  @written == (if access is :write { before.written + areas } else { before.written })
+  entry = Entry { request, written: before.written }
+  entries = if before.is_reshaping { before.history } else { before.history + [entry] }
+  @written
+      == (if request.access is :write { before.written + request.areas } else { before.written })
     and if @reshapes == before.reshapes {
       @shape == before.shape
         and @committed == before.committed
-        and (@history == requests or (@history == [request] and not before.is_reshaping))
+        and (@history == entries or (@history == [entry] and not before.is_reshaping))
     } else {
-      @has_begun(before) and justify(requests, @written, before.shape, @shape)
+      @has_begun(before) and justify(entries, @written, before.shape, @shape)
     }
 }
 
 // Whether a request has been recorded and counted, and the region has yet to adapt.
-pub spec fn Setting.has_taken(
-  self,
-  before: Setting,
-  access: Access,
-  areas: [Area],
-  cost: Int,
-  source: Area?,
-) -> Bool {
+pub spec fn Setting.has_taken(self, before: Setting, request: Request, cost: Int) -> Bool {
   (region, was) = (@region, before.region)
   @accounts_for(before, cost)
-    and region.has_recorded(was, access, areas, source)
+    and region.has_recorded(was, request)
     and region.shape() == was.shape()
     and region.reshapes == was.reshapes
     and region.committed() == was.committed()
     and region.tiling().written
-      == if access is :write { was.tiling().written + areas } else { was.tiling().written }
+      == if request.access is :write {
+        was.tiling().written + request.areas
+      } else {
+        was.tiling().written
+      }
 }
 
 // What a byte of a cell holds, or none if the cell was never written.

@@ -77,7 +77,7 @@ spec fn Grid.follows_axes(
     and @is_counted(disk, before, earlier, cost)
     and every key: (Int, Int) {
       if areas_at(rows, columns, key) is some(areas) {
-        @has_served_region(before, access, key, areas, none)
+        @has_served_region(before, key, Request { access, areas })
       } else {
         @regions.get(key) == before.regions.get(key)
       }
@@ -120,11 +120,9 @@ spec fn Grid.has_served_strips(
     disk,
     before,
     earlier,
-    access,
     key,
-    areas,
+    Request { access, areas },
     before.cost_of_strips(access, down, across),
-    none,
   )
 }
 

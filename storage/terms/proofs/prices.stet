@@ -105,30 +105,30 @@ pub proof fn joint_write_skips_filled_tiles(written: [Area], shape: Shape, areas
 }
 
 // A copy's read and write together read each tile that either needs just once, and no other.
-pub proof fn copy_reads_no_tile_twice(written: [Area], shape: Shape, source: Area, area: Area) {
-  claim reads_for(written, shape, :read, source)
+pub proof fn copy_reads_no_tile_twice(written: [Area], shape: Shape, fetched: Area, area: Area) {
+  claim reads_for(written, shape, :read, fetched)
       + reads_for(written, shape, :write, area)
-      - spared_reads(written, shape, [area], source)
+      - spared_reads(written, shape, [area], fetched)
     == shape.tiles().count(
       tile => is_written(written, shape, tile)
-        and (shape.reaches(source, tile)
+        and (shape.reaches(fetched, tile)
           or (shape.reaches(area, tile) and not shape.fills(area, tile)))
     )
 
-  one_area_has_its_spared_reads(written, shape, area, source)
+  one_area_has_its_spared_reads(written, shape, area, fetched)
 }
 
 pub proof fn one_area_has_its_spared_reads(
   written: [Area],
   shape: Shape,
   area: Area,
-  source: Area,
+  fetched: Area,
 ) {
-  claim spared_reads(written, shape, [area], source) == shape.tiles().count(
+  claim spared_reads(written, shape, [area], fetched) == shape.tiles().count(
     tile => is_written(written, shape, tile)
       and shape.reaches(area, tile)
       and not shape.fills(area, tile)
-      and shape.reaches(source, tile)
+      and shape.reaches(fetched, tile)
   )
 
   prove every tile in 0..shape.side() {
