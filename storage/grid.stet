@@ -1,4 +1,7 @@
 // One file: a sparse set of regions. It splits each request among them.
+//
+// A call visits each region that it reaches. The region records its part of the request, the cells
+// are read or written, and the transfers are counted. Then `end_visit` lets the region adapt.
 import parallel
 import ./buffer { Contents, Pitch, clear_cells }
 import ./disk { Block, Disk }
@@ -160,16 +163,10 @@ inline fn Grid.read_piece(
   pitch: Pitch,
   contents: Contents,
 ) {
+  spec visit = (old self).visit_to_read(old disk, piece)
   proved require @can_serve(piece, pitch), contents is :anything or pitch.has_zeros(out, piece.area)
-  claim (old self).has_read_piece(piece, out, old out, pitch) and @has_cells_of(old self)
-  claim @has_served_areas(
-    disk,
-    old self,
-    old disk,
-    piece.key,
-    piece.request(:read),
-    (old self).cost_in(:read, piece.key, piece.area),
-  )
+  claim (old self).has_read_piece(piece, out, old out, pitch)
+  claim visit.is_served(self, disk) and @has_cells_of(old self)
 
   at = @regions.position(piece.key) else {
     if contents is :anything { clear_cells(edit out, pitch, piece.area) }
@@ -177,28 +174,11 @@ inline fn Grid.read_piece(
     return
   }
 
-  proof region_is_sound(self, piece.key)
-  edit region = @regions.value_at(at)
-  spec before = Setting { region, disk, store: @store }
-  region.prepare_read(edit @store, piece.area, pitch)
-  proof kept_tiling_has_same_cells(region.tiling(), @store, before.store)
-  region.record(:read, piece.area)
-  disk.count(region.read(@store, piece.area, edit out, pitch, contents))
-  spec taken = Setting { region, disk, store: @store }
-  proof read_is_taken(taken, before, [piece.area], before.region.cost(:read, piece.area))
-  proof piece_is_read(old self, taken, piece, out, old out, pitch)
-  if region.may_adapt() { @adapt(edit disk, at) }
-  proof areas_are_served(
-    self,
-    disk,
-    old self,
-    old disk,
-    taken,
-    piece.key,
-    piece.request(:read),
-    before.region.cost(:read, piece.area),
-  )
-  proof reading_keeps_cells(self, disk, old self, taken, piece.key)
+  @begin_read(at, piece, pitch)
+  region = @regions.value_at(at)
+  reads = region.read(@store, piece.area, edit out, pitch, contents)
+  proof piece_is_read(old self, region, @store, piece, out, old out, pitch)
+  @end_read(edit disk, at, reads, proof_only(visit))
 }
 
 // The cells are gathered on several cores, which changes nothing in the grid. Regions then record
@@ -238,22 +218,17 @@ simd fn Grid.read_large(
   }
 }
 
+// A large read has already gathered its cells, and counted their blocks.
 inline fn Grid.record_read(edit self, edit disk: Disk, piece: Piece) {
+  spec visit = Visit { ..(old self).visit_to_read(old disk, piece), cost: 0 }
   proved require @is_valid(), @has_piece(piece)
-  claim @has_served_areas(disk, old self, old disk, piece.key, piece.request(:read), 0)
-    and @has_cells_of(old self)
+  claim visit.is_served(self, disk) and @has_cells_of(old self)
 
   at = @regions.position(piece.key) else return
   proof region_is_sound(self, piece.key)
-  edit region = @regions.value_at(at)
-  spec before = Setting { region, disk, store: @store }
-  region.record(:read, piece.area)
-  spec taken = Setting { region, disk, store: @store }
-  proof doing_nothing_keeps_all(before.store)
-  proof read_is_taken(taken, before, [piece.area], 0)
-  if region.may_adapt() { @adapt(edit disk, at) }
-  proof areas_are_served(self, disk, old self, old disk, taken, piece.key, piece.request(:read), 0)
-  proof reading_keeps_cells(self, disk, old self, taken, piece.key)
+  proof doing_nothing_keeps_all(@store)
+  @regions.value_at(at).record(:read, piece.area)
+  @end_read(edit disk, at, 0, proof_only(visit))
 }
 
 fn Grid.starts_in_column_tile(self, extent: Extent) -> Bool {
@@ -293,6 +268,7 @@ simd fn Grid.read_column(edit self, edit disk: Disk, extent: Extent) -> List<u8>
   cells
 }
 
+// Like `read_piece`, but it adds a piece that's one cell wide to the end of a list.
 inline fn Grid.append_piece(
   edit self,
   edit disk: Disk,
@@ -300,19 +276,12 @@ inline fn Grid.append_piece(
   edit cells: List<u8>,
   pitch: Pitch,
 ) {
+  spec visit = (old self).visit_to_read(old disk, piece)
   spec end = old cells.size
   proved require @can_serve(piece, pitch), pitch.row_size == pitch.cell_size
   claim cells.size == end + piece.area.height() * pitch.cell_size and cells[..end] == old cells
   claim (old self).has_read_piece(piece, cells[end..], cells[end..], pitch)
-    and @has_cells_of(old self)
-  claim @has_served_areas(
-    disk,
-    old self,
-    old disk,
-    piece.key,
-    piece.request(:read),
-    (old self).cost_in(:read, piece.key, piece.area),
-  )
+  claim visit.is_served(self, disk) and @has_cells_of(old self)
 
   at = @regions.position(piece.key) else {
     cells.grow_by(piece.area.height() * pitch.cell_size, 0)
@@ -320,28 +289,11 @@ inline fn Grid.append_piece(
     return
   }
 
-  proof region_is_sound(self, piece.key)
-  edit region = @regions.value_at(at)
-  spec before = Setting { region, disk, store: @store }
-  region.prepare_read(edit @store, piece.area, pitch)
-  proof kept_tiling_has_same_cells(region.tiling(), @store, before.store)
-  region.record(:read, piece.area)
-  disk.count(region.append_column(@store, piece.area, edit cells, pitch))
-  spec taken = Setting { region, disk, store: @store }
-  proof read_is_taken(taken, before, [piece.area], before.region.cost(:read, piece.area))
-  proof piece_is_read(old self, taken, piece, cells[end..], cells[end..], pitch)
-  if region.may_adapt() { @adapt(edit disk, at) }
-  proof areas_are_served(
-    self,
-    disk,
-    old self,
-    old disk,
-    taken,
-    piece.key,
-    piece.request(:read),
-    before.region.cost(:read, piece.area),
-  )
-  proof reading_keeps_cells(self, disk, old self, taken, piece.key)
+  @begin_read(at, piece, pitch)
+  region = @regions.value_at(at)
+  reads = region.append_column(@store, piece.area, edit cells, pitch)
+  proof piece_is_read(old self, region, @store, piece, cells[end..], cells[end..], pitch)
+  @end_read(edit disk, at, reads, proof_only(visit))
 }
 
 // Cuts an extent into bands between rows of regions, and returns how many blocks they read in all.
@@ -438,14 +390,7 @@ inline fn Grid.gather_piece(
   proof region_is_ready(self, piece.key, piece.area)
   reads = region.read(@store, piece.area, edit out, pitch, contents)
   proof if is_fit {
-    piece_is_read(
-      self,
-      Setting { region, disk: Disk.new(1), store: @store },
-      piece,
-      out,
-      old out,
-      pitch,
-    )
+    piece_is_read(self, region, @store, piece, out, old out, pitch)
   }
 
   reads
@@ -502,28 +447,61 @@ inline fn Grid.write_piece(
   pitch: Pitch,
   fetched: Area?,
 ) {
-  spec request = Request { access: :write, areas: [piece.area], fetched }
+  spec visit = (old self).visit_to_write(old disk, piece, fetched)
   proved require @can_serve(piece, pitch), @regions.position(piece.key) == at
-  claim @has_written_piece(old self, piece, cells, pitch)
-  claim @has_served_areas(
-    disk,
-    old self,
-    old disk,
-    piece.key,
-    request,
-    (old self).cost_in(:write, piece.key, piece.area)
-      - (old self).spared_in(piece.key, piece.area, fetched),
-  )
+  claim visit.is_served(self, disk) and @has_written_piece(old self, piece, cells, pitch)
+
+  proof region_is_sound(self, piece.key)
+  @regions.value_at(at).write(edit disk, edit @store, piece.area, cells, pitch, fetched)
+  proof visit_keeps_other_cells(visit, self, disk)
+  proof piece_is_written(self, old self, piece, cells, pitch)
+  @end_visit(edit disk, at, proof_only(visit))
+}
+
+// Gets a piece's bytes ready, and has its region record the read while they arrive.
+inline fn Grid.begin_read(edit self, at: Size, piece: Piece, pitch: Pitch) {
+  proved require @can_serve(piece, pitch), @regions.position(piece.key) == at
+  claim @has_recorded(old self, piece.key, Request { access: :read, areas: [piece.area] })
+  claim @regions.position(piece.key) == at
+  claim @regions.get(piece.key) is some(region)
+    and region.can_read(@store, piece.area, pitch)
+    and (old self).is_shown_by(piece.key, region, @store)
 
   proof region_is_sound(self, piece.key)
   edit region = @regions.value_at(at)
-  spec cost = region.cost(:write, piece.area) - region.spared(piece.area, fetched)
-  region.write(edit disk, edit @store, piece.area, cells, pitch, fetched)
-  spec taken = Setting { region, disk, store: @store }
-  proof doing_nothing_follows(taken)
-  if region.may_adapt() { @adapt(edit disk, at) }
-  proof areas_are_served(self, disk, old self, old disk, taken, piece.key, request, cost)
-  proof piece_is_written(self, disk, old self, taken, piece, cells, pitch)
+  region.prepare_read(edit @store, piece.area, pitch)
+  proof kept_tiling_has_same_cells(region.tiling(), @store, old @store)
+  region.record(:read, piece.area)
+}
+
+// Counts the blocks of a read that a region has recorded, and ends the visit.
+inline fn Grid.end_read(
+  edit self,
+  edit disk: Disk,
+  at: Size,
+  reads: Size,
+  _visit: ProofOnly<Visit>,
+) {
+  proved require @has_recorded(_visit.grid, _visit.key, _visit.request),
+    _visit.request.access is :read
+  proved require @regions.position(_visit.key) == at, disk == _visit.disk, reads == _visit.cost
+  claim _visit.is_served(self, disk) and @has_cells_of(_visit.grid)
+
+  disk.count(reads)
+  proof read_is_taken(_visit, self, disk)
+  @end_visit(edit disk, at, proof_only(_visit))
+}
+
+// Every visit to a region ends here, once its request has been recorded and counted.
+inline fn Grid.end_visit(edit self, edit disk: Disk, at: Size, _visit: ProofOnly<Visit>) {
+  proved require _visit.is_taken(self, disk), @regions.position(_visit.key) == at
+  claim _visit.is_served(self, disk) and @has_cells_of(old self)
+
+  proof visit_keeps_other_cells(_visit, self, disk)
+  proof region_is_sound(self, _visit.key)
+  proof doing_nothing_follows(Setting { region: @regions.values()[at], disk, store: @store })
+  if @regions.value_at(at).may_adapt() { @adapt(edit disk, at) }
+  proof visit_ends(_visit, self, disk, old self, old disk)
 }
 
 fn Grid.adapt(edit self, edit disk: Disk, at: Size) {

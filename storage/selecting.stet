@@ -113,14 +113,7 @@ simd fn Grid.gather_strips(
       proof stretches_make_a_piece(self, _listing, rows, columns)
       if found is some(region) {
         _ = region.read(@store, area, edit out[start..], pitch, :anything)
-        proof piece_is_read(
-          self,
-          Setting { region, disk: Disk.new(1), store: @store },
-          piece,
-          out[start..],
-          before[start..],
-          pitch,
-        )
+        proof piece_is_read(self, region, @store, piece, out[start..], before[start..], pitch)
       } else {
         clear_cells(edit out[start..], pitch, area)
         proof missing_piece_is_zeros(self, piece, out[start..], before[start..], pitch)
@@ -131,37 +124,21 @@ simd fn Grid.gather_strips(
   }
 }
 
-// Counts and records a region's part of a read, and lets it adapt.
+// Records and counts a region's part of a read, whose cells have already been gathered.
 fn Grid.record_strips(edit self, edit disk: Disk, down: Strip, across: Strip) {
+  spec visit = (old self).visit_to_strips(old disk, :read, down, across)
   proved require @is_valid(), down.is_valid(@side()), across.is_valid(@side())
-  claim @has_served_strips(disk, old self, old disk, :read, down, across)
-    and @has_cells_of(old self)
+  claim visit.is_served(self, disk) and @has_cells_of(old self)
 
-  key = (down.key, across.key)
-  at = @regions.position(key) else return
-  proof region_is_sound(self, key)
+  at = @regions.position((down.key, across.key)) else return
+  proof region_is_sound(self, visit.key)
   proof strips_make_a_mesh(down, across, @side())
+  proof doing_nothing_keeps_all(@store)
   edit region = @regions.value_at(at)
   mesh = mesh_of(down, across)
-  spec (before, cost) =
-    (Setting { region, disk, store: @store }, region.joint_cost(:read, mesh.areas()))
   region.record_mesh(:read, mesh)
-  disk.count(region.count_blocks(mesh))
-  spec taken = Setting { region, disk, store: @store }
-  proof doing_nothing_keeps_all(before.store)
-  proof read_is_taken(taken, before, mesh.areas(), cost)
-  if region.may_adapt() { @adapt(edit disk, at) }
-  proof areas_are_served(
-    self,
-    disk,
-    old self,
-    old disk,
-    taken,
-    key,
-    Request { access: :read, areas: mesh.areas() },
-    cost,
-  )
-  proof reading_keeps_cells(self, disk, old self, taken, key)
+  reads = region.count_blocks(mesh)
+  @end_read(edit disk, at, reads, proof_only(visit))
 }
 
 pub fn Grid.write_selection(edit self, edit disk: Disk, selection: Selection, cells: [u8]) {
@@ -211,28 +188,15 @@ fn Grid.write_strips(
 ) {
   spec chosen = Crossing { down, across, cells, pitch }
   proved require @is_valid(), chosen.fits(@side(), @cell_size)
-  claim @has_served_strips(disk, old self, old disk, :write, down, across)
+  claim (old self).visit_to_strips(old disk, :write, down, across).is_served(self, disk)
   claim @has_written_strips(old self, chosen)
 
   key = (down.key, across.key)
   at = @regions.position(key) else @add_region(key)
-  spec (added, areas) = (self, chosen.mesh().areas())
+  spec visit = @visit_to_strips(disk, :write, down, across)
   proof region_is_sound(self, key)
-  edit region = @regions.value_at(at)
-  spec cost = region.joint_cost(:write, areas)
-  region.write_strips(edit disk, edit @store, down, across, cells, pitch)
-  spec taken = Setting { region, disk, store: @store }
-  proof doing_nothing_follows(taken)
-  if region.may_adapt() { @adapt(edit disk, at) }
-  proof areas_are_served(
-    self,
-    disk,
-    added,
-    old disk,
-    taken,
-    key,
-    Request { access: :write, areas },
-    cost,
-  )
-  proof strips_are_written(self, disk, added, taken, chosen)
+  @regions.value_at(at).write_strips(edit disk, edit @store, down, across, cells, pitch)
+  proof visit_keeps_other_cells(visit, self, disk)
+  proof strips_are_written(self, visit.grid, chosen)
+  @end_visit(edit disk, at, proof_only(visit))
 }

@@ -219,25 +219,24 @@ proof fn region_is_added(grid: Grid, before: Grid, key: (Size, Size)) {
   }
 }
 
-// Whether a region has the same cells in a setting as it had in a grid.
-spec fn Grid.is_shown_by(self, key: (Int, Int), setting: Setting) -> Bool {
-  now = setting.region.tiling()
+// Whether a region has the same cells in a store as it had in a grid.
+spec fn Grid.is_shown_by(self, key: (Int, Int), region: Region, kept_in: Store) -> Bool {
+  now = region.tiling()
   @regions.get(key) is some(was)
     and now.written == was.tiling().written
     and now.side() == @side()
-    and setting.store.cell_size == @cell_size
+    and kept_in.cell_size == @cell_size
     and now.has_cells_of(
-      setting.store.view(setting.region.home()),
+      kept_in.view(region.home()),
       was.tiling(),
       @store.view(was.home()),
       @cell_size,
     )
 }
 
-proof fn shown_region_keeps_cells(grid: Grid, disk: Disk, before: Grid, key: (Int, Int)) {
+proof fn shown_region_keeps_cells(grid: Grid, before: Grid, key: (Int, Int)) {
   require before.is_valid(), grid.has_sizes_of(before), grid.has_other_cells_of(before, key)
-  require grid.regions.get(key) is some(region)
-    and before.is_shown_by(key, Setting { region, disk, store: grid.store })
+  require grid.regions.get(key) is some(region) and before.is_shown_by(key, region, grid.store)
   claim grid.has_cells_of(before)
 
   prove every row: Size {
@@ -271,77 +270,54 @@ proof fn reshaping_keeps_cells(
   region_is_sound(before, key)
   if grid.regions.get(key) is some(region) and before.regions.get(key) is some(was) {
     region_is_replaced(grid, before, key, region, was)
-    shown_region_keeps_cells(grid, disk, before, key)
+    shown_region_keeps_cells(grid, before, key)
   }
 }
 
-proof fn read_is_taken(taken: Setting, before: Setting, areas: [Area], cost: Int) {
-  spec (region, was) = (taken.region, before.region)
+proof fn read_is_taken(visit: Visit, grid: Grid, disk: Disk) {
+  spec (before, key) = (visit.grid, visit.key)
 
-  require was.is_in(before.store),
-    taken.store.keeps_all(before.store),
-    region.is_recording_of(was),
-    region.has_recorded(was, Request { access: :read, areas })
-  require taken.disk.transfers_made() == before.disk.transfers_made() + cost,
-    taken.disk.blocks_in_use() == before.disk.blocks_in_use()
+  require grid.has_recorded(before, key, visit.request), visit.request.access is :read
+  require disk.transfers_made() == visit.disk.transfers_made() + visit.cost,
+    disk.blocks_in_use() == visit.disk.blocks_in_use()
 
-  claim taken.has_taken(before, Request { access: :read, areas }, cost) and taken.follows(taken)
-  claim region.tiling().has_cells_of(
-    taken.store.view(region.home()),
-    was.tiling(),
-    before.store.view(was.home()),
-    taken.store.cell_size,
-  )
+  claim visit.is_taken(grid, disk) and grid.has_cells_of(before)
 
-  kept_tiling_has_same_cells(was.tiling(), taken.store, before.store)
+  region_is_sound(before, key)
+  if before.regions.get(key) is some(was) {
+    kept_tiling_has_same_cells(was.tiling(), grid.store, before.store)
+  }
+
+  visit_keeps_other_cells(visit, grid, disk)
+  shown_region_keeps_cells(grid, before, key)
 }
 
-proof fn areas_are_served(
-  grid: Grid,
-  disk: Disk,
-  before: Grid,
-  earlier: Disk,
-  taken: Setting,
-  key: (Int, Int),
-  request: Request,
-  cost: Int,
-) {
-  require before.is_valid(), grid.has_replaced(before, key), grid.has_adapted(disk, taken, key)
-  require before.regions.get(key) is some(was)
-    and taken.has_taken(Setting { region: was, disk: earlier, store: before.store }, request, cost)
+proof fn visit_keeps_other_cells(visit: Visit, grid: Grid, disk: Disk) {
+  require visit.is_taken(grid, disk)
+  claim grid.is_valid() and grid.has_other_cells_of(visit.grid, visit.key)
 
-  claim grid.has_served_areas(disk, before, earlier, key, request, cost)
-    and grid.has_other_cells_of(before, key)
-
-  if grid.regions.get(key) is some(region) and before.regions.get(key) is some(was) {
-    request_is_served(
-      Setting { region, disk, store: grid.store },
-      taken,
-      Setting { region: was, disk: earlier, store: before.store },
-      request,
-      cost,
-    )
-    region_is_replaced(grid, before, key, region, was)
+  if grid.regions.get(visit.key) is some(region)
+      and visit.grid.regions.get(visit.key) is some(was) {
+    region_is_replaced(grid, visit.grid, visit.key, region, was)
   }
 }
 
-proof fn reading_keeps_cells(
-  grid: Grid,
-  disk: Disk,
-  before: Grid,
-  taken: Setting,
-  key: (Int, Int),
-) {
-  require before.is_valid(),
-    grid.has_sizes_of(before),
-    grid.has_other_cells_of(before, key),
-    grid.has_adapted(disk, taken, key),
-    before.is_shown_by(key, taken)
-  claim grid.has_cells_of(before)
+// `midway` and `counted` are the grid and the disk just before the region adapted.
+proof fn visit_ends(visit: Visit, grid: Grid, disk: Disk, midway: Grid, counted: Disk) {
+  spec key = visit.key
 
-  if grid.regions.get(key) is some(region) {
-    prove region.tiling().side() == taken.region.tiling().side()
-    shown_region_keeps_cells(grid, disk, before, key)
+  require visit.is_taken(midway, counted), midway.is_valid(), grid.has_replaced(midway, key)
+  require grid.setting(disk, key) is some(now)
+    and midway.setting(counted, key) is some(taken)
+    and now.has_adapted(taken)
+
+  claim visit.is_served(grid, disk) and grid.has_cells_of(midway)
+
+  reshaping_keeps_cells(grid, disk, midway, counted, key)
+  if grid.setting(disk, key) is some(now)
+      and midway.setting(counted, key) is some(taken)
+      and visit.grid.setting(visit.disk, key) is some(before) {
+    request_is_served(now, taken, before, visit.request, visit.cost)
   }
 }
 
@@ -411,16 +387,16 @@ proof fn walk_steps(
   spec (next, fetched) = (extent.after(side, row, column), walk.request.fetched_in(side, piece.key))
   spec cost =
     before.cost_in(access, piece.key, piece.area) - before.spared_in(piece.key, piece.area, fetched)
+  spec visit = Visit {
+    grid: before,
+    disk: earlier,
+    key: piece.key,
+    request: Request { access, areas: [piece.area], fetched },
+    cost: if walk.is_paid { 0 } else { cost },
+  }
 
   require first.is_at(piece, extent, row, column), walk.has_reached(before, earlier, (row, column))
-  require grid.has_served_areas(
-    disk,
-    before,
-    earlier,
-    piece.key,
-    Request { access, areas: [piece.area], fetched },
-    if walk.is_paid { 0 } else { cost },
-  )
+  require visit.is_served(grid, disk)
 
   claim walk.has_reached(grid, disk, next)
 
@@ -485,18 +461,19 @@ proof fn missing_piece_is_zeros(grid: Grid, piece: Piece, out: [u8], before: [u8
 
 proof fn piece_is_read(
   grid: Grid,
-  taken: Setting,
+  region: Region,
+  kept_in: Store,
   piece: Piece,
   out: [u8],
   before: [u8],
   pitch: Pitch,
 ) {
   spec (area, side, tiling, view) =
-    (piece.area, grid.side(), taken.region.tiling(), taken.store.view(taken.region.home()))
+    (piece.area, grid.side(), region.tiling(), kept_in.view(region.home()))
 
   require grid.can_serve(piece, pitch),
-    grid.is_shown_by(piece.key, taken),
-    taken.region.is_in(taken.store),
+    grid.is_shown_by(piece.key, region, kept_in),
+    region.is_in(kept_in),
     tiling.is_read(view, area, out, before, pitch)
 
   claim grid.has_read_piece(piece, out, before, pitch)
@@ -757,26 +734,18 @@ proof fn bands_add_up(grid: Grid, extent: Extent, tops: [Size], counts: [Size]) 
   }
 }
 
-proof fn piece_is_written(
-  grid: Grid,
-  disk: Disk,
-  before: Grid,
-  taken: Setting,
-  piece: Piece,
-  cells: [u8],
-  pitch: Pitch,
-) {
-  spec (key, tiling, side) = (piece.key, taken.region.tiling(), before.side())
+proof fn piece_is_written(grid: Grid, before: Grid, piece: Piece, cells: [u8], pitch: Pitch) {
+  spec key = piece.key
 
   require before.can_serve(piece, pitch),
     grid.is_valid(),
     grid.has_sizes_of(before),
-    grid.has_other_cells_of(before, key),
-    grid.has_adapted(disk, taken, key)
-  require before.regions.get(key) is some(was)
-    and tiling.written == was.tiling().written + [piece.area]
-    and tiling.has_written(
-      taken.store.view(taken.region.home()),
+    grid.has_other_cells_of(before, key)
+  require grid.regions.get(key) is some(region)
+    and before.regions.get(key) is some(was)
+    and region.tiling().written == was.tiling().written + [piece.area]
+    and region.tiling().has_written(
+      grid.store.view(region.home()),
       was.tiling(),
       before.store.view(was.home()),
       piece.area,
@@ -787,14 +756,10 @@ proof fn piece_is_written(
   claim grid.has_written_piece(before, piece, cells, pitch)
 
   region_is_sound(grid, key)
-  if grid.regions.get(key) is some(region) and before.regions.get(key) is some(was) {
-    unfold Setting { region, disk, store: grid.store }.follows(taken)
-    prove tiling.side() == side
-    prove every row: Size {
-      every column: Size {
-        every byte in 0..grid.cell_size {
-          grid.has_written_byte(before, piece, cells, pitch, row, column, byte)
-        }
+  prove every row: Size {
+    every column: Size {
+      every byte in 0..grid.cell_size {
+        grid.has_written_byte(before, piece, cells, pitch, row, column, byte)
       }
     }
   }

@@ -224,7 +224,7 @@ proof fn tour_steps(
     (tour.grid, tour.access, tour.rows.strips[i], tour.columns.strips[j])
 
   require tour.is_at(listing, i, j), tour.has_reached(before, earlier, i, j)
-  require grid.has_served_strips(disk, before, earlier, access, down, across)
+  require before.visit_to_strips(earlier, access, down, across).is_served(grid, disk)
 
   claim tour.has_reached(grid, disk, i, j + 1) and grid.has_sizes_of(first)
 
@@ -252,27 +252,20 @@ proof fn tour_ends(tour: Tour, grid: Grid, disk: Disk) {
   claim grid.follows_axes(disk, tour.grid, tour.disk, tour.access, tour.rows, tour.columns)
 }
 
-proof fn strips_are_written(
-  grid: Grid,
-  disk: Disk,
-  before: Grid,
-  taken: Setting,
-  chosen: Crossing,
-) {
-  spec (key, tiling, side) =
-    ((chosen.down.key, chosen.across.key), taken.region.tiling(), before.side())
+proof fn strips_are_written(grid: Grid, before: Grid, chosen: Crossing) {
+  spec (key, side) = ((chosen.down.key, chosen.across.key), before.side())
 
   require before.is_valid(),
     chosen.fits(side, before.cell_size),
     grid.is_valid(),
     grid.has_sizes_of(before),
-    grid.has_other_cells_of(before, key),
-    grid.has_adapted(disk, taken, key)
-  require before.regions.get(key) is some(was)
-    and tiling.written == was.tiling().written + chosen.mesh().areas()
+    grid.has_other_cells_of(before, key)
+  require grid.regions.get(key) is some(region)
+    and before.regions.get(key) is some(was)
+    and region.tiling().written == was.tiling().written + chosen.mesh().areas()
     and chosen.is_written(
-      tiling,
-      taken.store.view(taken.region.home()),
+      region.tiling(),
+      grid.store.view(region.home()),
       was.tiling(),
       before.store.view(was.home()),
     )
@@ -281,8 +274,6 @@ proof fn strips_are_written(
 
   region_is_sound(grid, key)
   if grid.regions.get(key) is some(region) and before.regions.get(key) is some(was) {
-    unfold Setting { region, disk, store: grid.store }.follows(taken)
-    prove tiling.side() == side
     prove every row: Size {
       every column: Size {
         every byte in 0..grid.cell_size {

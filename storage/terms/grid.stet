@@ -363,26 +363,51 @@ spec fn Grid.has_served_region(self, before: Grid, key: (Int, Int), request: Req
   }
 }
 
-// Whether one region has served a request for some of its areas, and the others are as they were.
-spec fn Grid.has_served_areas(
-  self,
-  disk: Disk,
-  before: Grid,
-  earlier: Disk,
-  key: (Int, Int),
-  request: Request,
-  cost: Int,
-) -> Bool {
-  @is_valid()
-    and @keeps_other_regions(before, key)
-    and @has_served_region(before, key, request)
-    and @is_counted(disk, before, earlier, cost)
+// One region's part of a call, and the grid and the disk as it found them. `cost` is the transfers
+// that it has to count, apart from reshaping.
+spec data Visit { grid: Grid, disk: Disk, key: (Int, Int), request: Request, cost: Int }
+
+spec fn Grid.visit_to_read(self, disk: Disk, piece: Piece) -> Visit {
+  request = Request { access: :read, areas: [piece.area] }
+  Visit { grid: self, disk, key: piece.key, request, cost: @cost_in(:read, piece.key, piece.area) }
 }
 
-spec fn Piece.request(self, access: Access) -> Request { Request { access, areas: [@area] } }
+spec fn Grid.visit_to_write(self, disk: Disk, piece: Piece, fetched: Area?) -> Visit {
+  request = Request { access: :write, areas: [piece.area], fetched }
+  cost = @cost_in(:write, piece.key, piece.area) - @spared_in(piece.key, piece.area, fetched)
+  Visit { grid: self, disk, key: piece.key, request, cost }
+}
 
-spec fn Grid.has_adapted(self, disk: Disk, taken: Setting, key: (Int, Int)) -> Bool {
-  @regions.get(key) is some(region) and Setting { region, disk, store: @store }.has_adapted(taken)
+// Whether one region has recorded a request, and nothing else has changed but where bytes are kept.
+spec fn Grid.has_recorded(self, before: Grid, key: (Int, Int), request: Request) -> Bool {
+  before.is_valid()
+    and @has_replaced(before, key)
+    and @store.keeps_all(before.store)
+    and @regions.get(key) is some(region)
+    and before.regions.get(key) is some(was)
+    and region.is_recording_of(was)
+    and region.has_recorded(was, request)
+}
+
+// Whether the region has recorded and counted its request, and has yet to adapt.
+spec fn Visit.is_taken(self, grid: Grid, disk: Disk) -> Bool {
+  @grid.is_valid()
+    and grid.has_replaced(@grid, @key)
+    and grid.setting(disk, @key) is some(now)
+    and @grid.setting(@disk, @key) is some(before)
+    and now.has_taken(before, @request, @cost)
+}
+
+// Whether the region has served its request, and the others are as they were.
+spec fn Visit.is_served(self, grid: Grid, disk: Disk) -> Bool {
+  grid.is_valid()
+    and grid.keeps_other_regions(@grid, @key)
+    and grid.has_served_region(@grid, @key, @request)
+    and grid.is_counted(disk, @grid, @disk, @cost)
+}
+
+spec fn Grid.setting(self, disk: Disk, key: (Int, Int)) -> Setting? {
+  Setting { region: try @regions.get(key), disk, store: @store }
 }
 
 // Whether a buffer that starts at a piece has that piece's cells, and is otherwise as it was.

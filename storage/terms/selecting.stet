@@ -106,24 +106,20 @@ spec fn Grid.cost_across(self, access: Access, down: Strip, columns: [Strip]) ->
   columns.sum(across => @cost_of_strips(access, down, across))
 }
 
-spec fn Grid.has_served_strips(
+spec fn Grid.visit_to_strips(
   self,
   disk: Disk,
-  before: Grid,
-  earlier: Disk,
   access: Access,
   down: Strip,
   across: Strip,
-) -> Bool {
-  (key, areas) = ((down.key, across.key), mesh_of(down, across).areas())
-  @has_served_areas(
+) -> Visit {
+  Visit {
+    grid: self,
     disk,
-    before,
-    earlier,
-    key,
-    Request { access, areas },
-    before.cost_of_strips(access, down, across),
-  )
+    key: (down.key, across.key),
+    request: Request { access, areas: mesh_of(down, across).areas() },
+    cost: @cost_of_strips(access, down, across),
+  }
 }
 
 // Whether the cells where two strips cross have their latest values, and all others are as they
