@@ -124,6 +124,28 @@ pub fn Footprint.written_tiles(self, shape: Shape) -> List<Size> {
   tiles
 }
 
+// A tile of the flattest shape is a row of the region, and one of the tallest is a column.
+inline fn Footprint.row_shape(self) -> Shape { tile_shape(@side_bits, 0) }
+inline fn Footprint.column_shape(self) -> Shape { tile_shape(@side_bits, @side_bits) }
+
+// Every written cell is where one of these rows crosses one of these columns.
+pub inline fn Footprint.written_rows(self) -> List<Size> {
+  proved require @is_valid()
+
+  @written_tiles(@row_shape())
+}
+
+pub inline fn Footprint.written_columns(self) -> List<Size> {
+  proved require @is_valid()
+
+  @written_tiles(@column_shape())
+}
+
+// How many such crossings there are.
+pub inline fn Footprint.most_written_cells(self) -> Size {
+  @blocks(@row_shape()) * @blocks(@column_shape())
+}
+
 // The transfers that a request would make in each shape. A read takes one for each tile that has a
 // block. A write takes one for each tile, and reads those with blocks that it doesn't replace.
 pub inline fn Footprint.costs(self, access: Access, area: Area) -> PerShape {

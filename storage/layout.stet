@@ -53,6 +53,8 @@ pub fn Layout.has_tiles_in(self, area: Area) -> Bool {
   proved require @shape.has_area(area)
   claim result == any tile in 0..@shape.side() { @has(tile) and @shape.reaches(area, tile) }
 
+  // A patch can have a million tiles, and a sparse region's index only keeps the few pages that it
+  // uses. So this searches whichever is smaller, the index or the area.
   tiles = @shape.touching(area)
   if @slots.stored_size() < tiles.height() * tiles.width() {
     return @tiles().any(
@@ -386,12 +388,9 @@ inline fn Layout.add_new_tile(
   tile: Size,
 ) -> Slot {
   proved require store.has(room.home()), room.is_valid(), @is_in(room), not @has(tile)
-  claim store.keeps_others(old store, (old room).home(), room.home())
-  claim store.view(room.home()).is_like((old store).view((old room).home()))
+  claim has_kept_bytes(store, room, old store, old room)
   claim @has_one_more(old self, room, old room, tile, result) and @is_in(room) and room.is_valid()
-  claim disk.reads == old disk.reads and disk.writes == old disk.writes
-  claim disk.blocks_in_use() == (old disk).blocks_in_use() + 1
-    and @tile_count == old @tile_count + 1
+  claim has_allocated(disk, old disk, 1) and @tile_count == old @tile_count + 1
 
   slot = store.take_slot(edit room)
   @add_tile(edit disk, edit room, tile, slot)
@@ -403,10 +402,10 @@ inline fn Layout.likely_slot_below(self, tile: Size, slot: Slot) -> Size {
   if @find(tile + @shape.height()) is some(below) { below } else { Int(slot) + 1 }
 }
 
-// Moves a patch's tiles to another layout, and returns the slots whose bytes have to be exchanged.
+// Moves a patch's tiles to another layout, and returns the slots whose cells have yet to be moved.
 // That reads each old tile once, and writes once each new tile that the footprint has. The old
 // blocks are freed first, so that the new tiles can use them.
-pub fn Layout.move_patch(
+pub fn Layout.move_tiles(
   edit self,
   edit target: Layout,
   edit disk: Disk,
@@ -424,8 +423,7 @@ pub fn Layout.move_patch(
   }
 
   proved require store.has(room.home()), footprint.is_valid_for(target.shape), moving.can_start()
-  claim store.keeps_others(old store, (old room).home(), room.home())
-  claim store.view(room.home()).is_like((old store).view((old room).home()))
+  claim has_kept_bytes(store, room, old store, old room)
   claim moving.has_moved(self, target, result, moving.patch().count())
     and moving.has_slots(room, result)
   claim @tile_count == @count_tiles() and target.tile_count == target.count_tiles()
@@ -434,96 +432,132 @@ pub fn Layout.move_patch(
   claim disk.blocks_in_use() - (old disk).blocks_in_use()
     == @tile_count + target.tile_count - old @tile_count - old target.tile_count
 
-  proof patch_is_numbered(moving.patch(), @shape)
-  proof patch_is_numbered(moving.patch(), target.shape)
-  (old_tiles, new_tiles) = (@shape.touching(patch), target.shape.touching(patch))
-  (old_first, old_step) = numbering(@shape, old_tiles)
-  (new_first, new_step) = numbering(target.shape, new_tiles)
   numbers = @numbers_to_move(target.shape, patch, footprint)
-  var reads = 0, writes = 0
-  for _n, number in numbers {
-    invariant reads == moving.count_old(passed(numbers, _n))
-      and disk.blocks_in_use() == (old disk).blocks_in_use() - reads
-    invariant disk.reads == old disk.reads and disk.writes == old disk.writes
+  reads = @free_blocks(edit disk, room, patch, numbers, proof_only(moving))
+  var handover = Handover {}
+  handover.pairs.reserve(reads)
+  writes = @hand_over_slots(
+    edit target,
+    edit disk,
+    edit store,
+    edit room,
+    edit handover,
+    patch,
+    footprint,
+    numbers,
+    proof_only(moving),
+  )
 
-    proof unlisted_tiles_dont_count(moving, numbers, _n)
-    proof tile_is_numbered(moving.patch(), @shape, number)
-    slot = @find(old_first + number * old_step) else continue
+  spec (full, moved) = (room, self)
+  proof emptied_slots_are_held(moving, room, handover.pairs, handover.emptied)
+  room.give_back_all(handover.emptied)
+  proof moving_ends(moving, room, full, handover.pairs, handover.emptied)
+  @tile_count -= reads
+  proof counter_doesnt_matter(moving, self, moved, target, handover.pairs, moving.patch().count())
+  disk.count(reads, writes)
+  handover.pairs
+}
+
+// Frees the blocks of a patch's tiles with these numbers, and returns how many there were.
+inline fn Layout.free_blocks(
+  self,
+  edit disk: Disk,
+  room: Room,
+  patch: Area,
+  numbers: [Size],
+  _moving: ProofOnly<Moving>,
+) -> Size {
+  proved require _moving.is_listed(numbers), _moving.area == patch, _moving.source == self
+  claim result == _moving.count_old(_moving.patch().count())
+  claim has_allocated(disk, old disk, -result)
+
+  proof patch_is_numbered(_moving.patch(), @shape)
+  (first, step) = numbering(@shape, @shape.touching(patch))
+  var freed = 0
+  for _n, number in numbers {
+    invariant freed == _moving.count_old(passed(numbers, _n))
+    invariant has_allocated(disk, old disk, -freed)
+
+    proof unlisted_tiles_dont_count(_moving, numbers, _n)
+    proof tile_is_numbered(_moving.patch(), @shape, number)
+    slot = @find(first + number * step) else continue
     disk.release(room.block(slot))
-    reads += 1
+    freed += 1
   }
 
-  proof unlisted_tiles_dont_count(moving, numbers, numbers.size)
-  var pairs = List<Pair>(), emptied = List<Slot>()
-  pairs.reserve(reads)
+  proof unlisted_tiles_dont_count(_moving, numbers, numbers.size)
+  freed
+}
+
+// The slots of a patch's old tiles and its new ones, and those among them that have no new tile.
+// Those still have cells, so they're only given back at the end, or one could be taken for zeros.
+data Handover { pairs: List<Pair> = [], emptied: List<Slot> = [] }
+
+// Takes a patch's tiles with these numbers out of this layout. Each new tile that has a written
+// cell gets a block, and the slot of the old tile with its number, or else a fresh one. Returns how
+// many new tiles there are.
+inline fn Layout.hand_over_slots(
+  edit self,
+  edit target: Layout,
+  edit disk: Disk,
+  edit store: Store,
+  edit room: Room,
+  edit handover: Handover,
+  patch: Area,
+  footprint: Footprint,
+  numbers: [Size],
+  _moving: ProofOnly<Moving>,
+) -> Size {
+  proved require _moving
+    == Moving { area: patch, written: footprint.written, source: self, target, room }
+  proved require _moving.is_listed(numbers), handover == Handover {}
+  proved require store.has(room.home()), footprint.is_valid_for(target.shape)
+  claim has_kept_bytes(store, room, old store, old room)
+  claim _moving.has_handed_over(self, target, room, handover, _moving.patch().count())
+  claim target.tile_count == old target.tile_count + result
+    and has_allocated(disk, old disk, result)
+
+  proof patch_is_numbered(_moving.patch(), @shape)
+  proof patch_is_numbered(_moving.patch(), target.shape)
+  new_tiles = target.shape.touching(patch)
+  (old_first, old_step) = numbering(@shape, @shape.touching(patch))
+  (new_first, new_step) = numbering(target.shape, new_tiles)
   (down, across) = (Int(new_tiles.width() == 1), Int(new_tiles.width() > 1))
   proof doing_nothing_keeps_others(store, room.home())
-  proof moving_starts(moving)
+  proof moving_starts(_moving)
+  var added = 0
   for _n, number in numbers {
-    invariant store.keeps_others(old store, (old room).home(), room.home())
-    invariant store.view(room.home()).is_like((old store).view((old room).home()))
-    invariant moving.has_moved(self, target, pairs, passed(numbers, _n))
-      and moving.has_taken(room, pairs, emptied)
-    invariant @shape == old @shape
-      and target.shape == old target.shape
-      and @tile_count == old @tile_count
-    invariant @count_tiles() == @tile_count - moving.count_old(passed(numbers, _n))
-    invariant target.tile_count == target.count_tiles() == old target.tile_count + writes
-    invariant disk.blocks_in_use() == (old disk).blocks_in_use() - reads + writes
-    invariant disk.reads == old disk.reads and disk.writes == old disk.writes
+    invariant has_kept_bytes(store, room, old store, old room)
+    invariant _moving.has_handed_over(self, target, room, handover, passed(numbers, _n))
+    invariant target.tile_count == old target.tile_count + added
+      and has_allocated(disk, old disk, added)
 
-    spec (was, earlier_store) = (Midway { source: self, target, room, pairs, emptied }, store)
-    proof unlisted_tiles_dont_count(moving, numbers, _n)
-    proof unlisted_tiles_dont_move(moving, self, target, pairs, numbers, _n)
-    proof tile_is_numbered(moving.patch(), @shape, number)
-    proof tile_is_numbered(moving.patch(), target.shape, number)
-    proof tiles_are_as_they_were(moving, self, target, pairs, number)
+    spec (was, earlier) = (Midway { source: self, target, room, handover }, store)
+    proof unlisted_tiles_dont_count(_moving, numbers, _n)
+    proof unlisted_tiles_dont_move(_moving, self, target, handover.pairs, numbers, _n)
+    proof tile_is_numbered(_moving.patch(), @shape, number)
+    proof tile_is_numbered(_moving.patch(), target.shape, number)
+    proof tiles_are_as_they_were(_moving, self, target, handover.pairs, number)
     proof doing_nothing_keeps_others(store, room.home())
     held = slot_in(@slots.replace(old_first + number * old_step, 0))
-    if footprint.has(
-      target.shape,
-      new_tiles.top + number * down,
-      new_tiles.left + number * across,
-    ) {
+    (row, column) = (new_tiles.top + number * down, new_tiles.left + number * across)
+    if footprint.has(target.shape, row, column) {
       slot = held else store.take_slot(edit room)
       target.add_tile(edit disk, edit room, new_first + number * new_step, slot)
-      pairs.push(Pair { number: u32(number), slot })
-      writes += 1
+      handover.pairs.push(Pair { number: u32(number), slot })
+      added += 1
     } else if held is some(slot) {
-      emptied.push(slot)
-      pairs.push(Pair { number: u32(number), slot })
+      handover.emptied.push(slot)
+      handover.pairs.push(Pair { number: u32(number), slot })
     }
 
-    proof changes_add_up(
-      store,
-      earlier_store,
-      old store,
-      room.home(),
-      was.room.home(),
-      (old room).home(),
-    )
-    proof moving_steps(moving, Midway { source: self, target, room, pairs, emptied }, was, number)
+    proof changes_add_up(store, earlier, old store, room.home(), was.room.home(), (old room).home())
+    proof moving_steps(_moving, Midway { source: self, target, room, handover }, was, number)
   }
 
-  proof unlisted_tiles_dont_move(moving, self, target, pairs, numbers, numbers.size)
-
-  // These still have cells until the exchange, so this patch mustn't take them for zeros.
-  spec (full, moved) = (room, self)
-  proof emptied_slots_are_held(moving, room, pairs, emptied)
-  for _n, slot in emptied {
-    invariant room.home() == full.home() and room.is_valid()
-    invariant every other: Int {
-      room.holds(other) == (full.holds(other) and not emptied[.._n].any(given => given == other))
-    }
-
-    room.give_back(slot)
-  }
-
-  proof moving_ends(moving, room, full, pairs, emptied)
-  @tile_count -= reads
-  proof counter_doesnt_matter(moving, self, moved, target, pairs, moving.patch().count())
-  disk.count(reads, writes)
-  pairs
+  proof unlisted_tiles_dont_count(_moving, numbers, numbers.size)
+  proof unlisted_tiles_dont_move(_moving, self, target, handover.pairs, numbers, numbers.size)
+  added
 }
 
 // The numbers in a patch that may have an old tile or a new one, in order. A patch can have a

@@ -6,8 +6,9 @@
 // for it.
 import ./buffer { Contents, Pitch, clear_cells }
 import ./disk { Block, Disk }
+import ./exchange { Pair }
 import ./footprint { Access, Footprint }
-import ./geometry { Area, Line, Shape, ShapeRange, patch_shape, tile_shape }
+import ./geometry { Area, Line, Shape, ShapeRange, patch_shape }
 import ./hops { hops_for, is_quicker_to_hop }
 import ./layout { Layout, sorted_without_repeats }
 import ./ledger { Entry, Ledger, Request, earlier_requests_dont_matter, justify }
@@ -517,11 +518,17 @@ fn Region.begin_reshape(edit self, shape: Shape) {
   @reshapes += 1
 }
 
-// The numbers of the patches that may hold a layout's tiles, in order.
+// A region with at most this many patches for each tile counts as dense. It only affects speed.
+const patches_per_tile = 4
+
+// The numbers of the patches that may hold a layout's tiles, in order. `advance` skips the empty
+// ones, so a dense region just lists them all. But a sparse one may have few tiles among a million
+// patches, and lists only those of its tiles.
 fn patches_of(layout: Layout, patch: Shape) -> List<Size> {
   side = 1 << layout.shape.side_bits()
   (down, across) = (side / patch.height(), side / patch.width())
-  if down * across <= 4 * layout.tile_count { return List.filled_by(down * across, n => n) }
+  is_dense = down * across <= patches_per_tile * layout.tile_count
+  if is_dense { return List.filled_by(down * across, n => n) }
   sorted_without_repeats(layout.tiles().map(tile => {
     cells = layout.shape.cells_of(tile)
     (cells.top >> patch.row_bits) * across + (cells.left >> patch.column_bits)
@@ -582,54 +589,74 @@ fn Region.move_patch(edit self, edit disk: Disk, edit store: Store, patch: Area)
   if not leaving.layout.has_tiles_in(patch) { return }
 
   proof patch_can_move(tiling, source, patch)
-  (shape, before) = (@layout.shape, disk.transfers())
+  before = disk.transfers()
   pairs =
-    leaving.layout.move_patch(edit @layout, edit disk, edit store, edit @room, patch, @footprint)
-  spec (taken, moved) = (
-    store,
-    Tiling { room: @room, layout: @layout, leaving: leaving.layout, written: tiling.written },
-  )
+    leaving.layout.move_tiles(edit @layout, edit disk, edit store, edit @room, patch, @footprint)
+  @reshape_transfers += disk.transfers() - before
+
+  spec taken = store
   spec step = PatchMove {
     before: tiling,
     leaving: source,
-    after: moved,
+    after: Tiling { ..tiling, room: @room, layout: @layout, leaving: leaving.layout },
     left: leaving.layout,
     area: patch,
     pairs,
   }
 
   proof step_has_its_pairs(step)
-  (current, side_bits) = (leaving.layout.shape, shape.side_bits())
+  proof like_view_has_same_cells(
+    tiling,
+    store.view(@home()),
+    was.store.view(was.region.home()),
+    store.cell_size,
+  )
+  (current, target) = (leaving.layout.shape, @layout.shape)
+  move_cells(edit store, edit @room, @footprint, patch, pairs, current, target, proof_only(step))
+  spec done = PatchMove { ..step, after: Tiling { ..step.after, room: @room } }
+  proof patch_is_moved(done, store, taken, old store, step.after.room.home())
 
-  // A tile of the flattest shape is a row, and one of the tallest is a column.
-  (row, column) = (tile_shape(side_bits, 0), tile_shape(side_bits, side_bits))
-  if is_quicker_to_hop(@footprint.blocks(row) * @footprint.blocks(column), pairs, current, shape) {
-    (rows, columns) = (@footprint.written_tiles(row), @footprint.written_tiles(column))
-    hops = hops_for(patch, pairs, current, shape, store.cell_size, rows, columns)
-    store.move_bytes(@room, hops)
-    proof like_view_has_same_cells(
-      tiling,
-      taken.view(@home()),
-      (old store).view(was.region.home()),
-      store.cell_size,
-    )
-    proof written_cells_are_listed(tiling, rows, columns)
+  if leaving.layout.is_empty() {
+    @leaving = none
+    proof reshape_ends(@tiling(), done.after, store.view(@home()), store.cell_size)
+  }
+}
+
+// A patch's new tiles have been given slots, but its cells are still laid out in the old shape.
+// This rearranges them, by hops or by an exchange of whole tiles. Both leave the same bytes.
+inline fn move_cells(
+  edit store: Store,
+  edit room: Room,
+  footprint: Footprint,
+  patch: Area,
+  take pairs: List<Pair>,
+  current: Shape,
+  target: Shape,
+  _step: ProofOnly<PatchMove>,
+) {
+  spec was = (old room).home()
+  proved require awaits_cells(_step, store, room, footprint)
+  proved require _step.patch() == Patch { area: patch, current, target }, _step.pairs == pairs
+  claim store.keeps_others(old store, was, room.home())
+  claim store.view(room.home())
+    .is_exchanged((old store).view(was), patch, old pairs, current, target, store.cell_size)
+  claim room.size() == (old room).size() and room.is_valid() == (old room).is_valid()
+  claim every slot: Int { room.holds(slot) == (old room).holds(slot) }
+
+  proof step_has_its_pairs(_step)
+  if is_quicker_to_hop(footprint.most_written_cells(), pairs, current, target) {
+    (rows, columns) = (footprint.written_rows(), footprint.written_columns())
+    hops = hops_for(patch, pairs, current, target, store.cell_size, rows, columns)
+    store.move_bytes(room, hops)
+    proof written_cells_are_listed(_step.before, rows, columns)
     proof hops_make_the_exchange(
-      step,
-      store.view(@home()),
-      taken.view(@home()),
+      _step,
+      store.view(was),
+      (old store).view(was),
       store.cell_size,
       hops,
     )
   } else {
-    store.reshape(edit @room, patch, pairs, current, shape)
-  }
-
-  spec queued = PatchMove { ..step, after: Tiling { ..moved, room: @room } }
-  proof patch_is_moved(queued, store, taken, old store, moved.room.home())
-  @reshape_transfers += disk.transfers() - before
-  if leaving.layout.is_empty() {
-    @leaving = none
-    proof reshape_ends(@tiling(), queued.after, store.view(@home()), store.cell_size)
+    store.reshape(edit room, patch, pairs, current, target)
   }
 }

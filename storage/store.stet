@@ -46,12 +46,34 @@ pub fn Room.assign(edit self, slot: Slot, block: Block) {
 }
 
 // Takes back a slot that will be all zeros, once the moves that are waiting have been made.
-pub fn Room.give_back(edit self, slot: Slot) {
+fn Room.give_back(edit self, slot: Slot) {
   proved require @is_valid(), @holds(slot)
   claim @home() == (old self).home() and @is_valid()
   claim every other: Int { @holds(other) == ((old self).holds(other) and other != slot) }
 
   @spare.push(slot)
+}
+
+// The same for several slots.
+pub inline fn Room.give_back_all(edit self, slots: [Slot]) {
+  proved require @is_valid(), every slot in slots { @holds(slot) }
+  proved require every j in 0..slots.size {
+    every i in 0..j { slots[i] != slots[j] }
+  }
+
+  claim @home() == (old self).home() and @is_valid()
+  claim every other: Int {
+    @holds(other) == ((old self).holds(other) and not slots.any(given => given == other))
+  }
+
+  for _n, slot in slots {
+    invariant @home() == (old self).home() and @is_valid()
+    invariant every other: Int {
+      @holds(other) == ((old self).holds(other) and not slots[.._n].any(given => given == other))
+    }
+
+    @give_back(slot)
+  }
 }
 
 // The size of a huge page. The sizes at which a store changes its ways are multiples of it, so

@@ -60,12 +60,29 @@ spec fn Moving.has_taken(self, room: Room, pairs: [Pair], emptied: [Slot]) -> Bo
     }
 }
 
-spec data Midway {
+spec data Midway { source: Layout, target: Layout, room: Room, handover: Handover }
+
+spec fn Moving.is_listed(self, numbers: [Size]) -> Bool {
+  @can_start() and lists_all(numbers, @source, @patch(), @written)
+}
+
+// Whether the patch's first `count` tiles have changed hands. The old layout's `tile_count` is only
+// brought up to date at the end.
+spec fn Moving.has_handed_over(
+  self,
   source: Layout,
   target: Layout,
   room: Room,
-  pairs: List<Pair>,
-  emptied: List<Slot>,
+  handover: Handover,
+  count: Int,
+) -> Bool {
+  @has_moved(source, target, handover.pairs, count)
+    and @has_taken(room, handover.pairs, handover.emptied)
+    and source.shape == @source.shape
+    and target.shape == @target.shape
+    and source.tile_count == @source.tile_count
+    and source.count_tiles() == source.tile_count - @count_old(count)
+    and target.count_tiles() == target.tile_count
 }
 
 // The tiles that a patch reaches are its numbered ones.
@@ -174,7 +191,7 @@ proof fn tiles_are_as_they_were(
   }
 }
 
-// What one pass of `move_patch` does.
+// What one pass of `hand_over_slots` does.
 spec fn Midway.follows(self, was: Midway, moving: Moving, n: Int) -> Bool {
   (from, to) =
     (moving.patch().tile(moving.source.shape, n), moving.patch().tile(moving.target.shape, n))
@@ -187,8 +204,8 @@ spec fn Midway.follows(self, was: Midway, moving: Moving, n: Int) -> Bool {
   }
 
   if held is none and not moving.keeps(n) { return self == Midway { ..was, source: @source } }
-  pair = @pairs.last() else return false
-  @pairs == was.pairs + [pair]
+  pair = @handover.pairs.last() else return false
+  @handover.pairs == was.handover.pairs + [pair]
     and pair.number == n
     and @room.is_valid()
     and (if held is some(slot) { pair.slot == slot } else { not was.room.holds(pair.slot) })
@@ -197,38 +214,45 @@ spec fn Midway.follows(self, was: Midway, moving: Moving, n: Int) -> Bool {
     })
     and if moving.keeps(n) {
       @target.slots.items == was.target.slots.items.with_item_at(to, u32(pair.slot) + 1)
-        and @emptied == was.emptied
+        and @handover.emptied == was.handover.emptied
     } else {
-      @target == was.target and @emptied == was.emptied + [pair.slot]
+      @target == was.target and @handover.emptied == was.handover.emptied + [pair.slot]
     }
 }
 
 proof fn moving_steps(moving: Moving, now: Midway, was: Midway, n: Int) {
   require moving.can_start(), 0 <= n < moving.patch().count(), now.follows(was, moving, n)
-  require moving.has_moved(was.source, was.target, was.pairs, n),
-    moving.has_taken(was.room, was.pairs, was.emptied)
-  claim moving.has_moved(now.source, now.target, now.pairs, n + 1)
-  claim moving.has_taken(now.room, now.pairs, now.emptied)
+  require moving.has_moved(was.source, was.target, was.handover.pairs, n),
+    moving.has_taken(was.room, was.handover.pairs, was.handover.emptied)
+  claim moving.has_moved(now.source, now.target, now.handover.pairs, n + 1)
+  claim moving.has_taken(now.room, now.handover.pairs, now.handover.emptied)
 
   spec (patch, current, shape) = (moving.patch(), moving.source.shape, moving.target.shape)
   spec (from, to) = (patch.tile(current, n), patch.tile(shape, n))
-  tiles_are_as_they_were(moving, was.source, was.target, was.pairs, n)
+  tiles_are_as_they_were(moving, was.source, was.target, was.handover.pairs, n)
   if was.source.has(from) or moving.keeps(n) {
-    spec pair = now.pairs[now.pairs.size - 1]
-    one_more_pair(was.pairs, now.pairs, n)
-    prove not has_slot(was.pairs, pair.slot) and not was.emptied.has(pair.slot)
+    spec pair = now.handover.pairs[now.handover.pairs.size - 1]
+    one_more_pair(was.handover.pairs, now.handover.pairs, n)
+    prove not has_slot(was.handover.pairs, pair.slot) and not was.handover.emptied.has(pair.slot)
   } else {
-    prove slot_for(now.pairs, n) is none
+    prove slot_for(now.handover.pairs, n) is none
   }
 
-  prove every k in 0..n { slot_for(now.pairs, k) == slot_for(was.pairs, k) }
+  prove every k in 0..n {
+    slot_for(now.handover.pairs, k) == slot_for(was.handover.pairs, k)
+  }
+
   prove every tile in 0..current.side() {
     now.source.slot(tile) == if tile == from { none } else { was.source.slot(tile) }
   }
 
   prove every tile in 0..shape.side() {
     now.target.slot(tile)
-      == if tile == to and moving.keeps(n) { slot_for(now.pairs, n) } else { was.target.slot(tile) }
+      == if tile == to and moving.keeps(n) {
+        slot_for(now.handover.pairs, n)
+      } else {
+        was.target.slot(tile)
+      }
   }
 
   nth_tile_is_in_patch(patch, current, n)

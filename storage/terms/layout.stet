@@ -197,6 +197,19 @@ pub spec fn Moving.has_slots(self, room: Room, pairs: [Pair]) -> Bool {
     }
 }
 
+// Whether a room has the bytes that it had, apart from new slots of zeros, and so do the others.
+pub spec fn has_kept_bytes(store: Store, room: Room, before: Store, was: Room) -> Bool {
+  store.keeps_others(before, was.home(), room.home())
+    and store.view(room.home()).is_like(before.view(was.home()))
+}
+
+// Whether a disk has this many more blocks in use, and has counted no transfer.
+spec fn has_allocated(disk: Disk, before: Disk, blocks: Int) -> Bool {
+  disk.blocks_in_use() == before.blocks_in_use() + blocks
+    and disk.reads == before.reads
+    and disk.writes == before.writes
+}
+
 // Whether this is the first cell that an area has in some tile.
 spec fn is_corner(shape: Shape, area: Area, top: Int, left: Int) -> Bool {
   tile = shape.tile_of(top, left)

@@ -266,3 +266,14 @@ spec fn has_left_patch(now: Tiling, before: Tiling, patch: Area) -> Bool {
     }
   }
 }
+
+// Whether a patch's tiles have been moved, and its cells are still where the old ones had them.
+spec fn awaits_cells(step: PatchMove, store: Store, room: Room, footprint: Footprint) -> Bool {
+  step.is_made()
+    and step.after.room == room
+    and store.has(room.home())
+    and store.suits(step.before.layout.shape)
+    and step.before.is_sound(store.view(room.home()), store.cell_size)
+    and footprint.is_valid_for(step.before.layout.shape)
+    and footprint.written == step.before.written
+}
