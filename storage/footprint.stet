@@ -293,10 +293,10 @@ pub inline fn Footprint.mark(edit self, area: Area) {
 
   (before, added) = (@bounds, Bounds.of(area))
   bounds = if before == Bounds {} { added } else { before.around(added) }
-  counts = for_shapes(@side_bits, cut => cut.touching(bounds).count())
+  without_gaps = for_shapes(@side_bits, cut => cut.touching(bounds).count())
   @bounds = bounds
   if @gaps is :never_had and bounds.count() == before.count_with(added) {
-    @counts = counts
+    @counts = without_gaps
     proof rectangle_grows(self, was, area)
     return
   }
@@ -308,7 +308,7 @@ pub inline fn Footprint.mark(edit self, area: Area) {
 
   mark_in_bitmaps(edit bitmaps, edit @counts, @side_bits, area, earlier)
   spec with_gaps = Footprint { ..self, gaps: :open(bitmaps) }
-  if @counts[..=@side_bits] == counts[..=@side_bits] {
+  if @counts[..=@side_bits] == without_gaps[..=@side_bits] {
     @gaps = :closed(bitmaps)
     proof gaps_are_filled(self, with_gaps)
   } else {
@@ -428,7 +428,7 @@ inline fn Bounds.count_with(self, other: Bounds) -> Int {
   @count() + other.count() - @shared_with(other)
 }
 
-fn Bounds.bitmaps(self, side_bits: Bits) -> Bitmaps {
+simd fn Bounds.bitmaps(self, side_bits: Bits) -> Bitmaps {
   proved require @bottom <= 1 << side_bits, @right <= 1 << side_bits
   claim every n in 0..=side_bits { shows(result, self, shape_at(side_bits, n)) }
 
