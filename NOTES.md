@@ -22,7 +22,6 @@ None.
 
 ## Other rules
 Calls:
-- A grid can't shrink. Its height and width can each be from 0 to 2^56.
 - Any text can be a file's name, and there are no folders.
 - Writing zeros counts as writing, so it gives a tile a block. So does a copy onto itself, which
   writes its tiles like any other copy.
@@ -30,11 +29,12 @@ Calls:
   selection's runs, and a copy's destination.
 - A refusal gives the first of these that applies: no such file, a copy between cells of different
   sizes, a place outside the grid, more bytes than a list can hold, the wrong size of buffer. A
-  selection's repeats count toward its size. A refusal's text is true of every call that can give it.
+  selection's repeats count toward its size. A refusal's text is true of every call that can give
+  it.
 - A selection's time goes by its runs and its cells, and not by the distances between them.
 
 The disk:
-- Nothing is kept after the program ends, and the disk never fills or fails.
+- The disk never fills or fails.
 - The index of tiles costs no transfers. No transfer is saved by a cache, since no tile counts as
   being in memory from one call to the next.
 
@@ -53,7 +53,7 @@ Reshaping:
   that some loads do much worse than with square tiles, and that reads can enlarge a sparse file.
 
 Memory:
-- A region keeps enough memory for the most tiles that it has had, until its file is removed. A large
-  file may also set aside up to about a quarter more, for tiles that it's expected to get.
+- A region keeps enough memory for the most tiles that it has had, until its file is removed. A
+  large file may also set aside up to about a quarter more, for tiles that it's expected to get.
 - If a large grid grows, and a region at its old edge gets more tiles than were expected, that
   region's earlier memory is kept too. That happens once for each region, so at most doubles it.

@@ -1,11 +1,22 @@
 # gridfs
 
-A Stet package for files that are grids of fixed-size cells. You read, write and copy rectangles,
-or read and write chosen rows and columns. The cells are stored in tiles on a simulated disk, and
-the tiles change shape to suit whether you read across or down. The disk is in memory, and counts
-its transfers.
+gridfs is a Stet package for files that are grids of fixed-size cells. It's for data that is written
+in one direction and read in the other. An actuary writes a projection one scenario at a time and
+reads it back one year at a time, and in a flat file each of those reads takes the whole file. Here
+the storage follows its readers, so reading across or reading down comes to take few blocks.
 
-Add it to a program with `stet add PATH/TO/gridfs local/gridfs`, and then:
+The disk is simulated in memory, and it counts each read or write of a block as a **transfer**. This
+page uses three more words:
+- A **tile** is the rectangle of cells that one block holds. It gets its block when it's first
+  written to.
+- A **region** is a square part of a grid whose tiles all have the same shape.
+- A region is **reshaped** when it changes that shape, say from squares to columns. It does so by
+  itself, a little with each request, once the new shape would have saved more transfers than the
+  change costs.
+
+## Using it
+Add it to a program with `stet add PATH/TO/gridfs local/gridfs`. This example prints the three lists
+in its comments.
 
 ```stet
 import local/gridfs { FileSystem, Rect, Run, Selection }
@@ -28,20 +39,22 @@ fn main() {
   // Start row 1 from row 0.
   first = Rect { row: 0, column: 0, height: 1, width: 3 }
   fs.copy("claims", first, "claims", row: 1, column: 0)
+  second = fs.read("claims", Rect { ..first, row: 1 })
+  Console.print("{second.map(cell => Int(cell))}")  // [10, 11, 12]
 }
 ```
 
 | Call | What it does |
 |-|-|
-| `FileSystem.new(block_size)` | Starts an empty disk. A block has from 1 byte to 1 MiB, and 4,096 by default. |
-| `create(name, height, width, cell_size)` | Adds a file of zeros, which takes no blocks. A cell has to fit in a block. |
+| `FileSystem.new(block_size)` | Starts an empty disk. A block has 4,096 bytes by default. |
+| `create(name, height, width, cell_size)` | Adds a file of zeros, which takes no blocks. |
 | `write(name, rect, cells)` | Writes a rectangle. |
-| `read(name, rect)` | Returns a rectangle, which has to fit in memory. |
-| `read_into(name, rect, edit cells)` | The same, into your buffer. |
+| `read(name, rect)` | Returns a rectangle. |
+| `read_into(name, rect, edit cells)` | Does the same, into your buffer. |
 | `write_selection(name, selection, cells)` | Writes chosen rows at chosen columns. |
-| `read_selection(name, selection)` | Returns them, and they have to fit in memory. |
-| `read_selection_into(name, selection, edit cells)` | The same, into your buffer. |
-| `copy(source, rect, destination, row, column)` | Copies a rectangle, which has to fit in memory, to that row and column of the same file or another. |
+| `read_selection(name, selection)` | Returns chosen rows at chosen columns. |
+| `read_selection_into(name, selection, edit cells)` | Does the same, into your buffer. |
+| `copy(source, rect, destination, row, column)` | Copies a rectangle to that row and column of the same file or another. |
 | `grow(name, height, width)` | Makes a grid larger, with no transfers. |
 | `remove(name)` | Removes a file, and frees its blocks. |
 | `finish_reshaping(name)` | Completes the reshapes that are under way. It's never required. |
@@ -57,13 +70,13 @@ and in a write the value that's latest in the buffer wins. Apart from reshaping,
 block at most once and writes it at most once, and leaves alone the tiles between its cells.
 
 A **copy** leaves the destination reading as the source did before the call, even if they overlap.
-Every destination cell counts as written, so copying empty space takes blocks. The two files' cells
-have to be the same size, and the destination doesn't grow to fit. It's a read and then a write, and
-regions adapt to both, but a tile that holds cells of both places is read only once.
+The two files' cells have to be the same size, and the destination doesn't grow to fit. A copy is a
+read and then a write, and regions adapt to both, but a tile that holds cells of both places is read
+only once.
 
 ## The demo
-demo/main.stet is an actuary's projection. Build it with `stet build demo/main.stet -o tmp/demo`, and
-run `tmp/demo`:
+demo/main.stet writes an actuary's projection by scenario, and reads it back by year. Build it with
+`stet build demo/main.stet -o tmp/demo`, and run `tmp/demo`:
 
     Wrote 2048 scenarios of 100 years, in 512 blocks.
     year  mean fund  block reads  tiles afterward
@@ -79,26 +92,24 @@ run `tmp/demo`:
     The worst 102 scenarios end with 1000 to 1340.
     Fetching them in one call took 100 transfers.
 
-## How it works
-With blocks of 4,096 bytes and cells of 8:
-- A **tile** is the 512 cells in one block, in any of ten shapes from 1 x 512 to 512 x 1. It gets its
-  block when it's first written to (storage/layout.stet).
-- A **region** is 512 x 512 cells, whose tiles share a shape. It starts with the squarest that suits
-  the grid, usually 16 x 32 (storage/geometry.stet).
-- For each request, the region works out exactly what every other shape would have cost
-  (storage/footprint.stet). When one would have saved more than a reshape costs, which is a read of
-  each old tile and a write of each new one, the region adopts it (storage/ledger.stet).
-- It then moves a **patch** with each request, which is the smallest rectangle of whole tiles in both
-  shapes. A write also moves the patches that it reaches. Between the two extreme shapes, a patch is
-  the whole region (storage/region.stet).
-- A selection is one request to each region that holds a chosen cell, and is priced by the tiles
-  that its cells reach and fill together (storage/selecting.stet, storage/mesh.stet).
-- A copy within a file has its source's tiles in memory when it writes. So that write is counted,
-  and priced in every shape, without reading them (storage/footprint.stet).
+## Limits
+Sizes:
+- A block has from 1 byte to 1 MiB, and a cell has to fit in a block. A grid's height and width can
+  each be from 0 to 2^56, and it can't shrink.
+- **Everything has to fit in memory,** and nothing is kept after the program ends. A read or a copy
+  holds all of its cells at once. It's only refused as `:too_large` above 2^48 bytes, and a smaller
+  one that doesn't fit ends the program. A disk of more than 2^32 blocks panics.
 
-A tile's cell count is a power of two, so some sizes leave part of each block unused: a quarter for
-cells of 12 bytes, and always less than half. Adapting has a price too, which grows with the cells
-in a tile:
+Blocks and memory:
+- **Create a narrow grid at its full height.** With blocks of 1 MiB, a column of a million one-byte
+  cells takes 977 blocks if it's grown a row at a time from nothing, and otherwise one.
+- Filling in a large grid after growing it can double its memory. For example, 102,400 by 256 cells
+  of 8 bytes take 482 MB once a column is added, and 240 MB if they're created with it.
+- Every cell that a copy reaches counts as written, so copying empty space takes blocks.
+- A tile's cell count is a power of two, so some sizes leave part of each block unused. That's a
+  quarter for cells of 12 bytes, and always less than half.
+
+Reshaping has a price too, which grows with the cells in a tile:
 - Readers who change direction just after each reshape make more transfers than fixed square tiles
   would. In the bursts that are tested, that's under 3 times as many with 64 cells to a tile, and
   under 7 times with 512. With 4,096, it has been measured at 19 times.
@@ -111,10 +122,36 @@ in a tile:
   first row and the last, and read every column three times. The file goes from 3,126 blocks to
   100,000, or from 13 MB to 410 MB. It keeps that memory until it's removed.
 
+## How it works
+With blocks of 4,096 bytes and cells of 8:
+- A tile has 512 cells, in any of ten shapes from 1 x 512 to 512 x 1 (storage/layout.stet).
+- A region has 512 x 512 cells. It starts with the squarest tiles that suit the grid, usually
+  16 x 32 (storage/geometry.stet).
+- For each request, the region works out exactly what every other shape would have cost
+  (storage/footprint.stet). When one would have saved more than a reshape costs, which is a read of
+  each old tile and a write of each new one, the region adopts it (storage/ledger.stet).
+- It then moves a **patch** with each request, which is the smallest rectangle of whole tiles in
+  both shapes. A write also moves the patches that it reaches. Between the two extreme shapes, a
+  patch is the whole region (storage/region.stet).
+- A selection is one request to each region that holds a chosen cell, and is priced by the tiles
+  that its cells reach and fill together (storage/selecting.stet, storage/mesh.stet).
+- A copy within a file has its source's tiles in memory when it writes. So that write is counted,
+  and priced in every shape, without reading them (storage/footprint.stet).
+
+In memory:
+- A region's tiles lie together, and take only the bytes of their cells. Most of the memory beyond
+  the cells is in tiles that reach past the grid's edge (storage/store.stet).
+- A region's index of tiles only has the parts that it uses (storage/sparse.stet).
+- A patch is reshaped where it lies, by swapping pieces between its tiles (storage/exchange.stet).
+  Its transfers are counted at once, but the swapping may wait until a request needs that patch, so
+  that many patches can be shared among the cores (storage/queue.stet).
+- If a region has few written cells, a reshape moves just those (storage/hops.stet).
+
 ## Speed and memory
-bench/projections.stet, built in the same way, is an actuary's load on two files: 100,000 scenarios
-by 1,200 months in cells of 8 bytes, and 500,000 by 100 years in cells of 12. Run it with the
-arguments `1 1`. On four cores it takes 2.4 s (3.3 s on one), and 1.84 GB for 1.56 GB of cells.
+bench/projections.stet, built in the same way as the demo, is an actuary's load on two files:
+100,000 scenarios by 1,200 months in cells of 8 bytes, and 500,000 by 100 years in cells of 12. Run
+it with the arguments `1 1`. On four cores it takes 2.4 s (3.3 s on one), and 1.84 GB for 1.56 GB of
+cells.
 
 | Pass, with its reshaping | Months | Years |
 |-|-:|-:|
@@ -132,27 +169,22 @@ has other loads, such as sparse files and odd sizes.
 
 bench/selections.stet times selections. Of 100,000 scenarios by 1,200 months, reading 5,000 takes
 0.013 s, and every twelfth month 0.12 s. Where both the rows and the columns are single lines, a
-cell takes about 20 to 30 ns to read and 70 ns to write. A selection is copied on one core.
+cell takes about 20 to 30 ns to read and 70 ns to write. A selection is served on one core.
 
 bench/copies.stet times copies. Rolling that projection forward by a year takes 0.4 s, and memory
 for one more set of its cells while the call lasts.
 
-- A region's tiles lie together in memory, and take only the bytes of their cells. Most of the
-  memory beyond the cells is in tiles that reach past the grid's edge (storage/store.stet).
-- A copy of a whole disk (`copy fs`) is independent of it, and takes at most about a quarter more
-  memory than the original. 200 files of 5 MB take 2.1 GB with their copy.
-- A region's index only has the parts that it uses (storage/sparse.stet). With blocks of 4,096 bytes
-  or more, cells that are far apart take at most twice the memory of near ones that have as many
-  blocks. 300 by 300 cells take 0.37 GB at 64 apart, and 0.49 GB at 4,096.
-- Filling in a large grid after growing it can double its memory: 102,400 by 256 cells of 8 bytes
-  take 482 MB once a column is added, and 240 MB if they're created with it.
-- A patch is reshaped where it lies, by swapping pieces between its tiles (storage/exchange.stet).
-  Its transfers are counted at once, but the swapping may wait until a request needs that patch, so
-  that many patches can be shared among the cores (storage/queue.stet).
-- If a region has few written cells, a reshape moves just those (storage/hops.stet). So reading
-  around a small table takes about as long with blocks of 1 MiB as with the default ones, and so
-  does writing uneven rows. bench/block_sizes.stet compares them.
-- Large reads use several cores too. Set `STET_CORES=1` to keep a program to one.
+bench/block_sizes.stet compares large blocks with the default ones. Writing uneven rows, filling a
+narrow or flat grid a cell at a time and reading around a small table each take at most five times
+as long with large blocks, however often they reshape.
+
+bench/memory.stet has the loads whose memory matters. A copy of a whole disk (`copy fs`) is
+independent of it, and takes at most about a quarter more memory than the original. So 200 files of
+5 MB take 2.1 GB with their copy. With blocks of 4,096 bytes or more, cells that are far apart take
+at most twice the memory of near ones that have as many blocks, however they're written. So 300 by
+300 cells take 0.37 GB at 64 apart, and 0.49 GB at 4,096.
+
+Large reads and reshapes use several cores. Set `STET_CORES=1` to keep a program to one.
 
 ## What's proved
 These hold at every size, for every call that returns.
@@ -199,16 +231,15 @@ Reshaping:
 
 The claims for the last two rules are on the code that scores and chooses shapes, in
 storage/ledger.stet and storage/grid.stet. The others are on the public calls in gridfs.stet. Their
-words are defined there and in storage/terms/, and the reasoning is in storage/proofs/.
+words are defined there and in storage/terms/, and the reasoning is in the proofs/ folders.
 
 ### Where the proofs stop
 - **They don't say that reads get cheaper.** They would all hold if no region were ever reshaped.
   That regions do adapt is only tested. And a reshape that would have paid for past requests can
   make later ones cost more.
-- **They don't say that a call returns, or what time and memory it takes.** A read or a copy is only
-  refused as `:too_large` above 2^48 bytes. A smaller one that doesn't fit in memory ends the
-  program. A disk of more than 2^32 blocks panics, as would a failed check on an index, a sum or the
-  package's own records.
+- **They don't say that a call returns, or what time and memory it takes.** A call can end the
+  program at the limits above, as would a failed check on an index, a sum or the package's own
+  records.
 - The transfers are a count of what a disk would have to do. In memory, a selection may visit a tile
   more than once, and a copy may go back to a tile of its source.
 - The rules about tiles and transfers rely on the code for a shape's height and width, and for which
@@ -217,32 +248,47 @@ words are defined there and in storage/terms/, and the reasoning is in storage/p
   effect of a plain loop.
 
 ## What's only tested
-- Reading in one direction comes to take few blocks: that regions do reshape, which shapes they
-  start with and may choose among, ties, and the losses that outlast a reshape
-  (tests/adapting.tests, tests/sizes.tests, storage/ledger.tests, test/full-size.sh). Files with a
-  generated past settle at about one block for each row or column of a region
-  (tests/settling.tests).
-- How the disk's total splits into reads and writes, over a whole call. An auditor works out both,
-  and each reshape's savings, cell by cell, for rectangles, selections and copies in files of
-  several regions that grow (tests/justified.tests).
-- That a copy reshapes just as a separate read would before its write, and so never takes more
-  transfers than the two calls, apart from reshaping (tests/justified.tests).
-- Which patches a request moves midway through a reshape (tests/selections.tests, gridfs.tests), and
-  that one run by one run does all that its rectangle does, down to block numbers (gridfs.tests).
-- No two tiles have the same block number (tests/model.tests, tests/sizes.tests), and freed numbers
-  are used again (storage/disk.tests). A number is only a label: no cell is found by it.
-- What `reshaping` reports, and just where the tile that `tile_at` shows begins and ends.
+Run the tests with `stet test --scripts`, and the proofs with `stet prove`.
+
+Calls:
 - Calls that should return do. Random calls are compared with a plain map (tests/model.tests), and
-  small regions are checked at each step between every pair of shapes (storage/region.tests).
+  small regions are checked at each step between every pair of shapes (storage/region.tests). Files
+  are grown, copied and removed midway through a reshape (tests/midway.tests).
+- Large and far-flung selections return, with the right cells (test/selections.sh), and so do large
+  copies (test/copies.sh).
 - The tuned code gives the same cells, transfers, reshapes and block numbers as a plain version
   (tests/plain/), on generated calls (gridfs.tests). test/projections.sh compares the benchmarks'
   digests and counts with that version's, at full size and on several cores. That version serves a
   selection tile by tile, and can only reach a block's bytes by a counted transfer in the same call.
-- Large and far-flung selections return, with the right cells (test/selections.sh), and so do large
-  copies (test/copies.sh).
-- The wording of the refusals (tests/files.tests, tests/copies.tests).
-- How much memory is set aside (storage/store.tests), and what distant cells and a copy of a disk
-  hold (tests/memory.tests). slow/memory.sh measures their real peaks, and isn't part of the gate.
-- That uneven rows, grids filled a cell at a time and reads around small tables take at most five
-  times as long with large blocks (test/block-sizes.sh). The other times and sizes above were
-  measured by hand.
+- A selection of one run by one run does all that its rectangle does, down to block numbers
+  (gridfs.tests).
+- The refusals have the right wording (tests/files.tests, tests/copies.tests), and this page's
+  example and demo print what it shows (test/readme.sh, demo/main.tests).
+
+Blocks and transfers:
+- The disk's total is split rightly into reads and writes. An auditor works out both, and each
+  reshape's savings, cell by cell, for rectangles, selections and copies in files of several regions
+  that grow (tests/justified.tests).
+- A copy reshapes just as a separate read would before its write, and so never takes more transfers
+  than the two calls, apart from reshaping (tests/justified.tests).
+- No two tiles have the same block number (tests/model.tests, tests/sizes.tests), and freed numbers
+  are used again (storage/disk.tests). A number is only a label, and no cell is found by it.
+- `reshaping` reports the right figures, and the tile that `tile_at` shows begins and ends in the
+  right place (gridfs.tests).
+
+Reshaping:
+- Reading in one direction comes to take few blocks. The tests cover that regions do reshape, which
+  shapes they start with and may choose among, ties, and the losses that outlast a reshape
+  (tests/adapting.tests, tests/sizes.tests, storage/ledger.tests, test/full-size.sh). Files with a
+  generated past settle at about one block for each row or column of a region
+  (tests/settling.tests).
+- A request that comes midway through a reshape moves the right patches (tests/selections.tests,
+  gridfs.tests).
+
+Time and memory:
+- The memory that's set aside stays within its bound (storage/store.tests), and so does what distant
+  cells and a copy of a disk hold (tests/memory.tests). slow/memory.sh measures their real peaks,
+  and is run by hand.
+- The grown column and the sparse file under Limits take the blocks given there (test/memory.sh).
+- The loads in bench/block_sizes.stet take at most five times as long with large blocks
+  (test/block-sizes.sh). The other times and sizes on this page were measured by hand.
