@@ -170,7 +170,6 @@ inline fn Grid.read_piece(
 
   at = @regions.position(piece.key) else {
     if contents is :anything { clear_cells(edit out, pitch, piece.area) }
-    proof missing_piece_is_zeros(self, piece, out, old out, pitch)
     return
   }
 
@@ -285,7 +284,6 @@ inline fn Grid.append_piece(
 
   at = @regions.position(piece.key) else {
     cells.grow_by(piece.area.height() * pitch.cell_size, 0)
-    proof missing_piece_is_zeros(self, piece, cells[end..], cells[end..], pitch)
     return
   }
 
@@ -419,8 +417,10 @@ pub simd fn Grid.write(
   proof walk_starts(walk)
   var row = extent.top, column = extent.left
   while row < extent.bottom {
-    // The pieces before this one have been served and written, and no other cell has changed.
+    // The pieces before this one have been served.
     invariant walk.has_reached(self, disk, (row, column))
+
+    // They've been written too, and no other cell has changed.
     invariant @has_written_until(old self, extent, cells, (row, column))
 
     piece = @piece_at(extent, pitch, row, column)
@@ -498,7 +498,6 @@ inline fn Grid.end_visit(edit self, edit disk: Disk, at: Size, _visit: ProofOnly
   claim _visit.is_served(self, disk) and @has_cells_of(old self)
 
   proof visit_keeps_other_cells(_visit, self, disk)
-  proof region_is_sound(self, _visit.key)
   proof doing_nothing_follows(Setting { region: @regions.values()[at], disk, store: @store })
   if @regions.value_at(at).may_adapt() { @adapt(edit disk, at) }
   proof visit_ends(_visit, self, disk, old self, old disk)
@@ -669,8 +668,6 @@ inline fn Grid.piece_at(self, extent: Extent, pitch: Pitch, row: Size, column: S
 
   proof geometry.shifts_divide(row, @side_bits)
   proof geometry.shifts_divide(column, @side_bits)
-  proof piece_ends_well(@side(), extent.top, extent.bottom, row)
-  proof piece_ends_well(@side(), extent.left, extent.right, column)
   side = 1 << @side_bits
   (top, left) = (row & (side - 1), column & (side - 1))
   (height, width) = (min(extent.bottom - row, side - top), min(extent.right - column, side - left))

@@ -448,12 +448,10 @@ pub fn Layout.move_tiles(
     proof_only(moving),
   )
 
-  spec (full, moved) = (room, self)
-  proof emptied_slots_are_held(moving, room, handover.pairs, handover.emptied)
+  spec full = room
   room.give_back_all(handover.emptied)
   proof moving_ends(moving, room, full, handover.pairs, handover.emptied)
   @tile_count -= reads
-  proof counter_doesnt_matter(moving, self, moved, target, handover.pairs, moving.patch().count())
   disk.count(reads, writes)
   handover.pairs
 }
@@ -476,7 +474,6 @@ inline fn Layout.free_blocks(
   var freed = 0
   for _n, number in numbers {
     invariant freed == _moving.count_old(passed(numbers, _n))
-    invariant has_allocated(disk, old disk, -freed)
 
     proof unlisted_tiles_dont_count(_moving, numbers, _n)
     proof tile_is_numbered(_moving.patch(), @shape, number)

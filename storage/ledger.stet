@@ -116,7 +116,7 @@ inline fn Ledger.add_savings(edit self, costs: PerShape, blocks: PerShape, curre
 
   var most_profit = 0
   for group in 0..groups {
-    // The groups so far have their new leads, and `most_profit` covers each of them.
+    // The groups so far have their new leads.
     invariant every n in 0..most_shapes {
       @leads[n]
         == if n < group * lanes {
@@ -126,6 +126,7 @@ inline fn Ledger.add_savings(edit self, costs: PerShape, blocks: PerShape, curre
         }
     }
 
+    // `most_profit` covers each of them.
     invariant every n in 0..group * lanes { @leads[n] - blocks[n] <= most_profit }
 
     var leads = [0; lanes], profits = [0; lanes]
@@ -174,6 +175,7 @@ pub fn Ledger.choose(self, footprint: Footprint, current: Shape, allowed: ShapeR
       best_profit == 0
     }
 
+    // No shape so far would have paid more than the best.
     invariant every n in allowed.flattest..row_bits {
       @profit(footprint.counts, current, n) <= best_profit
     }

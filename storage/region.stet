@@ -582,7 +582,6 @@ fn Region.move_patch(edit self, edit disk: Disk, edit store: Store, patch: Area)
   claim @leaving is none or @leaving?.layout.shape == (old @leaving)?.layout.shape
   claim has_left_patch(@tiling(), (old self).tiling(), patch)
 
-  proof doing_nothing_follows(was)
   spec tiling = @tiling()
   edit leaving = @leaving else return
   spec source = leaving.layout

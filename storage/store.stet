@@ -66,14 +66,7 @@ pub inline fn Room.give_back_all(edit self, slots: [Slot]) {
     @holds(other) == ((old self).holds(other) and not slots.any(given => given == other))
   }
 
-  for _n, slot in slots {
-    invariant @home() == (old self).home() and @is_valid()
-    invariant every other: Int {
-      @holds(other) == ((old self).holds(other) and not slots[.._n].any(given => given == other))
-    }
-
-    @give_back(slot)
-  }
+  for slot in slots { @give_back(slot) }
 }
 
 // The size of a huge page. The sizes at which a store changes its ways are multiples of it, so

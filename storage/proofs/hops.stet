@@ -30,8 +30,6 @@ proof fn cell_is_numbered(
   division_is_unique(column - area.left, width, column / width - area.left / width, column % width)
   division_is_unique(shape.top_of(tile) - area.top, height, row / height - area.top / height, 0)
   division_is_unique(shape.left_of(tile) - area.left, width, column / width - area.left / width, 0)
-  unfold tile_pitch(shape, cell_size)
-    .offset(row - shape.top_of(tile), column - shape.left_of(tile), 0)
 }
 
 pub proof fn byte_follows_start(hopping: Hopping, shape: Shape, row: Int, column: Int, byte: Int) {
@@ -57,7 +55,6 @@ proof fn byte_may_hop(hopping: Hopping, hop: Hop, row: Int, column: Int, byte: I
   byte_follows_start(hopping, patch.current, row, column, byte)
   byte_follows_start(hopping, patch.target, row, column, byte)
   buffer.place_is_in_tile(patch.target, cell_size, row, column, byte)
-  unfold slot_for(pairs, patch.number_at(patch.current, row, column))
   unfold slot_for(pairs, patch.number_at(patch.target, row, column))
   if find_number(pairs, patch.number_at(patch.target, row, column)) is some(n) {
     cell_is_exchanged(pairs, patch, cell_size, n, row, column, byte)

@@ -260,11 +260,6 @@ proof fn moving_steps(moving: Moving, now: Midway, was: Midway, n: Int) {
   patch_has_its_tiles(patch, current)
 }
 
-proof fn emptied_slots_are_held(moving: Moving, room: Room, pairs: [Pair], emptied: [Slot]) {
-  require moving.has_taken(room, pairs, emptied)
-  claim every slot in emptied { room.holds(slot) }
-}
-
 proof fn moving_ends(moving: Moving, room: Room, full: Room, pairs: [Pair], emptied: [Slot]) {
   require moving.has_taken(full, pairs, emptied), room.is_valid(), room.size() == full.size()
   require every slot: Int {
@@ -272,18 +267,4 @@ proof fn moving_ends(moving: Moving, room: Room, full: Room, pairs: [Pair], empt
   }
 
   claim moving.has_slots(room, pairs)
-}
-
-proof fn counter_doesnt_matter(
-  moving: Moving,
-  source: Layout,
-  moved: Layout,
-  target: Layout,
-  pairs: [Pair],
-  count: Int,
-) {
-  require moving.has_moved(moved, target, pairs, count),
-    source.shape == moved.shape,
-    source.slots == moved.slots
-  claim moving.has_moved(source, target, pairs, count)
 }

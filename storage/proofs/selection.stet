@@ -45,10 +45,6 @@ proof fn strip_shows_its_lines(strip: Strip, stretches: [Stretch], lines: [Int],
 
   prove every place in 0..lines.size {
     lines[place] / side != strip.key or has_place(strip.stretches, place)
-  } by {
-    if stretches.first_where(stretch => stretch.has_place(place)) is some(stretch) {
-      stretch_has_its_line(stretch, lines, side, place)
-    }
   }
 }
 

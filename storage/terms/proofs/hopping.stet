@@ -29,10 +29,6 @@ pub proof fn written_cells_are_listed(tiling: Tiling, rows: [Size], columns: [Si
     every column in 0..tiling.side() {
       (rows.has(row) and columns.has(column)) or not tiling.was_written(row, column)
     }
-  } by {
-    spec (flat, tall) =
-      (Shape { row_bits: 0, column_bits: bits }, Shape { row_bits: bits, column_bits: 0 })
-    prove flat.tile_of(row, column) == row and tall.tile_of(row, column) == column
   }
 }
 

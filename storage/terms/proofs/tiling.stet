@@ -954,7 +954,6 @@ pub proof fn column_is_in_one_tile(
 
   spec own = shape.tile_of(area.top, area.left)
   geometry.cell_is_in_its_tile(shape, area.top, area.left)
-  geometry.tile_is_in_region(shape, own)
   prove shape.top_of(own) == 0 and shape.left_of(own) == area.left
   prove every tile in 0..shape.side() { shape.reaches(area, tile) == (tile == own) }
 
